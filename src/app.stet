@@ -1,0 +1,54 @@
+// The state of the interface, and what the receptionist can do to it. It knows nothing about the
+// screen or about files.
+import ./geometry { Heading, Point }
+import ./tools { Pen }
+import ./town { Town, is_on_sheet, sheet_size }
+
+// The sheet scrolls when the cursor comes this close to the edge of the screen.
+const scroll_margin = 3
+
+pub data App {
+  town: Town,
+  cursor: Point,
+  // The square in the middle of the screen.
+  center: Point,
+  pen: Pen? = none,
+  // Why the last key did nothing, or news of what it did.
+  notice: Text = "",
+}
+
+pub fn App.new(take town: Town) -> App {
+  middle = Point { x: sheet_size / 2, y: sheet_size / 2 }
+  App { town, cursor: middle, center: middle }
+}
+
+// Scrolls no further than it takes to show the cursor, in a window of this many squares.
+pub fn App.scroll_to_cursor(edit self, width: Size, height: Size) {
+  @center = Point {
+    x: follow(@center.x, @cursor.x, width),
+    y: follow(@center.y, @cursor.y, height),
+  }
+}
+
+fn follow(center: Int, cursor: Int, window: Size) -> Int {
+  reach = max(window / 2 - scroll_margin, 0)
+  center.clamp(cursor - reach, cursor + reach)
+}
+
+pub fn App.move(edit self, heading: Heading) {
+  next = @cursor.step(heading)
+  if not is_on_sheet(next) { return }
+  @cursor = next
+  @draw()
+}
+
+// Puts the pen down at the cursor, or lifts it if it's down already.
+pub fn App.choose_pen(edit self, pen: Pen) {
+  @pen = if @pen == pen { none } else { pen }
+  @draw()
+}
+
+fn App.draw(edit self) {
+  pen = @pen else return
+  tools.draw(edit @town, @cursor, pen) catch refusal { @notice = refusal.message }
+}

@@ -1,0 +1,14 @@
+// Places and directions on the sketch. North is up, so x grows eastward and y southward.
+
+pub data Point { x: Int, y: Int }
+
+pub type Heading = north | east | south | west
+
+pub fn Point.step(self, heading: Heading, squares: Int = 1) -> Point {
+  match heading {
+    :north => Point { x: @x, y: @y - squares }
+    :east => Point { x: @x + squares, y: @y }
+    :south => Point { x: @x, y: @y + squares }
+    :west => Point { x: @x - squares, y: @y }
+  }
+}

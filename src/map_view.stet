@@ -1,0 +1,44 @@
+// Draws the sketch on the terminal. A square is two columns wide, so that it looks square.
+import extra/tui { Color, Frame, Style }
+import ./geometry { Point }
+import ./town { Square, Street, Town, is_on_sheet }
+
+// The text alone tells squares apart, for a terminal with no colors.
+data Tile { text: Text, style: Style }
+
+fn tile(text: Str, color: u8, background: u8) -> Tile {
+  Tile { text, style: Style { color: :numbered(color), background: :numbered(background) } }
+}
+
+fn street_tile(street: Street) -> Tile {
+  match (street.is_main, street.is_lit) {
+    (false, false) => tile("..", 246, 240)
+    (false, true) => tile("::", 178, 228)
+    (true, false) => tile("--", 137, 94)
+    (true, true) => tile("==", 166, 214)
+  }
+}
+
+fn square_tile(square: Square) -> Tile {
+  match square {
+    :block => tile("  ", 238, 235)
+    :street(street) => street_tile(street)
+  }
+}
+
+// Draws as much of the sheet as fits, around `center`.
+pub fn draw_sketch(edit frame: Frame, town: Town, center: Point, cursor: Point) {
+  columns = frame.columns / 2
+  origin = Point { x: center.x - columns / 2, y: center.y - frame.rows / 2 }
+  for row in 0..frame.rows {
+    for column in 0..columns {
+      point = Point { x: origin.x + column, y: origin.y + row }
+      if not is_on_sheet(point) { continue }
+      var shown = square_tile(town.at(point))
+      if point == cursor { shown.style.background = :numbered(201) }
+      frame.put(column * 2, row, shown.text, shown.style)
+    }
+  }
+
+  frame.cursor = ((cursor.x - origin.x) * 2, cursor.y - origin.y)
+}

@@ -1,0 +1,47 @@
+// The sketch of the neighborhood: a sheet of squares, each of which is a street or part of a block.
+import ./geometry { Heading, Point }
+
+// The sheet has this many squares along each edge.
+pub const sheet_size = 100
+
+pub data Street { is_main: Bool = false, is_lit: Bool = false }
+
+pub type Square = block | street(Street)
+
+pub table Refusal | message: Str {
+  off_sheet       | "That's off the edge of the sheet."
+  too_wide        | "Streets are one square wide, so that their corners can be counted."
+}
+
+// A square that isn't in `squares` is a block.
+pub type Town { pub readonly squares: Map<Point, Square> = Map() }
+
+pub Town is Equal
+
+pub fn Town.new() -> Town { Town {} }
+
+pub fn is_on_sheet(point: Point) -> Bool { 0 <= point.x < sheet_size and 0 <= point.y < sheet_size }
+
+pub fn Town.at(self, point: Point) -> Square { @squares.get(point) else :block }
+
+pub fn Town.street_at(self, point: Point) -> Street? {
+  if @squares.get(point) is some(:street(street)) { street } else { none }
+}
+
+pub fn Town.is_street(self, point: Point) -> Bool { @street_at(point) is not none }
+
+// Returns whether a street at `point` would complete a patch of two streets by two.
+fn Town.would_widen_street(self, point: Point) -> Bool {
+  [Heading.north, Heading.south].any(vertical => [Heading.east, Heading.west].any(horizontal => {
+    @is_street(point.step(vertical))
+      and @is_street(point.step(horizontal))
+      and @is_street(point.step(vertical).step(horizontal))
+  }))
+}
+
+// Every change to the sketch comes through here.
+pub fn Town.put(edit self, point: Point, take square: Square) {
+  if not is_on_sheet(point) { fail Refusal.off_sheet }
+  if square is :street(_) and @would_widen_street(point) { fail Refusal.too_wide }
+  if square is :block { _ = @squares.swap_remove(point) } else { @squares[point] = square }
+}

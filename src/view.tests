@@ -1,0 +1,49 @@
+// A Session runs the view with no terminal.
+import ./geometry { Point }
+import ./town { Refusal, Street, Town }
+
+// In these tests, the characters ← ↑ → ↓ stand for the arrow keys.
+fn keystrokes(keys: Str) -> Text {
+  keys.replace("↑", "\x1b[A").replace("↓", "\x1b[B").replace("→", "\x1b[C").replace("←", "\x1b[D")
+}
+
+// Types the keys, and returns the text on the screen.
+fn press(edit app: App, keys: Str) -> Text {
+  var session = ui.Session.new((80, 24))
+  session.send_keys(keystrokes(keys))
+  session.render((edit provider) => with ui.View = edit provider { show(edit app) }).text()
+}
+
+fn screen_after(keys: Str) -> Text {
+  var app = App.new(Town.new())
+  press(edit app, keys)
+}
+
+test "a pen draws until it's lifted" {
+  expect screen_after("l→→").contains(" ...... ")
+  expect screen_after("l→ →→m→").contains(" ....  ==== ")
+  expect screen_after("l→l→→").contains(" .... ")
+}
+
+test "streets are lit, darkened and erased" {
+  expect screen_after("l→→n←").contains(" ..:::: ")
+  expect screen_after("m→→d").contains(" ====-- ")
+  expect screen_after("l→→ ←x").contains(" ..  .. ")
+}
+
+test "a lane that's drawn across a main road leaves the road whole" {
+  expect screen_after("m→→ ←↑l↓↓").contains(" ====== ")
+}
+
+test "a street can't be made two squares wide" {
+  var app = App.new(Town.new())
+  expect press(edit app, "l→↓←").contains(Refusal.too_wide.message)
+  expect app.town.squares.size == 3
+  expect not press(edit app, "←").contains(Refusal.too_wide.message)
+}
+
+test "the cursor stops at the edge of the sheet, and the screen follows it" {
+  var app = App.new(Town.new())
+  expect press(edit app, "←".repeat(60) + "↑".repeat(60) + "m").contains("==")
+  expect app.cursor == Point { x: 0, y: 0 }
+}
