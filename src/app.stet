@@ -1,11 +1,14 @@
 // The state of the interface, and what the receptionist can do to it. It knows nothing about the
 // screen or about files.
 import ./geometry { Heading, Point }
-import ./tools { Pen }
+import ./tools { Pen, Stamp }
 import ./town { Town, is_on_sheet, sheet_size }
 
 // The sheet scrolls when the cursor comes this close to the edge of the screen.
 const scroll_margin = 3
+
+// `name` holds what has been typed so far.
+pub type Dialog = shop_menu | name(Text)
 
 pub data App {
   town: Town,
@@ -13,6 +16,7 @@ pub data App {
   // The square in the middle of the screen.
   center: Point,
   pen: Pen? = none,
+  dialog: Dialog? = none,
   // Why the last key did nothing, or news of what it did.
   notice: Text = "",
 }
@@ -51,4 +55,22 @@ pub fn App.choose_pen(edit self, pen: Pen) {
 fn App.draw(edit self) {
   pen = @pen else return
   tools.draw(edit @town, @cursor, pen) catch refusal { @notice = refusal.message }
+}
+
+pub fn App.stamp(edit self, stamp: Stamp) {
+  @dialog = none
+  tools.stamp(edit @town, @cursor, stamp) catch refusal { @notice = refusal.message }
+}
+
+pub fn App.begin_naming(edit self) {
+  if tools.name_at(@town, @cursor) is some(name) {
+    @dialog = :name(name)
+  } else {
+    @notice = "There's nothing here to name."
+  }
+}
+
+pub fn App.finish_naming(edit self) {
+  some(:name(typed)) = @dialog.take() else return
+  tools.rename(edit @town, @cursor, typed) catch refusal { @notice = refusal.message }
 }

@@ -11,6 +11,19 @@ fn tile(text: Str, color: u8, background: u8) -> Tile {
 }
 
 fn street_tile(street: Street) -> Tile {
+  var shown = surface_tile(street)
+  if street.has_crossing {
+    shown = tile("||", 16, if street.is_lit { 231 } else { 246 })
+  }
+
+  if street.has_signal {
+    shown.text = if street.has_crossing { "🚥" } else { "🚦" }
+  }
+
+  shown
+}
+
+fn surface_tile(street: Street) -> Tile {
   match (street.is_main, street.is_lit) {
     (false, false) => tile("..", 246, 240)
     (false, true) => tile("::", 178, 228)
@@ -23,6 +36,22 @@ fn square_tile(square: Square) -> Tile {
   match square {
     :block => tile("  ", 238, 235)
     :street(street) => street_tile(street)
+    :shop(shop) => tile(shop.kind.icon, 231, 235)
+  }
+}
+
+// Says in words what a square holds.
+pub fn describe(square: Square) -> Text {
+  match square {
+    :block => "Block"
+    :street(street) => {
+      var words: Text = if street.is_main { "Main road" } else { "Lane" }
+      words.add(if street.is_lit { ", lit" } else { ", dark" })
+      if street.has_signal { words.add(", signal") }
+      if street.has_crossing { words.add(", crossing") }
+      words
+    }
+    :shop(shop) => "{shop.kind.icon} {shop.kind.english} {shop.name}".trim()
   }
 }
 

@@ -1,16 +1,24 @@
 // The sketch of the neighborhood: a sheet of squares, each of which is a street or part of a block.
 import ./geometry { Heading, Point }
+import ./shops { Shop }
 
 // The sheet has this many squares along each edge.
 pub const sheet_size = 100
 
-pub data Street { is_main: Bool = false, is_lit: Bool = false }
+pub data Street {
+  is_main: Bool = false,
+  is_lit: Bool = false,
+  has_signal: Bool = false,
+  has_crossing: Bool = false,
+}
 
-pub type Square = block | street(Street)
+pub type Square = block | street(Street) | shop(Shop)
 
 pub table Refusal | message: Str {
   off_sheet       | "That's off the edge of the sheet."
   too_wide        | "Streets are one square wide, so that their corners can be counted."
+  not_a_street    | "Signals and crossings go on a street."
+  occupied        | "Something else is here. Erase it, or choose a square beside the street."
 }
 
 // A square that isn't in `squares` is a block.

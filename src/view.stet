@@ -4,6 +4,7 @@ import extra/tui { Key, Style }
 import ./app { App }
 import ./geometry { Heading }
 import ./map_view
+import ./shops { Kind }
 import ./tools { Pen }
 
 table arrow_key(heading: Heading) -> Key {
@@ -30,6 +31,12 @@ pub fn show(edit app: App) {
   drawing_keys(edit app)
   if ui.is_pressed(:char('q'), help: "quit") { ui.quit() }
   ui.key_help()
+
+  match app.dialog {
+    none => {}
+    some(:shop_menu) => shop_menu(edit app)
+    some(:name(_)) => name_dialog(edit app)
+  }
 }
 
 fn drawing_keys(edit app: App) {
@@ -42,6 +49,33 @@ fn drawing_keys(edit app: App) {
   }
 
   if ui.is_pressed(:char(' ')) or ui.is_pressed(:escape) { app.pen = none }
+  if ui.is_pressed(:char('s'), help: "shop") { app.dialog = :shop_menu }
+  if ui.is_pressed(:char('g'), help: "signal") { app.stamp(:signal) }
+  if ui.is_pressed(:char('c'), help: "crossing") { app.stamp(:crossing) }
+  if ui.is_pressed(:enter, help: "name") { app.begin_naming() }
+}
+
+fn shop_menu(edit app: App) {
+  ui.dialog("shop", "Stamp a shop", width: :fixed(32), () => {
+    for kind in Kind.all {
+      ui.label(" {kind.key}  {kind.icon} {kind.english}")
+      if ui.is_pressed(:char(kind.key)) { app.stamp(:shop(kind)) }
+    }
+
+    if ui.is_pressed(:escape, help: "cancel") { app.dialog = none }
+    ui.key_help()
+  })
+}
+
+fn name_dialog(edit app: App) {
+  ui.dialog("name", "Name, as it's written on the sign", () => {
+    if edit app.dialog is some(:name(typed)) and ui.text_input("name", edit typed) {
+      app.finish_naming()
+    }
+
+    if ui.is_pressed(:escape, help: "cancel") { app.dialog = none }
+    ui.key_help()
+  })
 }
 
 fn status_line(app: App) {
@@ -49,9 +83,13 @@ fn status_line(app: App) {
     return ui.label(app.notice, style: Style { color: :yellow, bold: true })
   }
 
-  if app.pen is some(pen) {
-    ui.label("Pen down: {pen.title}. Space lifts it.", style: Style { bold: true })
+  pen: Text = if app.pen is some(down) {
+    "Pen down: {down.title} (Space lifts it)"
   } else {
-    ui.label("Pen up.")
+    "Pen up"
   }
+
+  ui.label("{pen} | {map_view.describe(app.town.at(app.cursor))}", style: Style {
+    bold: app.pen is not none,
+  })
 }

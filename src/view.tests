@@ -1,6 +1,7 @@
 // A Session runs the view with no terminal.
 import ./geometry { Point }
-import ./town { Refusal, Street, Town }
+import ./shops { Shop }
+import ./town { Refusal, Town }
 
 // In these tests, the characters ← ↑ → ↓ stand for the arrow keys.
 fn keystrokes(keys: Str) -> Text {
@@ -46,4 +47,41 @@ test "the cursor stops at the edge of the sheet, and the screen follows it" {
   var app = App.new(Town.new())
   expect press(edit app, "←".repeat(60) + "↑".repeat(60) + "m").contains("==")
   expect app.cursor == Point { x: 0, y: 0 }
+}
+
+test "signals and crossings go on streets, and a second stamp takes them away" {
+  expect screen_after("mgc").contains("Main road, lit, signal, crossing")
+  expect screen_after("m→c→").contains(" ==||== ")
+  expect screen_after("m→cc→").contains(" ====== ")
+  expect screen_after("g").contains(Refusal.not_a_street.message)
+}
+
+test "a lane that becomes a main road keeps its signal" {
+  expect screen_after("lgm").contains("Main road, lit, signal")
+}
+
+test "a shop is stamped from the menu, and named" {
+  var app = App.new(Town.new())
+  expect press(edit app, "s").contains("convenience store")
+  expect press(edit app, "b\r　キムラヤ \r").contains("🍞 bakery キムラヤ")
+  expect app.town.at(app.cursor) == :shop(Shop { kind: :bakery, name: "キムラヤ" })
+}
+
+test "typing a name doesn't draw, and Esc drops it" {
+  var app = App.new(Town.new())
+  _ = press(edit app, "sb\rxlq→\x1b")
+  expect app.dialog is none and app.pen is none
+  expect app.town.at(app.cursor) == :shop(Shop { kind: :bakery })
+}
+
+test "shops and streets don't overwrite each other" {
+  expect screen_after("lsb").contains(Refusal.occupied.message)
+  expect screen_after("sb←l→→").contains("..🍞..")
+}
+
+test "each shop has its own key, and an icon that fills one square" {
+  for kind in Kind.all {
+    expect tui.display_width(kind.icon) == 2
+    expect Kind.all.count(other => other.key == kind.key) == 1
+  }
 }
