@@ -66,7 +66,7 @@ pub fn App.begin_naming(edit self) {
   if tools.name_at(@town, @cursor) is some(name) {
     @dialog = :name(name)
   } else {
-    @notice = "There's nothing here to name."
+    @notice = "Only a shop or an exit can be named."
   }
 }
 

@@ -12,3 +12,24 @@ pub fn Point.step(self, heading: Heading, squares: Int = 1) -> Point {
     :west => Point { x: @x - squares, y: @y }
   }
 }
+
+pub type Turn = straight | left | right | back
+
+pub table turned(heading: Heading, turn: Turn) -> Heading {
+  :north | :straight => :north
+  :north | :left     => :west
+  :north | :right    => :east
+  :north | :back     => :south
+  :east  | :straight => :east
+  :east  | :left     => :north
+  :east  | :right    => :south
+  :east  | :back     => :west
+  :south | :straight => :south
+  :south | :left     => :east
+  :south | :right    => :west
+  :south | :back     => :north
+  :west  | :straight => :west
+  :west  | :left     => :south
+  :west  | :right    => :north
+  :west  | :back     => :east
+}

@@ -1,6 +1,6 @@
 // Draws the sketch on the terminal. A square is two columns wide, so that it looks square.
 import extra/tui { Color, Frame, Style }
-import ./geometry { Point }
+import ./geometry { Heading, Point }
 import ./town { Square, Street, Town, is_on_sheet }
 
 // The text alone tells squares apart, for a terminal with no colors.
@@ -32,11 +32,24 @@ fn surface_tile(street: Street) -> Tile {
   }
 }
 
+table arrow(heading: Heading) -> Str {
+  :north => "^"
+  :east  => ">"
+  :south => "v"
+  :west  => "<"
+}
+
 fn square_tile(square: Square) -> Tile {
   match square {
     :block => tile("  ", 238, 235)
     :street(street) => street_tile(street)
     :shop(shop) => tile(shop.kind.icon, 231, 235)
+    :station => tile("##", 67, 24)
+    :exit(exit) => {
+      label: Text = if exit.number < 10 { "{exit.number}" } else { "E" }
+      tile(label + arrow(exit.faces), 231, 27)
+    }
+    :school(faces) => tile("S{arrow(faces)}", 231, 160)
   }
 }
 
@@ -52,6 +65,9 @@ pub fn describe(square: Square) -> Text {
       words
     }
     :shop(shop) => "{shop.kind.icon} {shop.kind.english} {shop.name}".trim()
+    :station => "Station"
+    :exit(exit) => "Exit {exit.number} {exit.name}".trim() + ", facing {exit.faces.name}"
+    :school(faces) => "School, with its door to the {faces.name}"
   }
 }
 

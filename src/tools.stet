@@ -1,8 +1,8 @@
 // What each of the receptionist's tools does to the sketch.
 import unicode
-import ./geometry { Point }
+import ./geometry { Heading, Point, Turn, turned }
 import ./shops { Kind, Shop }
-import ./town { Refusal, Street, Town }
+import ./town { Exit, ExitNumber, Refusal, Street, Town }
 
 // A pen marks each square that the cursor moves over.
 pub table Pen | key: Char | title: Str {
@@ -10,14 +10,17 @@ pub table Pen | key: Char | title: Str {
   main_road   | 'm'       | "main road"
   light       | 'n'       | "lit at night"
   darken      | 'd'       | "dark at night"
+  station     | 't'       | "station"
   eraser      | 'x'       | "erase"
 }
 
 pub fn draw(edit town: Town, point: Point, pen: Pen) {
   match (pen, town.at(point)) {
     (:eraser, _) => town.put(point, :block)
-    (:lane, :block) => town.put(point, :street(Street {}))
-    (:main_road, :block) => town.put(point, :street(Street { is_main: true, is_lit: true }))
+    (:station, :block) => town.put(point, :station)
+    (:lane, :block | :station) => town.put(point, :street(Street {}))
+    (:main_road, :block | :station) =>
+      town.put(point, :street(Street { is_main: true, is_lit: true }))
 
     // A lane that's drawn across a main road mustn't cut a gap in it, or evening routes would
     // slip through.
@@ -27,14 +30,56 @@ pub fn draw(edit town: Town, point: Point, pen: Pen) {
     }
     (:light, :street(street)) => town.put(point, :street(Street { ..street, is_lit: true }))
     (:darken, :street(street)) => town.put(point, :street(Street { ..street, is_lit: false }))
-    (:lane | :main_road | :light | :darken, _) => {}
+    (:lane | :main_road | :light | :darken | :station, _) => {}
+  }
+
+  // An exit or the school is often stamped before the street that it opens onto.
+  if not town.is_street(point) { return }
+  for heading in Heading.all {
+    neighbor = point.step(heading)
+    if door_at(town, neighbor) is some(faces) and not town.is_street(neighbor.step(faces)) {
+      set_door(edit town, neighbor, turned(heading, :back))
+    }
   }
 }
 
-// A stamp marks only the square under the cursor.
-pub type Stamp = signal | crossing | shop(Kind)
+fn door_at(town: Town, point: Point) -> Heading? {
+  match town.at(point) {
+    :exit(exit) => exit.faces
+    :school(faces) => faces
+    else => none
+  }
+}
 
-// Stamping a signal or a crossing a second time takes it away.
+fn set_door(edit town: Town, point: Point, faces: Heading) {
+  match town.at(point) {
+    :exit(exit) => town.put(point, :exit(Exit { ..exit, faces }))
+    :school(_) => town.put(point, :school(faces))
+    else => {}
+  }
+}
+
+// Returns the next heading clockwise that leads to a street, or else just the next heading.
+fn next_door(town: Town, point: Point, after: Heading) -> Heading {
+  for turn in [Turn.right, Turn.back, Turn.left, Turn.straight] {
+    if town.is_street(point.step(turned(after, turn))) { return turned(after, turn) }
+  }
+
+  turned(after, :right)
+}
+
+fn unused_exit_number(town: Town) -> ExitNumber {
+  used = Set.of(town.exits().map(((_, exit)) => Int(exit.number)))
+  var number = 1
+  while used.has(number) { number += 1 }
+  number  // There's a free square for the new exit, so there's a free number too.
+}
+
+// A stamp marks only the square under the cursor.
+pub type Stamp = signal | crossing | shop(Kind) | exit | school
+
+// Stamping a signal or a crossing a second time takes it away, and stamping an exit or the school
+// a second time turns its door.
 pub fn stamp(edit town: Town, point: Point, chosen: Stamp) {
   match (chosen, town.at(point)) {
     (:signal, :street(street)) => {
@@ -44,9 +89,19 @@ pub fn stamp(edit town: Town, point: Point, chosen: Stamp) {
       town.put(point, :street(Street { ..street, has_crossing: not street.has_crossing }))
     }
     (:signal | :crossing, _) => fail Refusal.not_a_street
-    (:shop(kind), :block) => town.put(point, :shop(Shop { kind }))
+    (:shop(kind), :block | :station) => town.put(point, :shop(Shop { kind }))
     (:shop(kind), :shop(shop)) => town.put(point, :shop(Shop { ..shop, kind }))
-    (:shop(_), _) => fail Refusal.occupied
+    (:exit, :block | :station) => {
+      town.put(point, :exit(Exit {
+        number: unused_exit_number(town),
+        faces: next_door(town, point, :west),
+      }))
+    }
+    (:school, :block) => town.put(point, :school(next_door(town, point, :west)))
+    (:exit, :exit(Exit { faces, .. })) | (:school, :school(faces)) => {
+      set_door(edit town, point, next_door(town, point, faces))
+    }
+    (:shop(_) | :exit | :school, _) => fail Refusal.occupied
   }
 }
 
@@ -54,7 +109,8 @@ pub fn stamp(edit town: Town, point: Point, chosen: Stamp) {
 pub fn name_at(town: Town, point: Point) -> Text? {
   match town.at(point) {
     :shop(shop) => shop.name
-    :block | :street(_) => none
+    :exit(exit) => exit.name
+    :block | :street(_) | :station | :school(_) => none
   }
 }
 
@@ -62,6 +118,7 @@ pub fn rename(edit town: Town, point: Point, typed: Str) {
   name = unicode.trim(typed)
   match town.at(point) {
     :shop(shop) => town.put(point, :shop(Shop { ..shop, name }))
-    :block | :street(_) => {}
+    :exit(exit) => town.put(point, :exit(Exit { ..exit, name }))
+    :block | :street(_) | :station | :school(_) => {}
   }
 }

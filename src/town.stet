@@ -12,7 +12,14 @@ pub data Street {
   has_crossing: Bool = false,
 }
 
-pub type Square = block | street(Street) | shop(Shop)
+// `faces` is the heading of someone who walks out. The name is empty if the exit goes by its
+// number.
+pub data Exit { number: ExitNumber, name: Text = "", faces: Heading }
+
+pub type ExitNumber = Int where 1 <= it <= sheet_size * sheet_size
+
+// The school holds the way that its door faces. The station is only scenery.
+pub type Square = block | street(Street) | shop(Shop) | station | exit(Exit) | school(Heading)
 
 pub table Refusal | message: Str {
   off_sheet       | "That's off the edge of the sheet."
@@ -38,6 +45,26 @@ pub fn Town.street_at(self, point: Point) -> Street? {
 
 pub fn Town.is_street(self, point: Point) -> Bool { @street_at(point) is not none }
 
+// Returns where the school is, and the way that its door faces.
+pub fn Town.school(self) -> (Point, Heading)? {
+  for point, square in @squares {
+    if square is :school(faces) { return (point, faces) }
+  }
+
+  none
+}
+
+// Returns each exit and where it is, in the order of their numbers.
+pub fn Town.exits(self) -> List<(Point, Exit)> {
+  var found = List<(Point, Exit)>()
+  for point, square in @squares {
+    if square is :exit(exit) { found.push((point, exit)) }
+  }
+
+  found.sort_by(((_, exit)) => exit.number)
+  found
+}
+
 // Returns whether a street at `point` would complete a patch of two streets by two.
 fn Town.would_widen_street(self, point: Point) -> Bool {
   [Heading.north, Heading.south].any(vertical => [Heading.east, Heading.west].any(horizontal => {
@@ -47,9 +74,14 @@ fn Town.would_widen_street(self, point: Point) -> Bool {
   }))
 }
 
-// Every change to the sketch comes through here.
+// Every change to the sketch comes through here. There's one school, so putting it down again
+// moves it.
 pub fn Town.put(edit self, point: Point, take square: Square) {
   if not is_on_sheet(point) { fail Refusal.off_sheet }
   if square is :street(_) and @would_widen_street(point) { fail Refusal.too_wide }
+  if square is :school(_) and @school() is some((old_place, _)) {
+    _ = @squares.swap_remove(old_place)
+  }
+
   if square is :block { _ = @squares.swap_remove(point) } else { @squares[point] = square }
 }

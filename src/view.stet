@@ -52,6 +52,8 @@ fn drawing_keys(edit app: App) {
   if ui.is_pressed(:char('s'), help: "shop") { app.dialog = :shop_menu }
   if ui.is_pressed(:char('g'), help: "signal") { app.stamp(:signal) }
   if ui.is_pressed(:char('c'), help: "crossing") { app.stamp(:crossing) }
+  if ui.is_pressed(:char('e'), help: "exit") { app.stamp(:exit) }
+  if ui.is_pressed(:char('k'), help: "school") { app.stamp(:school) }
   if ui.is_pressed(:enter, help: "name") { app.begin_naming() }
 }
 

@@ -85,3 +85,26 @@ test "each shop has its own key, and an icon that fills one square" {
     expect Kind.all.count(other => other.key == kind.key) == 1
   }
 }
+
+test "an exit opens onto a street, and another stamp turns it to the next one" {
+  expect screen_after("l ↑e").contains("Exit 1, facing south")
+  expect screen_after("l ↑↑l ↓e").contains("Exit 1, facing north")
+  expect screen_after("l ↑↑l ↓ee").contains("Exit 1, facing south")
+  expect screen_after("l ↑ee").contains("Exit 1, facing south")
+}
+
+test "a door that faces no street turns to the first one that's drawn beside it" {
+  expect screen_after("el→→→ →k").contains(" 1>......S< ")
+  expect screen_after("e→l ←←l").contains(" ..1>.. ")
+}
+
+test "exits take the lowest number that's free, and can be named" {
+  expect screen_after("t→→ e←e←e→x e").contains(" 3^2^1^ ")
+  expect screen_after("e\rNorth Exit\r").contains("Exit 1 North Exit")
+}
+
+test "stamping the school again moves it" {
+  var app = App.new(Town.new())
+  _ = press(edit app, "k→→k")
+  expect app.town.squares.size == 1 and app.town.school()?.0 == app.cursor
+}
