@@ -2,13 +2,16 @@
 // screen or about files.
 import ./geometry { Heading, Point }
 import ./tools { Pen, Stamp }
-import ./town { Town, is_on_sheet, sheet_size }
+import ./town { Refusal, Square, Town, is_on_sheet, sheet_size }
 
 // The sheet scrolls when the cursor comes this close to the edge of the screen.
 const scroll_margin = 3
 
 // `name` holds what has been typed so far.
 pub type Dialog = shop_menu | name(Text)
+
+// Where the cursor was for one edit, and what the squares that it changed held before.
+pub data Undo { cursor: Point, squares: List<(Point, Square)> }
 
 pub data App {
   town: Town,
@@ -17,6 +20,7 @@ pub data App {
   center: Point,
   pen: Pen? = none,
   dialog: Dialog? = none,
+  history: List<Undo> = [],
   // Why the last key did nothing, or news of what it did.
   notice: Text = "",
 }
@@ -54,12 +58,12 @@ pub fn App.choose_pen(edit self, pen: Pen) {
 
 fn App.draw(edit self) {
   pen = @pen else return
-  tools.draw(edit @town, @cursor, pen) catch refusal { @notice = refusal.message }
+  @change((edit town, cursor) => tools.draw(edit town, cursor, pen))
 }
 
 pub fn App.stamp(edit self, stamp: Stamp) {
   @dialog = none
-  tools.stamp(edit @town, @cursor, stamp) catch refusal { @notice = refusal.message }
+  @change((edit town, cursor) => tools.stamp(edit town, cursor, stamp))
 }
 
 pub fn App.begin_naming(edit self) {
@@ -72,5 +76,32 @@ pub fn App.begin_naming(edit self) {
 
 pub fn App.finish_naming(edit self) {
   some(:name(typed)) = @dialog.take() else return
-  tools.rename(edit @town, @cursor, typed) catch refusal { @notice = refusal.message }
+  @change((edit town, cursor) => tools.rename(edit town, cursor, typed))
+}
+
+// Uses a tool at the cursor, in a way that can be undone.
+fn App.change(edit self, use_tool: fn(edit Town, Point) fails Refusal) {
+  var changed = copy @town
+  use_tool(edit changed, @cursor) catch refusal {
+    @notice = refusal.message
+    return
+  }
+
+  squares = changed.changes_back_to(@town)
+  if squares.is_empty() { return }
+  @history.push(Undo { cursor: @cursor, squares })
+  @town = changed
+}
+
+pub fn App.undo(edit self) {
+  @pen = none
+  last = @history.pop() else {
+    @notice = "There's nothing to undo."
+    return
+  }
+
+  @cursor = last.cursor
+  for (point, square) in last.squares {
+    @town.put(point, square) catch _ { panic("the sketch held this square before") }
+  }
 }

@@ -65,6 +65,21 @@ pub fn Town.exits(self) -> List<(Point, Exit)> {
   found
 }
 
+// Returns what `earlier` holds at each point where the two differ.
+pub fn Town.changes_back_to(self, earlier: Town) -> List<(Point, Square)> {
+  var changes = @squares.filter_map((point, _) => if earlier.squares.has(point) {
+    none
+  } else {
+    (point, Square.block)
+  })
+
+  for point, square in earlier.squares {
+    if @at(point) != square { changes.push((point, square)) }
+  }
+
+  changes
+}
+
 // Returns whether a street at `point` would complete a patch of two streets by two.
 fn Town.would_widen_street(self, point: Point) -> Bool {
   [Heading.north, Heading.south].any(vertical => [Heading.east, Heading.west].any(horizontal => {

@@ -54,6 +54,7 @@ fn drawing_keys(edit app: App) {
   if ui.is_pressed(:char('c'), help: "crossing") { app.stamp(:crossing) }
   if ui.is_pressed(:char('e'), help: "exit") { app.stamp(:exit) }
   if ui.is_pressed(:char('k'), help: "school") { app.stamp(:school) }
+  if ui.is_pressed(:char('u'), help: "undo") { app.undo() }
   if ui.is_pressed(:enter, help: "name") { app.begin_naming() }
 }
 

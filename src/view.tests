@@ -108,3 +108,9 @@ test "stamping the school again moves it" {
   _ = press(edit app, "k→→k")
   expect app.town.squares.size == 1 and app.town.school()?.0 == app.cursor
 }
+
+test "undo lifts the pen, and goes back to where the edit was" {
+  expect screen_after("l→→u←←").contains(" .... ")
+  expect screen_after("k→→ku←←").contains("School")
+  expect screen_after("u").contains("nothing to undo")
+}
