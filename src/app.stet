@@ -23,11 +23,15 @@ pub data App {
   history: List<Undo> = [],
   // Why the last key did nothing, or news of what it did.
   notice: Text = "",
+  // Why the last save failed, if it did.
+  save_error: Text? = none,
 }
 
 pub fn App.new(take town: Town) -> App {
-  middle = Point { x: sheet_size / 2, y: sheet_size / 2 }
-  App { town, cursor: middle, center: middle }
+  start = town.school()?.0
+    else town.squares.keys().first()
+    else Point { x: sheet_size / 2, y: sheet_size / 2 }
+  App { town, cursor: start, center: start }
 }
 
 // Scrolls no further than it takes to show the cursor, in a window of this many squares.

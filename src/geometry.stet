@@ -1,8 +1,11 @@
 // Places and directions on the sketch. North is up, so x grows eastward and y southward.
+import json { Json }
 
 pub data Point { x: Int, y: Int }
 
 pub type Heading = north | east | south | west
+
+pub Heading is Json
 
 pub fn Point.step(self, heading: Heading, squares: Int = 1) -> Point {
   match heading {

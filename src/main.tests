@@ -1,35 +1,66 @@
 // These tests run the real main on a fake terminal. Time is simulated, so waiting takes no time.
 import sockets { FakeSignals }
-import system { FakeEnv, FakeLog, FakeStdin, FakeStdout }
+import system { FakeDisk, FakeEnv, FakeLog, FakeStdin, FakeStdout }
 import unix { FakeTerminal }
 
-with Env = FakeEnv.new(),
+with Env = FakeEnv { vars: Map(), arguments: ["way.json"] },
+  Fs, Disk, FileInfo, FileControl = FakeDisk.new(),
   Log = FakeLog.new(),
   Signals = FakeSignals.new(),
   Stdin = FakeStdin { input: [], stays_open: true },
   Stdout, Console = FakeStdout.new(),
   Terminal = FakeTerminal.new()
 
-test "q quits, and the terminal is put back" {
-  // If the q were lost, the program would rightly keep running.
+fn saved_squares() -> Int { SketchFile.open("way.json").saved.squares.size }
+
+test "q saves and quits, and the next run carries on" {
+  run_as_written()  // If the q were lost, the program would rightly keep running.
+  Stdin.after(1s, "m\x1b[Cq")
+  expect main() == 0 and Terminal.mode is :normal
+  expect saved_squares() == 2
+
+  Stdin.after(1s, "\x1b[Aeq")
+  expect main() == 0 and saved_squares() == 3
+}
+
+test "the sketch is saved while the program is still running" {
   run_as_written()
   Stdin.after(1s, "l")
-  Stdin.after(2s, "q")
-  expect main() == 0 and Terminal.mode is :normal
-  expect Stdout.out.contains("Pen down")
+  Stdin.after(2s, "x")
+  Stdin.after(3s, "q")
+  expect main() == 0 and saved_squares() == 0
+  expect Fs.files.has("way.json")
 }
 
-test "Ctrl-C isn't a success" {
+test "Ctrl-C saves, but isn't a success" {
   run_as_written()
-  Stdin.after(1s, "\x03")
-  expect main() == 130
+  Stdin.after(1s, "l\x03")
+  expect main() == 130 and saved_squares() == 1
 }
 
-test "the terminal is put back after SIGTERM" {
-  run_as_written()  // If the signal were lost, the program would rightly keep running.
-  Signals.after(1s, :term)
+test "SIGTERM saves, and the terminal is put back" {
+  run_as_written()
+  Stdin.after(1s, "l")
+  Signals.after(1100ms, :term)
   _ = main()
   expect Terminal.mode is :normal and Signals.exit_signal == :term
+  expect saved_squares() == 1
+}
+
+test "a sketch that can't be saved is reported at once, and printed at the end" {
+  run_as_written()
+  Fs.free_bytes = 0
+  Stdin.after(1s, "k")
+  Stdin.after(2s, "q")
+  expect main() == 1
+  expect Stdout.out.contains("NOT SAVED") and Stdout.out.contains(`"school"`)
+}
+
+test "a file that isn't a sketch is left alone" {
+  run_as_written()
+  Fs.files["way.json"] = copy "shopping list".bytes
+  expect main() == 1 and Fs.files["way.json"] == "shopping list"
+  expect Log.lines.any(line => line.contains("it isn't a sketch"))
 }
 
 test "it says so if there's no terminal" {

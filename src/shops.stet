@@ -1,4 +1,5 @@
 // The shops and other buildings that can serve as landmarks.
+import json { Json }
 
 // `key` chooses the kind from the menu of stamps. Each icon is two columns wide.
 pub table Kind      | key: Char | icon: Str | english: Str {
@@ -18,3 +19,5 @@ pub table Kind      | key: Char | icon: Str | english: Str {
 
 // The name is empty if the shop hasn't been given one.
 pub data Shop { kind: Kind, name: Text = "" }
+
+pub Shop is Json

@@ -1,4 +1,5 @@
 // The sketch of the neighborhood: a sheet of squares, each of which is a street or part of a block.
+import json { Json }
 import ./geometry { Heading, Point }
 import ./shops { Shop }
 
@@ -20,6 +21,8 @@ pub type ExitNumber = Int where 1 <= it <= sheet_size * sheet_size
 
 // The school holds the way that its door faces. The station is only scenery.
 pub type Square = block | street(Street) | shop(Shop) | station | exit(Exit) | school(Heading)
+
+pub Square is Json
 
 pub table Refusal | message: Str {
   off_sheet       | "That's off the edge of the sheet."

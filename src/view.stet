@@ -27,6 +27,10 @@ pub fn show(edit app: App) {
     ui.canvas((edit frame) => map_view.draw_sketch(edit frame, app.town, app.center, app.cursor))
   }))
 
+  if app.save_error is some(reason) {
+    ui.label("NOT SAVED: {reason}", style: Style { color: :red, bold: true })
+  }
+
   status_line(app)
   drawing_keys(edit app)
   if ui.is_pressed(:char('q'), help: "quit") { ui.quit() }
