@@ -36,3 +36,11 @@ pub table turned(heading: Heading, turn: Turn) -> Heading {
   :west  | :right    => :north
   :west  | :back     => :east
 }
+
+// A side as the walker sees it.
+pub type Side = left | right
+
+pub table Side.turn(self) -> Turn {
+  :left  => :left
+  :right => :right
+}

@@ -24,6 +24,8 @@ pub type Square = block | street(Street) | shop(Shop) | station | exit(Exit) | s
 
 pub Square is Json
 
+pub fn Square.is_main_road(self) -> Bool { self is :street(street) and street.is_main }
+
 pub table Refusal | message: Str {
   off_sheet       | "That's off the edge of the sheet."
   too_wide        | "Streets are one square wide, so that their corners can be counted."
@@ -33,6 +35,7 @@ pub table Refusal | message: Str {
 
 // A square that isn't in `squares` is a block.
 pub type Town { pub readonly squares: Map<Point, Square> = Map() }
+  claim every point, _ in @squares { is_on_sheet(point) }
 
 pub Town is Equal
 

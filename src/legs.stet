@@ -1,0 +1,147 @@
+// Where a walker may go next. A route is made of legs, each of which is a straight walk that ends
+// in a turn, a crossing or the school's door.
+//
+// A main road has a pavement on each side, so a walker is always on her street's left or right.
+// That's how a route that joins a main road from the south and leaves it to the north is known to
+// have crossed it.
+import ./geometry { Heading, Point, Side, Turn, turned }
+import ./rules
+import ./town { Square, Town }
+
+pub type Time = day | evening
+
+// A walker who is about to leave the square `at`.
+pub data Stance { at: Point, heading: Heading, side: Side }
+
+pub data Leg {
+  start: Stance,
+  // How many squares she walks.
+  length: Int,
+  turn: Turn,
+  side_after: Side,
+  // How many main roads she crosses in the last square. She crosses none before it.
+  roads_crossed: Int,
+}
+
+pub fn Leg.corner(self) -> Point { @start.at.step(@start.heading, @length) }
+
+pub fn Leg.end(self) -> Stance {
+  Stance { at: @corner(), heading: turned(@start.heading, @turn), side: @side_after }
+}
+
+// Returns the point that's so many squares ahead of her, and so many to her right.
+pub fn Stance.point(self, ahead: Int, right: Int) -> Point {
+  @at.step(@heading, ahead).step(turned(@heading, :right), right)
+}
+
+pub fn look(town: Town, from: Stance, ahead: Int, right: Int) -> Square {
+  claim result == rules.seen(town, from, ahead, right)
+
+  town.at(from.point(ahead, right))
+}
+
+// Returns whether one step from `at` with this heading goes in at the school's door.
+pub fn enters_school(town: Town, at: Point, heading: Heading) -> Bool {
+  town.at(at.step(heading)) is :school(faces) and faces == turned(heading, :back)
+}
+
+// The ways in which a main road runs out of a square, as a walker who is entering it sees them.
+data Roads { back: Bool = false, left: Bool = false, ahead: Bool = false, right: Bool = false }
+
+// A real road doesn't stop where the pen did, so nobody may walk around its last square. It's taken
+// to run straight on.
+fn roads_at(town: Town, start: Stance, length: Int) -> Roads {
+  if not look(town, start, length, 0).is_main_road() { return Roads {} }
+  back = look(town, start, length - 1, 0).is_main_road()
+  left = look(town, start, length, -1).is_main_road()
+  ahead = look(town, start, length + 1, 0).is_main_road()
+  right = look(town, start, length, 1).is_main_road()
+  Roads {
+    back: back or not (left or right),
+    left: left or not (back or ahead),
+    ahead: ahead or not (left or right),
+    right: right or not (back or ahead),
+  }
+}
+
+// Numbers the four corners of a square clockwise, from the one that's back and to the left.
+table corner_left_from(turn: Turn, side: Side) -> Int {
+  :left     | :left  => 0
+  :left     | :right => 1
+  :straight | :left  => 1
+  :straight | :right => 2
+  :right    | :left  => 2
+  :right    | :right => 3
+  :back     | :left  => 3
+  :back     | :right => 0
+}
+
+// Returns how many roads lie between the first corner and this one, going clockwise.
+fn Roads.before(self, corner: Int) -> Int {
+  Int(corner >= 1 and @left) + Int(corner >= 2 and @ahead) + Int(corner >= 3 and @right)
+}
+
+// She goes around the square whichever way has fewer roads.
+fn Roads.crossed(self, side: Side, turn: Turn, side_after: Side) -> Int {
+  entered = if side is :left { 0 } else { 3 }
+  one_way = (@before(corner_left_from(turn, side_after)) - @before(entered)).abs()
+  min(one_way, @before(3) + Int(@back) - one_way)
+}
+
+// Returns how many main roads she crosses if she makes this turn after `length` squares.
+fn roads_crossed_at(town: Town, start: Stance, length: Int, turn: Turn, side_after: Side) -> Int {
+  claim (result > 0) == rules.must_cross(town, start, length, turn, side_after)
+
+  roads_at(town, start, length).crossed(start.side, turn, side_after)
+}
+
+// Returns the ways in which a leg of this length may end.
+fn endings(town: Town, start: Stance, length: Int, may_cross: Bool) -> List<Leg> {
+  claim every leg in result {
+    leg.start == start
+      and leg.length == length
+      and (leg.roads_crossed > 0) == rules.must_cross(town, start, length, leg.turn, leg.side_after)
+      and (leg.roads_crossed <= 0 or may_cross)
+  }
+
+  at = start.at.step(start.heading, length)
+  var legs = List<Leg>()
+  for turn in Turn.all {
+    heading = turned(start.heading, turn)
+    arrives = enters_school(town, at, heading)
+    if not (arrives or town.is_street(at.step(heading))) { continue }
+
+    for side_after in Side.all {
+      roads_crossed = roads_crossed_at(town, start, length, turn, side_after)
+      is_allowed = if roads_crossed > 0 { may_cross } else { arrives or turn is :left | :right }
+      if is_allowed {
+        legs.push(Leg { start, length, turn, side_after, roads_crossed })
+      }
+    }
+  }
+
+  legs
+}
+
+// Returns the legs that a walker may take from `start` at this time of day.
+pub fn legs_from(town: Town, time: Time, start: Stance) -> List<Leg> {
+  claim every leg in result { leg.start == start and rules.is_safe(town, time, leg) }
+
+  var legs = List<Leg>(), length = 0
+  loop {
+    invariant length >= 0
+      and every leg in legs { leg.start == start and rules.is_safe(town, time, leg) }
+    invariant every n in 1..=length { rules.is_walkable(rules.seen(town, start, n, 0), time) }
+    invariant every n in 1..=length { not rules.must_cross(town, start, n, :straight, start.side) }
+
+    length += 1
+    :street(street) = look(town, start, length, 0) else break
+    if time is :evening and not street.is_lit { break }
+    legs.append(endings(town, start, length, may_cross: time is :day or street.has_crossing))
+
+    // To go on would be a crossing, which needs a direction of its own.
+    if roads_crossed_at(town, start, length, :straight, start.side) > 0 { break }
+  }
+
+  legs
+}

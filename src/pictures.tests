@@ -1,0 +1,47 @@
+// Builds a sketch from a picture, with one character for each square.
+//
+//   :  a lit lane     =  a lit main road     #  a main road's crossing     1 to 9  an exit
+//   .  a dark lane    -  a dark main road    *  a main road's signal       S  the school
+//   !  a lit lane's signal                   %  both                       a to z  a shop, by its key
+//
+// A door opens onto the first street that's beside it, clockwise from north.
+import ./geometry { Heading, Point }
+import ./shops { Kind, Shop }
+import ./town { Exit, Square, Street, Town }
+
+table street_for(symbol: Char) -> Street? {
+  '.'  => Street {}
+  ':'  => Street { is_lit: true }
+  '!'  => Street { is_lit: true, has_signal: true }
+  '-'  => Street { is_main: true }
+  '='  => Street { is_main: true, is_lit: true }
+  '#'  => Street { is_main: true, is_lit: true, has_crossing: true }
+  '*'  => Street { is_main: true, is_lit: true, has_signal: true }
+  '%'  => Street { is_main: true, is_lit: true, has_signal: true, has_crossing: true }
+  else => none
+}
+
+fn building_for(symbol: Char, faces: Heading) -> Square? {
+  if symbol == 'S' { return :school(faces) }
+  if symbol.to_digit(10) is some(number) { return :exit(Exit { number, faces }) }
+  :shop(Shop { kind: try Kind.all.first_where(kind => kind.key == symbol) })
+}
+
+pub fn town_of(rows: [Str]) -> Town {
+  var town = Town.new()
+  for y, row in rows {
+    for x, symbol in row.char_list() {
+      if street_for(symbol) is some(street) { town.put(Point { x, y }, :street(street)) }
+    }
+  }
+
+  for y, row in rows {
+    for x, symbol in row.char_list() {
+      point = Point { x, y }
+      faces = Heading.all.first_where(heading => town.is_street(point.step(heading))) else :north
+      if building_for(symbol, faces) is some(building) { town.put(point, building) }
+    }
+  }
+
+  town
+}

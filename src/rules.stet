@@ -1,0 +1,73 @@
+// The rules that every route keeps, for claims. They're written apart from the code, and work out
+// left, right and distances from the map's x and y for themselves.
+import ./geometry { Point, Side, Turn }
+import ./legs { Leg, Stance, Time }
+import ./town { Square, Town, sheet_size }
+
+spec fn square_at(town: Town, x: Int, y: Int) -> Square {
+  if 0 <= x < sheet_size and 0 <= y < sheet_size {
+    town.squares.get(Point { x, y }) else :block
+  } else {
+    :block
+  }
+}
+
+// The square that's so many squares ahead of a walker, and so many to her right.
+pub spec fn seen(town: Town, from: Stance, ahead: Int, right: Int) -> Square {
+  match from.heading {
+    :north => square_at(town, from.at.x + right, from.at.y - ahead)
+    :east => square_at(town, from.at.x + ahead, from.at.y + right)
+    :south => square_at(town, from.at.x - right, from.at.y + ahead)
+    :west => square_at(town, from.at.x - ahead, from.at.y - right)
+  }
+}
+
+pub spec fn is_walkable(square: Square, time: Time) -> Bool {
+  square is :street(street) and (time is :day or street.is_lit)
+}
+
+spec fn is_main(square: Square) -> Bool { square is :street(street) and street.is_main }
+
+// Whether a walker has to step over a main road in the square `n` ahead of her, if she makes this
+// turn there and comes out on `side_after`.
+pub spec fn must_cross(town: Town, from: Stance, n: Int, turn: Turn, side_after: Side) -> Bool {
+  if not is_main(seen(town, from, n, 0)) { return false }
+
+  // These are the sides of the square through which the road runs. Where it ends, it runs on.
+  runs_along = is_main(seen(town, from, n - 1, 0)) or is_main(seen(town, from, n + 1, 0))
+  runs_across = is_main(seen(town, from, n, -1)) or is_main(seen(town, from, n, 1))
+  back = is_main(seen(town, from, n - 1, 0)) or not runs_across
+  ahead = is_main(seen(town, from, n + 1, 0)) or not runs_across
+  left = is_main(seen(town, from, n, -1)) or not runs_along
+  right = is_main(seen(town, from, n, 1)) or not runs_along
+
+  // She has to cross if both ways around the square are cut by the road.
+  (near, far) = if from.side is :left { (left, right) } else { (right, left) }
+  turns_near = if from.side is :left { turn is :left } else { turn is :right }
+  turns_far = if from.side is :left { turn is :right } else { turn is :left }
+  keeps_side = side_after == from.side
+  if turns_near and keeps_side or turn is :back and not keeps_side {
+    false
+  } else if turns_near or turn is :straight and keeps_side {
+    near and (back or far or ahead)
+  } else if turn is :straight or turns_far and keeps_side {
+    (near or ahead) and (back or far)
+  } else {
+    back and (near or ahead or far)
+  }
+}
+
+// The leg stays on streets, which are lit if it's evening. It crosses a main road only in its last
+// square, says so if it does, and in the evening does that only at a marked crossing.
+pub spec fn is_safe(town: Town, time: Time, leg: Leg) -> Bool {
+  crosses = must_cross(town, leg.start, leg.length, leg.turn, leg.side_after)
+  is_marked = seen(town, leg.start, leg.length, 0) is :street(street) and street.has_crossing
+
+  leg.length >= 1
+    and every n in 1..=leg.length { is_walkable(seen(town, leg.start, n, 0), time) }
+    and every n in 1..leg.length {
+      not must_cross(town, leg.start, n, :straight, leg.start.side)
+    }
+    and crosses == (leg.roads_crossed > 0)
+    and (time is :day or not crosses or is_marked)
+}
