@@ -38,9 +38,7 @@ pub table turned(heading: Heading, turn: Turn) -> Heading {
 }
 
 // A side as the walker sees it.
-pub type Side = left | right
-
-pub table Side.turn(self) -> Turn {
-  :left  => :left
-  :right => :right
+pub table Side | rightward: Int {
+  left         | -1
+  right        | 1
 }

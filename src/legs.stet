@@ -26,6 +26,8 @@ pub data Leg {
 pub fn Leg.corner(self) -> Point { @start.at.step(@start.heading, @length) }
 
 pub fn Leg.end(self) -> Stance {
+  claim rules.leads_to(self, result)
+
   Stance { at: @corner(), heading: turned(@start.heading, @turn), side: @side_after }
 }
 
@@ -40,9 +42,17 @@ pub fn look(town: Town, from: Stance, ahead: Int, right: Int) -> Square {
   town.at(from.point(ahead, right))
 }
 
+pub fn is_open(town: Town, from: Stance, ahead: Int, right: Int) -> Bool {
+  look(town, from, ahead, right) is :street(_)
+}
+
 // Returns whether one step from `at` with this heading goes in at the school's door.
 pub fn enters_school(town: Town, at: Point, heading: Heading) -> Bool {
   town.at(at.step(heading)) is :school(faces) and faces == turned(heading, :back)
+}
+
+pub fn Leg.arrives(self, town: Town) -> Bool {
+  enters_school(town, @corner(), turned(@start.heading, @turn))
 }
 
 // The ways in which a main road runs out of a square, as a walker who is entering it sees them.

@@ -5,7 +5,8 @@
 //   !  a lit lane's signal                   %  both                       a to z  a shop, by its key
 //
 // A door opens onto the first street that's beside it, clockwise from north.
-import ./geometry { Heading, Point }
+import ./geometry { Heading, Point, Turn }
+import ./legs { Leg, Stance }
 import ./shops { Kind, Shop }
 import ./town { Exit, Square, Street, Town }
 
@@ -44,4 +45,10 @@ pub fn town_of(rows: [Str]) -> Town {
   }
 
   town
+}
+
+// A leg that heads east from the start of a picture's second row.
+pub fn leg_east(length: Int, turn: Turn, roads_crossed: Int = 0) -> Leg {
+  start = Stance { at: Point { x: 0, y: 1 }, heading: :east, side: :left }
+  Leg { start, length, turn, side_after: :left, roads_crossed }
 }

@@ -1,8 +1,39 @@
 // The rules that every route keeps, for claims. They're written apart from the code, and work out
 // left, right and distances from the map's x and y for themselves.
-import ./geometry { Point, Side, Turn }
+import ./cues { Cue, Feature }
+import ./geometry { Heading, Point, Side, Turn }
 import ./legs { Leg, Stance, Time }
 import ./town { Square, Town, sheet_size }
+
+// One step on the map, where x grows eastward and y southward.
+spec fn vector(heading: Heading) -> (Int, Int) {
+  match heading {
+    :north => (0, -1)
+    :east => (1, 0)
+    :south => (0, 1)
+    :west => (-1, 0)
+  }
+}
+
+// Whether this turn takes a walker from one heading to the other.
+spec fn is_turn(before: Heading, turn: Turn, after: Heading) -> Bool {
+  (x, y) = vector(before)
+  vector(after) == match turn {
+    :straight => (x, y)
+    :left => (y, -x)
+    :right => (-y, x)
+    :back => (-x, -y)
+  }
+}
+
+// Whether a walker who walks the leg and makes its turn is then standing like this.
+pub spec fn leads_to(leg: Leg, next: Stance) -> Bool {
+  (x, y) = vector(leg.start.heading)
+  next.at.x == leg.start.at.x + x * leg.length
+    and next.at.y == leg.start.at.y + y * leg.length
+    and is_turn(leg.start.heading, leg.turn, next.heading)
+    and next.side == leg.side_after
+}
 
 spec fn square_at(town: Town, x: Int, y: Int) -> Square {
   if 0 <= x < sheet_size and 0 <= y < sheet_size {
@@ -70,4 +101,43 @@ pub spec fn is_safe(town: Town, time: Time, leg: Leg) -> Bool {
     }
     and crosses == (leg.roads_crossed > 0)
     and (time is :day or not crosses or is_marked)
+}
+
+// Whether the square is the school, with its door facing this way from the walker's heading.
+spec fn is_school(square: Square, heading: Heading, facing: Turn) -> Bool {
+  square is :school(faces) and is_turn(heading, facing, faces)
+}
+
+// Whether a walker notices the feature in the square that's `n` ahead of her.
+pub spec fn shows(town: Town, from: Stance, n: Int, feature: Feature) -> Bool {
+  (behind, here, ahead) =
+    (seen(town, from, n - 1, 0), seen(town, from, n, 0), seen(town, from, n + 1, 0))
+  (left, right) = (seen(town, from, n, -1), seen(town, from, n, 1))
+  match feature {
+    :exit_door => behind is :exit(_)
+    :school_door => {
+      is_school(left, from.heading, :right)
+        or is_school(ahead, from.heading, :back)
+        or is_school(right, from.heading, :left)
+    }
+    :main_road => is_main(here) and not is_main(behind)
+    :crossing => here is :street(street) and street.has_crossing
+    :bend => ahead is not :street(_) and (left is :street(_)) != (right is :street(_))
+    :street_end => ahead is not :street(_)
+    :signal => here is :street(street) and street.has_signal
+    :corner(:left) => left is :street(_)
+    :corner(:right) => right is :street(_)
+  }
+}
+
+// How many times she notices the feature in her next `n` squares.
+pub spec fn sightings(town: Town, from: Stance, n: Int, feature: Feature) -> Int {
+  if n <= 0 { return 0 }
+  sightings(town, from, n - 1, feature) + if shows(town, from, n, feature) { 1 } else { 0 }
+}
+
+// A walker who counts the cue's feature reaches its count in the leg's last square, and no sooner.
+pub spec fn ends_at_cue(town: Town, leg: Leg, cue: Cue) -> Bool {
+  shows(town, leg.start, leg.length, cue.feature)
+    and sightings(town, leg.start, leg.length - 1, cue.feature) == cue.count - 1
 }

@@ -1,0 +1,68 @@
+// How a walker knows that a leg has ended: she counts corners, signals or some other feature.
+import ./geometry { Side, Turn, turned }
+import ./legs { Leg, Stance, enters_school, is_open, look }
+import ./rules
+import ./town { Town }
+
+// Something that a walker notices in a square that she enters.
+pub type Feature =
+  | exit_door
+  | school_door
+  | main_road  // She comes to one from something else.
+  | crossing
+  | bend
+  | street_end
+  | signal
+  | corner(Side)
+
+// The leg ends where she has seen the feature this many times since it began.
+pub data Cue { feature: Feature, count: Int }
+
+// Returns whether she notices the feature in the square that's `n` ahead.
+fn shows(town: Town, from: Stance, n: Int, feature: Feature) -> Bool {
+  claim result == rules.shows(town, from, n, feature)
+
+  match feature {
+    :exit_door => look(town, from, n - 1, 0) is :exit(_)
+    :school_door => [Turn.left, Turn.straight, Turn.right].any(turn => {
+      enters_school(town, from.point(n, 0), turned(from.heading, turn))
+    })
+    :main_road =>
+      look(town, from, n, 0).is_main_road() and not look(town, from, n - 1, 0).is_main_road()
+    :crossing => look(town, from, n, 0) is :street(street) and street.has_crossing
+    :bend => {
+      not is_open(town, from, n + 1, 0) and is_open(town, from, n, -1) != is_open(town, from, n, 1)
+    }
+    :street_end => not is_open(town, from, n + 1, 0)
+    :signal => look(town, from, n, 0) is :street(street) and street.has_signal
+    :corner(side) => is_open(town, from, n, side.rightward)
+  }
+}
+
+// The features that could mark the end of this leg, the plainest first.
+fn candidates(town: Town, leg: Leg) -> List<Feature> {
+  if leg.arrives(town) { return [:school_door] }
+  var features: List<Feature> = [:exit_door, :main_road]
+  if leg.roads_crossed > 0 { features.push(:crossing) }
+  features.extend([:bend, :street_end, :signal])
+  if leg.turn is not :right { features.push(:corner(:left)) }
+  if leg.turn is not :left { features.push(:corner(:right)) }
+  features
+}
+
+// Returns none if nothing marks the spot, as for a crossing in the middle of a block.
+pub fn cue_for(town: Town, leg: Leg) -> Cue? {
+  require leg.length >= 1
+  claim if result is some(cue) { rules.ends_at_cue(town, leg, cue) }
+
+  feature = try candidates(town, leg)
+    .first_where(candidate => shows(town, leg.start, leg.length, candidate))
+  var count = 0
+  for n in 1..leg.length + 1 {
+    invariant count == rules.sightings(town, leg.start, n - 1, feature)
+
+    if shows(town, leg.start, n, feature) { count += 1 }
+  }
+
+  Cue { feature, count }
+}

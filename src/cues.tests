@@ -1,0 +1,38 @@
+import ./pictures { leg_east, town_of }
+
+test "corners are counted on the side of the turn, and not where the leg starts" {
+  town = town_of([
+    ": :   :",
+    "::::::::",
+    "    : :",
+  ])
+  expect cue_for(town, leg_east(6, :left)) == Cue { feature: :corner(:left), count: 2 }
+  expect cue_for(town, leg_east(4, :right)) == Cue { feature: :corner(:right), count: 1 }
+  expect cue_for(town, leg_east(6, :right)) == Cue { feature: :corner(:right), count: 2 }
+}
+
+test "a signal is plainer than a corner, and one in the middle of a block counts too" {
+  town = town_of(["  : : :", "!::!::!:"])
+  expect cue_for(town, leg_east(6, :left)) == Cue { feature: :signal, count: 2 }
+}
+
+test "the end of the street, a bend and a main road need no counting" {
+  expect cue_for(town_of(["  : :", ":::::", "    :"]), leg_east(4, :left))
+    == Cue { feature: :street_end, count: 1 }
+  expect cue_for(town_of(["  : :", ":::::"]), leg_east(4, :left))
+    == Cue { feature: :bend, count: 1 }
+  expect cue_for(town_of(["  : =", "::::=:"]), leg_east(4, :left))
+    == Cue { feature: :main_road, count: 1 }
+}
+
+test "a main road is crossed at a place that can be described" {
+  town = town_of(["", "=#==#=="])
+  expect cue_for(town, leg_east(4, :back, roads_crossed: 1)) == Cue { feature: :crossing, count: 2 }
+  expect cue_for(town, leg_east(3, :back, roads_crossed: 1)) is none
+}
+
+test "the exit and the school are their own cues" {
+  town = town_of([" : S", "1::::"])
+  expect cue_for(town, leg_east(1, :left)) == Cue { feature: :exit_door, count: 1 }
+  expect cue_for(town, leg_east(3, :left)) == Cue { feature: :school_door, count: 1 }
+}
