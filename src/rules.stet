@@ -2,6 +2,7 @@
 // left, right and distances from the map's x and y for themselves.
 import ./cues { Cue, Feature }
 import ./geometry { Heading, Point, Side, Turn }
+import ./landmarks { Landmark }
 import ./legs { Leg, Stance, Time }
 import ./town { Square, Town, sheet_size }
 
@@ -140,4 +141,32 @@ pub spec fn sightings(town: Town, from: Stance, n: Int, feature: Feature) -> Int
 pub spec fn ends_at_cue(town: Town, leg: Leg, cue: Cue) -> Bool {
   shows(town, leg.start, leg.length, cue.feature)
     and sightings(town, leg.start, leg.length - 1, cue.feature) == cue.count - 1
+}
+
+// The landmark is a real shop that touches the leg's last square, it's where its bearing says, and
+// no building stands between the two.
+pub spec fn is_in_sight(town: Town, leg: Leg, landmark: Landmark) -> Bool {
+  (x, y) = vector(leg.start.heading)
+  (corner_x, corner_y) = (leg.start.at.x + x * leg.length, leg.start.at.y + y * leg.length)
+  (east, south) = (landmark.at.x - corner_x, landmark.at.y - corner_y)
+  (forward, rightward) = (east * x + south * y, south * x - east * y)
+  is_where_it_says = match landmark.bearing {
+    :passed(side) => forward == -1 and is_on(side, rightward)
+    :beside(side) => forward == 0 and is_on(side, rightward)
+    :beyond(side) => forward == 1 and is_on(side, rightward)
+    :ahead => forward == 1 and rightward == 0
+  }
+
+  is_hidden = east != 0
+    and south != 0
+    and square_at(town, landmark.at.x, corner_y) is not :street(_)
+    and square_at(town, corner_x, landmark.at.y) is not :street(_)
+
+  square_at(town, landmark.at.x, landmark.at.y) == :shop(landmark.shop)
+    and is_where_it_says
+    and not is_hidden
+}
+
+spec fn is_on(side: Side, rightward: Int) -> Bool {
+  rightward == if side is :right { 1 } else { -1 }
 }
