@@ -55,6 +55,10 @@ pub fn Leg.arrives(self, town: Town) -> Bool {
   enters_school(town, @corner(), turned(@start.heading, @turn))
 }
 
+pub fn Leg.is_at_crossing(self, town: Town) -> Bool {
+  town.street_at(@corner()) is some(street) and street.has_crossing
+}
+
 // The ways in which a main road runs out of a square, as a walker who is entering it sees them.
 data Roads { back: Bool = false, left: Bool = false, ahead: Bool = false, right: Bool = false }
 

@@ -4,6 +4,7 @@ import ./cues { Cue, Feature }
 import ./geometry { Heading, Point, Side, Turn }
 import ./landmarks { Landmark }
 import ./legs { Leg, Stance, Time }
+import ./route { Step }
 import ./town { Square, Town, sheet_size }
 
 // One step on the map, where x grows eastward and y southward.
@@ -169,4 +170,35 @@ pub spec fn is_in_sight(town: Town, leg: Leg, landmark: Landmark) -> Bool {
 
 spec fn is_on(side: Side, rightward: Int) -> Bool {
   rightward == if side is :right { 1 } else { -1 }
+}
+
+// What the step says about the end of its leg is so.
+pub spec fn is_true(town: Town, step: Step) -> Bool {
+  ends_at_cue(town, step.leg, step.cue)
+    and if step.landmark is some(landmark) { is_in_sight(town, step.leg, landmark) }
+}
+
+// The leg's turn takes her in at the school's door.
+pub spec fn ends_at_school(town: Town, leg: Leg) -> Bool {
+  (from, n) = (leg.start, leg.length)
+  match leg.turn {
+    :left => is_school(seen(town, from, n, -1), from.heading, :right)
+    :straight => is_school(seen(town, from, n + 1, 0), from.heading, :back)
+    :right => is_school(seen(town, from, n, 1), from.heading, :left)
+    :back => is_school(seen(town, from, n - 1, 0), from.heading, :straight)
+  }
+}
+
+// Every step is safe and true, each leads to the next, and the last leads to the school.
+pub spec fn is_way_to_school(town: Town, time: Time, steps: [Step]) -> Bool {
+  steps.size >= 1
+    and every step in steps { is_safe(town, time, step.leg) and is_true(town, step) }
+    and every i in 1..steps.size { leads_to(steps[i - 1].leg, steps[i].leg.start) }
+    and ends_at_school(town, steps[steps.size - 1].leg)
+}
+
+pub spec fn is_route(town: Town, time: Time, exit: Point, faces: Heading, steps: [Step]) -> Bool {
+  is_way_to_school(town, time, steps)
+    and steps[0].leg.start.at == exit
+    and steps[0].leg.start.heading == faces
 }

@@ -1,0 +1,160 @@
+// Picks the way from an exit to the school that takes the least effort to follow.
+import ./cues { Cue, cue_for }
+import ./geometry { Heading, Point, Side }
+import ./landmarks { Landmark, landmark_for }
+import ./legs { Leg, Stance, Time, legs_from }
+import ./rules
+import ./town { Town }
+
+// One line of the directions.
+pub data Step { leg: Leg, cue: Cue, landmark: Landmark? }
+
+// Effort is measured in squares of walking. So a route goes up to 8 squares out of its way to save
+// a turn.
+const turn_effort = 8
+const bend_effort = 2
+const marked_crossing_effort = 2
+const unmarked_crossing_effort = 20
+const bare_corner_effort = 5
+const counting_effort = 2
+
+fn walking_effort(town: Town, leg: Leg) -> Int {
+  each_road = if leg.is_at_crossing(town) {
+    marked_crossing_effort
+  } else {
+    unmarked_crossing_effort
+  }
+
+  leg.length + leg.roads_crossed * each_road
+}
+
+// The effort of making the turn, and of finding the place for it.
+fn turning_effort(step: Step) -> Int {
+  turning = match (step.cue.feature, step.leg.turn) {
+    (:school_door, _) | (_, :straight) => 0
+    (_, :back) => 2 * turn_effort
+    (:bend, _) => bend_effort
+    else => turn_effort
+  }
+
+  if step.landmark is not none { return turning }
+
+  finding = if step.cue.feature is :corner(_) { bare_corner_effort } else { 0 }
+  turning + finding + (step.cue.count - 1) * counting_effort
+}
+
+// Returns none if there's no way to say where the leg ends.
+fn describe(town: Town, leg: Leg) -> Step? {
+  require leg.length >= 1
+  claim if result is some(step) { step.leg == leg and rules.is_true(town, step) }
+
+  cue = try cue_for(town, leg)
+  Step {
+    leg,
+    cue,
+    landmark: if cue.feature is :exit_door { none } else { landmark_for(town, leg) },
+  }
+}
+
+// The easiest way that's known to some stance, by its total effort and its last step.
+data Approach { effort: Int, step: Step }
+
+data Waiting { effort: Int, stance: Stance }
+
+fn is_easier(first: Waiting, second: Waiting) -> Bool { first.effort < second.effort }
+
+spec fn are_sound(town: Town, time: Time, best: Map<Stance, Approach>) -> Bool {
+  every stance, approach in best {
+    rules.is_safe(town, time, approach.step.leg)
+      and rules.is_true(town, approach.step)
+      and rules.leads_to(approach.step.leg, stance)
+  }
+}
+
+// Tries each leg from `from`, and records those that are the easiest way yet to where they end.
+fn explore(
+  town: Town,
+  time: Time,
+  from: Waiting,
+  edit best: Map<Stance, Approach>,
+  edit queue: Heap<Waiting>,
+) {
+  proved require are_sound(town, time, best)
+  claim are_sound(town, time, best)
+
+  for leg in legs_from(town, time, from.stance) {
+    invariant are_sound(town, time, best)
+
+    end = leg.end()
+    to_beat = best.get(end)?.effort else Int.max_value()
+
+    // Describing a leg is the slow part, so it's skipped if the walk alone is too much.
+    walked = from.effort + walking_effort(town, leg)
+    if walked >= to_beat { continue }
+    step = describe(town, leg) else continue
+    effort = walked + turning_effort(step)
+    if effort >= to_beat { continue }
+
+    best[end] = Approach { effort, step }
+    queue.push(Waiting { effort, stance: end }, is_easier)
+  }
+}
+
+// Returns the steps from the exit at `exit` to the school's door, or none if there's no way.
+//
+// This is Dijkstra's algorithm. Its edges are whole legs, because the effort of a turn depends on
+// what the walker has passed since the last one.
+pub fn find(town: Town, time: Time, exit: Point, faces: Heading) -> List<Step>? {
+  claim if result is some(steps) { rules.is_route(town, time, exit, faces, steps) }
+
+  var best = Map<Stance, Approach>(), queue = Heap<Waiting>()
+  for side in Side.all {
+    invariant are_sound(town, time, best)
+
+    explore(
+      town,
+      time,
+      Waiting { effort: 0, stance: Stance { at: exit, heading: faces, side } },
+      edit best,
+      edit queue,
+    )
+  }
+
+  while queue.pop(is_easier) is some(next) {
+    invariant are_sound(town, time, best)
+
+    approach = best.get(next.stance) else panic("a stance is recorded before it's queued")
+    if approach.effort < next.effort { continue }
+    if approach.step.leg.arrives(town) {
+      return retrace(town, time, best, exit, faces, approach.step)
+    }
+
+    explore(town, time, next, edit best, edit queue)
+  }
+
+  none
+}
+
+// Follows the recorded steps back from the last one to the exit.
+fn retrace(
+  town: Town,
+  time: Time,
+  best: Map<Stance, Approach>,
+  exit: Point,
+  faces: Heading,
+  last: Step,
+) -> List<Step> {
+  proved require are_sound(town, time, best), rules.is_way_to_school(town, time, [last])
+  claim rules.is_route(town, time, exit, faces, result)
+
+  var steps: List<Step> = [last]
+  while steps[0].leg.start.at != exit or steps[0].leg.start.heading != faces {
+    invariant rules.is_way_to_school(town, time, steps)
+
+    approach =
+      best.get(steps[0].leg.start) else panic("each leg starts at the exit or where another ends")
+    steps.insert(0, approach.step)
+  }
+
+  steps
+}
