@@ -43,7 +43,7 @@ fn shows(town: Town, from: Stance, n: Int, feature: Feature) -> Bool {
 fn candidates(town: Town, leg: Leg) -> List<Feature> {
   if leg.arrives(town) { return [:school_door] }
   var features: List<Feature> = [:exit_door, :main_road]
-  if leg.roads_crossed > 0 { features.push(:crossing) }
+  if leg.crossing is not :nothing { features.push(:crossing) }
   features.extend([:bend, :street_end, :signal])
   if leg.turn is not :right { features.push(:corner(:left)) }
   if leg.turn is not :left { features.push(:corner(:right)) }

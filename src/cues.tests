@@ -27,8 +27,8 @@ test "the end of the street, a bend and a main road need no counting" {
 
 test "a main road is crossed at a place that can be described" {
   town = town_of(["", "=#==#=="])
-  expect cue_for(town, leg_east(4, :back, roads_crossed: 1)) == Cue { feature: :crossing, count: 2 }
-  expect cue_for(town, leg_east(3, :back, roads_crossed: 1)) is none
+  expect cue_for(town, leg_east(4, :back, :sideways)) == Cue { feature: :crossing, count: 2 }
+  expect cue_for(town, leg_east(3, :back, :sideways)) is none
 }
 
 test "the exit and the school are their own cues" {

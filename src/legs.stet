@@ -4,6 +4,7 @@
 // A main road has a pavement on each side, so a walker is always on her street's left or right.
 // That's how a route that joins a main road from the south and leaves it to the north is known to
 // have crossed it.
+import arrays
 import ./geometry { Heading, Point, Side, Turn, turned }
 import ./rules
 import ./town { Square, Town }
@@ -13,14 +14,23 @@ pub type Time = day | evening
 // A walker who is about to leave the square `at`.
 pub data Stance { at: Point, heading: Heading, side: Side }
 
+// She crosses a main road that lies ahead without turning. To cross the one that she's walking
+// along, she turns away from her side of it. At a crossroads she may do one and then the other.
+pub table Crossing | roads: Int {
+  nothing          | 0
+  ahead            | 1
+  sideways         | 1
+  both             | 2
+}
+
 pub data Leg {
   start: Stance,
   // How many squares she walks.
   length: Int,
   turn: Turn,
   side_after: Side,
-  // How many main roads she crosses in the last square. She crosses none before it.
-  roads_crossed: Int,
+  // What she crosses in the last square. She crosses no main road before it.
+  crossing: Crossing,
 }
 
 pub fn Leg.corner(self) -> Point { @start.at.step(@start.heading, @length) }
@@ -90,23 +100,38 @@ table corner_left_from(turn: Turn, side: Side) -> Int {
   :back     | :right => 0
 }
 
-// Returns how many roads lie between the first corner and this one, going clockwise.
-fn Roads.before(self, corner: Int) -> Int {
-  Int(corner >= 1 and @left) + Int(corner >= 2 and @ahead) + Int(corner >= 3 and @right)
+// A walk along some of a square's edges, and the roads that it steps over in each direction.
+data WayRound { edges: Int, roads_ahead: Int, roads_sideways: Int }
+
+fn WayRound.roads(self) -> Int { @roads_ahead + @roads_sideways }
+
+// Edge 0 is at the back, and each edge leads clockwise to the corner with the same number.
+fn Roads.clockwise(self, from: Int, to: Int) -> WayRound {
+  edges = (to - from).floor_mod(4)
+  taken = arrays.map([0, 1, 2, 3], edge => (edge - from - 1).floor_mod(4) < edges)
+  WayRound {
+    edges,
+    roads_ahead: Int(taken[1] and @left) + Int(taken[3] and @right),
+    roads_sideways: Int(taken[0] and @back) + Int(taken[2] and @ahead),
+  }
 }
 
-// She goes around the square whichever way has fewer roads.
-fn Roads.crossed(self, side: Side, turn: Turn, side_after: Side) -> Int {
-  entered = if side is :left { 0 } else { 3 }
-  one_way = (@before(corner_left_from(turn, side_after)) - @before(entered)).abs()
-  min(one_way, @before(3) + Int(@back) - one_way)
-}
+// Returns what she crosses if she makes this turn after `length` squares. She goes around the
+// square whichever way has fewer roads, or else the shorter way.
+fn crossing_at(town: Town, start: Stance, length: Int, turn: Turn, side_after: Side) -> Crossing {
+  claim (result is not :nothing) == rules.must_cross(town, start, length, turn, side_after)
 
-// Returns how many main roads she crosses if she makes this turn after `length` squares.
-fn roads_crossed_at(town: Town, start: Stance, length: Int, turn: Turn, side_after: Side) -> Int {
-  claim (result > 0) == rules.must_cross(town, start, length, turn, side_after)
-
-  roads_at(town, start, length).crossed(start.side, turn, side_after)
+  roads = roads_at(town, start, length)
+  entered = if start.side is :left { 0 } else { 3 }
+  left_from = corner_left_from(turn, side_after)
+  (one, other) = (roads.clockwise(entered, left_from), roads.clockwise(left_from, entered))
+  way = if (one.roads(), one.edges) <= (other.roads(), other.edges) { one } else { other }
+  match (way.roads_ahead > 0, way.roads_sideways > 0) {
+    (false, false) => :nothing
+    (true, false) => :ahead
+    (false, true) => :sideways
+    (true, true) => :both
+  }
 }
 
 // Returns the ways in which a leg of this length may end.
@@ -114,8 +139,9 @@ fn endings(town: Town, start: Stance, length: Int, may_cross: Bool) -> List<Leg>
   claim every leg in result {
     leg.start == start
       and leg.length == length
-      and (leg.roads_crossed > 0) == rules.must_cross(town, start, length, leg.turn, leg.side_after)
-      and (leg.roads_crossed <= 0 or may_cross)
+      and (leg.crossing is not :nothing)
+        == rules.must_cross(town, start, length, leg.turn, leg.side_after)
+      and (leg.crossing is :nothing or may_cross)
   }
 
   at = start.at.step(start.heading, length)
@@ -126,11 +152,14 @@ fn endings(town: Town, start: Stance, length: Int, may_cross: Bool) -> List<Leg>
     if not (arrives or town.is_street(at.step(heading))) { continue }
 
     for side_after in Side.all {
-      roads_crossed = roads_crossed_at(town, start, length, turn, side_after)
-      is_allowed = if roads_crossed > 0 { may_cross } else { arrives or turn is :left | :right }
-      if is_allowed {
-        legs.push(Leg { start, length, turn, side_after, roads_crossed })
+      crossing = crossing_at(town, start, length, turn, side_after)
+      is_allowed = if crossing is not :nothing {
+        may_cross
+      } else {
+        arrives or turn is :left | :right
       }
+
+      if is_allowed { legs.push(Leg { start, length, turn, side_after, crossing }) }
     }
   }
 
@@ -154,7 +183,7 @@ pub fn legs_from(town: Town, time: Time, start: Stance) -> List<Leg> {
     legs.append(endings(town, start, length, may_cross: time is :day or street.has_crossing))
 
     // To go on would be a crossing, which needs a direction of its own.
-    if roads_crossed_at(town, start, length, :straight, start.side) > 0 { break }
+    if crossing_at(town, start, length, :straight, start.side) is not :nothing { break }
   }
 
   legs

@@ -6,7 +6,7 @@
 //
 // A door opens onto the first street that's beside it, clockwise from north.
 import ./geometry { Heading, Point, Turn }
-import ./legs { Leg, Stance }
+import ./legs { Crossing, Leg, Stance }
 import ./shops { Kind, Shop }
 import ./town { Exit, Square, Street, Town }
 
@@ -48,7 +48,7 @@ pub fn town_of(rows: [Str]) -> Town {
 }
 
 // A leg that heads east from the start of a picture's second row.
-pub fn leg_east(length: Int, turn: Turn, roads_crossed: Int = 0) -> Leg {
+pub fn leg_east(length: Int, turn: Turn, crossing: Crossing = :nothing) -> Leg {
   start = Stance { at: Point { x: 0, y: 1 }, heading: :east, side: :left }
-  Leg { start, length, turn, side_after: :left, roads_crossed }
+  Leg { start, length, turn, side_after: :left, crossing }
 }

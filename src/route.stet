@@ -25,7 +25,7 @@ fn walking_effort(town: Town, leg: Leg) -> Int {
     unmarked_crossing_effort
   }
 
-  leg.length + leg.roads_crossed * each_road
+  leg.length + leg.crossing.roads * each_road
 }
 
 // The effort of making the turn, and of finding the place for it.

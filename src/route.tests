@@ -7,7 +7,7 @@ fn outline(rows: [Str], time: Time = :day) -> Text {
   (at, exit) = town.exits()[0]
   steps = find(town, time, at, exit.faces) else return "no way"
   steps
-    .map(step => "{step.leg.length}{"x".repeat(step.leg.roads_crossed)} {step.leg.turn.name}")
+    .map(step => "{step.leg.length}{"x".repeat(step.leg.crossing.roads)} {step.leg.turn.name}")
     .join(", ")
 }
 

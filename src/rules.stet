@@ -101,7 +101,7 @@ pub spec fn is_safe(town: Town, time: Time, leg: Leg) -> Bool {
     and every n in 1..leg.length {
       not must_cross(town, leg.start, n, :straight, leg.start.side)
     }
-    and crosses == (leg.roads_crossed > 0)
+    and crosses == (leg.crossing is not :nothing)
     and (time is :day or not crosses or is_marked)
 }
 
