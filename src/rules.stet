@@ -4,6 +4,7 @@ import ./cues { Cue, Feature }
 import ./geometry { Heading, Point, Side, Turn }
 import ./landmarks { Landmark }
 import ./legs { Leg, Stance, Time }
+import ./maneuvers { Action }
 import ./route { Step }
 import ./town { Square, Town, sheet_size }
 
@@ -201,4 +202,16 @@ pub spec fn is_route(town: Town, time: Time, exit: Point, faces: Heading, steps:
   is_way_to_school(town, time, steps)
     and steps[0].leg.start.at == exit
     and steps[0].leg.start.heading == faces
+}
+
+// A walker who takes these actions ends up facing the same way as one who makes this turn.
+pub spec fn turn_as_far(actions: [Action], turn: Turn) -> Bool {
+  quarters = actions.count(action => action == :turn(:right))
+    - actions.count(action => action == :turn(:left))
+  quarters.floor_mod(4) == match turn {
+    :straight => 0
+    :right => 1
+    :back => 2
+    :left => 3
+  }
 }

@@ -1,0 +1,114 @@
+// Words the directions in English.
+import ./geometry { Side }
+import ./landmarks { Landmark }
+import ./legs { Leg }
+import ./maneuvers { Action, actions, side_to_mention }
+import ./route { Step }
+import ./shops { Shop }
+import ./town { Exit }
+
+pub fn exit_name(exit: Exit) -> Text {
+  if exit.name.is_empty() { "Exit {exit.number}" } else { exit.name }
+}
+
+pub fn shop_name(shop: Shop) -> Text {
+  if shop.name.is_empty() { shop.kind.english } else { "{shop.name} {shop.kind.english}" }
+}
+
+pub fn opening(exit: Exit) -> Text { "Leave by {exit_name(exit)}, and stand with it behind you." }
+
+pub fn keep_to(side: Side) -> Text { " Keep to the {side.name} side of the main road." }
+
+const small_ordinals: [Str; 9] = [
+  "next", "second", "third", "fourth", "fifth", "sixth", "seventh", "eighth", "ninth",
+]
+
+fn ordinal(count: Int) -> Text {
+  if count <= small_ordinals.size { return small_ordinals[count - 1] }
+  suffix = match (count % 100, count % 10) {
+    (11..=13, _) => "th"
+    (_, 1) => "st"
+    (_, 2) => "nd"
+    (_, 3) => "rd"
+    else => "th"
+  }
+
+  "{count}{suffix}"
+}
+
+fn landmark_phrase(leg: Leg, landmark: Landmark) -> Text {
+  shop = shop_name(landmark.shop)
+  match landmark.bearing {
+    :passed(side) => ", just after the {shop}{on_your(side_to_mention(leg, side))}"
+    :beyond(side) => ", just before the {shop}{on_your(side_to_mention(leg, side))}"
+    :beside(side) => ", with the {shop}{on_your(side)}"
+    :ahead => ", with the {shop} in front of you"
+  }
+}
+
+fn on_your(side: Side?) -> Text {
+  if side is some(known) { " on your {known.name}" } else { "" }
+}
+
+// Joins the actions, as in "turn left, cross the main road there, and go straight on".
+fn action_phrase(steps: [Action], manner: Str) -> Text {
+  var phrase = "", has_crossed = false
+  for i, action in steps {
+    if i > 0 {
+      phrase.add(if i == steps.size - 1 { ", and " } else { ", " })
+    }
+
+    phrase.add(match action {
+      :turn(side) => "turn {side.name}"
+      :go_straight => "go straight on"
+      :cross => if has_crossed { "cross the other one too" } else { "cross the main road {manner}" }
+    })
+
+    if action is :cross { has_crossed = true }
+  }
+
+  phrase
+}
+
+fn arrival(leg: Leg, landmark: Str, manner: Str) -> Text {
+  place = match leg.turn {
+    :left => "on your left"
+    :right => "on your right"
+    :straight => "ahead of you"
+    :back => panic("she has just come from that square")
+  }
+
+  crossing: Text = match leg.crossing {
+    :nothing => ""
+    :ahead | :sideways => " Cross the main road {manner} to reach it."
+    :both => " Cross both main roads {manner} to reach it."
+  }
+
+  "Walk on until the school is {place}{landmark}.{crossing}"
+}
+
+// `is_marked` says whether the step ends at a marked crossing.
+pub fn sentence(step: Step, is_marked: Bool) -> Text {
+  landmark: Text = if step.landmark is some(shop) { landmark_phrase(step.leg, shop) } else { "" }
+  manner = if step.cue.feature is :crossing {
+    "there"
+  } else if is_marked {
+    "at the marked crossing"
+  } else {
+    "with care"
+  }
+
+  nth = ordinal(step.cue.count)
+  place: Text = match step.cue.feature {
+    :school_door => return arrival(step.leg, landmark, manner)
+    :exit_door => return "As soon as you're outside, {action_phrase(actions(step.leg), manner)}."
+    :main_road => if step.cue.count == 1 { "main road" } else { "{nth} main road" }
+    :crossing => "{nth} marked crossing"
+    :bend => "bend"
+    :street_end => "end of the street"
+    :signal => "{nth} signal"
+    :corner(side) => "{nth} corner{on_your(side)}"
+  }
+
+  "Go straight to the {place}{landmark}. Then {action_phrase(actions(step.leg), manner)}."
+}
