@@ -1,0 +1,329 @@
+// A model of a pupil who has only the English directions and her own eyes. It uses none of the code
+// that finds routes or words them.
+//
+// She stands in one of a square's four quarters, and can step to the next quarter unless that takes
+// her over a main road. The directions don't say everything, so the model tracks all the quarters
+// that she could be in.
+import ./directions
+import ./geometry { Point }
+import ./legs { Time }
+import ./random_towns { random_town }
+import ./route
+import ./town { Exit, Square, Town }
+
+type Pair = (Int, Int)
+
+fn plus(a: Pair, b: Pair) -> Pair { (a.0 + b.0, a.1 + b.1) }
+fn reversed(a: Pair) -> Pair { (-a.0, -a.1) }
+
+const compass: [Pair; 4] = [(0, -1), (1, 0), (0, 1), (-1, 0)]
+
+// Facing north, her left is west.
+fn toward(facing: Pair, side: Str) -> Pair {
+  index = compass.find(facing) else panic("she faces along the grid")
+  compass[(index + if side == "left" { 3 } else { 1 }) % 4]
+}
+
+fn square(town: Town, at: Pair) -> Square {
+  town.squares.get(Point { x: at.0, y: at.1 }) else :block
+}
+
+fn is_street(town: Town, at: Pair) -> Bool { square(town, at) is :street(_) }
+fn is_main(town: Town, at: Pair) -> Bool { square(town, at) is :street(street) and street.is_main }
+
+fn is_marked(town: Town, at: Pair) -> Bool {
+  square(town, at) is :street(street) and street.has_crossing
+}
+
+fn is_lit(town: Town, at: Pair) -> Bool { square(town, at) is :street(street) and street.is_lit }
+
+// Quarters have coordinates of their own, at twice the scale of squares.
+fn square_of(quarter: Pair) -> Pair { (quarter.0.floor_div(2), quarter.1.floor_div(2)) }
+
+fn quarters_of(at: Pair) -> List<Pair> {
+  [(0, 0), (0, 1), (1, 0), (1, 1)].map(offset => plus(plus(at, at), offset))
+}
+
+// Returns the side of its square that a quarter lies on, across this direction of travel.
+fn flank(quarter: Pair, direction: Pair) -> Pair {
+  if direction.0 == 0 {
+    (quarter.0.floor_mod(2) * 2 - 1, 0)
+  } else {
+    (0, quarter.1.floor_mod(2) * 2 - 1)
+  }
+}
+
+fn steps_over_road(town: Town, quarter: Pair, direction: Pair) -> Bool {
+  at = square_of(quarter)
+  if square_of(plus(quarter, direction)) != at or not is_main(town, at) { return false }
+  arm = flank(quarter, direction)
+  joined = compass.filter(way => is_main(town, plus(at, way)))
+  joined.has(arm) or joined.is_empty() or joined == [reversed(arm)]
+}
+
+// Returns all the quarters that can be reached by the steps that `may_step` allows.
+fn spread(take quarters: List<Pair>, may_step: fn(Pair, Pair) -> Bool) -> List<Pair> {
+  var done = 0
+  while done < quarters.size {
+    for direction in compass {
+      if may_step(quarters[done], direction) {
+        quarters.push_unique(plus(quarters[done], direction))
+      }
+    }
+
+    done += 1
+  }
+
+  quarters
+}
+
+type Walker {
+  town: Town,
+  time: Time,
+  at: Pair,
+  facing: Pair,
+  quarters: List<Pair>,
+  side: Text? = none,
+  // The shops that she has seen since the last direction.
+  shops_seen: List<Pair> = [],
+}
+
+fn Walker.beside(self, side: Str) -> Pair { plus(@at, toward(@facing, side)) }
+
+fn Walker.look_around(edit self) {
+  at = @at
+  @quarters = spread(@quarters, (quarter, direction) => {
+    square_of(plus(quarter, direction)) == at and not steps_over_road(@town, quarter, direction)
+  })
+
+  for side in ["left", "right"] { @shops_seen.push_unique(@beside(side)) }
+}
+
+fn Walker.step(edit self) {
+  next = plus(@at, @facing)
+  if is_main(@town, @at) and is_main(@town, next) {
+    pavement = toward(@facing, @side else panic("she wasn't told which side of the road to take"))
+    @quarters = @quarters.filter(quarter => flank(quarter, @facing) == pavement)
+  }
+
+  @quarters =
+    @quarters.map(quarter => plus(quarter, @facing)).filter(quarter => square_of(quarter) == next)
+  @at = next
+  if @quarters.is_empty() {
+    panic("she would have to cross a main road without being told")
+  }
+}
+
+fn Walker.cross(edit self) {
+  if @time is :evening and not is_marked(@town, @at) { panic("there's no crossing here") }
+  @quarters = @quarters
+    .filter(quarter => steps_over_road(@town, quarter, @facing))
+    .map(quarter => plus(quarter, @facing))
+  if @quarters.is_empty() { panic("there's no road in front of her") }
+  @look_around()
+}
+
+fn Walker.sees(self, thing: Str) -> Bool {
+  is_open_ahead = is_street(@town, plus(@at, @facing))
+  match thing {
+    "outside" => true
+    "main road" => is_main(@town, @at) and not is_main(@town, plus(@at, reversed(@facing)))
+    "marked crossing" => is_marked(@town, @at)
+    "signal" => square(@town, @at) is :street(street) and street.has_signal
+    "bend" | "end of the street" => not is_open_ahead
+    "corner on your left" => is_street(@town, @beside("left"))
+    "corner on your right" => is_street(@town, @beside("right"))
+    else => compass.any(
+      way => square(@town, plus(@at, way)) is :school(faces)
+        and compass[Int(faces)] == reversed(way)
+    )
+  }
+}
+
+const ordinals: [Str; 7] = ["next", "second", "third", "fourth", "fifth", "sixth", "seventh"]
+
+// Walks to a place such as "second corner on your left".
+fn Walker.walk_to(edit self, place: Str) {
+  (first, rest) = place.cut(' ')
+  var (count, thing) = if ordinals.find(first) is some(i) {
+    (i + 1, rest else "")
+  } else {
+    (1, place)
+  }
+
+  @shops_seen.clear()
+  @look_around()
+  while count > 0 {
+    @step()
+    if not is_street(@town, @at) { panic("she walked off the street") }
+    if @time is :evening and not is_lit(@town, @at) { panic("it's dark here") }
+    @look_around()
+    if @sees(thing) { count -= 1 }
+  }
+}
+
+// Checks a phrase such as "just after the bakery". `turn_side` is the side that's meant if it names
+// none.
+fn Walker.find_shop(self, phrase: Str, turn_side: Str) {
+  (start, named_side) = phrase.trim_suffix(" in front of you").cut_text(" on your ")
+  (relation, some(kind)) = start.cut_text(" the ") else panic("it names no shop")
+  beside = @beside(named_side else turn_side)
+  place = match relation {
+    "just after" => plus(beside, reversed(@facing))
+    "just before" => plus(beside, @facing)
+    else => if named_side is none { plus(@at, @facing) } else { beside }
+  }
+
+  // It has to have a front on her square, or on a street that opens off it.
+  fronts = compass.map(way => plus(place, way)).filter(front => is_street(@town, front))
+  expect fronts.any(front => (front.0 - @at.0).abs() + (front.1 - @at.1).abs() <= 1)
+
+  var candidates = copy @shops_seen
+  candidates.push_unique(place)
+  expect candidates.filter(at => square(@town, at) is :shop(shop) and shop.kind.english == kind)
+    == [place]
+}
+
+fn Walker.take_actions(edit self, phrase: Str) {
+  for action in phrase.replace(", and ", ", ").split_text(", ") {
+    if action.strip_prefix("turn ") is some(side) {
+      @facing = toward(@facing, side)
+    } else if action.starts_with("cross ") {
+      if action.starts_with("cross the main") {
+        expect action.ends_with("with care") != is_marked(@town, @at)
+      }
+
+      @cross()
+    } else {
+      expect action == "go straight on"
+    }
+  }
+}
+
+fn Walker.enter_school(edit self, place: Str, crosses: Bool) {
+  if place != "ahead of you" { @facing = toward(@facing, place.trim_prefix("on your ")) }
+  if crosses {
+    expect @time is :day or is_marked(@town, @at)
+    @quarters = quarters_of(@at)
+  }
+
+  @step()
+  expect square(@town, @at) is :school(faces) and compass[Int(faces)] == reversed(@facing)
+}
+
+fn Walker.follow(edit self, line: Str) {
+  (told, next_side) = line.cut_text(" Keep to the ")
+  (first, second) = told.trim_suffix(".").cut_text(". ")
+  (goal, landmark) = first.cut_text(", ")
+  if goal == "As soon as you're outside" {
+    @walk_to("outside")
+    @take_actions(landmark else panic("it has no action"))
+  } else if goal.strip_prefix("Go straight to the ") is some(place) {
+    @walk_to(place)
+    action = (second else panic("it has no action")).trim_prefix("Then ")
+    if landmark is some(phrase) {
+      @find_shop(phrase, if action.contains("left") { "left" } else { "right" })
+    }
+
+    @take_actions(action)
+  } else if goal.strip_prefix("Walk on until the school is ") is some(place) {
+    @walk_to("school")
+    if landmark is some(phrase) { @find_shop(phrase, place.trim_prefix("on your ")) }
+    @enter_school(place, crosses: second is not none)
+  } else {
+    expect goal.starts_with("Leave by ")
+  }
+
+  @side = next_side.map(rest => copy rest.cut(' ').0)
+}
+
+// Follows the directions from each exit that has some, and returns all of their lines.
+fn walk_from_each_exit(town: Town, time: Time) -> List<Text> {
+  var all_lines = List<Text>()
+  for (point, exit) in town.exits() {
+    steps = route.find(town, time, point, exit.faces) else continue
+    written = directions.write(town, exit, steps)
+    at = (point.x, point.y)
+    var walker = Walker {
+      town,
+      time,
+      at,
+      facing: compass[Int(exit.faces)],
+      quarters: quarters_of(at),
+    }
+
+    for line in [written.opening] + written.steps {
+      walker.follow(line)
+      all_lines.push(line)
+    }
+
+    expect square(town, walker.at) is :school(_)
+  }
+
+  all_lines
+}
+
+fn is_usable(town: Town, time: Time, at: Pair) -> Bool {
+  if time is :day { is_street(town, at) } else { is_lit(town, at) }
+}
+
+// Returns whether there's any walk at all from the exit to the school, quarter by quarter.
+fn can_reach_school(town: Town, time: Time, point: Point, exit: Exit) -> Bool {
+  (school, faces) = town.school() else return false
+  doorstep = plus((point.x, point.y), compass[Int(exit.faces)])
+  if not is_usable(town, time, doorstep) { return false }
+
+  start = quarters_of(doorstep)
+    .filter(quarter => square_of(plus(quarter, reversed(compass[Int(exit.faces)]))) != doorstep)
+  reached = spread(start, (quarter, direction) => {
+    at = square_of(plus(quarter, direction))
+    is_usable(town, time, at)
+      and (time is :day or is_marked(town, at) or not steps_over_road(town, quarter, direction))
+  })
+
+  reached.any(
+    quarter => square_of(plus(quarter, reversed(compass[Int(faces)]))) == (school.x, school.y)
+  )
+}
+
+test "whoever follows the directions gets to the school safely" (seed: u64, time: Time) {
+  _ = walk_from_each_exit(random_town(seed), time)
+}
+
+test "the random towns call for every kind of direction" {
+  var lines = List<Text>()
+  for seed in 0..300 {
+    for time in Time.all {
+      lines.append(walk_from_each_exit(random_town(u64(seed)), time))
+    }
+  }
+
+  for phrase in [
+    "second corner on your left",
+    "second corner on your right",
+    "second signal",
+    "second marked crossing",
+    "the bend",
+    "end of the street",
+    "just after",
+    "just before",
+    "in front of you",
+    "with care",
+    "cross the other one",
+    "Keep to the left",
+    "Keep to the right",
+    "to reach it",
+  ] {
+    expect lines.any(line => line.contains(phrase))
+  }
+}
+
+test "a way is found whenever there is one" (seed: u64, time: Time) {
+  // Where a main road ends in a lane, a real walker could also change sides by doubling back in the
+  // lane, which the directions never ask for.
+  town = random_town(seed, has_road_ends: time is :day)
+  for (point, exit) in town.exits() {
+    expect (route.find(town, time, point, exit.faces) is not none)
+      == can_reach_school(town, time, point, exit)
+  }
+}
