@@ -1,12 +1,13 @@
 import ./legs { Time }
 import ./pictures { town_of }
+import ./random_towns { random_town }
 import ./route
 
-fn lines_for(rows: [Str], time: Time = :day) -> List<Text> {
+fn lines_for(rows: [Str], time: Time = :day, language: Language = :english) -> List<Text> {
   town = town_of(rows)
   (at, exit) = town.exits()[0]
-  directions =
-    write(town, exit, route.find(town, time, at, exit.faces) else panic("there's no way"))
+  steps = route.find(town, time, at, exit.faces) else panic("there's no way")
+  directions = write(town, exit, steps, language)
   [directions.opening] + directions.steps
 }
 
@@ -55,4 +56,50 @@ test "long counts are written in figures" {
   corners = "  :".repeat(count)
   expect lines_for([" ".repeat(corners.size - 1) + "S", corners, "1" + ":".repeat(corners.size)])[1]
     == "Go straight to the {word} corner on your left. Then turn left."
+}
+
+test "the same directions in Japanese" {
+  rows = ["      :   ", "  :  S:   ", "  :   :f  ", "  :  b:   ", "::::::::::", "1         "]
+  expect lines_for(rows, language: :japanese) == [
+    "1番出口を出て、出口を背にして立ちます。", "出てすぐ、右に曲がります。",
+    "左側の2つ目の角までまっすぐ進みます。パン屋を過ぎてすぐです。そこで、左に曲がります。",
+    "まっすぐ進むと、左手に教室があります。右手の花屋を過ぎてすぐです。",
+  ]
+  expect lines_for([" S    ", " :    ", "=====%", " :    ", " 1    "], :evening, :japanese)[2]
+    == "次の横断歩道までまっすぐ進みます。そこで、左に曲がり、横断歩道で大通りを渡り、左に曲がります。大通りの右側を歩きます。"
+}
+
+const translations: List<(Str, Str)> = [
+  ("second", "2つ目"),
+  ("third", "3つ目"),
+  ("next", "次の"),
+  ("signal", "信号"),
+  ("corner", "側の"),
+  ("bend", "道なり"),
+  ("end of the street", "突き当たり"),
+  ("just after", "過ぎて"),
+  ("just before", "手前"),
+  ("with care", "気をつけて"),
+  ("other one", "もう一方"),
+  ("bakery", "パン屋"),
+  ("bank", "銀行"),
+]
+
+// The model walker reads only English, so this holds the Japanese to it.
+test "both languages give the same sides in the same order, and the same cues" (
+  seed: u64,
+  time: Time,
+) {
+  town = random_town(seed)
+  for (at, exit) in town.exits() {
+    steps = route.find(town, time, at, exit.faces) else continue
+    in_japanese = write(town, exit, steps, :japanese).steps
+    for i, line in write(town, exit, steps, :english).steps {
+      sides = line.replace("left", "左").replace("right", "右").chars.filter(c => c is '左' | '右')
+      expect in_japanese[i].chars.filter(c => c is '左' | '右') == sides
+      for (word, translation) in translations {
+        expect line.contains(word) == in_japanese[i].contains(translation)
+      }
+    }
+  }
 }

@@ -3,19 +3,19 @@ import json { Json }
 import unicode
 
 // `key` chooses the kind from the menu of stamps. Each icon is two columns wide.
-pub table Kind      | key: Char | icon: Str | english: Str {
-  bakery            | 'b'       | "🍞"      | "bakery"
-  convenience_store | 'c'       | "🏪"      | "convenience store"
-  post_office       | 'p'       | "🏣"      | "post office"
-  bank              | 'a'       | "🏦"      | "bank"
-  police_box        | 'k'       | "🚓"      | "police box"
-  drugstore         | 'd'       | "💊"      | "drugstore"
-  cafe              | 'e'       | "☕"      | "cafe"
-  bookshop          | 'o'       | "📚"      | "bookshop"
-  florist           | 'f'       | "🌷"      | "florist"
-  ramen_shop        | 'r'       | "🍜"      | "ramen shop"
-  supermarket       | 's'       | "🛒"      | "supermarket"
-  clinic            | 'h'       | "🏥"      | "clinic"
+pub table Kind      | key: Char | icon: Str | english: Str        | japanese: Str {
+  bakery            | 'b'       | "🍞"      | "bakery"            | "パン屋"
+  convenience_store | 'c'       | "🏪"      | "convenience store" | "コンビニ"
+  post_office       | 'p'       | "🏣"      | "post office"       | "郵便局"
+  bank              | 'a'       | "🏦"      | "bank"              | "銀行"
+  police_box        | 'k'       | "🚓"      | "police box"        | "交番"
+  drugstore         | 'd'       | "💊"      | "drugstore"         | "薬局"
+  cafe              | 'e'       | "☕"      | "cafe"              | "喫茶店"
+  bookshop          | 'o'       | "📚"      | "bookshop"          | "本屋"
+  florist           | 'f'       | "🌷"      | "florist"           | "花屋"
+  ramen_shop        | 'r'       | "🍜"      | "ramen shop"        | "ラーメン屋"
+  supermarket       | 's'       | "🛒"      | "supermarket"       | "スーパー"
+  clinic            | 'h'       | "🏥"      | "clinic"            | "医院"
 }
 
 // The name is empty if the shop hasn't been given one.

@@ -242,7 +242,7 @@ fn walk_from_each_exit(town: Town, time: Time) -> List<Text> {
   var all_lines = List<Text>()
   for (point, exit) in town.exits() {
     steps = route.find(town, time, point, exit.faces) else continue
-    written = directions.write(town, exit, steps)
+    written = directions.write(town, exit, steps, :english)
     at = (point.x, point.y)
     var walker = Walker {
       town,

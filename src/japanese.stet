@@ -1,0 +1,97 @@
+// Words the directions in Japanese, sentence for sentence with the English.
+import ./geometry { Side }
+import ./landmarks { Landmark }
+import ./legs { Leg }
+import ./maneuvers { Action, actions, side_to_mention }
+import ./route { Step }
+import ./shops { Shop }
+import ./town { Exit }
+
+table word_for(side: Side) -> Str {
+  :left  => "左"
+  :right => "右"
+}
+
+pub fn exit_name(exit: Exit) -> Text {
+  if exit.name.is_empty() { "{exit.number}番出口" } else { exit.name }
+}
+
+pub fn shop_name(shop: Shop) -> Text {
+  if shop.name.is_empty() { shop.kind.japanese } else { "{shop.kind.japanese}「{shop.name}」" }
+}
+
+pub fn opening(exit: Exit) -> Text { "{exit_name(exit)}を出て、出口を背にして立ちます。" }
+
+pub fn keep_to(side: Side) -> Text { "大通りの{word_for(side)}側を歩きます。" }
+
+// Only the counts up to nine take つ.
+fn ordinal(count: Int) -> Text {
+  if count == 1 { "次の" } else if count <= 9 { "{count}つ目の" } else { "{count}番目の" }
+}
+
+fn landmark_sentence(leg: Leg, landmark: Landmark) -> Text {
+  shop = shop_name(landmark.shop)
+  match landmark.bearing {
+    :passed(side) => "{on_hand(side_to_mention(leg, side))}{shop}を過ぎてすぐです。"
+    :beyond(side) => "{on_hand(side_to_mention(leg, side))}{shop}のすぐ手前です。"
+    :beside(side) => "{word_for(side)}手に{shop}があります。"
+    :ahead => "正面に{shop}があります。"
+  }
+}
+
+fn on_hand(side: Side?) -> Text {
+  if side is some(known) { "{word_for(known)}手の" } else { "" }
+}
+
+// Each verb but the last is left in its joining form.
+fn action_phrase(steps: [Action], crossing: Str) -> Text {
+  var clauses = List<Text>(), has_crossed = false
+  for action in steps {
+    clauses.push(match action {
+      :turn(side) => "{word_for(side)}に曲がり"
+      :go_straight => "そのまままっすぐ進み"
+      :cross => if has_crossed { "もう一方の大通りも渡り" } else { "{crossing}大通りを渡り" }
+    })
+
+    if action is :cross { has_crossed = true }
+  }
+
+  clauses.join("、") + "ます。"
+}
+
+fn arrival(leg: Leg, landmark: Str, manner: Str) -> Text {
+  place = match leg.turn {
+    :left => "左手"
+    :right => "右手"
+    :straight => "正面"
+    :back => panic("she has just come from that square")
+  }
+
+  crossing: Text = match leg.crossing {
+    :nothing => ""
+    :ahead | :sideways => "{manner}大通りを渡ってください。"
+    :both => "{manner}大通りを2本とも渡ってください。"
+  }
+
+  "まっすぐ進むと、{place}に教室があります。{landmark}{crossing}"
+}
+
+// `is_marked` says whether the step ends at a marked crossing.
+pub fn sentence(step: Step, is_marked: Bool) -> Text {
+  landmark: Text = if step.landmark is some(shop) { landmark_sentence(step.leg, shop) } else { "" }
+  manner = if is_marked { "横断歩道で" } else { "車に気をつけて" }
+
+  nth = ordinal(step.cue.count)
+  place: Text = match step.cue.feature {
+    :school_door => return arrival(step.leg, landmark, manner)
+    :exit_door => return "出てすぐ、{action_phrase(actions(step.leg), manner)}"
+    :main_road => if step.cue.count == 1 { "大通り" } else { "{nth}大通り" }
+    :crossing => "{nth}横断歩道"
+    :bend => "道なりの曲がり角"
+    :street_end => "突き当たり"
+    :signal => "{nth}信号"
+    :corner(side) => "{word_for(side)}側の{nth}角"
+  }
+
+  "{place}までまっすぐ進みます。{landmark}そこで、{action_phrase(actions(step.leg), manner)}"
+}
