@@ -1,8 +1,12 @@
 // The state of the interface, and what the receptionist can do to it. It knows nothing about the
 // screen or about files.
+import ./directions { Language }
 import ./geometry { Heading, Point }
+import ./legs { Time }
+import ./route { Step }
 import ./tools { Pen, Stamp }
 import ./town { Refusal, Square, Town, is_on_sheet, sheet_size }
+import ./ways { Way }
 
 // The sheet scrolls when the cursor comes this close to the edge of the screen.
 const scroll_margin = 3
@@ -21,6 +25,11 @@ pub data App {
   pen: Pen? = none,
   dialog: Dialog? = none,
   history: List<Undo> = [],
+  time: Time = :day,
+  language: Language = :english,
+  // Which of the town's exits is shown, and the way from it. There's none without an exit.
+  exit_index: Size = 0,
+  way: Way? = none,
   // Why the last key did nothing, or news of what it did.
   notice: Text = "",
   // Why the last save failed, if it did.
@@ -31,7 +40,34 @@ pub fn App.new(take town: Town) -> App {
   start = town.school()?.0
     else town.squares.keys().first()
     else Point { x: sheet_size / 2, y: sheet_size / 2 }
-  App { town, cursor: start, center: start }
+  var app = App { town, cursor: start, center: start }
+  app.find_way()
+  app
+}
+
+// This has to follow each change to the sketch, the time or the exit.
+fn App.find_way(edit self) {
+  exits = @town.exits()
+  if @exit_index >= exits.size { @exit_index = 0 }
+  @way = exits.get(@exit_index).map(((at, exit)) => ways.from_exit(@town, @time, at, exit))
+}
+
+pub fn App.steps(self) -> [Step] {
+  if @way is some(Way { outcome: :found(steps), .. }) { steps } else { [] }
+}
+
+pub fn App.show_next_exit(edit self) {
+  @exit_index += 1
+  @find_way()
+}
+
+pub fn App.switch_time(edit self) {
+  @time = if @time is :day { :evening } else { :day }
+  @find_way()
+}
+
+pub fn App.switch_language(edit self) {
+  @language = if @language is :english { :japanese } else { :english }
 }
 
 // Scrolls no further than it takes to show the cursor, in a window of this many squares.
@@ -95,6 +131,10 @@ fn App.change(edit self, use_tool: fn(edit Town, Point) fails Refusal) {
   if squares.is_empty() { return }
   @history.push(Undo { cursor: @cursor, squares })
   @town = changed
+
+  // An exit that was just stamped, turned or named is the one that she wants to see.
+  if @town.exits().find_where(((at, _)) => at == @cursor) is some(index) { @exit_index = index }
+  @find_way()
 }
 
 pub fn App.undo(edit self) {
@@ -108,4 +148,6 @@ pub fn App.undo(edit self) {
   for (point, square) in last.squares {
     @town.put(point, square) catch _ { panic("the sketch held this square before") }
   }
+
+  @find_way()
 }

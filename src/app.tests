@@ -1,10 +1,15 @@
-type Action = move(Heading) | pen(Pen) | stamp(Stamp) | name(Text)
+import ./random_towns { random_town }
+
+type Action = move(Heading) | pen(Pen) | stamp(Stamp) | name(Text) | next_exit | switch_time | undo
 
 fn App.perform(edit self, action: Action) {
   match action {
     :move(heading) => @move(heading)
     :pen(pen) => @choose_pen(pen)
     :stamp(stamp) => @stamp(stamp)
+    :next_exit => @show_next_exit()
+    :switch_time => @switch_time()
+    :undo => @undo()
     :name(typed) => {
       @dialog = :name(typed)
       @finish_naming()
@@ -17,7 +22,11 @@ test "undo goes back through every version of the sketch" (actions: List<Action>
   for action in actions {
     before = copy app.town
     app.perform(action)
-    if app.town != before { versions.push(before) }
+    if action is :undo {
+      expect app.town == (versions.pop() else Town.new())
+    } else if app.town != before {
+      versions.push(before)
+    }
   }
 
   for version in reverse versions {
@@ -26,4 +35,15 @@ test "undo goes back through every version of the sketch" (actions: List<Action>
   }
 
   expect app.history.is_empty()
+}
+
+test "the way that's shown is never out of date" (seed: u64, actions: List<Action>) {
+  var app = App.new(random_town(seed))
+  for action in actions.first_items(20) {
+    app.perform(action)
+    exits = app.town.exits()
+    expect app.way
+      == exits.get(app.exit_index).map(((at, exit)) => ways.from_exit(app.town, app.time, at, exit))
+    expect (app.way is none) == exits.is_empty()
+  }
 }

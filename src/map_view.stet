@@ -1,6 +1,7 @@
 // Draws the sketch on the terminal. A square is two columns wide, so that it looks square.
 import extra/tui { Color, Frame, Style }
 import ./geometry { Heading, Point }
+import ./route { Step }
 import ./town { Square, Street, Town, is_on_sheet }
 
 // The text alone tells squares apart, for a terminal with no colors.
@@ -71,15 +72,48 @@ pub fn describe(square: Square) -> Text {
   }
 }
 
+fn has_stamp(town: Town, point: Point) -> Bool {
+  town.street_at(point) is some(street) and (street.has_signal or street.has_crossing)
+}
+
+// Returns the arrows along a route, with each step's number as near to its end as there's room.
+fn route_marks(town: Town, steps: [Step]) -> Map<Point, Text> {
+  var marks = Map<Point, Text>(), numbers = Map<Point, Text>()
+  for i, step in steps {
+    start = step.leg.start
+    points = List.filled_by(step.leg.length, n => start.point(n + 1, 0))
+    for point in points { marks[point] = " {arrow(start.heading)}" }
+    if i < 99 and points.last_where(point => not has_stamp(town, point)) is some(point) {
+      numbers[point] = "{i + 1}".pad_start(2)
+    }
+  }
+
+  for point, number in numbers { marks[point] = number }
+  marks
+}
+
+// A route is green, and darker where the street is. It leaves signals and crossings in view.
+fn tile_at(town: Town, marks: Map<Point, Text>, point: Point) -> Tile {
+  plain = square_tile(town.at(point))
+  mark = marks.get(point) else return plain
+  text = if has_stamp(town, point) { plain.text } else { mark }
+  if town.street_at(point) is some(street) and street.is_lit {
+    tile(text, 16, 84)
+  } else {
+    tile(text, 231, 29)
+  }
+}
+
 // Draws as much of the sheet as fits, around `center`.
-pub fn draw_sketch(edit frame: Frame, town: Town, center: Point, cursor: Point) {
+pub fn draw_sketch(edit frame: Frame, town: Town, steps: [Step], center: Point, cursor: Point) {
+  marks = route_marks(town, steps)
   columns = frame.columns / 2
   origin = Point { x: center.x - columns / 2, y: center.y - frame.rows / 2 }
   for row in 0..frame.rows {
     for column in 0..columns {
       point = Point { x: origin.x + column, y: origin.y + row }
       if not is_on_sheet(point) { continue }
-      var shown = square_tile(town.at(point))
+      var shown = tile_at(town, marks, point)
       if point == cursor { shown.style.background = :numbered(201) }
       frame.put(column * 2, row, shown.text, shown.style)
     }

@@ -2,6 +2,8 @@
 import extra/term_ui as ui
 import extra/tui { Key, Style }
 import ./app { App }
+import ./directions { Directions }
+import ./english
 import ./geometry { Heading }
 import ./map_view
 import ./shops { Kind }
@@ -22,10 +24,10 @@ pub fn show(edit app: App) {
     false
   })
 
-  ui.panel("Sketch", height: :fill, () => ui.with_size((columns, rows) => {
-    app.scroll_to_cursor(columns / 2, rows)
-    ui.canvas((edit frame) => map_view.draw_sketch(edit frame, app.town, app.center, app.cursor))
-  }))
+  ui.row(height: :fill, () => {
+    sketch_panel(edit app)
+    directions_panel(app)
+  })
 
   if app.save_error is some(reason) {
     ui.label("NOT SAVED: {reason}", style: Style { color: :red, bold: true })
@@ -33,6 +35,7 @@ pub fn show(edit app: App) {
 
   status_line(app)
   drawing_keys(edit app)
+  route_keys(edit app)
   if ui.is_pressed(:char('q'), help: "quit") { ui.quit() }
   ui.key_help()
 
@@ -41,6 +44,58 @@ pub fn show(edit app: App) {
     some(:shop_menu) => shop_menu(edit app)
     some(:name(_)) => name_dialog(edit app)
   }
+}
+
+fn sketch_panel(edit app: App) {
+  ui.panel("Sketch", width: :fill, height: :fill, () => ui.with_size((columns, rows) => {
+    app.scroll_to_cursor(columns / 2, rows)
+    ui.canvas(
+      (edit frame) => map_view.draw_sketch(
+        edit frame,
+        app.town,
+        app.steps(),
+        app.center,
+        app.cursor,
+      )
+    )
+  }))
+}
+
+fn directions_panel(app: App) {
+  title: Text = if app.way is some(way) {
+    "From {english.exit_name(way.exit)}, {app.time.name}"
+  } else {
+    "Directions"
+  }
+
+  ui.panel(title, width: :percent(40), height: :fill, padding: (1, 0), () => {
+    way = app.way
+      else return ui.text("Draw some streets, and stamp a station exit and the school beside them.")
+    match way.outcome {
+      :missing(problem) => ui.text(problem.message, style: Style { color: :yellow })
+      :found(steps) => ui.component("{title} {app.language.name}", () => {
+        show_directions(directions.write(app.town, way.exit, steps, app.language))
+      })
+    }
+  })
+}
+
+fn show_directions(written: Directions) {
+  ui.scroll("directions", takes_focus: false, () => {
+    ui.text(written.opening)
+    for i, line in written.steps {
+      ui.row(gap: 1, () => {
+        ui.label("{i + 1}", style: Style { color: :green, bold: true })
+        ui.text(line, width: :fill)
+      })
+    }
+  })
+}
+
+fn route_keys(edit app: App) {
+  if ui.is_pressed(:tab, help: "next exit") { app.show_next_exit() }
+  if ui.is_pressed(:char('v'), help: "day or evening") { app.switch_time() }
+  if ui.is_pressed(:char('j'), help: "Japanese or English") { app.switch_language() }
 }
 
 fn drawing_keys(edit app: App) {

@@ -1,7 +1,9 @@
 // A Session runs the view with no terminal.
 import ./geometry { Point }
+import ./pictures { town_of }
 import ./shops { Shop }
 import ./town { Refusal, Town }
+import ./ways { Problem }
 
 // In these tests, the characters ← ↑ → ↓ stand for the arrow keys.
 fn keystrokes(keys: Str) -> Text {
@@ -94,7 +96,7 @@ test "an exit opens onto a street, and another stamp turns it to the next one" {
 }
 
 test "a door that faces no street turns to the first one that's drawn beside it" {
-  expect screen_after("el→→→ →k").contains(" 1>......S< ")
+  expect screen_after("el→→→ →k").contains(" 1> > > 1S< ")
   expect screen_after("e→l ←←l").contains(" ..1>.. ")
 }
 
@@ -113,4 +115,42 @@ test "undo lifts the pen, and goes back to where the edit was" {
   expect screen_after("l→→u←←").contains(" .... ")
   expect screen_after("k→→ku←←").contains("School")
   expect screen_after("u").contains("nothing to undo")
+}
+
+fn problem_after(keys: Str) -> Problem? {
+  var app = App.new(Town.new())
+  _ = press(edit app, keys)
+  if app.way?.outcome is some(:missing(problem)) { problem } else { none }
+}
+
+test "she's told what's still missing" {
+  expect screen_after("").contains("Draw some streets")
+  expect problem_after("e") == :no_school
+  expect problem_after("e→→→k") == :school_blocked
+  expect problem_after("e→→→l →k") == :exit_blocked
+  expect problem_after("e→l →→l →k") == :not_connected
+  expect problem_after("e→l →→l →kv") == :not_connected
+  expect problem_after("el→→→ →k") is none
+  expect problem_after("el→→→ →kv") == :not_safe
+  expect problem_after("el→→→ →kv←n←←") is none
+}
+
+test "the route and its directions appear as soon as the streets join up" {
+  screen = screen_after("el→→→↑↑ ↑k")
+  expect screen.contains("1> > > 1") and screen.contains("From Exit 1, day")
+  expect screen.contains("1 Go straight to the bend.")
+  expect screen_after("el→→→↑↑ ↑kj").contains("1番出口を出て")
+}
+
+test "Tab goes round the exits" {
+  var app = App.new(town_of(["1:::::2", "   S"]))
+  expect press(edit app, "\t").contains("From Exit 2") and app.steps()[0].leg.turn is :left
+  expect press(edit app, "\t").contains("From Exit 1") and app.steps()[0].leg.turn is :right
+}
+
+test "long directions scroll with Page Down, and the arrows still move the cursor" {
+  keys = "el" + "→→↑↑".repeat(12) + " ↑k"
+  expect not screen_after(keys).contains("Walk on until")
+  expect screen_after(keys + "\x1b[6~".repeat(3)).contains("Walk on until")
+  expect screen_after(keys + "↓").contains("Lane, dark")
 }
