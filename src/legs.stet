@@ -100,8 +100,9 @@ table corner_left_from(turn: Turn, side: Side) -> Int {
   :back     | :right => 0
 }
 
-// A walk along some of a square's edges, and the roads that it steps over in each direction.
-data WayRound { edges: Int, roads_ahead: Int, roads_sideways: Int }
+// Some of a square's edges, clockwise from a corner, and the roads that a walk along them steps
+// over in each direction.
+data WayRound { from: Int, edges: Int, roads_ahead: Int, roads_sideways: Int }
 
 fn WayRound.roads(self) -> Int { @roads_ahead + @roads_sideways }
 
@@ -110,22 +111,44 @@ fn Roads.clockwise(self, from: Int, to: Int) -> WayRound {
   edges = (to - from).floor_mod(4)
   taken = arrays.map([0, 1, 2, 3], edge => (edge - from - 1).floor_mod(4) < edges)
   WayRound {
+    from,
     edges,
     roads_ahead: Int(taken[1] and @left) + Int(taken[3] and @right),
     roads_sideways: Int(taken[0] and @back) + Int(taken[2] and @ahead),
   }
 }
 
-// Returns what she crosses if she makes this turn after `length` squares. She goes around the
-// square whichever way has fewer roads, or else the shorter way.
+// She goes around the square whichever way has fewer roads, or else the shorter way, or else the
+// one that begins straight ahead.
+fn way_round(town: Town, start: Stance, length: Int, turn: Turn, side_after: Side) -> WayRound {
+  roads = roads_at(town, start, length)
+  left_from = corner_left_from(turn, side_after)
+  (forward, sideways) = match start.side {
+    :left => (roads.clockwise(0, left_from), roads.clockwise(left_from, 0))
+    :right => (roads.clockwise(left_from, 3), roads.clockwise(3, left_from))
+  }
+
+  if (forward.roads(), forward.edges) <= (sideways.roads(), sideways.edges) {
+    forward
+  } else {
+    sideways
+  }
+}
+
+// Returns the corners of the last square that she goes through, in order. Each is 1 or -1 ahead of
+// the square's middle, and 1 or -1 to its right.
+pub fn Leg.corners_walked(self, town: Town) -> List<(Int, Int)> {
+  corners = [(-1, -1), (1, -1), (1, 1), (-1, 1)]
+  way = way_round(town, @start, @length, @turn, @side_after)
+  clockwise = List.filled_by(way.edges + 1, n => corners[(way.from + n) % 4])
+  if clockwise[0] == (-1, @start.side.rightward) { clockwise } else { clockwise.reversed() }
+}
+
+// Returns what she crosses if she makes this turn after `length` squares.
 fn crossing_at(town: Town, start: Stance, length: Int, turn: Turn, side_after: Side) -> Crossing {
   claim (result is not :nothing) == rules.must_cross(town, start, length, turn, side_after)
 
-  roads = roads_at(town, start, length)
-  entered = if start.side is :left { 0 } else { 3 }
-  left_from = corner_left_from(turn, side_after)
-  (one, other) = (roads.clockwise(entered, left_from), roads.clockwise(left_from, entered))
-  way = if (one.roads(), one.edges) <= (other.roads(), other.edges) { one } else { other }
+  way = way_round(town, start, length, turn, side_after)
   match (way.roads_ahead > 0, way.roads_sideways > 0) {
     (false, false) => :nothing
     (true, false) => :ahead

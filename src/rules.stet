@@ -5,6 +5,7 @@ import ./geometry { Heading, Point, Side, Turn }
 import ./landmarks { Landmark }
 import ./legs { Leg, Stance, Time }
 import ./maneuvers { Action }
+import ./pocket { Window }
 import ./route { Step }
 import ./town { Square, Town, sheet_size }
 
@@ -214,4 +215,16 @@ pub spec fn turn_as_far(actions: [Action], turn: Turn) -> Bool {
     :back => 2
     :left => 3
   }
+}
+
+// The window has every square of the leg, and every square that touches one. So it has the exit,
+// the school, the mouths of the side streets and any landmark that's in sight.
+pub spec fn is_on_map(window: Window, leg: Leg) -> Bool {
+  (x, y) = vector(leg.start.heading)
+  (from, corner_x, corner_y) =
+    (leg.start.at, leg.start.at.x + x * leg.length, leg.start.at.y + y * leg.length)
+  window.first.x < min(from.x, corner_x)
+    and max(from.x, corner_x) < window.last.x
+    and window.first.y < min(from.y, corner_y)
+    and max(from.y, corner_y) < window.last.y
 }

@@ -1,0 +1,95 @@
+// The part of the sketch that a pocket map shows, and the line that its route takes.
+import ./geometry { Point }
+import ./legs { Leg, Stance }
+import ./maneuvers { side_to_keep }
+import ./route { Step }
+import ./rules
+import ./town { Town }
+
+// This many squares are shown around the route, so that side streets can be seen and counted.
+const margin = 2
+
+// The squares from `first` to `last`, including both.
+pub data Window { first: Point, last: Point }
+
+pub fn Window.has(self, point: Point) -> Bool {
+  @first.x <= point.x <= @last.x and @first.y <= point.y <= @last.y
+}
+
+fn Window.around(point: Point) -> Window {
+  Window {
+    first: Point { x: point.x - margin, y: point.y - margin },
+    last: Point { x: point.x + margin, y: point.y + margin },
+  }
+}
+
+fn Window.joined(self, other: Window) -> Window {
+  Window {
+    first: Point { x: min(@first.x, other.first.x), y: min(@first.y, other.first.y) },
+    last: Point { x: max(@last.x, other.last.x), y: max(@last.y, other.last.y) },
+  }
+}
+
+// Returns the smallest window that has the whole route and its margin.
+pub fn crop(steps: [Step]) -> Window {
+  require steps.size >= 1
+  claim every step in steps { rules.is_on_map(result, step.leg) }
+
+  var window = Window.around(steps[0].leg.start.at)
+  for done, step in steps {
+    invariant every earlier in steps[..done] { rules.is_on_map(window, earlier.leg) }
+
+    window =
+      window.joined(Window.around(step.leg.start.at)).joined(Window.around(step.leg.corner()))
+  }
+
+  window
+}
+
+// The map is drawn in units, with this many to a square.
+pub const scale = 20
+
+// How far a main road's pavement is from its middle.
+const pavement = 8
+
+// Returns the spot that's so many units ahead of the middle of a square, and so many to the right.
+pub fn spot(from: Stance, ahead: Int, right: Int) -> Point {
+  Stance { ..from, at: middle(from.at) }.point(ahead, right)
+}
+
+pub fn middle(square: Point) -> Point { Point { x: square.x * scale, y: square.y * scale } }
+
+// Returns how far to the right of the street's middle a leg is drawn.
+pub fn offset(town: Town, leg: Leg) -> Int {
+  side_to_keep(town, leg).map(side => side.rightward * pavement) else 0
+}
+
+// Returns the route's line. It follows the pavement that the directions name, so it shows just
+// where a main road is crossed.
+pub fn line(town: Town, steps: [Step]) -> List<Point> {
+  var spots = List<Point>()
+  for i, step in steps {
+    leg = step.leg
+    (arriving, leaving) = (Stance { ..leg.start, at: leg.corner() }, leg.end())
+    before = offset(town, leg)
+    after = steps.get(i + 1).map(next => offset(town, next.leg)) else 0
+    if i == 0 { spots.push(spot(leg.start, 0, before)) }
+
+    if before != 0 and after != 0 {
+      for (ahead, right) in leg.corners_walked(town) {
+        spots.push(spot(arriving, ahead * pavement, right * pavement))
+      }
+    } else {
+      match leg.turn {
+        :left => spots.push(spot(arriving, after, before))
+        :right => spots.push(spot(arriving, -after, before))
+        :straight | :back => spots.extend([spot(arriving, 0, before), spot(leaving, 0, after)])
+      }
+    }
+
+    if i == steps.size - 1 { spots.push(spot(leaving, scale, 0)) }
+  }
+
+  spots.dedup()
+  spots
+}
