@@ -72,10 +72,6 @@ pub fn describe(square: Square) -> Text {
   }
 }
 
-fn has_stamp(town: Town, point: Point) -> Bool {
-  town.street_at(point) is some(street) and (street.has_signal or street.has_crossing)
-}
-
 // Returns the arrows along a route, with each step's number as near to its end as there's room.
 fn route_marks(town: Town, steps: [Step]) -> Map<Point, Text> {
   var marks = Map<Point, Text>(), numbers = Map<Point, Text>()
@@ -83,7 +79,7 @@ fn route_marks(town: Town, steps: [Step]) -> Map<Point, Text> {
     start = step.leg.start
     points = List.filled_by(step.leg.length, n => start.point(n + 1, 0))
     for point in points { marks[point] = " {arrow(start.heading)}" }
-    if i < 99 and points.last_where(point => not has_stamp(town, point)) is some(point) {
+    if i < 99 and points.last_where(point => not town.has_street_stamp(point)) is some(point) {
       numbers[point] = "{i + 1}".pad_start(2)
     }
   }
@@ -96,7 +92,7 @@ fn route_marks(town: Town, steps: [Step]) -> Map<Point, Text> {
 fn tile_at(town: Town, marks: Map<Point, Text>, point: Point) -> Tile {
   plain = square_tile(town.at(point))
   mark = marks.get(point) else return plain
-  text = if has_stamp(town, point) { plain.text } else { mark }
+  text = if town.has_street_stamp(point) { plain.text } else { mark }
   if town.street_at(point) is some(street) and street.is_lit {
     tile(text, 16, 84)
   } else {

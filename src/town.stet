@@ -51,6 +51,10 @@ pub fn Town.street_at(self, point: Point) -> Street? {
 
 pub fn Town.is_street(self, point: Point) -> Bool { @street_at(point) is not none }
 
+pub fn Town.has_street_stamp(self, point: Point) -> Bool {
+  @street_at(point) is some(street) and (street.has_signal or street.has_crossing)
+}
+
 // Returns where the school is, and the way that its door faces.
 pub fn Town.school(self) -> (Point, Heading)? {
   for point, square in @squares {

@@ -1,0 +1,215 @@
+// Draws a route's pocket map as SVG, with north at the top.
+import markup
+import ./geometry { Heading, Point }
+import ./legs { Stance }
+import ./pocket { Window, middle, scale, spot }
+import ./route { Step }
+import ./town { Exit, Square, Street, Town }
+
+const lane_width = 10
+const road_width = 20
+const route_color = "#c62828"
+const dark_color = "#8d929b"
+
+// A square is printed this wide, unless the map would then be larger than its card.
+const square_mm = 6
+const largest_mm = 80
+
+// In a window of more squares than this, symbols are enlarged so that they stay legible.
+const roomy_span = 24
+
+fn stroke(from: Point, to: Point) -> Text { "M{from.x} {from.y}L{to.x} {to.y}" }
+
+fn path(strokes: Str, color: Str, width: Int) -> Html {
+  "<path d='{strokes}' fill='none' stroke='{color}' stroke-width='{width}'/>"
+}
+
+// Places shapes that are drawn around 0, 0.
+fn symbol(at: Point, zoom: F64, shapes: Html) -> Html {
+  "<g transform='translate({at.x} {at.y}) scale({zoom.to_fixed(2)})'>{shapes}</g>"
+}
+
+fn badge(text: Str, color: Str, radius: Int) -> Html {
+  """
+    <rect x='-7' y='-7' width='14' height='14' rx='{radius}' fill='{color}' stroke='#fff'/>
+    <text y='3.5' font-size='10' font-weight='bold' fill='#fff'>{text}</text>
+    """
+}
+
+// Draws the chosen streets, from the middle of each square to where it meets another.
+fn paint(
+  town: Town,
+  squares: [(Point, Square)],
+  color: Str,
+  width: Int,
+  is_chosen: fn(Street) -> Bool,
+) -> Html {
+  var strokes = ""
+  for (point, square) in squares {
+    if not (square is :street(street) and is_chosen(street)) { continue }
+    center = middle(point)
+    strokes.add(stroke(center.step(:west, width / 2), center.step(:east, width / 2)))
+    for heading in Heading.all {
+      if town.is_street(point.step(heading)) {
+        strokes.add(stroke(center, center.step(heading, scale / 2)))
+      }
+    }
+  }
+
+  path(strokes, color, width)
+}
+
+// The outlines keep the streets clear on a black and white copy.
+fn streets(town: Town, squares: [(Point, Square)], is_evening: Bool) -> List<Html> {
+  var layers: List<Html> = [
+    paint(town, squares, "#777", lane_width + 2, street => not street.is_main),
+    paint(town, squares, "#777", road_width + 2, street => street.is_main),
+  ]
+  for (is_main, color, width) in [(false, "#fff", lane_width), (true, "#ffe9a8", road_width)] {
+    layers.push(paint(town, squares, color, width, street => street.is_main == is_main))
+    if is_evening {
+      layers.push(
+        paint(
+          town,
+          squares,
+          dark_color,
+          width,
+          street => street.is_main == is_main and not street.is_lit,
+        )
+      )
+    }
+  }
+
+  layers
+}
+
+fn station(squares: [(Point, Square)]) -> Html {
+  var strokes = ""
+  for (point, square) in squares {
+    center = middle(point)
+    if square is :station {
+      strokes.add(stroke(center.step(:west, scale / 2), center.step(:east, scale / 2)))
+    }
+  }
+
+  path(strokes, "#9db8d6", scale)
+}
+
+// A crossing's stripes run the way that the traffic does.
+fn stripes(town: Town, point: Point) -> Html {
+  is_main = town.at(point).is_main_road()
+  heading = Heading.all.first_where(way => {
+    next = town.at(point.step(way))
+    if is_main { next.is_main_road() } else { next is :street(_) }
+  }) else :north
+
+  along = Stance { at: point, heading, side: :left }
+  reach = if is_main { 6 } else { 2 }
+
+  var strokes = ""
+  for right in -reach..=reach by 4 {
+    strokes.add(stroke(spot(along, -7, right), spot(along, 7, right)))
+  }
+
+  path(strokes, "#333", 2)
+}
+
+const signal: Html = """
+  <rect x='-8' y='-3.5' width='16' height='7' rx='3.5' fill='#333' stroke='#fff' stroke-width='0.7'/>
+  <circle cx='-4.5' r='2' fill='#3d8'/><circle r='2' fill='#fd3'/><circle cx='4.5' r='2' fill='#f55'/>
+  """
+
+const north_arrow: Html =
+  "<path d='M0-8L4 2H-4Z' fill='#333'/><text y='10' font-size='8' fill='#333'>N</text>"
+
+fn arrowhead(at: Point, heading: Heading, zoom: F64) -> Html {
+  symbol(
+    at,
+    zoom,
+    "<path transform='rotate({Int(heading) * 90})' d='M0-5L4.5 4H-4.5Z' fill='{route_color}'/>",
+  )
+}
+
+// Each step's number stands where it ends, or a square earlier if it would cover a signal or a
+// crossing there.
+fn route_marks(town: Town, steps: [Step], zoom: F64) -> List<Html> {
+  points = pocket.line(town, steps).map(point => "{point.x},{point.y}").join(" ")
+  var marks: List<Html> = [
+    "<polyline points='{points}' fill='none' stroke='{route_color}' stroke-width='{(3.0 * zoom).to_fixed(1)}' stroke-linejoin='round'/>",
+  ]
+  for i, step in steps {
+    leg = step.leg
+    offset = pocket.offset(town, leg)
+    if leg.length >= 3 {
+      marks.push(
+        arrowhead(spot(leg.start, (leg.length - 1) * scale / 2, offset), leg.start.heading, zoom)
+      )
+    }
+
+    stands_back = town.has_street_stamp(leg.corner()) and leg.length > 1
+    number_at = spot(leg.start, (leg.length - Int(stands_back)) * scale, offset)
+    marks.push(symbol(number_at, zoom * 0.8, badge("{i + 1}", route_color, 7)))
+  }
+
+  marks
+}
+
+// Of the shops, it shows only those that the directions name. An evening map grays the dark
+// streets.
+pub fn draw(town: Town, exit: Exit, steps: [Step], is_evening: Bool) -> Html {
+  window = pocket.crop(steps)
+  (columns, rows) = (window.last.x - window.first.x + 1, window.last.y - window.first.y + 1)
+  span = max(columns, rows)
+  zoom = F64(max(span, roomy_span)) / F64(roomy_span)
+  corner = middle(window.first).step(:west, scale / 2).step(:north, scale / 2)
+
+  var squares = town.squares.filter_map((point, square) => if window.has(point) {
+    (point, square)
+  } else {
+    none
+  })
+
+  squares.sort_by(((point, _)) => (point.y, point.x))
+
+  var layers = [station(squares)] + streets(town, squares, is_evening)
+  for (point, square) in squares {
+    if square is :street(street) and street.has_crossing { layers.push(stripes(town, point)) }
+  }
+
+  layers.append(route_marks(town, steps, zoom))
+  for (point, square) in squares {
+    if square is :street(street) and street.has_signal {
+      layers.push(symbol(middle(point), zoom, signal))
+    }
+
+    if square is :school(_) {
+      layers.push(symbol(middle(point), zoom * 1.4, badge("★", route_color, 2)))
+    }
+  }
+
+  for landmark in steps.filter_map(step => step.landmark) {
+    layers.push(
+      symbol(
+        middle(landmark.at),
+        zoom,
+        "<circle r='10' fill='#fff' stroke='#555' stroke-width='0.7'/><text y='4.5' font-size='13'>{landmark.shop.kind.icon}</text>",
+      )
+    )
+  }
+
+  layers.push(
+    symbol(middle(steps[0].leg.start.at), zoom * 1.4, badge("{exit.number}", "#1456a0", 2))
+  )
+  layers.push(
+    symbol(corner.step(:east, span / 3 + 6).step(:south, span / 3 + 8), zoom, north_arrow)
+  )
+
+  mm = min(F64(square_mm), F64(largest_mm) / F64(span))
+  (width, height) = (columns * scale, rows * scale)
+  """
+    <svg xmlns='http://www.w3.org/2000/svg' viewBox='{corner.x} {corner.y} {width} {height}'
+      width='{(mm * F64(columns)).to_fixed(1)}mm' height='{(mm * F64(rows)).to_fixed(1)}mm'
+      font-family='sans-serif' text-anchor='middle'>
+    <rect x='{corner.x}' y='{corner.y}' width='{width}' height='{height}' fill='#e3e0d8'/>{layers}</svg>
+    """
+}
