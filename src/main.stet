@@ -1,4 +1,4 @@
-// way SKETCH
+// way SKETCH [--handout FILE]
 //
 // Sketches a neighborhood, to find the way from each station exit to the school. The sketch is
 // saved in SKETCH as it changes.
@@ -8,19 +8,23 @@ import screen_io { ScreenIo }
 import terminal
 import extra/term_ui as ui
 import ./app { App }
+import ./handout
 import ./sketch_file { SketchFile }
 import ./view
 
 // Sketches the streets between a station and a school, and keeps the sketch in the file SKETCH.
-data Options { sketch: cli.File }
+data Options {
+  sketch: cli.File,
+  handout: cli.File?,  // where p writes the page to print (default: handout.html)
+}
 
-Options is cli.Cli { sketch as "SKETCH" }
+Options is cli.Cli { sketch as "SKETCH", handout as "--handout FILE" }
 
 // How long the program has to finish after a signal such as SIGTERM.
 const time_to_stop = 5s
 const save_interval = 250ms
 
-type State { app: App, file: SketchFile }
+type State { app: App, file: SketchFile, handout_path: Path }
 
 fn State.is_unsaved(self) -> Bool { @app.town != @file.saved or @app.save_error is not none }
 
@@ -31,12 +35,32 @@ fn autosave(edit state: State) {
   state.file.save(state.app.town) catch e { state.app.save_error = "{e}" }
 }
 
+// Returns what to tell the receptionist.
+fn write_handout(edit state: State) -> Text {
+  made = handout.make(state.app.town, state.app.language)
+  if made.card_count == 0 {
+    return "There's nothing to print until some exit has a way to the school."
+  }
+
+  // The two names can only be compared once the sketch's file exists.
+  if state.is_unsaved() { state.file.save(state.app.town) }
+  if io.is_same_file(state.handout_path, state.file.path) {
+    return "The handout would overwrite the sketch. Choose another file with --handout."
+  }
+
+  io.save(state.handout_path, made.page.text())
+  "Wrote {state.handout_path.display()}: {made.summary()}"
+}
+
 // Takes over the terminal, runs the view until it ends, and then puts the terminal back.
 fn run_on_screen(edit state: State) -> ui.Ending {
   options = ui.Options { uses_mouse: false, uses_alt: false }
   (ending, received) = terminal.full_screen(time_to_stop, screen => with ScreenIo = screen.io() {
     ui.run(edit state, options, (edit draft, edit provider) => with ui.View = edit provider {
-      view.show(edit draft.app)
+      if view.show(edit draft.app) is :handout {
+        draft.app.notice = write_handout(edit draft) catch e { "Can't write the handout: {e}" }
+      }
+
       autosave(edit draft)
     })
   })
@@ -52,7 +76,8 @@ fn main() -> u8 {
     return io.report(1, "way: can't open the sketch: {e}")
   }
 
-  var state = State { app: App.new(file.saved), file }
+  handout_path: Path = if options.handout is some(chosen) { chosen.path() } else { "handout.html" }
+  var state = State { app: App.new(file.saved), file, handout_path }
   ending = run_on_screen(edit state) catch e {
     return io.report(1, "way: can't use the terminal: {e}")
   }

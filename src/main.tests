@@ -67,3 +67,38 @@ test "it says so if there's no terminal" {
   Terminal.attached = false
   expect main() == 1 and Log.lines.any(line => line.contains("can't use the terminal"))
 }
+
+// Draws an exit, a lit lane and the school.
+const short_way = "e\x1b[Cl\x1b[Cn\x1b[D \x1b[C\x1b[Ck"
+
+test "p writes the handout, in the language on the screen" {
+  run_as_written()
+  Stdin.after(1s, short_way + "jp")
+  Stdin.after(2s, "q")
+  expect main() == 0 and Stdout.out.contains("Wrote handout.html: 1 card.")
+  expect io.read_text("handout.html").contains("正面に教室があります")
+}
+
+test "an earlier handout is kept if there's nothing to print" {
+  run_as_written()
+  Fs.files["handout.html"] = copy "earlier".bytes
+  Stdin.after(1s, "epq")
+  expect main() == 0 and Fs.files["handout.html"] == "earlier"
+}
+
+test "the handout never overwrites the sketch, even a new one" {
+  run_as_written()
+  Env.arguments = ["way.json", "--handout", each("way.json", "./way.json")]
+  Stdin.after(1s, short_way + "p")
+  Stdin.after(2s, "q")
+  expect main() == 0 and Stdout.out.contains("would overwrite the sketch")
+  expect saved_squares() == 4
+}
+
+test "a handout that can't be written is reported" {
+  run_as_written()
+  Env.arguments = ["way.json", "--handout", "missing/cards.html"]
+  Stdin.after(1s, short_way + "p")
+  Stdin.after(2s, "q")
+  expect main() == 0 and Stdout.out.contains("Can't write the handout")
+}

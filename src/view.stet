@@ -16,8 +16,11 @@ table arrow_key(heading: Heading) -> Key {
   :west  => :left
 }
 
+// What the view asks its caller to do, since it can't reach files itself.
+pub type Request = nothing | handout
+
 // This runs again after every key or timer, so it changes the sketch only inside a handler.
-pub fn show(edit app: App) {
+pub fn show(edit app: App) -> Request {
   // A notice stays until the next key, which is passed on.
   ui.intercept_keys(_ => {
     app.notice.clear()
@@ -36,6 +39,7 @@ pub fn show(edit app: App) {
   status_line(app)
   drawing_keys(edit app)
   route_keys(edit app)
+  wants_handout = ui.is_pressed(:char('p'), help: "handout")
   if ui.is_pressed(:char('q'), help: "quit") { ui.quit() }
   ui.key_help()
 
@@ -44,6 +48,8 @@ pub fn show(edit app: App) {
     some(:shop_menu) => shop_menu(edit app)
     some(:name(_)) => name_dialog(edit app)
   }
+
+  if wants_handout { :handout } else { :nothing }
 }
 
 fn sketch_panel(edit app: App) {
@@ -142,7 +148,7 @@ fn name_dialog(edit app: App) {
 
 fn status_line(app: App) {
   if not app.notice.is_empty() {
-    return ui.label(app.notice, style: Style { color: :yellow, bold: true })
+    return ui.text(app.notice, style: Style { color: :yellow, bold: true })
   }
 
   pen: Text = if app.pen is some(down) {

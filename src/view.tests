@@ -14,7 +14,7 @@ fn keystrokes(keys: Str) -> Text {
 fn press(edit app: App, keys: Str) -> Text {
   var session = ui.Session.new((80, 24))
   session.send_keys(keystrokes(keys))
-  session.render((edit provider) => with ui.View = edit provider { show(edit app) }).text()
+  session.render((edit provider) => with ui.View = edit provider { _ = show(edit app) }).text()
 }
 
 fn screen_after(keys: Str) -> Text {

@@ -1,0 +1,125 @@
+// The page to print. It has cards to cut out, each with a pocket map and its directions.
+import markup
+import ./directions { Language }
+import ./english
+import ./japanese
+import ./pocket_svg
+import ./route { Step }
+import ./town { Exit, Town }
+import ./ways
+
+const style: Html = embed "handout.html"
+
+table Phrase    | english: Str                     | japanese: Str {
+  language_code | "en"                             | "ja"
+  title         | "The way from the station"       | "駅からの道順"
+  school        | "School"                         | "教室"
+  dark_streets  | "Gray streets are dark at night" | "灰色の道は夜間暗い道です"
+  any_time      | "Day and evening"                | "昼・夜共通"
+  day           | "Daytime only. In the evening, use the evening card." | "昼間専用（夜は夜用の地図をご覧ください）"
+  day_alone     | "Daytime only. Please don't use this exit in the evening." | "昼間専用（夜はこの出口を使わないでください）"
+  evening       | "Evening"                        | "夜用"
+}
+
+fn Phrase.text(self, language: Language) -> Str {
+  if language is :english { @english } else { @japanese }
+}
+
+// `hours` says when the card may be used.
+data Card { exit: Exit, hours: Phrase, steps: List<Step> }
+
+pub data Handout {
+  page: Html,
+  card_count: Size,
+  // The exits that have no card at all, and those that have none for the evening.
+  without_way: List<Exit>,
+  without_evening: List<Exit>,
+}
+
+pub fn make(town: Town, language: Language) -> Handout {
+  var cards = List<Card>(), without_way = List<Exit>(), without_evening = List<Exit>()
+  for (at, exit) in town.exits() {
+    :found(by_day) = ways.from_exit(town, :day, at, exit).outcome else {
+      without_way.push(exit)
+      continue
+    }
+
+    match ways.from_exit(town, :evening, at, exit).outcome {
+      :missing(_) => {
+        without_evening.push(exit)
+        cards.push(Card { exit, hours: :day_alone, steps: by_day })
+      }
+      :found(by_night) if by_night == by_day =>
+        cards.push(Card { exit, hours: :any_time, steps: by_night })
+      :found(by_night) => {
+        cards.push(Card { exit, hours: :day, steps: by_day })
+        cards.push(Card { exit, hours: :evening, steps: by_night })
+      }
+    }
+  }
+
+  sections = cards.map(card => card_html(town, card, language))
+  page: Html = """
+    <!doctype html>
+    <html lang='{Phrase.language_code.text(language)}'>
+    <meta charset='utf-8'>
+    <title>{Phrase.title.text(language)}</title>
+    {style}
+    {sections}
+    </html>
+
+    """
+  Handout { page, card_count: cards.size, without_way, without_evening }
+}
+
+fn legend(card: Card, is_evening: Bool, language: Language) -> List<Html> {
+  var entries: List<Text> = ["★ {Phrase.school.text(language)}"]
+  for landmark in card.steps.filter_map(step => step.landmark) {
+    name = if language is :english {
+      english.shop_name(landmark.shop)
+    } else {
+      japanese.shop_name(landmark.shop)
+    }
+
+    entries.push_unique("{landmark.shop.kind.icon} {name}")
+  }
+
+  if is_evening { entries.push(Phrase.dark_streets.text(language)) }
+  entries.map(entry => list_item(entry))
+}
+
+fn list_item(text: Str) -> Html { "<li>{text}</li>\n" }
+
+fn card_html(town: Town, card: Card, language: Language) -> Html {
+  is_evening = card.hours is :evening | :any_time
+  exit_name = if language is :english {
+    english.exit_name(card.exit)
+  } else {
+    japanese.exit_name(card.exit)
+  }
+
+  written = directions.write(town, card.exit, card.steps, language)
+  """
+    <section>
+    <h2>{exit_name}</h2>
+    <p class='hours'>{card.hours.text(language)}</p>
+    {pocket_svg.draw(town, card.exit, card.steps, is_evening)}
+    <ul>{legend(card, is_evening, language)}</ul>
+    <p>{written.opening}</p>
+    <ol>{written.steps.map(line => list_item(line))}</ol>
+    </section>
+
+    """
+}
+
+// Says what the handout has and what it lacks.
+pub fn Handout.summary(self) -> Text {
+  var summary = @card_count.with_noun("card", "cards") + "."
+  for (lack, exits) in [("No way", @without_way), ("No evening way", @without_evening)] {
+    if not exits.is_empty() {
+      summary.add(" {lack} from {exits.map(exit => english.exit_name(exit)).join(", ")}.")
+    }
+  }
+
+  summary
+}
