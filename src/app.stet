@@ -12,7 +12,7 @@ import ./ways { Way }
 const scroll_margin = 3
 
 // `name` holds what has been typed so far.
-pub type Dialog = shop_menu | name(Text)
+pub type Dialog = shop_menu | name(Text) | help
 
 // Where the cursor was for one edit, and what the squares that it changed held before.
 pub data Undo { cursor: Point, squares: List<(Point, Square)> }

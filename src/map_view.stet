@@ -1,8 +1,8 @@
 // Draws the sketch on the terminal. A square is two columns wide, so that it looks square.
-import extra/tui { Color, Frame, Style }
+import extra/tui { Color, Frame, Run, Style }
 import ./geometry { Heading, Point }
 import ./route { Step }
-import ./town { Square, Street, Town, is_on_sheet }
+import ./town { Exit, Square, Street, Town, is_on_sheet }
 
 // The text alone tells squares apart, for a terminal with no colors.
 data Tile { text: Text, style: Style }
@@ -52,6 +52,31 @@ fn square_tile(square: Square) -> Tile {
     }
     :school(faces) => tile("S{arrow(faces)}", 231, 160)
   }
+}
+
+const legend_entries: List<(Square, Str)> = [
+  (:street(Street { is_lit: true }), "lit lane"),
+  (:street(Street {}), "dark lane"),
+  (:street(Street { is_main: true, is_lit: true }), "main road"),
+  (:street(Street { is_main: true }), "dark main road"),
+  (:street(Street { is_lit: true, has_crossing: true }), "crossing"),
+  (:street(Street { is_lit: true, has_signal: true }), "signal"),
+  (:street(Street { is_lit: true, has_signal: true, has_crossing: true }), "both"),
+  (:station, "station"),
+  (:exit(Exit { number: 1, faces: :east }), "exit"),
+  (:school(:north), "school"),
+]
+
+// Returns each kind of square beside its name, four to a line.
+pub fn legend() -> List<Run> {
+  var runs = List<Run>()
+  for i, (square, name) in legend_entries {
+    sample = square_tile(square)
+    runs.push(Run { text: sample.text, style: sample.style })
+    runs.push(Run { text: if i % 4 == 3 { " {name}\n" } else { " {name}".pad_end(16) } })
+  }
+
+  runs
 }
 
 // Says in words what a square holds.

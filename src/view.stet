@@ -40,6 +40,7 @@ pub fn show(edit app: App) -> Request {
   drawing_keys(edit app)
   route_keys(edit app)
   wants_handout = ui.is_pressed(:char('p'), help: "handout")
+  if ui.is_pressed(:char('?'), help: "help") { app.dialog = :help }
   if ui.is_pressed(:char('q'), help: "quit") { ui.quit() }
   ui.key_help()
 
@@ -47,6 +48,7 @@ pub fn show(edit app: App) -> Request {
     none => {}
     some(:shop_menu) => shop_menu(edit app)
     some(:name(_)) => name_dialog(edit app)
+    some(:help) => help_dialog(edit app)
   }
 
   if wants_handout { :handout } else { :nothing }
@@ -75,8 +77,9 @@ fn directions_panel(app: App) {
   }
 
   ui.panel(title, width: :percent(40), height: :fill, padding: (1, 0), () => {
-    way = app.way
-      else return ui.text("Draw some streets, and stamp a station exit and the school beside them.")
+    way = app.way else return ui.text(
+      "Draw some streets, and stamp a station exit and the school beside them. Press ? for help."
+    )
     match way.outcome {
       :missing(problem) => ui.text(problem.message, style: Style { color: :yellow })
       :found(steps) => ui.component("{title} {app.language.name}", () => {
@@ -100,8 +103,8 @@ fn show_directions(written: Directions) {
 
 fn route_keys(edit app: App) {
   if ui.is_pressed(:tab, help: "next exit") { app.show_next_exit() }
-  if ui.is_pressed(:char('v'), help: "day or evening") { app.switch_time() }
-  if ui.is_pressed(:char('j'), help: "Japanese or English") { app.switch_language() }
+  if ui.is_pressed(:char('v'), help: "day/evening") { app.switch_time() }
+  if ui.is_pressed(:char('j'), help: "language") { app.switch_language() }
 }
 
 fn drawing_keys(edit app: App) {
@@ -142,6 +145,21 @@ fn name_dialog(edit app: App) {
     }
 
     if ui.is_pressed(:escape, help: "cancel") { app.dialog = none }
+    ui.key_help()
+  })
+}
+
+const help_text = """
+  The arrows move the cursor. A pen (l, m, n, d, t or x) marks each square that you move over, until Space lifts it.
+  A stamp marks one square. Signals (g) and crossings (c) go on a street. Shops (s), exits (e) and the school (k) go beside one. Press e or k again to turn the door, and Enter to name a shop or an exit.
+  Evening routes keep to lit streets, and cross main roads only at crossings. The sketch is saved as you draw.
+  """
+
+fn help_dialog(edit app: App) {
+  ui.dialog("help", "Help", width: :fixed(76), gap: 1, () => {
+    for paragraph in help_text.lines() { ui.text(paragraph) }
+    ui.styled_text(map_view.legend())
+    if ui.is_pressed(:escape, help: "close") or ui.is_pressed(:char('?')) { app.dialog = none }
     ui.key_help()
   })
 }

@@ -2,7 +2,7 @@
 import ./geometry { Point }
 import ./pictures { town_of }
 import ./shops { Shop }
-import ./town { Refusal, Town }
+import ./town { Refusal, Town, is_on_sheet }
 import ./ways { Problem }
 
 // In these tests, the characters ← ↑ → ↓ stand for the arrow keys.
@@ -153,4 +153,22 @@ test "long directions scroll with Page Down, and the arrows still move the curso
   expect not screen_after(keys).contains("Walk on until")
   expect screen_after(keys + "\x1b[6~".repeat(3)).contains("Walk on until")
   expect screen_after(keys + "↓").contains("Lane, dark")
+}
+
+test "the help fits on the screen, and keys don't draw behind it" {
+  screen = screen_after("?l")
+  expect screen.contains("The arrows move")
+    and screen.contains("S^ school")
+    and screen.contains("close")
+  expect screen_after("?l?").contains("Pen up | Block")
+}
+
+test "any keys can be pressed, on a screen of any size" (choices: List<u8>, columns: u8, rows: u8) {
+  var app = App.new(town_of(["1:::::2", " b S"])), session = ui.Session.new((columns, rows))
+  for choice in choices.first_items(60) {
+    _ = session.render((edit provider) => with ui.View = edit provider { _ = show(edit app) })
+    events = session.active_events()
+    session.send_event(events[choice % events.size])
+    expect is_on_sheet(app.cursor)
+  }
 }
