@@ -37,7 +37,7 @@ test "names are shown as they were typed, in the legend and the directions" {
   tools.rename(edit town, Point { x: 1, y: 1 }, "<A&B>")
   tools.rename(edit town, Point { x: 0, y: 2 }, "北口")
   page = make(town, :japanese).page.into_text()
-  expect page.contains("lang='ja'") and page.contains("<h2>北口</h2>")
+  expect page.contains("lang='ja'") and page.contains("<h2>北口</h2>") and page.contains("🚉")
   expect page.contains("🍞 パン屋「&lt;A&amp;B&gt;」")
     and page.contains("パン屋「&lt;A&amp;B&gt;」を過ぎて")
 }

@@ -87,7 +87,7 @@ fn station(squares: [(Point, Square)]) -> Html {
   var strokes = ""
   for (point, square) in squares {
     center = middle(point)
-    if square is :station {
+    if square is :station | :exit(_) {
       strokes.add(stroke(center.step(:west, scale / 2), center.step(:east, scale / 2)))
     }
   }
@@ -197,9 +197,9 @@ pub fn draw(town: Town, exit: Exit, steps: [Step], is_evening: Bool) -> Html {
     )
   }
 
-  layers.push(
-    symbol(middle(steps[0].leg.start.at), zoom * 1.4, badge("{exit.number}", "#1456a0", 2))
-  )
+  // A number would mislead at an exit whose sign has a name, such as A3.
+  exit_mark: Text = if exit.name.is_empty() { "{exit.number}" } else { "🚉" }
+  layers.push(symbol(middle(steps[0].leg.start.at), zoom * 1.4, badge(exit_mark, "#1456a0", 2)))
   layers.push(
     symbol(corner.step(:east, span / 3 + 6).step(:south, span / 3 + 8), zoom, north_arrow)
   )

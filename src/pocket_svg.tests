@@ -31,3 +31,7 @@ test "dark streets are gray only in the evening" {
   dark_lane = "M35 20L45 20M40 20L40 10' fill='none' stroke='{dark_color}'"
   expect map_of(rows, :evening).contains(dark_lane) and not map_of(rows, :day).contains(dark_color)
 }
+
+test "another exit doesn't leave a hole in the station" {
+  expect map_of(["1::S", " 2"]).contains("M10 20L30 20' fill='none' stroke='#9db8d6'")
+}
