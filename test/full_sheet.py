@@ -1,0 +1,39 @@
+#!/usr/bin/env python3
+"""Fills the whole sheet with as many streets and shops as fit, and prints a handout from it."""
+import json
+import sys
+import time
+from pathlib import Path
+
+sys.dont_write_bytecode = True
+import terminal
+
+SIZE = 100
+BUILDINGS = {
+    (1, 1): {"exit": {"number": 1, "faces": "north"}},
+    (1, 97): {"exit": {"number": 2, "faces": "west"}},
+    (99, 99): {"school": "north"},
+}
+
+
+def holds(x, y):
+    if (x, y) in BUILDINGS:
+        return BUILDINGS[x, y]
+    if x % 2 and y % 2:
+        # Shops of one kind with different names are the slowest to tell apart.
+        return {"shop": {"kind": "bakery", "name": f"パン{x}-{y}"}}
+    is_main = x % 20 == 10 or y % 20 == 10
+    return {"street": {"is_main": is_main, "is_lit": True, "has_crossing": is_main and (x + y) % 8 == 0}}
+
+
+squares = [{"x": x, "y": y, "holds": holds(x, y)} for y in range(SIZE) for x in range(SIZE)]
+Path("full.json").write_text(json.dumps({"squares": squares}))
+
+started = time.monotonic()
+terminal.run(["full.json", "--handout", "cards.html"], "↑gpq")
+print(f"opened, edited and printed in {time.monotonic() - started:.1f} s")
+
+page = Path("cards.html").read_text()
+assert "<h2>Exit 1</h2>" in page and "<h2>Exit 2</h2>" in page
+assert "Please don" not in page
+assert Path("full.json").read_text().count('"has_signal":true') == 1
