@@ -63,6 +63,8 @@ pub spec fn is_walkable(square: Square, time: Time) -> Bool {
 
 spec fn is_main(square: Square) -> Bool { square is :street(street) and street.is_main }
 
+spec fn is_marked(square: Square) -> Bool { square is :street(street) and street.has_crossing }
+
 // Whether a walker has to step over a main road in the square `n` ahead of her, if she makes this
 // turn there and comes out on `side_after`.
 pub spec fn must_cross(town: Town, from: Stance, n: Int, turn: Turn, side_after: Side) -> Bool {
@@ -96,7 +98,6 @@ pub spec fn must_cross(town: Town, from: Stance, n: Int, turn: Turn, side_after:
 // square, says so if it does, and in the evening does that only at a marked crossing.
 pub spec fn is_safe(town: Town, time: Time, leg: Leg) -> Bool {
   crosses = must_cross(town, leg.start, leg.length, leg.turn, leg.side_after)
-  is_marked = seen(town, leg.start, leg.length, 0) is :street(street) and street.has_crossing
 
   leg.length >= 1
     and every n in 1..=leg.length { is_walkable(seen(town, leg.start, n, 0), time) }
@@ -104,7 +105,32 @@ pub spec fn is_safe(town: Town, time: Time, leg: Leg) -> Bool {
       not must_cross(town, leg.start, n, :straight, leg.start.side)
     }
     and crosses == (leg.crossing is not :nothing)
-    and (time is :day or not crosses or is_marked)
+    and (time is :day or not crosses or is_marked(seen(town, leg.start, leg.length, 0)))
+}
+
+// What a parent fears, put without `must_cross`: in the evening, a child gets to the other side of
+// a main road where no crossing is marked.
+pub proof fn evening_walkers_cross_only_where_marked(town: Town, leg: Leg) {
+  require is_safe(town, :evening, leg)
+
+  spec from = leg.start
+
+  // She doesn't get past a road that lies across her path.
+  claim every n in 1..=leg.length {
+    if is_main(seen(town, from, n, -1))
+        and is_main(seen(town, from, n, 0))
+        and is_main(seen(town, from, n, 1)) {
+      is_marked(seen(town, from, n, 0)) or n == leg.length and leg.turn is not :straight
+    }
+  }
+
+  // She doesn't turn off by the far side of a road that she's walking along.
+  claim if is_main(seen(town, from, leg.length - 1, 0))
+      and is_main(seen(town, from, leg.length, 0))
+      and is_main(seen(town, from, leg.length + 1, 0))
+      and (from.side is :left and leg.turn is :right or from.side is :right and leg.turn is :left) {
+    is_marked(seen(town, from, leg.length, 0))
+  }
 }
 
 // Whether the square is the school, with its door facing this way from the walker's heading.
