@@ -19,3 +19,33 @@
 6. The pocket map shows the whole of the route that the directions describe, and every shop they
    name.
 7. The sketch is drawn once: nothing that was saved is lost or overwritten by mistake.
+
+## Other rules
+- The sheet is 100 squares each way, with north at the top. It has no scale, so directions give no
+  distances.
+- Streets are one square wide, and join only along their edges. A street that would make a patch of
+  two by two is refused, since its corners couldn't be counted.
+- There's one school. Stamping it elsewhere moves it.
+- An exit and the school each have one door. A door that faces no street turns to a street that's
+  drawn beside it.
+- A new exit takes the lowest free number. A name replaces the number on the handout.
+- Street pens don't overwrite shops, exits or the school, and a lane that's drawn over a main road
+  leaves it a main road. To draw an underpass, erase a square of the road and draw a lane there.
+- A main road has a pavement on each side, and directions say which to keep to. Nobody walks around
+  a main road's last square, and nobody doubles back except by crossing a main road.
+- A crossing at a junction of main roads serves each of its arms.
+- By day, a main road may be crossed "with care" where nothing is marked, but only at a junction, a
+  bend, a signal, the road's end or a door.
+- A route goes about 8 squares out of its way to save a turn, 2 to save a bend, 5 to avoid a corner
+  with no landmark, 2 for each further thing to count there, and 18 to cross where it's marked.
+- A shop isn't used as a landmark if another of its kind stands along the same stretch, unless both
+  have names and the names differ.
+- A pocket map shows only the shops that its directions name, with two squares of margin.
+- An exit gets one card if its day and evening routes are the same, and two if they differ. With no
+  safe evening route, its card says not to use it in the evening. With no route at all it gets no
+  card, and the screen says so.
+- The handout is only written when `p` is pressed. It replaces the last one, but never the sketch.
+- Undo takes back one square or stamp at a time, as far as the start of this run.
+- A file that isn't a valid sketch is refused and left alone. If something else changes the file
+  while it's open, it isn't overwritten, and the screen says NOT SAVED. A sketch that still can't be
+  saved on quitting is printed to standard output, and the exit code is 1.
