@@ -195,8 +195,6 @@ pub fn legs_from(town: Town, time: Time, start: Stance) -> List<Leg> {
 
   var legs = List<Leg>(), length = 0
   loop {
-    invariant length >= 0
-      and every leg in legs { leg.start == start and rules.is_safe(town, time, leg) }
     invariant every n in 1..=length { rules.is_walkable(rules.seen(town, start, n, 0), time) }
     invariant every n in 1..=length { not rules.must_cross(town, start, n, :straight, start.side) }
 

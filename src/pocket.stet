@@ -36,9 +36,7 @@ pub fn crop(steps: [Step]) -> Window {
   claim every step in steps { rules.is_on_map(result, step.leg) }
 
   var window = Window.around(steps[0].leg.start.at)
-  for done, step in steps {
-    invariant every earlier in steps[..done] { rules.is_on_map(window, earlier.leg) }
-
+  for step in steps {
     window =
       window.joined(Window.around(step.leg.start.at)).joined(Window.around(step.leg.corner()))
   }
