@@ -4,7 +4,6 @@
 // A main road has a pavement on each side, so a walker is always on her street's left or right.
 // That's how a route that joins a main road from the south and leaves it to the north is known to
 // have crossed it.
-import arrays
 import ./geometry { Heading, Point, Side, Turn, turned }
 import ./rules
 import ./town { Square, Town }
@@ -107,14 +106,17 @@ data WayRound { from: Int, edges: Int, roads_ahead: Int, roads_sideways: Int }
 fn WayRound.roads(self) -> Int { @roads_ahead + @roads_sideways }
 
 // Edge 0 is at the back, and each edge leads clockwise to the corner with the same number.
+fn takes_edge(from: Int, edges: Int, edge: Int) -> Bool { (edge - from - 1).floor_mod(4) < edges }
+
 fn Roads.clockwise(self, from: Int, to: Int) -> WayRound {
   edges = (to - from).floor_mod(4)
-  taken = arrays.map([0, 1, 2, 3], edge => (edge - from - 1).floor_mod(4) < edges)
   WayRound {
     from,
     edges,
-    roads_ahead: Int(taken[1] and @left) + Int(taken[3] and @right),
-    roads_sideways: Int(taken[0] and @back) + Int(taken[2] and @ahead),
+    roads_ahead: Int(takes_edge(from, edges, 1) and @left)
+      + Int(takes_edge(from, edges, 3) and @right),
+    roads_sideways: Int(takes_edge(from, edges, 0) and @back)
+      + Int(takes_edge(from, edges, 2) and @ahead),
   }
 }
 

@@ -113,7 +113,7 @@ fn route_marks(town: Town, steps: [Step]) -> Map<Point, Text> {
   marks
 }
 
-// A route is green, and darker where the street is. It leaves signals and crossings in view.
+// A route is green, or dark green on a dark street. It leaves signals and crossings in view.
 fn tile_at(town: Town, marks: Map<Point, Text>, point: Point) -> Tile {
   plain = square_tile(town.at(point))
   mark = marks.get(point) else return plain
