@@ -1,5 +1,6 @@
 import ./geometry { Point }
 import ./pictures { town_of }
+import ./printed { read_cards }
 import ./tools
 
 // Returns the text of each card.
@@ -13,6 +14,59 @@ test "one card serves for day and evening when the way is the same" {
   expect card.contains("Day and evening") and card.contains("<svg")
   expect card.contains("<li>Walk on until the school is ahead of you.</li>")
   expect handout.summary() == "1 card."
+}
+
+// Expects one card for day and evening in each language, and returns its steps in English.
+fn steps_for_any_time(rows: [Str]) -> List<Text> {
+  town = town_of(rows)
+  expect read_cards(make(town, :japanese)).map(card => card.hours) == ["昼・夜共通"]
+
+  handout = make(town, :english)
+  cards = read_cards(handout)
+  expect cards.map(card => card.hours) == ["Day and evening"] and handout.summary() == "1 card."
+  cards[0].steps
+}
+
+test "a lit way over a marked crossing gets one card" {
+  expect steps_for_any_time(["   .  :S", "   .  :", "===*==#==", "   :  :", "1:::::::"]) == [
+    "Go straight to the second corner on your left. Then turn left.",
+    "Go straight to the main road. Then cross the main road at the marked crossing, and go straight on.",
+    "Walk on until the school is on your right.",
+  ]
+}
+
+test "a dark lane that the way doesn't take makes no second card" {
+  expect steps_for_any_time(["1::::::", "  .   :", "  .   :", "  ::::::S"]) == [
+    "Go straight to the bend. Then turn right.",
+    "Go straight to the end of the street. Then turn left.",
+    "Walk on until the school is ahead of you.",
+  ]
+}
+
+test "there's one card where either side of the main road will do" {
+  steps = steps_for_any_time([" : : ::", " :.:. .", "   : :", "  ::=%*S", "   :  :", " 1::  !"])
+  expect steps.any(step => step.contains("Keep to the"))
+}
+
+test "of two ways that are equally easy, the lit one serves for day and evening" {
+  (north, south, turn) = each(("  :::::", "  ::.::", "left"), ("  ::.::", "  :::::", "right"))
+  expect steps_for_any_time([north, "  :   :", "1::   ::S", "  :   :", south])[0]
+    == "Go straight to the end of the street. Then turn {turn}."
+}
+
+test "a lit way that crosses where nothing is marked is for the daytime only" {
+  rows = ["     :S", "     :", "====#======", "     :", "     1"]
+  [day, evening] = read_cards(make(town_of(rows), :english)) else panic("there are two")
+  expect day.hours == "Daytime only. In the evening, use the evening card."
+  expect day.steps[0].contains("with care")
+  expect evening.hours == "Evening" and not evening.html.contains("with care")
+  expect evening.steps[1].starts_with("Go straight to the next marked crossing.")
+}
+
+test "a signal alone doesn't make a way fit for the evening" {
+  cards = read_cards(make(town_of(["  S", "  :", "==*==", "  :", "  1"]), :english))
+  expect cards.map(card => card.hours)
+    == ["Daytime only. Please don't use this exit in the evening."]
 }
 
 test "a way that's dark is for the daytime only, and the evening gets its own card" {

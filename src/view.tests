@@ -142,6 +142,13 @@ test "the route and its directions appear as soon as the streets join up" {
   expect screen_after("el→→→↑↑ ↑kj").contains("1番出口を出て")
 }
 
+test "a way that's fit for the evening is shown alike by day and in the evening" {
+  var app = App.new(town_of([" : : ::", " :.:. .", "   : :", "  ::=%*S", "   :  :", " 1::  !"]))
+  (by_day, by_night) = (press(edit app, ""), press(edit app, "v"))
+  expect by_day.contains("From Exit 1, day") and by_night.contains("From Exit 1, evening")
+  expect by_day.contains("Keep to") and by_day.lines()[1..] == by_night.lines()[1..]
+}
+
 test "Tab goes round the exits" {
   var app = App.new(town_of(["1:::::2", "   S"]))
   expect press(edit app, "\t").contains("From Exit 2") and app.steps()[0].leg.turn is :left
