@@ -5,6 +5,7 @@ import ./english
 import ./japanese
 import ./pocket_svg
 import ./route { Step }
+import ./rules
 import ./town { Exit, Town }
 import ./ways
 
@@ -28,6 +29,12 @@ fn Phrase.text(self, language: Language) -> Str {
 // `hours` says when the card may be used.
 data Card { exit: Exit, hours: Phrase, steps: List<Step> }
 
+// A card is for the daytime only if, and only if, its route isn't fit for the evening.
+spec fn has_right_hours(town: Town, card: Card) -> Bool {
+  rules.is_way_to_school(town, :day, card.steps)
+    and (card.hours is :day | :day_alone) != rules.is_fit_for_evening(town, card.steps)
+}
+
 pub data Handout {
   page: Html,
   card_count: Size,
@@ -39,6 +46,8 @@ pub data Handout {
 pub fn make(town: Town, language: Language) -> Handout {
   var cards = List<Card>(), without_way = List<Exit>(), without_evening = List<Exit>()
   for (at, exit) in town.exits() {
+    invariant every card in cards { has_right_hours(town, card) }
+
     :found(by_day) = ways.from_exit(town, :day, at, exit).outcome else {
       without_way.push(exit)
       continue
@@ -91,6 +100,8 @@ fn legend(card: Card, is_evening: Bool, language: Language) -> List<Html> {
 fn list_item(text: Str) -> Html { "<li>{text}</li>\n" }
 
 fn card_html(town: Town, card: Card, language: Language) -> Html {
+  proved require has_right_hours(town, card)
+
   is_evening = card.hours is :evening | :any_time
   exit_name = if language is :english {
     english.exit_name(card.exit)

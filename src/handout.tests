@@ -1,6 +1,9 @@
+import ./app { App }
 import ./geometry { Point }
+import ./legs { Time }
 import ./pictures { town_of }
 import ./printed { read_cards }
+import ./random_towns { random_town }
 import ./tools
 
 // Returns the text of each card.
@@ -24,7 +27,7 @@ fn steps_for_any_time(rows: [Str]) -> List<Text> {
   handout = make(town, :english)
   cards = read_cards(handout)
   expect cards.map(card => card.hours) == ["Day and evening"] and handout.summary() == "1 card."
-  cards[0].steps
+  cards[0].directions.steps
 }
 
 test "a lit way over a marked crossing gets one card" {
@@ -58,9 +61,9 @@ test "a lit way that crosses where nothing is marked is for the daytime only" {
   rows = ["     :S", "     :", "====#======", "     :", "     1"]
   [day, evening] = read_cards(make(town_of(rows), :english)) else panic("there are two")
   expect day.hours == "Daytime only. In the evening, use the evening card."
-  expect day.steps[0].contains("with care")
+  expect day.directions.steps[0].contains("with care")
   expect evening.hours == "Evening" and not evening.html.contains("with care")
-  expect evening.steps[1].starts_with("Go straight to the next marked crossing.")
+  expect evening.directions.steps[1].starts_with("Go straight to the next marked crossing.")
 }
 
 test "a signal alone doesn't make a way fit for the evening" {
@@ -94,4 +97,35 @@ test "names are shown as they were typed, in the legend and the directions" {
   expect page.contains("lang='ja'") and page.contains("<h2>北口</h2>") and page.contains("🚉")
   expect page.contains("🍞 パン屋「&lt;A&amp;B&gt;」")
     and page.contains("パン屋「&lt;A&amp;B&gt;」を過ぎて")
+}
+
+test "the screen shows the map and directions of the one card that's for its time" (
+  seed: u64,
+  time: Time,
+  language: Language,
+) {
+  var app = App.new(random_town(seed))
+  if time is :evening { app.switch_time() }
+  cards = read_cards(make(app.town, language))
+  hours: List<Phrase> = if time is :day {
+    [:any_time, :day, :day_alone]
+  } else {
+    [:any_time, :evening]
+  }
+
+  for (_, exit) in app.town.exits() {
+    name = if language is :english { english.exit_name(exit) } else { japanese.exit_name(exit) }
+    usable = cards.filter(card => {
+      card.exit_name == name and hours.any(phrase => card.hours == phrase.text(language))
+    })
+
+    expect usable.size == Int(not app.steps().is_empty())
+    if usable is [card] {
+      expect card.directions == directions.write(app.town, exit, app.steps(), language)
+      is_gray = card.html.contains(Phrase.dark_streets.text(language))
+      expect card.html.contains(pocket_svg.draw(app.town, exit, app.steps(), is_gray).text())
+    }
+
+    app.show_next_exit()
+  }
 }

@@ -1,7 +1,8 @@
 // Reads the cards back from a handout's page, as a parent would see them.
+import ./directions { Directions }
 import ./handout { Handout }
 
-pub data PrintedCard { exit_name: Text, hours: Text, opening: Text, steps: List<Text>, html: Text }
+pub data PrintedCard { exit_name: Text, hours: Text, directions: Directions, html: Text }
 
 fn between(html: Str, start: Str, end: Str) -> Text {
   (_, some(rest)) = html.cut_text(start) else panic("the card lacks a part")
@@ -12,8 +13,10 @@ pub fn read_cards(handout: Handout) -> List<PrintedCard> {
   handout.page.text().split_text("<section>").list()[1..].map(html => PrintedCard {
     exit_name: between(html, "<h2>", "</h2>"),
     hours: between(html, "<p class='hours'>", "</p>"),
-    opening: between(html, "<p>", "</p>"),
-    steps: between(html, "<ol>", "</ol>").lines().map(item => between(item, "<li>", "</li>")),
+    directions: Directions {
+      opening: between(html, "<p>", "</p>"),
+      steps: between(html, "<ol>", "</ol>").lines().map(item => between(item, "<li>", "</li>")),
+    },
     html,
   })
 }

@@ -108,6 +108,11 @@ pub spec fn is_safe(town: Town, time: Time, leg: Leg) -> Bool {
     and (time is :day or not crosses or is_marked(seen(town, leg.start, leg.length, 0)))
 }
 
+// The route uses only lit streets, and crosses main roads only at marked crossings.
+pub spec fn is_fit_for_evening(town: Town, steps: [Step]) -> Bool {
+  every step in steps { is_safe(town, :evening, step.leg) }
+}
+
 // What a parent fears, put without `must_cross`: in the evening, a child gets to the other side of
 // a main road where no crossing is marked.
 pub proof fn evening_walkers_cross_only_where_marked(town: Town, leg: Leg) {

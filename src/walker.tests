@@ -4,9 +4,12 @@
 // She stands in one of a square's four quarters, and can step to the next quarter unless that takes
 // her over a main road. The directions don't say everything, so the model tracks all the quarters
 // that she could be in.
-import ./directions
+import ./directions { Directions }
+import ./english
 import ./geometry { Point }
+import ./handout
 import ./legs { Time }
+import ./printed { read_cards }
 import ./random_towns { random_town }
 import ./route
 import ./town { Exit, Square, Town }
@@ -86,6 +89,13 @@ type Walker {
   side: Text? = none,
   // The shops that she has seen since the last direction.
   shops_seen: List<Pair> = [],
+  // Whether she has taken a dark street, or crossed a main road where no crossing is marked.
+  has_met_hazard: Bool = false,
+}
+
+fn Walker.meet_hazard(edit self, hazard: Str) {
+  if @time is :evening { panic("in the evening, {hazard}") }
+  @has_met_hazard = true
 }
 
 fn Walker.beside(self, side: Str) -> Pair { plus(@at, toward(@facing, side)) }
@@ -115,7 +125,7 @@ fn Walker.step(edit self) {
 }
 
 fn Walker.cross(edit self) {
-  if @time is :evening and not is_marked(@town, @at) { panic("there's no crossing here") }
+  if not is_marked(@town, @at) { @meet_hazard("there's no crossing here") }
   @quarters = @quarters
     .filter(quarter => steps_over_road(@town, quarter, @facing))
     .map(quarter => plus(quarter, @facing))
@@ -156,7 +166,7 @@ fn Walker.walk_to(edit self, place: Str) {
   while count > 0 {
     @step()
     if not is_street(@town, @at) { panic("she walked off the street") }
-    if @time is :evening and not is_lit(@town, @at) { panic("it's dark here") }
+    if not is_lit(@town, @at) { @meet_hazard("it's dark here") }
     @look_around()
     if @sees(thing) { count -= 1 }
   }
@@ -203,7 +213,7 @@ fn Walker.take_actions(edit self, phrase: Str) {
 fn Walker.enter_school(edit self, place: Str, crosses: Bool) {
   if place != "ahead of you" { @facing = toward(@facing, place.trim_prefix("on your ")) }
   if crosses {
-    expect @time is :day or is_marked(@town, @at)
+    if not is_marked(@town, @at) { @meet_hazard("there's no crossing to the school") }
     @quarters = quarters_of(@at)
   }
 
@@ -237,27 +247,30 @@ fn Walker.follow(edit self, line: Str) {
   @side = next_side.map(rest => copy rest.cut(' ').0)
 }
 
+// Follows the directions from the exit to the school, and returns the walker as she arrives.
+fn walk(town: Town, time: Time, point: Point, exit: Exit, written: Directions) -> Walker {
+  at = (point.x, point.y)
+  var walker = Walker {
+    town,
+    time,
+    at,
+    facing: compass[Int(exit.faces)],
+    quarters: quarters_of(at),
+  }
+
+  for line in [written.opening] + written.steps { walker.follow(line) }
+  expect square(town, walker.at) is :school(_)
+  walker
+}
+
 // Follows the directions from each exit that has some, and returns all of their lines.
 fn walk_from_each_exit(town: Town, time: Time) -> List<Text> {
   var all_lines = List<Text>()
   for (point, exit) in town.exits() {
     steps = route.find(town, time, point, exit.faces) else continue
     written = directions.write(town, exit, steps, :english)
-    at = (point.x, point.y)
-    var walker = Walker {
-      town,
-      time,
-      at,
-      facing: compass[Int(exit.faces)],
-      quarters: quarters_of(at),
-    }
-
-    for line in [written.opening] + written.steps {
-      walker.follow(line)
-      all_lines.push(line)
-    }
-
-    expect square(town, walker.at) is :school(_)
+    _ = walk(town, time, point, exit, written)
+    all_lines.append([written.opening] + written.steps)
   }
 
   all_lines
@@ -325,5 +338,16 @@ test "a way is found whenever there is one" (seed: u64, time: Time) {
   for (point, exit) in town.exits() {
     expect (route.find(town, time, point, exit.faces) is not none)
       == can_reach_school(town, time, point, exit)
+  }
+}
+
+test "a card says Daytime only just when whoever follows it meets a hazard" (seed: u64) {
+  town = random_town(seed)
+  cards = read_cards(handout.make(town, :english))
+  for (point, exit) in town.exits() {
+    for card in cards.filter(card => card.exit_name == english.exit_name(exit)) {
+      walker = walk(town, :day, point, exit, card.directions)
+      expect card.hours.starts_with("Daytime only") == walker.has_met_hazard
+    }
   }
 }
