@@ -19,6 +19,8 @@
 6. The pocket map shows the whole of the route that the directions describe, and every shop they
    name.
 7. The sketch is drawn once: nothing that was saved is lost or overwritten by mistake.
+8. A card says "Daytime only" only if its route takes a dark street, or crosses a main road where no
+   crossing is marked. A card that may be used in the evening never does either.
 
 ## Other rules
 - The sheet is 100 squares each way, with north at the top. It has no scale, so directions give no
@@ -41,9 +43,12 @@
 - A shop isn't used as a landmark if another of its kind stands along the same stretch, unless both
   have names and the names differ.
 - A pocket map shows only the shops that its directions name, with two squares of margin.
-- An exit gets one card if its day and evening routes are the same, and two if they differ. With no
-  safe evening route, its card says not to use it in the evening. With no route at all it gets no
-  card, and the screen says so.
+- An exit whose day route is fit for the evening gets one card, "Day and evening", and the screen
+  shows that route at both times. Fit means lit all the way, and crossing main roads only where
+  marked. If several routes are equally easy by day and one of them is fit, that's the day route.
+- An exit gets two cards if its day route isn't fit and another route is. With no fit route, its
+  card says not to use it in the evening. With no route at all it gets no card, and the screen says
+  so.
 - The handout is only written when `p` is pressed. It replaces the last one, but never the sketch.
 - Undo takes back one square or stamp at a time, as far as the start of this run.
 - A file that isn't a valid sketch is refused and left alone. If something else changes the file

@@ -3,7 +3,7 @@
 Sketch the streets between a station and a school once. For each exit, the program picks a route
 with few turns and clear landmarks, writes directions to read over the phone, in English or
 Japanese, and makes a handout of pocket maps. Evening routes keep to lit streets and marked
-crossings.
+crossings. An exit whose day route does that too gets one card, for day and evening.
 
     stet build
     cp examples/neighborhood.json tmp/way.json
@@ -48,7 +48,8 @@ to turn left after.
 
 ## What's proved
 
-These hold for every sketch, of any route that the program finds. They're stated in src/rules.stet.
+These hold for every sketch, of any route that the program finds. They're stated in src/rules.stet,
+and the rule for cards in src/handout.stet.
 
 - The route runs unbroken along streets, from the exit to the school's door.
 - Each step's left or right is the walker's own, and the turns that make up a crossing add up to it.
@@ -56,6 +57,8 @@ These hold for every sketch, of any route that the program finds. They're stated
   where the step ends.
 - An evening route uses only lit streets, and crosses main roads only at marked crossings. That
   takes account of which pavement the walker is on.
+- A card is marked as daytime only if, and only if, its route takes a dark street or crosses a main
+  road where no crossing is marked.
 - A landmark is a shop that touches the square where its step ends, on the side that the step gives,
   with no block in between.
 - The area that's cropped for the pocket map has the whole route and every square that touches it.
@@ -66,4 +69,8 @@ These hold for every sketch, of any route that the program finds. They're stated
   towns, and the Japanese is compared with the English.
 - That a route is found whenever there is one, that it favors few turns and clear landmarks, and that
   its landmarks can't be mistaken for other shops on the way.
-- Drawing the maps, putting the right route on each card and on the screen, the keys, undo and saving.
+- The words of a card's heading. The model walker follows each printed card, and has to meet a dark
+  street or an unmarked crossing just when it says "Daytime only".
+- That each exit gets its own cards, that it gets two only where the evening route is harder than the
+  day's, and that the screen shows the same route as the card.
+- Drawing the maps, the keys, undo and saving.

@@ -48,22 +48,17 @@ pub fn make(town: Town, language: Language) -> Handout {
   for (at, exit) in town.exits() {
     invariant every card in cards { has_right_hours(town, card) }
 
-    :found(by_day) = ways.from_exit(town, :day, at, exit).outcome else {
-      without_way.push(exit)
-      continue
-    }
-
-    match ways.from_exit(town, :evening, at, exit).outcome {
-      :missing(_) => {
+    match ways.routes_from(town, at, exit.faces) {
+      :any_time(steps) => cards.push(Card { exit, hours: :any_time, steps })
+      :day_alone(steps) => {
         without_evening.push(exit)
-        cards.push(Card { exit, hours: :day_alone, steps: by_day })
+        cards.push(Card { exit, hours: :day_alone, steps })
       }
-      :found(by_night) if by_night == by_day =>
-        cards.push(Card { exit, hours: :any_time, steps: by_night })
-      :found(by_night) => {
+      :separate(by_day, by_night) => {
         cards.push(Card { exit, hours: :day, steps: by_day })
         cards.push(Card { exit, hours: :evening, steps: by_night })
       }
+      :missing(_) => without_way.push(exit)
     }
   }
 

@@ -68,6 +68,14 @@ pub fn Leg.is_at_crossing(self, town: Town) -> Bool {
   town.street_at(@corner()) is some(street) and street.has_crossing
 }
 
+pub fn Leg.is_lit(self, town: Town) -> Bool {
+  for n in 1..@length + 1 {
+    if not (look(town, @start, n, 0) is :street(street) and street.is_lit) { return false }
+  }
+
+  true
+}
+
 // The ways in which a main road runs out of a square, as a walker who is entering it sees them.
 data Roads { back: Bool = false, left: Bool = false, ahead: Bool = false, right: Bool = false }
 

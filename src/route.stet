@@ -43,6 +43,10 @@ fn turning_effort(step: Step) -> Int {
   turning + finding + (step.cue.count - 1) * counting_effort
 }
 
+pub fn total_effort(town: Town, steps: [Step]) -> Int {
+  steps.sum(step => walking_effort(town, step.leg) + turning_effort(step))
+}
+
 // Returns none if there's no way to say where the leg ends.
 fn describe(town: Town, leg: Leg) -> Step? {
   require leg.length >= 1
@@ -100,11 +104,18 @@ fn explore(
   }
 }
 
-// Returns the steps from the exit at `exit` to the school's door, or none if there's no way.
+// Returns the steps from the exit at `exit` to the school's door, or none if there's no way that
+// takes at most `max_effort`.
 //
 // This is Dijkstra's algorithm. Its edges are whole legs, because the effort of a turn depends on
 // what the walker has passed since the last one.
-pub fn find(town: Town, time: Time, exit: Point, faces: Heading) -> List<Step>? {
+pub fn find(
+  town: Town,
+  time: Time,
+  exit: Point,
+  faces: Heading,
+  max_effort: Int = Int.max_value(),
+) -> List<Step>? {
   claim if result is some(steps) { rules.is_route(town, time, exit, faces, steps) }
 
   var best = Map<Stance, Approach>(), queue = Heap<Waiting>()
@@ -123,6 +134,7 @@ pub fn find(town: Town, time: Time, exit: Point, faces: Heading) -> List<Step>? 
   while queue.pop(is_easier) is some(next) {
     invariant are_sound(town, time, best)
 
+    if next.effort > max_effort { break }
     approach = best.get(next.stance) else panic("a stance is recorded before it's queued")
     if approach.effort < next.effort { continue }
     if approach.step.leg.arrives(town) {

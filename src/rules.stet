@@ -236,6 +236,10 @@ pub spec fn is_route(town: Town, time: Time, exit: Point, faces: Heading, steps:
     and steps[0].leg.start.heading == faces
 }
 
+pub spec fn is_day_only_route(town: Town, exit: Point, faces: Heading, steps: [Step]) -> Bool {
+  is_route(town, :day, exit, faces, steps) and not is_fit_for_evening(town, steps)
+}
+
 // A walker who takes these actions ends up facing the same way as one who makes this turn.
 pub spec fn turn_as_far(actions: [Action], turn: Turn) -> Bool {
   quarters = actions.count(action => action == :turn(:right))

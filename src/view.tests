@@ -143,10 +143,16 @@ test "the route and its directions appear as soon as the streets join up" {
 }
 
 test "a way that's fit for the evening is shown alike by day and in the evening" {
-  var app = App.new(town_of([" : : ::", " :.:. .", "   : :", "  ::=%*S", "   :  :", " 1::  !"]))
+  (rows, phrase) = each(
+    ([" : : ::", " :.:. .", "   : :", "  ::=%*S", "   :  :", " 1::  !"], "Keep to"),
+    // In these two, a dark way is just as easy.
+    (["", "  :::::", "  :   :", "1::   ::S", "  :   :", "  ::.::"], "Go straight"),
+    (["", "  ::.::", "  :   :", "1::   ::S", "  :   :", "  :::::"], "Go straight"),
+  )
+  var app = App.new(town_of(rows))
   (by_day, by_night) = (press(edit app, ""), press(edit app, "v"))
   expect by_day.contains("From Exit 1, day") and by_night.contains("From Exit 1, evening")
-  expect by_day.contains("Keep to") and by_day.lines()[1..] == by_night.lines()[1..]
+  expect by_day.contains(phrase) and by_day.lines()[1..] == by_night.lines()[1..]
 }
 
 test "Tab goes round the exits" {

@@ -1,5 +1,5 @@
 // The way from an exit, or the reason why there's none.
-import ./geometry { Point }
+import ./geometry { Heading, Point }
 import ./legs { Time }
 import ./route { Step }
 import ./rules
@@ -13,6 +13,53 @@ pub table Problem | message: Str {
   not_safe        | "Every way from this exit takes a dark street, or crosses a main road where no crossing is marked."
 }
 
+// The routes from an exit, by when they may be used. The handout and the screen both go by this.
+pub type Routes =
+  | any_time(List<Step>)
+  | day_alone(List<Step>)
+  | separate(by_day: List<Step>, by_night: List<Step>)
+  | missing(Problem)
+
+fn is_fit_for_evening(town: Town, steps: [Step]) -> Bool {
+  proved require every step in steps { rules.is_safe(town, :day, step.leg) }
+  claim result == rules.is_fit_for_evening(town, steps)
+
+  steps.all(
+    step => step.leg.is_lit(town)
+      and (step.leg.crossing is :nothing or step.leg.is_at_crossing(town))
+  )
+}
+
+// If `wants_detour` is false, it doesn't look for an evening route that's harder than the day's.
+pub fn routes_from(town: Town, at: Point, faces: Heading, wants_detour: Bool = true) -> Routes {
+  claim match result {
+    :any_time(steps) => rules.is_route(town, :evening, at, faces, steps)
+    :day_alone(steps) => rules.is_day_only_route(town, at, faces, steps)
+    :separate(by_day, by_night) => {
+      rules.is_day_only_route(town, at, faces, by_day)
+        and rules.is_route(town, :evening, at, faces, by_night)
+    }
+    :missing(_) => true
+  }
+
+  (school, school_faces) = town.school() else return :missing(:no_school)
+  if not town.is_street(school.step(school_faces)) { return :missing(:school_blocked) }
+  if not town.is_street(at.step(faces)) { return :missing(:exit_blocked) }
+  by_day = route.find(town, :day, at, faces) else return :missing(:not_connected)
+  if is_fit_for_evening(town, by_day) { return :any_time(by_day) }
+
+  day_effort = route.total_effort(town, by_day)
+  max_effort = if wants_detour { Int.max_value() } else { day_effort }
+  by_night = route.find(town, :evening, at, faces, max_effort) else return :day_alone(by_day)
+
+  // An evening route that's just as easy serves by day too.
+  if route.total_effort(town, by_night) == day_effort {
+    :any_time(by_night)
+  } else {
+    :separate(by_day, by_night)
+  }
+}
+
 pub type Outcome = found(List<Step>) | missing(Problem)
 
 pub data Way { exit: Exit, outcome: Outcome }
@@ -20,17 +67,12 @@ pub data Way { exit: Exit, outcome: Outcome }
 pub fn from_exit(town: Town, time: Time, at: Point, exit: Exit) -> Way {
   claim if result.outcome is :found(steps) { rules.is_route(town, time, at, exit.faces, steps) }
 
-  (school, faces) = town.school() else return Way { exit, outcome: :missing(:no_school) }
-  outcome: Outcome = if not town.is_street(school.step(faces)) {
-    :missing(:school_blocked)
-  } else if not town.is_street(at.step(exit.faces)) {
-    :missing(:exit_blocked)
-  } else if route.find(town, time, at, exit.faces) is some(steps) {
-    :found(steps)
-  } else if time is :evening and route.find(town, :day, at, exit.faces) is not none {
-    :missing(:not_safe)
-  } else {
-    :missing(:not_connected)
+  // This runs after each edit, so by day it skips the search for a detour that won't be shown.
+  outcome: Outcome = match routes_from(town, at, exit.faces, wants_detour: time is :evening) {
+    :any_time(steps) => :found(steps)
+    :day_alone(steps) => if time is :day { :found(steps) } else { :missing(:not_safe) }
+    :separate(by_day, by_night) => :found(if time is :day { by_day } else { by_night })
+    :missing(problem) => :missing(problem)
   }
 
   Way { exit, outcome }
