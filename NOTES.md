@@ -1,12 +1,7 @@
 # Notes
 
 ## Open questions
-- **Does a signal count as a marked crossing?** The spec lists them as separate stamps, so it
-  doesn't. An evening route crosses only where a crossing is stamped.
-- **Are main roads lit?** The spec has the receptionist mark only lanes. A main road starts out
-  lit, and she can mark it dark. A lane starts out dark.
-- **Which corners does "second corner" count?** Only those on the side that the directions name,
-  so they always say "on your left" or "on your right".
+There are none.
 
 ## Rules that must always hold
 1. Left and right are the walker's own, whichever way she's heading on the map.
@@ -27,6 +22,7 @@
   distances.
 - Streets are one square wide, and join only along their edges. A street that would make a patch of
   two by two is refused, since its corners couldn't be counted.
+- A main road starts out lit, and a lane dark. Either can be marked the other way.
 - There's one school. Stamping it elsewhere moves it.
 - An exit and the school each have one door. A door that faces no street turns to a street that's
   drawn beside it.
@@ -35,11 +31,14 @@
   leaves it a main road. To draw an underpass, erase a square of the road and draw a lane there.
 - A main road has a pavement on each side, and directions say which to keep to. Nobody walks around
   a main road's last square, and nobody doubles back except by crossing a main road.
+- A signal alone isn't a marked crossing. An evening route crosses only where a crossing is stamped.
 - A crossing at a junction of main roads serves each of its arms.
 - By day, a main road may be crossed "with care" where nothing is marked, but only at a junction, a
   bend, a signal, the road's end or a door.
 - A route goes about 8 squares out of its way to save a turn, 2 to save a bend, 5 to avoid a corner
   with no landmark, 2 for each further thing to count there, and 18 to cross where it's marked.
+- A count of corners takes only those on the side that it names, so it always says "on your left" or
+  "on your right".
 - A shop isn't used as a landmark if another of its kind stands along the same stretch, unless both
   have names and the names differ.
 - A pocket map shows only the shops that its directions name, with two squares of margin.
