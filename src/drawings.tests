@@ -1,0 +1,145 @@
+// Reads a pocket map's SVG back into shapes, each where a browser would put it. It knows only as
+// much of SVG as the maps use, and panics at the rest.
+import ./geometry { Point }
+
+pub data Spot { x: F64, y: F64 }
+
+// The middle of the square at 0, 0 is at 0, 0.
+const units_per_square = 20.0
+
+pub fn middle_of(square: Point) -> Spot {
+  Spot { x: F64(square.x) * units_per_square, y: F64(square.y) * units_per_square }
+}
+
+pub fn Spot.square(self) -> Point {
+  Point { x: whole(@x / units_per_square), y: whole(@y / units_per_square) }
+}
+
+fn whole(n: F64) -> Int { n.round().to_int() else panic("it's off the map") }
+
+// Returns -1, 0 or 1 for each of east and south.
+pub fn Spot.way_to(self, other: Spot) -> (Int, Int) {
+  (whole(other.x - @x).sign(), whole(other.y - @y).sign())
+}
+
+fn halfway(a: Spot, b: Spot) -> Spot { Spot { x: (a.x + b.x) / 2.0, y: (a.y + b.y) / 2.0 } }
+
+pub data Shape {
+  tag: Text,
+  attributes: Map<Text, Text>,
+  text: Text,
+  // Its own transforms, and then those of its group.
+  transforms: List<Text>,
+}
+
+pub fn Shape.get(self, name: Str) -> Text { @attributes.get(name) else "" }
+
+pub fn Shape.number(self, name: Str) -> F64 { @get(name).to_float() else 0.0 }
+
+fn numbers_in(text: Str) -> List<F64> {
+  text
+    .replace("-", " -")
+    .replace(",", " ")
+    .words()
+    .map(word => { word.to_float() else panic("{word} isn't a number") })
+}
+
+fn Shape.place(self, x: F64, y: F64) -> Spot {
+  var spot = Spot { x, y }
+  for transform in @transforms {
+    (name, arguments) = transform.cut('(')
+    spot = match (name.trim(), numbers_in(arguments else "")) {
+      ("translate", [east, south]) => Spot { x: spot.x + east, y: spot.y + south }
+      ("scale", [factor]) => Spot { x: spot.x * factor, y: spot.y * factor }
+      ("rotate", [degrees]) => {
+        (sine, cosine) = (degrees.to_radians().sin(), degrees.to_radians().cos())
+        Spot { x: spot.x * cosine - spot.y * sine, y: spot.x * sine + spot.y * cosine }
+      }
+      else => panic("can't read {transform}")
+    }
+  }
+
+  spot
+}
+
+// Returns the middle of a circle, or of a text's letters, which stand on its baseline.
+pub fn Shape.middle(self) -> Spot {
+  if @tag == "circle" { return @place(@number("cx"), @number("cy")) }
+  @place(@number("x"), @number("y") - @number("font-size") * 0.35)
+}
+
+// Returns the corners of a polyline, or of each part of a path.
+pub fn Shape.lines(self) -> List<List<Spot>> {
+  if @tag == "polyline" {
+    return [numbers_in(@get("points")).chunks(2).map(pair => @place(pair[0], pair[1]))]
+  }
+
+  var lines = List<List<Spot>>(), last_y = 0.0
+  for command in @get("d").replace("M", ";M").replace("L", ";L").replace("H", ";H").split(';') {
+    if command.is_empty() { continue }
+    (x, y) = match (command[0], numbers_in(command[1..].trim_suffix("Z"))) {
+      ('M' | 'L', [to_x, to_y]) => (to_x, to_y)
+      ('H', [to_x]) => (to_x, last_y)
+      else => panic("can't read {command}")
+    }
+
+    if command[0] == 'M' { lines.push([]) }
+    lines[lines.size - 1].push(@place(x, y))
+    last_y = y
+  }
+
+  lines
+}
+
+// `way` is -1, 0 or 1 for each of east and south.
+pub data Arrow { tip: Spot, way: (Int, Int) }
+
+// An arrow is a filled triangle, whose tip is the corner across from its shortest side.
+pub fn Shape.arrow(self) -> Arrow? {
+  if @tag != "path" or @get("fill") == "none" { return none }
+  [[a, b, c]] = @lines() else panic("a filled path is a triangle")
+  (tip, left, right) = try [(a, b, c), (b, c, a), (c, a, b)].min_by(
+    ((_, from, to)) => (to.x - from.x).powi(2) + (to.y - from.y).powi(2)
+  )
+  Arrow { tip, way: halfway(left, right).way_to(tip) }
+}
+
+// It shows what's between `first` and `last`. Later shapes cover earlier ones.
+pub data Drawing { first: Spot, last: Spot, shapes: List<Shape> }
+
+pub fn Drawing.has_in_view(self, spot: Spot) -> Bool {
+  @first.x < spot.x < @last.x and @first.y < spot.y < @last.y
+}
+
+fn read_shape(element: Str, group_transforms: [Text]) -> Shape {
+  (inside, text) = element.cut('>')
+  (tag, rest) = inside.cut(' ')
+  var attributes = Map<Text, Text>()
+  for pair in (rest else "").split('\'').list().chunks(2) {
+    if pair is [name, value] { attributes[name.trim().trim_suffix("=")] = value }
+  }
+
+  own = (attributes.get("transform") else "").split(')').filter(part => not part.is_empty())
+  transforms = own.reversed().map(part => copy part) + group_transforms
+  Shape { tag, attributes, text: (text else "").trim(), transforms }
+}
+
+pub fn read_drawing(svg: Str) -> Drawing {
+  var view = List<F64>(), shapes = List<Shape>(), group_transforms = List<Text>()
+  for element in svg.split('<').list()[1..] {
+    shape = read_shape(element, group_transforms)
+    match shape.tag {
+      "svg" => view = numbers_in(shape.get("viewBox"))
+      "g" => group_transforms = shape.transforms
+      "rect" | "circle" | "path" | "polyline" | "text" => shapes.push(shape)
+      else => if element.starts_with("/g>") {
+        group_transforms.clear()
+      } else if not element.starts_with("/") {
+        panic("can't read {element}")
+      }
+    }
+  }
+
+  [x, y, width, height] = view else panic("it has no view box")
+  Drawing { first: Spot { x, y }, last: Spot { x: x + width, y: y + height }, shapes }
+}
