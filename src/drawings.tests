@@ -17,6 +17,10 @@ pub fn Spot.square(self) -> Point {
 
 fn whole(n: F64) -> Int { n.round().to_int() else panic("it's off the map") }
 
+pub fn Spot.moved(self, way: (Int, Int), units: Int) -> Spot {
+  Spot { x: @x + F64(way.0 * units), y: @y + F64(way.1 * units) }
+}
+
 // Returns -1, 0 or 1 for each of east and south.
 pub fn Spot.way_to(self, other: Spot) -> (Int, Int) {
   (whole(other.x - @x).sign(), whole(other.y - @y).sign())
@@ -89,6 +93,14 @@ pub fn Shape.lines(self) -> List<List<Spot>> {
   }
 
   lines
+}
+
+// Returns whether `spot` is on the line between two others, which runs along the grid and is drawn
+// this wide.
+pub fn Spot.is_on_line(self, from: Spot, to: Spot, width: F64) -> Bool {
+  (reach_x, reach_y) = if from.y == to.y { (0.0, width / 2.0) } else { (width / 2.0, 0.0) }
+  min(from.x, to.x) - reach_x <= @x <= max(from.x, to.x) + reach_x
+    and min(from.y, to.y) - reach_y <= @y <= max(from.y, to.y) + reach_y
 }
 
 // `way` is -1, 0 or 1 for each of east and south.

@@ -81,6 +81,15 @@ test "a way that's dark is for the daytime only, and the evening gets its own ca
   expect evening.contains("Then turn right") and not day.contains("Then turn")
 }
 
+test "a card that may be used in the evening grays the dark streets, and says so" {
+  rows = each(["1:::::::S", "  .   .", "  ....."], ["1::...::S", "  :   :", "  :::::"])
+  for card in read_cards(make(town_of(rows), :english)) {
+    is_for_evening = not card.hours.starts_with("Daytime only")
+    expect card.html.contains("stroke='#8d929b'") == is_for_evening
+    expect card.html.contains("Gray streets are dark at night") == is_for_evening
+  }
+}
+
 test "an exit with no safe evening way says so on its card" {
   handout = make(town_of(["1::.:::2  3", "     S"]), :english)
   [first, second] = cards_of(handout) else panic("there are two")

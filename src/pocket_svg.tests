@@ -69,29 +69,27 @@ fn Card.route_line(self) -> List<Spot> {
   line.lines()[0]
 }
 
-fn is_between(from: F64, to: F64, n: F64) -> Bool { min(from, to) - 0.1 < n < max(from, to) + 0.1 }
+// Returns the way that the route's line is heading each time that it passes `spot`.
+fn Card.ways_through(self, spot: Spot) -> List<(Int, Int)> {
+  line = @route_line()
+  var ways = List<(Int, Int)>()
+  for i in 1..line.size {
+    if spot.is_on_line(line[i - 1], line[i], 0.2) { ways.push(line[i - 1].way_to(line[i])) }
+  }
+
+  ways
+}
 
 test "each long leg has an arrowhead on the line, pointing on toward the school" (
   seed: u64,
   time: Time,
 ) {
   for card in cards_of(random_town(seed), time) {
-    line = card.route_line()
     arrows = card.map.shapes
       .filter(shape => shape.get("fill") == route_color)
       .filter_map(shape => shape.arrow())
     expect arrows.size == card.steps.count(step => step.leg.length >= 3)
-    for arrow in arrows {
-      var is_on_line = false
-      for i in 1..line.size {
-        (from, to) = (line[i - 1], line[i])
-        if is_between(from.x, to.x, arrow.tip.x) and is_between(from.y, to.y, arrow.tip.y) {
-          is_on_line = is_on_line or arrow.way == from.way_to(to)
-        }
-      }
-
-      expect is_on_line
-    }
+    expect arrows.all(arrow => card.ways_through(arrow.tip).has(arrow.way))
   }
 }
 
@@ -173,5 +171,101 @@ test "the exit, the school and each step's number are drawn in their places" (
     drawn = card.map.shapes.filter(shape => shape.text.to_int() is not none)
     expect Set.of(drawn.map(shape => (shape.text, shape.middle().square()))) == Set.of(numbers)
     expect drawn.size == numbers.size
+  }
+}
+
+const compass: List<(Int, Int)> = [(0, -1), (1, 0), (0, 1), (-1, 0)]
+
+fn beside(point: Point, way: (Int, Int)) -> Point {
+  Point { x: point.x + way.0, y: point.y + way.1 }
+}
+
+// Returns the color that a square should have in its middle, or none for the background.
+fn color_for(square: Square, time: Time) -> Text? {
+  match square {
+    :street(street) if time is :evening and not street.is_lit => "#8d929b"
+    :street(street) => if street.is_main { "#ffe9a8" } else { "#fff" }
+    :station | :exit(_) => "#9db8d6"
+    :block | :shop(_) | :school(_) => none
+  }
+}
+
+fn expect_right_colors(card: Card, time: Time) {
+  strokes = card.map.shapes
+    .filter(shape => shape.tag == "path" and shape.number("stroke-width") > 2.0)
+    .flat_map(shape => shape.lines()
+      .map(ends => { (ends, shape.number("stroke-width"), shape.get("stroke")) }))
+  (first, last) = (card.map.first.square(), card.map.last.square())
+  for y in first.y..=last.y {
+    for x in first.x..=last.x {
+      point = Point { x, y }
+      if not card.map.has_in_view(middle_of(point)) { continue }
+      square = card.town.at(point)
+
+      // A lane is narrower than its square, and reaches the edge only where it meets a street.
+      for way in [(0, 0)] + compass {
+        spot = middle_of(point).moved(way, 8)
+        is_gap = square is :street(street)
+          and not street.is_main
+          and not card.town.is_street(beside(point, way))
+        color =
+          strokes.last_where(((ends, width, _)) => spot.is_on_line(ends[0], ends[1], width))?.2
+        expect color == if is_gap { none } else { color_for(square, time) }
+      }
+    }
+  }
+}
+
+test "each street has its own color, and is joined to just the streets beside it" (
+  seed: u64,
+  time: Time,
+) {
+  for card in cards_of(random_town(seed), time).first_items(1) { expect_right_colors(card, time) }
+}
+
+test "so do a dark main road and the station, which random towns seldom or never have" {
+  var town = town_of(["", " 1::=-", "   S"])
+  town.put(Point { x: 0, y: 1 }, :station)
+  time = each(Time.all)
+  expect_right_colors(cards_of(town, time)[0], time)
+}
+
+test "the line keeps to the pavement that the directions name" (seed: u64, time: Time) {
+  for card in cards_of(random_town(seed), time) {
+    for i, line in card.lines {
+      (_, some(side)) = line.cut_text(" Keep to the ") else continue
+      leg = card.steps[i + 1].leg
+      (start, next) = (middle_of(leg.start.at), middle_of(leg.start.point(1, 0)))
+      (east, south) = start.way_to(next)
+      hand = if side.starts_with("left") { (south, -east) } else { (-south, east) }
+      for n in 0..leg.length {
+        edge = start.moved((east, south), 20 * n + 10)
+        expect card.ways_through(edge.moved(hand, 8)).has((east, south))
+      }
+    }
+  }
+}
+
+test "the line goes over a main road just where the directions say to cross" (
+  seed: u64,
+  time: Time,
+) {
+  for card in cards_of(random_town(seed), time) {
+    var told = Set<Point>()
+    for i, line in card.lines {
+      if line.lower_ascii().contains("cross the main road") { told.add(card.steps[i].leg.corner()) }
+    }
+
+    // The middle of a square is left out, since a line that only touches it hasn't crossed.
+    roads = card.streets_in_view(street => street.is_main)
+    for point in roads {
+      meets_an_arm = compass.any(way => {
+        roads.has(beside(point, way))
+          and not card.ways_through(middle_of(point).moved(way, 8)).is_empty()
+      })
+
+      meets_middle = not card.ways_through(middle_of(point)).is_empty()
+      expect if told.has(point) { meets_an_arm or meets_middle } else { not meets_an_arm }
+    }
   }
 }
