@@ -1,7 +1,12 @@
-import ./legs { Time }
+import ./cues { Cue, Feature }
+import ./geometry { Point, Turn }
+import ./landmarks { Bearing, Landmark }
+import ./legs { Crossing, Leg, Stance, Time }
 import ./pictures { town_of }
 import ./random_towns { random_town }
 import ./route
+import ./shops { Kind, Shop }
+import ./translator
 
 fn lines_for(rows: [Str], time: Time = :day, language: Language = :english) -> List<Text> {
   town = town_of(rows)
@@ -69,37 +74,77 @@ test "the same directions in Japanese" {
     == "次の横断歩道までまっすぐ進みます。そこで、左に曲がり、横断歩道で大通りを渡り、左に曲がります。大通りの右側を歩きます。"
 }
 
-const translations: List<(Str, Str)> = [
-  ("second", "2つ目"),
-  ("third", "3つ目"),
-  ("next", "次の"),
-  ("signal", "信号"),
-  ("corner", "側の"),
-  ("bend", "道なり"),
-  ("end of the street", "突き当たり"),
-  ("just after", "過ぎて"),
-  ("just before", "手前"),
-  ("with care", "気をつけて"),
-  ("other one", "もう一方"),
-  ("bakery", "パン屋"),
-  ("bank", "銀行"),
-]
-
-// The model walker reads only English, so this holds the Japanese to it.
-test "both languages give the same sides in the same order, and the same cues" (
-  seed: u64,
-  time: Time,
-) {
+// The model walker reads only English, so these tests hold the Japanese to it.
+test "the Japanese directions translate to the English ones" (seed: u64, time: Time) {
   town = random_town(seed)
   for (at, exit) in town.exits() {
     steps = route.find(town, time, at, exit.faces) else continue
-    in_japanese = write(town, exit, steps, :japanese).steps
-    for i, line in write(town, exit, steps, :english).steps {
-      sides = line.replace("left", "左").replace("right", "右").chars.filter(c => c is '左' | '右')
-      expect in_japanese[i].chars.filter(c => c is '左' | '右') == sides
-      for (word, translation) in translations {
-        expect line.contains(word) == in_japanese[i].contains(translation)
+    expect translator.translate(write(town, exit, steps, :japanese))
+      == write(town, exit, steps, :english)
+  }
+}
+
+fn step_at(feature: Feature, count: Int = 1, side: Side = :left, turn: Turn = :left) -> Step {
+  start = Stance { at: Point { x: 0, y: 0 }, heading: :east, side }
+  leg = Leg { start, length: count, turn, side_after: side, crossing: :nothing }
+  Step { leg, cue: Cue { feature, count }, landmark: none }
+}
+
+fn expect_same_sentence(step: Step, is_marked: Bool = true) {
+  expect translator.line(Language.japanese.sentence(step, is_marked))
+    == Language.english.sentence(step, is_marked)
+}
+
+const counted: List<Feature> = [:main_road, :crossing, :signal, :corner(:left), :corner(:right)]
+
+test "so does every count that fits on the sheet" {
+  for feature in counted {
+    for count in 1..=100 { expect_same_sentence(step_at(feature, count)) }
+  }
+}
+
+test "so does every turn and crossing, at every kind of place" {
+  (side, turn, crossing) = (each(Side.all), each(Turn.all), each(Crossing.all))
+  is_possible = if crossing is :sideways | :both {
+    turn.name != side.name
+  } else {
+    turn is not :back
+  }
+
+  if not is_possible { return }
+
+  for feature in counted + [Feature.exit_door, :school_door, :bend, :street_end] {
+    if feature is :school_door and turn is :back { continue }
+    var step = step_at(feature, side: side, turn: turn)
+    step.leg.crossing = crossing
+    expect_same_sentence(step)
+    if feature is not :crossing { expect_same_sentence(step, is_marked: false) }
+  }
+}
+
+test "so does every kind of shop, wherever it stands, and an exit's name" {
+  (side, turn) = (each(Side.all), each(Turn.left, Turn.straight, Turn.right))
+  var step = step_at(each(Feature.signal, Feature.school_door), turn: turn)
+  for bearing in [Bearing.passed(side), :beside(side), :ahead, :beyond(side)] {
+    for kind in Kind.all {
+      for name in ["", "キムラヤ"] {
+        step.landmark = Landmark { shop: Shop { kind, name }, bearing, at: Point { x: 0, y: 0 } }
+        expect_same_sentence(step)
       }
     }
   }
+
+  for exit in [
+    Exit { number: 12, faces: :north },
+    Exit { number: 1, name: "北口", faces: :north },
+  ] {
+    expect translator.line(Language.japanese.opening(exit)) == Language.english.opening(exit)
+  }
+}
+
+test "the last step says how many main roads to cross" {
+  var step = step_at(:school_door, turn: :right)
+  step.leg.crossing = :both
+  expect Language.english.sentence(step, is_marked: true)
+    == "Walk on until the school is on your right. Cross both main roads at the marked crossing to reach it."
 }

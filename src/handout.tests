@@ -5,6 +5,7 @@ import ./pictures { town_of }
 import ./printed { read_cards }
 import ./random_towns { random_town }
 import ./tools
+import ./translator
 
 // Returns the text of each card.
 fn cards_of(handout: Handout) -> List<Text> {
@@ -106,6 +107,32 @@ test "names are shown as they were typed, in the legend and the directions" {
   expect page.contains("lang='ja'") and page.contains("<h2>北口</h2>") and page.contains("🚉")
   expect page.contains("🍞 パン屋「&lt;A&amp;B&gt;」")
     and page.contains("パン屋「&lt;A&amp;B&gt;」を過ぎて")
+}
+
+const headings: Map<Text, Text> = Map.of_pairs([
+  ("昼・夜共通", "Day and evening"),
+  (
+    "昼間専用（夜は夜用の地図をご覧ください）",
+    "Daytime only. In the evening, use the evening card.",
+  ),
+  (
+    "昼間専用（夜はこの出口を使わないでください）",
+    "Daytime only. Please don't use this exit in the evening.",
+  ),
+  ("夜用", "Evening"),
+])
+
+test "the Japanese cards translate to the English ones" (seed: u64) {
+  town = random_town(seed)
+  translated = read_cards(make(town, :japanese)).map(
+    card => (
+      translator.exit_name(card.exit_name),
+      headings[card.hours],
+      translator.translate(card.directions),
+    )
+  )
+  expect translated
+    == read_cards(make(town, :english)).map(card => (card.exit_name, card.hours, card.directions))
 }
 
 test "the screen shows the map and directions of the one card that's for its time" (

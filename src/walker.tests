@@ -9,6 +9,7 @@ import ./english
 import ./geometry { Point }
 import ./handout
 import ./legs { Time }
+import ./pictures { town_of }
 import ./printed { read_cards }
 import ./random_towns { random_town }
 import ./route
@@ -150,13 +151,17 @@ fn Walker.sees(self, thing: Str) -> Bool {
   }
 }
 
-const ordinals: [Str; 7] = ["next", "second", "third", "fourth", "fifth", "sixth", "seventh"]
+const ordinals: [Str; 9] = [
+  "next", "second", "third", "fourth", "fifth", "sixth", "seventh", "eighth", "ninth",
+]
 
 // Walks to a place such as "second corner on your left".
 fn Walker.walk_to(edit self, place: Str) {
   (first, rest) = place.cut(' ')
   var (count, thing) = if ordinals.find(first) is some(i) {
     (i + 1, rest else "")
+  } else if first[..first.size - 2].to_int() is some(figures) {
+    (figures, rest else "")
   } else {
     (1, place)
   }
@@ -329,6 +334,17 @@ test "the random towns call for every kind of direction" {
   ] {
     expect lines.any(line => line.contains(phrase))
   }
+}
+
+test "she stops at the right place, however many corners or signals she counts" {
+  count = each(2..50)
+  (north, street, word) = each((" :", "::", "corner"), ("  ", ":!", "signal"))
+  town = town_of([
+    " ".repeat(2 * count) + "S",
+    " " + north.repeat(count - 1) + " :",
+    "1" + street.repeat(count) + ":",
+  ])
+  expect walk_from_each_exit(town, :day)[1].contains(word)
 }
 
 test "a way is found whenever there is one" (seed: u64, time: Time) {
