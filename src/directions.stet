@@ -4,6 +4,7 @@ import ./geometry { Side }
 import ./japanese
 import ./maneuvers { side_to_keep }
 import ./route { Step }
+import ./rules
 import ./town { Exit, Town }
 
 pub type Language = english | japanese
@@ -25,20 +26,61 @@ fn Language.sentence(self, step: Step, is_marked: Bool) -> Text {
   }
 }
 
-fn Language.keep_to(self, side: Side) -> Text {
+// Ends a line with the side of the main road to keep to next, if there is one.
+fn Language.with_side(self, line: Str, side: Side?) -> Text {
+  known = side else return line
   match self {
-    :english => english.keep_to(side)
-    :japanese => japanese.keep_to(side)
+    :english => line + english.keep_to(known)
+    :japanese => line + japanese.keep_to(known)
   }
 }
 
+spec fn side_for(town: Town, steps: [Step], i: Int) -> Side? {
+  rules.side_to_tell(town, (try steps.get(i)).leg)
+}
+
+// She needs to know her side of the road before she sets off along it, so each step's side ends the
+// line before it.
 pub fn write(town: Town, exit: Exit, steps: [Step], language: Language) -> Directions {
-  var lines: List<Text> = [language.opening(exit)]
-  for i, step in steps {
-    // She needs to know her side of the road before she sets off along it.
-    if side_to_keep(town, step.leg) is some(side) { lines[i].add(language.keep_to(side)) }
-    lines.push(language.sentence(step, step.leg.is_at_crossing(town)))
+  claim result.opening == language.with_side(language.opening(exit), side_for(town, steps, 0))
+  claim result.steps.size == steps.size
+  claim every i, step in steps {
+    result.steps[i] == language.with_side(
+      language.sentence(step, rules.ends_at_marked_crossing(town, step.leg)),
+      side_for(town, steps, i + 1),
+    )
   }
 
-  Directions { opening: lines[0], steps: copy lines[1..] }
+  sides = steps.map(step => side_to_keep(town, step.leg))
+  var lines = List<Text>()
+  for i, step in steps {
+    sentence = language.sentence(step, step.leg.is_at_crossing(town))
+    lines.push(language.with_side(sentence, sides.get(i + 1) else none))
+  }
+
+  Directions {
+    opening: language.with_side(language.opening(exit), sides.first() else none),
+    steps: lines,
+  }
+}
+
+// In both languages, she's sent to a crossing only where one is marked, and is warned wherever none
+// is. So an evening walker is never asked to cross with care.
+pub proof fn walkers_are_warned_just_where_unmarked(town: Town, step: Step) {
+  require rules.is_true(town, step)
+
+  spec is_marked = rules.ends_at_marked_crossing(town, step.leg)
+  spec in_english = english.crossing_manner(step, is_marked)
+  spec in_japanese = japanese.crossing_manner(is_marked)
+  claim if is_marked {
+    (in_english == "at the marked crossing"
+        or in_english == "there" and step.cue.feature is :crossing)
+      and in_japanese == "横断歩道で"
+  } else {
+    in_english == "with care" and in_japanese == "車に気をつけて"
+  }
+
+  claim if rules.is_safe(town, :evening, step.leg) and step.leg.crossing is not :nothing {
+    in_english != "with care" and in_japanese != "車に気をつけて"
+  }
 }

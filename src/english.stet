@@ -87,17 +87,20 @@ fn arrival(leg: Leg, landmark: Str, manner: Str) -> Text {
   "Walk on until the school is {place}{landmark}.{crossing}"
 }
 
-// `is_marked` says whether the step ends at a marked crossing.
-pub fn sentence(step: Step, is_marked: Bool) -> Text {
-  landmark: Text = if step.landmark is some(shop) { landmark_phrase(step.leg, shop) } else { "" }
-  manner = if step.cue.feature is :crossing {
+pub fn crossing_manner(step: Step, is_marked: Bool) -> Str {
+  if step.cue.feature is :crossing {
     "there"
   } else if is_marked {
     "at the marked crossing"
   } else {
     "with care"
   }
+}
 
+// `is_marked` says whether the step ends at a marked crossing.
+pub fn sentence(step: Step, is_marked: Bool) -> Text {
+  landmark: Text = if step.landmark is some(shop) { landmark_phrase(step.leg, shop) } else { "" }
+  manner = crossing_manner(step, is_marked)
   nth = ordinal(step.cue.count)
   place: Text = match step.cue.feature {
     :school_door => return arrival(step.leg, landmark, manner)

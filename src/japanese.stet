@@ -76,11 +76,14 @@ fn arrival(leg: Leg, landmark: Str, manner: Str) -> Text {
   "まっすぐ進むと、{place}に教室があります。{landmark}{crossing}"
 }
 
+pub fn crossing_manner(is_marked: Bool) -> Str {
+  if is_marked { "横断歩道で" } else { "車に気をつけて" }
+}
+
 // `is_marked` says whether the step ends at a marked crossing.
 pub fn sentence(step: Step, is_marked: Bool) -> Text {
   landmark: Text = if step.landmark is some(shop) { landmark_sentence(step.leg, shop) } else { "" }
-  manner = if is_marked { "横断歩道で" } else { "車に気をつけて" }
-
+  manner = crossing_manner(is_marked)
   nth = ordinal(step.cue.count)
   place: Text = match step.cue.feature {
     :school_door => return arrival(step.leg, landmark, manner)

@@ -65,6 +65,8 @@ pub fn Leg.arrives(self, town: Town) -> Bool {
 }
 
 pub fn Leg.is_at_crossing(self, town: Town) -> Bool {
+  claim result == rules.ends_at_marked_crossing(town, self)
+
   town.street_at(@corner()) is some(street) and street.has_crossing
 }
 

@@ -40,6 +40,8 @@ fn finish(leg: Leg, turned_to: Side?) -> List<Action> {
 
 // Returns the side of the main road that she has to keep to, or none if it makes no difference.
 pub fn side_to_keep(town: Town, leg: Leg) -> Side? {
+  claim result == rules.side_to_tell(town, leg)
+
   if leg.crossing is :sideways | :both { return leg.start.side }
   for n in 0..leg.length {
     if look(town, leg.start, n, 0).is_main_road()

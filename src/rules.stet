@@ -138,6 +138,27 @@ pub proof fn evening_walkers_cross_only_where_marked(town: Town, leg: Leg) {
   }
 }
 
+pub spec fn ends_at_marked_crossing(town: Town, leg: Leg) -> Bool {
+  is_marked(seen(town, leg.start, leg.length, 0))
+}
+
+// The side that she has to be told to keep to, if she walks along a main road or turns to cross
+// one. It's the side that `is_safe` takes her to be on.
+pub spec fn side_to_tell(town: Town, leg: Leg) -> Side? {
+  walks_along = any n in 0..leg.length {
+    is_main(seen(town, leg.start, n, 0)) and is_main(seen(town, leg.start, n + 1, 0))
+  }
+
+  if walks_along or leg.crossing is :sideways | :both { leg.start.side } else { none }
+}
+
+// What a parent fears: a child who wasn't told a side takes the wrong pavement. If she isn't told
+// one, she meets no main road until the square where her step ends.
+pub proof fn untold_walkers_have_no_pavement_to_choose(town: Town, leg: Leg) {
+  require is_safe(town, :day, leg), side_to_tell(town, leg) is none
+  claim every n in 1..leg.length { not is_main(seen(town, leg.start, n, 0)) }
+}
+
 // Whether the square is the school, with its door facing this way from the walker's heading.
 spec fn is_school(square: Square, heading: Heading, facing: Turn) -> Bool {
   square is :school(faces) and is_turn(heading, facing, faces)
