@@ -4,6 +4,7 @@
 // A main road has a pavement on each side, so a walker is always on her street's left or right.
 // That's how a route that joins a main road from the south and leaves it to the north is known to
 // have crossed it.
+import ./footing
 import ./geometry { Heading, Point, Side, Turn, turned }
 import ./rules
 import ./town { Square, Town }
@@ -159,6 +160,13 @@ pub fn Leg.corners_walked(self, town: Town) -> List<(Int, Int)> {
 // Returns what she crosses if she makes this turn after `length` squares.
 fn crossing_at(town: Town, start: Stance, length: Int, turn: Turn, side_after: Side) -> Crossing {
   claim (result is not :nothing) == rules.must_cross(town, start, length, turn, side_after)
+  claim footing.is_way_over(
+    result,
+    rules.roads_through(town, start, length),
+    start.side,
+    turn,
+    side_after,
+  )
 
   way = way_round(town, start, length, turn, side_after)
   match (way.roads_ahead > 0, way.roads_sideways > 0) {
@@ -176,6 +184,7 @@ fn endings(town: Town, start: Stance, length: Int, may_cross: Bool) -> List<Leg>
       and leg.length == length
       and (leg.crossing is not :nothing)
         == rules.must_cross(town, start, length, leg.turn, leg.side_after)
+      and rules.names_its_crossing(town, leg)
       and (leg.crossing is :nothing or may_cross)
   }
 

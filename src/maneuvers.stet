@@ -1,4 +1,5 @@
 // What a walker has to be told to do at the end of a leg, in any language.
+import ./footing
 import ./geometry { Side }
 import ./legs { Leg, look }
 import ./rules
@@ -16,6 +17,12 @@ table opposite(side: Side) -> Side {
 // road is told as "turn left and cross", and never as "cross and turn left".
 pub fn actions(leg: Leg) -> List<Action> {
   claim rules.turn_as_far(result, leg.turn)
+  claim result.count(action => action == :cross) == leg.crossing.roads
+  claim every town: Town {
+    if rules.names_its_crossing(town, leg) {
+      footing.get_her_across(result, rules.roads_through(town, leg.start, leg.length), leg)
+    }
+  }
 
   far = opposite(leg.start.side)
   match leg.crossing {

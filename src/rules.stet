@@ -1,6 +1,7 @@
 // The rules that every route keeps, for claims. They're written apart from the code, and work out
 // left, right and distances from the map's x and y for themselves.
 import ./cues { Cue, Feature }
+import ./footing { Roads }
 import ./geometry { Heading, Point, Side, Turn }
 import ./landmarks { Landmark }
 import ./legs { Leg, Stance, Time }
@@ -65,18 +66,23 @@ spec fn is_main(square: Square) -> Bool { square is :street(street) and street.i
 
 spec fn is_marked(square: Square) -> Bool { square is :street(street) and street.has_crossing }
 
+// The sides of the square `n` ahead through which a main road runs. Where it ends, it runs on.
+pub spec fn roads_through(town: Town, from: Stance, n: Int) -> Roads {
+  is_road = is_main(seen(town, from, n, 0))
+  runs_along = is_main(seen(town, from, n - 1, 0)) or is_main(seen(town, from, n + 1, 0))
+  runs_across = is_main(seen(town, from, n, -1)) or is_main(seen(town, from, n, 1))
+  Roads {
+    back: is_road and (is_main(seen(town, from, n - 1, 0)) or not runs_across),
+    left: is_road and (is_main(seen(town, from, n, -1)) or not runs_along),
+    ahead: is_road and (is_main(seen(town, from, n + 1, 0)) or not runs_across),
+    right: is_road and (is_main(seen(town, from, n, 1)) or not runs_along),
+  }
+}
+
 // Whether a walker has to step over a main road in the square `n` ahead of her, if she makes this
 // turn there and comes out on `side_after`.
 pub spec fn must_cross(town: Town, from: Stance, n: Int, turn: Turn, side_after: Side) -> Bool {
-  if not is_main(seen(town, from, n, 0)) { return false }
-
-  // These are the sides of the square through which the road runs. Where it ends, it runs on.
-  runs_along = is_main(seen(town, from, n - 1, 0)) or is_main(seen(town, from, n + 1, 0))
-  runs_across = is_main(seen(town, from, n, -1)) or is_main(seen(town, from, n, 1))
-  back = is_main(seen(town, from, n - 1, 0)) or not runs_across
-  ahead = is_main(seen(town, from, n + 1, 0)) or not runs_across
-  left = is_main(seen(town, from, n, -1)) or not runs_along
-  right = is_main(seen(town, from, n, 1)) or not runs_along
+  Roads { back, left, ahead, right } = roads_through(town, from, n)
 
   // She has to cross if both ways around the square are cut by the road.
   (near, far) = if from.side is :left { (left, right) } else { (right, left) }
@@ -94,6 +100,12 @@ pub spec fn must_cross(town: Town, from: Stance, n: Int, turn: Turn, side_after:
   }
 }
 
+// What the leg says that she crosses is what lies between her and the start of the next one.
+pub spec fn names_its_crossing(town: Town, leg: Leg) -> Bool {
+  roads = roads_through(town, leg.start, leg.length)
+  footing.is_way_over(leg.crossing, roads, leg.start.side, leg.turn, leg.side_after)
+}
+
 // The leg stays on streets, which are lit if it's evening. It crosses a main road only in its last
 // square, says so if it does, and in the evening does that only at a marked crossing.
 pub spec fn is_safe(town: Town, time: Time, leg: Leg) -> Bool {
@@ -105,6 +117,7 @@ pub spec fn is_safe(town: Town, time: Time, leg: Leg) -> Bool {
       not must_cross(town, leg.start, n, :straight, leg.start.side)
     }
     and crosses == (leg.crossing is not :nothing)
+    and names_its_crossing(town, leg)
     and (time is :day or not crosses or is_marked(seen(town, leg.start, leg.length, 0)))
 }
 
