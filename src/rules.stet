@@ -211,6 +211,20 @@ pub spec fn ends_at_cue(town: Town, leg: Leg, cue: Cue) -> Bool {
     and sightings(town, leg.start, leg.length - 1, cue.feature) == cue.count - 1
 }
 
+// The directions say "the bend" or "the end of the street" with no count, and likewise for the two
+// doors. So she mustn't have passed another on the way.
+pub proof fn uncounted_cues_are_the_first_of_their_kind(town: Town, leg: Leg, cue: Cue) {
+  require is_safe(town, :day, leg), ends_at_cue(town, leg, cue)
+  require cue.feature is :bend | :street_end | :school_door | :exit_door
+  claim cue.count == 1
+
+  // "As soon as you're outside" is one square from the door.
+  claim if cue.feature is :exit_door { leg.length == 1 }
+
+  prove every n in 1..leg.length { not shows(town, leg.start, n, cue.feature) }
+  prove every n in 0..leg.length { sightings(town, leg.start, n, cue.feature) == 0 }
+}
+
 // The landmark is a real shop that touches the leg's last square, it's where its bearing says, and
 // no building stands between the two.
 pub spec fn is_in_sight(town: Town, leg: Leg, landmark: Landmark) -> Bool {

@@ -36,6 +36,12 @@ pub table Refusal | message: Str {
 // A square that isn't in `squares` is a block.
 pub type Town { pub readonly squares: Map<Point, Square> = Map() }
   claim every point, _ in @squares { is_on_sheet(point) }
+  // There's one school at most.
+  claim every point, square in @squares {
+    every other_point, other in @squares {
+      if square is :school(_) and other is :school(_) { point == other_point }
+    }
+  }
 
 pub Town is Equal
 
@@ -57,6 +63,11 @@ pub fn Town.has_street_stamp(self, point: Point) -> Bool {
 
 // Returns where the school is, and the way that its door faces.
 pub fn Town.school(self) -> (Point, Heading)? {
+  claim if result is some((point, faces)) { @squares.get(point) == :school(faces) }
+  claim every point, square in @squares {
+    if square is :school(faces) { result == (point, faces) }
+  }
+
   for point, square in @squares {
     if square is :school(faces) { return (point, faces) }
   }
