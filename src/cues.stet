@@ -54,6 +54,9 @@ fn candidates(town: Town, leg: Leg) -> List<Feature> {
 pub fn cue_for(town: Town, leg: Leg) -> Cue? {
   require leg.length >= 1
   claim if result is some(cue) { rules.ends_at_cue(town, leg, cue) }
+  claim if rules.is_safe(town, :day, leg) and rules.has_a_purpose(town, leg) {
+    (result is not none) == rules.ends_somewhere_plain(town, leg)
+  }
 
   feature = try candidates(town, leg)
     .first_where(candidate => shows(town, leg.start, leg.length, candidate))

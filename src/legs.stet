@@ -62,6 +62,8 @@ pub fn enters_school(town: Town, at: Point, heading: Heading) -> Bool {
 }
 
 pub fn Leg.arrives(self, town: Town) -> Bool {
+  claim result == rules.ends_at_school(town, self)
+
   enters_school(town, @corner(), turned(@start.heading, @turn))
 }
 
@@ -177,25 +179,46 @@ fn crossing_at(town: Town, start: Stance, length: Int, turn: Turn, side_after: S
   }
 }
 
+spec fn is_ending(town: Town, start: Stance, length: Int, may_cross: Bool, leg: Leg) -> Bool {
+  leg.start == start
+    and leg.length == length
+    and (leg.crossing is not :nothing)
+      == rules.must_cross(town, start, length, leg.turn, leg.side_after)
+    and rules.names_its_crossing(town, leg)
+    and rules.has_a_purpose(town, leg)
+    and (leg.crossing is :nothing or may_cross)
+}
+
 // Returns the ways in which a leg of this length may end.
 fn endings(town: Town, start: Stance, length: Int, may_cross: Bool) -> List<Leg> {
-  claim every leg in result {
-    leg.start == start
-      and leg.length == length
-      and (leg.crossing is not :nothing)
-        == rules.must_cross(town, start, length, leg.turn, leg.side_after)
-      and rules.names_its_crossing(town, leg)
-      and (leg.crossing is :nothing or may_cross)
+  claim every leg in result { is_ending(town, start, length, may_cross, leg) }
+  claim every leg: Leg {
+    if is_ending(town, start, length, may_cross, leg) { rules.includes(result, leg) }
   }
 
   at = start.at.step(start.heading, length)
   var legs = List<Leg>()
-  for turn in Turn.all {
+  for i, turn in Turn.all {
+    invariant every leg in legs { is_ending(town, start, length, may_cross, leg) }
+    invariant every leg: Leg {
+      if Int(leg.turn) < i and is_ending(town, start, length, may_cross, leg) {
+        rules.includes(legs, leg)
+      }
+    }
+
     heading = turned(start.heading, turn)
     arrives = enters_school(town, at, heading)
     if not (arrives or town.is_street(at.step(heading))) { continue }
 
-    for side_after in Side.all {
+    for j, side_after in Side.all {
+      invariant every leg in legs { is_ending(town, start, length, may_cross, leg) }
+      invariant every leg: Leg {
+        if (Int(leg.turn) < i or leg.turn == turn and Int(leg.side_after) < j)
+            and is_ending(town, start, length, may_cross, leg) {
+          rules.includes(legs, leg)
+        }
+      }
+
       crossing = crossing_at(town, start, length, turn, side_after)
       is_allowed = if crossing is not :nothing {
         may_cross
@@ -212,12 +235,28 @@ fn endings(town: Town, start: Stance, length: Int, may_cross: Bool) -> List<Leg>
 
 // Returns the legs that a walker may take from `start` at this time of day.
 pub fn legs_from(town: Town, time: Time, start: Stance) -> List<Leg> {
-  claim every leg in result { leg.start == start and rules.is_safe(town, time, leg) }
+  claim every leg in result {
+    leg.start == start and rules.is_safe(town, time, leg) and rules.has_a_purpose(town, leg)
+  }
+
+  claim every leg: Leg {
+    if leg.start == start and rules.is_safe(town, time, leg) and rules.has_a_purpose(town, leg) {
+      rules.includes(result, leg)
+    }
+  }
 
   var legs = List<Leg>(), length = 0
   loop {
     invariant every n in 1..=length { rules.is_walkable(rules.seen(town, start, n, 0), time) }
     invariant every n in 1..=length { not rules.must_cross(town, start, n, :straight, start.side) }
+    invariant every leg: Leg {
+      if leg.start == start
+          and leg.length <= length
+          and rules.is_safe(town, time, leg)
+          and rules.has_a_purpose(town, leg) {
+        rules.includes(legs, leg)
+      }
+    }
 
     length += 1
     :street(street) = look(town, start, length, 0) else break

@@ -270,6 +270,52 @@ pub spec fn ends_at_school(town: Town, leg: Leg) -> Bool {
   }
 }
 
+// The square that the leg's turn takes her into.
+spec fn square_after(town: Town, leg: Leg) -> Square {
+  match leg.turn {
+    :left => seen(town, leg.start, leg.length, -1)
+    :straight => seen(town, leg.start, leg.length + 1, 0)
+    :right => seen(town, leg.start, leg.length, 1)
+    :back => seen(town, leg.start, leg.length - 1, 0)
+  }
+}
+
+// The leg takes her in at the school's door, or else turns a corner or crosses a main road, and
+// leaves her facing a street. So she never doubles back or changes sides but by crossing.
+pub spec fn has_a_purpose(town: Town, leg: Leg) -> Bool {
+  ends_at_school(town, leg)
+    or square_after(town, leg) is :street(_)
+      and (leg.turn is :left | :right or leg.crossing is not :nothing)
+}
+
+// She can tell where the leg ends. She doesn't cross a main road in the middle of a block, where
+// nothing marks the spot.
+pub spec fn ends_somewhere_plain(town: Town, leg: Leg) -> Bool {
+  (from, n) = (leg.start, leg.length)
+  if ends_at_school(town, leg) { return leg.turn is not :back }
+
+  seen(town, from, n, 0) is :street(street) and (street.has_crossing or street.has_signal)
+    or seen(town, from, n, -1) is :street(_)
+    or seen(town, from, n, 1) is :street(_)
+    or seen(town, from, n + 1, 0) is not :street(_)
+    or not is_main(seen(town, from, n - 1, 0))
+}
+
+// The directions may ask her to walk this leg.
+pub spec fn is_allowed(town: Town, time: Time, leg: Leg) -> Bool {
+  is_safe(town, time, leg) and has_a_purpose(town, leg) and ends_somewhere_plain(town, leg)
+}
+
+// One of `legs` goes where `leg` does.
+pub spec fn includes(legs: [Leg], leg: Leg) -> Bool {
+  any other in legs {
+    other.start == leg.start
+      and other.length == leg.length
+      and other.turn == leg.turn
+      and other.side_after == leg.side_after
+  }
+}
+
 // Every step is safe and true, each leads to the next, and the last leads to the school.
 pub spec fn is_way_to_school(town: Town, time: Time, steps: [Step]) -> Bool {
   steps.size >= 1
