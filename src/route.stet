@@ -51,6 +51,9 @@ pub fn total_effort(town: Town, steps: [Step]) -> Int {
 fn describe(town: Town, leg: Leg) -> Step? {
   require leg.length >= 1
   claim if result is some(step) { step.leg == leg and rules.is_true(town, step) }
+  claim if rules.is_safe(town, :day, leg) and rules.has_a_purpose(town, leg) {
+    (result is not none) == rules.ends_somewhere_plain(town, leg)
+  }
 
   cue = try cue_for(town, leg)
   Step {
@@ -69,10 +72,101 @@ fn is_easier(first: Waiting, second: Waiting) -> Bool { first.effort < second.ef
 
 spec fn are_sound(town: Town, time: Time, best: Map<Stance, Approach>) -> Bool {
   every stance, approach in best {
-    rules.is_safe(town, time, approach.step.leg)
+    rules.is_allowed(town, time, approach.step.leg)
       and rules.is_true(town, approach.step)
       and rules.leads_to(approach.step.leg, stance)
   }
+}
+
+spec fn has_end_of(best: Map<Stance, Approach>, leg: Leg) -> Bool {
+  any stance, _ in best { rules.leads_to(leg, stance) }
+}
+
+// Wherever a leg may take her from `from`, some way there is known.
+spec fn is_explored(town: Town, time: Time, best: Map<Stance, Approach>, from: Stance) -> Bool {
+  opaque
+  every leg: Leg {
+    if leg.start == from and rules.is_allowed(town, time, leg) { has_end_of(best, leg) }
+  }
+}
+
+spec fn is_waiting(queue: Heap<Waiting>, stance: Stance, approach: Approach) -> Bool {
+  queue.items().has(Waiting { effort: approach.effort, stance })
+}
+
+// No stance is forgotten, and each one that has a new approach is queued.
+spec fn has_grown(
+  earlier_best: Map<Stance, Approach>,
+  earlier_queue: Heap<Waiting>,
+  best: Map<Stance, Approach>,
+  queue: Heap<Waiting>,
+) -> Bool {
+  every stance, _ in earlier_best { best.has(stance) }
+    and every waiting in earlier_queue.items() { queue.items().has(waiting) }
+    and every stance, approach in best {
+      earlier_best.get(stance) == approach or is_waiting(queue, stance, approach)
+    }
+}
+
+// Each stance that has been reached is still in the queue, or else it has been explored and wasn't
+// the school's door.
+spec fn misses_nothing(
+  town: Town,
+  time: Time,
+  best: Map<Stance, Approach>,
+  queue: Heap<Waiting>,
+) -> Bool {
+  every stance, approach in best {
+    is_waiting(queue, stance, approach)
+      or is_explored(town, time, best, stance) and not rules.faces_school(town, stance)
+  }
+}
+
+spec fn has_left_exit(
+  town: Town,
+  time: Time,
+  best: Map<Stance, Approach>,
+  exit: Point,
+  faces: Heading,
+) -> Bool {
+  is_explored(town, time, best, Stance { at: exit, heading: faces, side: :left })
+    and is_explored(town, time, best, Stance { at: exit, heading: faces, side: :right })
+}
+
+// This is how the search stands once the queue is empty.
+spec fn is_exhausted(
+  town: Town,
+  time: Time,
+  best: Map<Stance, Approach>,
+  exit: Point,
+  faces: Heading,
+) -> Bool {
+  has_left_exit(town, time, best, exit, faces) and every stance, _ in best {
+    is_explored(town, time, best, stance) and not rules.faces_school(town, stance)
+  }
+}
+
+// A walk never leaves the stances that were reached, and none of those is at the school.
+proof fn walks_stay_within(
+  town: Town,
+  time: Time,
+  best: Map<Stance, Approach>,
+  exit: Point,
+  faces: Heading,
+  legs: [Leg],
+  i: Int,
+) {
+  require is_exhausted(town, time, best, exit, faces)
+  require rules.is_walk(town, time, exit, faces, legs), 0 <= i < legs.size
+  decreases i
+  claim has_end_of(best, legs[i])
+  claim not rules.ends_at_school(town, legs[i])
+
+  if i > 0 {
+    walks_stay_within(town, time, best, exit, faces, legs, i - 1)
+  }
+
+  prove is_explored(town, time, best, legs[i].start)
 }
 
 // Tries each leg from `from`, and records those that are the easiest way yet to where they end.
@@ -85,19 +179,29 @@ fn explore(
 ) {
   proved require are_sound(town, time, best)
   claim are_sound(town, time, best)
+  claim has_grown(old best, old queue, best, queue)
+  claim is_explored(town, time, best, from.stance)
+  claim every stance: Stance {
+    if is_explored(town, time, old best, stance) { is_explored(town, time, best, stance) }
+  }
 
-  for leg in legs_from(town, time, from.stance) {
+  legs = legs_from(town, time, from.stance)
+  for i, leg in legs {
     invariant are_sound(town, time, best)
+    invariant has_grown(old best, old queue, best, queue)
+    invariant every tried in legs[..i] {
+      if rules.ends_somewhere_plain(town, tried) { has_end_of(best, tried) }
+    }
 
     end = leg.end()
-    to_beat = best.get(end)?.effort else Int.max_value()
+    to_beat = best.get(end)?.effort
 
     // Describing a leg is the slow part, so it's skipped if the walk alone is too much.
     walked = from.effort + walking_effort(town, leg)
-    if walked >= to_beat { continue }
+    if to_beat is some(known) and walked >= known { continue }
     step = describe(town, leg) else continue
     effort = walked + turning_effort(step)
-    if effort >= to_beat { continue }
+    if to_beat is some(known) and effort >= known { continue }
 
     best[end] = Approach { effort, step }
     queue.push(Waiting { effort, stance: end }, is_easier)
@@ -117,10 +221,17 @@ pub fn find(
   max_effort: Int = Int.max_value(),
 ) -> List<Step>? {
   claim if result is some(steps) { rules.is_route(town, time, exit, faces, steps) }
+  claim if result is none and max_effort == Int.max_value() {
+    rules.has_no_way(town, time, exit, faces)
+  }
 
   var best = Map<Stance, Approach>(), queue = Heap<Waiting>()
-  for side in Side.all {
+  for i, side in Side.all {
     invariant are_sound(town, time, best)
+    invariant misses_nothing(town, time, best, queue)
+    invariant every tried in Side.all[..i] {
+      is_explored(town, time, best, Stance { at: exit, heading: faces, side: tried })
+    }
 
     explore(
       town,
@@ -133,15 +244,42 @@ pub fn find(
 
   while queue.pop(is_easier) is some(next) {
     invariant are_sound(town, time, best)
+    invariant misses_nothing(town, time, best, queue)
+    invariant has_left_exit(town, time, best, exit, faces)
 
-    if next.effort > max_effort { break }
+    if next.effort > max_effort { return none }
     approach = best.get(next.stance) else panic("a stance is recorded before it's queued")
-    if approach.effort < next.effort { continue }
+    prove every stance, known in best {
+      is_waiting(queue, stance, known)
+        or stance == next.stance and known.effort == next.effort
+        or is_explored(town, time, best, stance) and not rules.faces_school(town, stance)
+    }
+
+    if approach.effort < next.effort {
+      prove misses_nothing(town, time, best, queue)
+      continue
+    }
+
     if approach.step.leg.arrives(town) {
       return retrace(town, time, best, exit, faces, approach.step)
     }
 
+    prove not rules.faces_school(town, next.stance)
+    spec earlier = best
+    spec earlier_queue = queue
     explore(town, time, next, edit best, edit queue)
+    prove every stance, known in earlier {
+      is_waiting(queue, stance, known)
+        or is_explored(town, time, best, stance) and not rules.faces_school(town, stance)
+    }
+
+    prove misses_nothing(town, time, best, queue)
+  }
+
+  prove every legs: List<Leg> { not rules.is_walk(town, time, exit, faces, legs) } by {
+    if rules.is_walk(town, time, exit, faces, legs) {
+      walks_stay_within(town, time, best, exit, faces, legs, legs.size - 1)
+    }
   }
 
   none

@@ -316,10 +316,10 @@ pub spec fn includes(legs: [Leg], leg: Leg) -> Bool {
   }
 }
 
-// Every step is safe and true, each leads to the next, and the last leads to the school.
+// Every step is allowed and true, each leads to the next, and the last leads to the school.
 pub spec fn is_way_to_school(town: Town, time: Time, steps: [Step]) -> Bool {
   steps.size >= 1
-    and every step in steps { is_safe(town, time, step.leg) and is_true(town, step) }
+    and every step in steps { is_allowed(town, time, step.leg) and is_true(town, step) }
     and every i in 1..steps.size { leads_to(steps[i - 1].leg, steps[i].leg.start) }
     and ends_at_school(town, steps[steps.size - 1].leg)
 }
@@ -328,6 +328,25 @@ pub spec fn is_route(town: Town, time: Time, exit: Point, faces: Heading, steps:
   is_way_to_school(town, time, steps)
     and steps[0].leg.start.at == exit
     and steps[0].leg.start.heading == faces
+}
+
+// These legs lead from the exit to the school, and each of them is allowed.
+pub spec fn is_walk(town: Town, time: Time, exit: Point, faces: Heading, legs: [Leg]) -> Bool {
+  legs.size >= 1
+    and legs[0].start.at == exit
+    and legs[0].start.heading == faces
+    and every leg in legs { is_allowed(town, time, leg) }
+    and every i in 1..legs.size { leads_to(legs[i - 1], legs[i].start) }
+    and ends_at_school(town, legs[legs.size - 1])
+}
+
+pub spec fn has_no_way(town: Town, time: Time, exit: Point, faces: Heading) -> Bool {
+  every legs: List<Leg> { not is_walk(town, time, exit, faces, legs) }
+}
+
+// Her next step is in at the school's door.
+pub spec fn faces_school(town: Town, stance: Stance) -> Bool {
+  is_school(seen(town, stance, 1, 0), stance.heading, :back)
 }
 
 pub spec fn is_day_only_route(town: Town, exit: Point, faces: Heading, steps: [Step]) -> Bool {
