@@ -2,6 +2,7 @@
 import markup
 import ./directions { Language }
 import ./english
+import ./geometry { Point }
 import ./japanese
 import ./pocket_svg
 import ./route { Step }
@@ -35,6 +36,30 @@ spec fn has_right_hours(town: Town, card: Card) -> Bool {
     and (card.hours is :day | :day_alone) != rules.is_fit_for_evening(town, card.steps)
 }
 
+fn cards_for(town: Town, at: Point, exit: Exit) -> List<Card> {
+  claim every card in result {
+    card.exit == exit
+      and rules.is_route(town, :day, at, exit.faces, card.steps)
+      and has_right_hours(town, card)
+  }
+
+  // At each time of day, there's a card to use unless there's no way.
+  claim result.any(card => card.hours is not :evening)
+    or rules.has_no_way(town, :day, at, exit.faces)
+  claim result.any(card => card.hours is :evening | :any_time)
+    or rules.has_no_way(town, :evening, at, exit.faces)
+
+  match ways.routes_from(town, at, exit.faces) {
+    :any_time(steps) => [Card { exit, hours: :any_time, steps }]
+    :day_alone(steps) => [Card { exit, hours: :day_alone, steps }]
+    :separate(by_day, by_night) => [
+      Card { exit, hours: :day, steps: by_day },
+      Card { exit, hours: :evening, steps: by_night },
+    ]
+    :missing(_) => []
+  }
+}
+
 pub data Handout {
   page: Html,
   card_count: Size,
@@ -48,18 +73,10 @@ pub fn make(town: Town, language: Language) -> Handout {
   for (at, exit) in town.exits() {
     invariant every card in cards { has_right_hours(town, card) }
 
-    match ways.routes_from(town, at, exit.faces) {
-      :any_time(steps) => cards.push(Card { exit, hours: :any_time, steps })
-      :day_alone(steps) => {
-        without_evening.push(exit)
-        cards.push(Card { exit, hours: :day_alone, steps })
-      }
-      :separate(by_day, by_night) => {
-        cards.push(Card { exit, hours: :day, steps: by_day })
-        cards.push(Card { exit, hours: :evening, steps: by_night })
-      }
-      :missing(_) => without_way.push(exit)
-    }
+    own = cards_for(town, at, exit)
+    if own.is_empty() { without_way.push(exit) }
+    if own.any(card => card.hours is :day_alone) { without_evening.push(exit) }
+    cards.append(own)
   }
 
   sections = cards.map(card => card_html(town, card, language))

@@ -344,6 +344,42 @@ pub spec fn has_no_way(town: Town, time: Time, exit: Point, faces: Heading) -> B
   every legs: List<Leg> { not is_walk(town, time, exit, faces, legs) }
 }
 
+spec fn opens_onto_street(town: Town, door: Point, faces: Heading) -> Bool {
+  (x, y) = vector(faces)
+  square_at(town, door.x + x, door.y + y) is :street(_)
+}
+
+spec fn has_open_doors(town: Town, exit: Point, faces: Heading) -> Bool {
+  opens_onto_street(town, exit, faces) and any point, square in town.squares {
+    square is :school(door) and opens_onto_street(town, point, door)
+  }
+}
+
+proof fn walks_need_open_doors(town: Town, exit: Point, faces: Heading, legs: [Leg]) {
+  require is_walk(town, :day, exit, faces, legs)
+  claim has_open_doors(town, exit, faces)
+
+  spec last = legs[legs.size - 1]
+  prove is_walkable(seen(town, legs[0].start, 1, 0), :day)
+  prove is_walkable(seen(town, last.start, last.length, 0), :day)
+}
+
+// There's no way unless both doors open onto streets, and none in the evening if none by day.
+pub proof fn when_there_is_no_way(town: Town, exit: Point, faces: Heading) {
+  claim has_open_doors(town, exit, faces) or has_no_way(town, :day, exit, faces)
+  claim if has_no_way(town, :day, exit, faces) { has_no_way(town, :evening, exit, faces) }
+
+  prove every legs: List<Leg> {
+    if is_walk(town, :day, exit, faces, legs) { has_open_doors(town, exit, faces) }
+  } by {
+    walks_need_open_doors(town, exit, faces, legs)
+  }
+
+  prove every legs: List<Leg> {
+    if is_walk(town, :evening, exit, faces, legs) { is_walk(town, :day, exit, faces, legs) }
+  }
+}
+
 // Her next step is in at the school's door.
 pub spec fn faces_school(town: Town, stance: Stance) -> Bool {
   is_school(seen(town, stance, 1, 0), stance.heading, :back)

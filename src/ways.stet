@@ -34,14 +34,19 @@ fn is_fit_for_evening(town: Town, steps: [Step]) -> Bool {
 pub fn routes_from(town: Town, at: Point, faces: Heading, wants_detour: Bool = true) -> Routes {
   claim match result {
     :any_time(steps) => rules.is_route(town, :evening, at, faces, steps)
-    :day_alone(steps) => rules.is_day_only_route(town, at, faces, steps)
+    :day_alone(steps) => {
+      rules.is_day_only_route(town, at, faces, steps)
+        and if wants_detour { rules.has_no_way(town, :evening, at, faces) }
+    }
     :separate(by_day, by_night) => {
       rules.is_day_only_route(town, at, faces, by_day)
         and rules.is_route(town, :evening, at, faces, by_night)
     }
-    :missing(_) => true
+    :missing(_) =>
+      rules.has_no_way(town, :day, at, faces) and rules.has_no_way(town, :evening, at, faces)
   }
 
+  proof rules.when_there_is_no_way(town, at, faces)
   (school, school_faces) = town.school() else return :missing(:no_school)
   if not town.is_street(school.step(school_faces)) { return :missing(:school_blocked) }
   if not town.is_street(at.step(faces)) { return :missing(:exit_blocked) }
@@ -65,7 +70,10 @@ pub type Outcome = found(List<Step>) | missing(Problem)
 pub data Way { exit: Exit, outcome: Outcome }
 
 pub fn from_exit(town: Town, time: Time, at: Point, exit: Exit) -> Way {
-  claim if result.outcome is :found(steps) { rules.is_route(town, time, at, exit.faces, steps) }
+  claim match result.outcome {
+    :found(steps) => rules.is_route(town, time, at, exit.faces, steps)
+    :missing(_) => rules.has_no_way(town, time, at, exit.faces)
+  }
 
   // This runs after each edit, so by day it skips the search for a detour that won't be shown.
   outcome: Outcome = match routes_from(town, at, exit.faces, wants_detour: time is :evening) {
