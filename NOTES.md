@@ -30,7 +30,8 @@ There are none.
 - Street pens don't overwrite shops, exits or the school, and a lane that's drawn over a main road
   leaves it a main road. To draw an underpass, erase a square of the road and draw a lane there.
 - A main road has a pavement on each side, and directions say which to keep to. Nobody walks around
-  a main road's last square, and nobody doubles back except by crossing a main road.
+  a main road's last square, and nobody doubles back except by crossing a main road. Nor does
+  anyone change pavements while going straight on, even in a lane that fills a gap in a main road.
 - A signal alone isn't a marked crossing. An evening route crosses only where a crossing is stamped.
 - A crossing at a junction of main roads serves each of its arms.
 - By day, a main road may be crossed "with care" where nothing is marked, but only at a junction, a

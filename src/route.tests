@@ -61,6 +61,16 @@ test "walking along a main road doesn't get her across it" {
   expect outline(["======", " 1  S"], :evening) == "1 right, 3 right"
 }
 
+test "an evening route goes past the end of a main road, but not around it" {
+  expect outline([" 1", "===::", "    S"], :evening) == "1 left, 3 right"
+  expect outline([" 1", "===::", " S"], :evening) == "no way"
+  expect outline([" 1", "=#=::", " S"], :evening) == "1x straight"
+
+  // She could change sides in the gap, but no crossing is marked there.
+  expect outline([" 1", "===::===", "      S"], :evening) == "no way"
+  expect outline([" 1    S", "===::==="], :evening) == "1 left, 5 left"
+}
+
 test "there's no way without a school, or from an exit that opens onto a block" {
   expect outline(["1:::"]) == "no way"
   expect outline(["1 ::S"]) == "no way"

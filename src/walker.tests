@@ -304,6 +304,41 @@ fn can_reach_school(town: Town, time: Time, point: Point, exit: Exit) -> Bool {
   )
 }
 
+// The same in the evening, for a walker who doesn't go around the end of a main road by way of the
+// lane beyond it. So she turns back, or changes sides as she goes straight on, only by crossing.
+fn can_reach_school_without_doubling_back(town: Town, point: Point, exit: Exit) -> Bool {
+  (school, faces) = town.school() else return false
+  door = (point.x, point.y)
+  outward = compass[Int(exit.faces)]
+
+  // Each of these is a quarter by which she comes into a square, and the way that she's facing.
+  var entries = quarters_of(door)
+    .map(quarter => (plus(quarter, outward), outward))
+    .filter(((quarter, _)) => square_of(quarter) != door)
+  var tried = Set<(Pair, Pair)>()
+  while entries.pop() is some((entry, facing)) {
+    at = square_of(entry)
+    if at == (school.x, school.y) and facing == reversed(compass[Int(faces)]) { return true }
+    if tried.has((entry, facing)) or not is_lit(town, at) { continue }
+    tried.add((entry, facing))
+
+    near = spread([entry], (quarter, direction) => {
+      square_of(plus(quarter, direction)) == at and not steps_over_road(town, quarter, direction)
+    })
+
+    for quarter in if is_marked(town, at) { quarters_of(at) } else { near } {
+      for way in compass.filter(way => square_of(plus(quarter, way)) != at) {
+        changes_sides = way == facing and flank(quarter, way) != flank(entry, way)
+        if not (near.has(quarter) and (changes_sides or way == reversed(facing))) {
+          entries.push((plus(quarter, way), way))
+        }
+      }
+    }
+  }
+
+  false
+}
+
 test "whoever follows the directions gets to the school safely" (seed: u64, time: Time) {
   _ = walk_from_each_exit(random_town(seed), time)
 }
@@ -349,11 +384,19 @@ test "she stops at the right place, however many corners or signals she counts" 
 
 test "a way is found whenever there is one" (seed: u64, time: Time) {
   // Where a main road ends in a lane, a real walker could also change sides by doubling back in the
-  // lane, which the directions never ask for.
+  // lane, which the directions never ask for. The next test has those towns in the evening.
   town = random_town(seed, has_road_ends: time is :day)
   for (point, exit) in town.exits() {
     expect (route.find(town, time, point, exit.faces) is not none)
       == can_reach_school(town, time, point, exit)
+  }
+}
+
+test "an evening way is found whenever there is one, where main roads end too" (seed: u64) {
+  town = random_town(seed)
+  for (point, exit) in town.exits() {
+    expect (route.find(town, :evening, point, exit.faces) is not none)
+      == can_reach_school_without_doubling_back(town, point, exit)
   }
 }
 
