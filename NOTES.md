@@ -38,6 +38,7 @@ There are none.
   bend, a signal, the road's end or a door.
 - A route goes about 8 squares out of its way to save a turn, 2 to save a bend, 5 to avoid a corner
   with no landmark, 2 for each further thing to count there, and 18 to cross where it's marked.
+  Each crossing costs 2 as well, and doubling back counts as two turns.
 - A count of corners takes only those on the side that it names, so it always says "on your left" or
   "on your right".
 - A shop isn't used as a landmark if another of its kind stands along the same stretch, unless both

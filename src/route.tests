@@ -1,4 +1,5 @@
 import ./pictures { town_of }
+import ./random_towns { random_town }
 
 // Returns the route from the first exit as its legs' lengths and turns, with an x for each main
 // road that's crossed.
@@ -75,4 +76,52 @@ test "there's no way without a school, or from an exit that opens onto a block" 
   expect outline(["1:::"]) == "no way"
   expect outline(["1 ::S"]) == "no way"
   expect outline(["1: :S"]) == "no way"
+}
+
+// A step's effort, by the weights in NOTES.md. It calls none of the code that weighs steps.
+fn plain_effort(town: Town, step: Step) -> Int {
+  var effort = step.leg.length + 2 * step.leg.crossing.roads
+  if not step.leg.is_at_crossing(town) { effort += 18 * step.leg.crossing.roads }
+  if step.leg.turn is :back { effort += 8 + 8 }
+  if step.leg.turn is :left | :right and step.cue.feature is not :school_door {
+    effort += if step.cue.feature is :bend { 2 } else { 8 }
+  }
+
+  if step.landmark is none {
+    if step.cue.feature is :corner(_) { effort += 5 }
+    effort += 2 * (step.cue.count - 1)
+  }
+
+  effort
+}
+
+// Tries the legs from each stance again whenever an easier way to it turns up, until none does.
+fn least_effort(town: Town, time: Time, exit: Point, faces: Heading) -> Int? {
+  var pending = Side.all.map(side => Stance { at: exit, heading: faces, side })
+  var efforts = Map.of(pending, stance => (stance, 0)), arrivals = List<Int>()
+  while not pending.is_empty() {
+    from = pending.remove(0)
+    for step in legs_from(town, time, from).filter_map(leg => describe(town, leg)) {
+      (end, effort) = (step.leg.end(), efforts[from] + plain_effort(town, step))
+      if step.leg.arrives(town) { arrivals.push(effort) }
+      if effort < (efforts.get(end) else Int.max_value()) {
+        efforts[end] = effort
+        pending.push_unique(end)
+      }
+    }
+  }
+
+  arrivals.min()
+}
+
+test "no route takes less effort than the one that's chosen" (seed: u64, time: Time) {
+  town = random_town(seed)
+  for (at, exit) in town.exits() {
+    found = find(town, time, at, exit.faces)
+    expect found.map(steps => steps.sum(step => plain_effort(town, step)))
+      == least_effort(town, time, at, exit.faces)
+    if found is some(steps) {
+      expect total_effort(town, steps) == steps.sum(step => plain_effort(town, step))
+    }
+  }
 }
