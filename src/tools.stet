@@ -2,7 +2,7 @@
 import unicode
 import ./geometry { Heading, Point, Turn, turned }
 import ./shops { Kind, Shop }
-import ./town { Exit, ExitNumber, Refusal, Street, Town }
+import ./town { Exit, ExitNumber, Refusal, Square, Street, Town }
 
 // A pen marks each square that the cursor moves over.
 pub table Pen | key: Char | title: Str {
@@ -14,7 +14,39 @@ pub table Pen | key: Char | title: Str {
   eraser      | 'x'       | "erase"
 }
 
+// It's the same thing as before, with the same name, though its door may have turned.
+spec fn is_kept(before: Square, after: Square) -> Bool {
+  match before {
+    :exit(exit) => after is :exit(now) and now.number == exit.number and now.name == exit.name
+    :school(_) => after is :school(_)
+    else => after == before
+  }
+}
+
+// What a pen may make of the square that it's on. It never takes away a stamp or a main road, and
+// changes a street's lighting only if that's its job, or it makes a new main road.
+spec fn may_draw(pen: Pen, before: Square, after: Square) -> Bool {
+  match before {
+    :block | :station => true
+    :street(street) => {
+      after is :street(now)
+        and now.has_signal == street.has_signal
+        and now.has_crossing == street.has_crossing
+        and (now.is_main == street.is_main or now.is_main and pen is :main_road)
+        and (now.is_lit == street.is_lit
+          or pen is :light | :darken
+          or now.is_main != street.is_main)
+    }
+    else => after == before
+  }
+}
+
 pub fn draw(edit town: Town, point: Point, pen: Pen) {
+  claim pen is :eraser or may_draw(pen, (old town).at(point), town.at(point))
+  claim every other: Point {
+    other == point or is_kept((old town).at(other), town.at(other))
+  }
+
   match (pen, town.at(point)) {
     (:eraser, _) => town.put(point, :block)
     (:station, :block) => town.put(point, :station)
@@ -36,6 +68,11 @@ pub fn draw(edit town: Town, point: Point, pen: Pen) {
   // An exit or the school is often stamped before the street that it opens onto.
   if not town.is_street(point) { return }
   for heading in Heading.all {
+    invariant pen is :eraser or may_draw(pen, (old town).at(point), town.at(point))
+    invariant every other: Point {
+      other == point or is_kept((old town).at(other), town.at(other))
+    }
+
     neighbor = point.step(heading)
     if door_at(town, neighbor) is some(faces) and not town.is_street(neighbor.step(faces)) {
       set_door(edit town, neighbor, turned(heading, :back))
@@ -52,6 +89,8 @@ fn door_at(town: Town, point: Point) -> Heading? {
 }
 
 fn set_door(edit town: Town, point: Point, faces: Heading) {
+  claim every other: Point { is_kept((old town).at(other), town.at(other)) }
+
   match town.at(point) {
     :exit(exit) => town.put(point, :exit(Exit { ..exit, faces }))
     :school(_) => town.put(point, :school(faces))
@@ -78,9 +117,29 @@ fn unused_exit_number(town: Town) -> ExitNumber {
 // A stamp marks only the square under the cursor.
 pub type Stamp = signal | crossing | shop(Kind) | exit | school
 
+// What a stamp may make of the square that it's on. It replaces nothing but a block or the station.
+spec fn may_stamp(chosen: Stamp, before: Square, after: Square) -> Bool {
+  match (chosen, before) {
+    (_, :block | :station) => true
+    (:signal, :street(street)) => after is :street(now)
+      and now == Street { ..street, has_signal: now.has_signal }
+    (:crossing, :street(street)) => after is :street(now)
+      and now == Street { ..street, has_crossing: now.has_crossing }
+    (:shop(_), :shop(shop)) => after is :shop(now) and now.name == shop.name
+    else => is_kept(before, after)
+  }
+}
+
 // Stamping a signal or a crossing a second time takes it away, and stamping an exit or the school
 // a second time turns its door.
 pub fn stamp(edit town: Town, point: Point, chosen: Stamp) {
+  claim may_stamp(chosen, (old town).at(point), town.at(point))
+  claim every other: Point {
+    other == point
+      or is_kept((old town).at(other), town.at(other))
+      or chosen is :school and (old town).at(other) is :school(_) and town.at(point) is :school(_)
+  }
+
   match (chosen, town.at(point)) {
     (:signal, :street(street)) => {
       town.put(point, :street(Street { ..street, has_signal: not street.has_signal }))

@@ -77,6 +77,12 @@ pub fn Town.school(self) -> (Point, Heading)? {
 
 // Returns each exit and where it is, in the order of their numbers.
 pub fn Town.exits(self) -> List<(Point, Exit)> {
+  claim every point, square in @squares {
+    if square is :exit(exit) { result.has((point, exit)) }
+  }
+
+  claim every (point, exit) in result { @squares.get(point) == :exit(exit) }
+
   var found = List<(Point, Exit)>()
   for point, square in @squares {
     if square is :exit(exit) { found.push((point, exit)) }
@@ -113,6 +119,13 @@ fn Town.would_widen_street(self, point: Point) -> Bool {
 // Every change to the sketch comes through here. There's one school, so putting it down again
 // moves it.
 pub fn Town.put(edit self, point: Point, take square: Square) {
+  claim if succeeds { @at(point) == old square } else { self == old self }
+  claim every other: Point {
+    other == point
+      or @at(other) == (old self).at(other)
+      or old square is :school(_) and (old self).at(other) is :school(_) and @at(other) is :block
+  }
+
   if not is_on_sheet(point) { fail Refusal.off_sheet }
   if square is :street(_) and @would_widen_street(point) { fail Refusal.too_wide }
   if square is :school(_) and @school() is some((old_place, _)) {

@@ -55,6 +55,8 @@ test "signals and crossings go on streets, and a second stamp takes them away" {
   expect screen_after("mgc").contains("Main road, lit, signal, crossing")
   expect screen_after("m→c→").contains(" ==||== ")
   expect screen_after("m→cc→").contains(" ====== ")
+  expect screen_after("m→g→").contains("==🚦==") and screen_after("m→gc→").contains("==🚥==")
+  expect screen_after("m→gg→").contains(" ====== ")
   expect screen_after("g").contains(Refusal.not_a_street.message)
 }
 
