@@ -2,7 +2,7 @@ import ./app { App }
 import ./geometry { Point }
 import ./legs { Time }
 import ./pictures { town_of }
-import ./printed { read_cards }
+import ./printed { PrintedCard, read_cards }
 import ./random_towns { random_town }
 import ./tools
 import ./translator
@@ -133,6 +133,20 @@ test "the Japanese cards translate to the English ones" (seed: u64) {
   )
   expect translated
     == read_cards(make(town, :english)).map(card => (card.exit_name, card.hours, card.directions))
+}
+
+// Returns the entries under a card's map.
+fn legend_of(card: PrintedCard) -> List<Text> {
+  (_, some(rest)) = card.html.cut_text("<ul>") else panic("it has no legend")
+  rest.cut_text("</ul>").0.lines().map(item => copy item.trim_prefix("<li>").trim_suffix("</li>"))
+}
+
+test "the legend has the school, and each shop that the directions name" {
+  town = town_of(["   S", "  f:::", "    b:", "1::::::"])
+  expect legend_of(read_cards(make(town, :english))[0])
+    == ["★ School", "🍞 bakery", "🌷 florist", "Gray streets are dark at night"]
+  expect legend_of(read_cards(make(town, :japanese))[0])
+    == ["★ 教室", "🍞 パン屋", "🌷 花屋", "灰色の道は夜間暗い道です"]
 }
 
 test "the screen shows the map and directions of the one card that's for its time" (

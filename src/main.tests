@@ -1,6 +1,7 @@
 // These tests run the real main on a fake terminal. Time is simulated, so waiting takes no time.
 import sockets { FakeSignals }
 import system { FakeDisk, FakeEnv, FakeLog, FakeStdin, FakeStdout }
+import tasks
 import unix { FakeTerminal }
 
 with Env = FakeEnv { vars: Map(), arguments: ["way.json"] },
@@ -54,6 +55,27 @@ test "a sketch that can't be saved is reported at once, and printed at the end" 
   Stdin.after(2s, "q")
   expect main() == 1
   expect Stdout.out.contains("NOT SAVED") and Stdout.out.contains(`"school"`)
+}
+
+test "a save that failed is tried again, and the warning goes" {
+  run_as_written()
+  Fs.free_bytes = 0
+  Stdin.after(1s, "k")
+  Terminal.after(3500ms, 90, 30)  // This has the whole screen drawn again.
+  Signals.after(3500ms, :winch)
+  Stdin.after(4s, "q")
+  _ = tasks.map([true, false], is_program => if is_program {
+    expect main() == 0
+  } else {
+    _ = tasks.sleep(2s)
+    expect Stdout.out.contains("NOT SAVED") and not Fs.files.has("way.json")
+    Fs.free_bytes = 1_000_000
+    _ = tasks.sleep(1s)
+    expect saved_squares() == 1
+    Stdout.out.clear()
+  })
+
+  expect Stdout.out.contains("School") and not Stdout.out.contains("NOT SAVED")
 }
 
 test "a file that isn't a sketch is left alone" {

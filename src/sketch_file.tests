@@ -50,6 +50,20 @@ test "of two windows on one file, the second doesn't overwrite the first" {
   expect SketchFile.open("way.json").saved == lane_at(3)
 }
 
+test "an older sketch that someone has put back isn't overwritten" {
+  io.save("way.json", encode(lane_at(0)))
+  var file = SketchFile.open("way.json")
+  file.save(lane_at(1))
+  io.save("way.json", encode(lane_at(0)))
+  expect file.save(lane_at(2)) fails ChangedElsewhere {}
+}
+
+test "only a missing file is a blank sheet, and not one that can't be read" {
+  expect SketchFile.open("way.json").saved == Town.new()
+  io.make_folders("way.json")
+  expect SketchFile.open("way.json") fails io.Error { reason: :is_folder, .. }
+}
+
 test "two windows that save at the same moment can't both succeed" {
   outcomes = simulate(() => tasks.map([u8(1), u8(2)], x => {
     var file = SketchFile { path: "way.json", saved: Town.new(), last_seen: none }

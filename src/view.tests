@@ -144,6 +144,14 @@ test "the route and its directions appear as soon as the streets join up" {
   expect screen_after("el→→→↑↑ ↑kj").contains("1番出口を出て")
 }
 
+test "the screen's arrows point the way that she walks" {
+  var app = App.new(town_of(["1::::", "    :", " S  :", " :  :", " ::::"]))
+  screen = press(edit app, "")
+  for row in ["1> > > > 1", "         v", "  Sv     v", "   4     v", "   3 < < 2"] {
+    expect screen.contains(row)
+  }
+}
+
 test "a way that's fit for the evening is shown alike by day and in the evening" {
   (rows, phrase) = each(
     ([" : : ::", " :.:. .", "   : :", "  ::=%*S", "   :  :", " 1::  !"], "Keep to"),
