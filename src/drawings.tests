@@ -72,6 +72,18 @@ pub fn Shape.middle(self) -> Spot {
   @place(@number("x"), @number("y") - @number("font-size") * 0.35)
 }
 
+// Returns whether this is a circle or a rectangle that's painted over `spot`.
+pub fn Shape.covers(self, spot: Spot) -> Bool {
+  if @tag == "circle" {
+    (middle, rim) = (@middle(), @place(@number("cx") + @number("r"), @number("cy")))
+    return (spot.x - middle.x).powi(2) + (spot.y - middle.y).powi(2) < (rim.x - middle.x).powi(2)
+  }
+
+  first = @place(@number("x"), @number("y"))
+  last = @place(@number("x") + @number("width"), @number("y") + @number("height"))
+  @tag == "rect" and first.x < spot.x < last.x and first.y < spot.y < last.y
+}
+
 // Returns the corners of a polyline, or of each part of a path.
 pub fn Shape.lines(self) -> List<List<Spot>> {
   if @tag == "polyline" {

@@ -2,7 +2,7 @@
 import markup
 import ./geometry { Heading, Point }
 import ./legs { Stance }
-import ./pocket { Window, middle, scale, spot }
+import ./pocket { Pin, Window, middle, scale, spot }
 import ./route { Step }
 import ./town { Exit, Square, Street, Town }
 
@@ -130,8 +130,6 @@ fn arrowhead(at: Point, heading: Heading, zoom: F64) -> Html {
   )
 }
 
-// Each step's number stands where it ends, or a square earlier if it would cover a signal or a
-// crossing there.
 fn route_marks(town: Town, steps: [Step], zoom: F64) -> List<Html> {
   points = pocket.line(town, steps).map(point => "{point.x},{point.y}").join(" ")
   var marks: List<Html> = [
@@ -146,9 +144,27 @@ fn route_marks(town: Town, steps: [Step], zoom: F64) -> List<Html> {
       )
     }
 
-    stands_back = town.has_street_stamp(leg.corner()) and leg.length > 1
-    number_at = spot(leg.start, (leg.length - Int(stands_back)) * scale, offset)
-    marks.push(symbol(number_at, zoom * 0.8, badge("{i + 1}", route_color, 7)))
+    marks.push(symbol(pocket.number_spot(town, leg), zoom * 0.8, badge("{i + 1}", route_color, 7)))
+  }
+
+  marks
+}
+
+// A symbol that has moved is tied to its own square by a thin line.
+fn shops(pins: [Pin], zoom: F64) -> List<Html> {
+  var marks = List<Html>()
+  for pin in pins.filter(pin => pin.spot != middle(pin.landmark.at)) {
+    marks.push(path(stroke(middle(pin.landmark.at), pin.spot), "#555", 2))
+  }
+
+  for pin in pins {
+    marks.push(
+      symbol(
+        pin.spot,
+        zoom,
+        "<circle r='10' fill='#fff' stroke='#555' stroke-width='0.7'/><text y='4.5' font-size='13'>{pin.landmark.shop.kind.icon}</text>",
+      )
+    )
   }
 
   marks
@@ -157,10 +173,12 @@ fn route_marks(town: Town, steps: [Step], zoom: F64) -> List<Html> {
 // Of the shops, it shows only those that the directions name. An evening map grays the dark
 // streets.
 pub fn draw(town: Town, exit: Exit, steps: [Step], is_evening: Bool) -> Html {
-  window = pocket.crop(steps)
-  (columns, rows) = (window.last.x - window.first.x + 1, window.last.y - window.first.y + 1)
+  cropped = pocket.crop(steps)
+  zoom = F64(max(max(cropped.columns(), cropped.rows()), roomy_span)) / F64(roomy_span)
+  pins = pocket.pins(town, steps, zoom)
+  window = cropped.with_room_for(pins)
+  (columns, rows) = (window.columns(), window.rows())
   span = max(columns, rows)
-  zoom = F64(max(span, roomy_span)) / F64(roomy_span)
   corner = middle(window.first).step(:west, scale / 2).step(:north, scale / 2)
 
   var squares = town.squares.filter_map((point, square) => if window.has(point) {
@@ -187,22 +205,14 @@ pub fn draw(town: Town, exit: Exit, steps: [Step], is_evening: Bool) -> Html {
     }
   }
 
-  for landmark in steps.filter_map(step => step.landmark) {
-    layers.push(
-      symbol(
-        middle(landmark.at),
-        zoom,
-        "<circle r='10' fill='#fff' stroke='#555' stroke-width='0.7'/><text y='4.5' font-size='13'>{landmark.shop.kind.icon}</text>",
-      )
-    )
-  }
-
   // A number would mislead at an exit whose sign has a name, such as A3.
   exit_mark: Text = if exit.name.is_empty() { "{exit.number}" } else { "🚉" }
   layers.push(symbol(middle(steps[0].leg.start.at), zoom * 1.4, badge(exit_mark, "#1456a0", 2)))
   layers.push(
     symbol(corner.step(:east, span / 3 + 6).step(:south, span / 3 + 8), zoom, north_arrow)
   )
+
+  layers.append(shops(pins, zoom))
 
   mm = min(F64(square_mm), F64(largest_mm) / F64(span))
   (width, height) = (columns * scale, rows * scale)

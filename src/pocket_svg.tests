@@ -269,3 +269,62 @@ test "the line goes over a main road just where the directions say to cross" (
     }
   }
 }
+
+// Nothing is painted over a shop, and no shop is painted over the route or a label. Each is in its
+// own square, or has a line to it.
+fn expect_shops_in_the_clear(card: Card) {
+  shapes = card.map.shapes
+  line = card.route_line()
+  leaders = shapes
+    .filter(shape => shape.tag == "path" and shape.get("stroke") == "#555")
+    .flat_map(shape => shape.lines())
+  var shown = Set<(Text, Point)>()
+  for i, icon in shapes {
+    if not Kind.all.any(kind => kind.icon == icon.text) { continue }
+    expect compass.all(way => card.map.has_in_view(icon.middle().moved(way, 25)))
+    expect not shapes[i..].any(shape => shape.covers(icon.middle()))
+
+    disc = shapes[i - 1]
+    expect disc.covers(icon.middle())
+    place =
+      leaders.first_where(ends => ends[1] == disc.middle()).map(ends => ends[0]) else disc.middle()
+    expect place == middle_of(place.square())
+    shown.add((icon.text, place.square()))
+
+    expect not shapes[..i].any(
+      shape => shape.tag == "text" and shape.text != "N" and disc.covers(shape.middle())
+    )
+    for n in 1..line.size {
+      (from, to) = (line[n - 1], line[n])
+      nearest = Spot {
+        x: disc.middle().x.clamp(min(from.x, to.x), max(from.x, to.x)),
+        y: disc.middle().y.clamp(min(from.y, to.y), max(from.y, to.y)),
+      }
+
+      expect not disc.covers(nearest)
+    }
+  }
+
+  named = card.steps.filter_map(step => step.landmark)
+  expect shown == Set.of(named.map(landmark => (copy landmark.shop.kind.icon, landmark.at)))
+}
+
+test "on a long route, the enlarged symbols don't hide a shop, a corner or the school" {
+  length = each(20, 50, 90)
+  (street, gap) = (":".repeat(length), " ".repeat(length))
+  town = town_of(["  {street}::", " b:{gap[1..]}f:", "1::{gap}:", "  {gap}c:", "   {gap}:S"])
+  [card] = cards_of(town, :day) else panic("there's one exit")
+  expect card.steps.filter_map(step => step.landmark?.shop.kind)
+    == [:bakery, :bakery, :florist, :convenience_store]
+  expect_shops_in_the_clear(card)
+}
+
+test "nor do they in a crowded town that's far from the exit" (seed: u64, distance: u8) {
+  var town = random_town(seed)
+  y = town.squares.keys().first_where(point => point.x == 13 and town.is_street(point))?.y
+    else return
+  far = Point { x: 99 - distance % 85, y }
+  for x in 14..far.x { town.put(Point { x, y }, :street(Street { is_lit: true })) }
+  town.put(far, :exit(Exit { number: 99, faces: :west }))
+  for card in cards_of(town, :day) { expect_shops_in_the_clear(card) }
+}
