@@ -199,7 +199,6 @@ fn endings(town: Town, start: Stance, length: Int, may_cross: Bool) -> List<Leg>
   at = start.at.step(start.heading, length)
   var legs = List<Leg>()
   for i, turn in Turn.all {
-    invariant every leg in legs { is_ending(town, start, length, may_cross, leg) }
     invariant every leg: Leg {
       if Int(leg.turn) < i and is_ending(town, start, length, may_cross, leg) {
         rules.includes(legs, leg)

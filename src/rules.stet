@@ -222,7 +222,6 @@ pub proof fn uncounted_cues_are_the_first_of_their_kind(town: Town, leg: Leg, cu
   claim if cue.feature is :exit_door { leg.length == 1 }
 
   prove every n in 1..leg.length { not shows(town, leg.start, n, cue.feature) }
-  prove every n in 0..leg.length { sightings(town, leg.start, n, cue.feature) == 0 }
 }
 
 // The landmark is a real shop that touches the leg's last square, it's where its bearing says, and

@@ -1,0 +1,101 @@
+// Why the search in route.stet finds only sound routes, and finds one whenever there is one.
+part of route
+
+spec fn are_sound(town: Town, time: Time, best: Map<Stance, Approach>) -> Bool {
+  every stance, approach in best {
+    rules.is_allowed(town, time, approach.step.leg)
+      and rules.is_true(town, approach.step)
+      and rules.leads_to(approach.step.leg, stance)
+  }
+}
+
+spec fn has_end_of(best: Map<Stance, Approach>, leg: Leg) -> Bool {
+  any stance, _ in best { rules.leads_to(leg, stance) }
+}
+
+// Wherever a leg may take her from `from`, some way there is known.
+spec fn is_explored(town: Town, time: Time, best: Map<Stance, Approach>, from: Stance) -> Bool {
+  opaque
+  every leg: Leg {
+    if leg.start == from and rules.is_allowed(town, time, leg) { has_end_of(best, leg) }
+  }
+}
+
+spec fn is_waiting(queue: Heap<Waiting>, stance: Stance, approach: Approach) -> Bool {
+  queue.items().has(Waiting { effort: approach.effort, stance })
+}
+
+// No stance is forgotten, and each one that has a new approach is queued.
+spec fn has_grown(
+  earlier_best: Map<Stance, Approach>,
+  earlier_queue: Heap<Waiting>,
+  best: Map<Stance, Approach>,
+  queue: Heap<Waiting>,
+) -> Bool {
+  every stance, _ in earlier_best { best.has(stance) }
+    and every waiting in earlier_queue.items() { queue.items().has(waiting) }
+    and every stance, approach in best {
+      earlier_best.get(stance) == approach or is_waiting(queue, stance, approach)
+    }
+}
+
+// Each stance that has been reached is still in the queue, or else it has been explored and wasn't
+// the school's door.
+spec fn misses_nothing(
+  town: Town,
+  time: Time,
+  best: Map<Stance, Approach>,
+  queue: Heap<Waiting>,
+) -> Bool {
+  every stance, approach in best {
+    is_waiting(queue, stance, approach)
+      or is_explored(town, time, best, stance) and not rules.faces_school(town, stance)
+  }
+}
+
+spec fn has_left_exit(
+  town: Town,
+  time: Time,
+  best: Map<Stance, Approach>,
+  exit: Point,
+  faces: Heading,
+) -> Bool {
+  is_explored(town, time, best, Stance { at: exit, heading: faces, side: :left })
+    and is_explored(town, time, best, Stance { at: exit, heading: faces, side: :right })
+}
+
+// This is how the search stands once the queue is empty.
+spec fn is_exhausted(
+  town: Town,
+  time: Time,
+  best: Map<Stance, Approach>,
+  exit: Point,
+  faces: Heading,
+) -> Bool {
+  has_left_exit(town, time, best, exit, faces) and every stance, _ in best {
+    is_explored(town, time, best, stance) and not rules.faces_school(town, stance)
+  }
+}
+
+// A walk never leaves the stances that were reached, and none of those is at the school.
+proof fn walks_stay_within(
+  town: Town,
+  time: Time,
+  best: Map<Stance, Approach>,
+  exit: Point,
+  faces: Heading,
+  legs: [Leg],
+  i: Int,
+) {
+  require is_exhausted(town, time, best, exit, faces)
+  require rules.is_walk(town, time, exit, faces, legs), 0 <= i < legs.size
+  decreases i
+  claim has_end_of(best, legs[i])
+  claim not rules.ends_at_school(town, legs[i])
+
+  if i > 0 {
+    walks_stay_within(town, time, best, exit, faces, legs, i - 1)
+  }
+
+  prove is_explored(town, time, best, legs[i].start)
+}
