@@ -48,29 +48,61 @@ to turn left after.
 
 ## What's proved
 
-These hold for every sketch, of any route that the program finds. They're stated in src/rules.stet,
-and the rule for cards in src/handout.stet.
+These hold for every sketch. The rules that they use are in src/rules.stet and src/footing.stet, and
+`stet prove --list-claims` lists them all. They cover calls that return: nothing proves that the
+program never panics or hangs.
 
-- The route runs unbroken along streets, from the exit to the school's door.
-- Each step's left or right is the walker's own, and the turns that make up a crossing add up to it.
-- A walker who counts the corners, signals or crossings that a step names reaches its count just
-  where the step ends.
+**Routes**
+- A route runs unbroken along streets, from its exit to the school's door.
 - An evening route uses only lit streets, and crosses main roads only at marked crossings. That
   takes account of which pavement the walker is on.
+- If there's a way from an exit, by day or in the evening, then a route is found for that time, and
+  the exit gets a card to use then. A way here is one that directions may ask for. It turns back or
+  changes pavements on the straight only by crossing a main road, and it crosses only at a spot that
+  can be described.
 - A card is marked as daytime only if, and only if, its route takes a dark street or crosses a main
   road where no crossing is marked.
+
+**Directions.** These stop short of the finished sentence, except where words are quoted.
+- Each step's left or right is the walker's own.
+- A walker who counts the corners, signals or crossings that a step names reaches its count just
+  where the step ends. A bend, a street's end or a door is the first that she comes to.
+- Each step that goes along a main road, or turns to cross one, has its side given at the end of the
+  line before. It's the side on which the route was proved safe.
+- A walker can act out a step's turns and crossings in the order given. She has a main road in front
+  of her each time that she's to cross, crosses no other, and ends on the next step's side.
+- The phrase that's chosen for a crossing is "with care" or 車に気をつけて just where none is marked,
+  and so never on an evening route.
 - A landmark is a shop that touches the square where its step ends, on the side that the step gives,
   with no block in between.
+
+**The map and the sketch**
 - The area that's cropped for the pocket map has the whole route and every square that touches it.
+- No pen but the eraser removes or renames a shop, an exit or the school, or takes away a street, a
+  main road, a signal or a crossing. A stamp replaces only a block or the station, or changes a
+  thing of its own kind. There's never more than one school.
 
 ## What's only tested
 
-- Putting the steps into words. A model walker reads the English and follows it through random
-  towns, and the Japanese is compared with the English.
-- That a route is found whenever there is one, that it favors few turns and clear landmarks, and that
-  its landmarks can't be mistaken for other shops on the way.
-- The words of a card's heading. The model walker follows each printed card, and has to meet a dark
-  street or an unmarked crossing just when it says "Daytime only".
-- That each exit gets its own cards, that it gets two only where the evening route is harder than the
-  day's, and that the screen shows the same route as the card.
-- Drawing the maps, the keys, undo and saving.
+- Putting the steps into sentences, including the last step's "cross to reach it". A model walker
+  reads the English and follows it through random towns. A translator turns the Japanese back into
+  exactly the English, for those towns and for every count, turn, crossing and kind of shop.
+- That the ways that directions may ask for leave out no real one. Two model walkers search random
+  towns quarter by quarter, with and without main roads that end.
+- That the route is the easiest by the weights in NOTES.md, against a plain search, and that its
+  landmarks can't be mistaken for other shops on the way.
+- Putting each exit's cards on the page, with their headings and legends. The model walker follows
+  each printed card, and has to meet a dark street or an unmarked crossing just when it says "Daytime
+  only".
+- That an exit gets two cards only where the evening route is harder than the day's, and that the
+  screen shows the same route as the card.
+- Drawing the pocket map. Tests read the SVG back, and compare its streets, line, arrows, stripes,
+  signals, shops and numbers with the sketch and the directions. On long routes they check that no
+  shop is hidden or hides the route. No test uses a browser, or judges what's legible in print.
+- The screen, the keys, naming, undo and saving, including a failing disk and a second window.
+
+## What's checked as it runs
+
+- A sketch file is held to the tools' rules as it's read.
+- A save first checks that nothing else has changed the file, and the handout that it isn't about to
+  overwrite the sketch.
