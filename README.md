@@ -92,17 +92,19 @@ program never panics or hangs.
 - That the route is the easiest by the weights in NOTES.md, against a plain search, and that its
   landmarks can't be mistaken for other shops on the way.
 - Putting each exit's cards on the page, with their headings and legends. The model walker follows
-  each printed card, and has to meet a dark street or an unmarked crossing just when it says "Daytime
-  only".
+  each printed card, and has to meet a dark street or an unmarked crossing just when it says
+  "Daytime only".
 - That an exit gets two cards only where the evening route is harder than the day's, and that the
   screen shows the same route as the card.
 - Drawing the pocket map. Tests read the SVG back, and compare its streets, line, arrows, stripes,
   signals, shops and numbers with the sketch and the directions. On long routes they check that no
   shop is hidden or hides the route. No test uses a browser, or judges what's legible in print.
-- The screen, the keys, naming, undo and saving, including a failing disk and a second window.
+- That the pens and stamps draw what they should. The screen, the keys, naming and undo.
+- Saving, including on a failing disk and from a second window.
 
 ## What's checked as it runs
 
-- A sketch file is held to the tools' rules as it's read.
+- A sketch file is refused if it has a square twice or off the sheet, a second school or a street
+  that's too wide.
 - A save first checks that nothing else has changed the file, and the handout that it isn't about to
   overwrite the sketch.
