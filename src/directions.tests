@@ -38,6 +38,17 @@ test "left and right are the walker's when she heads south" {
     == "Go straight to the second signal, just after the convenience store on your right. Then turn left."
 }
 
+test "she's told if the count begins with a corner or a signal that's just outside the exit" {
+  expect lines_for(["   :", "S:::", "   :", ":::::", "   1"])[1]
+    == "The first corner on your left is just outside. Go straight to the second corner on your left. Then turn left."
+  expect lines_for([" :", " !:S", " :", " !", " 1"])[1]
+    == "The first signal is just outside. Go straight to the second signal. Then turn right."
+
+  // This street opens only to her right, so it isn't in the count.
+  expect lines_for(["   :", "S:::", "   :", "   ::", "   1"])[1]
+    == "Go straight to the next corner on your left. Then turn left."
+}
+
 test "crossing the road that she's walking along takes two turns" {
   rows = [" S    ", " :    ", "=====%", " :    ", " 1    "]
   expect lines_for(rows, :evening)[1..] == [
