@@ -155,8 +155,9 @@ const ordinals: [Str; 9] = [
   "next", "second", "third", "fourth", "fifth", "sixth", "seventh", "eighth", "ninth",
 ]
 
-// Walks to a place such as "second corner on your left".
-fn Walker.walk_to(edit self, place: Str) {
+// Walks to a place such as "second corner on your left". She begins by standing outside the exit,
+// so she can't know whether to count what's there, unless she's told that it's `first_outside`.
+fn Walker.walk_to(edit self, place: Str, first_outside: Str? = none) {
   (first, rest) = place.cut(' ')
   var (count, thing) = if ordinals.find(first) is some(i) {
     (i + 1, rest else "")
@@ -168,11 +169,18 @@ fn Walker.walk_to(edit self, place: Str) {
 
   @shops_seen.clear()
   @look_around()
+  if first_outside is some(named) { expect named == thing and square(@town, @at) is :exit(_) }
+
   while count > 0 {
+    is_leaving_exit = square(@town, @at) is :exit(_)
     @step()
     if not is_street(@town, @at) { panic("she walked off the street") }
     if not is_lit(@town, @at) { @meet_hazard("it's dark here") }
     @look_around()
+    if is_leaving_exit and thing != "outside" and thing != "school" {
+      expect @sees(thing) == (first_outside is not none)
+    }
+
     if @sees(thing) { count -= 1 }
   }
 }
@@ -227,14 +235,16 @@ fn Walker.enter_school(edit self, place: Str, crosses: Bool) {
 }
 
 fn Walker.follow(edit self, line: Str) {
-  (told, next_side) = line.cut_text(" Keep to the ")
+  (start, after_start) = line.cut_text(" is just outside. ")
+  first_outside = after_start.map(_ => start.trim_prefix("The first "))
+  (told, next_side) = (after_start else line).cut_text(" Keep to the ")
   (first, second) = told.trim_suffix(".").cut_text(". ")
   (goal, landmark) = first.cut_text(", ")
   if goal == "As soon as you're outside" {
     @walk_to("outside")
     @take_actions(landmark else panic("it has no action"))
   } else if goal.strip_prefix("Go straight to the ") is some(place) {
-    @walk_to(place)
+    @walk_to(place, first_outside)
     action = (second else panic("it has no action")).trim_prefix("Then ")
     if landmark is some(phrase) {
       @find_shop(phrase, if action.contains("left") { "left" } else { "right" })
@@ -356,6 +366,7 @@ test "the random towns call for every kind of direction" {
     "second corner on your right",
     "second signal",
     "second marked crossing",
+    "is just outside",
     "the bend",
     "end of the street",
     "just after",
@@ -380,6 +391,13 @@ test "she stops at the right place, however many corners or signals she counts" 
     "1" + street.repeat(count) + ":",
   ])
   expect walk_from_each_exit(town, :day)[1].contains(word)
+}
+
+test "she stops at the right place, whatever is just outside the exit" {
+  (north, doorstep, south) = (each(" ", ":", "="), each(":", "!", "=", "%"), each(" ", ":", "="))
+  corner = each(":", "!", "=", "#")
+  town = town_of([" {north} S", " {north} :", "1{doorstep}:{corner}:", " {south}"])
+  expect not walk_from_each_exit(town, :day).is_empty()
 }
 
 test "a way is found whenever there is one" (seed: u64, time: Time) {
