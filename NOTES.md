@@ -41,6 +41,8 @@ There are none.
   Each crossing costs 2 as well, and doubling back counts as two turns.
 - A count of corners takes only those on the side that it names, so it always says "on your left" or
   "on your right".
+- A count leaves out the place where the walker stands. The first step is the exception: if a corner,
+  a signal or a crossing just outside the exit is in the count, the step begins by saying so.
 - A shop isn't used as a landmark if another of its kind stands along the same stretch, unless both
   have names and the names differ.
 - A pocket map shows only the shops that its directions name, with two squares of margin.

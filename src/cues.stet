@@ -15,8 +15,9 @@ pub type Feature =
   | signal
   | corner(Side)
 
-// The leg ends where she has seen the feature this many times since it began.
-pub data Cue { feature: Feature, count: Int }
+// The leg ends where she has seen the feature this many times since it began. If the first is just
+// outside the exit, she's already standing there, and has to be told that it counts.
+pub data Cue { feature: Feature, count: Int, is_first_outside: Bool = false }
 
 // Returns whether she notices the feature in the square that's `n` ahead.
 fn shows(town: Town, from: Stance, n: Int, feature: Feature) -> Bool {
@@ -67,5 +68,8 @@ pub fn cue_for(town: Town, leg: Leg) -> Cue? {
     if shows(town, leg.start, n, feature) { count += 1 }
   }
 
-  Cue { feature, count }
+  is_first_outside = leg.length > 1
+    and look(town, leg.start, 0, 0) is :exit(_)
+    and shows(town, leg.start, 1, feature)
+  Cue { feature, count, is_first_outside }
 }

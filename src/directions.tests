@@ -111,6 +111,10 @@ const counted: List<Feature> = [:main_road, :crossing, :signal, :corner(:left), 
 test "so does every count that fits on the sheet" {
   for feature in counted {
     for count in 1..=100 { expect_same_sentence(step_at(feature, count)) }
+
+    var from_exit = step_at(feature, 2)
+    from_exit.cue.is_first_outside = true
+    expect_same_sentence(from_exit)
   }
 }
 

@@ -1,4 +1,5 @@
 // Words the directions in English.
+import ./cues { Feature }
 import ./geometry { Side }
 import ./landmarks { Landmark }
 import ./legs { Leg }
@@ -97,21 +98,29 @@ pub fn crossing_manner(step: Step, is_marked: Bool) -> Str {
   }
 }
 
-// `is_marked` says whether the step ends at a marked crossing.
-pub fn sentence(step: Step, is_marked: Bool) -> Text {
-  landmark: Text = if step.landmark is some(shop) { landmark_phrase(step.leg, shop) } else { "" }
-  manner = crossing_manner(step, is_marked)
-  nth = ordinal(step.cue.count)
-  place: Text = match step.cue.feature {
-    :school_door => return arrival(step.leg, landmark, manner)
-    :exit_door => return "As soon as you're outside, {action_phrase(actions(step.leg), manner)}."
-    :main_road => if step.cue.count == 1 { "main road" } else { "{nth} main road" }
+// Names a place, as in "second signal". `nth` is left out where there's nothing to count.
+fn place(feature: Feature, nth: Str) -> Text {
+  match feature {
+    :exit_door | :school_door => panic("a door has a sentence of its own")
+    :main_road => if nth == "next" { "main road" } else { "{nth} main road" }
     :crossing => "{nth} marked crossing"
     :bend => "bend"
     :street_end => "end of the street"
     :signal => "{nth} signal"
     :corner(side) => "{nth} corner{on_your(side)}"
   }
+}
 
-  "Go straight to the {place}{landmark}. Then {action_phrase(actions(step.leg), manner)}."
+// `is_marked` says whether the step ends at a marked crossing.
+pub fn sentence(step: Step, is_marked: Bool) -> Text {
+  landmark: Text = if step.landmark is some(shop) { landmark_phrase(step.leg, shop) } else { "" }
+  manner = crossing_manner(step, is_marked)
+  cue = step.cue
+  if cue.feature is :school_door { return arrival(step.leg, landmark, manner) }
+  then = action_phrase(actions(step.leg), manner)
+  if cue.feature is :exit_door { return "As soon as you're outside, {then}." }
+
+  line = "Go straight to the {place(cue.feature, ordinal(cue.count))}{landmark}. Then {then}."
+  if not cue.is_first_outside { return line }
+  "The {place(cue.feature, "first")} is just outside. {line}"
 }

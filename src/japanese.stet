@@ -1,4 +1,5 @@
 // Words the directions in Japanese, sentence for sentence with the English.
+import ./cues { Feature }
 import ./geometry { Side }
 import ./landmarks { Landmark }
 import ./legs { Leg }
@@ -80,21 +81,28 @@ pub fn crossing_manner(is_marked: Bool) -> Str {
   if is_marked { "横断歩道で" } else { "車に気をつけて" }
 }
 
-// `is_marked` says whether the step ends at a marked crossing.
-pub fn sentence(step: Step, is_marked: Bool) -> Text {
-  landmark: Text = if step.landmark is some(shop) { landmark_sentence(step.leg, shop) } else { "" }
-  manner = crossing_manner(is_marked)
-  nth = ordinal(step.cue.count)
-  place: Text = match step.cue.feature {
-    :school_door => return arrival(step.leg, landmark, manner)
-    :exit_door => return "出てすぐ、{action_phrase(actions(step.leg), manner)}"
-    :main_road => if step.cue.count == 1 { "大通り" } else { "{nth}大通り" }
+fn place(feature: Feature, nth: Str) -> Text {
+  match feature {
+    :exit_door | :school_door => panic("a door has a sentence of its own")
+    :main_road => if nth == "次の" { "大通り" } else { "{nth}大通り" }
     :crossing => "{nth}横断歩道"
     :bend => "道なりの曲がり角"
     :street_end => "突き当たり"
     :signal => "{nth}信号"
     :corner(side) => "{word_for(side)}側の{nth}角"
   }
+}
 
-  "{place}までまっすぐ進みます。{landmark}そこで、{action_phrase(actions(step.leg), manner)}"
+// `is_marked` says whether the step ends at a marked crossing.
+pub fn sentence(step: Step, is_marked: Bool) -> Text {
+  landmark: Text = if step.landmark is some(shop) { landmark_sentence(step.leg, shop) } else { "" }
+  manner = crossing_manner(is_marked)
+  cue = step.cue
+  if cue.feature is :school_door { return arrival(step.leg, landmark, manner) }
+  then = action_phrase(actions(step.leg), manner)
+  if cue.feature is :exit_door { return "出てすぐ、{then}" }
+
+  line = "{place(cue.feature, ordinal(cue.count))}までまっすぐ進みます。{landmark}そこで、{then}"
+  if not cue.is_first_outside { return line }
+  "出てすぐの所が、{place(cue.feature, "1つ目の")}です。{line}"
 }

@@ -206,9 +206,15 @@ pub spec fn sightings(town: Town, from: Stance, n: Int, feature: Feature) -> Int
 }
 
 // A walker who counts the cue's feature reaches its count in the leg's last square, and no sooner.
+// She begins outside the exit, and counts what's there only if she's told to.
 pub spec fn ends_at_cue(town: Town, leg: Leg, cue: Cue) -> Bool {
+  passes_one_outside = shows(town, leg.start, 1, :exit_door)
+    and shows(town, leg.start, 1, cue.feature)
+    and leg.length > 1
+
   shows(town, leg.start, leg.length, cue.feature)
     and sightings(town, leg.start, leg.length - 1, cue.feature) == cue.count - 1
+    and cue.is_first_outside == passes_one_outside
 }
 
 // The directions say "the bend" or "the end of the street" with no count, and likewise for the two

@@ -46,6 +46,7 @@ const counted_places: Glossary = [
 
 // つ counts only as far as nine.
 const small_counts: Glossary = [
+  ("1", "first"),
   ("2", "second"),
   ("3", "third"),
   ("4", "fourth"),
@@ -158,6 +159,10 @@ pub fn exit_name(phrase: Str) -> Text {
 fn instruction(sentences: [Str]) -> Text {
   (first, rest) = (sentences[0], sentences[1..])
   if first.strip_prefix("まっすぐ進むと、") is some(door) { return arrival(door, rest) }
+  if first.strip_prefix("出てすぐの所が、")?.strip_suffix("です") is some(phrase) {
+    return "The {place(phrase)} is just outside. {instruction(rest)}"
+  }
+
   if rest.is_empty() {
     if first.strip_prefix("出てすぐ、") is some(phrase) {
       return "As soon as you're outside, {actions(phrase)}."
