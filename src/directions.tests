@@ -49,6 +49,21 @@ test "she's told if the count begins with a corner or a signal that's just outsi
     == "Go straight to the next corner on your left. Then turn left."
 }
 
+test "she isn't sent to the main road if she passes the mouth of another first" {
+  expect lines_for(["      S=", "   =   =", "   =   =", "1::::::=", "       ="])[1]
+    == "Go straight to the end of the street. Then turn left. Keep to the left side of the main road."
+}
+
+test "nor if she's walking along one already" {
+  expect lines_for(["       S=", "        =", "=====:::=::", " 1      ="], :evening)[2]
+    == "Go straight to the next corner on your left. Then turn left. Keep to the left side of the main road."
+}
+
+test "she isn't sent to the bend if her main road bends first" {
+  expect lines_for(["       S", "   =   :", "   =   :", "====::::", " 1"])[2]
+    == "Go straight to the end of the street. Then turn left."
+}
+
 test "crossing the road that she's walking along takes two turns" {
   rows = [" S    ", " :    ", "=====%", " :    ", " 1    "]
   expect lines_for(rows, :evening)[1..] == [
