@@ -54,7 +54,10 @@ fn candidates(town: Town, leg: Leg) -> List<Feature> {
 // Returns none if nothing marks the spot, as for a crossing in the middle of a block.
 pub fn cue_for(town: Town, leg: Leg) -> Cue? {
   require leg.length >= 1
-  claim if result is some(cue) { rules.ends_at_cue(town, leg, cue) }
+  claim if result is some(cue) {
+    rules.ends_at_cue(town, leg, cue) and rules.is_unmistakable(town, leg, cue.feature)
+  }
+
   claim if rules.is_safe(town, :day, leg) and rules.has_a_purpose(town, leg) {
     (result is not none) == rules.ends_somewhere_plain(town, leg)
   }

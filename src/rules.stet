@@ -217,6 +217,23 @@ pub spec fn ends_at_cue(town: Town, leg: Leg, cue: Cue) -> Bool {
     and cue.is_first_outside == passes_one_outside
 }
 
+// Whether she could take the square `n` ahead for "the main road" or "the bend". She notices a main
+// road that she's on or whose mouth she passes, and a bend in one even where a lane goes on ahead.
+pub spec fn resembles(town: Town, from: Stance, n: Int, feature: Feature) -> Bool {
+  (left, here, right) = (seen(town, from, n, -1), seen(town, from, n, 0), seen(town, from, n, 1))
+  match feature {
+    :main_road => is_main(left) or is_main(here) or is_main(right)
+    :bend =>
+      is_main(here) and not is_main(seen(town, from, n + 1, 0)) and is_main(left) != is_main(right)
+    else => false
+  }
+}
+
+// Nothing that she passes could make her stop too soon.
+pub spec fn is_unmistakable(town: Town, leg: Leg, feature: Feature) -> Bool {
+  every n in 1..leg.length { not resembles(town, leg.start, n, feature) }
+}
+
 // The directions say "the bend" or "the end of the street" with no count, and likewise for the two
 // doors. So she mustn't have passed another on the way.
 pub proof fn uncounted_cues_are_the_first_of_their_kind(town: Town, leg: Leg, cue: Cue) {
@@ -261,6 +278,7 @@ spec fn is_on(side: Side, rightward: Int) -> Bool {
 // What the step says about the end of its leg is so.
 pub spec fn is_true(town: Town, step: Step) -> Bool {
   ends_at_cue(town, step.leg, step.cue)
+    and is_unmistakable(town, step.leg, step.cue.feature)
     and if step.landmark is some(landmark) { is_in_sight(town, step.leg, landmark) }
 }
 

@@ -134,14 +134,20 @@ fn Walker.cross(edit self) {
   @look_around()
 }
 
+fn Walker.is_at_bend_of_main_road(self) -> Bool {
+  arms = compass.filter(way => way != reversed(@facing) and is_main(@town, plus(@at, way)))
+  is_main(@town, @at) and arms is [arm] and arm != @facing
+}
+
 fn Walker.sees(self, thing: Str) -> Bool {
   is_open_ahead = is_street(@town, plus(@at, @facing))
   match thing {
     "outside" => true
-    "main road" => is_main(@town, @at) and not is_main(@town, plus(@at, reversed(@facing)))
+    "main road" => [@beside("left"), @at, @beside("right")].any(at => is_main(@town, at))
     "marked crossing" => is_marked(@town, @at)
     "signal" => square(@town, @at) is :street(street) and street.has_signal
-    "bend" | "end of the street" => not is_open_ahead
+    "bend" => not is_open_ahead or @is_at_bend_of_main_road()
+    "end of the street" => not is_open_ahead
     "corner on your left" => is_street(@town, @beside("left"))
     "corner on your right" => is_street(@town, @beside("right"))
     else => compass.any(
