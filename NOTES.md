@@ -43,6 +43,9 @@ There are none.
   "on your right".
 - A count leaves out the place where the walker stands. The first step is the exception: if a corner,
   a signal or a crossing just outside the exit is in the count, the step begins by saying so.
+- A step says "the main road" only if the walker is on no other on the way, and passes the mouth of
+  none. It says "the bend" only if her main road doesn't bend first. Otherwise it names something
+  else there, and is weighed as that. The last resort is "where the lane becomes a main road".
 - A shop isn't used as a landmark if another of its kind stands along the same stretch, unless both
   have names and the names differ.
 - A pocket map shows only the shops that its directions name, with two squares of margin.

@@ -14,6 +14,7 @@ pub type Feature =
   | street_end
   | signal
   | corner(Side)
+  | road_start  // Her lane becomes a main road.
 
 // The leg ends where she has seen the feature this many times since it began. If the first is just
 // outside the exit, she's already standing there, and has to be told that it counts.
@@ -37,7 +38,31 @@ fn shows(town: Town, from: Stance, n: Int, feature: Feature) -> Bool {
     :street_end => not is_open(town, from, n + 1, 0)
     :signal => look(town, from, n, 0) is :street(street) and street.has_signal
     :corner(side) => is_open(town, from, n, side.rightward)
+    :road_start => {
+      look(town, from, n, 0).is_main_road()
+        and look(town, from, n - 1, 0) is :street(street)
+        and not street.is_main
+    }
   }
+}
+
+// "The main road" and "the bend" have no count. Returns whether she passes something that she could
+// take for the one that's meant.
+fn could_stop_too_soon(town: Town, leg: Leg, feature: Feature) -> Bool {
+  claim result != rules.is_unmistakable(town, leg, feature)
+
+  if feature is not :main_road | :bend { return false }
+  for n in 1..leg.length {
+    left = look(town, leg.start, n, -1).is_main_road()
+    here = look(town, leg.start, n, 0).is_main_road()
+    right = look(town, leg.start, n, 1).is_main_road()
+    bends = here and left != right and not look(town, leg.start, n + 1, 0).is_main_road()
+    if feature is :main_road and (left or here or right) or feature is :bend and bends {
+      return true
+    }
+  }
+
+  false
 }
 
 // The features that could mark the end of this leg, the plainest first.
@@ -48,6 +73,7 @@ fn candidates(town: Town, leg: Leg) -> List<Feature> {
   features.extend([:bend, :street_end, :signal])
   if leg.turn is not :right { features.push(:corner(:left)) }
   if leg.turn is not :left { features.push(:corner(:right)) }
+  features.push(:road_start)
   features
 }
 
@@ -62,8 +88,10 @@ pub fn cue_for(town: Town, leg: Leg) -> Cue? {
     (result is not none) == rules.ends_somewhere_plain(town, leg)
   }
 
-  feature = try candidates(town, leg)
-    .first_where(candidate => shows(town, leg.start, leg.length, candidate))
+  feature = try candidates(town, leg).first_where(candidate => {
+    shows(town, leg.start, leg.length, candidate) and not could_stop_too_soon(town, leg, candidate)
+  })
+
   var count = 0
   for n in 1..leg.length + 1 {
     invariant count == rules.sightings(town, leg.start, n - 1, feature)

@@ -59,6 +59,11 @@ test "nor if she's walking along one already" {
     == "Go straight to the next corner on your left. Then turn left. Keep to the left side of the main road."
 }
 
+test "a second main road that nothing else marks is told by where it starts" {
+  expect lines_for(["1==::=::S"])[1]
+    == "Go straight to the next place where the lane becomes a main road. Then cross the main road with care, and go straight on."
+}
+
 test "she isn't sent to the bend if her main road bends first" {
   expect lines_for(["       S", "   =   :", "   =   :", "====::::", " 1"])[2]
     == "Go straight to the end of the street. Then turn left."
@@ -121,7 +126,7 @@ fn expect_same_sentence(step: Step, is_marked: Bool = true) {
     == Language.english.sentence(step, is_marked)
 }
 
-const counted: List<Feature> = [:main_road, :crossing, :signal, :corner(:left), :corner(:right)]
+const counted: List<Feature> = [:road_start, :crossing, :signal, :corner(:left), :corner(:right)]
 
 test "so does every count that fits on the sheet" {
   for feature in counted {
@@ -143,7 +148,7 @@ test "so does every turn and crossing, at every kind of place" {
 
   if not is_possible { return }
 
-  for feature in counted + [Feature.exit_door, :school_door, :bend, :street_end] {
+  for feature in counted + [Feature.exit_door, :school_door, :main_road, :bend, :street_end] {
     if feature is :school_door and turn is :back { continue }
     var step = step_at(feature, side: side, turn: turn)
     step.leg.crossing = crossing

@@ -102,12 +102,13 @@ pub fn crossing_manner(step: Step, is_marked: Bool) -> Str {
 fn place(feature: Feature, nth: Str) -> Text {
   match feature {
     :exit_door | :school_door => panic("a door has a sentence of its own")
-    :main_road => if nth == "next" { "main road" } else { "{nth} main road" }
+    :main_road => "main road"
     :crossing => "{nth} marked crossing"
     :bend => "bend"
     :street_end => "end of the street"
     :signal => "{nth} signal"
     :corner(side) => "{nth} corner{on_your(side)}"
+    :road_start => "{nth} place where the lane becomes a main road"
   }
 }
 

@@ -84,12 +84,13 @@ pub fn crossing_manner(is_marked: Bool) -> Str {
 fn place(feature: Feature, nth: Str) -> Text {
   match feature {
     :exit_door | :school_door => panic("a door has a sentence of its own")
-    :main_road => if nth == "次の" { "大通り" } else { "{nth}大通り" }
+    :main_road => "大通り"
     :crossing => "{nth}横断歩道"
     :bend => "道なりの曲がり角"
     :street_end => "突き当たり"
     :signal => "{nth}信号"
     :corner(side) => "{word_for(side)}側の{nth}角"
+    :road_start => "{nth}、路地が大通りに変わる所"
   }
 }
 

@@ -196,6 +196,7 @@ pub spec fn shows(town: Town, from: Stance, n: Int, feature: Feature) -> Bool {
     :signal => here is :street(street) and street.has_signal
     :corner(:left) => left is :street(_)
     :corner(:right) => right is :street(_)
+    :road_start => is_main(here) and behind is :street(_) and not is_main(behind)
   }
 }
 
@@ -234,11 +235,12 @@ pub spec fn is_unmistakable(town: Town, leg: Leg, feature: Feature) -> Bool {
   every n in 1..leg.length { not resembles(town, leg.start, n, feature) }
 }
 
-// The directions say "the bend" or "the end of the street" with no count, and likewise for the two
-// doors. So she mustn't have passed another on the way.
+// The directions say "the main road", "the bend" or "the end of the street" with no count, and
+// likewise for the two doors. So she mustn't have passed another on the way.
 pub proof fn uncounted_cues_are_the_first_of_their_kind(town: Town, leg: Leg, cue: Cue) {
   require is_safe(town, :day, leg), ends_at_cue(town, leg, cue)
-  require cue.feature is :bend | :street_end | :school_door | :exit_door
+  require is_unmistakable(town, leg, cue.feature)
+  require cue.feature is :main_road | :bend | :street_end | :school_door | :exit_door
   claim cue.count == 1
 
   // "As soon as you're outside" is one square from the door.

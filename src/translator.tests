@@ -38,7 +38,7 @@ const uncounted_places: Glossary = [
 ]
 
 const counted_places: Glossary = [
-  ("大通り", "main road"),
+  ("、路地が大通りに変わる所", "place where the lane becomes a main road"),
   ("横断歩道", "marked crossing"),
   ("信号", "signal"),
   ("角", "corner"),

@@ -140,10 +140,14 @@ fn Walker.is_at_bend_of_main_road(self) -> Bool {
 }
 
 fn Walker.sees(self, thing: Str) -> Bool {
+  behind = plus(@at, reversed(@facing))
   is_open_ahead = is_street(@town, plus(@at, @facing))
   match thing {
     "outside" => true
     "main road" => [@beside("left"), @at, @beside("right")].any(at => is_main(@town, at))
+    "place where the lane becomes a main road" => {
+      is_main(@town, @at) and is_street(@town, behind) and not is_main(@town, behind)
+    }
     "marked crossing" => is_marked(@town, @at)
     "signal" => square(@town, @at) is :street(street) and street.has_signal
     "bend" => not is_open_ahead or @is_at_bend_of_main_road()
@@ -397,6 +401,11 @@ test "she stops at the right place, however many corners or signals she counts" 
     "1" + street.repeat(count) + ":",
   ])
   expect walk_from_each_exit(town, :day)[1].contains(word)
+}
+
+test "she stops at the right place, however often a main road starts again" {
+  town = town_of(["1==" + "::==".repeat(each(0..4)) + "::=::S"])
+  expect walk_from_each_exit(town, :day)[1].contains("becomes a main road")
 }
 
 test "she stops at the right place, whatever is just outside the exit" {
