@@ -328,3 +328,19 @@ test "nor do they in a crowded town that's far from the exit" (seed: u64, distan
   town.put(far, :exit(Exit { number: 99, faces: :west }))
   for card in cards_of(town, :day) { expect_shops_in_the_clear(card) }
 }
+
+// Returns whether something is painted over the last label that has this text.
+fn Card.hides(self, text: Str) -> Bool {
+  i = @map.shapes.find_last_where(shape => shape.text == text) else panic("it isn't drawn")
+  @map.shapes[i..].any(shape => shape.covers(@map.shapes[i].middle()))
+}
+
+test "a signal doesn't hide a step's number" {
+  [card] = cards_of(town_of(["1:::", "   !:S"]), :day) else panic("there's one exit")
+  expect card.steps[1].leg.length == 1 and not card.hides("2")
+}
+
+test "nor does the school, on a long route" {
+  [card] = cards_of(town_of(["9" + ":".repeat(60) + "S"]), :day) else panic("there's one exit")
+  expect not card.hides("1")
+}
