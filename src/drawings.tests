@@ -72,6 +72,9 @@ pub fn Shape.middle(self) -> Spot {
   @place(@number("x"), @number("y") - @number("font-size") * 0.35)
 }
 
+// Returns the middle of the symbol that it's a part of.
+pub fn Shape.group_middle(self) -> Spot { @place(0.0, 0.0) }
+
 // Returns whether this is a circle or a rectangle that's painted over `spot`.
 pub fn Shape.covers(self, spot: Spot) -> Bool {
   if @tag == "circle" {

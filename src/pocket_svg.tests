@@ -319,14 +319,19 @@ test "on a long route, the enlarged symbols don't hide a shop, a corner or the s
   expect_shops_in_the_clear(card)
 }
 
-test "nor do they in a crowded town that's far from the exit" (seed: u64, distance: u8) {
+// A crowded town, with one more exit at the end of a long lane.
+fn town_with_far_exit(seed: u64, distance: Int) -> Town {
   var town = random_town(seed)
   y = town.squares.keys().first_where(point => point.x == 13 and town.is_street(point))?.y
-    else return
+    else return town
   far = Point { x: 99 - distance % 85, y }
   for x in 14..far.x { town.put(Point { x, y }, :street(Street { is_lit: true })) }
   town.put(far, :exit(Exit { number: 99, faces: :west }))
-  for card in cards_of(town, :day) { expect_shops_in_the_clear(card) }
+  town
+}
+
+test "nor do they in a crowded town that's far from the exit" (seed: u64, distance: u8) {
+  for card in cards_of(town_with_far_exit(seed, distance), :day) { expect_shops_in_the_clear(card) }
 }
 
 // Returns whether something is painted over the last label that has this text.
@@ -343,4 +348,59 @@ test "a signal doesn't hide a step's number" {
 test "nor does the school, on a long route" {
   [card] = cards_of(town_of(["9" + ":".repeat(60) + "S"]), :day) else panic("there's one exit")
   expect not card.hides("1")
+}
+
+// Whatever the directions lead a parent to look for can be seen: each label, each signal and
+// crossing on the way, and each corner of the route.
+fn expect_nothing_hidden(card: Card) {
+  shapes = card.map.shapes[1..]  // The first is the background.
+  walked = card.steps.flat_map(
+    step => List.filled_by(step.leg.length, n => step.leg.start.point(n + 1, 0))
+  )
+  for i, shape in shapes {
+    is_light = shape.tag == "circle" and shape.get("r") == "2"
+    is_label = shape.tag == "text"
+    if is_label or is_light and walked.has(shape.group_middle().square()) {
+      expect card.map.has_in_view(shape.middle())
+      expect not shapes[i + 1..].any(later => later.covers(shape.middle()))
+    }
+  }
+
+  // A label's backing is the shape just before it.
+  var labels = List<(Shape, Shape)>()
+  for i, shape in shapes {
+    if shape.tag == "text" { labels.push((shape, shapes[i - 1])) }
+  }
+
+  line = card.route_line()
+  for (label, backing) in labels {
+    if backing.arrow() is some(north) {
+      expect not shapes.any(shape => shape.covers(north.tip) or shape.covers(label.middle()))
+    }
+
+    for point in walked.filter(point => card.town.has_street_stamp(point)) {
+      expect not backing.covers(middle_of(point))
+    }
+
+    // Only a step's number, which is round, may stand on a corner.
+    if backing.get("rx") != "7" {
+      expect not line[1..line.size - 1].any(corner => backing.covers(corner))
+    }
+  }
+}
+
+test "nothing that a parent looks for is hidden" (seed: u64, distance: u8, time: Time) {
+  for card in cards_of(town_with_far_exit(seed, distance), time) { expect_nothing_hidden(card) }
+}
+
+test "nor is it with signals and turns at both ends of a route of any length" {
+  length = each(3, 20, 35, 50, 70, 90)
+  (street, gap) = (":".repeat(length), " ".repeat(length))
+  rows = each(
+    ["1", "!!{street}!!", "{gap}   !:S"],
+    ["S", "!!{street}!!", "{gap}   !:1"],
+    ["1!", " #", " #"] + List.filled(length, copy " =") + [" %S"],
+  )
+  [card] = cards_of(town_of(rows.map(row => row[..])), :day) else panic("there's one exit")
+  expect_nothing_hidden(card)
 }
