@@ -49,9 +49,11 @@ There are none.
 - A shop isn't used as a landmark if another of its kind stands along the same stretch, unless both
   have names and the names differ.
 - A pocket map shows only the shops that its directions name, with two squares of margin.
-- On a map that's more than 24 squares across, symbols are enlarged. A shop that would then hide the
-  route or another building moves out from its corner, with a thin line to its own square, and the
-  map grows to hold it.
+- On a map that's more than 24 squares across, symbols are enlarged, except signals that aren't on
+  the way. A shop, the exit or the school that would then hide the route or another symbol moves out
+  from its street, with a thin line to its own square, and the map grows to hold it.
+- On the map, a step's number stands as near to the step's end as there's room. If its whole stretch
+  is taken, it stands to one side, with a thin line to the end.
 - An exit whose day route is fit for the evening gets one card, "Day and evening", and the screen
   shows that route at both times. Fit means lit all the way, and crossing main roads only where
   marked. If several routes are equally easy by day and one of them is fit, that's the day route.

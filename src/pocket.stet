@@ -1,6 +1,5 @@
 // The part of the sketch that a pocket map shows, and the line that its route takes.
 import ./geometry { Point }
-import ./landmarks { Landmark }
 import ./legs { Leg, Stance }
 import ./maneuvers { side_to_keep }
 import ./route { Step }
@@ -62,6 +61,11 @@ pub fn spot(from: Stance, ahead: Int, right: Int) -> Point {
 
 pub fn middle(square: Point) -> Point { Point { x: square.x * scale, y: square.y * scale } }
 
+// Returns the spot at its top left.
+pub fn Window.corner(self) -> Point {
+  middle(@first).step(:west, scale / 2).step(:north, scale / 2)
+}
+
 // Returns how far to the right of the street's middle a leg is drawn.
 pub fn offset(town: Town, leg: Leg) -> Int {
   side_to_keep(town, leg).map(side => side.rightward * pavement) else 0
@@ -97,64 +101,17 @@ pub fn line(town: Town, steps: [Step]) -> List<Point> {
   spots
 }
 
-// Each step's number stands where it ends, or a square earlier if it would cover a signal or a
-// crossing there.
-pub fn number_spot(town: Town, leg: Leg) -> Point {
-  stands_back = town.has_street_stamp(leg.corner()) and leg.length > 1
-  spot(leg.start, (leg.length - Int(stands_back)) * scale, offset(town, leg))
-}
-
-// A shop's symbol keeps this many units, times the zoom, from the route's line and numbers, and
-// from other buildings. At a zoom of 1, it always has that room in its own square.
-const room_from_route = 12.0
-const room_from_building = 16.0
-
-fn is_near(at: Point, from: Point, to: Point, room: F64) -> Bool {
-  east = max(min(from.x, to.x) - at.x, at.x - max(from.x, to.x))
-  south = max(min(from.y, to.y) - at.y, at.y - max(from.y, to.y))
-  F64(max(east, south)) < room
-}
-
-// A shop that the directions name, and the spot where its symbol goes.
-pub data Pin { landmark: Landmark, spot: Point }
-
-// An enlarged symbol could hide a corner or another building. Then it moves straight out from its
-// step's corner until it's clear, so that it stays on the side that the directions give.
-pub fn pins(town: Town, steps: [Step], zoom: F64) -> List<Pin> {
-  route = line(town, steps)
-  stretches = List.filled_by(route.size - 1, i => (route[i], route[i + 1]))
-  numbers = steps.map(step => number_spot(town, step.leg))
-  var pinned = List<Pin>(), buildings: List<Point> = [route[0], route[route.size - 1]]
-  for step in steps {
-    landmark = step.landmark else continue
-    if pinned.any(pin => pin.landmark.at == landmark.at) { continue }
-
-    corner = step.leg.corner()
-    var at = middle(landmark.at)
-    while buildings.any(other => is_near(at, other, other, room_from_building * zoom))
-        or numbers.any(number => is_near(at, number, number, room_from_route * zoom))
-        or stretches.any(((from, to)) => is_near(at, from, to, room_from_route * zoom)) {
-      at = Point { x: at.x + landmark.at.x - corner.x, y: at.y + landmark.at.y - corner.y }
-    }
-
-    buildings.push(at)
-    pinned.push(Pin { landmark, spot: at })
-  }
-
-  pinned
-}
-
-// Widens the window for the symbols that have moved.
-pub fn Window.with_room_for(self, pinned: [Pin]) -> Window {
+// Widens the window for the symbols that have moved to these spots.
+pub fn Window.with_room_for(self, spots: [Point]) -> Window {
   claim every leg: Leg {
     if rules.is_on_map(self, leg) { rules.is_on_map(result, leg) }
   }
 
   var window = self
-  for pin in pinned.filter(pin => pin.spot != middle(pin.landmark.at)) {
+  for at in spots {
     square = Point {
-      x: (pin.spot.x + scale / 2).floor_div(scale),
-      y: (pin.spot.y + scale / 2).floor_div(scale),
+      x: (at.x + scale / 2).floor_div(scale),
+      y: (at.y + scale / 2).floor_div(scale),
     }
 
     window = window.joined(Window.around(square))

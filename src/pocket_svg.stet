@@ -2,7 +2,8 @@
 import markup
 import ./geometry { Heading, Point }
 import ./legs { Stance }
-import ./pocket { Pin, Window, middle, scale, spot }
+import ./pins { Pin }
+import ./pocket { middle, scale, spot }
 import ./route { Step }
 import ./town { Exit, Square, Street, Town }
 
@@ -119,6 +120,10 @@ const signal: Html = """
   <circle cx='-4.5' r='2' fill='#3d8'/><circle r='2' fill='#fd3'/><circle cx='4.5' r='2' fill='#f55'/>
   """
 
+fn shop(icon: Str) -> Html {
+  "<circle r='10' fill='#fff' stroke='#555' stroke-width='0.7'/><text y='4.5' font-size='13'>{icon}</text>"
+}
+
 const north_arrow: Html =
   "<path d='M0-8L4 2H-4Z' fill='#333'/><text y='10' font-size='8' fill='#333'>N</text>"
 
@@ -135,7 +140,7 @@ fn route_marks(town: Town, steps: [Step], zoom: F64) -> List<Html> {
   var marks: List<Html> = [
     "<polyline points='{points}' fill='none' stroke='{route_color}' stroke-width='{(3.0 * zoom).to_fixed(1)}' stroke-linejoin='round'/>",
   ]
-  for i, step in steps {
+  for step in steps {
     leg = step.leg
     offset = pocket.offset(town, leg)
     if leg.length >= 3 {
@@ -143,31 +148,32 @@ fn route_marks(town: Town, steps: [Step], zoom: F64) -> List<Html> {
         arrowhead(spot(leg.start, (leg.length - 1) * scale / 2, offset), leg.start.heading, zoom)
       )
     }
-
-    marks.push(symbol(pocket.number_spot(town, leg), zoom * 0.8, badge("{i + 1}", route_color, 7)))
   }
 
   marks
 }
 
-// A symbol that has moved is tied to its own square by a thin line.
-fn shops(pins: [Pin], zoom: F64) -> List<Html> {
-  var marks = List<Html>()
-  for pin in pins.filter(pin => pin.spot != middle(pin.landmark.at)) {
-    marks.push(path(stroke(middle(pin.landmark.at), pin.spot), "#555", 2))
+// Their sizes have to agree with `reach` in pins.stet.
+fn pinned_symbol(pin: Pin, exit: Exit) -> Html {
+  // A number would mislead at an exit whose sign has a name, such as A3.
+  exit_mark: Text = if exit.name.is_empty() { "{exit.number}" } else { "🚉" }
+  (size, shapes): (F64, Html) = match pin.symbol {
+    :signal => (1.0, signal)
+    :exit => (1.4, badge(exit_mark, "#1456a0", 2))
+    :school => (1.4, badge("★", route_color, 2))
+    :shop(kind) => (1.0, shop(kind.icon))
+    :number(number) => (0.8, badge("{number}", route_color, 7))
+    :north_arrow => (1.0, north_arrow)
   }
 
-  for pin in pins {
-    marks.push(
-      symbol(
-        pin.spot,
-        zoom,
-        "<circle r='10' fill='#fff' stroke='#555' stroke-width='0.7'/><text y='4.5' font-size='13'>{pin.landmark.shop.kind.icon}</text>",
-      )
-    )
-  }
+  symbol(pin.spot, pin.zoom * size, shapes)
+}
 
-  marks
+// A symbol that has moved is tied to its own place by a thin line. The north arrow has no place.
+fn leaders(pinned: [Pin]) -> List<Html> {
+  pinned
+    .filter(pin => pin.has_moved() and pin.symbol is not :north_arrow)
+    .map(pin => path(stroke(pin.home, pin.spot), "#555", 2))
 }
 
 // Of the shops, it shows only those that the directions name. An evening map grays the dark
@@ -175,11 +181,11 @@ fn shops(pins: [Pin], zoom: F64) -> List<Html> {
 pub fn draw(town: Town, exit: Exit, steps: [Step], is_evening: Bool) -> Html {
   cropped = pocket.crop(steps)
   zoom = F64(max(max(cropped.columns(), cropped.rows()), roomy_span)) / F64(roomy_span)
-  pins = pocket.pins(town, steps, zoom)
-  window = cropped.with_room_for(pins)
+  pinned = pins.lay_out(town, steps, cropped, zoom)
+  window = cropped.with_room_for(pinned.filter(pin => pin.has_moved()).map(pin => pin.spot))
   (columns, rows) = (window.columns(), window.rows())
   span = max(columns, rows)
-  corner = middle(window.first).step(:west, scale / 2).step(:north, scale / 2)
+  corner = window.corner()
 
   var squares = town.squares.filter_map((point, square) => if window.has(point) {
     (point, square)
@@ -194,25 +200,18 @@ pub fn draw(town: Town, exit: Exit, steps: [Step], is_evening: Bool) -> Html {
     if square is :street(street) and street.has_crossing { layers.push(stripes(town, point)) }
   }
 
-  layers.append(route_marks(town, steps, zoom))
+  // A signal that isn't on the way isn't enlarged, or it could seem to be.
   for (point, square) in squares {
-    if square is :street(street) and street.has_signal {
-      layers.push(symbol(middle(point), zoom, signal))
-    }
-
-    if square is :school(_) {
-      layers.push(symbol(middle(point), zoom * 1.4, badge("★", route_color, 2)))
+    if square is :street(street)
+        and street.has_signal
+        and not pinned.any(pin => pin.symbol is :signal and pin.home == middle(point)) {
+      layers.push(symbol(middle(point), 1.0, signal))
     }
   }
 
-  // A number would mislead at an exit whose sign has a name, such as A3.
-  exit_mark: Text = if exit.name.is_empty() { "{exit.number}" } else { "🚉" }
-  layers.push(symbol(middle(steps[0].leg.start.at), zoom * 1.4, badge(exit_mark, "#1456a0", 2)))
-  layers.push(
-    symbol(corner.step(:east, span / 3 + 6).step(:south, span / 3 + 8), zoom, north_arrow)
-  )
-
-  layers.append(shops(pins, zoom))
+  layers.append(route_marks(town, steps, zoom))
+  layers.append(leaders(pinned))
+  layers.append(pinned.map(pin => pinned_symbol(pin, exit)))
 
   mm = min(F64(square_mm), F64(largest_mm) / F64(span))
   (width, height) = (columns * scale, rows * scale)

@@ -1,6 +1,7 @@
 import ./directions
 import ./drawings { Drawing, Shape, Spot, middle_of, read_drawing }
 import ./legs { Time }
+import ./maneuvers { side_to_keep }
 import ./pictures { town_of }
 import ./random_towns { random_town }
 import ./route
@@ -152,26 +153,66 @@ test "stripes are drawn at just the crossings, and lights at just the signals" (
   }
 }
 
+fn expect_labels_in_place(card: Card) {
+  (school, _) = card.town.school() else panic("a route ends at the school")
+  expect card.squares_of(shape => shape.text == "★") == Set.of([school])
+
+  // The exit's number is on a square badge, and a step's is on a round one.
+  var exits = List<(Text, Point)>(), numbers = List<Shape>()
+  for i, shape in card.map.shapes {
+    if shape.text.to_int() is none { continue }
+    if card.map.shapes[i - 1].get("rx") == "7" {
+      numbers.push(shape)
+    } else {
+      exits.push((shape.text, shape.middle().square()))
+    }
+  }
+
+  numbers.sort_by(shape => shape.text.to_int() else panic("it's a number"))
+  expect exits == [("{card.exit.number}", card.at)]
+  expect numbers.map(shape => shape.text) == List.filled_by(card.steps.size, i => "{i + 1}")
+  for i, step in card.steps {
+    // It's tied to the end of its leg, or else stands on the last square of it that has room.
+    squares = List.filled_by(step.leg.length, n => step.leg.start.point(n + 1, 0))
+    place = card.place_of(numbers[i])
+    index = squares.find(place.square()) else panic("it isn't on its leg")
+    is_tied = place != numbers[i].group_middle()
+    if is_tied { expect place.square() == step.leg.corner() }
+    passed_over = if is_tied { squares[..] } else { squares[index + 1..] }
+    expect passed_over.all(square => card.is_crowded(square, step, numbers[..i]))
+  }
+}
+
 test "the exit, the school and each step's number are drawn in their places" (
   seed: u64,
   time: Time,
 ) {
-  for card in cards_of(random_town(seed), time) {
-    (school, _) = card.town.school() else panic("a route ends at the school")
-    expect card.squares_of(shape => shape.text == "★") == Set.of([school])
+  for card in cards_of(random_town(seed), time) { expect_labels_in_place(card) }
+}
 
-    var numbers = List<(Text, Point)>()
-    for i, step in card.steps {
-      leg = step.leg
-      stands_back = leg.length > 1 and card.town.has_street_stamp(leg.corner())
-      numbers.push(("{i + 1}", leg.start.point(leg.length - Int(stands_back), 0)))
-    }
+test "a number that's crowded off its leg doesn't take the next one's place" {
+  for card in cards_of(random_town(11528), :day) { expect_labels_in_place(card) }
+}
 
-    numbers.push(("{card.exit.number}", card.at))
-    drawn = card.map.shapes.filter(shape => shape.text.to_int() is not none)
-    expect Set.of(drawn.map(shape => (shape.text, shape.middle().square()))) == Set.of(numbers)
-    expect drawn.size == numbers.size
+// Returns where a symbol belongs. That's the far end of its thin line, if it has one.
+fn Card.place_of(self, shape: Shape) -> Spot {
+  leaders = @map.shapes
+    .filter(other => other.tag == "path" and other.get("stroke") == "#555")
+    .flat_map(other => other.lines())
+  leaders.first_where(ends => ends[1] == shape.group_middle()).map(ends => ends[0])
+    else shape.group_middle()
+}
+
+// A square has no room for a step's number if it has a stamp or an earlier number, or if the step
+// keeps to a pavement there that's next to a building or a stamp.
+fn Card.is_crowded(self, square: Point, step: Step, earlier: [Shape]) -> Bool {
+  if @town.has_street_stamp(square) or earlier.any(number => number.middle().square() == square) {
+    return true
   }
+
+  side = side_to_keep(@town, step.leg) else return false
+  roadside = Stance { ..step.leg.start, at: square }.point(0, side.rightward)
+  @town.has_street_stamp(roadside) or @town.at(roadside) is :shop(_) | :exit(_) | :school(_)
 }
 
 const compass: List<(Int, Int)> = [(0, -1), (1, 0), (0, 1), (-1, 0)]
@@ -275,9 +316,6 @@ test "the line goes over a main road just where the directions say to cross" (
 fn expect_shops_in_the_clear(card: Card) {
   shapes = card.map.shapes
   line = card.route_line()
-  leaders = shapes
-    .filter(shape => shape.tag == "path" and shape.get("stroke") == "#555")
-    .flat_map(shape => shape.lines())
   var shown = Set<(Text, Point)>()
   for i, icon in shapes {
     if not Kind.all.any(kind => kind.icon == icon.text) { continue }
@@ -286,8 +324,7 @@ fn expect_shops_in_the_clear(card: Card) {
 
     disc = shapes[i - 1]
     expect disc.covers(icon.middle())
-    place =
-      leaders.first_where(ends => ends[1] == disc.middle()).map(ends => ends[0]) else disc.middle()
+    place = card.place_of(disc)
     expect place == middle_of(place.square())
     shown.add((icon.text, place.square()))
 
@@ -389,18 +426,43 @@ fn expect_nothing_hidden(card: Card) {
   }
 }
 
-test "nothing that a parent looks for is hidden" (seed: u64, distance: u8, time: Time) {
-  for card in cards_of(town_with_far_exit(seed, distance), time) { expect_nothing_hidden(card) }
+// The exit and the school are each in their own square, or have a line to it. No symbol has moved
+// by more than a quarter of the map.
+fn expect_symbols_near_their_places(card: Card) {
+  [exit] =
+    card.map.shapes.filter(shape => shape.get("fill") == "#1456a0") else panic("there's one exit")
+  [star] = card.map.shapes.filter(shape => shape.text == "★") else panic("there's one school")
+  (school, _) = card.town.school() else panic("a route ends at the school")
+  expect card.place_of(exit) == middle_of(card.at) and card.place_of(star) == middle_of(school)
+
+  span = max(max(card.map.last.x - card.map.first.x, card.map.last.y - card.map.first.y), 480.0)
+  for label in card.map.shapes.filter(shape => shape.tag == "text") {
+    (place, spot) = (card.place_of(label), label.group_middle())
+    expect max((spot.x - place.x).abs(), (spot.y - place.y).abs()) <= span / 4.0
+  }
 }
 
-test "nor is it with signals and turns at both ends of a route of any length" {
+test "nothing that a parent looks for is hidden" (seed: u64, distance: u8, time: Time) {
+  for card in cards_of(town_with_far_exit(seed, distance), time) {
+    expect_nothing_hidden(card)
+    expect_symbols_near_their_places(card)
+  }
+}
+
+test "the north arrow keeps off a signal that isn't on the way" {
+  for card in cards_of(town_with_far_exit(27, 24), :day) { expect_nothing_hidden(card) }
+}
+
+test "nothing is hidden with signals and turns at both ends of a route of any length" {
   length = each(3, 20, 35, 50, 70, 90)
   (street, gap) = (":".repeat(length), " ".repeat(length))
   rows = each(
     ["1", "!!{street}!!", "{gap}   !:S"],
     ["S", "!!{street}!!", "{gap}   !:1"],
+    [":1", ":", "::{street}S"],
     ["1!", " #", " #"] + List.filled(length, copy " =") + [" %S"],
   )
   [card] = cards_of(town_of(rows.map(row => row[..])), :day) else panic("there's one exit")
   expect_nothing_hidden(card)
+  expect_symbols_near_their_places(card)
 }

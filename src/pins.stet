@@ -1,0 +1,175 @@
+// Finds a spot on the pocket map for each symbol, so that none hides another or the route.
+import ./geometry { Point }
+import ./legs { Leg }
+import ./pocket { Window, middle, scale, spot }
+import ./route { Step }
+import ./shops { Kind }
+import ./town { Town }
+
+pub type Symbol = signal | exit | school | shop(Kind) | number(Int) | north_arrow
+
+// How far a symbol reaches across and down from its middle, in units, at a zoom of 1. At that zoom,
+// a signal or a building always has room in its own square.
+table reach(symbol: Symbol) -> (F64, F64) {
+  :signal          => (8.0, 3.5)
+  :exit or :school => (9.8, 9.8)
+  :shop(_)         => (10.0, 10.0)
+  :number(_)       => (5.6, 5.6)
+  :north_arrow     => (4.0, 10.0)
+}
+
+const line_reach = 1.5
+const crossing_reach = 7.0
+
+// The symbol belongs at `home`, and is drawn at `spot`.
+pub data Pin { symbol: Symbol, home: Point, spot: Point, zoom: F64 }
+
+pub fn Pin.has_moved(self) -> Bool { @spot != @home }
+
+// All that's within so many units, across and down, of a line along the grid.
+data Area { from: Point, to: Point, across: F64, down: F64 }
+
+fn Area.overlaps(self, other: Area) -> Bool {
+  gap(@from.x, @to.x, other.from.x, other.to.x) < @across + other.across
+    and gap(@from.y, @to.y, other.from.y, other.to.y) < @down + other.down
+}
+
+fn gap(from: Int, to: Int, other_from: Int, other_to: Int) -> F64 {
+  F64(max(min(from, to) - max(other_from, other_to), min(other_from, other_to) - max(from, to)))
+}
+
+fn area_of(symbol: Symbol, at: Point, zoom: F64) -> Area {
+  (across, down) = reach(symbol)
+  Area { from: at, to: at, across: across * zoom, down: down * zoom }
+}
+
+// The pins so far, and the areas that later ones have to keep out of.
+type Layout { zoom: F64, pins: List<Pin> = [], taken: List<Area> = [] }
+
+fn Layout.add(edit self, pin: Pin) {
+  @taken.push(area_of(pin.symbol, pin.spot, pin.zoom))
+  @pins.push(pin)
+}
+
+fn Layout.has_room(self, symbol: Symbol, at: Point, line: [Area]) -> Bool {
+  area = area_of(symbol, at, @zoom)
+  not (@taken.any(other => other.overlaps(area)) or line.any(other => other.overlaps(area)))
+}
+
+// Moves the symbol out from `home`, away from another spot, until it's clear of the line and of all
+// that's pinned already. It may go slantwise, so that it doesn't trail along beside a long leg.
+fn Layout.pin(edit self, symbol: Symbol, home: Point, away_from: Point, line: [Area]) {
+  require home != away_from
+
+  ways: List<(Int, Int)> = match ((home.x - away_from.x).sign(), (home.y - away_from.y).sign()) {
+    (0, south) => [(0, south), (-1, south), (1, south)]
+    (east, 0) => [(east, 0), (east, -1), (east, 1)]
+    (east, south) => [(east, south)]
+  }
+
+  var units = 0
+  loop {
+    for (east, south) in ways {
+      at = Point { x: home.x + east * units, y: home.y + south * units }
+      if @has_room(symbol, at, line) { return @add(Pin { symbol, home, spot: at, zoom: @zoom }) }
+    }
+
+    units += 1
+  }
+}
+
+// The signals and crossings on the way are counted, so they stay where they are. Two signals that
+// are close together are enlarged only until they touch.
+fn Layout.pin_street_stamps(edit self, town: Town, steps: [Step]) {
+  var signals = List<Point>()
+  for step in steps {
+    for n in 1..=step.leg.length {
+      square = step.leg.start.point(n, 0)
+      street = town.street_at(square) else panic("a route runs along streets")
+      at = middle(square)
+      if street.has_signal { signals.push_unique(at) }
+      if street.has_crossing {
+        @taken.push(Area { from: at, to: at, across: crossing_reach, down: crossing_reach })
+      }
+    }
+  }
+
+  for at in signals {
+    var zoom = @zoom
+    for other in signals.filter(other => other != at) {
+      apart = max((other.x - at.x).abs(), (other.y - at.y).abs())
+      zoom = min(zoom, F64(apart) / (2.0 * reach(:signal).0))
+    }
+
+    @add(Pin { symbol: :signal, home: at, spot: at, zoom })
+  }
+}
+
+// A number stands on its leg, as near to the end as there's room. Those that have no room then move
+// off the end, to the side that she doesn't turn to.
+fn Layout.pin_numbers(edit self, town: Town, steps: [Step], line: [Area]) {
+  var crowded_out = List<(Symbol, Leg)>()
+  for i, step in steps {
+    (symbol, leg) = (Symbol.number(i + 1), step.leg)
+    offset = pocket.offset(town, leg)
+    spots = List.filled_by(leg.length, n => spot(leg.start, (n + 1) * scale, offset))
+    if spots.last_where(at => @has_room(symbol, at, [])) is some(at) {
+      @add(Pin { symbol, home: at, spot: at, zoom: @zoom })
+    } else {
+      crowded_out.push((symbol, leg))
+    }
+  }
+
+  for (symbol, leg) in crowded_out {
+    (ahead, offset) = (leg.length * scale, pocket.offset(town, leg))
+    inside = if leg.turn is :right { offset + 1 } else { offset - 1 }
+    @pin(symbol, spot(leg.start, ahead, offset), spot(leg.start, ahead, inside), line)
+  }
+}
+
+// It's as dark as a signal and has no backing, so it keeps off even those that aren't on the way.
+fn Layout.pin_north_arrow(edit self, town: Town, window: Window, line: [Area]) {
+  for point, square in town.squares {
+    if square is :street(street) and street.has_signal {
+      @taken.push(area_of(:signal, middle(point), 1.0))
+    }
+  }
+
+  inset = max(window.columns(), window.rows()) / 3
+  home = window.corner().step(:east, inset + 6).step(:south, inset + 8)
+  @pin(:north_arrow, home, home.step(:east).step(:south), line)
+}
+
+// A building moves out from the square that it's seen from, so it stays on the side that the
+// directions give. Of the shops, only those that the directions name are pinned.
+pub fn lay_out(town: Town, steps: [Step], window: Window, zoom: F64) -> List<Pin> {
+  require steps.size >= 1
+
+  spots = pocket.line(town, steps)
+  width = line_reach * zoom
+  line = List.filled_by(spots.size - 1, i => Area {
+    from: spots[i],
+    to: spots[i + 1],
+    across: width,
+    down: width,
+  })
+
+  var layout = Layout { zoom }
+  layout.pin_street_stamps(town, steps)
+
+  // The line begins in the exit and ends in the school, so each may cover its own end.
+  (first, last) = (steps[0].leg.start, steps[steps.size - 1].leg.end())
+  layout.pin(:exit, middle(first.at), spot(first, scale, 0), line[1..])
+  layout.pin(:school, spot(last, scale, 0), middle(last.at), line[..line.size - 1])
+
+  for step in steps {
+    landmark = step.landmark else continue
+    home = middle(landmark.at)
+    if layout.pins.any(pin => pin.home == home) { continue }
+    layout.pin(:shop(landmark.shop.kind), home, middle(step.leg.corner()), line)
+  }
+
+  layout.pin_numbers(town, steps, line)
+  layout.pin_north_arrow(town, window, line)
+  layout.pins
+}
