@@ -41,6 +41,13 @@ test "a file that the tools couldn't have made is refused" {
   expect decode(contents) fails Damaged { .. }
 }
 
+test "a file in which two exits have one number is refused" {
+  first = `{"x":0,"y":0,"holds":{"exit":{"number":1,"faces":"east"}}}`
+  second = `{"x":5,"y":0,"holds":{"exit":{"number":1,"faces":"west"}}}`
+  expect decode(sketch_of([first, second])) fails Damaged { .. }
+  expect decode(sketch_of([first, second.replace(":1,", ":2,")])).exits().size == 2
+}
+
 test "of two windows on one file, the second doesn't overwrite the first" {
   if each(false, true) { io.save("way.json", encode(lane_at(0))) }
   var first = SketchFile.open("way.json"), second = SketchFile.open("way.json")
