@@ -42,6 +42,14 @@ pub type Town { pub readonly squares: Map<Point, Square> = Map() }
       if square is :school(_) and other is :school(_) { point == other_point }
     }
   }
+  // No two exits have the same number.
+  claim every point, square in @squares {
+    every other_point, other in @squares {
+      if square is :exit(exit) and other is :exit(twin) and exit.number == twin.number {
+        point == other_point
+      }
+    }
+  }
 
 pub Town is Equal
 
