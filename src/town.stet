@@ -31,6 +31,7 @@ pub table Refusal | message: Str {
   too_wide        | "Streets are one square wide, so that their corners can be counted."
   not_a_street    | "Signals and crossings go on a street."
   occupied        | "Something else is here. Erase it, or choose a square beside the street."
+  number_taken    | "Another exit has this number."
 }
 
 // A square that isn't in `squares` is a block.
@@ -136,6 +137,11 @@ pub fn Town.put(edit self, point: Point, take square: Square) {
 
   if not is_on_sheet(point) { fail Refusal.off_sheet }
   if square is :street(_) and @would_widen_street(point) { fail Refusal.too_wide }
+  if square is :exit(exit)
+      and @exits().any(((at, other)) => at != point and other.number == exit.number) {
+    fail Refusal.number_taken
+  }
+
   if square is :school(_) and @school() is some((old_place, _)) {
     _ = @squares.swap_remove(old_place)
   }
