@@ -124,3 +124,26 @@ test "a handout that can't be written is reported" {
   Stdin.after(2s, "q")
   expect main() == 0 and Stdout.out.contains("Can't write the handout")
 }
+
+// Opens a saved sketch, and stamps a shop on it once `spoil` has made saving impossible. Then it
+// asks for the handout, and quits.
+fn print_while_unsaved(spoil: concurrent fn()) {
+  run_as_written()
+  Stdin.after(1s, short_way + "q")
+  expect main() == 0
+
+  Stdin.after(2s, "\x1b[Asb")
+  Stdin.after(3s, "p")
+  Stdin.after(6s, "q")
+  _ = tasks.map([true, false], is_program => if is_program {
+    expect main() == 1 and Stdout.out.contains("NOT SAVED")
+  } else {
+    _ = tasks.sleep(1s)
+    spoil()
+  })
+}
+
+test "the handout is written even if a second window has changed the sketch" {
+  print_while_unsaved(() => Fs.files["way.json"] = copy `{"squares":[]}`.bytes)
+  expect Stdout.out.contains("Wrote handout.html") and saved_squares() == 0
+}
