@@ -1,4 +1,5 @@
 // These tests run the real main on a fake terminal. Time is simulated, so waiting takes no time.
+import file_details
 import sockets { FakeSignals }
 import system { FakeDisk, FakeEnv, FakeLog, FakeStdin, FakeStdout }
 import tasks
@@ -146,4 +147,26 @@ fn print_while_unsaved(spoil: concurrent fn()) {
 test "the handout is written even if a second window has changed the sketch" {
   print_while_unsaved(() => Fs.files["way.json"] = copy `{"squares":[]}`.bytes)
   expect Stdout.out.contains("Wrote handout.html") and saved_squares() == 0
+}
+
+test "whatever stops a save, the handout is written, but never over the sketch" {
+  (cause, is_over_sketch) = (each("edited", "emptied", "read-only"), each(false, true))
+  Env.arguments = [
+    "kept/way.json",
+    "--handout",
+    if is_over_sketch { "kept/way.json" } else { "cards.html" },
+  ]
+  io.make_folders("kept")
+  print_while_unsaved(() => match cause {
+    "edited" => Fs.files["kept/way.json"].push(' ')
+    "emptied" => Fs.files["kept/way.json"].clear()
+    else => file_details.chmod("kept", 0o555) catch _ { panic("she owns the folder") }
+  })
+
+  expect not Fs.files["kept/way.json"].contains("html")
+  if is_over_sketch {
+    expect Stdout.out.contains("would overwrite the sketch")
+  } else {
+    expect io.read_text("cards.html").contains("bakery")
+  }
 }
