@@ -61,6 +61,7 @@ There are none.
   card says not to use it in the evening. With no route at all it gets no card, and the screen says
   so.
 - The handout is only written when `p` is pressed. It replaces the last one, but never the sketch.
+  It's written even while the screen says NOT SAVED, unless the sketch has no file at all yet.
 - Undo takes back one square or stamp at a time, as far as the start of this run.
 - A file that isn't a valid sketch is refused and left alone. If something else changes the file
   while it's open, it isn't overwritten, and the screen says NOT SAVED. A sketch that still can't be

@@ -43,7 +43,7 @@ fn write_handout(edit state: State) -> Text {
   }
 
   // The two names can only be compared once the sketch's file exists.
-  if state.is_unsaved() { state.file.save(state.app.town) }
+  if io.stat(state.file.path) is none { state.file.save(state.app.town) }
   if io.is_same_file(state.handout_path, state.file.path) {
     return "The handout would overwrite the sketch. Choose another file with --handout."
   }

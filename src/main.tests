@@ -126,14 +126,14 @@ test "a handout that can't be written is reported" {
   expect main() == 0 and Stdout.out.contains("Can't write the handout")
 }
 
-// Opens a saved sketch, and stamps a shop on it once `spoil` has made saving impossible. Then it
-// asks for the handout, and quits.
+// Opens a saved sketch, and stamps a landmark on it once `spoil` has made saving impossible. Then
+// it asks for the handout, and quits.
 fn print_while_unsaved(spoil: concurrent fn()) {
   run_as_written()
   Stdin.after(1s, short_way + "q")
   expect main() == 0
 
-  Stdin.after(2s, "\x1b[Asb")
+  Stdin.after(2s, "\x1b[A\x1b[Dsb")
   Stdin.after(3s, "p")
   Stdin.after(6s, "q")
   _ = tasks.map([true, false], is_program => if is_program {
