@@ -1,7 +1,22 @@
 # Notes
 
 ## Open questions
-There are none.
+1. **Is a lane in a gap of a main road safe in the evening?** Today it counts as an underpass, but no
+   card says so. From Exit 1 below, the "Day and evening" card says "Keep to the left side of the
+   main road. Go straight to the next corner on your right. Then turn right." A child who doesn't
+   see an underpass there walks over the road. A gap that was left by a slip of the eraser does the
+   same. So does a main road that ends at a lane, where she may turn across its mouth.
+
+        1
+       ====:====
+           :
+           :S
+
+   The alternative is to treat a gap as main road unless it has a new underpass stamp, which the
+   directions would name. Sketches that have underpasses would lose those evening routes until
+   they're stamped. The stamp could also let her change pavements there, which she can't today.
+2. **May two exits have the same name?** Today they may, and their cards then have the same heading
+   and different directions. The alternative is to refuse the second name.
 
 ## Rules that must always hold
 1. Left and right are the walker's own, whichever way she's heading on the map.
@@ -41,8 +56,9 @@ There are none.
   Each crossing costs 2 as well, and doubling back counts as two turns.
 - A count of corners takes only those on the side that it names, so it always says "on your left" or
   "on your right".
-- A count leaves out the place where the walker stands. The first step is the exception: if a corner,
-  a signal or a crossing just outside the exit is in the count, the step begins by saying so.
+- A count leaves out the place where the walker stands. The first step is the exception: if a
+  corner, a signal or a crossing just outside the exit is in the count, the step begins by saying
+  so.
 - A step says "the main road" only if the walker is on no other on the way, and passes the mouth of
   none. It says "the bend" only if her main road doesn't bend first. Otherwise it names something
   else there, and is weighed as that. The last resort is "where the lane becomes a main road".

@@ -55,7 +55,8 @@ program never panics or hangs.
 **Routes**
 - A route runs unbroken along streets, from its exit to the school's door.
 - An evening route uses only lit streets, and crosses main roads only at marked crossings. That
-  takes account of which pavement the walker is on.
+  takes account of which pavement the walker is on. Only squares that are drawn as main road count,
+  so a route may pass through a lane that fills a gap in one, and its card won't mention it.
 - If there's a way from an exit, by day or in the evening, then a route is found for that time, and
   the exit gets a card to use then. A way here is one that directions may ask for. It turns back or
   changes pavements on the straight only by crossing a main road, and it crosses only at a spot that
@@ -66,7 +67,9 @@ program never panics or hangs.
 **Directions.** These stop short of the finished sentence, except where words are quoted.
 - Each step's left or right is the walker's own.
 - A walker who counts the corners, signals or crossings that a step names reaches its count just
-  where the step ends. A bend, a street's end or a door is the first that she comes to.
+  where the step ends. She's told if the first of them is just outside the exit.
+- "The main road", "the bend", a street's end or a door is the first that she comes to. A main road
+  counts even if she's walking along it or only passes its mouth, and so does a bend in it.
 - Each step that goes along a main road, or turns to cross one, has its side given at the end of the
   line before. It's the side on which the route was proved safe.
 - A walker can act out a step's turns and crossings in the order given. She has a main road in front
@@ -80,7 +83,7 @@ program never panics or hangs.
 - The area that's cropped for the pocket map has the whole route and every square that touches it.
 - No pen but the eraser removes or renames a shop, an exit or the school, or takes away a street, a
   main road, a signal or a crossing. A stamp replaces only a block or the station, or changes a
-  thing of its own kind. There's never more than one school.
+  thing of its own kind. There's never more than one school, and no two exits share a number.
 
 ## What's only tested
 
@@ -97,14 +100,15 @@ program never panics or hangs.
 - That an exit gets two cards only where the evening route is harder than the day's, and that the
   screen shows the same route as the card.
 - Drawing the pocket map. Tests read the SVG back, and compare its streets, line, arrows, stripes,
-  signals, shops and numbers with the sketch and the directions. On long routes they check that no
-  shop is hidden or hides the route. No test uses a browser, or judges what's legible in print.
+  signals, shops and numbers with the sketch and the directions. On short and long routes they
+  check that no symbol hides a label, or a signal or crossing on the way, and that no building hides
+  a corner. No test uses a browser, or judges what's legible in print.
 - That the pens and stamps draw what they should. The screen, the keys, naming and undo.
 - Saving, including on a failing disk and from a second window.
 
 ## What's checked as it runs
 
-- A sketch file is refused if it has a square twice or off the sheet, a second school or a street
-  that's too wide.
+- A sketch file is refused if it has a square twice or off the sheet, a second school, two exits
+  with one number or a street that's too wide.
 - A save first checks that nothing else has changed the file, and the handout that it isn't about to
   overwrite the sketch.
