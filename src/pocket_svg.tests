@@ -287,28 +287,34 @@ test "the line keeps to the pavement that the directions name" (seed: u64, time:
   }
 }
 
+fn expect_line_crosses_as_told(card: Card) {
+  var told = Set<Point>()
+  for i, line in card.lines {
+    if line.lower_ascii().contains("cross the main road") { told.add(card.steps[i].leg.corner()) }
+  }
+
+  // The middle of a square is left out, since a line that only touches it hasn't crossed.
+  roads = card.streets_in_view(street => street.is_main)
+  for point in roads {
+    meets_an_arm = compass.any(way => {
+      roads.has(beside(point, way))
+        and not card.ways_through(middle_of(point).moved(way, 8)).is_empty()
+    })
+
+    meets_middle = not card.ways_through(middle_of(point)).is_empty()
+    expect if told.has(point) { meets_an_arm or meets_middle } else { not meets_an_arm }
+  }
+}
+
 test "the line goes over a main road just where the directions say to cross" (
   seed: u64,
   time: Time,
 ) {
-  for card in cards_of(random_town(seed), time) {
-    var told = Set<Point>()
-    for i, line in card.lines {
-      if line.lower_ascii().contains("cross the main road") { told.add(card.steps[i].leg.corner()) }
-    }
+  for card in cards_of(random_town(seed), time) { expect_line_crosses_as_told(card) }
+}
 
-    // The middle of a square is left out, since a line that only touches it hasn't crossed.
-    roads = card.streets_in_view(street => street.is_main)
-    for point in roads {
-      meets_an_arm = compass.any(way => {
-        roads.has(beside(point, way))
-          and not card.ways_through(middle_of(point).moved(way, 8)).is_empty()
-      })
-
-      meets_middle = not card.ways_through(middle_of(point)).is_empty()
-      expect if told.has(point) { meets_an_arm or meets_middle } else { not meets_an_arm }
-    }
-  }
+test "the line keeps out of a main road whose end she only turns off at" {
+  for card in cards_of(random_town(4294901767), :evening) { expect_line_crosses_as_told(card) }
 }
 
 // Nothing is painted over a shop, and no shop is painted over the route or a label. Each is in its
