@@ -317,6 +317,17 @@ test "the line keeps out of a main road whose end she only turns off at" {
   for card in cards_of(random_town(4294901767), :evening) { expect_line_crosses_as_told(card) }
 }
 
+test "it does at every kind of corner, to or from either pavement of a main road" {
+  (start, end) = each(("1", "S"), ("S", "1"))
+  (behind, corner, beyond, gap) =
+    (each(" ", "="), each(":", "=", "#"), each(" ", "="), each(":", "="))
+  (north, south) = each((end, " "), (" ", end))
+  var rows = [" {start}", " :   {north}", "{behind}{corner}{gap}===", " {beyond}   {south}"]
+  if each(false, true) { rows.reverse() }
+  [card] = cards_of(town_of(rows.map(row => row[..])), :day) else panic("there's one exit")
+  expect_line_crosses_as_told(card)
+}
+
 // Nothing is painted over a shop, and no shop is painted over the route or a label. Each is in its
 // own square, or has a line to it.
 fn expect_shops_in_the_clear(card: Card) {
