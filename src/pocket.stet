@@ -82,10 +82,19 @@ pub fn line(town: Town, steps: [Step]) -> List<Point> {
     after = steps.get(i + 1).map(next => offset(town, next.leg)) else 0
     if i == 0 { spots.push(spot(leg.start, 0, before)) }
 
+    inside = if leg.turn is :left { -pavement } else { pavement }
+    only_skirts_road = leg.turn is :left | :right
+      and leg.crossing is :nothing
+      and town.at(leg.corner()).is_main_road()
     if before != 0 and after != 0 {
       for (ahead, right) in leg.corners_walked(town) {
         spots.push(spot(arriving, ahead * pavement, right * pavement))
       }
+    } else if only_skirts_road and (before == -inside or after == -inside) {
+      // To take the turn on its outside would lead into the middle of the road.
+      spots.push(spot(arriving, -pavement, before))
+      spots.push(spot(arriving, -pavement, inside))
+      spots.push(spot(arriving, after.abs(), inside))
     } else {
       match leg.turn {
         :left => spots.push(spot(arriving, after, before))
