@@ -73,6 +73,58 @@ test "a signal alone doesn't make a way fit for the evening" {
     == ["Daytime only. Please don't use this exit in the evening."]
 }
 
+const not_for_evening = "Daytime only. Please don't use this exit in the evening."
+
+// Returns the hours and the second step of each card.
+fn second_steps(rows: [Str]) -> List<(Text, Text)> {
+  read_cards(make(town_of(rows), :english)).map(card => (card.hours, card.directions.steps[1]))
+}
+
+test "a lane in a gap of a main road doesn't get her over it in the evening" {
+  expect second_steps([" 1", "====:====", "    :", "    :S"]) == [
+    (
+      not_for_evening,
+      "Go straight to the next corner on your right. Then turn right, cross the main road with care, and go straight on.",
+    ),
+  ]
+}
+
+test "a gap of two squares gives the same cards as a road with none" {
+  handout = make(town_of(["    :1", "    :", "====::=#==", "    :", "    :S"]), :english)
+  whole = make(town_of(["    :1", "    :", "=======#==", "    :", "    :S"]), :english)
+  expect handout.page.text() == whole.page.text()
+
+  [day, evening] = read_cards(handout) else panic("there are two")
+  expect day.directions.steps[1]
+    == "Go straight to the main road. Then cross the main road with care, and go straight on."
+  expect evening.hours == "Evening" and evening.html.contains("next marked crossing")
+}
+
+test "a lane across the end of a main road needs a crossing too" {
+  expect second_steps([" 1  :", "====:", "    :", "    :S"]) == [
+    (
+      not_for_evening,
+      "Go straight to the end of the street. Then turn right, cross the main road with care, and go straight on.",
+    ),
+  ]
+  expect second_steps([" 1  :", "====+", "    :", "    :S"]) == [
+    (
+      "Day and evening",
+      "Go straight to the next marked crossing. Then turn right, cross the main road there, and go straight on.",
+    ),
+  ]
+}
+
+test "a lane across from a main road's junction is still a lane" {
+  expect second_steps(["    :S", " 1  :", "=========", "    =", "    ="])
+    == [("Day and evening", "Go straight to the next corner on your left. Then turn left.")]
+}
+
+test "a gap of three squares keeps a lane in its middle" {
+  expect second_steps(["    :1", "    :", "===:::===", "    :", "    :S"])
+    == [("Day and evening", "Walk on until the school is on your left.")]
+}
+
 test "a way that's dark is for the daytime only, and the evening gets its own card" {
   [day, evening] = cards_of(make(town_of(["1::...::S", "  :   :", "  :::::"]), :english))
     else panic("there are two")

@@ -3,6 +3,7 @@
 //   :  a lit lane     =  a lit main road     #  a main road's crossing     1 to 9  an exit
 //   .  a dark lane    -  a dark main road    *  a main road's signal       S  the school
 //   !  a lit lane's signal                   %  both                       a to z  a shop, by its key
+//   +  a lit lane's crossing
 //
 // A door opens onto the first street that's beside it, clockwise from north.
 import ./geometry { Heading, Point, Turn }
@@ -14,6 +15,7 @@ table street_for(symbol: Char) -> Street? {
   '.'  => Street {}
   ':'  => Street { is_lit: true }
   '!'  => Street { is_lit: true, has_signal: true }
+  '+'  => Street { is_lit: true, has_crossing: true }
   '-'  => Street { is_main: true }
   '='  => Street { is_main: true, is_lit: true }
   '#'  => Street { is_main: true, is_lit: true, has_crossing: true }
