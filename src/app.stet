@@ -4,6 +4,7 @@ import ./directions { Language }
 import ./geometry { Heading, Point }
 import ./legs { Time }
 import ./route { Step }
+import ./rules
 import ./tools { Pen, Stamp }
 import ./town { Refusal, Square, Town, is_on_sheet, sheet_size }
 import ./ways { Way }
@@ -47,6 +48,8 @@ pub fn App.new(take town: Town) -> App {
 
 // This has to follow each change to the sketch, the time or the exit.
 fn App.find_way(edit self) {
+  claim before ways.from_exit(walked, _, _, _) { rules.is_as_walked(old @town, walked) }
+
   exits = @town.exits()
   if @exit_index >= exits.size { @exit_index = 0 }
   @way = exits.get(@exit_index).map(((at, exit)) => ways.from_exit(@town, @time, at, exit))

@@ -8,7 +8,7 @@ import ./legs { Leg, Stance, Time }
 import ./maneuvers { Action }
 import ./pocket { Window }
 import ./route { Step }
-import ./town { Square, Town, sheet_size }
+import ./town { Square, Street, Town, sheet_size }
 
 // One step on the map, where x grows eastward and y southward.
 spec fn vector(heading: Heading) -> (Int, Int) {
@@ -65,6 +65,43 @@ pub spec fn is_walkable(square: Square, time: Time) -> Bool {
 spec fn is_main(square: Square) -> Bool { square is :street(street) and street.is_main }
 
 spec fn is_marked(square: Square) -> Bool { square is :street(street) and street.has_crossing }
+
+// A main road's last square has main road at just one of its edges.
+spec fn is_last_square(sketch: Town, x: Int, y: Int) -> Bool {
+  is_main(square_at(sketch, x, y))
+    and Int(is_main(square_at(sketch, x, y - 1)))
+      + Int(is_main(square_at(sketch, x + 1, y)))
+      + Int(is_main(square_at(sketch, x, y + 1)))
+      + Int(is_main(square_at(sketch, x - 1, y)))
+      == 1
+}
+
+// A main road with this heading has its last square just before `at`.
+spec fn ends_before(sketch: Town, at: Point, heading: Heading) -> Bool {
+  (x, y) = vector(heading)
+  is_last_square(sketch, at.x - x, at.y - y)
+    and is_main(square_at(sketch, at.x - 2 * x, at.y - 2 * y))
+}
+
+// What a walker finds at a square of the sketch. A lane that's straight on from a main road's last
+// square is main road to her, and keeps its own lighting and stamps.
+pub spec fn found_at(sketch: Town, at: Point) -> Square {
+  drawn = square_at(sketch, at.x, at.y)
+  is_run_into = ends_before(sketch, at, :north)
+    or ends_before(sketch, at, :east)
+    or ends_before(sketch, at, :south)
+    or ends_before(sketch, at, :west)
+  if drawn is :street(street) and is_run_into {
+    :street(Street { ..street, is_main: true })
+  } else {
+    drawn
+  }
+}
+
+// `town` is the sketch as a walker finds it. The rules below are all about such a town.
+pub spec fn is_as_walked(sketch: Town, town: Town) -> Bool {
+  every at: Point { square_at(town, at.x, at.y) == found_at(sketch, at) }
+}
 
 // The sides of the square `n` ahead through which a main road runs. Where it ends, it runs on.
 pub spec fn roads_through(town: Town, from: Stance, n: Int) -> Roads {
@@ -149,6 +186,24 @@ pub proof fn evening_walkers_cross_only_where_marked(town: Town, leg: Leg) {
       and (from.side is :left and leg.turn is :right or from.side is :right and leg.turn is :left) {
     is_marked(seen(town, from, leg.length, 0))
   }
+}
+
+// A main road is drawn up to the square `n` ahead from this side, 1 or -1, and stops short of it.
+spec fn stops_beside(sketch: Town, from: Stance, n: Int, side: Int) -> Bool {
+  is_main(seen(sketch, from, n, side))
+    and is_main(seen(sketch, from, n, 2 * side))
+    and not is_main(seen(sketch, from, n - 1, side))
+    and not is_main(seen(sketch, from, n + 1, side))
+}
+
+// What a parent fears, put by what was drawn: in the evening, a child follows a lane straight
+// through a gap in a main road, or across its end, where nothing is marked.
+pub proof fn evening_walkers_slip_through_no_gap(sketch: Town, town: Town, leg: Leg, n: Int) {
+  require is_as_walked(sketch, town), is_safe(town, :evening, leg), 1 <= n <= leg.length
+  require not is_main(seen(sketch, leg.start, n, 0))
+  require stops_beside(sketch, leg.start, n, -1) or stops_beside(sketch, leg.start, n, 1)
+  require not is_main(seen(town, leg.start, n - 1, 0)), not is_main(seen(town, leg.start, n + 1, 0))
+  claim is_marked(seen(sketch, leg.start, n, 0)) or n == leg.length and leg.turn is not :straight
 }
 
 pub spec fn ends_at_marked_crossing(town: Town, leg: Leg) -> Bool {

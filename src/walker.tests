@@ -13,7 +13,7 @@ import ./pictures { town_of }
 import ./printed { read_cards }
 import ./random_towns { random_town }
 import ./route
-import ./town { Exit, Square, Town }
+import ./town { Exit, Square, Street, Town }
 
 type Pair = (Int, Int)
 
@@ -40,6 +40,22 @@ fn is_marked(town: Town, at: Pair) -> Bool {
 }
 
 fn is_lit(town: Town, at: Pair) -> Bool { square(town, at) is :street(street) and street.is_lit }
+
+// The town that she meets, given the one that was drawn: each main road runs on from its last
+// square, into a lane if that's what comes next.
+fn on_the_ground(sketch: Town) -> Town {
+  var town = copy sketch
+  for point in sketch.squares.keys() {
+    at = (point.x, point.y)
+    [arm] = compass.filter(way => is_main(sketch, plus(at, way))) else continue
+    next = plus(at, reversed(arm))
+    if is_main(sketch, at) and square(sketch, next) is :street(lane) {
+      town.put(Point { x: next.0, y: next.1 }, :street(Street { ..lane, is_main: true }))
+    }
+  }
+
+  town
+}
 
 // Quarters have coordinates of their own, at twice the scale of squares.
 fn square_of(quarter: Pair) -> Pair { (quarter.0.floor_div(2), quarter.1.floor_div(2)) }
@@ -433,13 +449,23 @@ test "an evening way is found whenever there is one, where main roads end too" (
   }
 }
 
-test "a card says Daytime only just when whoever follows it meets a hazard" (seed: u64) {
-  town = random_town(seed)
-  cards = read_cards(handout.make(town, :english))
+fn follow_each_card(sketch: Town) {
+  town = on_the_ground(sketch)
+  cards = read_cards(handout.make(sketch, :english))
   for (point, exit) in town.exits() {
     for card in cards.filter(card => card.exit_name == english.exit_name(exit)) {
       walker = walk(town, :day, point, exit, card.directions)
       expect card.hours.starts_with("Daytime only") == walker.has_met_hazard
     }
   }
+}
+
+test "a card says Daytime only just when whoever follows it meets a hazard" (seed: u64) {
+  follow_each_card(random_town(seed))
+}
+
+test "so does one for any short gap in a main road, or for its end" {
+  gap = each(":", ".", "+", "!") + each("", ":", "+")
+  (beyond, exit) = (each("", "=", "===", "=#="), each(" 1  :", "    :1"))
+  follow_each_card(town_of([exit, "===={gap}{beyond}", "    :", "    :S"]))
 }
