@@ -1,21 +1,7 @@
 # Notes
 
 ## Open questions
-1. **Is a lane in a gap of a main road safe in the evening?** Today it counts as an underpass, but no
-   card says so. From Exit 1 below, the "Day and evening" card says "Keep to the left side of the
-   main road. Go straight to the next corner on your right. Then turn right." A child who doesn't
-   see an underpass there walks over the road. A gap that was left by a slip of the eraser does the
-   same. So does a main road that ends at a lane, where she may turn across its mouth.
-
-        1
-       ====:====
-           :
-           :S
-
-   The alternative is to treat a gap as main road unless it has a new underpass stamp, which the
-   directions would name. Sketches that have underpasses would lose those evening routes until
-   they're stamped. The stamp could also let her change pavements there, which she can't today.
-2. **May two exits have the same name?** Today they may, and their cards then have the same heading
+1. **May two exits have the same name?** Today they may, and their cards then have the same heading
    and different directions. The alternative is to refuse the second name.
 
 ## Rules that must always hold
@@ -43,10 +29,13 @@
   drawn beside it.
 - A new exit takes the lowest free number. A name replaces the number on the handout.
 - Street pens don't overwrite shops, exits or the school, and a lane that's drawn over a main road
-  leaves it a main road. To draw an underpass, erase a square of the road and draw a lane there.
+  leaves it a main road.
+- A lane's square that counts as main road (see README.md) keeps its own lighting and stamps.
+  Routes, directions, the screen and the pocket map treat it as main road. The pens and the file
+  treat it as the lane that was drawn, so it's a plain lane again if the road is erased.
 - A main road has a pavement on each side, and directions say which to keep to. Nobody walks around
   a main road's last square, and nobody doubles back except by crossing a main road. Nor does
-  anyone change pavements while going straight on, even in a lane that fills a gap in a main road.
+  anyone change pavements while going straight on, even in a lane between two main roads.
 - A signal alone isn't a marked crossing. An evening route crosses only where a crossing is stamped.
 - A crossing at a junction of main roads serves each of its arms.
 - By day, a main road may be crossed "with care" where nothing is marked, but only at a junction, a

@@ -46,6 +46,15 @@ out the cards.
 For a first sketch, type `e → l → → → → → → ← ← ↑ ↑ ↑ Space ↑ k`, and then `↓ ↓ ↓ ← s b` for a bakery
 to turn left after.
 
+## Gaps in a main road
+
+A main road's last square is one that has main road at just one of its edges. If the next square
+straight on is a lane, that square counts as main road too, and the screen shows it so. It goes only
+that one square, worked out from what you drew. So a gap of one or two squares closes, but **a
+longer gap keeps a lane in its middle**, and an evening route may go through it without a word. A
+junction, a bend or a single square of main road isn't a last square, so a gap beside one closes
+only from its other side.
+
 ## What's proved
 
 These hold for every sketch. The rules that they use are in src/rules.stet and src/footing.stet, and
@@ -55,8 +64,9 @@ program never panics or hangs.
 **Routes**
 - A route runs unbroken along streets, from its exit to the school's door.
 - An evening route uses only lit streets, and crosses main roads only at marked crossings. That
-  takes account of which pavement the walker is on. Only squares that are drawn as main road count,
-  so a route may pass through a lane that fills a gap in one, and its card won't mention it.
+  takes account of which pavement the walker is on.
+- Every card, and the route on the screen, is worked out with gaps closed by the rule above, and
+  nothing else changed. "Main road" here means what's main road by that rule.
 - If there's a way from an exit, by day or in the evening, then a route is found for that time, and
   the exit gets a card to use then. A way here is one that directions may ask for. It turns back or
   changes pavements on the straight only by crossing a main road, and it crosses only at a spot that

@@ -19,7 +19,10 @@ pub type Dialog = shop_menu | name(Text) | help
 pub data Undo { cursor: Point, squares: List<(Point, Square)> }
 
 pub data App {
+  // What she drew, which the tools change and the file keeps.
   town: Town,
+  // The same as a walker finds it, which is what's shown.
+  walked: Town = Town.new(),
   cursor: Point,
   // The square in the middle of the screen.
   center: Point,
@@ -50,9 +53,10 @@ pub fn App.new(take town: Town) -> App {
 fn App.find_way(edit self) {
   claim before ways.from_exit(walked, _, _, _) { rules.is_as_walked(old @town, walked) }
 
+  @walked = @town.as_walked()
   exits = @town.exits()
   if @exit_index >= exits.size { @exit_index = 0 }
-  @way = exits.get(@exit_index).map(((at, exit)) => ways.from_exit(@town, @time, at, exit))
+  @way = exits.get(@exit_index).map(((at, exit)) => ways.from_exit(@walked, @time, at, exit))
 }
 
 pub fn App.steps(self) -> [Step] {

@@ -41,9 +41,10 @@ test "the way that's shown is never out of date" (seed: u64, actions: List<Actio
   var app = App.new(random_town(seed))
   for action in actions.first_items(20) {
     app.perform(action)
-    exits = app.town.exits()
+    (walked, exits) = (app.town.as_walked(), app.town.exits())
+    expect app.walked == walked
     expect app.way
-      == exits.get(app.exit_index).map(((at, exit)) => ways.from_exit(app.town, app.time, at, exit))
+      == exits.get(app.exit_index).map(((at, exit)) => ways.from_exit(walked, app.time, at, exit))
     expect (app.way is none) == exits.is_empty()
   }
 }

@@ -68,9 +68,10 @@ pub data Handout {
   without_evening: List<Exit>,
 }
 
-pub fn make(town: Town, language: Language) -> Handout {
-  claim before card_html(walked, _, _) { rules.is_as_walked(town, walked) }
+pub fn make(sketch: Town, language: Language) -> Handout {
+  claim before card_html(walked, _, _) { rules.is_as_walked(sketch, walked) }
 
+  town = sketch.as_walked()
   var cards = List<Card>(), without_way = List<Exit>(), without_evening = List<Exit>()
   for (at, exit) in town.exits() {
     invariant every card in cards { has_right_hours(town, card) }

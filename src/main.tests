@@ -34,6 +34,13 @@ test "the sketch is saved while the program is still running" {
   expect Fs.files.has("way.json")
 }
 
+test "the file keeps a lane that counts as main road as a lane" {
+  run_as_written()
+  Stdin.after(1s, "m\x1b[C \x1b[Cl\x1b[Cq")
+  expect main() == 0 and saved_squares() == 4
+  expect SketchFile.open("way.json").saved.squares.count((_, square) => square.is_main_road()) == 2
+}
+
 test "Ctrl-C saves, but isn't a success" {
   run_as_written()
   Stdin.after(1s, "l\x03")

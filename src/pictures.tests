@@ -6,6 +6,9 @@
 //   +  a lit lane's crossing
 //
 // A door opens onto the first street that's beside it, clockwise from north.
+//
+// The handout and the app take a picture as what was drawn. All that's below them takes it as the
+// town that's walked, where any lane in a gap is what's left of a longer one.
 import ./geometry { Heading, Point, Turn }
 import ./legs { Crossing, Leg, Stance }
 import ./shops { Kind, Shop }

@@ -70,9 +70,9 @@ spec fn is_marked(square: Square) -> Bool { square is :street(street) and street
 spec fn is_last_square(sketch: Town, x: Int, y: Int) -> Bool {
   is_main(square_at(sketch, x, y))
     and Int(is_main(square_at(sketch, x, y - 1)))
-      + Int(is_main(square_at(sketch, x + 1, y)))
-      + Int(is_main(square_at(sketch, x, y + 1)))
-      + Int(is_main(square_at(sketch, x - 1, y)))
+        + Int(is_main(square_at(sketch, x + 1, y)))
+        + Int(is_main(square_at(sketch, x, y + 1)))
+        + Int(is_main(square_at(sketch, x - 1, y)))
       == 1
 }
 

@@ -54,8 +54,7 @@ pub fn draw(edit town: Town, point: Point, pen: Pen) {
     (:main_road, :block | :station) =>
       town.put(point, :street(Street { is_main: true, is_lit: true }))
 
-    // A lane that's drawn across a main road mustn't cut a gap in it, or evening routes would
-    // slip through.
+    // A lane that's drawn across a main road mustn't cut a gap in it.
     (:lane, :street(_)) => {}
     (:main_road, :street(street)) => if not street.is_main {
       town.put(point, :street(Street { ..street, is_main: true, is_lit: true }))

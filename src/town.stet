@@ -1,6 +1,7 @@
 // The sketch of the neighborhood: a sheet of squares, each of which is a street or part of a block.
 import json { Json }
-import ./geometry { Heading, Point }
+import ./geometry { Heading, Point, turned }
+import ./rules
 import ./shops { Shop }
 
 // The sheet has this many squares along each edge.
@@ -99,6 +100,42 @@ pub fn Town.exits(self) -> List<(Point, Exit)> {
 
   found.sort_by(((_, exit)) => exit.number)
   found
+}
+
+fn Town.is_main_road(self, point: Point) -> Bool {
+  @street_at(point) is some(street) and street.is_main
+}
+
+// Returns whether a main road comes up to `point`, and has its last square just before it.
+fn Town.has_road_ending_at(self, point: Point) -> Bool {
+  Heading.all.any(heading => {
+    last = point.step(heading)
+    @is_main_road(last)
+      and @is_main_road(last.step(heading))
+      and not @is_main_road(last.step(turned(heading, :left)))
+      and not @is_main_road(last.step(turned(heading, :right)))
+  })
+}
+
+// Returns the town that routes, directions and maps go by. A real road doesn't stop where the pen
+// did, so a lane's square that's straight on from a main road's last is main road too.
+//
+// Call it only on what was drawn, since each call takes the roads one square further.
+pub fn Town.as_walked(self) -> Town {
+  claim rules.is_as_walked(self, result)
+
+  var walked = copy self
+  for point, square in @squares {
+    invariant every at: Point {
+      walked.at(at) == if _rest.has(at) { @at(at) } else { rules.found_at(self, at) }
+    }
+
+    if square is :street(street) and not street.is_main and @has_road_ending_at(point) {
+      walked.squares[point] = :street(Street { ..street, is_main: true })
+    }
+  }
+
+  walked
 }
 
 // Returns what `earlier` holds at each point where the two differ.

@@ -60,7 +60,7 @@ fn sketch_panel(edit app: App) {
     ui.canvas(
       (edit frame) => map_view.draw_sketch(
         edit frame,
-        app.town,
+        app.walked,
         app.steps(),
         app.center,
         app.cursor,
@@ -83,7 +83,7 @@ fn directions_panel(app: App) {
     match way.outcome {
       :missing(problem) => ui.text(problem.message, style: Style { color: :yellow })
       :found(steps) => ui.component("{title} {app.language.name}", () => {
-        show_directions(directions.write(app.town, way.exit, steps, app.language))
+        show_directions(directions.write(app.walked, way.exit, steps, app.language))
       })
     }
   })
@@ -175,7 +175,7 @@ fn status_line(app: App) {
     "Pen up"
   }
 
-  ui.label("{pen} | {map_view.describe(app.town.at(app.cursor))}", style: Style {
+  ui.label("{pen} | {map_view.describe(app.walked.at(app.cursor))}", style: Style {
     bold: app.pen is not none,
   })
 }

@@ -38,6 +38,23 @@ test "a lane that's drawn across a main road leaves the road whole" {
   expect screen_after("m→→ ←↑l↓↓").contains(" ====== ")
 }
 
+test "a lane at a main road's end is shown as main road, with its own lighting and stamps" {
+  expect screen_after("m→ →l→→").contains(" ====--.... ")
+  expect screen_after("m→ →lgc").contains("Main road, dark, signal, crossing")
+  expect screen_after("m →l→").contains(" ==.... ")  // One square alone has no straight on.
+}
+
+test "it's a plain lane again once the road is erased, and not if that's undone" {
+  expect screen_after("m→ →l ←x← →→").contains("Lane, dark")
+  expect screen_after("m→ →l ←xu→").contains("Main road, dark")
+}
+
+test "the screen's directions cross the main road at a gap" {
+  var app = App.new(town_of(["1::", "  :", "==:==", "  :", "  S"]))
+  expect press(edit app, "").contains("with care")
+  expect press(edit app, "v").contains("Every way from this exit")
+}
+
 test "a street can't be made two squares wide" {
   var app = App.new(Town.new())
   expect press(edit app, "l→↓←").contains(Refusal.too_wide.message)
