@@ -36,6 +36,8 @@
 - A main road has a pavement on each side, and directions say which to keep to. Nobody walks around
   a main road's last square, and nobody doubles back except by crossing a main road. Nor does
   anyone change pavements while going straight on, even in a lane between two main roads.
+- A square has a crossing or an underpass, never both, so stamping one replaces the other. Either
+  may share its square with a signal.
 - A signal alone isn't a marked crossing. An evening route crosses only where a crossing is stamped.
 - A crossing at a junction of main roads serves each of its arms.
 - By day, a main road may be crossed "with care" where nothing is marked, but only at a junction, a

@@ -33,7 +33,7 @@ out the cards.
 | `l` `m` `t` `x` | Put down the pen for lanes, main roads, the station building or erasing |
 | `n` `d` | Put down the pen that marks streets as lit at night, or as dark |
 | Space | Lift the pen. Until then, it marks each square that you move over |
-| `g` `c` | Stamp a signal or a crossing on a street, or take it away |
+| `g` `c` `b` | Stamp a signal, a crossing or an underpass on a street, or take it away |
 | `s` | Stamp a shop beside a street, from a menu |
 | `e` `k` | Stamp an exit or the school beside a street. Press again to turn its door |
 | Enter | Name the shop or exit under the cursor |

@@ -17,7 +17,10 @@ fn street_tile(street: Street) -> Tile {
     shown = tile("||", 16, if street.is_lit { 231 } else { 246 })
   }
 
-  if street.has_signal {
+  if street.has_underpass {
+    shown =
+      tile(if street.has_signal { "U!" } else { "UU" }, 16, if street.is_lit { 123 } else { 66 })
+  } else if street.has_signal {
     shown.text = if street.has_crossing { "🚥" } else { "🚦" }
   }
 
@@ -62,6 +65,8 @@ const legend_entries: List<(Square, Str)> = [
   (:street(Street { is_lit: true, has_crossing: true }), "crossing"),
   (:street(Street { is_lit: true, has_signal: true }), "signal"),
   (:street(Street { is_lit: true, has_signal: true, has_crossing: true }), "both"),
+  (:street(Street { is_lit: true, has_underpass: true }), "underpass"),
+  (:street(Street { is_lit: true, has_signal: true, has_underpass: true }), "with a signal"),
   (:station, "station"),
   (:exit(Exit { number: 1, faces: :east }), "exit"),
   (:school(:north), "school"),
@@ -88,6 +93,7 @@ pub fn describe(square: Square) -> Text {
       words.add(if street.is_lit { ", lit" } else { ", dark" })
       if street.has_signal { words.add(", signal") }
       if street.has_crossing { words.add(", crossing") }
+      if street.has_underpass { words.add(", underpass") }
       words
     }
     :shop(shop) => "{shop.kind.icon} {shop.kind.english} {shop.name}".trim()
@@ -113,7 +119,7 @@ fn route_marks(town: Town, steps: [Step]) -> Map<Point, Text> {
   marks
 }
 
-// A route is green, or dark green on a dark street. It leaves signals and crossings in view.
+// A route is green, or dark green on a dark street. It leaves the street's stamps in view.
 fn tile_at(town: Town, marks: Map<Point, Text>, point: Point) -> Tile {
   plain = square_tile(town.at(point))
   mark = marks.get(point) else return plain

@@ -22,6 +22,12 @@ test "any sketch reads back the same" (squares: List<(u8, u8, Square)>) {
   expect decode(encode(town)) == town
 }
 
+test "a sketch from before there were underpasses still opens" {
+  street = `{"is_main":true,"is_lit":true,"has_signal":false,"has_crossing":true}`
+  expect decode(sketch_of([`{"x":0,"y":0,"holds":{"street":` + street + "}}"]))
+    == town_with([(0, 0, :street(Street { is_main: true, is_lit: true, has_crossing: true }))])
+}
+
 test "a file that the tools couldn't have made is refused" {
   lanes = [(0, 0), (0, 1), (1, 0), (1, 1)].map(
     ((x, y)) => "\{\"x\":{x},\"y\":{y},\"holds\":\{\"street\":\{}}}"
@@ -36,6 +42,7 @@ test "a file that the tools couldn't have made is refused" {
     sketch_of([lanes[0], school]),
     sketch_of([school, `{"x":5,"y":0,"holds":{"school":"east"}}`]),
     sketch_of([`{"x":9223372036854775807,"y":0,"holds":{"street":{}}}`]),
+    sketch_of([`{"x":0,"y":0,"holds":{"street":{"has_crossing":true,"has_underpass":true}}}`]),
     sketch_of([`{"x":0,"y":-1,"holds":"station"}`]),
   )
   expect decode(contents) fails Damaged { .. }

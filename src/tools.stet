@@ -32,6 +32,7 @@ spec fn may_draw(pen: Pen, before: Square, after: Square) -> Bool {
       after is :street(now)
         and now.has_signal == street.has_signal
         and now.has_crossing == street.has_crossing
+        and now.has_underpass == street.has_underpass
         and (now.is_main == street.is_main or now.is_main and pen is :main_road)
         and (now.is_lit == street.is_lit
           or pen is :light | :darken
@@ -114,23 +115,26 @@ fn unused_exit_number(town: Town) -> ExitNumber {
 }
 
 // A stamp marks only the square under the cursor.
-pub type Stamp = signal | crossing | shop(Kind) | exit | school
+pub type Stamp = signal | crossing | underpass | shop(Kind) | exit | school
 
-// What a stamp may make of the square that it's on. It replaces nothing but a block or the station.
+// What a stamp may make of the square that it's on. It replaces nothing but a block or the station,
+// except that a crossing and an underpass replace each other.
 spec fn may_stamp(chosen: Stamp, before: Square, after: Square) -> Bool {
   match (chosen, before) {
     (_, :block | :station) => true
     (:signal, :street(street)) => after is :street(now)
       and now == Street { ..street, has_signal: now.has_signal }
     (:crossing, :street(street)) => after is :street(now)
-      and now == Street { ..street, has_crossing: now.has_crossing }
+      and now == Street { ..street, has_crossing: now.has_crossing, has_underpass: false }
+    (:underpass, :street(street)) => after is :street(now)
+      and now == Street { ..street, has_crossing: false, has_underpass: now.has_underpass }
     (:shop(_), :shop(shop)) => after is :shop(now) and now.name == shop.name
     else => is_kept(before, after)
   }
 }
 
-// Stamping a signal or a crossing a second time takes it away, and stamping an exit or the school
-// a second time turns its door.
+// Stamping a signal, a crossing or an underpass a second time takes it away, and stamping an exit
+// or the school a second time turns its door.
 pub fn stamp(edit town: Town, point: Point, chosen: Stamp) {
   claim may_stamp(chosen, (old town).at(point), town.at(point))
   claim every other: Point {
@@ -144,9 +148,15 @@ pub fn stamp(edit town: Town, point: Point, chosen: Stamp) {
       town.put(point, :street(Street { ..street, has_signal: not street.has_signal }))
     }
     (:crossing, :street(street)) => {
-      town.put(point, :street(Street { ..street, has_crossing: not street.has_crossing }))
+      has_crossing = not street.has_crossing
+      town.put(point, :street(Street { ..street, has_crossing, has_underpass: false }))
+    }
+    (:underpass, :street(street)) => {
+      has_underpass = not street.has_underpass
+      town.put(point, :street(Street { ..street, has_crossing: false, has_underpass }))
     }
     (:signal | :crossing, _) => fail Refusal.not_a_street
+    (:underpass, _) => fail Refusal.nothing_over
     (:shop(kind), :block | :station) => town.put(point, :shop(Shop { kind }))
     (:shop(kind), :shop(shop)) => town.put(point, :shop(Shop { ..shop, kind }))
     (:exit, :block | :station) => {

@@ -12,7 +12,8 @@ pub data Street {
   is_lit: Bool = false,
   has_signal: Bool = false,
   has_crossing: Bool = false,
-}
+  has_underpass: Bool = false,
+} where not (has_crossing and has_underpass), "a square has a crossing or an underpass, never both"
 
 // `faces` is the heading of someone who walks out. The name is empty if the exit goes by its
 // number.
@@ -31,6 +32,7 @@ pub table Refusal | message: Str {
   off_sheet       | "That's off the edge of the sheet."
   too_wide        | "Streets are one square wide, so that their corners can be counted."
   not_a_street    | "Signals and crossings go on a street."
+  nothing_over    | "Underpasses go on a street."
   occupied        | "Something else is here. Erase it, or choose a square beside the street."
   number_taken    | "Another exit has this number."
 }
@@ -68,7 +70,8 @@ pub fn Town.street_at(self, point: Point) -> Street? {
 pub fn Town.is_street(self, point: Point) -> Bool { @street_at(point) is not none }
 
 pub fn Town.has_street_stamp(self, point: Point) -> Bool {
-  @street_at(point) is some(street) and (street.has_signal or street.has_crossing)
+  @street_at(point) is some(street)
+    and (street.has_signal or street.has_crossing or street.has_underpass)
 }
 
 // Returns where the school is, and the way that its door faces.

@@ -120,6 +120,7 @@ fn drawing_keys(edit app: App) {
   if ui.is_pressed(:char('s'), help: "shop") { app.dialog = :shop_menu }
   if ui.is_pressed(:char('g'), help: "signal") { app.stamp(:signal) }
   if ui.is_pressed(:char('c'), help: "crossing") { app.stamp(:crossing) }
+  if ui.is_pressed(:char('b'), help: "underpass") { app.stamp(:underpass) }
   if ui.is_pressed(:char('e'), help: "exit") { app.stamp(:exit) }
   if ui.is_pressed(:char('k'), help: "school") { app.stamp(:school) }
   if ui.is_pressed(:char('u'), help: "undo") { app.undo() }
@@ -151,7 +152,7 @@ fn name_dialog(edit app: App) {
 
 const help_text = """
   The arrows move the cursor. A pen (l, m, n, d, t or x) marks each square that you move over, until Space lifts it.
-  A stamp marks one square. Signals (g) and crossings (c) go on a street. Shops (s), exits (e) and the school (k) go beside one. Press e or k again to turn the door, and Enter to name a shop or an exit.
+  A stamp marks one square. Signals (g), crossings (c) and underpasses (b) go on a street. Shops (s), exits (e) and the school (k) go beside one. Press e or k again to turn the door, and Enter to name a shop or an exit.
   Evening routes keep to lit streets, and cross main roads only at crossings. The sketch is saved as you draw.
   """
 

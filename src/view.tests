@@ -77,6 +77,29 @@ test "signals and crossings go on streets, and a second stamp takes them away" {
   expect screen_after("g").contains(Refusal.not_a_street.message)
 }
 
+test "an underpass goes on a street, and a second stamp takes it away" {
+  expect screen_after("m→b→").contains(" ==UU== ") and screen_after("m→gb→").contains(" ==U!== ")
+  expect screen_after("m→bb→").contains(" ====== ")
+  expect screen_after("b").contains("Underpasses go on a street.")
+}
+
+test "a crossing and an underpass replace each other, until that's undone" {
+  for (keys, status) in [
+    ("mgcb", "Main road, lit, signal, underpass"),
+    ("mgbc", "Main road, lit, signal, crossing"),
+    ("mcbb", "Main road, lit"),
+    ("mcbu", "Main road, lit, crossing"),
+    ("mbcu", "Main road, lit, underpass"),
+    ("lbmdnl", "Main road, lit, underpass"),
+  ] {
+    expect screen_after(keys).lines().any(line => line.trim().ends_with("| {status}"))
+  }
+}
+
+test "the route's marks leave an underpass in view" {
+  expect screen_after("el→→b→gb →k").contains(" 1> 1UUU!S< ")
+}
+
 test "a lane that becomes a main road keeps its signal" {
   expect screen_after("lgm").contains("Main road, lit, signal")
 }
@@ -198,6 +221,8 @@ test "long directions scroll with Page Down, and the arrows still move the curso
 test "the help fits on the screen, and keys don't draw behind it" {
   screen = screen_after("?l")
   expect screen.contains("The arrows move")
+    and screen.contains("underpasses (b)")
+    and screen.contains("UU underpass")
     and screen.contains("S^ school")
     and screen.contains("close")
   expect screen_after("?l?").contains("Pen up | Block")
