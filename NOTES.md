@@ -56,9 +56,13 @@
 - A shop isn't used as a landmark if another of its kind stands along the same stretch, unless both
   have names and the names differ.
 - A pocket map shows only the shops that its directions name, with two squares of margin.
-- On a map that's more than 24 squares across, symbols are enlarged, except signals that aren't on
-  the way. A shop, the exit or the school that would then hide the route or another symbol moves out
-  from its street, with a thin line to its own square, and the map grows to hold it.
+- On a map that's more than 24 squares across, symbols are enlarged, except signals and underpasses
+  that aren't on the way. A shop, the exit or the school that would then hide the route or another
+  symbol moves out from its street, with a thin line to its own square, and the map grows to hold
+  it.
+- On the map, an underpass is ∩, and the legend explains it whenever one is in view. It stands
+  below a signal in the same square. If it's enlarged, and another stamp leaves it no room, it
+  stands to one side, with a thin line to its square.
 - On the map, a step's number stands as near to the step's end as there's room. If its whole stretch
   is taken, it stands to one side, with a thin line to the end.
 - An exit whose day route is fit for the evening gets one card, "Day and evening", and the screen

@@ -87,6 +87,12 @@ pub fn Shape.covers(self, spot: Spot) -> Bool {
   @tag == "rect" and first.x < spot.x < last.x and first.y < spot.y < last.y
 }
 
+// Returns a rectangle's four corners.
+pub fn Shape.corners(self) -> List<Spot> {
+  (x, y, width, height) = (@number("x"), @number("y"), @number("width"), @number("height"))
+  [@place(x, y), @place(x + width, y), @place(x, y + height), @place(x + width, y + height)]
+}
+
 // Returns the corners of a polyline, or of each part of a path.
 pub fn Shape.lines(self) -> List<List<Spot>> {
   if @tag == "polyline" {

@@ -4,7 +4,7 @@ import ./directions { Language }
 import ./english
 import ./geometry { Point }
 import ./japanese
-import ./pocket_svg
+import ./pocket_svg { PocketMap, underpass_mark }
 import ./route { Step }
 import ./rules
 import ./town { Exit, Town }
@@ -16,6 +16,7 @@ table Phrase    | english: Str                     | japanese: Str {
   language_code | "en"                             | "ja"
   title         | "The way from the station"       | "駅からの道順"
   school        | "School"                         | "教室"
+  underpass     | "underpass"                      | "地下道"
   dark_streets  | "Gray streets are dark at night" | "灰色の道は夜間暗い道です"
   any_time      | "Day and evening"                | "昼・夜共通"
   day           | "Daytime only. In the evening, use the evening card." | "昼間専用（夜は夜用の地図をご覧ください）"
@@ -96,7 +97,7 @@ pub fn make(sketch: Town, language: Language) -> Handout {
   Handout { page, card_count: cards.size, without_way, without_evening }
 }
 
-fn legend(card: Card, is_evening: Bool, language: Language) -> List<Html> {
+fn legend(card: Card, map: PocketMap, is_evening: Bool, language: Language) -> List<Html> {
   var entries: List<Text> = ["★ {Phrase.school.text(language)}"]
   for landmark in card.steps.filter_map(step => step.landmark) {
     name = if language is :english {
@@ -106,6 +107,10 @@ fn legend(card: Card, is_evening: Bool, language: Language) -> List<Html> {
     }
 
     entries.push_unique("{landmark.shop.kind.icon} {name}")
+  }
+
+  if map.shows_underpass {
+    entries.push("{underpass_mark} {Phrase.underpass.text(language)}")
   }
 
   if is_evening { entries.push(Phrase.dark_streets.text(language)) }
@@ -124,13 +129,14 @@ fn card_html(town: Town, card: Card, language: Language) -> Html {
     japanese.exit_name(card.exit)
   }
 
+  map = pocket_svg.draw(town, card.exit, card.steps, is_evening)
   written = directions.write(town, card.exit, card.steps, language)
   """
     <section>
     <h2>{exit_name}</h2>
     <p class='hours'>{card.hours.text(language)}</p>
-    {pocket_svg.draw(town, card.exit, card.steps, is_evening)}
-    <ul>{legend(card, is_evening, language)}</ul>
+    {map.svg}
+    <ul>{legend(card, map, is_evening, language)}</ul>
     <p>{written.opening}</p>
     <ol>{written.steps.map(line => list_item(line))}</ol>
     </section>

@@ -201,6 +201,19 @@ test "the legend has the school, and each shop that the directions name" {
     == ["★ 教室", "🍞 パン屋", "🌷 花屋", "灰色の道は夜間暗い道です"]
 }
 
+test "the legend explains an underpass on the map, even if it isn't on the way" {
+  (language, entry) = each((Language.english, "∩ underpass"), (Language.japanese, "∩ 地下道"))
+  (row, is_shown) = each(("=U======", true), ("====U===", true), ("======U=", false))
+  [card] = read_cards(make(town_of(["1 S", row]), language)) else panic("there's one card")
+  expect legend_of(card).has(entry) == is_shown
+}
+
+test "it does so just when the map shows one" (seed: u64) {
+  for card in read_cards(make(random_town(seed), :english)) {
+    expect legend_of(card).has("∩ underpass") == card.html.contains(">∩</text>")
+  }
+}
+
 test "the screen shows the map and directions of the one card that's for its time" (
   seed: u64,
   time: Time,
@@ -225,7 +238,7 @@ test "the screen shows the map and directions of the one card that's for its tim
     if usable is [card] {
       expect card.directions == directions.write(app.walked, exit, app.steps(), language)
       is_gray = card.html.contains(Phrase.dark_streets.text(language))
-      expect card.html.contains(pocket_svg.draw(app.walked, exit, app.steps(), is_gray).text())
+      expect card.html.contains(pocket_svg.draw(app.walked, exit, app.steps(), is_gray).svg.text())
     }
 
     app.show_next_exit()

@@ -3,7 +3,7 @@
 //   :  a lit lane     =  a lit main road     #  a main road's crossing     1 to 9  an exit
 //   .  a dark lane    -  a dark main road    *  a main road's signal       S  the school
 //   !  a lit lane's signal                   %  both                       a to z  a shop, by its key
-//   +  a lit lane's crossing
+//   +  a lit lane's crossing                 U  a main road's underpass    V  the same, with a signal
 //
 // A door opens onto the first street that's beside it, clockwise from north.
 //
@@ -24,6 +24,8 @@ table street_for(symbol: Char) -> Street? {
   '#'  => Street { is_main: true, is_lit: true, has_crossing: true }
   '*'  => Street { is_main: true, is_lit: true, has_signal: true }
   '%'  => Street { is_main: true, is_lit: true, has_signal: true, has_crossing: true }
+  'U'  => Street { is_main: true, is_lit: true, has_underpass: true }
+  'V'  => Street { is_main: true, is_lit: true, has_signal: true, has_underpass: true }
   else => none
 }
 

@@ -1,17 +1,18 @@
 // Finds a spot on the pocket map for each symbol, so that none hides another or the route.
-import ./geometry { Point }
+import ./geometry { Point, turned }
 import ./legs { Leg }
 import ./pocket { Window, middle, scale, spot }
 import ./route { Step }
 import ./shops { Kind }
 import ./town { Town }
 
-pub type Symbol = signal | exit | school | shop(Kind) | number(Int) | north_arrow
+pub type Symbol = signal | underpass | exit | school | shop(Kind) | number(Int) | north_arrow
 
 // How far a symbol reaches across and down from its middle, in units, at a zoom of 1. At that zoom,
-// a signal or a building always has room in its own square.
+// a street's stamp or a building fits in its own square.
 table reach(symbol: Symbol) -> (F64, F64) {
   :signal          => (8.0, 3.5)
+  :underpass       => (5.6, 5.6)
   :exit or :school => (9.8, 9.8)
   :shop(_)         => (10.0, 10.0)
   :number(_)       => (5.6, 5.6)
@@ -78,6 +79,24 @@ fn Layout.pin(edit self, symbol: Symbol, home: Point, away_from: Point, line: [A
   }
 }
 
+// Returns where a street's signal and its underpass belong, if it has them. If it has both, they
+// share the square, one above the other.
+pub fn stamp_homes(town: Town, square: Point) -> (Point?, Point?) {
+  street = town.street_at(square) else return (none, none)
+  at = middle(square)
+  match (street.has_signal, street.has_underpass) {
+    (true, true) => (at.step(:north, 6), at.step(:south, 4))
+    (true, false) => (at, none)
+    (false, true) => (none, at)
+    (false, false) => (none, none)
+  }
+}
+
+fn Layout.keep_clear(edit self, square: Point) {
+  at = middle(square)
+  @taken.push(Area { from: at, to: at, across: crossing_reach, down: crossing_reach })
+}
+
 // The signals and crossings on the way are counted, so they stay where they are. Two signals that
 // are close together are enlarged only until they touch.
 fn Layout.pin_street_stamps(edit self, town: Town, steps: [Step]) {
@@ -86,11 +105,8 @@ fn Layout.pin_street_stamps(edit self, town: Town, steps: [Step]) {
     for n in 1..=step.leg.length {
       square = step.leg.start.point(n, 0)
       street = town.street_at(square) else panic("a route runs along streets")
-      at = middle(square)
-      if street.has_signal { signals.push_unique(at) }
-      if street.has_crossing {
-        @taken.push(Area { from: at, to: at, across: crossing_reach, down: crossing_reach })
-      }
+      if stamp_homes(town, square).0 is some(at) { signals.push_unique(at) }
+      if street.has_crossing { @keep_clear(square) }
     }
   }
 
@@ -102,6 +118,26 @@ fn Layout.pin_street_stamps(edit self, town: Town, steps: [Step]) {
     }
 
     @add(Pin { symbol: :signal, home: at, spot: at, zoom })
+  }
+}
+
+// An underpass on the way stands over the line. If it's enlarged so far that another stamp leaves
+// it no room there, it moves off to the side that she doesn't turn to.
+fn Layout.pin_underpasses(edit self, town: Town, steps: [Step], line: [Area]) {
+  for step in steps {
+    leg = step.leg
+    inward = turned(leg.start.heading, if leg.turn is :right { :right } else { :left })
+    for n in 1..=leg.length {
+      square = leg.start.point(n, 0)
+      home = stamp_homes(town, square).1 else continue
+      if @pins.any(pin => pin.home == home) { continue }
+      if @has_room(:underpass, home, []) {
+        @add(Pin { symbol: :underpass, home, spot: home, zoom: @zoom })
+      } else {
+        @pin(:underpass, home, home.step(inward), line)
+        @keep_clear(square)
+      }
+    }
   }
 }
 
@@ -127,12 +163,13 @@ fn Layout.pin_numbers(edit self, town: Town, steps: [Step], line: [Area]) {
   }
 }
 
-// It's as dark as a signal and has no backing, so it keeps off even those that aren't on the way.
+// It's dark and has no backing, so it keeps off even the signals and underpasses that aren't on the
+// way.
 fn Layout.pin_north_arrow(edit self, town: Town, window: Window, line: [Area]) {
-  for point, square in town.squares {
-    if square is :street(street) and street.has_signal {
-      @taken.push(area_of(:signal, middle(point), 1.0))
-    }
+  for square, _ in town.squares {
+    (signal, underpass) = stamp_homes(town, square)
+    if signal is some(at) { @taken.push(area_of(:signal, at, 1.0)) }
+    if underpass is some(at) { @taken.push(area_of(:underpass, at, 1.0)) }
   }
 
   inset = max(window.columns(), window.rows()) / 3
@@ -156,6 +193,7 @@ pub fn lay_out(town: Town, steps: [Step], window: Window, zoom: F64) -> List<Pin
 
   var layout = Layout { zoom }
   layout.pin_street_stamps(town, steps)
+  layout.pin_underpasses(town, steps, line)
 
   // The line begins in the exit and ends in the school, so each may cover its own end.
   (first, last) = (steps[0].leg.start, steps[steps.size - 1].leg.end())

@@ -120,6 +120,13 @@ const signal: Html = """
   <circle cx='-4.5' r='2' fill='#3d8'/><circle r='2' fill='#fd3'/><circle cx='4.5' r='2' fill='#f55'/>
   """
 
+// It looks like the mouth of a tunnel. A card's legend explains it.
+pub const underpass_mark = "∩"
+
+fn underpass(at: Point, zoom: F64) -> Html {
+  symbol(at, zoom * 0.8, badge(underpass_mark, "#00695c", 0))
+}
+
 fn shop(icon: Str) -> Html {
   "<circle r='10' fill='#fff' stroke='#555' stroke-width='0.7'/><text y='4.5' font-size='13'>{icon}</text>"
 }
@@ -159,6 +166,7 @@ fn pinned_symbol(pin: Pin, exit: Exit) -> Html {
   exit_mark: Text = if exit.name.is_empty() { "{exit.number}" } else { "🚉" }
   (size, shapes): (F64, Html) = match pin.symbol {
     :signal => (1.0, signal)
+    :underpass => return underpass(pin.spot, pin.zoom)
     :exit => (1.4, badge(exit_mark, "#1456a0", 2))
     :school => (1.4, badge("★", route_color, 2))
     :shop(kind) => (1.0, shop(kind.icon))
@@ -176,9 +184,11 @@ fn leaders(pinned: [Pin]) -> List<Html> {
     .map(pin => path(stroke(pin.home, pin.spot), "#555", 2))
 }
 
+pub data PocketMap { svg: Html, shows_underpass: Bool }
+
 // Of the shops, it shows only those that the directions name. An evening map grays the dark
 // streets.
-pub fn draw(town: Town, exit: Exit, steps: [Step], is_evening: Bool) -> Html {
+pub fn draw(town: Town, exit: Exit, steps: [Step], is_evening: Bool) -> PocketMap {
   cropped = pocket.crop(steps)
   zoom = F64(max(max(cropped.columns(), cropped.rows()), roomy_span)) / F64(roomy_span)
   pinned = pins.lay_out(town, steps, cropped, zoom)
@@ -200,13 +210,12 @@ pub fn draw(town: Town, exit: Exit, steps: [Step], is_evening: Bool) -> Html {
     if square is :street(street) and street.has_crossing { layers.push(stripes(town, point)) }
   }
 
-  // A signal that isn't on the way isn't enlarged, or it could seem to be.
-  for (point, square) in squares {
-    if square is :street(street)
-        and street.has_signal
-        and not pinned.any(pin => pin.symbol is :signal and pin.home == middle(point)) {
-      layers.push(symbol(middle(point), 1.0, signal))
-    }
+  // A signal or an underpass that isn't on the way isn't enlarged, or it could seem to be.
+  homes = Set.of(pinned.map(pin => pin.home))
+  for (point, _) in squares {
+    (signal_home, underpass_home) = pins.stamp_homes(town, point)
+    if signal_home is some(at) and not homes.has(at) { layers.push(symbol(at, 1.0, signal)) }
+    if underpass_home is some(at) and not homes.has(at) { layers.push(underpass(at, 1.0)) }
   }
 
   layers.append(route_marks(town, steps, zoom))
@@ -215,10 +224,12 @@ pub fn draw(town: Town, exit: Exit, steps: [Step], is_evening: Bool) -> Html {
 
   mm = min(F64(square_mm), F64(largest_mm) / F64(span))
   (width, height) = (columns * scale, rows * scale)
-  """
+  svg: Html = """
     <svg xmlns='http://www.w3.org/2000/svg' viewBox='{corner.x} {corner.y} {width} {height}'
       width='{(mm * F64(columns)).to_fixed(1)}mm' height='{(mm * F64(rows)).to_fixed(1)}mm'
       font-family='sans-serif' text-anchor='middle'>
     <rect x='{corner.x}' y='{corner.y}' width='{width}' height='{height}' fill='#e3e0d8'/>{layers}</svg>
     """
+  shows_underpass = squares.any(((_, square)) => square is :street(street) and street.has_underpass)
+  PocketMap { svg, shows_underpass }
 }

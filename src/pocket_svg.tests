@@ -11,7 +11,7 @@ fn map_of(rows: [Str], time: Time = :day) -> Text {
   town = town_of(rows)
   (at, exit) = town.exits()[0]
   steps = route.find(town, time, at, exit.faces) else panic("there's no way")
-  draw(town, exit, steps, time is :evening).into_text()
+  draw(town, exit, steps, time is :evening).svg.text()
 }
 
 test "the map is cropped, and has the route's line and a number for each step" {
@@ -48,7 +48,7 @@ fn cards_of(town: Town, time: Time) -> List<Card> {
   town.exits().filter_map(((at, exit)) => {
     steps = try route.find(town, time, at, exit.faces)
     lines = directions.write(town, exit, steps, :english).steps
-    map = read_drawing(draw(town, exit, steps, time is :evening).text())
+    map = read_drawing(draw(town, exit, steps, time is :evening).svg.text())
     Card { town, at, exit, steps, lines, map }
   })
 }
@@ -191,7 +191,9 @@ test "the exit, the school and each step's number are drawn in their places" (
 }
 
 test "a number that's crowded off its leg doesn't take the next one's place" {
-  for card in cards_of(random_town(11528), :day) { expect_labels_in_place(card) }
+  for card in cards_of(random_town(11528, has_underpasses: false), :day) {
+    expect_labels_in_place(card)
+  }
 }
 
 // Returns where a symbol belongs. That's the far end of its thin line, if it has one.
@@ -199,8 +201,13 @@ fn Card.place_of(self, shape: Shape) -> Spot {
   leaders = @map.shapes
     .filter(other => other.tag == "path" and other.get("stroke") == "#555")
     .flat_map(other => other.lines())
-  leaders.first_where(ends => ends[1] == shape.group_middle()).map(ends => ends[0])
-    else shape.group_middle()
+  spot = shape.group_middle()
+  leader = leaders.first_where(ends => ends[1] == spot) else return spot
+
+  // A symbol may have moved right onto an underpass that isn't on the way. The line is the top
+  // one's.
+  top = @map.shapes.last_where(other => other.group_middle() == spot)
+  if top?.transforms == shape.transforms { leader[0] } else { spot }
 }
 
 // A square has no room for a step's number if it has a stamp or an earlier number, or if the step
@@ -314,7 +321,9 @@ test "the line goes over a main road just where the directions say to cross" (
 }
 
 test "the line keeps out of a main road whose end she only turns off at" {
-  for card in cards_of(random_town(4294901767), :evening) { expect_line_crosses_as_told(card) }
+  for card in cards_of(random_town(4294901767, has_underpasses: false), :evening) {
+    expect_line_crosses_as_told(card)
+  }
 }
 
 test "it does at every kind of corner, to or from either pavement of a main road" {
@@ -326,6 +335,11 @@ test "it does at every kind of corner, to or from either pavement of a main road
   if each(false, true) { rows.reverse() }
   [card] = cards_of(town_of(rows.map(row => row[..])), :day) else panic("there's one exit")
   expect_line_crosses_as_told(card)
+}
+
+// An underpass that isn't on the way is only scenery, as such a signal is.
+fn Card.is_label(self, shape: Shape) -> Bool {
+  shape.tag == "text" and (shape.text != "∩" or @walked().has(@place_of(shape).square()))
 }
 
 // Nothing is painted over a shop, and no shop is painted over the route or a label. Each is in its
@@ -346,7 +360,7 @@ fn expect_shops_in_the_clear(card: Card) {
     shown.add((icon.text, place.square()))
 
     expect not shapes[..i].any(
-      shape => shape.tag == "text" and shape.text != "N" and disc.covers(shape.middle())
+      shape => card.is_label(shape) and shape.text != "N" and disc.covers(shape.middle())
     )
     for n in 1..line.size {
       (from, to) = (line[n - 1], line[n])
@@ -374,8 +388,8 @@ test "on a long route, the enlarged symbols don't hide a shop, a corner or the s
 }
 
 // A crowded town, with one more exit at the end of a long lane.
-fn town_with_far_exit(seed: u64, distance: Int) -> Town {
-  var town = random_town(seed)
+fn town_with_far_exit(seed: u64, distance: Int, has_underpasses: Bool = true) -> Town {
+  var town = random_town(seed, has_underpasses: has_underpasses)
   y = town.squares.keys().first_where(point => point.x == 13 and town.is_street(point))?.y
     else return town
   far = Point { x: 99 - distance % 85, y }
@@ -404,26 +418,74 @@ test "nor does the school, on a long route" {
   expect not card.hides("1")
 }
 
-// Whatever the directions lead a parent to look for can be seen: each label, each signal and
-// crossing on the way, and each corner of the route.
+fn Card.walked(self) -> List<Point> {
+  @steps.flat_map(step => List.filled_by(step.leg.length, n => step.leg.start.point(n + 1, 0)))
+}
+
+// Each underpass in view is drawn once, in its square or with a line to it. One that's on the way
+// is drawn after the route, no part of it is painted over, and it covers no crossing on the way.
+fn expect_underpasses_in_the_clear(card: Card) {
+  (shapes, walked) = (card.map.shapes, card.walked())
+  var drawn = List<Point>()
+  for i, mark in shapes {
+    if mark.text != "∩" { continue }
+    square = card.place_of(mark).square()
+    drawn.push(square)
+    if not walked.has(square) { continue }
+
+    backing = shapes[i - 1]
+    expect not shapes[i..].any(
+      later => later.get("stroke") == route_color
+        or later.arrow() is not none and later.get("fill") == route_color
+    )
+    for spot in backing.corners() + [mark.middle()] {
+      expect card.map.has_in_view(spot)
+      expect not shapes[i + 1..].any(later => later.covers(spot))
+    }
+
+    for other in walked {
+      street = card.town.street_at(other) else panic("a route runs along streets")
+      if street.has_crossing { expect not backing.covers(middle_of(other)) }
+    }
+  }
+
+  expect drawn.size == Set.of(drawn).size
+  expect Set.of(drawn) == card.streets_in_view(street => street.has_underpass)
+}
+
+test "an underpass has its own symbol, and no stripes" {
+  [card] = cards_of(town_of(["    :1", "    :", "====U====", "    :", "    :S"]), :day)
+    else panic("there's one exit")
+  expect card.squares_of(shape => shape.text == "∩") == Set.of([Point { x: 4, y: 2 }])
+  expect not card.map.shapes.any(shape => shape.get("stroke") == "#333")
+}
+
+test "a signal doesn't hide an underpass in its square, on the way or off it" {
+  [card] = cards_of(town_of(["1 S", each("=V===", "===V=")]), :day) else panic("there's one exit")
+  [lights] = card.map.shapes.filter(shape => shape.get("rx") == "3.5") else panic("there's one")
+  [mark] = card.map.shapes.filter(shape => shape.text == "∩") else panic("there's one")
+  expect not lights.covers(mark.middle()) and not card.hides("∩")
+  expect_nothing_hidden(card)
+}
+
+// Whatever the directions lead a parent to look for can be seen: each label, each signal,
+// crossing and underpass on the way, and each corner of the route.
 fn expect_nothing_hidden(card: Card) {
   shapes = card.map.shapes[1..]  // The first is the background.
-  walked = card.steps.flat_map(
-    step => List.filled_by(step.leg.length, n => step.leg.start.point(n + 1, 0))
-  )
+  walked = card.walked()
+  expect_underpasses_in_the_clear(card)
   for i, shape in shapes {
     is_light = shape.tag == "circle" and shape.get("r") == "2"
-    is_label = shape.tag == "text"
-    if is_label or is_light and walked.has(shape.group_middle().square()) {
+    if card.is_label(shape) or is_light and walked.has(shape.group_middle().square()) {
       expect card.map.has_in_view(shape.middle())
       expect not shapes[i + 1..].any(later => later.covers(shape.middle()))
     }
   }
 
-  // A label's backing is the shape just before it.
+  // A label's backing is the shape just before it. An underpass's belongs on its own square.
   var labels = List<(Shape, Shape)>()
   for i, shape in shapes {
-    if shape.tag == "text" { labels.push((shape, shapes[i - 1])) }
+    if shape.tag == "text" and shape.text != "∩" { labels.push((shape, shapes[i - 1])) }
   }
 
   line = card.route_line()
@@ -467,7 +529,13 @@ test "nothing that a parent looks for is hidden" (seed: u64, distance: u8, time:
 }
 
 test "the north arrow keeps off a signal that isn't on the way" {
-  for card in cards_of(town_with_far_exit(27, 24), :day) { expect_nothing_hidden(card) }
+  for card in cards_of(town_with_far_exit(27, 24, has_underpasses: false), :day) {
+    expect_nothing_hidden(card)
+  }
+}
+
+test "a shop may move onto an underpass that isn't on the way" {
+  for card in cards_of(town_with_far_exit(8, 119), :evening) { expect_nothing_hidden(card) }
 }
 
 test "nothing is hidden with signals and turns at both ends of a route of any length" {
@@ -478,6 +546,7 @@ test "nothing is hidden with signals and turns at both ends of a route of any le
     ["S", "!!{street}!!", "{gap}   !:1"],
     [":1", ":", "::{street}S"],
     ["1!", " #", " #"] + List.filled(length, copy " =") + [" %S"],
+    ["1!", " U", " V", " #", " U"] + List.filled(length, copy " =") + [" U", " VS"],
   )
   [card] = cards_of(town_of(rows.map(row => row[..])), :day) else panic("there's one exit")
   expect_nothing_hidden(card)
