@@ -308,8 +308,15 @@ fn expect_line_crosses_as_told(card: Card) {
         and not card.ways_through(middle_of(point).moved(way, 8)).is_empty()
     })
 
+    // A main road runs straight on through its last square, so that's crossed on either half.
+    meets_far_half = compass.filter(way => roads.has(beside(point, way))) is [arm]
+      and not card.ways_through(middle_of(point).moved(arm, -8)).is_empty()
     meets_middle = not card.ways_through(middle_of(point)).is_empty()
-    expect if told.has(point) { meets_an_arm or meets_middle } else { not meets_an_arm }
+    expect if told.has(point) {
+      meets_an_arm or meets_middle or meets_far_half
+    } else {
+      not meets_an_arm
+    }
   }
 }
 
@@ -335,6 +342,12 @@ test "it does at every kind of corner, to or from either pavement of a main road
   if each(false, true) { rows.reverse() }
   [card] = cards_of(town_of(rows.map(row => row[..])), :day) else panic("there's one exit")
   expect_line_crosses_as_told(card)
+}
+
+test "the line may cross a main road's last square on the half where the road ends" {
+  for card in cards_of(random_town(11436054156618231360, has_underpasses: false), :day) {
+    expect_line_crosses_as_told(card)
+  }
 }
 
 // An underpass that isn't on the way is only scenery, as such a signal is.
