@@ -9,14 +9,15 @@
 2. If she's told "the second corner" or "the third signal" and counts them, she stops at the right
    place.
 3. An evening route never takes a child down a dark street.
-4. An evening route never takes a child over a main road except at a marked crossing, even if the
-   route runs along that road for a while and leaves it on the far side.
+4. An evening route takes a child to the far side of a main road only at a marked crossing or an
+   underpass, even if the route runs along that road for a while first. The card never calls one
+   the other.
 5. Nobody is told to look for a shop that's hidden behind a block.
 6. The pocket map shows the whole of the route that the directions describe, and every shop they
    name.
 7. The sketch is drawn once: nothing that was saved is lost or overwritten by mistake.
-8. A card says "Daytime only" only if its route takes a dark street, or crosses a main road where no
-   crossing is marked. A card that may be used in the evening never does either.
+8. A card says "Daytime only" only if its route takes a dark street, or crosses a main road where
+   there's no crossing or underpass. A card that may be used in the evening never does either.
 
 ## Other rules
 - The sheet is 100 squares each way, with north at the top. It has no scale, so directions give no
@@ -38,8 +39,12 @@
   anyone change pavements while going straight on, even in a lane between two main roads.
 - A square has a crossing or an underpass, never both, so stamping one replaces the other. Either
   may share its square with a signal.
-- A signal alone isn't a marked crossing. An evening route crosses only where a crossing is stamped.
-- A crossing at a junction of main roads serves each of its arms.
+- A signal alone isn't a marked crossing.
+- An underpass is as good as a marked crossing, in choosing routes and in what's fit for the
+  evening, so "marked" below covers both. Its square must still be lit.
+- The directions always say "by the underpass", or 地下道で. They may name "the next underpass"
+  wherever they'd name a marked crossing. Underpasses and crossings are counted separately.
+- A crossing or an underpass at a junction of main roads serves each of its arms.
 - By day, a main road may be crossed "with care" where nothing is marked, but only at a junction, a
   bend, a signal, the road's end or a door.
 - A route goes about 8 squares out of its way to save a turn, 2 to save a bend, 5 to avoid a corner
@@ -48,8 +53,8 @@
 - A count of corners takes only those on the side that it names, so it always says "on your left" or
   "on your right".
 - A count leaves out the place where the walker stands. The first step is the exception: if a
-  corner, a signal or a crossing just outside the exit is in the count, the step begins by saying
-  so.
+  corner, a signal, a crossing or an underpass just outside the exit is in the count, the step
+  begins by saying so.
 - A step says "the main road" only if the walker is on no other on the way, and passes the mouth of
   none. It says "the bend" only if her main road doesn't bend first. Otherwise it names something
   else there, and is weighed as that. The last resort is "where the lane becomes a main road".

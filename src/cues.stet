@@ -10,6 +10,7 @@ pub type Feature =
   | school_door
   | main_road  // She comes to one from something else.
   | crossing
+  | underpass
   | bend
   | street_end
   | signal
@@ -32,6 +33,7 @@ fn shows(town: Town, from: Stance, n: Int, feature: Feature) -> Bool {
     :main_road =>
       look(town, from, n, 0).is_main_road() and not look(town, from, n - 1, 0).is_main_road()
     :crossing => look(town, from, n, 0) is :street(street) and street.has_crossing
+    :underpass => look(town, from, n, 0) is :street(street) and street.has_underpass
     :bend => {
       not is_open(town, from, n + 1, 0) and is_open(town, from, n, -1) != is_open(town, from, n, 1)
     }
@@ -69,7 +71,7 @@ fn could_stop_too_soon(town: Town, leg: Leg, feature: Feature) -> Bool {
 fn candidates(town: Town, leg: Leg) -> List<Feature> {
   if leg.arrives(town) { return [:school_door] }
   var features: List<Feature> = [:exit_door, :main_road]
-  if leg.crossing is not :nothing { features.push(:crossing) }
+  if leg.crossing is not :nothing { features.extend([:crossing, :underpass]) }
   features.extend([:bend, :street_end, :signal])
   if leg.turn is not :right { features.push(:corner(:left)) }
   if leg.turn is not :left { features.push(:corner(:right)) }

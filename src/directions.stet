@@ -2,6 +2,7 @@
 import ./english
 import ./geometry { Side }
 import ./japanese
+import ./legs { Marking }
 import ./maneuvers { side_to_keep }
 import ./route { Step }
 import ./rules
@@ -19,10 +20,10 @@ fn Language.opening(self, exit: Exit) -> Text {
   }
 }
 
-fn Language.sentence(self, step: Step, is_marked: Bool) -> Text {
+fn Language.sentence(self, step: Step, marking: Marking) -> Text {
   match self {
-    :english => english.sentence(step, is_marked)
-    :japanese => japanese.sentence(step, is_marked)
+    :english => english.sentence(step, marking)
+    :japanese => japanese.sentence(step, marking)
   }
 }
 
@@ -46,7 +47,7 @@ pub fn write(town: Town, exit: Exit, steps: [Step], language: Language) -> Direc
   claim result.steps.size == steps.size
   claim every i, step in steps {
     result.steps[i] == language.with_side(
-      language.sentence(step, rules.ends_at_marked_crossing(town, step.leg)),
+      language.sentence(step, rules.marking_at_end(town, step.leg)),
       side_for(town, steps, i + 1),
     )
   }
@@ -54,7 +55,7 @@ pub fn write(town: Town, exit: Exit, steps: [Step], language: Language) -> Direc
   sides = steps.map(step => side_to_keep(town, step.leg))
   var lines = List<Text>()
   for i, step in steps {
-    sentence = language.sentence(step, step.leg.is_at_crossing(town))
+    sentence = language.sentence(step, step.leg.marking(town))
     lines.push(language.with_side(sentence, sides.get(i + 1) else none))
   }
 
@@ -64,22 +65,33 @@ pub fn write(town: Town, exit: Exit, steps: [Step], language: Language) -> Direc
   }
 }
 
-// In both languages, she's sent to a crossing only where one is marked, and is warned wherever none
-// is. So an evening walker is never asked to cross with care.
-pub proof fn walkers_are_warned_just_where_unmarked(town: Town, step: Step) {
+// In both languages, she's sent to a crossing just where one is marked, and to an underpass just
+// where there is one. She's warned wherever there's neither, so an evening walker is never asked to
+// cross with care.
+pub proof fn walkers_are_told_what_is_there(town: Town, step: Step) {
   require rules.is_true(town, step)
 
-  spec is_marked = rules.ends_at_marked_crossing(town, step.leg)
-  spec in_english = english.crossing_manner(step, is_marked)
-  spec in_japanese = japanese.crossing_manner(is_marked)
-  claim if is_marked {
+  spec end = rules.seen(town, step.leg.start, step.leg.length, 0)
+  spec has_crossing = end is :street(street) and street.has_crossing
+  spec has_underpass = end is :street(street) and street.has_underpass
+  spec in_english = english.crossing_manner(step, rules.marking_at_end(town, step.leg))
+  spec in_japanese = japanese.crossing_manner(rules.marking_at_end(town, step.leg))
+  claim if has_crossing {
     (in_english == "at the marked crossing"
         or in_english == "there" and step.cue.feature is :crossing)
       and in_japanese == "横断歩道で"
-  } else {
-    in_english == "with care" and in_japanese == "車に気をつけて"
+      and step.cue.feature is not :underpass
   }
 
+  claim if has_underpass {
+    in_english == "by the underpass"
+      and in_japanese == "地下道で"
+      and step.cue.feature is not :crossing
+  }
+
+  claim has_crossing
+    or has_underpass
+    or in_english == "with care" and in_japanese == "車に気をつけて"
   claim if rules.is_safe(town, :evening, step.leg) and step.leg.crossing is not :nothing {
     in_english != "with care" and in_japanese != "車に気をつけて"
   }

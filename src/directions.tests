@@ -86,6 +86,13 @@ test "a crossing that isn't marked comes with a warning" {
     == "Walk on until the school is on your left. Cross the main road at the marked crossing to reach it."
 }
 
+test "an underpass is always named, and is counted apart from the crossings" {
+  expect lines_for([" 1", "==U=#=U==", "      :", "      S"], :evening)[2]
+    == "Go straight to the second underpass. Then turn right, cross the main road by the underpass, and go straight on."
+  expect lines_for(["   S", "===U=", "1"], :evening)[2]
+    == "Walk on until the school is on your left. Cross the main road by the underpass to reach it."
+}
+
 test "long counts are written in figures" {
   (count, word) =
     each((9, "ninth"), (10, "10th"), (12, "12th"), (21, "21st"), (22, "22nd"), (23, "23rd"))
@@ -121,12 +128,19 @@ fn step_at(feature: Feature, count: Int = 1, side: Side = :left, turn: Turn = :l
   Step { leg, cue: Cue { feature, count }, landmark: none }
 }
 
-fn expect_same_sentence(step: Step, is_marked: Bool = true) {
-  expect translator.line(Language.japanese.sentence(step, is_marked))
-    == Language.english.sentence(step, is_marked)
+fn expect_same_sentence(step: Step, marking: Marking = :crossing) {
+  expect translator.line(Language.japanese.sentence(step, marking))
+    == Language.english.sentence(step, marking)
 }
 
-const counted: List<Feature> = [:road_start, :crossing, :signal, :corner(:left), :corner(:right)]
+const counted: List<Feature> = [
+  :road_start,
+  :crossing,
+  :underpass,
+  :signal,
+  :corner(:left),
+  :corner(:right),
+]
 
 test "so does every count that fits on the sheet" {
   for feature in counted {
@@ -153,7 +167,10 @@ test "so does every turn and crossing, at every kind of place" {
     var step = step_at(feature, side: side, turn: turn)
     step.leg.crossing = crossing
     expect_same_sentence(step)
-    if feature is not :crossing { expect_same_sentence(step, is_marked: false) }
+    if feature is not :crossing {
+      expect_same_sentence(step, :unmarked)
+      expect_same_sentence(step, :underpass)
+    }
   }
 }
 
@@ -180,6 +197,6 @@ test "so does every kind of shop, wherever it stands, and an exit's name" {
 test "the last step says how many main roads to cross" {
   var step = step_at(:school_door, turn: :right)
   step.leg.crossing = :both
-  expect Language.english.sentence(step, is_marked: true)
+  expect Language.english.sentence(step, :crossing)
     == "Walk on until the school is on your right. Cross both main roads at the marked crossing to reach it."
 }

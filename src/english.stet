@@ -2,7 +2,7 @@
 import ./cues { Feature }
 import ./geometry { Side }
 import ./landmarks { Landmark }
-import ./legs { Leg }
+import ./legs { Leg, Marking }
 import ./maneuvers { Action, actions, side_to_mention }
 import ./route { Step }
 import ./shops { Shop }
@@ -88,13 +88,11 @@ fn arrival(leg: Leg, landmark: Str, manner: Str) -> Text {
   "Walk on until the school is {place}{landmark}.{crossing}"
 }
 
-pub fn crossing_manner(step: Step, is_marked: Bool) -> Str {
-  if step.cue.feature is :crossing {
-    "there"
-  } else if is_marked {
-    "at the marked crossing"
-  } else {
-    "with care"
+pub fn crossing_manner(step: Step, marking: Marking) -> Str {
+  match marking {
+    :crossing => if step.cue.feature is :crossing { "there" } else { "at the marked crossing" }
+    :underpass => "by the underpass"
+    :unmarked => "with care"
   }
 }
 
@@ -104,6 +102,7 @@ fn place(feature: Feature, nth: Str) -> Text {
     :exit_door | :school_door => panic("a door has a sentence of its own")
     :main_road => "main road"
     :crossing => "{nth} marked crossing"
+    :underpass => "{nth} underpass"
     :bend => "bend"
     :street_end => "end of the street"
     :signal => "{nth} signal"
@@ -112,10 +111,10 @@ fn place(feature: Feature, nth: Str) -> Text {
   }
 }
 
-// `is_marked` says whether the step ends at a marked crossing.
-pub fn sentence(step: Step, is_marked: Bool) -> Text {
+// `marking` is that of the square where the step ends.
+pub fn sentence(step: Step, marking: Marking) -> Text {
   landmark: Text = if step.landmark is some(shop) { landmark_phrase(step.leg, shop) } else { "" }
-  manner = crossing_manner(step, is_marked)
+  manner = crossing_manner(step, marking)
   cue = step.cue
   if cue.feature is :school_door { return arrival(step.leg, landmark, manner) }
   then = action_phrase(actions(step.leg), manner)

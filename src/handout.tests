@@ -125,6 +125,43 @@ test "a gap of three squares keeps a lane in its middle" {
     == [("Day and evening", "Walk on until the school is on your left.")]
 }
 
+test "an underpass is fit for the evening, if it's lit" {
+  var town = town_of(["    :1", "    :", "====U====", "    :", "    :S"])
+  [lit] = read_cards(make(town, :english)) else panic("there's one card")
+  expect lit.hours == "Day and evening"
+  expect lit.directions.steps[1]
+    == "Go straight to the main road. Then cross the main road by the underpass, and go straight on."
+
+  page = make(town, :japanese).page.into_text()
+  expect page.contains("地下道で大通りを渡り") and not page.contains("横断歩道")
+
+  tools.draw(edit town, Point { x: 4, y: 2 }, :darken)
+  [dark] = read_cards(make(town, :english)) else panic("there's one card")
+  expect dark.hours == not_for_evening and dark.directions == lit.directions
+}
+
+test "neither a crossing nor an underpass is in the other's count" {
+  expect second_steps([" 1", "====#==U===", "       :", "       :S"]) == [
+    (
+      "Day and evening",
+      "Go straight to the next underpass. Then turn right, cross the main road by the underpass, and go straight on.",
+    ),
+  ]
+  expect second_steps([" 1", "====U==#===", "       :", "       :S"]) == [
+    (
+      "Day and evening",
+      "Go straight to the next marked crossing. Then turn right, cross the main road there, and go straight on.",
+    ),
+  ]
+}
+
+test "an underpass that's stamped on the lane in a gap is one under the main road" {
+  var town = town_of(["    :1", "    :", "====:====", "    :", "    :S"])
+  tools.stamp(edit town, Point { x: 4, y: 2 }, :underpass)
+  expect make(town, :english).page.text()
+    == make(town_of(["    :1", "    :", "====U====", "    :", "    :S"]), :english).page.text()
+}
+
 test "a way that's dark is for the daytime only, and the evening gets its own card" {
   [day, evening] = cards_of(make(town_of(["1::...::S", "  :   :", "  :::::"]), :english))
     else panic("there are two")

@@ -2,7 +2,7 @@
 import ./cues { Feature }
 import ./geometry { Side }
 import ./landmarks { Landmark }
-import ./legs { Leg }
+import ./legs { Leg, Marking }
 import ./maneuvers { Action, actions, side_to_mention }
 import ./route { Step }
 import ./shops { Shop }
@@ -77,8 +77,10 @@ fn arrival(leg: Leg, landmark: Str, manner: Str) -> Text {
   "まっすぐ進むと、{place}に教室があります。{landmark}{crossing}"
 }
 
-pub fn crossing_manner(is_marked: Bool) -> Str {
-  if is_marked { "横断歩道で" } else { "車に気をつけて" }
+pub table crossing_manner(marking: Marking) -> Str {
+  :crossing  => "横断歩道で"
+  :underpass => "地下道で"
+  :unmarked  => "車に気をつけて"
 }
 
 fn place(feature: Feature, nth: Str) -> Text {
@@ -86,6 +88,7 @@ fn place(feature: Feature, nth: Str) -> Text {
     :exit_door | :school_door => panic("a door has a sentence of its own")
     :main_road => "大通り"
     :crossing => "{nth}横断歩道"
+    :underpass => "{nth}地下道"
     :bend => "道なりの曲がり角"
     :street_end => "突き当たり"
     :signal => "{nth}信号"
@@ -94,10 +97,10 @@ fn place(feature: Feature, nth: Str) -> Text {
   }
 }
 
-// `is_marked` says whether the step ends at a marked crossing.
-pub fn sentence(step: Step, is_marked: Bool) -> Text {
+// `marking` is that of the square where the step ends.
+pub fn sentence(step: Step, marking: Marking) -> Text {
   landmark: Text = if step.landmark is some(shop) { landmark_sentence(step.leg, shop) } else { "" }
-  manner = crossing_manner(is_marked)
+  manner = crossing_manner(marking)
   cue = step.cue
   if cue.feature is :school_door { return arrival(step.leg, landmark, manner) }
   then = action_phrase(actions(step.leg), manner)

@@ -7,7 +7,7 @@
 import ./footing
 import ./geometry { Heading, Point, Side, Turn, turned }
 import ./rules
-import ./town { Square, Town }
+import ./town { Square, Street, Town }
 
 pub type Time = day | evening
 
@@ -67,10 +67,24 @@ pub fn Leg.arrives(self, town: Town) -> Bool {
   enters_school(town, @corner(), turned(@start.heading, @turn))
 }
 
-pub fn Leg.is_at_crossing(self, town: Town) -> Bool {
-  claim result == rules.ends_at_marked_crossing(town, self)
+// What a square has for getting to the far side of a main road.
+pub type Marking = unmarked | crossing | underpass
 
-  town.street_at(@corner()) is some(street) and street.has_crossing
+fn marking_of(street: Street) -> Marking {
+  if street.has_crossing {
+    :crossing
+  } else if street.has_underpass {
+    :underpass
+  } else {
+    :unmarked
+  }
+}
+
+// Returns the marking of the square where the leg ends.
+pub fn Leg.marking(self, town: Town) -> Marking {
+  claim result == rules.marking_at_end(town, self)
+
+  marking_of(town.street_at(@corner()) else return :unmarked)
 }
 
 pub fn Leg.is_lit(self, town: Town) -> Bool {
@@ -260,7 +274,8 @@ pub fn legs_from(town: Town, time: Time, start: Stance) -> List<Leg> {
     length += 1
     :street(street) = look(town, start, length, 0) else break
     if time is :evening and not street.is_lit { break }
-    legs.append(endings(town, start, length, may_cross: time is :day or street.has_crossing))
+    may_cross = time is :day or marking_of(street) is not :unmarked
+    legs.append(endings(town, start, length, may_cross))
 
     // To go on would be a crossing, which needs a direction of its own.
     if crossing_at(town, start, length, :straight, start.side) is not :nothing { break }

@@ -21,10 +21,9 @@ const bare_corner_effort = 5
 const counting_effort = 2
 
 fn walking_effort(town: Town, leg: Leg) -> Int {
-  each_road = if leg.is_at_crossing(town) {
-    marked_crossing_effort
-  } else {
-    unmarked_crossing_effort
+  each_road = match leg.marking(town) {
+    :crossing | :underpass => marked_crossing_effort
+    :unmarked => unmarked_crossing_effort
   }
 
   leg.length + leg.crossing.roads * each_road

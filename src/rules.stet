@@ -4,7 +4,7 @@ import ./cues { Cue, Feature }
 import ./footing { Roads }
 import ./geometry { Heading, Point, Side, Turn }
 import ./landmarks { Landmark }
-import ./legs { Leg, Stance, Time }
+import ./legs { Leg, Marking, Stance, Time }
 import ./maneuvers { Action }
 import ./pocket { Window }
 import ./route { Step }
@@ -64,7 +64,10 @@ pub spec fn is_walkable(square: Square, time: Time) -> Bool {
 
 spec fn is_main(square: Square) -> Bool { square is :street(street) and street.is_main }
 
-spec fn is_marked(square: Square) -> Bool { square is :street(street) and street.has_crossing }
+// An underpass is as good as a marked crossing.
+spec fn is_marked(square: Square) -> Bool {
+  square is :street(street) and (street.has_crossing or street.has_underpass)
+}
 
 // A main road's last square has main road at just one of its edges.
 spec fn is_last_square(sketch: Town, x: Int, y: Int) -> Bool {
@@ -144,7 +147,7 @@ pub spec fn names_its_crossing(town: Town, leg: Leg) -> Bool {
 }
 
 // The leg stays on streets, which are lit if it's evening. It crosses a main road only in its last
-// square, says so if it does, and in the evening does that only at a marked crossing.
+// square, says so if it does, and in the evening does that only at a crossing or an underpass.
 pub spec fn is_safe(town: Town, time: Time, leg: Leg) -> Bool {
   crosses = must_cross(town, leg.start, leg.length, leg.turn, leg.side_after)
 
@@ -158,13 +161,13 @@ pub spec fn is_safe(town: Town, time: Time, leg: Leg) -> Bool {
     and (time is :day or not crosses or is_marked(seen(town, leg.start, leg.length, 0)))
 }
 
-// The route uses only lit streets, and crosses main roads only at marked crossings.
+// The route uses only lit streets, and crosses main roads only at crossings and underpasses.
 pub spec fn is_fit_for_evening(town: Town, steps: [Step]) -> Bool {
   every step in steps { is_safe(town, :evening, step.leg) }
 }
 
 // What a parent fears, put without `must_cross`: in the evening, a child gets to the other side of
-// a main road where no crossing is marked.
+// a main road where there's no crossing or underpass.
 pub proof fn evening_walkers_cross_only_where_marked(town: Town, leg: Leg) {
   require is_safe(town, :evening, leg)
 
@@ -206,8 +209,12 @@ pub proof fn evening_walkers_slip_through_no_gap(sketch: Town, town: Town, leg: 
   claim is_marked(seen(sketch, leg.start, n, 0)) or n == leg.length and leg.turn is not :straight
 }
 
-pub spec fn ends_at_marked_crossing(town: Town, leg: Leg) -> Bool {
-  is_marked(seen(town, leg.start, leg.length, 0))
+pub spec fn marking_at_end(town: Town, leg: Leg) -> Marking {
+  match seen(town, leg.start, leg.length, 0) {
+    :street(Street { has_underpass: true, .. }) => :underpass
+    :street(Street { has_crossing: true, .. }) => :crossing
+    else => :unmarked
+  }
 }
 
 // The side that she has to be told to keep to, if she walks along a main road or turns to cross
@@ -246,6 +253,7 @@ pub spec fn shows(town: Town, from: Stance, n: Int, feature: Feature) -> Bool {
     }
     :main_road => is_main(here) and not is_main(behind)
     :crossing => here is :street(street) and street.has_crossing
+    :underpass => here is :street(street) and street.has_underpass
     :bend => ahead is not :street(_) and (left is :street(_)) != (right is :street(_))
     :street_end => ahead is not :street(_)
     :signal => here is :street(street) and street.has_signal
@@ -374,7 +382,8 @@ pub spec fn ends_somewhere_plain(town: Town, leg: Leg) -> Bool {
   (from, n) = (leg.start, leg.length)
   if ends_at_school(town, leg) { return leg.turn is not :back }
 
-  seen(town, from, n, 0) is :street(street) and (street.has_crossing or street.has_signal)
+  is_marked(seen(town, from, n, 0))
+    or seen(town, from, n, 0) is :street(street) and street.has_signal
     or seen(town, from, n, -1) is :street(_)
     or seen(town, from, n, 1) is :street(_)
     or seen(town, from, n + 1, 0) is not :street(_)

@@ -122,6 +122,7 @@ pub type Stamp = signal | crossing | underpass | shop(Kind) | exit | school
 spec fn may_stamp(chosen: Stamp, before: Square, after: Square) -> Bool {
   match (chosen, before) {
     (_, :block | :station) => true
+    (_, :street(_)) if after == before => true
     (:signal, :street(street)) => after is :street(now)
       and now == Street { ..street, has_signal: now.has_signal }
     (:crossing, :street(street)) => after is :street(now)

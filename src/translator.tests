@@ -13,6 +13,7 @@ const sides: Glossary = [("左", "left"), ("右", "right")]
 
 const manners: Glossary = [
   ("横断歩道で", "at the marked crossing"),
+  ("地下道で", "by the underpass"),
   ("車に気をつけて", "with care"),
 ]
 
@@ -40,6 +41,7 @@ const uncounted_places: Glossary = [
 const counted_places: Glossary = [
   ("、路地が大通りに変わる所", "place where the lane becomes a main road"),
   ("横断歩道", "marked crossing"),
+  ("地下道", "underpass"),
   ("信号", "signal"),
   ("角", "corner"),
 ]

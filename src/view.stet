@@ -153,7 +153,7 @@ fn name_dialog(edit app: App) {
 const help_text = """
   The arrows move the cursor. A pen (l, m, n, d, t or x) marks each square that you move over, until Space lifts it.
   A stamp marks one square. Signals (g), crossings (c) and underpasses (b) go on a street. Shops (s), exits (e) and the school (k) go beside one. Press e or k again to turn the door, and Enter to name a shop or an exit.
-  Evening routes keep to lit streets, and cross main roads only at crossings. The sketch is saved as you draw.
+  Evening routes keep to lit streets, and cross main roads only at crossings and underpasses. A lane at a main road's end counts as main road, for one square. The sketch is saved as you draw.
   """
 
 fn help_dialog(edit app: App) {

@@ -35,9 +35,15 @@ fn square(town: Town, at: Pair) -> Square {
 fn is_street(town: Town, at: Pair) -> Bool { square(town, at) is :street(_) }
 fn is_main(town: Town, at: Pair) -> Bool { square(town, at) is :street(street) and street.is_main }
 
-fn is_marked(town: Town, at: Pair) -> Bool {
+fn has_crossing(town: Town, at: Pair) -> Bool {
   square(town, at) is :street(street) and street.has_crossing
 }
+
+fn has_underpass(town: Town, at: Pair) -> Bool {
+  square(town, at) is :street(street) and street.has_underpass
+}
+
+fn is_marked(town: Town, at: Pair) -> Bool { has_crossing(town, at) or has_underpass(town, at) }
 
 fn is_lit(town: Town, at: Pair) -> Bool { square(town, at) is :street(street) and street.is_lit }
 
@@ -164,7 +170,8 @@ fn Walker.sees(self, thing: Str) -> Bool {
     "place where the lane becomes a main road" => {
       is_main(@town, @at) and is_street(@town, behind) and not is_main(@town, behind)
     }
-    "marked crossing" => is_marked(@town, @at)
+    "marked crossing" => has_crossing(@town, @at)
+    "underpass" => has_underpass(@town, @at)
     "signal" => square(@town, @at) is :street(street) and street.has_signal
     "bend" => not is_open_ahead or @is_at_bend_of_main_road()
     "end of the street" => not is_open_ahead
@@ -233,15 +240,20 @@ fn Walker.find_shop(self, phrase: Str, turn_side: Str) {
     == [place]
 }
 
+// What she's told to cross by is what's there.
+fn Walker.expect_to_find(self, phrase: Str) {
+  expect phrase.ends_with("with care") != is_marked(@town, @at)
+  expect phrase.ends_with("by the underpass") == has_underpass(@town, @at)
+  expect (phrase.ends_with("at the marked crossing") or phrase.ends_with("there"))
+    == has_crossing(@town, @at)
+}
+
 fn Walker.take_actions(edit self, phrase: Str) {
   for action in phrase.replace(", and ", ", ").split_text(", ") {
     if action.strip_prefix("turn ") is some(side) {
       @facing = toward(@facing, side)
     } else if action.starts_with("cross ") {
-      if action.starts_with("cross the main") {
-        expect action.ends_with("with care") != is_marked(@town, @at)
-      }
-
+      if action.starts_with("cross the main") { @expect_to_find(action) }
       @cross()
     } else {
       expect action == "go straight on"
@@ -280,6 +292,7 @@ fn Walker.follow(edit self, line: Str) {
   } else if goal.strip_prefix("Walk on until the school is ") is some(place) {
     @walk_to("school")
     if landmark is some(phrase) { @find_shop(phrase, place.trim_prefix("on your ")) }
+    if second is some(crossing) { @expect_to_find(crossing.trim_suffix(" to reach it")) }
     @enter_school(place, crosses: second is not none)
   } else {
     expect goal.starts_with("Leave by ")
@@ -392,6 +405,8 @@ test "the random towns call for every kind of direction" {
     "second corner on your right",
     "second signal",
     "second marked crossing",
+    "second underpass",
+    "by the underpass to reach it",
     "is just outside",
     "the bend",
     "end of the street",

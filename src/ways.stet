@@ -26,7 +26,7 @@ fn is_fit_for_evening(town: Town, steps: [Step]) -> Bool {
 
   steps.all(
     step => step.leg.is_lit(town)
-      and (step.leg.crossing is :nothing or step.leg.is_at_crossing(town))
+      and (step.leg.crossing is :nothing or step.leg.marking(town) is not :unmarked)
   )
 }
 
