@@ -4,6 +4,7 @@ import sockets { FakeSignals }
 import system { FakeDisk, FakeEnv, FakeLog, FakeStdin, FakeStdout }
 import tasks
 import unix { FakeTerminal }
+import ./pictures { town_of }
 
 with Env = FakeEnv { vars: Map(), arguments: ["way.json"] },
   Fs, Disk, FileInfo, FileControl = FakeDisk.new(),
@@ -123,6 +124,36 @@ test "the handout never overwrites the sketch, even a new one" {
   Stdin.after(2s, "q")
   expect main() == 0 and Stdout.out.contains("would overwrite the sketch")
   expect saved_squares() == 4
+}
+
+// Presses p on a new sketch, with b.json as the handout's file.
+fn print_to_b_json() {
+  run_as_written()
+  Env.arguments = ["a.json", "--handout", "b.json"]
+  Stdin.after(1s, short_way + "p")
+  Stdin.after(2s, "q")
+  expect main() == 0
+}
+
+const other_sketch = `{"squares":[{"x":0,"y":0,"holds":"station"}]}`
+
+test "the handout doesn't replace another sketch, a damaged one or a shopping list" {
+  held = each(other_sketch, `{"squares":[{"x":0,`, "eggs\nmilk\n")
+  Fs.files["b.json"] = copy held.bytes
+  print_to_b_json()
+  expect Fs.files["b.json"] == held
+  expect Stdout.out.contains("won't replace b.json") and not Stdout.out.contains("Wrote")
+}
+
+test "it's written where the file is missing, is empty or holds a handout" {
+  match each("missing", "empty", "handout") {
+    "empty" => Fs.files["b.json"] = []
+    "handout" => io.save("b.json", handout.make(town_of(["1:S"]), :japanese).page.text())
+    else => {}
+  }
+
+  print_to_b_json()
+  expect Stdout.out.contains("Wrote b.json") and io.read_text("b.json").contains("<h2>Exit 1</h2>")
 }
 
 test "a handout that can't be written is reported" {
