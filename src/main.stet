@@ -12,6 +12,9 @@ import ./handout
 import ./sketch_file { SketchFile }
 import ./view
 
+// No file is written blindly. Each write is an update, which first sees what the file holds.
+claim never uses files except [files.read, io.update]
+
 // Sketches the streets between a station and a school, and keeps the sketch in the file SKETCH.
 data Options {
   sketch: cli.File,

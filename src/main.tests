@@ -156,6 +156,38 @@ test "it's written where the file is missing, is empty or holds a handout" {
   expect Stdout.out.contains("Wrote b.json") and io.read_text("b.json").contains("<h2>Exit 1</h2>")
 }
 
+test "whatever a file holds, it's kept unless it's empty or begins as a handout does" (
+  start: u8,
+  rest: List<u8>,
+) {
+  starts = ["", "<", "<!doctype html", "<!doctype html>", "<!DOCTYPE html>", " <!doctype html>"]
+  held = concat([starts[start % starts.size], rest])
+  Fs.files["b.json"] = held
+  print_to_b_json()
+  is_kept = not (held.is_empty() or held.starts_with("<!doctype html>"))
+  expect (Fs.files["b.json"] == held) == is_kept and Stdout.out.contains("Wrote") != is_kept
+}
+
+test "a sketch that a second window saves at the same moment isn't replaced" {
+  var town = town_of(["1::S"])
+  io.save("a.json", sketch_file.encode(town))
+  var state = State { app: App.new(town), file: SketchFile.open("a.json"), handout_path: "b.json" }
+  second = SketchFile.open("b.json")
+  saves = simulate(() => tasks.map([true, false], is_printing => {
+    if is_printing {
+      var own = copy state
+      _ = write_handout(edit own) catch _ { "" }
+      return false
+    }
+
+    var own = copy second
+    own.save(town) catch _ { return false }
+    true
+  }))
+
+  if saves.has(true) { expect SketchFile.open("b.json").saved == town }
+}
+
 test "a handout that can't be written is reported" {
   run_as_written()
   Env.arguments = ["way.json", "--handout", "missing/cards.html"]
