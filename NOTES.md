@@ -15,7 +15,8 @@
 5. Nobody is told to look for a shop that's hidden behind a block.
 6. The pocket map shows the whole of the route that the directions describe, and every shop they
    name.
-7. The sketch is drawn once: nothing that was saved is lost or overwritten by mistake.
+7. The sketch is drawn once: nothing that was saved is lost or overwritten by mistake. Writing a
+   handout never destroys a sketch, whether it's the open one or another.
 8. A card says "Daytime only" only if its route takes a dark street, or crosses a main road where
    there's no crossing or underpass. A card that may be used in the evening never does either.
 
@@ -76,7 +77,8 @@
 - An exit gets two cards if its day route isn't fit and another route is. With no fit route, its
   card says not to use it in the evening. With no route at all it gets no card, and the screen says
   so.
-- The handout is only written when `p` is pressed. It replaces the last one, but never the sketch.
+- The handout is only written when `p` is pressed. It replaces a file only if that's empty or begins
+  `<!doctype html>`, and isn't the open sketch's. Otherwise it leaves the file alone, and says so.
   It's written even while the screen says NOT SAVED, unless the sketch has no file at all yet.
 - Undo takes back one square or stamp at a time, as far as the start of this run.
 - A file that isn't a valid sketch is refused and left alone. If something else changes the file

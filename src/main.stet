@@ -4,6 +4,7 @@
 // saved in SKETCH as it changes.
 import cli
 import io
+import markup
 import screen_io { ScreenIo }
 import terminal
 import extra/term_ui as ui
@@ -38,6 +39,19 @@ fn autosave(edit state: State) {
   state.file.save(state.app.town) catch e { state.app.save_error = "{e}" }
 }
 
+data NotAHandout {}
+
+// It takes turns with the saves of any other window, so a sketch can't arrive after the check.
+fn save_handout(path: Path, page: Html) {
+  io.update(path, wait: 2s, contents => {
+    if contents is some(held) and not held.is_empty() and not held.starts_with("<!doctype html>") {
+      fail NotAHandout {}
+    }
+
+    copy page.text().bytes
+  })
+}
+
 // Returns what to tell the receptionist.
 fn write_handout(edit state: State) -> Text {
   made = handout.make(state.app.town, state.app.language)
@@ -51,7 +65,10 @@ fn write_handout(edit state: State) -> Text {
     return "The handout would overwrite the sketch. Choose another file with --handout."
   }
 
-  io.save(state.handout_path, made.page.text())
+  save_handout(state.handout_path, made.page) catch NotAHandout {} {
+    return "The handout won't replace {state.handout_path.display()}, which holds something else. Choose another file with --handout."
+  }
+
   "Wrote {state.handout_path.display()}: {made.summary()}"
 }
 

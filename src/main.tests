@@ -112,9 +112,9 @@ test "p writes the handout, in the language on the screen" {
 
 test "an earlier handout is kept if there's nothing to print" {
   run_as_written()
-  Fs.files["handout.html"] = copy "earlier".bytes
+  Fs.files["handout.html"] = copy "<!doctype html>earlier".bytes
   Stdin.after(1s, "epq")
-  expect main() == 0 and Fs.files["handout.html"] == "earlier"
+  expect main() == 0 and Fs.files["handout.html"] == "<!doctype html>earlier"
 }
 
 test "the handout never overwrites the sketch, even a new one" {
