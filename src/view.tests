@@ -111,6 +111,12 @@ test "a shop is stamped from the menu, and named" {
   expect app.town.at(app.cursor) == :shop(Shop { kind: :bakery, name: "キムラヤ" })
 }
 
+test "a pasted name loses its tabs and control characters" {
+  var app = App.new(Town.new())
+  _ = press(edit app, each("e", "sb") + "\r\x1b[200~East\t\x07Exit\x1b[201~\r")
+  expect tools.name_at(app.town, app.cursor) == "East Exit"
+}
+
 test "typing a name doesn't draw, and Esc drops it" {
   var app = App.new(Town.new())
   _ = press(edit app, "sb\rxlq→\x1b")
