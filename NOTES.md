@@ -30,6 +30,9 @@
 - An exit and the school each have one door. A door that faces no street turns to a street that's
   drawn beside it.
 - A new exit takes the lowest free number. A name replaces the number on the handout.
+- When a name is entered, each run of spaces, tabs and control characters becomes one space, with
+  none at either end. That includes full-width spaces, and marks that change the direction of text.
+  A name that's already in a file stays as it is until it's entered again.
 - Street pens don't overwrite shops, exits or the school, and a lane that's drawn over a main road
   leaves it a main road.
 - A lane's square that counts as main road (see README.md) keeps its own lighting and stamps.

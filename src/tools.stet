@@ -183,8 +183,14 @@ pub fn name_at(town: Town, point: Point) -> Text? {
   }
 }
 
+// Each run of spaces, tabs and control characters becomes one space, with none at either end.
+pub fn tidy_name(typed: Str) -> Text {
+  parts = unicode.split_where(typed, c => c.is_space() or c.is_unsafe_to_print())
+  parts.filter(part => not part.is_empty()).join(" ")
+}
+
 pub fn rename(edit town: Town, point: Point, typed: Str) {
-  name = unicode.trim(typed)
+  name = tidy_name(typed)
   match town.at(point) {
     :shop(shop) => town.put(point, :shop(Shop { ..shop, name }))
     :exit(exit) => town.put(point, :exit(Exit { ..exit, name }))
