@@ -188,6 +188,27 @@ test "a sketch that a second window saves at the same moment isn't replaced" {
   if saves.has(true) { expect SketchFile.open("b.json").saved == town }
 }
 
+test "p writes nothing while two exits have one heading, and the sketch can still be mended" {
+  run_as_written()
+  io.save("way.json", sketch_file.encode(town_of(["1:::2", "  S"])))
+  Fs.files["handout.html"] = copy "<!doctype html>earlier".bytes
+
+  // The cursor starts on the school.
+  (to_first, to_second) = ("\x1b[A\x1b[D\x1b[D", "\x1b[C".repeat(4))
+  Stdin.after(1s, "{to_first}\r\x1b[200~East\t\x07Exit\x1b[201~\r{to_second}\rEast Exit\r")
+  Stdin.after(2s, "p")
+  Stdin.after(3s, "q")
+  expect main() == 0 and Fs.files["handout.html"] == "<!doctype html>earlier"
+  expect Stdout.out.contains(`"East Exit"`) and Stdout.out.contains("rename one")
+  expect SketchFile.open("way.json").saved.exits().all(((_, exit)) => exit.name == "East Exit")
+
+  Stdin.after(1s, "{to_first}{to_second}\r\x15West Exit\rp")
+  Stdin.after(2s, "q")
+  expect main() == 0
+  page = io.read_text("handout.html")
+  expect page.contains("<h2>East Exit</h2>") and page.contains("<h2>West Exit</h2>")
+}
+
 test "a handout that can't be written is reported" {
   run_as_written()
   Env.arguments = ["way.json", "--handout", "missing/cards.html"]
