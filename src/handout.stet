@@ -61,6 +61,19 @@ fn cards_for(town: Town, at: Point, exit: Exit) -> List<Card> {
   }
 }
 
+fn heading(exit: Exit, language: Language) -> Text {
+  if language is :english { english.exit_name(exit) } else { japanese.exit_name(exit) }
+}
+
+// Cards from different exits never share a heading.
+spec fn have_own_headings(cards: [Card], language: Language) -> Bool {
+  every card in cards {
+    every other in cards {
+      card.exit == other.exit or heading(card.exit, language) != heading(other.exit, language)
+    }
+  }
+}
+
 pub data Handout {
   page: Html,
   card_count: Size,
@@ -83,8 +96,16 @@ pub fn make(sketch: Town, language: Language) -> Handout {
     cards.append(own)
   }
 
+  page = page_html(town, cards, language)
+  Handout { page, card_count: cards.size, without_way, without_evening }
+}
+
+fn page_html(town: Town, cards: [Card], language: Language) -> Html {
+  proved require every card in cards { has_right_hours(town, card) }
+  proved require have_own_headings(cards, language)
+
   sections = cards.map(card => card_html(town, card, language))
-  page: Html = """
+  """
     <!doctype html>
     <html lang='{Phrase.language_code.text(language)}'>
     <meta charset='utf-8'>
@@ -94,7 +115,6 @@ pub fn make(sketch: Town, language: Language) -> Handout {
     </html>
 
     """
-  Handout { page, card_count: cards.size, without_way, without_evening }
 }
 
 fn legend(card: Card, map: PocketMap, is_evening: Bool, language: Language) -> List<Html> {
@@ -123,17 +143,11 @@ fn card_html(town: Town, card: Card, language: Language) -> Html {
   proved require has_right_hours(town, card)
 
   is_evening = card.hours is :evening | :any_time
-  exit_name = if language is :english {
-    english.exit_name(card.exit)
-  } else {
-    japanese.exit_name(card.exit)
-  }
-
   map = pocket_svg.draw(town, card.exit, card.steps, is_evening)
   written = directions.write(town, card.exit, card.steps, language)
   """
     <section>
-    <h2>{exit_name}</h2>
+    <h2>{heading(card.exit, language)}</h2>
     <p class='hours'>{card.hours.text(language)}</p>
     {map.svg}
     <ul>{legend(card, map, is_evening, language)}</ul>
