@@ -1,8 +1,8 @@
 # Notes
 
 ## Open questions
-1. **May two exits have the same name?** Today they may, and their cards then have the same heading
-   and different directions. The alternative is to refuse the second name.
+1. **Are "East Exit" and "EAST EXIT" the same heading?** Today they aren't, so both get cards. The
+   alternative is to ignore case, as is done for shops' names.
 
 ## Rules that must always hold
 1. Left and right are the walker's own, whichever way she's heading on the map.
@@ -19,6 +19,7 @@
    handout never destroys a sketch, whether it's the open one or another.
 8. A card says "Daytime only" only if its route takes a dark street, or crosses a main road where
    there's no crossing or underpass. A card that may be used in the evening never does either.
+9. Cards from different exits never share a heading.
 
 ## Other rules
 - The sheet is 100 squares each way, with north at the top. It has no scale, so directions give no
@@ -83,6 +84,10 @@
 - The handout is only written when `p` is pressed. It replaces a file only if that's empty or begins
   `<!doctype html>`, and isn't the open sketch's. Otherwise it leaves the file alone, and says so.
   It's written even while the screen says NOT SAVED, unless the sketch has no file at all yet.
+- While two exits would get cards with the same heading, in the language that's shown, `p` writes
+  nothing. It gives the heading, and asks for one to be renamed. Such a sketch still opens, and can
+  be edited. Headings are the same if they differ only in runs of spaces, in characters that can't
+  be seen, or in the width of their letters, as ２番出口 and 2番出口 do.
 - Undo takes back one square or stamp at a time, as far as the start of this run.
 - A file that isn't a valid sketch is refused and left alone. If something else changes the file
   while it's open, it isn't overwritten, and the screen says NOT SAVED. A sketch that still can't be

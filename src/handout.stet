@@ -1,5 +1,6 @@
 // The page to print. It has cards to cut out, each with a pocket map and its directions.
 import markup
+import unicode
 import ./directions { Language }
 import ./english
 import ./geometry { Point }
@@ -7,6 +8,7 @@ import ./japanese
 import ./pocket_svg { PocketMap, underpass_mark }
 import ./route { Step }
 import ./rules
+import ./tools { tidy_name }
 import ./town { Exit, Town }
 import ./ways
 
@@ -74,6 +76,31 @@ spec fn have_own_headings(cards: [Card], language: Language) -> Bool {
   }
 }
 
+// Headings print alike if they differ only in their runs of spaces, in characters that can't be
+// seen, or in the width of their letters.
+fn as_read(text: Str) -> Text {
+  seen = unicode.split_where(text, c => unicode.is_default_ignorable(c)).join("")
+  tidy_name(unicode.nfkc(seen))
+}
+
+pub data SharedHeading { heading: Text }
+
+fn refuse_shared_heading(cards: [Card], language: Language) {
+  claim if succeeds { have_own_headings(cards, language) }
+
+  var owners = Map<Text, Exit>()
+  for i, card in cards {
+    invariant every earlier in cards[..i] {
+      owners.get(as_read(heading(earlier.exit, language))) == earlier.exit
+    }
+
+    text = heading(card.exit, language)
+    if owners.get_or_insert(as_read(text), card.exit) != card.exit {
+      fail SharedHeading { heading: tidy_name(text) }
+    }
+  }
+}
+
 pub data Handout {
   page: Html,
   card_count: Size,
@@ -96,6 +123,7 @@ pub fn make(sketch: Town, language: Language) -> Handout {
     cards.append(own)
   }
 
+  refuse_shared_heading(cards, language)
   page = page_html(town, cards, language)
   Handout { page, card_count: cards.size, without_way, without_evening }
 }

@@ -198,6 +198,43 @@ test "names are shown as they were typed, in the legend and the directions" {
     and page.contains("パン屋「&lt;A&amp;B&gt;」を過ぎて")
 }
 
+// The names are put in as a file could hold them, untidied.
+fn with_exit_names(rows: [Str], names: [Str]) -> Town {
+  var town = town_of(rows)
+  for i, (at, exit) in town.exits() { town.put(at, :exit(Exit { ..exit, name: names[i] })) }
+  town
+}
+
+test "a name can clash with another exit's number, in just one language" {
+  town = with_exit_names(["1:::2", "  S"], ["Exit 2", ""])
+  expect make(town, :english) fails SharedHeading { heading: "Exit 2" }
+  expect make(town, :japanese).card_count == 2
+
+  other = with_exit_names(["1:::2", "  S"], [each("2番出口", "２番出口"), ""])
+  expect make(other, :japanese) fails SharedHeading { heading: "2番出口" }
+  expect make(other, :english).card_count == 2
+}
+
+test "so do names from an older file that print alike" {
+  name = each("East  Exit", "East\t\x07Exit", " East Exit", "East\u{200b} Exit")
+  expect make(
+    with_exit_names(["1:::2", "  S"], [name, "East Exit"]),
+    each(Language.all),
+  ) fails SharedHeading { heading: "East Exit" }
+}
+
+test "a handout is refused just when two exits that get cards have one name" {
+  // Exit 1 gets two cards, and Exit 4 none.
+  rows = ["1::...::S  4", "  :   :", " 2:::::3"]
+  names = List.filled_by(4, _ => each("East", "West", "North"))
+  town = with_exit_names(rows, names)
+  if Set.of(names[..3].map(name => copy name)).size == 3 {
+    expect read_cards(make(town, :english)).map(card => card.exit_name)[..2] == [names[0], names[0]]
+  } else {
+    expect make(town, :english) fails SharedHeading { .. }
+  }
+}
+
 const headings: Map<Text, Text> = Map.of_pairs([
   ("昼・夜共通", "Day and evening"),
   (

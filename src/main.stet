@@ -54,7 +54,10 @@ fn save_handout(path: Path, page: Html) {
 
 // Returns what to tell the receptionist.
 fn write_handout(edit state: State) -> Text {
-  made = handout.make(state.app.town, state.app.language)
+  made = handout.make(state.app.town, state.app.language) catch shared {
+    return "Two exits would have the heading \"{shared.heading}\". Please rename one."
+  }
+
   if made.card_count == 0 {
     return "There's nothing to print until some exit has a way to the school."
   }
