@@ -22,8 +22,10 @@ def holds(x, y):
     if x % 2 and y % 2:
         # Shops of one kind with different names are the slowest to tell apart.
         return {"shop": {"kind": "bakery", "name": f"パン{x}-{y}"}}
-    is_main = x % 20 == 10 or y % 20 == 10
-    return {"street": {"is_main": is_main, "is_lit": True, "has_crossing": is_main and (x + y) % 8 == 0}}
+    # Each main road has gaps, which close.
+    is_main = (x % 20 == 10 or y % 20 == 10) and not (x % 20 == 4 or y % 20 == 4)
+    marking = {0: "has_crossing", 8: "has_underpass"}.get((x + y) % 16)
+    return {"street": {"is_main": is_main, "is_lit": True, **({marking: True} if is_main and marking else {})}}
 
 
 squares = [{"x": x, "y": y, "holds": holds(x, y)} for y in range(SIZE) for x in range(SIZE)]
@@ -35,5 +37,5 @@ print(f"opened, edited and printed in {time.monotonic() - started:.1f} s")
 
 page = Path("cards.html").read_text()
 assert "<h2>Exit 1</h2>" in page and "<h2>Exit 2</h2>" in page
-assert "Please don" not in page
+assert "Please don" not in page and "by the underpass" in page
 assert Path("full.json").read_text().count('"has_signal":true') == 1
