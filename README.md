@@ -2,16 +2,16 @@
 
 Sketch the streets between a station and a school once. For each exit, the program picks a route
 with few turns and clear landmarks, writes directions to read over the phone, in English or
-Japanese, and makes a handout of pocket maps. Evening routes keep to lit streets and marked
-crossings. An exit whose day route does that too gets one card, for day and evening.
+Japanese, and makes a handout of pocket maps. Evening routes keep to lit streets, marked
+crossings and underpasses. An exit whose day route does that too gets one card, for day and evening.
 
     stet build
     cp examples/neighborhood.json tmp/way.json
     tmp/main tmp/way.json --handout tmp/handout.html
 
 Name a file that doesn't exist yet to start from a blank sheet. The sketch is saved as you draw. The
-handout goes to handout.html unless you name another file. Open it in a browser to print it, and cut
-out the cards.
+handout goes to handout.html unless you name another file, and replaces only an empty file or an
+earlier handout. Open it in a browser to print it, and cut out the cards.
 
 ```
     ::    ..     4S<          Leave by East Exit, and stand with it behind you.
@@ -55,6 +55,8 @@ longer gap keeps a lane in its middle**, and an evening route may go through it 
 junction, a bend or a single square of main road isn't a last square, so a gap beside one closes
 only from its other side.
 
+A gap is never an underpass. Stamp a real one with `b`.
+
 ## What's proved
 
 These hold for every sketch. The rules that they use are in src/rules.stet and src/footing.stet, and
@@ -63,8 +65,8 @@ program never panics or hangs.
 
 **Routes**
 - A route runs unbroken along streets, from its exit to the school's door.
-- An evening route uses only lit streets, and crosses main roads only at marked crossings. That
-  takes account of which pavement the walker is on.
+- An evening route uses only lit streets, and crosses main roads only at marked crossings and
+  underpasses. That takes account of which pavement the walker is on.
 - Every card, and the route on the screen, is worked out with gaps closed by the rule above, and
   nothing else changed. "Main road" here means what's main road by that rule.
 - If there's a way from an exit, by day or in the evening, then a route is found for that time, and
@@ -72,28 +74,32 @@ program never panics or hangs.
   changes pavements on the straight only by crossing a main road, and it crosses only at a spot that
   can be described.
 - A card is marked as daytime only if, and only if, its route takes a dark street or crosses a main
-  road where no crossing is marked.
+  road where there's no crossing or underpass.
+- Cards from different exits never share a heading. That's checked before each handout is made, and
+  it's proved that the check lets no such pair through.
 
 **Directions.** These stop short of the finished sentence, except where words are quoted.
 - Each step's left or right is the walker's own.
-- A walker who counts the corners, signals or crossings that a step names reaches its count just
-  where the step ends. She's told if the first of them is just outside the exit.
+- A walker who counts the corners, signals, crossings or underpasses that a step names reaches its
+  count just where the step ends. She's told if the first of them is just outside the exit.
 - "The main road", "the bend", a street's end or a door is the first that she comes to. A main road
   counts even if she's walking along it or only passes its mouth, and so does a bend in it.
 - Each step that goes along a main road, or turns to cross one, has its side given at the end of the
   line before. It's the side on which the route was proved safe.
 - A walker can act out a step's turns and crossings in the order given. She has a main road in front
   of her each time that she's to cross, crosses no other, and ends on the next step's side.
-- The phrase that's chosen for a crossing is "with care" or 車に気をつけて just where none is marked,
-  and so never on an evening route.
+- The phrase that's chosen for crossing a main road is "by the underpass" or 地下道で just at an
+  underpass, and speaks of a marked crossing just where there is one. It's "with care" or
+  車に気をつけて where there's neither, and so never on an evening route.
 - A landmark is a shop that touches the square where its step ends, on the side that the step gives,
   with no block in between.
 
 **The map and the sketch**
 - The area that's cropped for the pocket map has the whole route and every square that touches it.
 - No pen but the eraser removes or renames a shop, an exit or the school, or takes away a street, a
-  main road, a signal or a crossing. A stamp replaces only a block or the station, or changes a
-  thing of its own kind. There's never more than one school, and no two exits share a number.
+  main road, a signal, a crossing or an underpass. A stamp replaces only a block or the station, or
+  changes a thing of its own kind, except that a crossing and an underpass replace each other.
+  There's never more than one school, and no two exits share a number.
 
 ## What's only tested
 
@@ -105,20 +111,23 @@ program never panics or hangs.
 - That the route is the easiest by the weights in NOTES.md, against a plain search, and that its
   landmarks can't be mistaken for other shops on the way.
 - Putting each exit's cards on the page, with their headings and legends. The model walker follows
-  each printed card, and has to meet a dark street or an unmarked crossing just when it says
-  "Daytime only".
+  each printed card, through a town whose gaps she has closed for herself, and has to meet a dark
+  street or an unmarked crossing just when it says "Daytime only".
+- That a handout is refused only when two exits' headings are the same, and that headings which
+  merely print alike count as the same.
 - That an exit gets two cards only where the evening route is harder than the day's, and that the
   screen shows the same route as the card.
 - Drawing the pocket map. Tests read the SVG back, and compare its streets, line, arrows, stripes,
-  signals, shops and numbers with the sketch and the directions. On short and long routes they
-  check that no symbol hides a label, or a signal or crossing on the way, and that no building hides
-  a corner. No test uses a browser, or judges what's legible in print.
+  signals, underpasses, shops and numbers with the sketch and the directions. On short and long
+  routes they check that no symbol hides a label, or a signal or underpass on the way, that no label
+  hides a crossing on the way, and that no building hides a corner. No test uses a browser, or
+  judges what's legible in print.
 - That the pens and stamps draw what they should. The screen, the keys, naming and undo.
-- Saving, including on a failing disk and from a second window.
+- Saving, including on a failing disk and from a second window, and which files a handout replaces.
 
 ## What's checked as it runs
 
 - A sketch file is refused if it has a square twice or off the sheet, a second school, two exits
-  with one number or a street that's too wide.
-- A save first checks that nothing else has changed the file, and the handout that it isn't about to
-  overwrite the sketch.
+  with one number, a street that's too wide or a crossing and an underpass in one square.
+- A save first checks that nothing else has changed the file. The handout checks that its file isn't
+  the open sketch's, and is missing, is empty or begins `<!doctype html>`.
