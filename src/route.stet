@@ -130,6 +130,8 @@ pub fn find(
   var best = Map<Stance, Approach>(), queue = Heap<Waiting>()
   for i, side in Side.all {
     invariant misses_nothing(town, time, best, queue)
+
+    // She may set off from the exit on either side, so both are explored.
     invariant every tried in Side.all[..i] {
       is_explored(town, time, best, Stance { at: exit, heading: faces, side: tried })
     }
