@@ -1,14 +1,13 @@
 # Notes
 
 ## Open questions
-1. **Are "East Exit" and "EAST EXIT" the same heading?** Today they aren't, so both get cards. The
-   alternative is to ignore case, as is done for shops' names.
+None.
 
 ## Rules that must always hold
 1. Left and right are the walker's own, whichever way she's heading on the map.
 2. If she's told "the second corner" or "the third signal" and counts them, she stops at the right
    place.
-3. An evening route never takes a child down a dark street.
+3. An evening route never takes a child down a dark street. Every way home is an evening route.
 4. An evening route takes a child to the far side of a main road only at a marked crossing or an
    underpass, even if the route runs along that road for a while first. The card never calls one
    the other.
@@ -19,7 +18,10 @@
    handout never destroys a sketch, whether it's the open one or another.
 8. A card says "Daytime only" only if its route takes a dark street, or crosses a main road where
    there's no crossing or underpass. A card that may be used in the evening never does either.
-9. Cards from different exits never share a heading.
+9. Cards from different exits never share a heading. That includes home cards.
+10. A child who follows a home card from the school's door goes in at the very exit that it names.
+11. Nobody is told to use another exit unless the handout has cards for using it in the evening, both
+    there and home.
 
 ## Other rules
 - The sheet is 100 squares each way, with north at the top. It has no scale, so directions give no
@@ -58,8 +60,8 @@
 - A count of corners takes only those on the side that it names, so it always says "on your left" or
   "on your right".
 - A count leaves out the place where the walker stands. The first step is the exception: if a
-  corner, a signal, a crossing or an underpass just outside the exit is in the count, the step
-  begins by saying so.
+  corner, a signal, a crossing or an underpass just outside the door that she leaves by is in the
+  count, the step begins by saying so.
 - A step says "the main road" only if the walker is on no other on the way, and passes the mouth of
   none. It says "the bend" only if her main road doesn't bend first. Otherwise it names something
   else there, and is weighed as that. The last resort is "where the lane becomes a main road".
@@ -81,13 +83,24 @@
 - An exit gets two cards if its day route isn't fit and another route is. With no fit route, its
   card says not to use it in the evening. With no route at all it gets no card, and the screen says
   so.
+- The way home is the easiest evening route from the school's door in at one exit's door, past any
+  others. It needn't be the way there reversed. Its card follows the exit's other cards, is marked
+  "Day and evening", and has the exit's badge and name in its legend, after the school.
+- An exit with no safe way home gets no home card. `p` lists it under "No way home to" if it has any
+  other card.
+- An exit's substitute is the nearest other exit that has both an evening route to the school and a
+  way home. Nearest is by squares across plus down, and a tie goes to the lowest number. It's named
+  on a card that says not to use its exit in the evening, and on the screen, always in English,
+  where an evening way or a way home is missing for safety's sake. It isn't named where a door is
+  blocked or no streets connect.
+- `h` keeps the exit that's shown, and the way to the school comes back at the time that it had.
 - The handout is only written when `p` is pressed. It replaces a file only if that's empty or begins
   `<!doctype html>`, and isn't the open sketch's. Otherwise it leaves the file alone, and says so.
   It's written even while the screen says NOT SAVED, unless the sketch has no file at all yet.
 - While two exits would get cards with the same heading, in the language that's shown, `p` writes
   nothing. It gives the heading, and asks for one to be renamed. Such a sketch still opens, and can
-  be edited. Headings are the same if they differ only in runs of spaces, in characters that can't
-  be seen, or in the width of their letters, as ２番出口 and 2番出口 do.
+  be edited. Headings are the same if they differ only in case, in runs of spaces, in characters
+  that can't be seen, or in the width of their letters, as ２番出口 and 2番出口 do.
 - Undo takes back one square or stamp at a time, as far as the start of this run.
 - A file that isn't a valid sketch is refused and left alone. If something else changes the file
   while it's open, it isn't overwritten, and the screen says NOT SAVED. A sketch that still can't be
