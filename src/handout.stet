@@ -76,11 +76,11 @@ spec fn have_own_headings(cards: [Card], language: Language) -> Bool {
   }
 }
 
-// Headings print alike if they differ only in their runs of spaces, in characters that can't be
-// seen, or in the width of their letters.
+// Headings read alike if they differ only in case, in their runs of spaces, in characters that
+// can't be seen, or in the width of their letters.
 fn as_read(text: Str) -> Text {
   seen = unicode.split_where(text, c => unicode.is_default_ignorable(c)).join("")
-  tidy_name(unicode.nfkc(seen))
+  unicode.name_key(tidy_name(unicode.nfkc(seen)))
 }
 
 pub data SharedHeading { heading: Text }

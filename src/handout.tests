@@ -223,6 +223,13 @@ test "so do names from an older file that print alike" {
   ) fails SharedHeading { heading: "East Exit" }
 }
 
+test "so do names that differ only in case" {
+  (first, second) =
+    each(("East Exit", "EAST EXIT"), ("ａ３", "A3"), ("Café", "CAFÉ"), ("Straße", "STRASSE"))
+  town = with_exit_names(["1:::2", "  S"], [first, second])
+  expect make(town, each(Language.all)) fails SharedHeading { .. }
+}
+
 test "a handout is refused just when two exits that get cards have one name" {
   // Exit 1 gets two cards, and Exit 4 none.
   rows = ["1::...::S  4", "  :   :", " 2:::::3"]
