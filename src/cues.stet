@@ -1,13 +1,13 @@
 // How a walker knows that a leg has ended: she counts corners, signals or some other feature.
 import ./geometry { Side, Turn, turned }
-import ./legs { Leg, Stance, enters_school, is_open, look }
+import ./legs { Leg, Stance, enters_goal, is_open, look }
 import ./rules
 import ./town { Town }
 
 // Something that a walker notices in a square that she enters.
 pub type Feature =
-  | exit_door
-  | school_door
+  | start_door
+  | goal_door
   | main_road  // She comes to one from something else.
   | crossing
   | underpass
@@ -26,9 +26,9 @@ fn shows(town: Town, from: Stance, n: Int, feature: Feature) -> Bool {
   claim result == rules.shows(town, from, n, feature)
 
   match feature {
-    :exit_door => look(town, from, n - 1, 0) is :exit(_)
-    :school_door => [Turn.left, Turn.straight, Turn.right].any(turn => {
-      enters_school(town, from.point(n, 0), turned(from.heading, turn))
+    :start_door => look(town, from, n - 1, 0) is :exit(_)
+    :goal_door => [Turn.left, Turn.straight, Turn.right].any(turn => {
+      enters_goal(town, from.point(n, 0), turned(from.heading, turn))
     })
     :main_road =>
       look(town, from, n, 0).is_main_road() and not look(town, from, n - 1, 0).is_main_road()
@@ -69,8 +69,8 @@ fn could_stop_too_soon(town: Town, leg: Leg, feature: Feature) -> Bool {
 
 // The features that could mark the end of this leg, the plainest first.
 fn candidates(town: Town, leg: Leg) -> List<Feature> {
-  if leg.arrives(town) { return [:school_door] }
-  var features: List<Feature> = [:exit_door, :main_road]
+  if leg.arrives(town) { return [:goal_door] }
+  var features: List<Feature> = [:start_door, :main_road]
   if leg.crossing is not :nothing { features.extend([:crossing, :underpass]) }
   features.extend([:bend, :street_end, :signal])
   if leg.turn is not :right { features.push(:corner(:left)) }

@@ -33,6 +33,6 @@ test "a main road is crossed at a place that can be described" {
 
 test "the exit and the school are their own cues" {
   town = town_of([" : S", "1::::"])
-  expect cue_for(town, leg_east(1, :left)) == Cue { feature: :exit_door, count: 1 }
-  expect cue_for(town, leg_east(3, :left)) == Cue { feature: :school_door, count: 1 }
+  expect cue_for(town, leg_east(1, :left)) == Cue { feature: :start_door, count: 1 }
+  expect cue_for(town, leg_east(3, :left)) == Cue { feature: :goal_door, count: 1 }
 }

@@ -162,8 +162,8 @@ test "so does every turn and crossing, at every kind of place" {
 
   if not is_possible { return }
 
-  for feature in counted + [Feature.exit_door, :school_door, :main_road, :bend, :street_end] {
-    if feature is :school_door and turn is :back { continue }
+  for feature in counted + [Feature.start_door, :goal_door, :main_road, :bend, :street_end] {
+    if feature is :goal_door and turn is :back { continue }
     var step = step_at(feature, side: side, turn: turn)
     step.leg.crossing = crossing
     expect_same_sentence(step)
@@ -176,7 +176,7 @@ test "so does every turn and crossing, at every kind of place" {
 
 test "so does every kind of shop, wherever it stands, and an exit's name" {
   (side, turn) = (each(Side.all), each(Turn.left, Turn.straight, Turn.right))
-  var step = step_at(each(Feature.signal, Feature.school_door), turn: turn)
+  var step = step_at(each(Feature.signal, Feature.goal_door), turn: turn)
   for bearing in [Bearing.passed(side), :beside(side), :ahead, :beyond(side)] {
     for kind in Kind.all {
       for name in ["", "キムラヤ"] {
@@ -195,7 +195,7 @@ test "so does every kind of shop, wherever it stands, and an exit's name" {
 }
 
 test "the last step says how many main roads to cross" {
-  var step = step_at(:school_door, turn: :right)
+  var step = step_at(:goal_door, turn: :right)
   step.leg.crossing = :both
   expect Language.english.sentence(step, :crossing)
     == "Walk on until the school is on your right. Cross both main roads at the marked crossing to reach it."

@@ -99,7 +99,7 @@ pub fn crossing_manner(step: Step, marking: Marking) -> Str {
 // Names a place, as in "second signal". `nth` is left out where there's nothing to count.
 fn place(feature: Feature, nth: Str) -> Text {
   match feature {
-    :exit_door | :school_door => panic("a door has a sentence of its own")
+    :start_door | :goal_door => panic("a door has a sentence of its own")
     :main_road => "main road"
     :crossing => "{nth} marked crossing"
     :underpass => "{nth} underpass"
@@ -116,9 +116,9 @@ pub fn sentence(step: Step, marking: Marking) -> Text {
   landmark: Text = if step.landmark is some(shop) { landmark_phrase(step.leg, shop) } else { "" }
   manner = crossing_manner(step, marking)
   cue = step.cue
-  if cue.feature is :school_door { return arrival(step.leg, landmark, manner) }
+  if cue.feature is :goal_door { return arrival(step.leg, landmark, manner) }
   then = action_phrase(actions(step.leg), manner)
-  if cue.feature is :exit_door { return "As soon as you're outside, {then}." }
+  if cue.feature is :start_door { return "As soon as you're outside, {then}." }
 
   line = "Go straight to the {place(cue.feature, ordinal(cue.count))}{landmark}. Then {then}."
   if not cue.is_first_outside { return line }

@@ -35,7 +35,7 @@ data Card { exit: Exit, hours: Phrase, steps: List<Step> }
 
 // A card is for the daytime only if, and only if, its route isn't fit for the evening.
 spec fn has_right_hours(town: Town, card: Card) -> Bool {
-  rules.is_way_to_school(town, :day, card.steps)
+  rules.is_way_to_goal(town, :day, card.steps)
     and (card.hours is :day | :day_alone) != rules.is_fit_for_evening(town, card.steps)
 }
 

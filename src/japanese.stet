@@ -85,7 +85,7 @@ pub table crossing_manner(marking: Marking) -> Str {
 
 fn place(feature: Feature, nth: Str) -> Text {
   match feature {
-    :exit_door | :school_door => panic("a door has a sentence of its own")
+    :start_door | :goal_door => panic("a door has a sentence of its own")
     :main_road => "大通り"
     :crossing => "{nth}横断歩道"
     :underpass => "{nth}地下道"
@@ -102,9 +102,9 @@ pub fn sentence(step: Step, marking: Marking) -> Text {
   landmark: Text = if step.landmark is some(shop) { landmark_sentence(step.leg, shop) } else { "" }
   manner = crossing_manner(marking)
   cue = step.cue
-  if cue.feature is :school_door { return arrival(step.leg, landmark, manner) }
+  if cue.feature is :goal_door { return arrival(step.leg, landmark, manner) }
   then = action_phrase(actions(step.leg), manner)
-  if cue.feature is :exit_door { return "出てすぐ、{then}" }
+  if cue.feature is :start_door { return "出てすぐ、{then}" }
 
   line = "{place(cue.feature, ordinal(cue.count))}までまっすぐ進みます。{landmark}そこで、{then}"
   if not cue.is_first_outside { return line }

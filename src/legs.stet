@@ -57,14 +57,14 @@ pub fn is_open(town: Town, from: Stance, ahead: Int, right: Int) -> Bool {
 }
 
 // Returns whether one step from `at` with this heading goes in at the school's door.
-pub fn enters_school(town: Town, at: Point, heading: Heading) -> Bool {
+pub fn enters_goal(town: Town, at: Point, heading: Heading) -> Bool {
   town.at(at.step(heading)) is :school(faces) and faces == turned(heading, :back)
 }
 
 pub fn Leg.arrives(self, town: Town) -> Bool {
-  claim result == rules.ends_at_school(town, self)
+  claim result == rules.ends_at_goal(town, self)
 
-  enters_school(town, @corner(), turned(@start.heading, @turn))
+  enters_goal(town, @corner(), turned(@start.heading, @turn))
 }
 
 // What a square has for getting to the far side of a main road.
@@ -220,7 +220,7 @@ fn endings(town: Town, start: Stance, length: Int, may_cross: Bool) -> List<Leg>
     }
 
     heading = turned(start.heading, turn)
-    arrives = enters_school(town, at, heading)
+    arrives = enters_goal(town, at, heading)
     if not (arrives or town.is_street(at.step(heading))) { continue }
 
     for j, side_after in Side.all {

@@ -32,7 +32,7 @@ fn walking_effort(town: Town, leg: Leg) -> Int {
 // The effort of making the turn, and of finding the place for it.
 fn turning_effort(step: Step) -> Int {
   turning = match (step.cue.feature, step.leg.turn) {
-    (:school_door, _) | (_, :straight) => 0
+    (:goal_door, _) | (_, :straight) => 0
     (_, :back) => 2 * turn_effort
     (:bend, _) => bend_effort
     else => turn_effort
@@ -60,7 +60,7 @@ fn describe(town: Town, leg: Leg) -> Step? {
   Step {
     leg,
     cue,
-    landmark: if cue.feature is :exit_door { none } else { landmark_for(town, leg) },
+    landmark: if cue.feature is :start_door { none } else { landmark_for(town, leg) },
   }
 }
 
@@ -118,13 +118,13 @@ fn explore(
 pub fn find(
   town: Town,
   time: Time,
-  exit: Point,
+  start: Point,
   faces: Heading,
   max_effort: Int = Int.max_value(),
 ) -> List<Step>? {
-  claim if result is some(steps) { rules.is_route(town, time, exit, faces, steps) }
+  claim if result is some(steps) { rules.is_route(town, time, start, faces, steps) }
   claim if result is none and max_effort == Int.max_value() {
-    rules.has_no_way(town, time, exit, faces)
+    rules.has_no_way(town, time, start, faces)
   }
 
   var best = Map<Stance, Approach>(), queue = Heap<Waiting>()
@@ -133,13 +133,13 @@ pub fn find(
 
     // She may set off from the exit on either side, so both are explored.
     invariant every tried in Side.all[..i] {
-      is_explored(town, time, best, Stance { at: exit, heading: faces, side: tried })
+      is_explored(town, time, best, Stance { at: start, heading: faces, side: tried })
     }
 
     explore(
       town,
       time,
-      Waiting { effort: 0, stance: Stance { at: exit, heading: faces, side } },
+      Waiting { effort: 0, stance: Stance { at: start, heading: faces, side } },
       edit best,
       edit queue,
     )
@@ -150,7 +150,7 @@ pub fn find(
     invariant misses_nothing(town, time, best, queue)
 
     // With the one above, this says that an empty queue leaves the search exhausted.
-    invariant has_left_exit(town, time, best, exit, faces)
+    invariant has_set_off(town, time, best, start, faces)
 
     if next.effort > max_effort { return none }
     approach = best.get(next.stance) else panic("a stance is recorded before it's queued")
@@ -159,27 +159,27 @@ pub fn find(
     prove every stance, known in best {
       is_waiting(queue, stance, known)
         or stance == next.stance and known.effort == next.effort
-        or is_explored(town, time, best, stance) and not rules.faces_school(town, stance)
+        or is_explored(town, time, best, stance) and not rules.faces_goal(town, stance)
     }
 
     if approach.effort < next.effort { continue }
     if approach.step.leg.arrives(town) {
-      return retrace(town, time, best, exit, faces, approach.step)
+      return retrace(town, time, best, start, faces, approach.step)
     }
 
-    prove not rules.faces_school(town, next.stance)
+    prove not rules.faces_goal(town, next.stance)
     spec earlier = best
     spec earlier_queue = queue
     explore(town, time, next, edit best, edit queue)
     prove every stance, known in earlier {
       is_waiting(queue, stance, known)
-        or is_explored(town, time, best, stance) and not rules.faces_school(town, stance)
+        or is_explored(town, time, best, stance) and not rules.faces_goal(town, stance)
     }
   }
 
-  prove every legs: List<Leg> { not rules.is_walk(town, time, exit, faces, legs) } by {
-    if rules.is_walk(town, time, exit, faces, legs) {
-      walks_stay_within(town, time, best, exit, faces, legs, legs.size - 1)
+  prove every legs: List<Leg> { not rules.is_walk(town, time, start, faces, legs) } by {
+    if rules.is_walk(town, time, start, faces, legs) {
+      walks_stay_within(town, time, best, start, faces, legs, legs.size - 1)
     }
   }
 
@@ -191,16 +191,16 @@ fn retrace(
   town: Town,
   time: Time,
   best: Map<Stance, Approach>,
-  exit: Point,
+  start: Point,
   faces: Heading,
   last: Step,
 ) -> List<Step> {
-  proved require are_sound(town, time, best), rules.is_way_to_school(town, time, [last])
-  claim rules.is_route(town, time, exit, faces, result)
+  proved require are_sound(town, time, best), rules.is_way_to_goal(town, time, [last])
+  claim rules.is_route(town, time, start, faces, result)
 
   var steps: List<Step> = [last]
-  while steps[0].leg.start.at != exit or steps[0].leg.start.heading != faces {
-    invariant rules.is_way_to_school(town, time, steps)
+  while steps[0].leg.start.at != start or steps[0].leg.start.heading != faces {
+    invariant rules.is_way_to_goal(town, time, steps)
 
     approach =
       best.get(steps[0].leg.start) else panic("each leg starts at the exit or where another ends")

@@ -84,7 +84,7 @@ fn plain_effort(town: Town, step: Step) -> Int {
   street = town.street_at(step.leg.corner()) else panic("a step ends on a street")
   if not (street.has_crossing or street.has_underpass) { effort += 18 * step.leg.crossing.roads }
   if step.leg.turn is :back { effort += 8 + 8 }
-  if step.leg.turn is :left | :right and step.cue.feature is not :school_door {
+  if step.leg.turn is :left | :right and step.cue.feature is not :goal_door {
     effort += if step.cue.feature is :bend { 2 } else { 8 }
   }
 
@@ -97,8 +97,8 @@ fn plain_effort(town: Town, step: Step) -> Int {
 }
 
 // Tries the legs from each stance again whenever an easier way to it turns up, until none does.
-fn least_effort(town: Town, time: Time, exit: Point, faces: Heading) -> Int? {
-  var pending = Side.all.map(side => Stance { at: exit, heading: faces, side })
+fn least_effort(town: Town, time: Time, start: Point, faces: Heading) -> Int? {
+  var pending = Side.all.map(side => Stance { at: start, heading: faces, side })
   var efforts = Map.of(pending, stance => (stance, 0)), arrivals = List<Int>()
   while not pending.is_empty() {
     from = pending.remove(0)

@@ -49,19 +49,19 @@ spec fn misses_nothing(
 ) -> Bool {
   every stance, approach in best {
     is_waiting(queue, stance, approach)
-      or is_explored(town, time, best, stance) and not rules.faces_school(town, stance)
+      or is_explored(town, time, best, stance) and not rules.faces_goal(town, stance)
   }
 }
 
-spec fn has_left_exit(
+spec fn has_set_off(
   town: Town,
   time: Time,
   best: Map<Stance, Approach>,
-  exit: Point,
+  start: Point,
   faces: Heading,
 ) -> Bool {
-  is_explored(town, time, best, Stance { at: exit, heading: faces, side: :left })
-    and is_explored(town, time, best, Stance { at: exit, heading: faces, side: :right })
+  is_explored(town, time, best, Stance { at: start, heading: faces, side: :left })
+    and is_explored(town, time, best, Stance { at: start, heading: faces, side: :right })
 }
 
 // This is how the search stands once the queue is empty.
@@ -69,11 +69,11 @@ spec fn is_exhausted(
   town: Town,
   time: Time,
   best: Map<Stance, Approach>,
-  exit: Point,
+  start: Point,
   faces: Heading,
 ) -> Bool {
-  has_left_exit(town, time, best, exit, faces) and every stance, _ in best {
-    is_explored(town, time, best, stance) and not rules.faces_school(town, stance)
+  has_set_off(town, time, best, start, faces) and every stance, _ in best {
+    is_explored(town, time, best, stance) and not rules.faces_goal(town, stance)
   }
 }
 
@@ -82,19 +82,19 @@ proof fn walks_stay_within(
   town: Town,
   time: Time,
   best: Map<Stance, Approach>,
-  exit: Point,
+  start: Point,
   faces: Heading,
   legs: [Leg],
   i: Int,
 ) {
-  require is_exhausted(town, time, best, exit, faces)
-  require rules.is_walk(town, time, exit, faces, legs), 0 <= i < legs.size
+  require is_exhausted(town, time, best, start, faces)
+  require rules.is_walk(town, time, start, faces, legs), 0 <= i < legs.size
   decreases i
   claim has_end_of(best, legs[i])
-  claim not rules.ends_at_school(town, legs[i])
+  claim not rules.ends_at_goal(town, legs[i])
 
   if i > 0 {
-    walks_stay_within(town, time, best, exit, faces, legs, i - 1)
+    walks_stay_within(town, time, best, start, faces, legs, i - 1)
   }
 
   prove is_explored(town, time, best, legs[i].start)

@@ -235,7 +235,7 @@ pub proof fn untold_walkers_have_no_pavement_to_choose(town: Town, leg: Leg) {
 }
 
 // Whether the square is the school, with its door facing this way from the walker's heading.
-spec fn is_school(square: Square, heading: Heading, facing: Turn) -> Bool {
+spec fn is_goal(square: Square, heading: Heading, facing: Turn) -> Bool {
   square is :school(faces) and is_turn(heading, facing, faces)
 }
 
@@ -245,11 +245,11 @@ pub spec fn shows(town: Town, from: Stance, n: Int, feature: Feature) -> Bool {
     (seen(town, from, n - 1, 0), seen(town, from, n, 0), seen(town, from, n + 1, 0))
   (left, right) = (seen(town, from, n, -1), seen(town, from, n, 1))
   match feature {
-    :exit_door => behind is :exit(_)
-    :school_door => {
-      is_school(left, from.heading, :right)
-        or is_school(ahead, from.heading, :back)
-        or is_school(right, from.heading, :left)
+    :start_door => behind is :exit(_)
+    :goal_door => {
+      is_goal(left, from.heading, :right)
+        or is_goal(ahead, from.heading, :back)
+        or is_goal(right, from.heading, :left)
     }
     :main_road => is_main(here) and not is_main(behind)
     :crossing => here is :street(street) and street.has_crossing
@@ -272,7 +272,7 @@ pub spec fn sightings(town: Town, from: Stance, n: Int, feature: Feature) -> Int
 // A walker who counts the cue's feature reaches its count in the leg's last square, and no sooner.
 // She begins outside the exit, and counts what's there only if she's told to.
 pub spec fn ends_at_cue(town: Town, leg: Leg, cue: Cue) -> Bool {
-  passes_one_outside = shows(town, leg.start, 1, :exit_door)
+  passes_one_outside = shows(town, leg.start, 1, :start_door)
     and shows(town, leg.start, 1, cue.feature)
     and leg.length > 1
 
@@ -303,11 +303,11 @@ pub spec fn is_unmistakable(town: Town, leg: Leg, feature: Feature) -> Bool {
 pub proof fn uncounted_cues_are_the_first_of_their_kind(town: Town, leg: Leg, cue: Cue) {
   require is_safe(town, :day, leg), ends_at_cue(town, leg, cue)
   require is_unmistakable(town, leg, cue.feature)
-  require cue.feature is :main_road | :bend | :street_end | :school_door | :exit_door
+  require cue.feature is :main_road | :bend | :street_end | :goal_door | :start_door
   claim cue.count == 1
 
   // "As soon as you're outside" is one square from the door.
-  claim if cue.feature is :exit_door { leg.length == 1 }
+  claim if cue.feature is :start_door { leg.length == 1 }
 
   prove every n in 1..leg.length { not shows(town, leg.start, n, cue.feature) }
 }
@@ -348,13 +348,13 @@ pub spec fn is_true(town: Town, step: Step) -> Bool {
 }
 
 // The leg's turn takes her in at the school's door.
-pub spec fn ends_at_school(town: Town, leg: Leg) -> Bool {
+pub spec fn ends_at_goal(town: Town, leg: Leg) -> Bool {
   (from, n) = (leg.start, leg.length)
   match leg.turn {
-    :left => is_school(seen(town, from, n, -1), from.heading, :right)
-    :straight => is_school(seen(town, from, n + 1, 0), from.heading, :back)
-    :right => is_school(seen(town, from, n, 1), from.heading, :left)
-    :back => is_school(seen(town, from, n - 1, 0), from.heading, :straight)
+    :left => is_goal(seen(town, from, n, -1), from.heading, :right)
+    :straight => is_goal(seen(town, from, n + 1, 0), from.heading, :back)
+    :right => is_goal(seen(town, from, n, 1), from.heading, :left)
+    :back => is_goal(seen(town, from, n - 1, 0), from.heading, :straight)
   }
 }
 
@@ -371,7 +371,7 @@ spec fn square_after(town: Town, leg: Leg) -> Square {
 // The leg takes her in at the school's door, or else turns a corner or crosses a main road, and
 // leaves her facing a street. So she never doubles back or changes sides but by crossing.
 pub spec fn has_a_purpose(town: Town, leg: Leg) -> Bool {
-  ends_at_school(town, leg)
+  ends_at_goal(town, leg)
     or square_after(town, leg) is :street(_)
       and (leg.turn is :left | :right or leg.crossing is not :nothing)
 }
@@ -380,7 +380,7 @@ pub spec fn has_a_purpose(town: Town, leg: Leg) -> Bool {
 // nothing marks the spot.
 pub spec fn ends_somewhere_plain(town: Town, leg: Leg) -> Bool {
   (from, n) = (leg.start, leg.length)
-  if ends_at_school(town, leg) { return leg.turn is not :back }
+  if ends_at_goal(town, leg) { return leg.turn is not :back }
 
   is_marked(seen(town, from, n, 0))
     or seen(town, from, n, 0) is :street(street) and street.has_signal
@@ -406,31 +406,31 @@ pub spec fn includes(legs: [Leg], leg: Leg) -> Bool {
 }
 
 // Every step is allowed and true, each leads to the next, and the last leads to the school.
-pub spec fn is_way_to_school(town: Town, time: Time, steps: [Step]) -> Bool {
+pub spec fn is_way_to_goal(town: Town, time: Time, steps: [Step]) -> Bool {
   steps.size >= 1
     and every step in steps { is_allowed(town, time, step.leg) and is_true(town, step) }
     and every i in 1..steps.size { leads_to(steps[i - 1].leg, steps[i].leg.start) }
-    and ends_at_school(town, steps[steps.size - 1].leg)
+    and ends_at_goal(town, steps[steps.size - 1].leg)
 }
 
-pub spec fn is_route(town: Town, time: Time, exit: Point, faces: Heading, steps: [Step]) -> Bool {
-  is_way_to_school(town, time, steps)
-    and steps[0].leg.start.at == exit
+pub spec fn is_route(town: Town, time: Time, start: Point, faces: Heading, steps: [Step]) -> Bool {
+  is_way_to_goal(town, time, steps)
+    and steps[0].leg.start.at == start
     and steps[0].leg.start.heading == faces
 }
 
 // These legs lead from the exit to the school, and each of them is allowed.
-pub spec fn is_walk(town: Town, time: Time, exit: Point, faces: Heading, legs: [Leg]) -> Bool {
+pub spec fn is_walk(town: Town, time: Time, start: Point, faces: Heading, legs: [Leg]) -> Bool {
   legs.size >= 1
-    and legs[0].start.at == exit
+    and legs[0].start.at == start
     and legs[0].start.heading == faces
     and every leg in legs { is_allowed(town, time, leg) }
     and every i in 1..legs.size { leads_to(legs[i - 1], legs[i].start) }
-    and ends_at_school(town, legs[legs.size - 1])
+    and ends_at_goal(town, legs[legs.size - 1])
 }
 
-pub spec fn has_no_way(town: Town, time: Time, exit: Point, faces: Heading) -> Bool {
-  every legs: List<Leg> { not is_walk(town, time, exit, faces, legs) }
+pub spec fn has_no_way(town: Town, time: Time, start: Point, faces: Heading) -> Bool {
+  every legs: List<Leg> { not is_walk(town, time, start, faces, legs) }
 }
 
 spec fn opens_onto_street(town: Town, door: Point, faces: Heading) -> Bool {
@@ -438,15 +438,15 @@ spec fn opens_onto_street(town: Town, door: Point, faces: Heading) -> Bool {
   square_at(town, door.x + x, door.y + y) is :street(_)
 }
 
-spec fn has_open_doors(town: Town, exit: Point, faces: Heading) -> Bool {
-  opens_onto_street(town, exit, faces) and any point, square in town.squares {
+spec fn has_open_doors(town: Town, start: Point, faces: Heading) -> Bool {
+  opens_onto_street(town, start, faces) and any point, square in town.squares {
     square is :school(door) and opens_onto_street(town, point, door)
   }
 }
 
-proof fn walks_need_open_doors(town: Town, exit: Point, faces: Heading, legs: [Leg]) {
-  require is_walk(town, :day, exit, faces, legs)
-  claim has_open_doors(town, exit, faces)
+proof fn walks_need_open_doors(town: Town, start: Point, faces: Heading, legs: [Leg]) {
+  require is_walk(town, :day, start, faces, legs)
+  claim has_open_doors(town, start, faces)
 
   spec last = legs[legs.size - 1]
   prove is_walkable(seen(town, legs[0].start, 1, 0), :day)
@@ -454,28 +454,28 @@ proof fn walks_need_open_doors(town: Town, exit: Point, faces: Heading, legs: [L
 }
 
 // There's no way unless both doors open onto streets, and none in the evening if none by day.
-pub proof fn when_there_is_no_way(town: Town, exit: Point, faces: Heading) {
-  claim has_open_doors(town, exit, faces) or has_no_way(town, :day, exit, faces)
-  claim if has_no_way(town, :day, exit, faces) { has_no_way(town, :evening, exit, faces) }
+pub proof fn when_there_is_no_way(town: Town, start: Point, faces: Heading) {
+  claim has_open_doors(town, start, faces) or has_no_way(town, :day, start, faces)
+  claim if has_no_way(town, :day, start, faces) { has_no_way(town, :evening, start, faces) }
 
   prove every legs: List<Leg> {
-    if is_walk(town, :day, exit, faces, legs) { has_open_doors(town, exit, faces) }
+    if is_walk(town, :day, start, faces, legs) { has_open_doors(town, start, faces) }
   } by {
-    walks_need_open_doors(town, exit, faces, legs)
+    walks_need_open_doors(town, start, faces, legs)
   }
 
   prove every legs: List<Leg> {
-    if is_walk(town, :evening, exit, faces, legs) { is_walk(town, :day, exit, faces, legs) }
+    if is_walk(town, :evening, start, faces, legs) { is_walk(town, :day, start, faces, legs) }
   }
 }
 
 // Her next step is in at the school's door.
-pub spec fn faces_school(town: Town, stance: Stance) -> Bool {
-  is_school(seen(town, stance, 1, 0), stance.heading, :back)
+pub spec fn faces_goal(town: Town, stance: Stance) -> Bool {
+  is_goal(seen(town, stance, 1, 0), stance.heading, :back)
 }
 
-pub spec fn is_day_only_route(town: Town, exit: Point, faces: Heading, steps: [Step]) -> Bool {
-  is_route(town, :day, exit, faces, steps) and not is_fit_for_evening(town, steps)
+pub spec fn is_day_only_route(town: Town, start: Point, faces: Heading, steps: [Step]) -> Bool {
+  is_route(town, :day, start, faces, steps) and not is_fit_for_evening(town, steps)
 }
 
 // A walker who takes these actions ends up facing the same way as one who makes this turn.
