@@ -1,6 +1,6 @@
 // How a walker knows that a leg has ended: she counts corners, signals or some other feature.
 import ./geometry { Side, Turn, turned }
-import ./legs { Leg, Stance, enters_goal, is_open, look }
+import ./legs { Goal, Leg, Stance, enters_goal, is_open, look }
 import ./rules
 import ./town { Town }
 
@@ -18,17 +18,18 @@ pub type Feature =
   | road_start  // Her lane becomes a main road.
 
 // The leg ends where she has seen the feature this many times since it began. If the first is just
-// outside the exit, she's already standing there, and has to be told that it counts.
+// outside the door that she leaves by, she's already standing there, and has to be told that it
+// counts.
 pub data Cue { feature: Feature, count: Int, is_first_outside: Bool = false }
 
 // Returns whether she notices the feature in the square that's `n` ahead.
-fn shows(town: Town, from: Stance, n: Int, feature: Feature) -> Bool {
-  claim result == rules.shows(town, from, n, feature)
+fn shows(town: Town, goal: Goal, from: Stance, n: Int, feature: Feature) -> Bool {
+  claim result == rules.shows(town, goal, from, n, feature)
 
   match feature {
-    :start_door => look(town, from, n - 1, 0) is :exit(_)
+    :start_door => look(town, from, n - 1, 0) is :exit(_) | :school(_)
     :goal_door => [Turn.left, Turn.straight, Turn.right].any(turn => {
-      enters_goal(town, from.point(n, 0), turned(from.heading, turn))
+      enters_goal(town, goal, from.point(n, 0), turned(from.heading, turn))
     })
     :main_road =>
       look(town, from, n, 0).is_main_road() and not look(town, from, n - 1, 0).is_main_road()
@@ -68,8 +69,8 @@ fn could_stop_too_soon(town: Town, leg: Leg, feature: Feature) -> Bool {
 }
 
 // The features that could mark the end of this leg, the plainest first.
-fn candidates(town: Town, leg: Leg) -> List<Feature> {
-  if leg.arrives(town) { return [:goal_door] }
+fn candidates(town: Town, goal: Goal, leg: Leg) -> List<Feature> {
+  if leg.arrives(town, goal) { return [:goal_door] }
   var features: List<Feature> = [:start_door, :main_road]
   if leg.crossing is not :nothing { features.extend([:crossing, :underpass]) }
   features.extend([:bend, :street_end, :signal])
@@ -80,29 +81,30 @@ fn candidates(town: Town, leg: Leg) -> List<Feature> {
 }
 
 // Returns none if nothing marks the spot, as for a crossing in the middle of a block.
-pub fn cue_for(town: Town, leg: Leg) -> Cue? {
+pub fn cue_for(town: Town, goal: Goal, leg: Leg) -> Cue? {
   require leg.length >= 1
   claim if result is some(cue) {
-    rules.ends_at_cue(town, leg, cue) and rules.is_unmistakable(town, leg, cue.feature)
+    rules.ends_at_cue(town, goal, leg, cue) and rules.is_unmistakable(town, leg, cue.feature)
   }
 
-  claim if rules.is_safe(town, :day, leg) and rules.has_a_purpose(town, leg) {
-    (result is not none) == rules.ends_somewhere_plain(town, leg)
+  claim if rules.is_safe(town, :day, leg) and rules.has_a_purpose(town, goal, leg) {
+    (result is not none) == rules.ends_somewhere_plain(town, goal, leg)
   }
 
-  feature = try candidates(town, leg).first_where(candidate => {
-    shows(town, leg.start, leg.length, candidate) and not could_stop_too_soon(town, leg, candidate)
+  feature = try candidates(town, goal, leg).first_where(candidate => {
+    shows(town, goal, leg.start, leg.length, candidate)
+      and not could_stop_too_soon(town, leg, candidate)
   })
 
   var count = 0
   for n in 1..leg.length + 1 {
-    invariant count == rules.sightings(town, leg.start, n - 1, feature)
+    invariant count == rules.sightings(town, goal, leg.start, n - 1, feature)
 
-    if shows(town, leg.start, n, feature) { count += 1 }
+    if shows(town, goal, leg.start, n, feature) { count += 1 }
   }
 
   is_first_outside = leg.length > 1
-    and look(town, leg.start, 0, 0) is :exit(_)
-    and shows(town, leg.start, 1, feature)
+    and look(town, leg.start, 0, 0) is :exit(_) | :school(_)
+    and shows(town, goal, leg.start, 1, feature)
   Cue { feature, count, is_first_outside }
 }

@@ -2,7 +2,7 @@
 import ./english
 import ./geometry { Side }
 import ./japanese
-import ./legs { Marking }
+import ./legs { Goal, Marking }
 import ./maneuvers { side_to_keep }
 import ./route { Step }
 import ./rules
@@ -68,8 +68,8 @@ pub fn write(town: Town, exit: Exit, steps: [Step], language: Language) -> Direc
 // In both languages, she's sent to a crossing just where one is marked, and to an underpass just
 // where there is one. She's warned wherever there's neither, so an evening walker is never asked to
 // cross with care.
-pub proof fn walkers_are_told_what_is_there(town: Town, step: Step) {
-  require rules.is_true(town, step)
+pub proof fn walkers_are_told_what_is_there(town: Town, goal: Goal, step: Step) {
+  require rules.is_true(town, goal, step)
 
   spec end = rules.seen(town, step.leg.start, step.leg.length, 0)
   spec has_crossing = end is :street(street) and street.has_crossing

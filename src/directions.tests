@@ -11,7 +11,7 @@ import ./translator
 fn lines_for(rows: [Str], time: Time = :day, language: Language = :english) -> List<Text> {
   town = town_of(rows)
   (at, exit) = town.exits()[0]
-  steps = route.find(town, time, at, exit.faces) else panic("there's no way")
+  steps = route.find(town, time, :school, at, exit.faces) else panic("there's no way")
   directions = write(town, exit, steps, language)
   [directions.opening] + directions.steps
 }
@@ -116,7 +116,7 @@ test "the same directions in Japanese" {
 test "the Japanese directions translate to the English ones" (seed: u64, time: Time) {
   town = random_town(seed)
   for (at, exit) in town.exits() {
-    steps = route.find(town, time, at, exit.faces) else continue
+    steps = route.find(town, time, :school, at, exit.faces) else continue
     expect translator.translate(write(town, exit, steps, :japanese))
       == write(town, exit, steps, :english)
   }

@@ -35,22 +35,22 @@ data Card { exit: Exit, hours: Phrase, steps: List<Step> }
 
 // A card is for the daytime only if, and only if, its route isn't fit for the evening.
 spec fn has_right_hours(town: Town, card: Card) -> Bool {
-  rules.is_way_to_goal(town, :day, card.steps)
+  rules.is_way_to_goal(town, :day, :school, card.steps)
     and (card.hours is :day | :day_alone) != rules.is_fit_for_evening(town, card.steps)
 }
 
 fn cards_for(town: Town, at: Point, exit: Exit) -> List<Card> {
   claim every card in result {
     card.exit == exit
-      and rules.is_route(town, :day, at, exit.faces, card.steps)
+      and rules.is_route(town, :day, :school, at, exit.faces, card.steps)
       and has_right_hours(town, card)
   }
 
   // At each time of day, there's a card to use unless there's no way.
   claim result.any(card => card.hours is not :evening)
-    or rules.has_no_way(town, :day, at, exit.faces)
+    or rules.has_no_way(town, :day, :school, at, exit.faces)
   claim result.any(card => card.hours is :evening | :any_time)
-    or rules.has_no_way(town, :evening, at, exit.faces)
+    or rules.has_no_way(town, :evening, :school, at, exit.faces)
 
   match ways.routes_from(town, at, exit.faces) {
     :any_time(steps) => [Card { exit, hours: :any_time, steps }]

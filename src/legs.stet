@@ -1,5 +1,5 @@
 // Where a walker may go next. A route is made of legs, each of which is a straight walk that ends
-// in a turn, a crossing or the school's door.
+// in a turn, a crossing or the goal's door.
 //
 // A main road has a pavement on each side, so a walker is always on her street's left or right.
 // That's how a route that joins a main road from the south and leaves it to the north is known to
@@ -7,9 +7,12 @@
 import ./footing
 import ./geometry { Heading, Point, Side, Turn, turned }
 import ./rules
-import ./town { Square, Street, Town }
+import ./town { ExitNumber, Square, Street, Town }
 
 pub type Time = day | evening
+
+// The building whose door a route ends at. She walks past any other door.
+pub type Goal = school | exit(ExitNumber)
 
 // A walker who is about to leave the square `at`.
 pub data Stance { at: Point, heading: Heading, side: Side }
@@ -56,15 +59,19 @@ pub fn is_open(town: Town, from: Stance, ahead: Int, right: Int) -> Bool {
   look(town, from, ahead, right) is :street(_)
 }
 
-// Returns whether one step from `at` with this heading goes in at the school's door.
-pub fn enters_goal(town: Town, at: Point, heading: Heading) -> Bool {
-  town.at(at.step(heading)) is :school(faces) and faces == turned(heading, :back)
+// Returns whether one step from `at` with this heading goes in at the goal's door.
+pub fn enters_goal(town: Town, goal: Goal, at: Point, heading: Heading) -> Bool {
+  match town.at(at.step(heading)) {
+    :school(faces) => goal is :school and faces == turned(heading, :back)
+    :exit(exit) => goal == :exit(exit.number) and exit.faces == turned(heading, :back)
+    else => false
+  }
 }
 
-pub fn Leg.arrives(self, town: Town) -> Bool {
-  claim result == rules.ends_at_goal(town, self)
+pub fn Leg.arrives(self, town: Town, goal: Goal) -> Bool {
+  claim result == rules.ends_at_goal(town, goal, self)
 
-  enters_goal(town, @corner(), turned(@start.heading, @turn))
+  enters_goal(town, goal, @corner(), turned(@start.heading, @turn))
 }
 
 // What a square has for getting to the far side of a main road.
@@ -193,41 +200,48 @@ fn crossing_at(town: Town, start: Stance, length: Int, turn: Turn, side_after: S
   }
 }
 
-spec fn is_ending(town: Town, start: Stance, length: Int, may_cross: Bool, leg: Leg) -> Bool {
+spec fn is_ending(
+  town: Town,
+  goal: Goal,
+  start: Stance,
+  length: Int,
+  may_cross: Bool,
+  leg: Leg,
+) -> Bool {
   leg.start == start
     and leg.length == length
     and (leg.crossing is not :nothing)
       == rules.must_cross(town, start, length, leg.turn, leg.side_after)
     and rules.names_its_crossing(town, leg)
-    and rules.has_a_purpose(town, leg)
+    and rules.has_a_purpose(town, goal, leg)
     and (leg.crossing is :nothing or may_cross)
 }
 
 // Returns the ways in which a leg of this length may end.
-fn endings(town: Town, start: Stance, length: Int, may_cross: Bool) -> List<Leg> {
-  claim every leg in result { is_ending(town, start, length, may_cross, leg) }
+fn endings(town: Town, goal: Goal, start: Stance, length: Int, may_cross: Bool) -> List<Leg> {
+  claim every leg in result { is_ending(town, goal, start, length, may_cross, leg) }
   claim every leg: Leg {
-    if is_ending(town, start, length, may_cross, leg) { rules.includes(result, leg) }
+    if is_ending(town, goal, start, length, may_cross, leg) { rules.includes(result, leg) }
   }
 
   at = start.at.step(start.heading, length)
   var legs = List<Leg>()
   for i, turn in Turn.all {
     invariant every leg: Leg {
-      if Int(leg.turn) < i and is_ending(town, start, length, may_cross, leg) {
+      if Int(leg.turn) < i and is_ending(town, goal, start, length, may_cross, leg) {
         rules.includes(legs, leg)
       }
     }
 
     heading = turned(start.heading, turn)
-    arrives = enters_goal(town, at, heading)
+    arrives = enters_goal(town, goal, at, heading)
     if not (arrives or town.is_street(at.step(heading))) { continue }
 
     for j, side_after in Side.all {
-      invariant every leg in legs { is_ending(town, start, length, may_cross, leg) }
+      invariant every leg in legs { is_ending(town, goal, start, length, may_cross, leg) }
       invariant every leg: Leg {
         if (Int(leg.turn) < i or leg.turn == turn and Int(leg.side_after) < j)
-            and is_ending(town, start, length, may_cross, leg) {
+            and is_ending(town, goal, start, length, may_cross, leg) {
           rules.includes(legs, leg)
         }
       }
@@ -247,13 +261,15 @@ fn endings(town: Town, start: Stance, length: Int, may_cross: Bool) -> List<Leg>
 }
 
 // Returns the legs that a walker may take from `start` at this time of day.
-pub fn legs_from(town: Town, time: Time, start: Stance) -> List<Leg> {
+pub fn legs_from(town: Town, time: Time, goal: Goal, start: Stance) -> List<Leg> {
   claim every leg in result {
-    leg.start == start and rules.is_safe(town, time, leg) and rules.has_a_purpose(town, leg)
+    leg.start == start and rules.is_safe(town, time, leg) and rules.has_a_purpose(town, goal, leg)
   }
 
   claim every leg: Leg {
-    if leg.start == start and rules.is_safe(town, time, leg) and rules.has_a_purpose(town, leg) {
+    if leg.start == start
+        and rules.is_safe(town, time, leg)
+        and rules.has_a_purpose(town, goal, leg) {
       rules.includes(result, leg)
     }
   }
@@ -266,7 +282,7 @@ pub fn legs_from(town: Town, time: Time, start: Stance) -> List<Leg> {
       if leg.start == start
           and leg.length <= length
           and rules.is_safe(town, time, leg)
-          and rules.has_a_purpose(town, leg) {
+          and rules.has_a_purpose(town, goal, leg) {
         rules.includes(legs, leg)
       }
     }
@@ -275,7 +291,7 @@ pub fn legs_from(town: Town, time: Time, start: Stance) -> List<Leg> {
     :street(street) = look(town, start, length, 0) else break
     if time is :evening and not street.is_lit { break }
     may_cross = time is :day or marking_of(street) is not :unmarked
-    legs.append(endings(town, start, length, may_cross))
+    legs.append(endings(town, goal, start, length, may_cross))
 
     // To go on would be a crossing, which needs a direction of its own.
     if crossing_at(town, start, length, :straight, start.side) is not :nothing { break }

@@ -2,9 +2,9 @@ import ./pictures { town_of }
 
 // Lists the legs that head east from the picture's second row, as "3 left/right ahead" for one that
 // walks 3 squares, turns left, comes out on the right side and crosses a road ahead.
-fn legs_east(rows: [Str], time: Time, side: Side) -> List<Text> {
+fn legs_east(rows: [Str], time: Time, side: Side, goal: Goal = :school) -> List<Text> {
   start = Stance { at: Point { x: 0, y: 1 }, heading: :east, side }
-  legs_from(town_of(rows), time, start).map(leg => {
+  legs_from(town_of(rows), time, goal, start).map(leg => {
     "{leg.length} {leg.turn.name}/{leg.side_after.name} {leg.crossing.name}"
   })
 }
@@ -52,4 +52,12 @@ test "the school is entered only by its door" {
   expect legs_east(["", "::S"], :day, :left)
     == ["1 straight/left nothing", "1 straight/right nothing"]
   expect legs_east(["  :", "::S"], :day, :left).is_empty()
+}
+
+test "so is an exit, and only if it's her goal" {
+  expect legs_east(["", "::1"], :evening, :left, :exit(1))
+    == ["1 straight/left nothing", "1 straight/right nothing"]
+  expect legs_east(["  :", "::1"], :evening, :left, :exit(1)).is_empty()
+  expect legs_east(["", each("::2", "::S")], :evening, :left, :exit(1)).is_empty()
+  expect legs_east(["", "::1"], :evening, :left, :school).is_empty()
 }

@@ -7,7 +7,11 @@ test "every way through every kind of junction can be told" {
     List.filled_by(4, _ => each(" ", ":", "=")) else panic("there are four")
   town = town_of(["  {north}", " {west}={east}", "  {south}"])
   for side in Side.all {
-    for leg in legs_from(town, :day, Stance { at: Point { x: 1, y: 1 }, heading: :east, side }) {
+    for leg in legs_from(town, :day, :school, Stance {
+      at: Point { x: 1, y: 1 },
+      heading: :east,
+      side,
+    }) {
       // A leg that doubles back or goes straight on is only worth telling for its crossing.
       expect leg.crossing is not :nothing or leg.turn is :left | :right
       expect actions(leg).count(action => action is :cross) == leg.crossing.roads

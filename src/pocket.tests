@@ -5,7 +5,7 @@ import ./route
 
 fn steps_in(town: Town, time: Time) -> List<Step> {
   (at, exit) = town.exits()[0]
-  route.find(town, time, at, exit.faces) else panic("there's no way")
+  route.find(town, time, :school, at, exit.faces) else panic("there's no way")
 }
 
 test "the crop leaves out the streets that are far from the route" {
@@ -23,7 +23,7 @@ test "the line goes out along one pavement and back along the other" {
 test "the line runs along the streets from the exit to the school" (seed: u64, time: Time) {
   town = random_town(seed)
   for (at, exit) in town.exits() {
-    steps = route.find(town, time, at, exit.faces) else continue
+    steps = route.find(town, time, :school, at, exit.faces) else continue
     spots = line(town, steps)
     var squares = List<Point>()
     for i in 1..spots.size {

@@ -10,7 +10,7 @@ import ./shops { Kind }
 fn map_of(rows: [Str], time: Time = :day) -> Text {
   town = town_of(rows)
   (at, exit) = town.exits()[0]
-  steps = route.find(town, time, at, exit.faces) else panic("there's no way")
+  steps = route.find(town, time, :school, at, exit.faces) else panic("there's no way")
   draw(town, exit, steps, time is :evening).svg.text()
 }
 
@@ -46,7 +46,7 @@ data Card { town: Town, at: Point, exit: Exit, steps: List<Step>, lines: List<Te
 
 fn cards_of(town: Town, time: Time) -> List<Card> {
   town.exits().filter_map(((at, exit)) => {
-    steps = try route.find(town, time, at, exit.faces)
+    steps = try route.find(town, time, :school, at, exit.faces)
     lines = directions.write(town, exit, steps, :english).steps
     map = read_drawing(draw(town, exit, steps, time is :evening).svg.text())
     Card { town, at, exit, steps, lines, map }

@@ -1,8 +1,8 @@
-// Picks the way from an exit to the school that takes the least effort to follow.
+// Picks the way from one door to another that takes the least effort to follow.
 import ./cues { Cue, cue_for }
 import ./geometry { Heading, Point, Side }
 import ./landmarks { Landmark, landmark_for }
-import ./legs { Leg, Stance, Time, legs_from }
+import ./legs { Goal, Leg, Stance, Time, legs_from }
 import ./rules
 import ./town { Town }
 
@@ -49,14 +49,14 @@ pub fn total_effort(town: Town, steps: [Step]) -> Int {
 }
 
 // Returns none if there's no way to say where the leg ends.
-fn describe(town: Town, leg: Leg) -> Step? {
+fn describe(town: Town, goal: Goal, leg: Leg) -> Step? {
   require leg.length >= 1
-  claim if result is some(step) { step.leg == leg and rules.is_true(town, step) }
-  claim if rules.is_safe(town, :day, leg) and rules.has_a_purpose(town, leg) {
-    (result is not none) == rules.ends_somewhere_plain(town, leg)
+  claim if result is some(step) { step.leg == leg and rules.is_true(town, goal, step) }
+  claim if rules.is_safe(town, :day, leg) and rules.has_a_purpose(town, goal, leg) {
+    (result is not none) == rules.ends_somewhere_plain(town, goal, leg)
   }
 
-  cue = try cue_for(town, leg)
+  cue = try cue_for(town, goal, leg)
   Step {
     leg,
     cue,
@@ -75,24 +75,27 @@ fn is_easier(first: Waiting, second: Waiting) -> Bool { first.effort < second.ef
 fn explore(
   town: Town,
   time: Time,
+  goal: Goal,
   from: Waiting,
   edit best: Map<Stance, Approach>,
   edit queue: Heap<Waiting>,
 ) {
-  proved require are_sound(town, time, best)
-  claim are_sound(town, time, best)
+  proved require are_sound(town, time, goal, best)
+  claim are_sound(town, time, goal, best)
   claim has_grown(old best, old queue, best, queue)
-  claim is_explored(town, time, best, from.stance)
+  claim is_explored(town, time, goal, best, from.stance)
   claim every stance: Stance {
-    if is_explored(town, time, old best, stance) { is_explored(town, time, best, stance) }
+    if is_explored(town, time, goal, old best, stance) {
+      is_explored(town, time, goal, best, stance)
+    }
   }
 
-  legs = legs_from(town, time, from.stance)
+  legs = legs_from(town, time, goal, from.stance)
   for i, leg in legs {
-    invariant are_sound(town, time, best)
+    invariant are_sound(town, time, goal, best)
     invariant has_grown(old best, old queue, best, queue)
     invariant every tried in legs[..i] {
-      if rules.ends_somewhere_plain(town, tried) { has_end_of(best, tried) }
+      if rules.ends_somewhere_plain(town, goal, tried) { has_end_of(best, tried) }
     }
 
     end = leg.end()
@@ -101,7 +104,7 @@ fn explore(
     // Describing a leg is the slow part, so it's skipped if the walk alone is too much.
     walked = from.effort + walking_effort(town, leg)
     if to_beat is some(known) and walked >= known { continue }
-    step = describe(town, leg) else continue
+    step = describe(town, goal, leg) else continue
     effort = walked + turning_effort(step)
     if to_beat is some(known) and effort >= known { continue }
 
@@ -110,7 +113,7 @@ fn explore(
   }
 }
 
-// Returns the steps from the exit at `exit` to the school's door, or none if there's no way that
+// Returns the steps from the door at `start` to the goal's door, or none if there's no way that
 // takes at most `max_effort`.
 //
 // This is Dijkstra's algorithm. Its edges are whole legs, because the effort of a turn depends on
@@ -118,27 +121,29 @@ fn explore(
 pub fn find(
   town: Town,
   time: Time,
+  goal: Goal,
   start: Point,
   faces: Heading,
   max_effort: Int = Int.max_value(),
 ) -> List<Step>? {
-  claim if result is some(steps) { rules.is_route(town, time, start, faces, steps) }
+  claim if result is some(steps) { rules.is_route(town, time, goal, start, faces, steps) }
   claim if result is none and max_effort == Int.max_value() {
-    rules.has_no_way(town, time, start, faces)
+    rules.has_no_way(town, time, goal, start, faces)
   }
 
   var best = Map<Stance, Approach>(), queue = Heap<Waiting>()
   for i, side in Side.all {
-    invariant misses_nothing(town, time, best, queue)
+    invariant misses_nothing(town, time, goal, best, queue)
 
-    // She may set off from the exit on either side, so both are explored.
+    // She may set off from the door on either side, so both are explored.
     invariant every tried in Side.all[..i] {
-      is_explored(town, time, best, Stance { at: start, heading: faces, side: tried })
+      is_explored(town, time, goal, best, Stance { at: start, heading: faces, side: tried })
     }
 
     explore(
       town,
       time,
+      goal,
       Waiting { effort: 0, stance: Stance { at: start, heading: faces, side } },
       edit best,
       edit queue,
@@ -146,11 +151,11 @@ pub fn find(
   }
 
   while queue.pop(is_easier) is some(next) {
-    invariant are_sound(town, time, best)
-    invariant misses_nothing(town, time, best, queue)
+    invariant are_sound(town, time, goal, best)
+    invariant misses_nothing(town, time, goal, best, queue)
 
     // With the one above, this says that an empty queue leaves the search exhausted.
-    invariant has_set_off(town, time, best, start, faces)
+    invariant has_set_off(town, time, goal, best, start, faces)
 
     if next.effort > max_effort { return none }
     approach = best.get(next.stance) else panic("a stance is recorded before it's queued")
@@ -159,51 +164,52 @@ pub fn find(
     prove every stance, known in best {
       is_waiting(queue, stance, known)
         or stance == next.stance and known.effort == next.effort
-        or is_explored(town, time, best, stance) and not rules.faces_goal(town, stance)
+        or is_explored(town, time, goal, best, stance) and not rules.faces_goal(town, goal, stance)
     }
 
     if approach.effort < next.effort { continue }
-    if approach.step.leg.arrives(town) {
-      return retrace(town, time, best, start, faces, approach.step)
+    if approach.step.leg.arrives(town, goal) {
+      return retrace(town, time, goal, best, start, faces, approach.step)
     }
 
-    prove not rules.faces_goal(town, next.stance)
+    prove not rules.faces_goal(town, goal, next.stance)
     spec earlier = best
     spec earlier_queue = queue
-    explore(town, time, next, edit best, edit queue)
+    explore(town, time, goal, next, edit best, edit queue)
     prove every stance, known in earlier {
       is_waiting(queue, stance, known)
-        or is_explored(town, time, best, stance) and not rules.faces_goal(town, stance)
+        or is_explored(town, time, goal, best, stance) and not rules.faces_goal(town, goal, stance)
     }
   }
 
-  prove every legs: List<Leg> { not rules.is_walk(town, time, start, faces, legs) } by {
-    if rules.is_walk(town, time, start, faces, legs) {
-      walks_stay_within(town, time, best, start, faces, legs, legs.size - 1)
+  prove every legs: List<Leg> { not rules.is_walk(town, time, goal, start, faces, legs) } by {
+    if rules.is_walk(town, time, goal, start, faces, legs) {
+      walks_stay_within(town, time, goal, best, start, faces, legs, legs.size - 1)
     }
   }
 
   none
 }
 
-// Follows the recorded steps back from the last one to the exit.
+// Follows the recorded steps back from the last one to the start.
 fn retrace(
   town: Town,
   time: Time,
+  goal: Goal,
   best: Map<Stance, Approach>,
   start: Point,
   faces: Heading,
   last: Step,
 ) -> List<Step> {
-  proved require are_sound(town, time, best), rules.is_way_to_goal(town, time, [last])
-  claim rules.is_route(town, time, start, faces, result)
+  proved require are_sound(town, time, goal, best), rules.is_way_to_goal(town, time, goal, [last])
+  claim rules.is_route(town, time, goal, start, faces, result)
 
   var steps: List<Step> = [last]
   while steps[0].leg.start.at != start or steps[0].leg.start.heading != faces {
-    invariant rules.is_way_to_goal(town, time, steps)
+    invariant rules.is_way_to_goal(town, time, goal, steps)
 
     approach =
-      best.get(steps[0].leg.start) else panic("each leg starts at the exit or where another ends")
+      best.get(steps[0].leg.start) else panic("each leg starts at the door or where another ends")
     steps.insert(0, approach.step)
   }
 

@@ -6,7 +6,7 @@ import ./random_towns { random_town }
 fn outline(rows: [Str], time: Time = :day) -> Text {
   town = town_of(rows)
   (at, exit) = town.exits()[0]
-  steps = find(town, time, at, exit.faces) else return "no way"
+  steps = find(town, time, :school, at, exit.faces) else return "no way"
   steps
     .map(step => "{step.leg.length}{"x".repeat(step.leg.crossing.roads)} {step.leg.turn.name}")
     .join(", ")
@@ -97,14 +97,14 @@ fn plain_effort(town: Town, step: Step) -> Int {
 }
 
 // Tries the legs from each stance again whenever an easier way to it turns up, until none does.
-fn least_effort(town: Town, time: Time, start: Point, faces: Heading) -> Int? {
+fn least_effort(town: Town, time: Time, goal: Goal, start: Point, faces: Heading) -> Int? {
   var pending = Side.all.map(side => Stance { at: start, heading: faces, side })
   var efforts = Map.of(pending, stance => (stance, 0)), arrivals = List<Int>()
   while not pending.is_empty() {
     from = pending.remove(0)
-    for step in legs_from(town, time, from).filter_map(leg => describe(town, leg)) {
+    for step in legs_from(town, time, goal, from).filter_map(leg => describe(town, goal, leg)) {
       (end, effort) = (step.leg.end(), efforts[from] + plain_effort(town, step))
-      if step.leg.arrives(town) { arrivals.push(effort) }
+      if step.leg.arrives(town, goal) { arrivals.push(effort) }
       if effort < (efforts.get(end) else Int.max_value()) {
         efforts[end] = effort
         pending.push_unique(end)
@@ -115,14 +115,24 @@ fn least_effort(town: Town, time: Time, start: Point, faces: Heading) -> Int? {
   arrivals.min()
 }
 
+fn expect_least_effort(town: Town, time: Time, goal: Goal, start: Point, faces: Heading) {
+  found = find(town, time, goal, start, faces)
+  expect found.map(steps => steps.sum(step => plain_effort(town, step)))
+    == least_effort(town, time, goal, start, faces)
+  if found is some(steps) {
+    expect total_effort(town, steps) == steps.sum(step => plain_effort(town, step))
+  }
+}
+
 test "no route takes less effort than the one that's chosen" (seed: u64, time: Time) {
   town = random_town(seed)
-  for (at, exit) in town.exits() {
-    found = find(town, time, at, exit.faces)
-    expect found.map(steps => steps.sum(step => plain_effort(town, step)))
-      == least_effort(town, time, at, exit.faces)
-    if found is some(steps) {
-      expect total_effort(town, steps) == steps.sum(step => plain_effort(town, step))
-    }
+  for (at, exit) in town.exits() { expect_least_effort(town, time, :school, at, exit.faces) }
+}
+
+test "nor does any from the school to an exit" (seed: u64) {
+  town = random_town(seed)
+  (school, faces) = town.school() else return
+  for (_, exit) in town.exits() {
+    expect_least_effort(town, :evening, :exit(exit.number), school, faces)
   }
 }

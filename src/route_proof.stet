@@ -1,10 +1,10 @@
 // Why the search in route.stet finds only sound routes, and finds one whenever there is one.
 part of route
 
-spec fn are_sound(town: Town, time: Time, best: Map<Stance, Approach>) -> Bool {
+spec fn are_sound(town: Town, time: Time, goal: Goal, best: Map<Stance, Approach>) -> Bool {
   every stance, approach in best {
-    rules.is_allowed(town, time, approach.step.leg)
-      and rules.is_true(town, approach.step)
+    rules.is_allowed(town, time, goal, approach.step.leg)
+      and rules.is_true(town, goal, approach.step)
       and rules.leads_to(approach.step.leg, stance)
   }
 }
@@ -14,10 +14,16 @@ spec fn has_end_of(best: Map<Stance, Approach>, leg: Leg) -> Bool {
 }
 
 // Wherever a leg may take her from `from`, some way there is known.
-spec fn is_explored(town: Town, time: Time, best: Map<Stance, Approach>, from: Stance) -> Bool {
+spec fn is_explored(
+  town: Town,
+  time: Time,
+  goal: Goal,
+  best: Map<Stance, Approach>,
+  from: Stance,
+) -> Bool {
   opaque
   every leg: Leg {
-    if leg.start == from and rules.is_allowed(town, time, leg) { has_end_of(best, leg) }
+    if leg.start == from and rules.is_allowed(town, time, goal, leg) { has_end_of(best, leg) }
   }
 }
 
@@ -40,62 +46,66 @@ spec fn has_grown(
 }
 
 // Each stance that has been reached is still in the queue, or else it has been explored and wasn't
-// the school's door.
+// the goal's door.
 spec fn misses_nothing(
   town: Town,
   time: Time,
+  goal: Goal,
   best: Map<Stance, Approach>,
   queue: Heap<Waiting>,
 ) -> Bool {
   every stance, approach in best {
     is_waiting(queue, stance, approach)
-      or is_explored(town, time, best, stance) and not rules.faces_goal(town, stance)
+      or is_explored(town, time, goal, best, stance) and not rules.faces_goal(town, goal, stance)
   }
 }
 
 spec fn has_set_off(
   town: Town,
   time: Time,
+  goal: Goal,
   best: Map<Stance, Approach>,
   start: Point,
   faces: Heading,
 ) -> Bool {
-  is_explored(town, time, best, Stance { at: start, heading: faces, side: :left })
-    and is_explored(town, time, best, Stance { at: start, heading: faces, side: :right })
+  is_explored(town, time, goal, best, Stance { at: start, heading: faces, side: :left })
+    and is_explored(town, time, goal, best, Stance { at: start, heading: faces, side: :right })
 }
 
 // This is how the search stands once the queue is empty.
 spec fn is_exhausted(
   town: Town,
   time: Time,
+  goal: Goal,
   best: Map<Stance, Approach>,
   start: Point,
   faces: Heading,
 ) -> Bool {
-  has_set_off(town, time, best, start, faces) and every stance, _ in best {
-    is_explored(town, time, best, stance) and not rules.faces_goal(town, stance)
+  has_set_off(town, time, goal, best, start, faces) and every stance, _ in best {
+    is_explored(town, time, goal, best, stance) and not rules.faces_goal(town, goal, stance)
   }
 }
 
-// A walk never leaves the stances that were reached, and none of those is at the school.
+// A walk never leaves the stances that were reached, and none of those is at the goal.
 proof fn walks_stay_within(
   town: Town,
   time: Time,
+  goal: Goal,
   best: Map<Stance, Approach>,
   start: Point,
   faces: Heading,
   legs: [Leg],
   i: Int,
 ) {
-  require is_exhausted(town, time, best, start, faces)
-  require rules.is_walk(town, time, start, faces, legs), 0 <= i < legs.size
+  require is_exhausted(town, time, goal, best, start, faces)
+  require rules.is_walk(town, time, goal, start, faces, legs), 0 <= i < legs.size
   decreases i
   claim has_end_of(best, legs[i])
-  claim not rules.ends_at_goal(town, legs[i])
+  claim not rules.ends_at_goal(town, goal, legs[i])
 
   if i > 0 {
-    walks_stay_within(town, time, best, start, faces, legs, i - 1)
+    walks_stay_within(town, time, goal, best, start, faces, legs, i - 1)
   }
 
-  prove is_explored(town, time, best, legs[i].start)
+  prove is_explored(town, time, goal, best, legs[i].start)
 }

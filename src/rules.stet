@@ -4,7 +4,7 @@ import ./cues { Cue, Feature }
 import ./footing { Roads }
 import ./geometry { Heading, Point, Side, Turn }
 import ./landmarks { Landmark }
-import ./legs { Leg, Marking, Stance, Time }
+import ./legs { Goal, Leg, Marking, Stance, Time }
 import ./maneuvers { Action }
 import ./pocket { Window }
 import ./route { Step }
@@ -234,22 +234,31 @@ pub proof fn untold_walkers_have_no_pavement_to_choose(town: Town, leg: Leg) {
   claim every n in 1..leg.length { not is_main(seen(town, leg.start, n, 0)) }
 }
 
-// Whether the square is the school, with its door facing this way from the walker's heading.
-spec fn is_goal(square: Square, heading: Heading, facing: Turn) -> Bool {
-  square is :school(faces) and is_turn(heading, facing, faces)
+// The way that the goal's door faces, if this square is the goal.
+spec fn door_of(goal: Goal, square: Square) -> Heading? {
+  match (goal, square) {
+    (:school, :school(faces)) => faces
+    (:exit(number), :exit(exit)) if exit.number == number => exit.faces
+    else => none
+  }
+}
+
+// Whether the square is the goal, with its door facing this way from the walker's heading.
+spec fn is_goal(goal: Goal, square: Square, heading: Heading, facing: Turn) -> Bool {
+  door_of(goal, square) is some(faces) and is_turn(heading, facing, faces)
 }
 
 // Whether a walker notices the feature in the square that's `n` ahead of her.
-pub spec fn shows(town: Town, from: Stance, n: Int, feature: Feature) -> Bool {
+pub spec fn shows(town: Town, goal: Goal, from: Stance, n: Int, feature: Feature) -> Bool {
   (behind, here, ahead) =
     (seen(town, from, n - 1, 0), seen(town, from, n, 0), seen(town, from, n + 1, 0))
   (left, right) = (seen(town, from, n, -1), seen(town, from, n, 1))
   match feature {
-    :start_door => behind is :exit(_)
+    :start_door => behind is :exit(_) | :school(_)
     :goal_door => {
-      is_goal(left, from.heading, :right)
-        or is_goal(ahead, from.heading, :back)
-        or is_goal(right, from.heading, :left)
+      is_goal(goal, left, from.heading, :right)
+        or is_goal(goal, ahead, from.heading, :back)
+        or is_goal(goal, right, from.heading, :left)
     }
     :main_road => is_main(here) and not is_main(behind)
     :crossing => here is :street(street) and street.has_crossing
@@ -264,20 +273,21 @@ pub spec fn shows(town: Town, from: Stance, n: Int, feature: Feature) -> Bool {
 }
 
 // How many times she notices the feature in her next `n` squares.
-pub spec fn sightings(town: Town, from: Stance, n: Int, feature: Feature) -> Int {
+pub spec fn sightings(town: Town, goal: Goal, from: Stance, n: Int, feature: Feature) -> Int {
   if n <= 0 { return 0 }
-  sightings(town, from, n - 1, feature) + if shows(town, from, n, feature) { 1 } else { 0 }
+  sightings(town, goal, from, n - 1, feature)
+    + if shows(town, goal, from, n, feature) { 1 } else { 0 }
 }
 
 // A walker who counts the cue's feature reaches its count in the leg's last square, and no sooner.
-// She begins outside the exit, and counts what's there only if she's told to.
-pub spec fn ends_at_cue(town: Town, leg: Leg, cue: Cue) -> Bool {
-  passes_one_outside = shows(town, leg.start, 1, :start_door)
-    and shows(town, leg.start, 1, cue.feature)
+// She begins outside an exit or the school, and counts what's there only if she's told to.
+pub spec fn ends_at_cue(town: Town, goal: Goal, leg: Leg, cue: Cue) -> Bool {
+  passes_one_outside = shows(town, goal, leg.start, 1, :start_door)
+    and shows(town, goal, leg.start, 1, cue.feature)
     and leg.length > 1
 
-  shows(town, leg.start, leg.length, cue.feature)
-    and sightings(town, leg.start, leg.length - 1, cue.feature) == cue.count - 1
+  shows(town, goal, leg.start, leg.length, cue.feature)
+    and sightings(town, goal, leg.start, leg.length - 1, cue.feature) == cue.count - 1
     and cue.is_first_outside == passes_one_outside
 }
 
@@ -300,8 +310,13 @@ pub spec fn is_unmistakable(town: Town, leg: Leg, feature: Feature) -> Bool {
 
 // The directions say "the main road", "the bend" or "the end of the street" with no count, and
 // likewise for the two doors. So she mustn't have passed another on the way.
-pub proof fn uncounted_cues_are_the_first_of_their_kind(town: Town, leg: Leg, cue: Cue) {
-  require is_safe(town, :day, leg), ends_at_cue(town, leg, cue)
+pub proof fn uncounted_cues_are_the_first_of_their_kind(
+  town: Town,
+  goal: Goal,
+  leg: Leg,
+  cue: Cue,
+) {
+  require is_safe(town, :day, leg), ends_at_cue(town, goal, leg, cue)
   require is_unmistakable(town, leg, cue.feature)
   require cue.feature is :main_road | :bend | :street_end | :goal_door | :start_door
   claim cue.count == 1
@@ -309,7 +324,7 @@ pub proof fn uncounted_cues_are_the_first_of_their_kind(town: Town, leg: Leg, cu
   // "As soon as you're outside" is one square from the door.
   claim if cue.feature is :start_door { leg.length == 1 }
 
-  prove every n in 1..leg.length { not shows(town, leg.start, n, cue.feature) }
+  prove every n in 1..leg.length { not shows(town, goal, leg.start, n, cue.feature) }
 }
 
 // The landmark is a real shop that touches the leg's last square, it's where its bearing says, and
@@ -341,20 +356,20 @@ spec fn is_on(side: Side, rightward: Int) -> Bool {
 }
 
 // What the step says about the end of its leg is so.
-pub spec fn is_true(town: Town, step: Step) -> Bool {
-  ends_at_cue(town, step.leg, step.cue)
+pub spec fn is_true(town: Town, goal: Goal, step: Step) -> Bool {
+  ends_at_cue(town, goal, step.leg, step.cue)
     and is_unmistakable(town, step.leg, step.cue.feature)
     and if step.landmark is some(landmark) { is_in_sight(town, step.leg, landmark) }
 }
 
-// The leg's turn takes her in at the school's door.
-pub spec fn ends_at_goal(town: Town, leg: Leg) -> Bool {
+// The leg's turn takes her in at the goal's door.
+pub spec fn ends_at_goal(town: Town, goal: Goal, leg: Leg) -> Bool {
   (from, n) = (leg.start, leg.length)
   match leg.turn {
-    :left => is_goal(seen(town, from, n, -1), from.heading, :right)
-    :straight => is_goal(seen(town, from, n + 1, 0), from.heading, :back)
-    :right => is_goal(seen(town, from, n, 1), from.heading, :left)
-    :back => is_goal(seen(town, from, n - 1, 0), from.heading, :straight)
+    :left => is_goal(goal, seen(town, from, n, -1), from.heading, :right)
+    :straight => is_goal(goal, seen(town, from, n + 1, 0), from.heading, :back)
+    :right => is_goal(goal, seen(town, from, n, 1), from.heading, :left)
+    :back => is_goal(goal, seen(town, from, n - 1, 0), from.heading, :straight)
   }
 }
 
@@ -368,19 +383,19 @@ spec fn square_after(town: Town, leg: Leg) -> Square {
   }
 }
 
-// The leg takes her in at the school's door, or else turns a corner or crosses a main road, and
+// The leg takes her in at the goal's door, or else turns a corner or crosses a main road, and
 // leaves her facing a street. So she never doubles back or changes sides but by crossing.
-pub spec fn has_a_purpose(town: Town, leg: Leg) -> Bool {
-  ends_at_goal(town, leg)
+pub spec fn has_a_purpose(town: Town, goal: Goal, leg: Leg) -> Bool {
+  ends_at_goal(town, goal, leg)
     or square_after(town, leg) is :street(_)
       and (leg.turn is :left | :right or leg.crossing is not :nothing)
 }
 
 // She can tell where the leg ends. She doesn't cross a main road in the middle of a block, where
 // nothing marks the spot.
-pub spec fn ends_somewhere_plain(town: Town, leg: Leg) -> Bool {
+pub spec fn ends_somewhere_plain(town: Town, goal: Goal, leg: Leg) -> Bool {
   (from, n) = (leg.start, leg.length)
-  if ends_at_goal(town, leg) { return leg.turn is not :back }
+  if ends_at_goal(town, goal, leg) { return leg.turn is not :back }
 
   is_marked(seen(town, from, n, 0))
     or seen(town, from, n, 0) is :street(street) and street.has_signal
@@ -391,8 +406,10 @@ pub spec fn ends_somewhere_plain(town: Town, leg: Leg) -> Bool {
 }
 
 // The directions may ask her to walk this leg.
-pub spec fn is_allowed(town: Town, time: Time, leg: Leg) -> Bool {
-  is_safe(town, time, leg) and has_a_purpose(town, leg) and ends_somewhere_plain(town, leg)
+pub spec fn is_allowed(town: Town, time: Time, goal: Goal, leg: Leg) -> Bool {
+  is_safe(town, time, leg)
+    and has_a_purpose(town, goal, leg)
+    and ends_somewhere_plain(town, goal, leg)
 }
 
 // One of `legs` goes where `leg` does.
@@ -405,32 +422,48 @@ pub spec fn includes(legs: [Leg], leg: Leg) -> Bool {
   }
 }
 
-// Every step is allowed and true, each leads to the next, and the last leads to the school.
-pub spec fn is_way_to_goal(town: Town, time: Time, steps: [Step]) -> Bool {
+// Every step is allowed and true, each leads to the next, and the last leads to the goal.
+pub spec fn is_way_to_goal(town: Town, time: Time, goal: Goal, steps: [Step]) -> Bool {
   steps.size >= 1
-    and every step in steps { is_allowed(town, time, step.leg) and is_true(town, step) }
+    and every step in steps {
+      is_allowed(town, time, goal, step.leg) and is_true(town, goal, step)
+    }
     and every i in 1..steps.size { leads_to(steps[i - 1].leg, steps[i].leg.start) }
-    and ends_at_goal(town, steps[steps.size - 1].leg)
+    and ends_at_goal(town, goal, steps[steps.size - 1].leg)
 }
 
-pub spec fn is_route(town: Town, time: Time, start: Point, faces: Heading, steps: [Step]) -> Bool {
-  is_way_to_goal(town, time, steps)
+pub spec fn is_route(
+  town: Town,
+  time: Time,
+  goal: Goal,
+  start: Point,
+  faces: Heading,
+  steps: [Step],
+) -> Bool {
+  is_way_to_goal(town, time, goal, steps)
     and steps[0].leg.start.at == start
     and steps[0].leg.start.heading == faces
 }
 
-// These legs lead from the exit to the school, and each of them is allowed.
-pub spec fn is_walk(town: Town, time: Time, start: Point, faces: Heading, legs: [Leg]) -> Bool {
+// These legs lead from the door at `start` to the goal, and each of them is allowed.
+pub spec fn is_walk(
+  town: Town,
+  time: Time,
+  goal: Goal,
+  start: Point,
+  faces: Heading,
+  legs: [Leg],
+) -> Bool {
   legs.size >= 1
     and legs[0].start.at == start
     and legs[0].start.heading == faces
-    and every leg in legs { is_allowed(town, time, leg) }
+    and every leg in legs { is_allowed(town, time, goal, leg) }
     and every i in 1..legs.size { leads_to(legs[i - 1], legs[i].start) }
-    and ends_at_goal(town, legs[legs.size - 1])
+    and ends_at_goal(town, goal, legs[legs.size - 1])
 }
 
-pub spec fn has_no_way(town: Town, time: Time, start: Point, faces: Heading) -> Bool {
-  every legs: List<Leg> { not is_walk(town, time, start, faces, legs) }
+pub spec fn has_no_way(town: Town, time: Time, goal: Goal, start: Point, faces: Heading) -> Bool {
+  every legs: List<Leg> { not is_walk(town, time, goal, start, faces, legs) }
 }
 
 spec fn opens_onto_street(town: Town, door: Point, faces: Heading) -> Bool {
@@ -438,15 +471,15 @@ spec fn opens_onto_street(town: Town, door: Point, faces: Heading) -> Bool {
   square_at(town, door.x + x, door.y + y) is :street(_)
 }
 
-spec fn has_open_doors(town: Town, start: Point, faces: Heading) -> Bool {
+spec fn has_open_doors(town: Town, goal: Goal, start: Point, faces: Heading) -> Bool {
   opens_onto_street(town, start, faces) and any point, square in town.squares {
-    square is :school(door) and opens_onto_street(town, point, door)
+    door_of(goal, square) is some(door) and opens_onto_street(town, point, door)
   }
 }
 
-proof fn walks_need_open_doors(town: Town, start: Point, faces: Heading, legs: [Leg]) {
-  require is_walk(town, :day, start, faces, legs)
-  claim has_open_doors(town, start, faces)
+proof fn walks_need_open_doors(town: Town, goal: Goal, start: Point, faces: Heading, legs: [Leg]) {
+  require is_walk(town, :day, goal, start, faces, legs)
+  claim has_open_doors(town, goal, start, faces)
 
   spec last = legs[legs.size - 1]
   prove is_walkable(seen(town, legs[0].start, 1, 0), :day)
@@ -454,28 +487,32 @@ proof fn walks_need_open_doors(town: Town, start: Point, faces: Heading, legs: [
 }
 
 // There's no way unless both doors open onto streets, and none in the evening if none by day.
-pub proof fn when_there_is_no_way(town: Town, start: Point, faces: Heading) {
-  claim has_open_doors(town, start, faces) or has_no_way(town, :day, start, faces)
-  claim if has_no_way(town, :day, start, faces) { has_no_way(town, :evening, start, faces) }
-
-  prove every legs: List<Leg> {
-    if is_walk(town, :day, start, faces, legs) { has_open_doors(town, start, faces) }
-  } by {
-    walks_need_open_doors(town, start, faces, legs)
+pub proof fn when_there_is_no_way(town: Town, goal: Goal, start: Point, faces: Heading) {
+  claim has_open_doors(town, goal, start, faces) or has_no_way(town, :day, goal, start, faces)
+  claim if has_no_way(town, :day, goal, start, faces) {
+    has_no_way(town, :evening, goal, start, faces)
   }
 
   prove every legs: List<Leg> {
-    if is_walk(town, :evening, start, faces, legs) { is_walk(town, :day, start, faces, legs) }
+    if is_walk(town, :day, goal, start, faces, legs) { has_open_doors(town, goal, start, faces) }
+  } by {
+    walks_need_open_doors(town, goal, start, faces, legs)
+  }
+
+  prove every legs: List<Leg> {
+    if is_walk(town, :evening, goal, start, faces, legs) {
+      is_walk(town, :day, goal, start, faces, legs)
+    }
   }
 }
 
-// Her next step is in at the school's door.
-pub spec fn faces_goal(town: Town, stance: Stance) -> Bool {
-  is_goal(seen(town, stance, 1, 0), stance.heading, :back)
+// Her next step is in at the goal's door.
+pub spec fn faces_goal(town: Town, goal: Goal, stance: Stance) -> Bool {
+  is_goal(goal, seen(town, stance, 1, 0), stance.heading, :back)
 }
 
 pub spec fn is_day_only_route(town: Town, start: Point, faces: Heading, steps: [Step]) -> Bool {
-  is_route(town, :day, start, faces, steps) and not is_fit_for_evening(town, steps)
+  is_route(town, :day, :school, start, faces, steps) and not is_fit_for_evening(town, steps)
 }
 
 // A walker who takes these actions ends up facing the same way as one who makes this turn.

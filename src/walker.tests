@@ -321,7 +321,7 @@ fn walk(town: Town, time: Time, point: Point, exit: Exit, written: Directions) -
 fn walk_from_each_exit(town: Town, time: Time) -> List<Text> {
   var all_lines = List<Text>()
   for (point, exit) in town.exits() {
-    steps = route.find(town, time, point, exit.faces) else continue
+    steps = route.find(town, time, :school, point, exit.faces) else continue
     written = directions.write(town, exit, steps, :english)
     _ = walk(town, time, point, exit, written)
     all_lines.append([written.opening] + written.steps)
@@ -451,7 +451,7 @@ test "a way is found whenever there is one" (seed: u64, time: Time) {
   // lane, which the directions never ask for. The next test has those towns in the evening.
   town = random_town(seed, has_road_ends: time is :day)
   for (point, exit) in town.exits() {
-    expect (route.find(town, time, point, exit.faces) is not none)
+    expect (route.find(town, time, :school, point, exit.faces) is not none)
       == can_reach_school(town, time, point, exit)
   }
 }
@@ -459,7 +459,7 @@ test "a way is found whenever there is one" (seed: u64, time: Time) {
 test "an evening way is found whenever there is one, where main roads end too" (seed: u64) {
   town = random_town(seed)
   for (point, exit) in town.exits() {
-    expect (route.find(town, :evening, point, exit.faces) is not none)
+    expect (route.find(town, :evening, :school, point, exit.faces) is not none)
       == can_reach_school_without_doubling_back(town, point, exit)
   }
 }

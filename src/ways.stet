@@ -33,29 +33,30 @@ fn is_fit_for_evening(town: Town, steps: [Step]) -> Bool {
 // If `wants_detour` is false, it doesn't look for an evening route that's harder than the day's.
 pub fn routes_from(town: Town, at: Point, faces: Heading, wants_detour: Bool = true) -> Routes {
   claim match result {
-    :any_time(steps) => rules.is_route(town, :evening, at, faces, steps)
+    :any_time(steps) => rules.is_route(town, :evening, :school, at, faces, steps)
     :day_alone(steps) => {
       rules.is_day_only_route(town, at, faces, steps)
-        and if wants_detour { rules.has_no_way(town, :evening, at, faces) }
+        and if wants_detour { rules.has_no_way(town, :evening, :school, at, faces) }
     }
     :separate(by_day, by_night) => {
       rules.is_day_only_route(town, at, faces, by_day)
-        and rules.is_route(town, :evening, at, faces, by_night)
+        and rules.is_route(town, :evening, :school, at, faces, by_night)
     }
-    :missing(_) =>
-      rules.has_no_way(town, :day, at, faces) and rules.has_no_way(town, :evening, at, faces)
+    :missing(_) => rules.has_no_way(town, :day, :school, at, faces)
+      and rules.has_no_way(town, :evening, :school, at, faces)
   }
 
-  proof rules.when_there_is_no_way(town, at, faces)
+  proof rules.when_there_is_no_way(town, :school, at, faces)
   (school, school_faces) = town.school() else return :missing(:no_school)
   if not town.is_street(school.step(school_faces)) { return :missing(:school_blocked) }
   if not town.is_street(at.step(faces)) { return :missing(:exit_blocked) }
-  by_day = route.find(town, :day, at, faces) else return :missing(:not_connected)
+  by_day = route.find(town, :day, :school, at, faces) else return :missing(:not_connected)
   if is_fit_for_evening(town, by_day) { return :any_time(by_day) }
 
   day_effort = route.total_effort(town, by_day)
   max_effort = if wants_detour { Int.max_value() } else { day_effort }
-  by_night = route.find(town, :evening, at, faces, max_effort) else return :day_alone(by_day)
+  by_night =
+    route.find(town, :evening, :school, at, faces, max_effort) else return :day_alone(by_day)
 
   // An evening route that's just as easy serves by day too.
   if route.total_effort(town, by_night) == day_effort {
@@ -71,8 +72,8 @@ pub data Way { exit: Exit, outcome: Outcome }
 
 pub fn from_exit(town: Town, time: Time, at: Point, exit: Exit) -> Way {
   claim match result.outcome {
-    :found(steps) => rules.is_route(town, time, at, exit.faces, steps)
-    :missing(_) => rules.has_no_way(town, time, at, exit.faces)
+    :found(steps) => rules.is_route(town, time, :school, at, exit.faces, steps)
+    :missing(_) => rules.has_no_way(town, time, :school, at, exit.faces)
   }
 
   // This runs after each edit, so by day it skips the search for a detour that won't be shown.

@@ -4,7 +4,10 @@ test "an exit has separate routes only where the evening's is harder than the da
   town = random_town(seed)
   for (at, exit) in town.exits() {
     routes = routes_from(town, at, exit.faces)
-    match (route.find(town, :day, at, exit.faces), route.find(town, :evening, at, exit.faces)) {
+    match (
+      route.find(town, :day, :school, at, exit.faces),
+      route.find(town, :evening, :school, at, exit.faces),
+    ) {
       (none, _) => expect routes is :missing(_)
       (some(by_day), none) => expect routes == :day_alone(by_day)
       (some(by_day), some(by_night)) => {
