@@ -6,24 +6,25 @@ import ./legs { Goal, Marking }
 import ./maneuvers { side_to_keep }
 import ./route { Step }
 import ./rules
-import ./town { Exit, Town }
+import ./town { Town }
+import ./trips { Trip }
 
 pub type Language = english | japanese
 
 // There's one line in `steps` for each step of the route.
 pub data Directions { opening: Text, steps: List<Text> }
 
-fn Language.opening(self, exit: Exit) -> Text {
+fn Language.opening(self, trip: Trip) -> Text {
   match self {
-    :english => english.opening(exit)
-    :japanese => japanese.opening(exit)
+    :english => english.opening(trip)
+    :japanese => japanese.opening(trip)
   }
 }
 
-fn Language.sentence(self, step: Step, marking: Marking) -> Text {
+fn Language.sentence(self, trip: Trip, step: Step, marking: Marking) -> Text {
   match self {
-    :english => english.sentence(step, marking)
-    :japanese => japanese.sentence(step, marking)
+    :english => english.sentence(trip, step, marking)
+    :japanese => japanese.sentence(trip, step, marking)
   }
 }
 
@@ -42,12 +43,12 @@ spec fn side_for(town: Town, steps: [Step], i: Int) -> Side? {
 
 // She needs to know her side of the road before she sets off along it, so each step's side ends the
 // line before it.
-pub fn write(town: Town, exit: Exit, steps: [Step], language: Language) -> Directions {
-  claim result.opening == language.with_side(language.opening(exit), side_for(town, steps, 0))
+pub fn write(town: Town, trip: Trip, steps: [Step], language: Language) -> Directions {
+  claim result.opening == language.with_side(language.opening(trip), side_for(town, steps, 0))
   claim result.steps.size == steps.size
   claim every i, step in steps {
     result.steps[i] == language.with_side(
-      language.sentence(step, rules.marking_at_end(town, step.leg)),
+      language.sentence(trip, step, rules.marking_at_end(town, step.leg)),
       side_for(town, steps, i + 1),
     )
   }
@@ -55,12 +56,12 @@ pub fn write(town: Town, exit: Exit, steps: [Step], language: Language) -> Direc
   sides = steps.map(step => side_to_keep(town, step.leg))
   var lines = List<Text>()
   for i, step in steps {
-    sentence = language.sentence(step, step.leg.marking(town))
+    sentence = language.sentence(trip, step, step.leg.marking(town))
     lines.push(language.with_side(sentence, sides.get(i + 1) else none))
   }
 
   Directions {
-    opening: language.with_side(language.opening(exit), sides.first() else none),
+    opening: language.with_side(language.opening(trip), sides.first() else none),
     steps: lines,
   }
 }

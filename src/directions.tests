@@ -6,13 +6,15 @@ import ./pictures { town_of }
 import ./random_towns { random_town }
 import ./route
 import ./shops { Kind, Shop }
+import ./town { Exit }
 import ./translator
+import ./ways
 
 fn lines_for(rows: [Str], time: Time = :day, language: Language = :english) -> List<Text> {
   town = town_of(rows)
   (at, exit) = town.exits()[0]
   steps = route.find(town, time, :school, at, exit.faces) else panic("there's no way")
-  directions = write(town, exit, steps, language)
+  directions = write(town, Trip { exit }, steps, language)
   [directions.opening] + directions.steps
 }
 
@@ -112,13 +114,70 @@ test "the same directions in Japanese" {
     == "次の横断歩道までまっすぐ進みます。そこで、左に曲がり、横断歩道で大通りを渡り、左に曲がります。大通りの右側を歩きます。"
 }
 
+fn lines_home(rows: [Str], language: Language = :english) -> List<Text> {
+  town = town_of(rows)
+  (_, exit) = town.exits()[0]
+  steps = ways.route_home(town, exit) else panic("there's no way home")
+  directions = write(town, Trip { exit, is_home: true }, steps, language)
+  [directions.opening] + directions.steps
+}
+
+test "the way home has its own turns, counts and landmarks" {
+  rows = ["       :S", "   :   :", ":::::::::", " :b :", " :  :", "1:"]
+  expect lines_home(rows) == [
+    "Leave the school, and stand with its door behind you.",
+    "As soon as you're outside, turn left.",
+    "Go straight to the end of the street. Then turn right.",
+    "Go straight to the second corner on your left, just after the bakery. Then turn left.",
+    "Walk on until Exit 1 is on your right.",
+  ]
+
+  in_japanese = lines_home(rows, :japanese)
+  expect in_japanese[0] == "教室を出て、入口を背にして立ちます。"
+  expect in_japanese[4] == "まっすぐ進むと、右手に1番出口があります。"
+}
+
+test "the way home goes round by an underpass" {
+  expect lines_home(["    :1", "    :", "=======U==", "    :", "    :S"])[1..] == [
+    "As soon as you're outside, turn right.",
+    "Go straight to the main road. Then turn right. Keep to the right side of the main road.",
+    "Go straight to the next underpass. Then turn left, cross the main road by the underpass, and turn left. Keep to the right side of the main road.",
+    "Go straight to the next corner on your right. Then turn right.",
+    "Walk on until Exit 1 is on your right.",
+  ]
+}
+
+test "it may end by crossing to the exit" {
+  expect lines_home([" S", "====#==", "    1"])[1..] == [
+    "As soon as you're outside, turn left. Keep to the left side of the main road.",
+    "Walk on until Exit 1 is on your right. Cross the main road at the marked crossing to reach it.",
+  ]
+}
+
+test "she's told if the count begins just outside the school" {
+  expect lines_home([" :  :1", " :  :", "S::::::"])[1..] == [
+    "The first corner on your left is just outside. Go straight to the second corner on your left. Then turn left.",
+    "Walk on until Exit 1 is on your right.",
+  ]
+}
+
 // The model walker reads only English, so these tests hold the Japanese to it.
 test "the Japanese directions translate to the English ones" (seed: u64, time: Time) {
   town = random_town(seed)
   for (at, exit) in town.exits() {
     steps = route.find(town, time, :school, at, exit.faces) else continue
-    expect translator.translate(write(town, exit, steps, :japanese))
-      == write(town, exit, steps, :english)
+    expect translator.translate(write(town, Trip { exit }, steps, :japanese))
+      == write(town, Trip { exit }, steps, :english)
+  }
+}
+
+test "so do those for the way home" (seed: u64) {
+  town = random_town(seed)
+  for (_, exit) in town.exits() {
+    steps = ways.route_home(town, exit) else continue
+    trip = Trip { exit, is_home: true }
+    expect translator.translate(write(town, trip, steps, :japanese))
+      == write(town, trip, steps, :english)
   }
 }
 
@@ -128,9 +187,13 @@ fn step_at(feature: Feature, count: Int = 1, side: Side = :left, turn: Turn = :l
   Step { leg, cue: Cue { feature, count }, landmark: none }
 }
 
+const to_school = Trip { exit: Exit { number: 1, faces: :north } }
+
 fn expect_same_sentence(step: Step, marking: Marking = :crossing) {
-  expect translator.line(Language.japanese.sentence(step, marking))
-    == Language.english.sentence(step, marking)
+  for trip in [to_school, Trip { ..to_school, is_home: true }] {
+    expect translator.line(Language.japanese.sentence(trip, step, marking))
+      == Language.english.sentence(trip, step, marking)
+  }
 }
 
 const counted: List<Feature> = [
@@ -190,13 +253,17 @@ test "so does every kind of shop, wherever it stands, and an exit's name" {
     Exit { number: 12, faces: :north },
     Exit { number: 1, name: "北口", faces: :north },
   ] {
-    expect translator.line(Language.japanese.opening(exit)) == Language.english.opening(exit)
+    for trip in [Trip { exit }, Trip { exit, is_home: true }] {
+      expect translator.line(Language.japanese.opening(trip)) == Language.english.opening(trip)
+      expect translator.line(Language.japanese.sentence(trip, step, :crossing))
+        == Language.english.sentence(trip, step, :crossing)
+    }
   }
 }
 
 test "the last step says how many main roads to cross" {
   var step = step_at(:goal_door, turn: :right)
   step.leg.crossing = :both
-  expect Language.english.sentence(step, :crossing)
+  expect Language.english.sentence(to_school, step, :crossing)
     == "Walk on until the school is on your right. Cross both main roads at the marked crossing to reach it."
 }

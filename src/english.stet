@@ -7,6 +7,7 @@ import ./maneuvers { Action, actions, side_to_mention }
 import ./route { Step }
 import ./shops { Shop }
 import ./town { Exit }
+import ./trips { Trip }
 
 pub fn exit_name(exit: Exit) -> Text {
   if exit.name.is_empty() { "Exit {exit.number}" } else { exit.name }
@@ -16,7 +17,13 @@ pub fn shop_name(shop: Shop) -> Text {
   if shop.name.is_empty() { shop.kind.english } else { "{shop.name} {shop.kind.english}" }
 }
 
-pub fn opening(exit: Exit) -> Text { "Leave by {exit_name(exit)}, and stand with it behind you." }
+pub fn opening(trip: Trip) -> Text {
+  if trip.is_home {
+    return "Leave the school, and stand with its door behind you."
+  }
+
+  "Leave by {exit_name(trip.exit)}, and stand with it behind you."
+}
 
 pub fn keep_to(side: Side) -> Text { " Keep to the {side.name} side of the main road." }
 
@@ -71,7 +78,7 @@ fn action_phrase(steps: [Action], manner: Str) -> Text {
   phrase
 }
 
-fn arrival(leg: Leg, landmark: Str, manner: Str) -> Text {
+fn arrival(trip: Trip, leg: Leg, landmark: Str, manner: Str) -> Text {
   place = match leg.turn {
     :left => "on your left"
     :right => "on your right"
@@ -85,7 +92,8 @@ fn arrival(leg: Leg, landmark: Str, manner: Str) -> Text {
     :both => " Cross both main roads {manner} to reach it."
   }
 
-  "Walk on until the school is {place}{landmark}.{crossing}"
+  goal: Text = if trip.is_home { exit_name(trip.exit) } else { "the school" }
+  "Walk on until {goal} is {place}{landmark}.{crossing}"
 }
 
 pub fn crossing_manner(step: Step, marking: Marking) -> Str {
@@ -112,11 +120,11 @@ fn place(feature: Feature, nth: Str) -> Text {
 }
 
 // `marking` is that of the square where the step ends.
-pub fn sentence(step: Step, marking: Marking) -> Text {
+pub fn sentence(trip: Trip, step: Step, marking: Marking) -> Text {
   landmark: Text = if step.landmark is some(shop) { landmark_phrase(step.leg, shop) } else { "" }
   manner = crossing_manner(step, marking)
   cue = step.cue
-  if cue.feature is :goal_door { return arrival(step.leg, landmark, manner) }
+  if cue.feature is :goal_door { return arrival(trip, step.leg, landmark, manner) }
   then = action_phrase(actions(step.leg), manner)
   if cue.feature is :start_door { return "As soon as you're outside, {then}." }
 

@@ -10,6 +10,7 @@ import ./route { Step }
 import ./rules
 import ./tools { tidy_name }
 import ./town { Exit, Town }
+import ./trips { Trip }
 import ./ways
 
 const style: Html = embed "handout.html"
@@ -172,7 +173,7 @@ fn card_html(town: Town, card: Card, language: Language) -> Html {
 
   is_evening = card.hours is :evening | :any_time
   map = pocket_svg.draw(town, card.exit, card.steps, is_evening)
-  written = directions.write(town, card.exit, card.steps, language)
+  written = directions.write(town, Trip { exit: card.exit }, card.steps, language)
   """
     <section>
     <h2>{heading(card.exit, language)}</h2>

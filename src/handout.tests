@@ -317,7 +317,7 @@ test "the screen shows the map and directions of the one card that's for its tim
 
     expect usable.size == Int(not app.steps().is_empty())
     if usable is [card] {
-      expect card.directions == directions.write(app.walked, exit, app.steps(), language)
+      expect card.directions == directions.write(app.walked, Trip { exit }, app.steps(), language)
       is_gray = card.html.contains(Phrase.dark_streets.text(language))
       expect card.html.contains(pocket_svg.draw(app.walked, exit, app.steps(), is_gray).svg.text())
     }

@@ -7,6 +7,7 @@ import ./maneuvers { Action, actions, side_to_mention }
 import ./route { Step }
 import ./shops { Shop }
 import ./town { Exit }
+import ./trips { Trip }
 
 table word_for(side: Side) -> Str {
   :left  => "左"
@@ -21,7 +22,10 @@ pub fn shop_name(shop: Shop) -> Text {
   if shop.name.is_empty() { shop.kind.japanese } else { "{shop.kind.japanese}「{shop.name}」" }
 }
 
-pub fn opening(exit: Exit) -> Text { "{exit_name(exit)}を出て、出口を背にして立ちます。" }
+pub fn opening(trip: Trip) -> Text {
+  if trip.is_home { return "教室を出て、入口を背にして立ちます。" }
+  "{exit_name(trip.exit)}を出て、出口を背にして立ちます。"
+}
 
 pub fn keep_to(side: Side) -> Text { "大通りの{word_for(side)}側を歩きます。" }
 
@@ -60,7 +64,7 @@ fn action_phrase(steps: [Action], crossing: Str) -> Text {
   clauses.join("、") + "ます。"
 }
 
-fn arrival(leg: Leg, landmark: Str, manner: Str) -> Text {
+fn arrival(trip: Trip, leg: Leg, landmark: Str, manner: Str) -> Text {
   place = match leg.turn {
     :left => "左手"
     :right => "右手"
@@ -74,7 +78,8 @@ fn arrival(leg: Leg, landmark: Str, manner: Str) -> Text {
     :both => "{manner}大通りを2本とも渡ってください。"
   }
 
-  "まっすぐ進むと、{place}に教室があります。{landmark}{crossing}"
+  goal: Text = if trip.is_home { exit_name(trip.exit) } else { "教室" }
+  "まっすぐ進むと、{place}に{goal}があります。{landmark}{crossing}"
 }
 
 pub table crossing_manner(marking: Marking) -> Str {
@@ -98,11 +103,11 @@ fn place(feature: Feature, nth: Str) -> Text {
 }
 
 // `marking` is that of the square where the step ends.
-pub fn sentence(step: Step, marking: Marking) -> Text {
+pub fn sentence(trip: Trip, step: Step, marking: Marking) -> Text {
   landmark: Text = if step.landmark is some(shop) { landmark_sentence(step.leg, shop) } else { "" }
   manner = crossing_manner(marking)
   cue = step.cue
-  if cue.feature is :goal_door { return arrival(step.leg, landmark, manner) }
+  if cue.feature is :goal_door { return arrival(trip, step.leg, landmark, manner) }
   then = action_phrase(actions(step.leg), manner)
   if cue.feature is :start_door { return "出てすぐ、{then}" }
 

@@ -6,6 +6,7 @@ import ./pictures { town_of }
 import ./random_towns { random_town }
 import ./route
 import ./shops { Kind }
+import ./trips { Trip }
 
 fn map_of(rows: [Str], time: Time = :day) -> Text {
   town = town_of(rows)
@@ -47,7 +48,7 @@ data Card { town: Town, at: Point, exit: Exit, steps: List<Step>, lines: List<Te
 fn cards_of(town: Town, time: Time) -> List<Card> {
   town.exits().filter_map(((at, exit)) => {
     steps = try route.find(town, time, :school, at, exit.faces)
-    lines = directions.write(town, exit, steps, :english).steps
+    lines = directions.write(town, Trip { exit }, steps, :english).steps
     map = read_drawing(draw(town, exit, steps, time is :evening).svg.text())
     Card { town, at, exit, steps, lines, map }
   })

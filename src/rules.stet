@@ -8,7 +8,7 @@ import ./legs { Goal, Leg, Marking, Stance, Time }
 import ./maneuvers { Action }
 import ./pocket { Window }
 import ./route { Step }
-import ./town { Square, Street, Town, sheet_size }
+import ./town { Exit, Square, Street, Town, sheet_size }
 
 // One step on the map, where x grows eastward and y southward.
 spec fn vector(heading: Heading) -> (Int, Int) {
@@ -513,6 +513,18 @@ pub spec fn faces_goal(town: Town, goal: Goal, stance: Stance) -> Bool {
 
 pub spec fn is_day_only_route(town: Town, start: Point, faces: Heading, steps: [Step]) -> Bool {
   is_route(town, :day, :school, start, faces, steps) and not is_fit_for_evening(town, steps)
+}
+
+// An evening route from the school's door in at this exit's.
+pub spec fn is_way_home(town: Town, exit: Exit, steps: [Step]) -> Bool {
+  is_way_to_goal(town, :evening, :exit(exit.number), steps)
+    and seen(town, steps[0].leg.start, 0, 0) == :school(steps[0].leg.start.heading)
+}
+
+pub spec fn has_no_way_home(town: Town, exit: Exit) -> Bool {
+  every point, square in town.squares {
+    if square is :school(faces) { has_no_way(town, :evening, :exit(exit.number), point, faces) }
+  }
 }
 
 // A walker who takes these actions ends up facing the same way as one who makes this turn.

@@ -141,17 +141,14 @@ fn last_crossing(sentence: Str) -> Text? {
 }
 
 fn arrival(door: Str, rest: [Str]) -> Text {
-  where_it_is = look_up(
-    [
-      ("左手に教室があります", "on your left"),
-      ("右手に教室があります", "on your right"),
-      ("正面に教室があります", "ahead of you"),
-    ],
-    door,
-  )
+  standing = door.strip_suffix("があります") else panic("what is {door}?")
+  (hand, some(building)) = standing.cut_text("に") else panic("where is {standing}?")
+  goal: Text = if building == "教室" { "the school" } else { exit_name(building) }
+  where_it_is =
+    look_up([("左手", "on your left"), ("右手", "on your right"), ("正面", "ahead of you")], hand)
   crossing = last_crossing(rest.last() else "")
   marks = rest[..rest.size - Int(crossing is not none)].map(sentence => landmark(sentence))
-  "Walk on until the school is {where_it_is}{marks.join("")}.{crossing else ""}"
+  "Walk on until {goal} is {where_it_is}{marks.join("")}.{crossing else ""}"
 }
 
 pub fn exit_name(phrase: Str) -> Text {
@@ -168,6 +165,10 @@ fn instruction(sentences: [Str]) -> Text {
   if rest.is_empty() {
     if first.strip_prefix("出てすぐ、") is some(phrase) {
       return "As soon as you're outside, {actions(phrase)}."
+    }
+
+    if first == "教室を出て、入口を背にして立ちます" {
+      return "Leave the school, and stand with its door behind you."
     }
 
     exit = first.strip_suffix("を出て、出口を背にして立ちます") else panic("what is {first}?")

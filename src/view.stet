@@ -8,6 +8,7 @@ import ./geometry { Heading }
 import ./map_view
 import ./shops { Kind }
 import ./tools { Pen }
+import ./trips { Trip }
 
 table arrow_key(heading: Heading) -> Key {
   :north => :up
@@ -83,7 +84,7 @@ fn directions_panel(app: App) {
     match way.outcome {
       :missing(problem) => ui.text(problem.message, style: Style { color: :yellow })
       :found(steps) => ui.component("{title} {app.language.name}", () => {
-        show_directions(directions.write(app.walked, way.exit, steps, app.language))
+        show_directions(directions.write(app.walked, Trip { exit: way.exit }, steps, app.language))
       })
     }
   })

@@ -14,6 +14,8 @@ import ./printed { read_cards }
 import ./random_towns { random_town }
 import ./route
 import ./town { Exit, Square, Street, Town }
+import ./trips { Trip }
+import ./ways
 
 type Pair = (Int, Int)
 
@@ -46,6 +48,15 @@ fn has_underpass(town: Town, at: Pair) -> Bool {
 fn is_marked(town: Town, at: Pair) -> Bool { has_crossing(town, at) or has_underpass(town, at) }
 
 fn is_lit(town: Town, at: Pair) -> Bool { square(town, at) is :street(street) and street.is_lit }
+
+// Returns what a building with a door is called, and the way that the door faces.
+fn door_at(town: Town, at: Pair) -> (Text, Pair)? {
+  match square(town, at) {
+    :school(faces) => ("the school", compass[Int(faces)])
+    :exit(exit) => ("Exit {exit.number}", compass[Int(exit.faces)])
+    else => none
+  }
+}
 
 // The town that she meets, given the one that was drawn: each main road runs on from its last
 // square, into a lane if that's what comes next.
@@ -177,10 +188,11 @@ fn Walker.sees(self, thing: Str) -> Bool {
     "end of the street" => not is_open_ahead
     "corner on your left" => is_street(@town, @beside("left"))
     "corner on your right" => is_street(@town, @beside("right"))
-    else => compass.any(
-      way => square(@town, plus(@at, way)) is :school(faces)
-        and compass[Int(faces)] == reversed(way)
-    )
+    else => compass.any(way => {
+      door_at(@town, plus(@at, way)) is some((name, faces))
+        and thing == "door of {name}"
+        and faces == reversed(way)
+    })
   }
 }
 
@@ -188,7 +200,7 @@ const ordinals: [Str; 9] = [
   "next", "second", "third", "fourth", "fifth", "sixth", "seventh", "eighth", "ninth",
 ]
 
-// Walks to a place such as "second corner on your left". She begins by standing outside the exit,
+// Walks to a place such as "second corner on your left". She begins by standing outside a door,
 // so she can't know whether to count what's there, unless she's told that it's `first_outside`.
 fn Walker.walk_to(edit self, place: Str, first_outside: Str? = none) {
   (first, rest) = place.cut(' ')
@@ -202,15 +214,15 @@ fn Walker.walk_to(edit self, place: Str, first_outside: Str? = none) {
 
   @shops_seen.clear()
   @look_around()
-  if first_outside is some(named) { expect named == thing and square(@town, @at) is :exit(_) }
+  if first_outside is some(named) { expect named == thing and door_at(@town, @at) is not none }
 
   while count > 0 {
-    is_leaving_exit = square(@town, @at) is :exit(_)
+    is_leaving_door = door_at(@town, @at) is not none
     @step()
     if not is_street(@town, @at) { panic("she walked off the street") }
     if not is_lit(@town, @at) { @meet_hazard("it's dark here") }
     @look_around()
-    if is_leaving_exit and thing != "outside" and thing != "school" {
+    if is_leaving_door and thing != "outside" and not thing.starts_with("door of ") {
       expect @sees(thing) == (first_outside is not none)
     }
 
@@ -261,15 +273,15 @@ fn Walker.take_actions(edit self, phrase: Str) {
   }
 }
 
-fn Walker.enter_school(edit self, place: Str, crosses: Bool) {
+fn Walker.enter(edit self, name: Str, place: Str, crosses: Bool) {
   if place != "ahead of you" { @facing = toward(@facing, place.trim_prefix("on your ")) }
   if crosses {
-    if not is_marked(@town, @at) { @meet_hazard("there's no crossing to the school") }
+    if not is_marked(@town, @at) { @meet_hazard("there's no crossing to the door") }
     @quarters = quarters_of(@at)
   }
 
   @step()
-  expect square(@town, @at) is :school(faces) and compass[Int(faces)] == reversed(@facing)
+  expect door_at(@town, @at) is some((sign, faces)) and sign == name and faces == reversed(@facing)
 }
 
 fn Walker.follow(edit self, line: Str) {
@@ -289,41 +301,51 @@ fn Walker.follow(edit self, line: Str) {
     }
 
     @take_actions(action)
-  } else if goal.strip_prefix("Walk on until the school is ") is some(place) {
-    @walk_to("school")
+  } else if goal.strip_prefix("Walk on until ")?.cut_text(" is ") is some((name, some(place))) {
+    @walk_to("door of {name}")
     if landmark is some(phrase) { @find_shop(phrase, place.trim_prefix("on your ")) }
     if second is some(crossing) { @expect_to_find(crossing.trim_suffix(" to reach it")) }
-    @enter_school(place, crosses: second is not none)
+    @enter(name, place, crosses: second is not none)
   } else {
-    expect goal.starts_with("Leave by ")
+    (name, _) = door_at(@town, @at) else panic("she begins indoors")
+    expect goal == if name == "the school" { "Leave {name}" } else { "Leave by {name}" }
   }
 
   @side = next_side.map(rest => copy rest.cut(' ').0)
 }
 
-// Follows the directions from the exit to the school, and returns the walker as she arrives.
-fn walk(town: Town, time: Time, point: Point, exit: Exit, written: Directions) -> Walker {
-  at = (point.x, point.y)
-  var walker = Walker {
-    town,
-    time,
-    at,
-    facing: compass[Int(exit.faces)],
-    quarters: quarters_of(at),
-  }
-
+// Follows the directions from one building to another, and returns the walker as she arrives.
+fn walk(town: Town, time: Time, from: Point, to: Point, written: Directions) -> Walker {
+  at = (from.x, from.y)
+  (_, facing) = door_at(town, at) else panic("she begins indoors")
+  var walker = Walker { town, time, at, facing, quarters: quarters_of(at) }
   for line in [written.opening] + written.steps { walker.follow(line) }
-  expect square(town, walker.at) is :school(_)
+  expect walker.at == (to.x, to.y)
   walker
 }
+
+fn school_in(town: Town) -> Point { town.school()?.0 else panic("a route needs a school") }
 
 // Follows the directions from each exit that has some, and returns all of their lines.
 fn walk_from_each_exit(town: Town, time: Time) -> List<Text> {
   var all_lines = List<Text>()
   for (point, exit) in town.exits() {
     steps = route.find(town, time, :school, point, exit.faces) else continue
-    written = directions.write(town, exit, steps, :english)
-    _ = walk(town, time, point, exit, written)
+    written = directions.write(town, Trip { exit }, steps, :english)
+    _ = walk(town, time, point, school_in(town), written)
+    all_lines.append([written.opening] + written.steps)
+  }
+
+  all_lines
+}
+
+// The same for the way home to each exit.
+fn walk_home_to_each_exit(town: Town) -> List<Text> {
+  var all_lines = List<Text>()
+  for (point, exit) in town.exits() {
+    steps = ways.route_home(town, exit) else continue
+    written = directions.write(town, Trip { exit, is_home: true }, steps, :english)
+    _ = walk(town, :evening, school_in(town), point, written)
     all_lines.append([written.opening] + written.steps)
   }
 
@@ -355,10 +377,9 @@ fn can_reach_school(town: Town, time: Time, point: Point, exit: Exit) -> Bool {
 
 // The same in the evening, for a walker who doesn't go around the end of a main road by way of the
 // lane beyond it. So she turns back, or changes sides as she goes straight on, only by crossing.
-fn can_reach_school_without_doubling_back(town: Town, point: Point, exit: Exit) -> Bool {
-  (school, faces) = town.school() else return false
-  door = (point.x, point.y)
-  outward = compass[Int(exit.faces)]
+fn can_reach_without_doubling_back(town: Town, from: Point, to: Point) -> Bool {
+  door = (from.x, from.y)
+  (_, outward) = door_at(town, door) else panic("she begins indoors")
 
   // Each of these is a quarter by which she comes into a square, and the way that she's facing.
   var entries = quarters_of(door)
@@ -367,7 +388,7 @@ fn can_reach_school_without_doubling_back(town: Town, point: Point, exit: Exit) 
   var tried = Set<(Pair, Pair)>()
   while entries.pop() is some((entry, facing)) {
     at = square_of(entry)
-    if at == (school.x, school.y) and facing == reversed(compass[Int(faces)]) { return true }
+    if at == (to.x, to.y) and door_at(town, at)?.1 == reversed(facing) { return true }
     if tried.has((entry, facing)) or not is_lit(town, at) { continue }
     tried.add((entry, facing))
 
@@ -392,9 +413,15 @@ test "whoever follows the directions gets to the school safely" (seed: u64, time
   _ = walk_from_each_exit(random_town(seed), time)
 }
 
+test "whoever follows the way home gets safely to the very exit that it names" (seed: u64) {
+  _ = walk_home_to_each_exit(random_town(seed))
+}
+
 test "the random towns call for every kind of direction" {
-  var lines = List<Text>()
+  // This is the first town whose way home counts something that's just outside the school.
+  var lines = List<Text>(), lines_home = walk_home_to_each_exit(random_town(756))
   for seed in 0..300 {
+    lines_home.append(walk_home_to_each_exit(random_town(u64(seed))))
     for time in Time.all {
       lines.append(walk_from_each_exit(random_town(u64(seed)), time))
     }
@@ -420,6 +447,7 @@ test "the random towns call for every kind of direction" {
     "to reach it",
   ] {
     expect lines.any(line => line.contains(phrase))
+    expect lines_home.any(line => line.contains(phrase)) == (phrase != "with care")
   }
 }
 
@@ -446,6 +474,13 @@ test "she stops at the right place, whatever is just outside the exit" {
   expect not walk_from_each_exit(town, :day).is_empty()
 }
 
+test "or just outside the school" {
+  (north, doorstep, south) = (each(" ", ":", "="), each(":", "!", "U", "%"), each(" ", ":", "="))
+  corner = each(":", "!", "U", "#")
+  town = town_of([" {north} 1", " {north} :", "S{doorstep}:{corner}:", " {south}"])
+  expect not walk_home_to_each_exit(town).is_empty()
+}
+
 test "a way is found whenever there is one" (seed: u64, time: Time) {
   // Where a main road ends in a lane, a real walker could also change sides by doubling back in the
   // lane, which the directions never ask for. The next test has those towns in the evening.
@@ -460,7 +495,17 @@ test "an evening way is found whenever there is one, where main roads end too" (
   town = random_town(seed)
   for (point, exit) in town.exits() {
     expect (route.find(town, :evening, :school, point, exit.faces) is not none)
-      == can_reach_school_without_doubling_back(town, point, exit)
+      == (town.school() is some((school, _))
+        and can_reach_without_doubling_back(town, point, school))
+  }
+}
+
+test "so is a way home" (seed: u64) {
+  town = random_town(seed)
+  for (point, exit) in town.exits() {
+    expect (ways.route_home(town, exit) is not none)
+      == (town.school() is some((school, _))
+        and can_reach_without_doubling_back(town, school, point))
   }
 }
 
@@ -469,7 +514,7 @@ fn follow_each_card(sketch: Town) {
   cards = read_cards(handout.make(sketch, :english))
   for (point, exit) in town.exits() {
     for card in cards.filter(card => card.exit_name == english.exit_name(exit)) {
-      walker = walk(town, :day, point, exit, card.directions)
+      walker = walk(town, :day, point, school_in(town), card.directions)
       expect card.hours.starts_with("Daytime only") == walker.has_met_hazard
     }
   }

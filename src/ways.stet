@@ -1,4 +1,4 @@
-// The way from an exit, or the reason why there's none.
+// The way from an exit or home to it, or the reason why there's none.
 import ./geometry { Heading, Point }
 import ./legs { Time }
 import ./route { Step }
@@ -64,6 +64,17 @@ pub fn routes_from(town: Town, at: Point, faces: Heading, wants_detour: Bool = t
   } else {
     :separate(by_day, by_night)
   }
+}
+
+// There's no daytime way home, so this is an evening route.
+pub fn route_home(town: Town, exit: Exit) -> List<Step>? {
+  claim match result {
+    some(steps) => rules.is_way_home(town, exit, steps)
+    none => rules.has_no_way_home(town, exit)
+  }
+
+  (school, faces) = try town.school()
+  route.find(town, :evening, :exit(exit.number), school, faces)
 }
 
 pub type Outcome = found(List<Step>) | missing(Problem)

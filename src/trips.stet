@@ -1,0 +1,5 @@
+// What a card or the screen gives directions for.
+import ./town { Exit }
+
+// A trip is from the exit to the school, or else home from the school to the exit.
+pub data Trip { exit: Exit, is_home: Bool = false }
