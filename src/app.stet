@@ -29,9 +29,11 @@ pub data App {
   pen: Pen? = none,
   dialog: Dialog? = none,
   history: List<Undo> = [],
+  // The time of the way to the school. It's kept while the way home is shown.
   time: Time = :day,
+  shows_way_home: Bool = false,
   language: Language = :english,
-  // Which of the town's exits is shown, and the way from it. There's none without an exit.
+  // Which of the town's exits is shown, and its way. There's none without an exit.
   exit_index: Size = 0,
   way: Way? = none,
   // Why the last key did nothing, or news of what it did.
@@ -49,14 +51,19 @@ pub fn App.new(take town: Town) -> App {
   app
 }
 
-// This has to follow each change to the sketch, the time or the exit.
+// This has to follow each change to the sketch, the time, the direction or the exit.
 fn App.find_way(edit self) {
   claim before ways.from_exit(walked, _, _, _) { rules.is_as_walked(old @town, walked) }
+  claim before ways.home_by(walked, _, _) { rules.is_as_walked(old @town, walked) }
 
   @walked = @town.as_walked()
   exits = @town.exits()
   if @exit_index >= exits.size { @exit_index = 0 }
-  @way = exits.get(@exit_index).map(((at, exit)) => ways.from_exit(@walked, @time, at, exit))
+  @way = exits.get(@exit_index).map(((at, exit)) => if @shows_way_home {
+    ways.home_by(@walked, at, exit)
+  } else {
+    ways.from_exit(@walked, @time, at, exit)
+  })
 }
 
 pub fn App.steps(self) -> [Step] {
@@ -68,7 +75,17 @@ pub fn App.show_next_exit(edit self) {
   @find_way()
 }
 
+pub fn App.switch_direction(edit self) {
+  @shows_way_home = not @shows_way_home
+  @find_way()
+}
+
 pub fn App.switch_time(edit self) {
+  if @shows_way_home {
+    @notice = "The way home is always an evening route."
+    return
+  }
+
   @time = if @time is :day { :evening } else { :day }
   @find_way()
 }

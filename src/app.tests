@@ -1,6 +1,14 @@
 import ./random_towns { random_town }
 
-type Action = move(Heading) | pen(Pen) | stamp(Stamp) | name(Text) | next_exit | switch_time | undo
+type Action =
+  | move(Heading)
+  | pen(Pen)
+  | stamp(Stamp)
+  | name(Text)
+  | next_exit
+  | switch_time
+  | switch_direction
+  | undo
 
 fn App.perform(edit self, action: Action) {
   match action {
@@ -9,6 +17,7 @@ fn App.perform(edit self, action: Action) {
     :stamp(stamp) => @stamp(stamp)
     :next_exit => @show_next_exit()
     :switch_time => @switch_time()
+    :switch_direction => @switch_direction()
     :undo => @undo()
     :name(typed) => {
       @dialog = :name(typed)
@@ -43,8 +52,12 @@ test "the way that's shown is never out of date" (seed: u64, actions: List<Actio
     app.perform(action)
     (walked, exits) = (app.town.as_walked(), app.town.exits())
     expect app.walked == walked
-    expect app.way
-      == exits.get(app.exit_index).map(((at, exit)) => ways.from_exit(walked, app.time, at, exit))
+    expect app.way == exits.get(app.exit_index).map(((at, exit)) => if app.shows_way_home {
+      ways.home_by(walked, at, exit)
+    } else {
+      ways.from_exit(walked, app.time, at, exit)
+    })
+
     expect (app.way is none) == exits.is_empty()
   }
 }

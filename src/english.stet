@@ -13,6 +13,8 @@ pub fn exit_name(exit: Exit) -> Text {
   if exit.name.is_empty() { "Exit {exit.number}" } else { exit.name }
 }
 
+pub fn home_heading(exit: Exit) -> Text { "Home by {exit_name(exit)}" }
+
 pub fn shop_name(shop: Shop) -> Text {
   if shop.name.is_empty() { shop.kind.english } else { "{shop.name} {shop.kind.english}" }
 }

@@ -8,7 +8,6 @@ import ./geometry { Heading }
 import ./map_view
 import ./shops { Kind }
 import ./tools { Pen }
-import ./trips { Trip }
 
 table arrow_key(heading: Heading) -> Key {
   :north => :up
@@ -72,7 +71,11 @@ fn sketch_panel(edit app: App) {
 
 fn directions_panel(app: App) {
   title: Text = if app.way is some(way) {
-    "From {english.exit_name(way.exit)}, {app.time.name}"
+    if way.trip.is_home {
+      english.home_heading(way.trip.exit)
+    } else {
+      "From {english.exit_name(way.trip.exit)}, {app.time.name}"
+    }
   } else {
     "Directions"
   }
@@ -84,7 +87,7 @@ fn directions_panel(app: App) {
     match way.outcome {
       :missing(problem) => ui.text(problem.message, style: Style { color: :yellow })
       :found(steps) => ui.component("{title} {app.language.name}", () => {
-        show_directions(directions.write(app.walked, Trip { exit: way.exit }, steps, app.language))
+        show_directions(directions.write(app.walked, way.trip, steps, app.language))
       })
     }
   })
@@ -105,6 +108,7 @@ fn show_directions(written: Directions) {
 fn route_keys(edit app: App) {
   if ui.is_pressed(:tab, help: "next exit") { app.show_next_exit() }
   if ui.is_pressed(:char('v'), help: "day/evening") { app.switch_time() }
+  if ui.is_pressed(:char('h'), help: "home") { app.switch_direction() }
   if ui.is_pressed(:char('j'), help: "language") { app.switch_language() }
 }
 
@@ -154,7 +158,7 @@ fn name_dialog(edit app: App) {
 const help_text = """
   The arrows move the cursor. A pen (l, m, n, d, t or x) marks each square that you move over, until Space lifts it.
   A stamp marks one square. Signals (g), crossings (c) and underpasses (b) go on a street. Shops (s), exits (e) and the school (k) go beside one. Press e or k again to turn the door, and Enter to name a shop or an exit.
-  Evening routes keep to lit streets, and cross main roads only at crossings and underpasses. A lane at a main road's end counts as main road, for one square. The sketch is saved as you draw.
+  Press h to switch between the way to the school and the way home, which is always an evening route. Evening routes keep to lit streets, and cross main roads only at crossings and underpasses. A lane at a main road's end counts as main road, for one square. The sketch is saved as you draw.
   """
 
 fn help_dialog(edit app: App) {

@@ -11,8 +11,8 @@ fn keystrokes(keys: Str) -> Text {
 }
 
 // Types the keys, and returns the text on the screen.
-fn press(edit app: App, keys: Str) -> Text {
-  var session = ui.Session.new((80, 24))
+fn press(edit app: App, keys: Str, rows: u8 = 24) -> Text {
+  var session = ui.Session.new((80, rows))
   session.send_keys(keystrokes(keys))
   session.render((edit provider) => with ui.View = edit provider { _ = show(edit app) }).text()
 }
@@ -217,6 +217,57 @@ test "Tab goes round the exits" {
   expect press(edit app, "\t").contains("From Exit 1") and app.steps()[0].leg.turn is :right
 }
 
+// Types the keys on a screen that's too tall to scroll, and returns the directions as one line.
+fn panel_after(edit app: App, keys: Str) -> Text {
+  cells = press(edit app, keys, rows: 40)
+    .lines()
+    .filter_map(line => line.split_text("│").get(3).map(cell => copy cell))
+  cells.join(" ").words().list().join(" ")
+}
+
+test "h shows the way home, where v changes nothing" {
+  var app = App.new(town_of([":::::S", ":   .", ":   .", ":::::", "    1"]))
+  at_first = press(edit app, "")
+  home = "Leave the school, and stand with its door behind you. 1 Go straight to the bend. Then turn left. 2 Go straight to the bend. Then turn left. 3 Walk on until Exit 1 is on your right."
+  expect panel_after(edit app, "h") == home and press(edit app, "").contains("Home by Exit 1")
+  expect panel_after(edit app, "v") == home
+  expect press(edit app, "").contains("The way home is always an evening route.")
+  expect press(edit app, "h") == at_first and at_first.contains("From Exit 1, day")
+  expect press(edit app, "vhh").contains("From Exit 1, evening")
+}
+
+test "Tab and j work on the way home, whose arrows run from the school" {
+  var app = App.new(town_of(["  1 2", "S:::::", "    3"]))
+  screen = press(edit app, "\th")
+  expect screen.contains("Home by Exit 2") and screen.contains("S> > > > 1::")
+  expect press(edit app, "\tj").contains("教室を出て")
+    and press(edit app, "").contains("Home by Exit 3")
+}
+
+test "so do drawing and undo" {
+  var app = App.new(town_of(["    :1", "    :", "=======U==", "    :", "    :S"]))
+  home = panel_after(edit app, "h")
+  expect home.ends_with("5 Walk on until Exit 1 is on your right.")
+  expect panel_after(edit app, "↑↑→→b")
+    == "There's no safe way home. Every way to this exit takes a dark street, or crosses a main road where no crossing is marked."
+  expect panel_after(edit app, "u") == home
+}
+
+test "she's told what the way home still lacks" {
+  expect screen_after("h").contains("Draw some streets")
+  expect problem_after("he") == :no_school
+  expect problem_after("he→→→k") == :school_blocked
+  expect problem_after("he→→→l →k") == :exit_blocked
+  expect problem_after("he→l →→l →k") == :not_connected_home
+  expect problem_after("hel→→→ →k") == :not_safe_home
+  expect problem_after("hel→→→ →k←n←←") is none
+}
+
+test "in the menu of shops, h is still the clinic" {
+  screen = screen_after("e→sh")
+  expect screen.contains("🏥 clinic") and screen.contains("From Exit 1, day")
+}
+
 test "long directions scroll with Page Down, and the arrows still move the cursor" {
   keys = "el" + "→→↑↑".repeat(12) + " ↑k"
   expect not screen_after(keys).contains("Walk on until")
@@ -228,6 +279,7 @@ test "the help fits on the screen, and keys don't draw behind it" {
   screen = screen_after("?l")
   expect screen.contains("The arrows move")
     and screen.contains("underpasses (b)")
+    and screen.contains("Press h to switch")
     and screen.contains("UU underpass")
     and screen.contains("S^ school")
     and screen.contains("close")

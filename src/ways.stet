@@ -4,13 +4,16 @@ import ./legs { Time }
 import ./route { Step }
 import ./rules
 import ./town { Exit, Town }
+import ./trips { Trip }
 
-pub table Problem | message: Str {
-  no_school       | "There's no school on the sketch yet."
-  school_blocked  | "The school's door doesn't open onto a street."
-  exit_blocked    | "This exit doesn't open onto a street."
-  not_connected   | "No streets lead from this exit to the school."
-  not_safe        | "Every way from this exit takes a dark street, or crosses a main road where no crossing is marked."
+pub table Problem    | message: Str {
+  no_school          | "There's no school on the sketch yet."
+  school_blocked     | "The school's door doesn't open onto a street."
+  exit_blocked       | "This exit doesn't open onto a street."
+  not_connected      | "No streets lead from this exit to the school."
+  not_safe           | "Every way from this exit takes a dark street, or crosses a main road where no crossing is marked."
+  not_connected_home | "No streets lead from the school to this exit."
+  not_safe_home      | "There's no safe way home. Every way to this exit takes a dark street, or crosses a main road where no crossing is marked."
 }
 
 // The routes from an exit, by when they may be used. The handout and the screen both go by this.
@@ -79,7 +82,7 @@ pub fn route_home(town: Town, exit: Exit) -> List<Step>? {
 
 pub type Outcome = found(List<Step>) | missing(Problem)
 
-pub data Way { exit: Exit, outcome: Outcome }
+pub data Way { trip: Trip, outcome: Outcome }
 
 pub fn from_exit(town: Town, time: Time, at: Point, exit: Exit) -> Way {
   claim match result.outcome {
@@ -95,5 +98,29 @@ pub fn from_exit(town: Town, time: Time, at: Point, exit: Exit) -> Way {
     :missing(problem) => :missing(problem)
   }
 
-  Way { exit, outcome }
+  Way { trip: Trip { exit }, outcome }
+}
+
+fn why_no_way_home(town: Town, at: Point, exit: Exit) -> Problem {
+  (school, faces) = town.school() else return :no_school
+  if not town.is_street(school.step(faces)) { return :school_blocked }
+  if not town.is_street(at.step(exit.faces)) { return :exit_blocked }
+  by_day = route.find(town, :day, :exit(exit.number), school, faces)
+  if by_day is none { :not_connected_home } else { :not_safe_home }
+}
+
+pub fn home_by(town: Town, at: Point, exit: Exit) -> Way {
+  claim result.trip == Trip { exit, is_home: true }
+  claim match result.outcome {
+    :found(steps) => rules.is_way_home(town, exit, steps)
+    :missing(_) => rules.has_no_way_home(town, exit)
+  }
+
+  outcome: Outcome = if route_home(town, exit) is some(steps) {
+    :found(steps)
+  } else {
+    :missing(why_no_way_home(town, at, exit))
+  }
+
+  Way { trip: Trip { exit, is_home: true }, outcome }
 }
