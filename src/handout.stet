@@ -172,7 +172,7 @@ fn card_html(town: Town, card: Card, language: Language) -> Html {
   proved require has_right_hours(town, card)
 
   is_evening = card.hours is :evening | :any_time
-  map = pocket_svg.draw(town, card.exit, card.steps, is_evening)
+  map = pocket_svg.draw(town, Trip { exit: card.exit }, card.steps, is_evening)
   written = directions.write(town, Trip { exit: card.exit }, card.steps, language)
   """
     <section>

@@ -319,7 +319,9 @@ test "the screen shows the map and directions of the one card that's for its tim
     if usable is [card] {
       expect card.directions == directions.write(app.walked, Trip { exit }, app.steps(), language)
       is_gray = card.html.contains(Phrase.dark_streets.text(language))
-      expect card.html.contains(pocket_svg.draw(app.walked, exit, app.steps(), is_gray).svg.text())
+      expect card.html.contains(
+        pocket_svg.draw(app.walked, Trip { exit }, app.steps(), is_gray).svg.text()
+      )
     }
 
     app.show_next_exit()

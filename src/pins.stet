@@ -5,6 +5,7 @@ import ./pocket { Window, middle, scale, spot }
 import ./route { Step }
 import ./shops { Kind }
 import ./town { Town }
+import ./trips { Trip }
 
 pub type Symbol = signal | underpass | exit | school | shop(Kind) | number(Int) | north_arrow
 
@@ -179,7 +180,7 @@ fn Layout.pin_north_arrow(edit self, town: Town, window: Window, line: [Area]) {
 
 // A building moves out from the square that it's seen from, so it stays on the side that the
 // directions give. Of the shops, only those that the directions name are pinned.
-pub fn lay_out(town: Town, steps: [Step], window: Window, zoom: F64) -> List<Pin> {
+pub fn lay_out(town: Town, trip: Trip, steps: [Step], window: Window, zoom: F64) -> List<Pin> {
   require steps.size >= 1
 
   spots = pocket.line(town, steps)
@@ -195,10 +196,11 @@ pub fn lay_out(town: Town, steps: [Step], window: Window, zoom: F64) -> List<Pin
   layout.pin_street_stamps(town, steps)
   layout.pin_underpasses(town, steps, line)
 
-  // The line begins in the exit and ends in the school, so each may cover its own end.
+  // The line begins in one building and ends in the other, so each may cover its own end.
+  (start, goal): (Symbol, Symbol) = if trip.is_home { (:school, :exit) } else { (:exit, :school) }
   (first, last) = (steps[0].leg.start, steps[steps.size - 1].leg.end())
-  layout.pin(:exit, middle(first.at), spot(first, scale, 0), line[1..])
-  layout.pin(:school, spot(last, scale, 0), middle(last.at), line[..line.size - 1])
+  layout.pin(start, middle(first.at), spot(first, scale, 0), line[1..])
+  layout.pin(goal, spot(last, scale, 0), middle(last.at), line[..line.size - 1])
 
   for step in steps {
     landmark = step.landmark else continue

@@ -6,6 +6,7 @@ import ./pins { Pin }
 import ./pocket { middle, scale, spot }
 import ./route { Step }
 import ./town { Exit, Square, Street, Town }
+import ./trips { Trip }
 
 const lane_width = 10
 const road_width = 20
@@ -188,10 +189,10 @@ pub data PocketMap { svg: Html, shows_underpass: Bool }
 
 // Of the shops, it shows only those that the directions name. An evening map grays the dark
 // streets.
-pub fn draw(town: Town, exit: Exit, steps: [Step], is_evening: Bool) -> PocketMap {
+pub fn draw(town: Town, trip: Trip, steps: [Step], is_evening: Bool) -> PocketMap {
   cropped = pocket.crop(steps)
   zoom = F64(max(max(cropped.columns(), cropped.rows()), roomy_span)) / F64(roomy_span)
-  pinned = pins.lay_out(town, steps, cropped, zoom)
+  pinned = pins.lay_out(town, trip, steps, cropped, zoom)
   window = cropped.with_room_for(pinned.filter(pin => pin.has_moved()).map(pin => pin.spot))
   (columns, rows) = (window.columns(), window.rows())
   span = max(columns, rows)
@@ -220,7 +221,7 @@ pub fn draw(town: Town, exit: Exit, steps: [Step], is_evening: Bool) -> PocketMa
 
   layers.append(route_marks(town, steps, zoom))
   layers.append(leaders(pinned))
-  layers.append(pinned.map(pin => pinned_symbol(pin, exit)))
+  layers.append(pinned.map(pin => pinned_symbol(pin, trip.exit)))
 
   mm = min(F64(square_mm), F64(largest_mm) / F64(span))
   (width, height) = (columns * scale, rows * scale)

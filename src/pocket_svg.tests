@@ -6,13 +6,12 @@ import ./pictures { town_of }
 import ./random_towns { random_town }
 import ./route
 import ./shops { Kind }
-import ./trips { Trip }
 
 fn map_of(rows: [Str], time: Time = :day) -> Text {
   town = town_of(rows)
   (at, exit) = town.exits()[0]
   steps = route.find(town, time, :school, at, exit.faces) else panic("there's no way")
-  draw(town, exit, steps, time is :evening).svg.text()
+  draw(town, Trip { exit }, steps, time is :evening).svg.text()
 }
 
 test "the map is cropped, and has the route's line and a number for each step" {
@@ -43,14 +42,32 @@ test "another exit doesn't leave a hole in the station" {
 }
 
 // One exit's map and English directions, beside the town that they're drawn from.
-data Card { town: Town, at: Point, exit: Exit, steps: List<Step>, lines: List<Text>, map: Drawing }
+data Card {
+  town: Town,
+  at: Point,
+  exit: Exit,
+  is_home: Bool,
+  steps: List<Step>,
+  lines: List<Text>,
+  map: Drawing,
+}
 
+// A test that calls this runs twice, for the maps to the school and for the maps home. Those are
+// drawn by day too, since more lights and crossings would make any such route a way home.
 fn cards_of(town: Town, time: Time) -> List<Card> {
+  is_home = each(false, true)
+  (school, faces) = town.school() else return []
   town.exits().filter_map(((at, exit)) => {
-    steps = try route.find(town, time, :school, at, exit.faces)
-    lines = directions.write(town, Trip { exit }, steps, :english).steps
-    map = read_drawing(draw(town, exit, steps, time is :evening).svg.text())
-    Card { town, at, exit, steps, lines, map }
+    steps = if is_home {
+      try route.find(town, time, :exit(exit.number), school, faces)
+    } else {
+      try route.find(town, time, :school, at, exit.faces)
+    }
+
+    trip = Trip { exit, is_home }
+    lines = directions.write(town, trip, steps, :english).steps
+    map = read_drawing(draw(town, trip, steps, time is :evening).svg.text())
+    Card { town, at, exit, is_home, steps, lines, map }
   })
 }
 
@@ -82,7 +99,7 @@ fn Card.ways_through(self, spot: Spot) -> List<(Int, Int)> {
   ways
 }
 
-test "each long leg has an arrowhead on the line, pointing on toward the school" (
+test "each long leg has an arrowhead on the line, pointing on toward the goal" (
   seed: u64,
   time: Time,
 ) {
@@ -397,7 +414,12 @@ test "on a long route, the enlarged symbols don't hide a shop, a corner or the s
   town = town_of(["  {street}::", " b:{gap[1..]}f:", "1::{gap}:", "  {gap}c:", "   {gap}:S"])
   [card] = cards_of(town, :day) else panic("there's one exit")
   expect card.steps.filter_map(step => step.landmark?.shop.kind)
-    == [:bakery, :bakery, :florist, :convenience_store]
+    == if card.is_home {
+      [:florist, :bakery, :bakery, :bakery]
+    } else {
+      [:bakery, :bakery, :florist, :convenience_store]
+    }
+
   expect_shops_in_the_clear(card)
 }
 
@@ -527,6 +549,11 @@ fn expect_symbols_near_their_places(card: Card) {
   [star] = card.map.shapes.filter(shape => shape.text == "★") else panic("there's one school")
   (school, _) = card.town.school() else panic("a route ends at the school")
   expect card.place_of(exit) == middle_of(card.at) and card.place_of(star) == middle_of(school)
+
+  // The arrows follow the line, so this says which way they point.
+  line = card.route_line()
+  ends = (line[0].square(), line[line.size - 1].square())
+  expect ends == if card.is_home { (school, card.at) } else { (card.at, school) }
 
   span = max(max(card.map.last.x - card.map.first.x, card.map.last.y - card.map.first.y), 480.0)
   for label in card.map.shapes.filter(shape => shape.tag == "text") {
