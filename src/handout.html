@@ -12,6 +12,7 @@
   svg { display: block; margin: 0 auto; }
   ul { margin: 1mm 0 2mm; padding: 0; font-size: 8pt; }
   ul li { display: inline-block; margin-right: 2mm; }
+  ul svg { display: inline; vertical-align: middle; }
   ol { margin: 0; padding-left: 7mm; }
   ol li::marker { color: #c62828; font-weight: bold; }
 </style>

@@ -32,17 +32,27 @@ fn Phrase.text(self, language: Language) -> Str {
 }
 
 // `hours` says when the card may be used.
-data Card { exit: Exit, hours: Phrase, steps: List<Step> }
+data Card { trip: Trip, hours: Phrase, steps: List<Step> }
+
+// A home card leads from the school's door in at the very exit that it names.
+spec fn leads_where_it_says(town: Town, card: Card) -> Bool {
+  if card.trip.is_home {
+    rules.is_way_home(town, card.trip.exit, card.steps)
+      and rules.goes_in_at(town, card.trip.exit, card.steps)
+  } else {
+    rules.is_way_to_goal(town, :day, :school, card.steps)
+  }
+}
 
 // A card is for the daytime only if, and only if, its route isn't fit for the evening.
 spec fn has_right_hours(town: Town, card: Card) -> Bool {
-  rules.is_way_to_goal(town, :day, :school, card.steps)
+  leads_where_it_says(town, card)
     and (card.hours is :day | :day_alone) != rules.is_fit_for_evening(town, card.steps)
 }
 
 fn cards_for(town: Town, at: Point, exit: Exit) -> List<Card> {
   claim every card in result {
-    card.exit == exit
+    card.trip == Trip { exit }
       and rules.is_route(town, :day, :school, at, exit.faces, card.steps)
       and has_right_hours(town, card)
   }
@@ -53,26 +63,44 @@ fn cards_for(town: Town, at: Point, exit: Exit) -> List<Card> {
   claim result.any(card => card.hours is :evening | :any_time)
     or rules.has_no_way(town, :evening, :school, at, exit.faces)
 
+  trip = Trip { exit }
   match ways.routes_from(town, at, exit.faces) {
-    :any_time(steps) => [Card { exit, hours: :any_time, steps }]
-    :day_alone(steps) => [Card { exit, hours: :day_alone, steps }]
+    :any_time(steps) => [Card { trip, hours: :any_time, steps }]
+    :day_alone(steps) => [Card { trip, hours: :day_alone, steps }]
     :separate(by_day, by_night) => [
-      Card { exit, hours: :day, steps: by_day },
-      Card { exit, hours: :evening, steps: by_night },
+      Card { trip, hours: :day, steps: by_day },
+      Card { trip, hours: :evening, steps: by_night },
     ]
     :missing(_) => []
   }
 }
 
-fn heading(exit: Exit, language: Language) -> Text {
-  if language is :english { english.exit_name(exit) } else { japanese.exit_name(exit) }
+fn home_card_for(town: Town, exit: Exit) -> Card? {
+  proved require any _, square in town.squares { square == :exit(exit) }
+  claim match result {
+    some(card) => card.trip == Trip { exit, is_home: true } and has_right_hours(town, card)
+    none => rules.has_no_way_home(town, exit)
+  }
+
+  steps = try ways.route_home(town, exit)
+  Card { trip: Trip { exit, is_home: true }, hours: :any_time, steps }
+}
+
+fn heading(trip: Trip, language: Language) -> Text {
+  match (language, trip.is_home) {
+    (:english, false) => english.exit_name(trip.exit)
+    (:english, true) => english.home_heading(trip.exit)
+    (:japanese, false) => japanese.exit_name(trip.exit)
+    (:japanese, true) => japanese.home_heading(trip.exit)
+  }
 }
 
 // Cards from different exits never share a heading.
 spec fn have_own_headings(cards: [Card], language: Language) -> Bool {
   every card in cards {
     every other in cards {
-      card.exit == other.exit or heading(card.exit, language) != heading(other.exit, language)
+      card.trip.exit == other.trip.exit
+        or heading(card.trip, language) != heading(other.trip, language)
     }
   }
 }
@@ -92,11 +120,11 @@ fn refuse_shared_heading(cards: [Card], language: Language) {
   var owners = Map<Text, Exit>()
   for i, card in cards {
     invariant every earlier in cards[..i] {
-      owners.get(as_read(heading(earlier.exit, language))) == earlier.exit
+      owners.get(as_read(heading(earlier.trip, language))) == earlier.trip.exit
     }
 
-    text = heading(card.exit, language)
-    if owners.get_or_insert(as_read(text), card.exit) != card.exit {
+    text = heading(card.trip, language)
+    if owners.get_or_insert(as_read(text), card.trip.exit) != card.trip.exit {
       fail SharedHeading { heading: tidy_name(text) }
     }
   }
@@ -105,9 +133,10 @@ fn refuse_shared_heading(cards: [Card], language: Language) {
 pub data Handout {
   page: Html,
   card_count: Size,
-  // The exits that have no card at all, and those that have none for the evening.
+  // The exits that have no card at all, and the others that have none for the evening or for home.
   without_way: List<Exit>,
   without_evening: List<Exit>,
+  without_home: List<Exit>,
 }
 
 pub fn make(sketch: Town, language: Language) -> Handout {
@@ -115,10 +144,17 @@ pub fn make(sketch: Town, language: Language) -> Handout {
 
   town = sketch.as_walked()
   var cards = List<Card>(), without_way = List<Exit>(), without_evening = List<Exit>()
+  var without_home = List<Exit>()
   for (at, exit) in town.exits() {
     invariant every card in cards { has_right_hours(town, card) }
 
-    own = cards_for(town, at, exit)
+    var own = cards_for(town, at, exit)
+    if home_card_for(town, exit) is some(card) {
+      own.push(card)
+    } else if not own.is_empty() {
+      without_home.push(exit)
+    }
+
     if own.is_empty() { without_way.push(exit) }
     if own.any(card => card.hours is :day_alone) { without_evening.push(exit) }
     cards.append(own)
@@ -126,7 +162,7 @@ pub fn make(sketch: Town, language: Language) -> Handout {
 
   refuse_shared_heading(cards, language)
   page = page_html(town, cards, language)
-  Handout { page, card_count: cards.size, without_way, without_evening }
+  Handout { page, card_count: cards.size, without_way, without_evening, without_home }
 }
 
 fn page_html(town: Town, cards: [Card], language: Language) -> Html {
@@ -163,7 +199,14 @@ fn legend(card: Card, map: PocketMap, is_evening: Bool, language: Language) -> L
   }
 
   if is_evening { entries.push(Phrase.dark_streets.text(language)) }
-  entries.map(entry => list_item(entry))
+  var items = entries.map(entry => list_item(entry))
+  if card.trip.is_home { items.insert(1, exit_entry(card.trip.exit, language)) }
+  items
+}
+
+fn exit_entry(exit: Exit, language: Language) -> Html {
+  name = if language is :english { english.exit_name(exit) } else { japanese.exit_name(exit) }
+  "<li>{pocket_svg.draw_exit(exit)} {name}</li>\n"
 }
 
 fn list_item(text: Str) -> Html { "<li>{text}</li>\n" }
@@ -172,11 +215,11 @@ fn card_html(town: Town, card: Card, language: Language) -> Html {
   proved require has_right_hours(town, card)
 
   is_evening = card.hours is :evening | :any_time
-  map = pocket_svg.draw(town, Trip { exit: card.exit }, card.steps, is_evening)
-  written = directions.write(town, Trip { exit: card.exit }, card.steps, language)
+  map = pocket_svg.draw(town, card.trip, card.steps, is_evening)
+  written = directions.write(town, card.trip, card.steps, language)
   """
     <section>
-    <h2>{heading(card.exit, language)}</h2>
+    <h2>{heading(card.trip, language)}</h2>
     <p class='hours'>{card.hours.text(language)}</p>
     {map.svg}
     <ul>{legend(card, map, is_evening, language)}</ul>
@@ -190,9 +233,13 @@ fn card_html(town: Town, card: Card, language: Language) -> Html {
 // Says what the handout has and what it lacks.
 pub fn Handout.summary(self) -> Text {
   var summary = @card_count.with_noun("card", "cards") + "."
-  for (lack, exits) in [("No way", @without_way), ("No evening way", @without_evening)] {
+  for (lack, exits) in [
+    ("No way from", @without_way),
+    ("No evening way from", @without_evening),
+    ("No way home to", @without_home),
+  ] {
     if not exits.is_empty() {
-      summary.add(" {lack} from {exits.map(exit => english.exit_name(exit)).join(", ")}.")
+      summary.add(" {lack} {exits.map(exit => english.exit_name(exit)).join(", ")}.")
     }
   }
 

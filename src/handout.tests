@@ -2,32 +2,30 @@ import ./app { App }
 import ./geometry { Point }
 import ./legs { Time }
 import ./pictures { town_of }
-import ./printed { PrintedCard, read_cards }
+import ./printed { PrintedCard, cards_to_school, read_cards }
 import ./random_towns { random_town }
 import ./tools
 import ./translator
 
-// Returns the text of each card.
-fn cards_of(handout: Handout) -> List<Text> {
-  handout.page.text().split_text("<section>").map(card => copy card)[1..]
-}
+// Returns the text of each card to the school.
+fn cards_of(handout: Handout) -> List<Text> { cards_to_school(handout).map(card => card.html) }
 
 test "one card serves for day and evening when the way is the same" {
   handout = make(town_of(["1::::S"]), :english)
   [card] = cards_of(handout) else panic("there's one card")
   expect card.contains("Day and evening") and card.contains("<svg")
   expect card.contains("<li>Walk on until the school is ahead of you.</li>")
-  expect handout.summary() == "1 card."
+  expect handout.summary() == "2 cards."
 }
 
 // Expects one card for day and evening in each language, and returns its steps in English.
 fn steps_for_any_time(rows: [Str]) -> List<Text> {
   town = town_of(rows)
-  expect read_cards(make(town, :japanese)).map(card => card.hours) == ["昼・夜共通"]
+  expect cards_to_school(make(town, :japanese)).map(card => card.hours) == ["昼・夜共通"]
 
   handout = make(town, :english)
-  cards = read_cards(handout)
-  expect cards.map(card => card.hours) == ["Day and evening"] and handout.summary() == "1 card."
+  cards = cards_to_school(handout)
+  expect cards.map(card => card.hours) == ["Day and evening"] and handout.summary() == "2 cards."
   cards[0].directions.steps
 }
 
@@ -60,7 +58,7 @@ test "of two ways that are equally easy, the lit one serves for day and evening"
 
 test "a lit way that crosses where nothing is marked is for the daytime only" {
   rows = ["     :S", "     :", "====#======", "     :", "     1"]
-  [day, evening] = read_cards(make(town_of(rows), :english)) else panic("there are two")
+  [day, evening] = cards_to_school(make(town_of(rows), :english)) else panic("there are two")
   expect day.hours == "Daytime only. In the evening, use the evening card."
   expect day.directions.steps[0].contains("with care")
   expect evening.hours == "Evening" and not evening.html.contains("with care")
@@ -68,7 +66,7 @@ test "a lit way that crosses where nothing is marked is for the daytime only" {
 }
 
 test "a signal alone doesn't make a way fit for the evening" {
-  cards = read_cards(make(town_of(["  S", "  :", "==*==", "  :", "  1"]), :english))
+  cards = cards_to_school(make(town_of(["  S", "  :", "==*==", "  :", "  1"]), :english))
   expect cards.map(card => card.hours)
     == ["Daytime only. Please don't use this exit in the evening."]
 }
@@ -77,7 +75,7 @@ const not_for_evening = "Daytime only. Please don't use this exit in the evening
 
 // Returns the hours and the second step of each card.
 fn second_steps(rows: [Str]) -> List<(Text, Text)> {
-  read_cards(make(town_of(rows), :english)).map(card => (card.hours, card.directions.steps[1]))
+  cards_to_school(make(town_of(rows), :english)).map(card => (card.hours, card.directions.steps[1]))
 }
 
 test "a lane in a gap of a main road doesn't get her over it in the evening" {
@@ -94,7 +92,7 @@ test "a gap of two squares gives the same cards as a road with none" {
   whole = make(town_of(["    :1", "    :", "=======#==", "    :", "    :S"]), :english)
   expect handout.page.text() == whole.page.text()
 
-  [day, evening] = read_cards(handout) else panic("there are two")
+  [day, evening] = cards_to_school(handout) else panic("there are two")
   expect day.directions.steps[1]
     == "Go straight to the main road. Then cross the main road with care, and go straight on."
   expect evening.hours == "Evening" and evening.html.contains("next marked crossing")
@@ -127,7 +125,7 @@ test "a gap of three squares keeps a lane in its middle" {
 
 test "an underpass is fit for the evening, if it's lit" {
   var town = town_of(["    :1", "    :", "====U====", "    :", "    :S"])
-  [lit] = read_cards(make(town, :english)) else panic("there's one card")
+  [lit] = cards_to_school(make(town, :english)) else panic("there's one card")
   expect lit.hours == "Day and evening"
   expect lit.directions.steps[1]
     == "Go straight to the main road. Then cross the main road by the underpass, and go straight on."
@@ -136,7 +134,7 @@ test "an underpass is fit for the evening, if it's lit" {
   expect page.contains("地下道で大通りを渡り") and not page.contains("横断歩道")
 
   tools.draw(edit town, Point { x: 4, y: 2 }, :darken)
-  [dark] = read_cards(make(town, :english)) else panic("there's one card")
+  [dark] = cards_to_school(make(town, :english)) else panic("there's one card")
   expect dark.hours == not_for_evening and dark.directions == lit.directions
 }
 
@@ -185,7 +183,8 @@ test "an exit with no safe evening way says so on its card" {
   [first, second] = cards_of(handout) else panic("there are two")
   expect first.contains("Exit 1") and first.contains("use this exit in the evening")
   expect second.contains("Exit 2") and second.contains("Day and evening")
-  expect handout.summary() == "2 cards. No way from Exit 3. No evening way from Exit 1."
+  expect handout.summary()
+    == "3 cards. No way from Exit 3. No evening way from Exit 1. No way home to Exit 1."
 }
 
 test "names are shown as they were typed, in the legend and the directions" {
@@ -208,11 +207,11 @@ fn with_exit_names(rows: [Str], names: [Str]) -> Town {
 test "a name can clash with another exit's number, in just one language" {
   town = with_exit_names(["1:::2", "  S"], ["Exit 2", ""])
   expect make(town, :english) fails SharedHeading { heading: "Exit 2" }
-  expect make(town, :japanese).card_count == 2
+  expect make(town, :japanese).card_count == 4
 
   other = with_exit_names(["1:::2", "  S"], [each("2番出口", "２番出口"), ""])
   expect make(other, :japanese) fails SharedHeading { heading: "2番出口" }
-  expect make(other, :english).card_count == 2
+  expect make(other, :english).card_count == 4
 }
 
 test "so do names from an older file that print alike" {
@@ -236,7 +235,8 @@ test "a handout is refused just when two exits that get cards have one name" {
   names = List.filled_by(4, _ => each("East", "West", "North"))
   town = with_exit_names(rows, names)
   if Set.of(names[..3].map(name => copy name)).size == 3 {
-    expect read_cards(make(town, :english)).map(card => card.exit_name)[..2] == [names[0], names[0]]
+    expect cards_to_school(make(town, :english)).map(card => card.heading)[..2]
+      == [names[0], names[0]]
   } else {
     expect make(town, :english) fails SharedHeading { .. }
   }
@@ -259,33 +259,36 @@ test "the Japanese cards translate to the English ones" (seed: u64) {
   town = random_town(seed)
   translated = read_cards(make(town, :japanese)).map(
     card => (
-      translator.exit_name(card.exit_name),
+      translator.heading(card.heading),
       headings[card.hours],
       translator.translate(card.directions),
     )
   )
   expect translated
-    == read_cards(make(town, :english)).map(card => (card.exit_name, card.hours, card.directions))
+    == read_cards(make(town, :english)).map(card => (card.heading, card.hours, card.directions))
 }
 
 // Returns the entries under a card's map.
 fn legend_of(card: PrintedCard) -> List<Text> {
   (_, some(rest)) = card.html.cut_text("<ul>") else panic("it has no legend")
-  rest.cut_text("</ul>").0.lines().map(item => copy item.trim_prefix("<li>").trim_suffix("</li>"))
+  rest.cut_text("</ul>").0
+    .split_text("<li>")
+    .list()[1..]
+    .map(item => copy item.trim_suffix("</li>\n"))
 }
 
 test "the legend has the school, and each shop that the directions name" {
   town = town_of(["   S", "  f:::", "    b:", "1::::::"])
-  expect legend_of(read_cards(make(town, :english))[0])
+  expect legend_of(cards_to_school(make(town, :english))[0])
     == ["★ School", "🍞 bakery", "🌷 florist", "Gray streets are dark at night"]
-  expect legend_of(read_cards(make(town, :japanese))[0])
+  expect legend_of(cards_to_school(make(town, :japanese))[0])
     == ["★ 教室", "🍞 パン屋", "🌷 花屋", "灰色の道は夜間暗い道です"]
 }
 
 test "the legend explains an underpass on the map, even if it isn't on the way" {
   (language, entry) = each((Language.english, "∩ underpass"), (Language.japanese, "∩ 地下道"))
   (row, is_shown) = each(("=U======", true), ("====U===", true), ("======U=", false))
-  [card] = read_cards(make(town_of(["1 S", row]), language)) else panic("there's one card")
+  [card] = cards_to_school(make(town_of(["1 S", row]), language)) else panic("there's one card")
   expect legend_of(card).has(entry) == is_shown
 }
 
@@ -312,7 +315,7 @@ test "the screen shows the map and directions of the one card that's for its tim
   for (_, exit) in app.town.exits() {
     name = if language is :english { english.exit_name(exit) } else { japanese.exit_name(exit) }
     usable = cards.filter(card => {
-      card.exit_name == name and hours.any(phrase => card.hours == phrase.text(language))
+      card.heading == name and hours.any(phrase => card.hours == phrase.text(language))
     })
 
     expect usable.size == Int(not app.steps().is_empty())
@@ -322,6 +325,93 @@ test "the screen shows the map and directions of the one card that's for its tim
       expect card.html.contains(
         pocket_svg.draw(app.walked, Trip { exit }, app.steps(), is_gray).svg.text()
       )
+    }
+
+    app.show_next_exit()
+  }
+}
+
+test "an exit's home card follows its other cards, and is for day and evening" {
+  town = town_of([":::::S", ":   .", ":   .", ":::::", "    1"])
+  handout = make(town, :english)
+  cards = read_cards(handout)
+  expect handout.summary() == "3 cards."
+  expect cards.map(card => (card.heading, card.hours)) == [
+    ("Exit 1", "Daytime only. In the evening, use the evening card."),
+    ("Exit 1", "Evening"),
+    ("Home by Exit 1", "Day and evening"),
+  ]
+  expect cards[2].directions.steps == [
+    "Go straight to the bend. Then turn left.",
+    "Go straight to the bend. Then turn left.",
+    "Walk on until Exit 1 is on your right.",
+  ]
+
+  home = read_cards(make(town, :japanese))[2]
+  expect home.heading == "帰り道（1番出口へ）" and home.hours == "昼・夜共通"
+}
+
+const three_exits: List<Str> = ["  1 2", "S:::::", "    3"]
+
+test "each home card leads past the other exits to its own" {
+  cards = read_cards(make(town_of(three_exits), :english))
+  expect cards.map(card => card.heading)
+    == ["Exit 1", "Home by Exit 1", "Exit 2", "Home by Exit 2", "Exit 3", "Home by Exit 3"]
+  for (i, step, line) in [
+    (1, "Walk on until Exit 1 is on your left.", "0,20 40,20 40,0"),
+    (3, "Walk on until Exit 2 is on your left.", "0,20 80,20 80,0"),
+    (5, "Walk on until Exit 3 is on your right.", "0,20 80,20 80,40"),
+  ] {
+    expect cards[i].directions.steps == [step] and cards[i].html.contains("points='{line}'")
+  }
+}
+
+test "a name can clash with the heading of another exit's home card" {
+  (language, name) =
+    each((Language.english, "Home by Exit 1"), (Language.japanese, "帰り道（1番出口へ）"))
+  town = with_exit_names(three_exits, ["", name, ""])
+  _ = make(town, language) catch shared {
+    expect shared.heading == name
+    return
+  }
+
+  panic("the handout was made")
+}
+
+test "there's no home card where only a signal leads over the main road" {
+  handout = make(town_of([" S", "====*==", "    1"]), :english)
+  expect read_cards(handout).map(card => card.heading) == ["Exit 1"]
+  expect handout.summary() == "1 card. No evening way from Exit 1. No way home to Exit 1."
+}
+
+test "a home card's legend has the exit too, with the badge that's on its map" {
+  (name, language, mark, shown) = each(
+    ("", Language.english, "1", "Exit 1"),
+    ("", Language.japanese, "1", "1番出口"),
+    ("<A3>", Language.english, "🚉", "&lt;A3&gt;"),
+  )
+  rows = ["       :S", "   :   :", ":::::::::", " :b :", " :  :", "1:"]
+  [_, card] = read_cards(make(with_exit_names(rows, [name]), language)) else panic("there are two")
+  [school, exit, bakery, _] = legend_of(card) else panic("the last is for the gray streets")
+  expect school.starts_with("★") and bakery.starts_with("🍞")
+
+  (picture, words) = exit.cut_text("</svg> ")
+  badge = picture.cut('>').1 else panic("it has no badge")
+  expect words == shown and badge.contains("#1456a0") and badge.ends_with(">{mark}</text>")
+  expect card.html.cut_text("<ul>").0.contains(badge)
+}
+
+test "the screen shows the map and directions of each home card" (seed: u64, language: Language) {
+  var app = App.new(random_town(seed))
+  app.switch_direction()
+  cards = read_cards(make(app.town, language))
+  for (_, exit) in app.town.exits() {
+    trip = Trip { exit, is_home: true }
+    own = cards.filter(card => card.heading == heading(trip, language))
+    expect own.size == Int(not app.steps().is_empty())
+    if own is [card] {
+      expect card.directions == directions.write(app.walked, trip, app.steps(), language)
+      expect card.html.contains(pocket_svg.draw(app.walked, trip, app.steps(), true).svg.text())
     }
 
     app.show_next_exit()

@@ -18,6 +18,8 @@ pub fn exit_name(exit: Exit) -> Text {
   if exit.name.is_empty() { "{exit.number}番出口" } else { exit.name }
 }
 
+pub fn home_heading(exit: Exit) -> Text { "帰り道（{exit_name(exit)}へ）" }
+
 pub fn shop_name(shop: Shop) -> Text {
   if shop.name.is_empty() { shop.kind.japanese } else { "{shop.kind.japanese}「{shop.name}」" }
 }

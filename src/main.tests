@@ -106,8 +106,30 @@ test "p writes the handout, in the language on the screen" {
   run_as_written()
   Stdin.after(1s, short_way + "jp")
   Stdin.after(2s, "q")
-  expect main() == 0 and Stdout.out.contains("Wrote handout.html: 1 card.")
+  expect main() == 0 and Stdout.out.contains("Wrote handout.html: 2 cards.")
   expect io.read_text("handout.html").contains("正面に教室があります")
+}
+
+// Opens the sketch, types the keys and then p, and returns the page.
+fn page_after(rows: [Str], keys: Str) -> Text {
+  run_as_written()
+  io.save("way.json", sketch_file.encode(town_of(rows)))
+  Stdin.after(1s, keys + "p")
+  Stdin.after(2s, "q")
+  expect main() == 0
+  io.read_text("handout.html")
+}
+
+test "the page is the same whichever way is shown" {
+  rows = [":::::S", ":   .", ":   .", ":::::", "    1"]
+  page = page_after(rows, "")
+  io.remove("handout.html")
+  expect page_after(rows, "h") == page
+}
+
+test "p says so once an exit has lost its way home" {
+  _ = page_after(["    :1", "    :", "=======U==", "    :", "    :S"], "h\x1b[A\x1b[A\x1b[C\x1b[Cb")
+  expect Stdout.out.contains("1 card. No evening way from Exit 1. No way home to Exit 1.")
 }
 
 test "an earlier handout is kept if there's nothing to print" {

@@ -161,14 +161,23 @@ fn route_marks(town: Town, steps: [Step], zoom: F64) -> List<Html> {
   marks
 }
 
+fn exit_badge(exit: Exit) -> Html {
+  // A number would mislead at an exit whose sign has a name, such as A3.
+  mark: Text = if exit.name.is_empty() { "{exit.number}" } else { "🚉" }
+  badge(mark, "#1456a0", 2)
+}
+
+// Draws the exit's badge alone, for a legend.
+pub fn draw_exit(exit: Exit) -> Html {
+  "<svg viewBox='-8 -8 16 16' width='4mm' height='4mm' text-anchor='middle'>{exit_badge(exit)}</svg>"
+}
+
 // Their sizes have to agree with `reach` in pins.stet.
 fn pinned_symbol(pin: Pin, exit: Exit) -> Html {
-  // A number would mislead at an exit whose sign has a name, such as A3.
-  exit_mark: Text = if exit.name.is_empty() { "{exit.number}" } else { "🚉" }
   (size, shapes): (F64, Html) = match pin.symbol {
     :signal => (1.0, signal)
     :underpass => return underpass(pin.spot, pin.zoom)
-    :exit => (1.4, badge(exit_mark, "#1456a0", 2))
+    :exit => (1.4, exit_badge(exit))
     :school => (1.4, badge("★", route_color, 2))
     :shop(kind) => (1.0, shop(kind.icon))
     :number(number) => (0.8, badge("{number}", route_color, 7))

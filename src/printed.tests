@@ -2,7 +2,7 @@
 import ./directions { Directions }
 import ./handout { Handout }
 
-pub data PrintedCard { exit_name: Text, hours: Text, directions: Directions, html: Text }
+pub data PrintedCard { heading: Text, hours: Text, directions: Directions, html: Text }
 
 fn between(html: Str, start: Str, end: Str) -> Text {
   (_, some(rest)) = html.cut_text(start) else panic("the card lacks a part")
@@ -11,7 +11,7 @@ fn between(html: Str, start: Str, end: Str) -> Text {
 
 pub fn read_cards(handout: Handout) -> List<PrintedCard> {
   handout.page.text().split_text("<section>").list()[1..].map(html => PrintedCard {
-    exit_name: between(html, "<h2>", "</h2>"),
+    heading: between(html, "<h2>", "</h2>"),
     hours: between(html, "<p class='hours'>", "</p>"),
     directions: Directions {
       opening: between(html, "<p>", "</p>"),
@@ -19,4 +19,12 @@ pub fn read_cards(handout: Handout) -> List<PrintedCard> {
     },
     html,
   })
+}
+
+pub fn PrintedCard.is_home(self) -> Bool {
+  ["Leave the school", "教室を出て"].any(start => @directions.opening.starts_with(start))
+}
+
+pub fn cards_to_school(handout: Handout) -> List<PrintedCard> {
+  read_cards(handout).filter(card => not card.is_home())
 }

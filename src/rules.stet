@@ -521,6 +521,11 @@ pub spec fn is_way_home(town: Town, exit: Exit, steps: [Step]) -> Bool {
     and seen(town, steps[0].leg.start, 0, 0) == :school(steps[0].leg.start.heading)
 }
 
+// The building that she ends up in is this exit, with this name.
+pub spec fn goes_in_at(town: Town, exit: Exit, steps: [Step]) -> Bool {
+  steps.size >= 1 and square_after(town, steps[steps.size - 1].leg) == :exit(exit)
+}
+
 pub spec fn has_no_way_home(town: Town, exit: Exit) -> Bool {
   every point, square in town.squares {
     if square is :school(faces) { has_no_way(town, :evening, :exit(exit.number), point, faces) }

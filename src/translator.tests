@@ -151,8 +151,13 @@ fn arrival(door: Str, rest: [Str]) -> Text {
   "Walk on until {goal} is {where_it_is}{marks.join("")}.{crossing else ""}"
 }
 
-pub fn exit_name(phrase: Str) -> Text {
+fn exit_name(phrase: Str) -> Text {
   if phrase.strip_suffix("番出口") is some(number) { "Exit {number}" } else { phrase }
+}
+
+pub fn heading(phrase: Str) -> Text {
+  exit = phrase.strip_prefix("帰り道（")?.strip_suffix("へ）") else return exit_name(phrase)
+  "Home by {exit_name(exit)}"
 }
 
 fn instruction(sentences: [Str]) -> Text {

@@ -513,9 +513,14 @@ fn follow_each_card(sketch: Town) {
   town = on_the_ground(sketch)
   cards = read_cards(handout.make(sketch, :english))
   for (point, exit) in town.exits() {
-    for card in cards.filter(card => card.exit_name == english.exit_name(exit)) {
+    for card in cards.filter(card => card.heading == english.exit_name(exit)) {
       walker = walk(town, :day, point, school_in(town), card.directions)
       expect card.hours.starts_with("Daytime only") == walker.has_met_hazard
+    }
+
+    for card in cards.filter(card => card.heading == "Home by Exit {exit.number}") {
+      _ = walk(town, :evening, school_in(town), point, card.directions)
+      expect card.hours == "Day and evening"
     }
   }
 }

@@ -76,6 +76,10 @@ pub fn route_home(town: Town, exit: Exit) -> List<Step>? {
     none => rules.has_no_way_home(town, exit)
   }
 
+  claim every _, square in town.squares {
+    if square == :exit(exit) and result is some(steps) { rules.goes_in_at(town, exit, steps) }
+  }
+
   (school, faces) = try town.school()
   route.find(town, :evening, :exit(exit.number), school, faces)
 }
