@@ -15,6 +15,8 @@ pub fn exit_name(exit: Exit) -> Text {
 
 pub fn home_heading(exit: Exit) -> Text { "Home by {exit_name(exit)}" }
 
+pub fn use_instead(exit: Exit) -> Text { " Use {exit_name(exit)} instead." }
+
 pub fn shop_name(shop: Shop) -> Text {
   if shop.name.is_empty() { shop.kind.english } else { "{shop.name} {shop.kind.english}" }
 }

@@ -16,6 +16,9 @@ pub fn Point.step(self, heading: Heading, squares: Int = 1) -> Point {
   }
 }
 
+// Returns the squares across plus the squares down.
+pub fn Point.distance(self, other: Point) -> Int { (@x - other.x).abs() + (@y - other.y).abs() }
+
 pub type Turn = straight | left | right | back
 
 pub table turned(heading: Heading, turn: Turn) -> Heading {

@@ -31,8 +31,9 @@ fn Phrase.text(self, language: Language) -> Str {
   if language is :english { @english } else { @japanese }
 }
 
-// `hours` says when the card may be used.
-data Card { trip: Trip, hours: Phrase, steps: List<Step> }
+// `hours` says when the card may be used, and `substitute` which exit to use in the evening if its
+// own isn't safe then.
+data Card { trip: Trip, hours: Phrase, steps: List<Step>, substitute: Exit? = none }
 
 // A home card leads from the school's door in at the very exit that it names.
 spec fn leads_where_it_says(town: Town, card: Card) -> Bool {
@@ -57,6 +58,13 @@ fn cards_for(town: Town, at: Point, exit: Exit) -> List<Card> {
       and has_right_hours(town, card)
   }
 
+  claim every card in result {
+    match card.substitute {
+      some(other) => card.hours is :day_alone and rules.is_substitute(town, at, other)
+      none => card.hours is not :day_alone or rules.has_no_substitute(town, at)
+    }
+  }
+
   // At each time of day, there's a card to use unless there's no way.
   claim result.any(card => card.hours is not :evening)
     or rules.has_no_way(town, :day, :school, at, exit.faces)
@@ -66,7 +74,9 @@ fn cards_for(town: Town, at: Point, exit: Exit) -> List<Card> {
   trip = Trip { exit }
   match ways.routes_from(town, at, exit.faces) {
     :any_time(steps) => [Card { trip, hours: :any_time, steps }]
-    :day_alone(steps) => [Card { trip, hours: :day_alone, steps }]
+    :day_alone(steps) => [
+      Card { trip, hours: :day_alone, steps, substitute: ways.substitute_for(town, at) },
+    ]
     :separate(by_day, by_night) => [
       Card { trip, hours: :day, steps: by_day },
       Card { trip, hours: :evening, steps: by_night },
@@ -84,6 +94,23 @@ fn home_card_for(town: Town, exit: Exit) -> Card? {
 
   steps = try ways.route_home(town, exit)
   Card { trip: Trip { exit, is_home: true }, hours: :any_time, steps }
+}
+
+spec fn has_evening_card(cards: [Card], exit: Exit, is_home: Bool) -> Bool {
+  any card in cards {
+    card.trip == Trip { exit, is_home } and card.hours is :evening | :any_time
+  }
+}
+
+spec fn has_cards_both_ways(cards: [Card], exit: Exit) -> Bool {
+  has_evening_card(cards, exit, false) and has_evening_card(cards, exit, true)
+}
+
+fn hours_line(card: Card, language: Language) -> Text {
+  hours = card.hours.text(language)
+  other = card.substitute else return hours
+  hours
+    + if language is :english { english.use_instead(other) } else { japanese.use_instead(other) }
 }
 
 fn heading(trip: Trip, language: Language) -> Text {
@@ -169,6 +196,11 @@ fn page_html(town: Town, cards: [Card], language: Language) -> Html {
   proved require every card in cards { has_right_hours(town, card) }
   proved require have_own_headings(cards, language)
 
+  // Nobody is sent to another exit without evening cards for it, both there and home.
+  proved require every card in cards {
+    if card.substitute is some(other) { has_cards_both_ways(cards, other) }
+  }
+
   sections = cards.map(card => card_html(town, card, language))
   """
     <!doctype html>
@@ -220,7 +252,7 @@ fn card_html(town: Town, card: Card, language: Language) -> Html {
   """
     <section>
     <h2>{heading(card.trip, language)}</h2>
-    <p class='hours'>{card.hours.text(language)}</p>
+    <p class='hours'>{hours_line(card, language)}</p>
     {map.svg}
     <ul>{legend(card, map, is_evening, language)}</ul>
     <p>{written.opening}</p>

@@ -255,12 +255,17 @@ const headings: Map<Text, Text> = Map.of_pairs([
   ("夜用", "Evening"),
 ])
 
+fn translated_hours(card: PrintedCard) -> Text {
+  (hours, instead) = card.hours.cut_text("代わりに")
+  headings[hours] + (instead.map(sentence => translator.advice(sentence)) else "")
+}
+
 test "the Japanese cards translate to the English ones" (seed: u64) {
   town = random_town(seed)
   translated = read_cards(make(town, :japanese)).map(
     card => (
       translator.heading(card.heading),
-      headings[card.hours],
+      translated_hours(card),
       translator.translate(card.directions),
     )
   )
@@ -412,6 +417,74 @@ test "the screen shows the map and directions of each home card" (seed: u64, lan
     if own is [card] {
       expect card.directions == directions.write(app.walked, trip, app.steps(), language)
       expect card.html.contains(pocket_svg.draw(app.walked, trip, app.steps(), true).svg.text())
+    }
+
+    app.show_next_exit()
+  }
+}
+
+const third_is_nearer: List<Str> = ["1    2  3", ":....:..:", ":       :", ":::::::::", "       S"]
+const both_are_as_near: List<Str> = ["1   2   3", ":...:...:", ":       :", ":::::::::", "       S"]
+
+// Returns the heading of each card that isn't to be used in the evening, and what it says next.
+fn advice_in(handout: Handout) -> List<(Text, Text)> {
+  read_cards(handout).filter_map(card => {
+    advice = try card.hours.strip_prefix(not_for_evening)
+    (card.heading, copy advice)
+  })
+}
+
+test "a card that's not for the evening names the nearest exit that is" {
+  town = town_of(third_is_nearer)
+  handout = make(town, :english)
+  expect handout.summary() == "5 cards. No evening way from Exit 2. No way home to Exit 2."
+  expect advice_in(handout) == [("Exit 2", " Use Exit 3 instead.")]
+  expect read_cards(make(town, :japanese))[2].hours
+    == "昼間専用（夜はこの出口を使わないでください）代わりに3番出口をご利用ください。"
+}
+
+test "a tie goes to the lowest number, whatever the names" {
+  (names, chosen) = each((["", "", ""], "Exit 1"), (["West Exit", "", ""], "West Exit"))
+  handout = make(with_exit_names(both_are_as_near, names), :english)
+  expect handout.summary() == "5 cards. No evening way from Exit 2. No way home to Exit 2."
+  expect advice_in(handout) == [("Exit 2", " Use {chosen} instead.")]
+}
+
+test "a nearer exit is passed over if it isn't safe either" {
+  var town = town_of(third_is_nearer)
+  tools.draw(edit town, Point { x: 8, y: 1 }, :darken)
+  handout = make(town, :english)
+  expect advice_in(handout)
+    == [("Exit 2", " Use Exit 1 instead."), ("Exit 3", " Use Exit 1 instead.")]
+  expect handout.summary()
+    == "4 cards. No evening way from Exit 2, Exit 3. No way home to Exit 2, Exit 3."
+}
+
+// Works out a substitute from the printed cards alone.
+fn nearest_with_evening_cards(town: Town, cards: [PrintedCard], at: Point) -> Exit? {
+  usable =
+    cards.filter(card => not card.hours.starts_with("Daytime only")).map(card => card.heading)
+  others = town.exits().filter(((point, exit)) => {
+    point != at and usable.has("Exit {exit.number}") and usable.has("Home by Exit {exit.number}")
+  })
+
+  others.min_by(
+    ((point, exit)) => ((point.x - at.x).abs() + (point.y - at.y).abs(), exit.number)
+  )?.1
+}
+
+test "cards and screen name the nearest exit that has evening cards both ways" (seed: u64) {
+  var app = App.new(random_town(seed))
+  if each(false, true) { app.switch_direction() } else { app.switch_time() }
+  cards = read_cards(make(app.town, :english))
+  for (at, exit) in app.town.exits() {
+    hours = cards.first_where(card => card.heading == "Exit {exit.number}")?.hours else ""
+    if hours.strip_prefix(not_for_evening) is some(advice) {
+      nearest = nearest_with_evening_cards(app.town, cards, at)
+      expect advice == (nearest.map(other => " Use Exit {other.number} instead.") else "")
+      expect app.way?.substitute == nearest
+    } else {
+      expect not hours.contains("instead") and app.way?.substitute is none
     }
 
     app.show_next_exit()

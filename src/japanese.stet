@@ -20,6 +20,8 @@ pub fn exit_name(exit: Exit) -> Text {
 
 pub fn home_heading(exit: Exit) -> Text { "帰り道（{exit_name(exit)}へ）" }
 
+pub fn use_instead(exit: Exit) -> Text { "代わりに{exit_name(exit)}をご利用ください。" }
+
 pub fn shop_name(shop: Shop) -> Text {
   if shop.name.is_empty() { shop.kind.japanese } else { "{shop.kind.japanese}「{shop.name}」" }
 }

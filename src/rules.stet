@@ -532,6 +532,39 @@ pub spec fn has_no_way_home(town: Town, exit: Exit) -> Bool {
   }
 }
 
+pub spec fn serves_in_the_evening(town: Town, at: Point, exit: Exit) -> Bool {
+  not has_no_way(town, :evening, :school, at, exit.faces) and not has_no_way_home(town, exit)
+}
+
+spec fn squares_between(a: Point, b: Point) -> Int {
+  max(a.x - b.x, b.x - a.x) + max(a.y - b.y, b.y - a.y)
+}
+
+// The substitute for the exit at `at` is another that serves in the evening, both ways. No such
+// exit is nearer, or as near with a lower number.
+pub spec fn is_substitute(town: Town, at: Point, chosen: Exit) -> Bool {
+  any point, square in town.squares {
+    square == :exit(chosen)
+      and point != at
+      and serves_in_the_evening(town, point, chosen)
+      and every other_point, other in town.squares {
+        if other is :exit(rival)
+            and other_point != at
+            and serves_in_the_evening(town, other_point, rival) {
+          squares_between(at, point) < squares_between(at, other_point)
+            or squares_between(at, point) == squares_between(at, other_point)
+              and chosen.number <= rival.number
+        }
+      }
+  }
+}
+
+pub spec fn has_no_substitute(town: Town, at: Point) -> Bool {
+  every point, square in town.squares {
+    if square is :exit(exit) and point != at { not serves_in_the_evening(town, point, exit) }
+  }
+}
+
 // A walker who takes these actions ends up facing the same way as one who makes this turn.
 pub spec fn turn_as_far(actions: [Action], turn: Turn) -> Bool {
   quarters = actions.count(action => action == :turn(:right))

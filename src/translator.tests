@@ -160,6 +160,11 @@ pub fn heading(phrase: Str) -> Text {
   "Home by {exit_name(exit)}"
 }
 
+pub fn advice(sentence: Str) -> Text {
+  exit = sentence.strip_suffix("をご利用ください。") else panic("what is {sentence}?")
+  " Use {exit_name(exit)} instead."
+}
+
 fn instruction(sentences: [Str]) -> Text {
   (first, rest) = (sentences[0], sentences[1..])
   if first.strip_prefix("まっすぐ進むと、") is some(door) { return arrival(door, rest) }

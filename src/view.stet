@@ -85,7 +85,10 @@ fn directions_panel(app: App) {
       "Draw some streets, and stamp a station exit and the school beside them. Press ? for help."
     )
     match way.outcome {
-      :missing(problem) => ui.text(problem.message, style: Style { color: :yellow })
+      :missing(problem) => {
+        advice = way.substitute.map(exit => english.use_instead(exit)) else ""
+        ui.text(problem.message + advice, style: Style { color: :yellow })
+      }
       :found(steps) => ui.component("{title} {app.language.name}", () => {
         show_directions(directions.write(app.walked, way.trip, steps, app.language))
       })

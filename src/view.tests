@@ -263,6 +263,14 @@ test "she's told what the way home still lacks" {
   expect problem_after("hel→→→ →k←n←←") is none
 }
 
+test "she's told which exit to use where a way is missing for safety's sake" {
+  var app = App.new(town_of(["1    2  3  4", ":....:..:  :", ":       :", ":::::::::", "       S"]))
+  expect not panel_after(edit app, "\t").contains("instead")
+  expect panel_after(edit app, each("v", "h", "hj")).ends_with("is marked. Use Exit 3 instead.")
+  expect panel_after(edit app, "→↑↑↑d ").ends_with("is marked. Use Exit 1 instead.")
+  expect not panel_after(edit app, "\t\t").contains("instead")  // No streets lead to Exit 4.
+}
+
 test "in the menu of shops, h is still the clinic" {
   screen = screen_after("e→sh")
   expect screen.contains("🏥 clinic") and screen.contains("From Exit 1, day")

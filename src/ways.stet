@@ -84,11 +84,37 @@ pub fn route_home(town: Town, exit: Exit) -> List<Step>? {
   route.find(town, :evening, :exit(exit.number), school, faces)
 }
 
+// Returns the exit to use in the evening in place of the one at `at`.
+pub fn substitute_for(town: Town, at: Point) -> Exit? {
+  claim match result {
+    some(exit) => rules.is_substitute(town, at, exit)
+    none => rules.has_no_substitute(town, at)
+  }
+
+  nearest_first = town.exits().sorted_by(((point, exit)) => (point.distance(at), exit.number))
+  for (point, exit) in nearest_first {
+    if point != at
+        and route.find(town, :evening, :school, point, exit.faces) is not none
+        and route_home(town, exit) is not none {
+      return exit
+    }
+  }
+
+  none
+}
+
 pub type Outcome = found(List<Step>) | missing(Problem)
 
-pub data Way { trip: Trip, outcome: Outcome }
+// It has a substitute only if it's missing for safety's sake.
+pub data Way { trip: Trip, outcome: Outcome, substitute: Exit? }
+
+fn Way.new(town: Town, at: Point, take trip: Trip, take outcome: Outcome) -> Way {
+  is_unsafe = outcome is :missing(:not_safe | :not_safe_home)
+  Way { trip, outcome, substitute: if is_unsafe { substitute_for(town, at) } else { none } }
+}
 
 pub fn from_exit(town: Town, time: Time, at: Point, exit: Exit) -> Way {
+  claim if result.substitute is some(other) { rules.is_substitute(town, at, other) }
   claim match result.outcome {
     :found(steps) => rules.is_route(town, time, :school, at, exit.faces, steps)
     :missing(_) => rules.has_no_way(town, time, :school, at, exit.faces)
@@ -102,7 +128,7 @@ pub fn from_exit(town: Town, time: Time, at: Point, exit: Exit) -> Way {
     :missing(problem) => :missing(problem)
   }
 
-  Way { trip: Trip { exit }, outcome }
+  Way.new(town, at, Trip { exit }, outcome)
 }
 
 fn why_no_way_home(town: Town, at: Point, exit: Exit) -> Problem {
@@ -115,6 +141,7 @@ fn why_no_way_home(town: Town, at: Point, exit: Exit) -> Problem {
 
 pub fn home_by(town: Town, at: Point, exit: Exit) -> Way {
   claim result.trip == Trip { exit, is_home: true }
+  claim if result.substitute is some(other) { rules.is_substitute(town, at, other) }
   claim match result.outcome {
     :found(steps) => rules.is_way_home(town, exit, steps)
     :missing(_) => rules.has_no_way_home(town, exit)
@@ -126,5 +153,5 @@ pub fn home_by(town: Town, at: Point, exit: Exit) -> Way {
     :missing(why_no_way_home(town, at, exit))
   }
 
-  Way { trip: Trip { exit, is_home: true }, outcome }
+  Way.new(town, at, Trip { exit, is_home: true }, outcome)
 }
