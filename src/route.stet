@@ -71,11 +71,16 @@ data Waiting { effort: Int, stance: Stance }
 
 fn is_easier(first: Waiting, second: Waiting) -> Bool { first.effort < second.effort }
 
+// A search for any way at all takes a stance's effort to be its distance from `toward`. So it heads
+// that way, and never explores a stance twice.
+type Aim = easiest_way | any_way(toward: Point)
+
 // Tries each leg from `from`, and records those that are the easiest way yet to where they end.
 fn explore(
   town: Town,
   time: Time,
   goal: Goal,
+  aim: Aim,
   from: Waiting,
   edit best: Map<Stance, Approach>,
   edit queue: Heap<Waiting>,
@@ -102,10 +107,14 @@ fn explore(
     to_beat = best.get(end)?.effort
 
     // Describing a leg is the slow part, so it's skipped if the walk alone is too much.
-    walked = from.effort + walking_effort(town, leg)
+    walked = match aim {
+      :easiest_way => from.effort + walking_effort(town, leg)
+      :any_way(toward) => end.at.distance(toward)
+    }
+
     if to_beat is some(known) and walked >= known { continue }
     step = describe(town, goal, leg) else continue
-    effort = walked + turning_effort(step)
+    effort = if aim is :easiest_way { walked + turning_effort(step) } else { walked }
     if to_beat is some(known) and effort >= known { continue }
 
     best[end] = Approach { effort, step }
@@ -115,9 +124,6 @@ fn explore(
 
 // Returns the steps from the door at `start` to the goal's door, or none if there's no way that
 // takes at most `max_effort`.
-//
-// This is Dijkstra's algorithm. Its edges are whole legs, because the effort of a turn depends on
-// what the walker has passed since the last one.
 pub fn find(
   town: Town,
   time: Time,
@@ -131,7 +137,64 @@ pub fn find(
     rules.has_no_way(town, time, goal, start, faces)
   }
 
-  var best = Map<Stance, Approach>(), queue = Heap<Waiting>()
+  var best = Map<Stance, Approach>()
+  search(town, time, goal, :easiest_way, start, faces, max_effort, edit best)
+}
+
+// The stances that earlier searches reached without getting to the goal.
+pub type DeadEnds { reached: Map<Stance, Approach> = Map() }
+
+pub fn DeadEnds.new() -> DeadEnds { DeadEnds {} }
+
+// Returns whether `find` would find a route, but much sooner. `toward` is where the goal stands.
+// Calls for one town, time and goal may share their dead ends, so that none is explored again.
+pub fn has_way(
+  town: Town,
+  time: Time,
+  goal: Goal,
+  toward: Point,
+  start: Point,
+  faces: Heading,
+  edit dead_ends: DeadEnds,
+) -> Bool {
+  proved require dead_ends.hold_for(town, time, goal)
+  claim dead_ends.hold_for(town, time, goal)
+  claim result != rules.has_no_way(town, time, goal, start, faces)
+
+  steps = search(
+    town,
+    time,
+    goal,
+    :any_way(toward),
+    start,
+    faces,
+    Int.max_value(),
+    edit dead_ends.reached,
+  ) else return false
+  prove rules.is_walk(town, time, goal, start, faces, steps.map(step => step.leg))
+  dead_ends = DeadEnds.new()
+  true
+}
+
+// This is Dijkstra's algorithm. Its edges are whole legs, because the effort of a turn depends on
+// what the walker has passed since the last one.
+fn search(
+  town: Town,
+  time: Time,
+  goal: Goal,
+  aim: Aim,
+  start: Point,
+  faces: Heading,
+  max_effort: Int,
+  edit best: Map<Stance, Approach>,
+) -> List<Step>? {
+  proved require lead_nowhere(town, time, goal, best)
+  claim if result is some(steps) { rules.is_route(town, time, goal, start, faces, steps) }
+  claim if result is none and max_effort == Int.max_value() {
+    rules.has_no_way(town, time, goal, start, faces) and lead_nowhere(town, time, goal, best)
+  }
+
+  var queue = Heap<Waiting>()
   for i, side in Side.all {
     invariant misses_nothing(town, time, goal, best, queue)
 
@@ -144,6 +207,7 @@ pub fn find(
       town,
       time,
       goal,
+      aim,
       Waiting { effort: 0, stance: Stance { at: start, heading: faces, side } },
       edit best,
       edit queue,
@@ -175,7 +239,7 @@ pub fn find(
     prove not rules.faces_goal(town, goal, next.stance)
     spec earlier = best
     spec earlier_queue = queue
-    explore(town, time, goal, next, edit best, edit queue)
+    explore(town, time, goal, aim, next, edit best, edit queue)
     prove every stance, known in earlier {
       is_waiting(queue, stance, known)
         or is_explored(town, time, goal, best, stance) and not rules.faces_goal(town, goal, stance)

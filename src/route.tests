@@ -136,3 +136,16 @@ test "nor does any from the school to an exit" (seed: u64) {
     expect_least_effort(town, :evening, :exit(exit.number), school, faces)
   }
 }
+
+test "the quick search says whether there's a route, whatever it has searched before" (
+  seed: u64,
+  time: Time,
+) {
+  town = random_town(seed)
+  (school, _) = town.school() else return
+  var dead_ends = DeadEnds.new()
+  for (at, exit) in town.exits() + town.exits().reversed() {
+    expect has_way(town, time, :school, school, at, exit.faces, edit dead_ends)
+      == (find(town, time, :school, at, exit.faces) is not none)
+  }
+}

@@ -60,6 +60,17 @@ spec fn misses_nothing(
   }
 }
 
+// No leg leads out of these stances, and none of them is the goal's door.
+spec fn lead_nowhere(town: Town, time: Time, goal: Goal, best: Map<Stance, Approach>) -> Bool {
+  are_sound(town, time, goal, best) and every stance, _ in best {
+    is_explored(town, time, goal, best, stance) and not rules.faces_goal(town, goal, stance)
+  }
+}
+
+pub spec fn DeadEnds.hold_for(self, town: Town, time: Time, goal: Goal) -> Bool {
+  lead_nowhere(town, time, goal, @reached)
+}
+
 spec fn has_set_off(
   town: Town,
   time: Time,

@@ -1,7 +1,7 @@
 // The way from an exit or home to it, or the reason why there's none.
 import ./geometry { Heading, Point }
 import ./legs { Time }
-import ./route { Step }
+import ./route { DeadEnds, Step }
 import ./rules
 import ./town { Exit, Town }
 import ./trips { Trip }
@@ -84,18 +84,29 @@ pub fn route_home(town: Town, exit: Exit) -> List<Step>? {
   route.find(town, :evening, :exit(exit.number), school, faces)
 }
 
-// Returns the exit to use in the evening in place of the one at `at`.
+fn leads_home(town: Town, time: Time, at: Point, exit: Exit) -> Bool {
+  claim if time is :evening { result != rules.has_no_way_home(town, exit) }
+
+  (school, faces) = town.school() else return false
+  var dead_ends = DeadEnds.new()
+  route.has_way(town, time, :exit(exit.number), at, school, faces, edit dead_ends)
+}
+
+// Returns the exit to use in the evening in place of the one at `at`. This can run after each edit,
+// so it weighs no routes.
 pub fn substitute_for(town: Town, at: Point) -> Exit? {
   claim match result {
     some(exit) => rules.is_substitute(town, at, exit)
     none => rules.has_no_substitute(town, at)
   }
 
+  (school, _) = try town.school()
+  var dead_ends = DeadEnds.new()
   nearest_first = town.exits().sorted_by(((point, exit)) => (point.distance(at), exit.number))
   for (point, exit) in nearest_first {
     if point != at
-        and route.find(town, :evening, :school, point, exit.faces) is not none
-        and route_home(town, exit) is not none {
+        and route.has_way(town, :evening, :school, school, point, exit.faces, edit dead_ends)
+        and leads_home(town, :evening, point, exit) {
       return exit
     }
   }
@@ -135,8 +146,7 @@ fn why_no_way_home(town: Town, at: Point, exit: Exit) -> Problem {
   (school, faces) = town.school() else return :no_school
   if not town.is_street(school.step(faces)) { return :school_blocked }
   if not town.is_street(at.step(exit.faces)) { return :exit_blocked }
-  by_day = route.find(town, :day, :exit(exit.number), school, faces)
-  if by_day is none { :not_connected_home } else { :not_safe_home }
+  if leads_home(town, :day, at, exit) { :not_safe_home } else { :not_connected_home }
 }
 
 pub fn home_by(town: Town, at: Point, exit: Exit) -> Way {
