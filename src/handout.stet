@@ -106,6 +106,12 @@ spec fn has_cards_both_ways(cards: [Card], exit: Exit) -> Bool {
   has_evening_card(cards, exit, false) and has_evening_card(cards, exit, true)
 }
 
+spec fn is_safe_exit(town: Town, exit: Exit) -> Bool {
+  any point, square in town.squares {
+    square == :exit(exit) and rules.serves_in_the_evening(town, point, exit)
+  }
+}
+
 fn hours_line(card: Card, language: Language) -> Text {
   hours = card.hours.text(language)
   other = card.substitute else return hours
@@ -172,8 +178,16 @@ pub fn make(sketch: Town, language: Language) -> Handout {
   town = sketch.as_walked()
   var cards = List<Card>(), without_way = List<Exit>(), without_evening = List<Exit>()
   var without_home = List<Exit>()
-  for (at, exit) in town.exits() {
+  exits = town.exits()
+  for i, (at, exit) in exits {
     invariant every card in cards { has_right_hours(town, card) }
+    invariant every card in cards {
+      if card.substitute is some(other) { is_safe_exit(town, other) }
+    }
+
+    invariant every (done_at, done) in exits[..i] {
+      if rules.serves_in_the_evening(town, done_at, done) { has_cards_both_ways(cards, done) }
+    }
 
     var own = cards_for(town, at, exit)
     if home_card_for(town, exit) is some(card) {

@@ -103,7 +103,16 @@ pub fn substitute_for(town: Town, at: Point) -> Exit? {
   (school, _) = try town.school()
   var dead_ends = DeadEnds.new()
   nearest_first = town.exits().sorted_by(((point, exit)) => (point.distance(at), exit.number))
-  for (point, exit) in nearest_first {
+  prove every point, square in town.squares {
+    if square is :exit(exit) { nearest_first.has((point, exit)) }
+  }
+
+  for i, (point, exit) in nearest_first {
+    invariant dead_ends.hold_for(town, :evening, :school)
+    invariant every (tried_at, tried) in nearest_first[..i] {
+      tried_at == at or not rules.serves_in_the_evening(town, tried_at, tried)
+    }
+
     if point != at
         and route.has_way(town, :evening, :school, school, point, exit.faces, edit dead_ends)
         and leads_home(town, :evening, point, exit) {
