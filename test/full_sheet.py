@@ -32,10 +32,22 @@ squares = [{"x": x, "y": y, "holds": holds(x, y)} for y in range(SIZE) for x in 
 Path("full.json").write_text(json.dumps({"squares": squares}))
 
 started = time.monotonic()
-terminal.run(["full.json", "--handout", "cards.html"], "↑gpq")
+terminal.run(["full.json", "--handout", "cards.html"], "h↑gpq")
 print(f"opened, edited and printed in {time.monotonic() - started:.1f} s")
 
 page = Path("cards.html").read_text()
 assert "<h2>Exit 1</h2>" in page and "<h2>Exit 2</h2>" in page
+assert "<h2>Home by Exit 1</h2>" in page and "<h2>Home by Exit 2</h2>" in page
 assert "Please don" not in page and "by the underpass" in page
 assert Path("full.json").read_text().count('"has_signal":true') == 1
+
+# A dark street right across the sheet strands Exit 1, with most of the streets still to search.
+for square in squares:
+    if square["y"] == 80:
+        square["holds"]["street"]["is_lit"] = False
+Path("cut.json").write_text(json.dumps({"squares": squares}))
+terminal.run(["cut.json", "--handout", "cards.html"], "vhpq")
+
+page = Path("cards.html").read_text()
+assert "Use Exit 2 instead." in page
+assert "Home by Exit 2" in page and "Home by Exit 1" not in page
