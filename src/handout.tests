@@ -303,11 +303,7 @@ test "it does so just when the map shows one" (seed: u64) {
   }
 }
 
-test "the screen shows the map and directions of the one card that's for its time" (
-  seed: u64,
-  time: Time,
-  language: Language,
-) {
+fn expect_screen_matches_cards(seed: u64, time: Time, language: Language) {
   var app = App.new(random_town(seed))
   if time is :evening { app.switch_time() }
   cards = read_cards(make(app.town, language))
@@ -320,7 +316,8 @@ test "the screen shows the map and directions of the one card that's for its tim
   for (_, exit) in app.town.exits() {
     name = if language is :english { english.exit_name(exit) } else { japanese.exit_name(exit) }
     usable = cards.filter(card => {
-      card.heading == name and hours.any(phrase => card.hours == phrase.text(language))
+      (own_hours, _) = card.hours.cut_text(if language is :english { " Use " } else { "代わりに" })
+      card.heading == name and hours.any(phrase => own_hours == phrase.text(language))
     })
 
     expect usable.size == Int(not app.steps().is_empty())
@@ -334,6 +331,18 @@ test "the screen shows the map and directions of the one card that's for its tim
 
     app.show_next_exit()
   }
+}
+
+test "the screen shows the map and directions of the one card that's for its time" (
+  seed: u64,
+  time: Time,
+  language: Language,
+) {
+  expect_screen_matches_cards(seed, time, language)
+}
+
+test "it does where a card names a substitute" {
+  expect_screen_matches_cards(5150983676152914685, :day, each(Language.all))
 }
 
 test "an exit's home card follows its other cards, and is for day and evening" {
