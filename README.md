@@ -5,6 +5,9 @@ with few turns and clear landmarks, writes directions to read over the phone, in
 Japanese, and makes a handout of pocket maps. Evening routes keep to lit streets, marked
 crossings and underpasses. An exit whose day route does that too gets one card, for day and evening.
 
+Each exit also gets a card for the way home from the school, which is always an evening route. An
+exit that isn't safe in the evening has none, and its daytime card names the nearest exit that is.
+
     stet build
     cp examples/neighborhood.json tmp/way.json
     tmp/main tmp/way.json --handout tmp/handout.html
@@ -39,6 +42,7 @@ earlier handout. Open it in a browser to print it, and cut out the cards.
 | Enter | Name the shop or exit under the cursor |
 | `u` | Undo |
 | Tab `v` `j` | Switch the exit, day or evening, and English or Japanese |
+| `h` | Switch between the way to the school and the way home |
 | Page Up, Page Down | Scroll the directions |
 | `p` | Write the handout, in the language that's shown |
 | `?` `q` | Help, quit |
@@ -64,26 +68,32 @@ These hold for every sketch. The rules that they use are in src/rules.stet and s
 program never panics or hangs.
 
 **Routes**
-- A route runs unbroken along streets, from its exit to the school's door.
-- An evening route uses only lit streets, and crosses main roads only at marked crossings and
-  underpasses. That takes account of which pavement the walker is on.
+- A route runs unbroken along streets, from its exit to the school's door. A home card's runs from
+  the school's door in at the door of the very exit that the card is for.
+- An evening route, and so every way home, uses only lit streets, and crosses main roads only at
+  marked crossings and underpasses. That takes account of which pavement the walker is on.
 - Every card, and the route on the screen, is worked out with gaps closed by the rule above, and
   nothing else changed. "Main road" here means what's main road by that rule.
 - If there's a way from an exit, by day or in the evening, then a route is found for that time, and
-  the exit gets a card to use then. A way here is one that directions may ask for. It turns back or
-  changes pavements on the straight only by crossing a main road, and it crosses only at a spot that
-  can be described.
+  the exit gets a card to use then. The same goes for a safe way home. A way here is one that
+  directions may ask for. It turns back or changes pavements on the straight only by crossing a main
+  road, and it crosses only at a spot that can be described.
+- The exit that's chosen as a substitute, on a card or the screen, is the nearest other one with an
+  evening way both there and home, and the lowest number wins a tie. A card that says not to use its
+  exit in the evening has a substitute whenever there is one, and the handout then has evening cards
+  for that exit, both ways.
 - A card is marked as daytime only if, and only if, its route takes a dark street or crosses a main
   road where there's no crossing or underpass.
-- Cards from different exits never share a heading. That's checked before each handout is made, and
-  it's proved that the check lets no such pair through.
+- Cards from different exits never share a heading, home cards included. That's checked before each
+  handout is made, and it's proved that the check lets no such pair through.
 
-**Directions.** These stop short of the finished sentence, except where words are quoted.
+**Directions.** These hold in both directions. They stop short of the finished sentence, except where
+words are quoted.
 - Each step's left or right is the walker's own.
 - A walker who counts the corners, signals, crossings or underpasses that a step names reaches its
-  count just where the step ends. She's told if the first of them is just outside the exit.
-- "The main road", "the bend", a street's end or a door is the first that she comes to. A main road
-  counts even if she's walking along it or only passes its mouth, and so does a bend in it.
+  count just where the step ends. She's told if the first of them is just outside the door.
+- "The main road", "the bend", a street's end or her goal's door is the first that she comes to. A
+  main road counts even if she's walking along it or only passes its mouth, and so does a bend in it.
 - Each step that goes along a main road, or turns to cross one, has its side given at the end of the
   line before. It's the side on which the route was proved safe.
 - A walker can act out a step's turns and crossings in the order given. She has a main road in front
@@ -103,9 +113,10 @@ program never panics or hangs.
 
 ## What's only tested
 
-- Putting the steps into sentences, including the last step's "cross to reach it". A model walker
-  reads the English and follows it through random towns. A translator turns the Japanese back into
-  exactly the English, for those towns and for every count, turn, crossing and kind of shop.
+- Putting the steps into sentences, including the last step's "cross to reach it" and the exit's
+  name in it. A model walker reads the English and follows it through random towns, there and home.
+  A translator turns the Japanese back into exactly the English, for those towns and for every
+  count, turn, crossing and kind of shop.
 - That the ways that directions may ask for leave out no real one. Two model walkers search random
   towns quarter by quarter, with and without main roads that end.
 - That the route is the easiest by the weights in NOTES.md, against a plain search, and that its
@@ -113,11 +124,13 @@ program never panics or hangs.
 - Putting each exit's cards on the page, with their headings and legends. The model walker follows
   each printed card, through a town whose gaps she has closed for herself, and has to meet a dark
   street or an unmarked crossing just when it says "Daytime only".
+- The sentence that names a substitute, when the screen shows it, and the reason that the screen
+  gives for a missing way.
 - That a handout is refused only when two exits' headings are the same, and that headings which
-  merely print alike count as the same.
+  merely print alike, or differ in case, count as the same.
 - That an exit gets two cards only where the evening route is harder than the day's, and that the
   screen shows the same route as the card.
-- Drawing the pocket map. Tests read the SVG back, and compare its streets, line, arrows, stripes,
+- Drawing the pocket maps. Tests read the SVG back, and compare its streets, line, arrows, stripes,
   signals, underpasses, shops and numbers with the sketch and the directions. On short and long
   routes they check that no symbol hides a label, or a signal or underpass on the way, that no label
   hides a crossing on the way, and that no building hides a corner. No test uses a browser, or
