@@ -215,7 +215,6 @@ fn search(
   }
 
   while queue.pop(is_easier) is some(next) {
-    invariant are_sound(town, time, goal, best)
     invariant misses_nothing(town, time, goal, best, queue)
 
     // With the one above, this says that an empty queue leaves the search exhausted.

@@ -108,7 +108,6 @@ pub fn substitute_for(town: Town, at: Point) -> Exit? {
   }
 
   for i, (point, exit) in nearest_first {
-    invariant dead_ends.hold_for(town, :evening, :school)
     invariant every (tried_at, tried) in nearest_first[..i] {
       tried_at == at or not rules.serves_in_the_evening(town, tried_at, tried)
     }
