@@ -1,7 +1,11 @@
 # Notes
 
 ## Open questions
-None.
+- Should a police box be pointed out if it's two squares away behind a block or a building? The
+  ticket says that two squares is near enough, but rule 5 forbids a hidden shop. For now rule 5
+  holds, so the square between has to be a street, as it is in each of the ticket's cases.
+- Should a step say more if its police box is on the far side of a main road? For now it's pointed
+  out like any other, with no word on where to cross to it.
 
 ## Rules that must always hold
 1. Left and right are the walker's own, whichever way she's heading on the map.
@@ -11,9 +15,10 @@ None.
 4. An evening route takes a child to the far side of a main road only at a marked crossing or an
    underpass, even if the route runs along that road for a while first. The card never calls one
    the other.
-5. Nobody is told to look for a shop that's hidden behind a block.
+5. Nobody is told to look for a shop that's hidden behind a block. That includes a police box that's
+   pointed out.
 6. The pocket map shows the whole of the route that the directions describe, and every shop they
-   name.
+   name. That includes a police box that's pointed out.
 7. The sketch is drawn once: nothing that was saved is lost or overwritten by mistake. Writing a
    handout never destroys a sketch, whether it's the open one or another.
 8. A card says "Daytime only" only if its route takes a dark street, or crosses a main road where
@@ -22,6 +27,9 @@ None.
 10. A child who follows a home card from the school's door goes in at the very exit that it names.
 11. Nobody is told to use another exit unless the handout has cards for using it in the evening, both
     there and home.
+12. A police box that's pointed out is really there, no more than two squares from that step's
+    stretch.
+13. No route changes in order to point out a police box.
 
 ## Other rules
 - The sheet is 100 squares each way, with north at the top. It has no scale, so directions give no
@@ -61,13 +69,19 @@ None.
   "on your right".
 - A count leaves out the place where the walker stands. The first step is the exception: if a
   corner, a signal, a crossing or an underpass just outside the door that she leaves by is in the
-  count, the step begins by saying so.
+  count, the step says so before it gives the count.
 - A step says "the main road" only if the walker is on no other on the way, and passes the mouth of
   none. It says "the bend" only if her main road doesn't bend first. Otherwise it names something
   else there, and is weighed as that. The last resort is "where the lane becomes a main road".
 - A shop isn't used as a landmark if another of its kind stands along the same stretch, unless both
   have names and the names differ.
-- A pocket map shows only the shops that its directions name, with two squares of margin.
+- A step of the way home begins by pointing out a police box, if there's one straight to her left or
+  right from a square that the step takes her into. It's next to that square, or two squares away
+  with a street between. Of several, it's the first that she comes to, then the nearer, then the one
+  on her left. A step passes over any that an earlier step pointed out, but not over a landmark.
+- A pocket map shows only the shops that its directions name. It has two squares of margin around
+  the route, and around a police box that's pointed out from two squares away. In the legend, police
+  boxes that are only pointed out follow the landmarks.
 - On a map that's more than 24 squares across, symbols are enlarged, except signals and underpasses
   that aren't on the way. A shop, the exit or the school that would then hide the route or another
   symbol moves out from its street, with a thin line to its own square, and the map grows to hold
