@@ -3,13 +3,14 @@ import ./cues { Cue, cue_for }
 import ./geometry { Heading, Point, Side }
 import ./landmarks { Landmark, landmark_for }
 import ./legs { Goal, Leg, Stance, Time, legs_from }
+import ./police_boxes { PoliceBox }
 import ./rules
 import ./town { Town }
 
 part route_proof
 
-// One line of the directions.
-pub data Step { leg: Leg, cue: Cue, landmark: Landmark? }
+// One line of the directions. A way home is given its police boxes after the search.
+pub data Step { leg: Leg, cue: Cue, landmark: Landmark?, police_box: PoliceBox? = none }
 
 // Effort is measured in squares of walking. So a route goes up to 8 squares out of its way to save
 // a turn.

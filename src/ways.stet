@@ -1,6 +1,7 @@
 // The way from an exit or home to it, or the reason why there's none.
 import ./geometry { Heading, Point }
 import ./legs { Time }
+import ./police_boxes
 import ./route { DeadEnds, Step }
 import ./rules
 import ./town { Exit, Town }
@@ -81,7 +82,8 @@ pub fn route_home(town: Town, exit: Exit) -> List<Step>? {
   }
 
   (school, faces) = try town.school()
-  route.find(town, :evening, :exit(exit.number), school, faces)
+  steps = try route.find(town, :evening, :exit(exit.number), school, faces)
+  police_boxes.point_out(town, steps)
 }
 
 fn leads_home(town: Town, time: Time, at: Point, exit: Exit) -> Bool {

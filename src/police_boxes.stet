@@ -1,0 +1,47 @@
+// Chooses the police boxes where a child can get help on her way home.
+import ./geometry { Point, Side }
+import ./legs { Leg, is_open, look }
+import ./route { Step }
+import ./shops { Shop }
+import ./town { Town }
+
+// It stands at `at`, which is straight to her `side` when she's in the square `seen_from`.
+pub data PoliceBox { shop: Shop, at: Point, side: Side, seen_from: Point }
+
+// Returns the one that's `away` squares to this side of her, once she has gone `ahead` squares.
+fn police_box_at(town: Town, leg: Leg, ahead: Int, side: Side, away: Int) -> PoliceBox? {
+  right = side.rightward * away
+  :shop(shop) = look(town, leg.start, ahead, right) else return none
+
+  // One that's set back is hidden, unless a street opens up the view.
+  is_in_view = away == 1 or is_open(town, leg.start, ahead, side.rightward)
+  if shop.kind is not :police_box or not is_in_view { return none }
+  PoliceBox { shop, at: leg.start.point(ahead, right), side, seen_from: leg.start.point(ahead, 0) }
+}
+
+// Where she looks from each square, and how far. The nearer comes first, and then her left.
+const glances: [(Side, Int); 4] = [(:left, 1), (:right, 1), (:left, 2), (:right, 2)]
+
+fn first_along(town: Town, leg: Leg, pointed_out: Set<Point>) -> PoliceBox? {
+  for ahead in 1..leg.length + 1 {
+    for (side, away) in glances {
+      found = police_box_at(town, leg, ahead, side, away) else continue
+      if not pointed_out.has(found.at) { return found }
+    }
+  }
+
+  none
+}
+
+// Gives each step the first police box along it that no earlier step has. It takes a finished
+// route, so that it has no say in which route is chosen.
+pub fn point_out(town: Town, steps: [Step]) -> List<Step> {
+  var told = List<Step>(), pointed_out = Set<Point>()
+  for step in steps {
+    police_box = first_along(town, step.leg, pointed_out)
+    if police_box is some(found) { pointed_out.add(found.at) }
+    told.push(Step { ..step, police_box })
+  }
+
+  told
+}

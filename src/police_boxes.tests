@@ -1,0 +1,47 @@
+import ./pictures { town_of }
+import ./ways
+
+// Returns the x, the y and the side of the police box that each step of the way home points out.
+fn pointed_out_in(rows: [Str]) -> List<(Int, Int, Side)?> {
+  town = town_of(rows)
+  steps = ways.route_home(town, town.exits()[0].1) else panic("there's no way home")
+  steps.map(step => step.police_box.map(found => (found.at.x, found.at.y, found.side)))
+}
+
+test "a police box is placed as the walker sees it, and no other shop is" {
+  expect pointed_out_in(["    k", "S:::::::1"]) == [(4, 0, :left)]
+  expect pointed_out_in(["    k", "1:::::::S"]) == [(4, 0, :right)]
+  expect pointed_out_in(["    c", "S:::::::1"]) == [none]
+}
+
+test "two squares away is near enough, and three is too far" {
+  expect pointed_out_in(["S:::::::1", "    :", "    k"]) == [(4, 2, :right)]
+  expect pointed_out_in(["S:::::::1", "    :", "    :", "    k"]) == [none]
+}
+
+test "one that's behind a block or a building is passed over" {
+  between = each(" ", "b", "2")
+  expect pointed_out_in(["S:::::::1", "    {between}", "    k"]) == [none]
+  expect pointed_out_in(["S:::::::1", "    {between} k", "    k"]) == [(6, 1, :right)]
+}
+
+test "of several, it's the first that she comes to, then the nearer, then the one on her left" {
+  expect pointed_out_in(["     k", "S:::::::1", "   k"]) == [(3, 2, :right)]
+  expect pointed_out_in(["     k", "S:::::::1", "   :", "   k"]) == [(3, 3, :right)]
+  expect pointed_out_in(["    k", "    :", "S:::::::1", "    k"]) == [(4, 3, :right)]
+  expect pointed_out_in(["    k", "S:::::::1", "    k"]) == [(4, 0, :left)]
+  expect pointed_out_in(["    k", "    :", "S:::::::1", "    :", "    k"]) == [(4, 0, :left)]
+}
+
+test "she looks from a step's first and last squares, but not from either door" {
+  expect pointed_out_in([" k", "S:::1"]) == [(1, 0, :left)]
+  expect pointed_out_in(["   k", "S:::1"]) == [(3, 0, :left)]
+  expect pointed_out_in(["k   k", "S:::1"]) == [none]
+}
+
+test "a step passes over only those that an earlier step pointed out" {
+  expect pointed_out_in(["S:::::", "    k:", "     :k", "     1"])
+    == [(4, 1, :right), (6, 2, :left)]
+  expect pointed_out_in(["S:::::", "  k k:", "     :k", "     1"])
+    == [(2, 1, :right), (4, 1, :right)]
+}
