@@ -4,6 +4,7 @@ import ./geometry { Side }
 import ./japanese
 import ./legs { Goal, Marking }
 import ./maneuvers { side_to_keep }
+import ./police_boxes { PoliceBox }
 import ./route { Step }
 import ./rules
 import ./town { Town }
@@ -21,10 +22,18 @@ fn Language.opening(self, trip: Trip) -> Text {
   }
 }
 
-fn Language.sentence(self, trip: Trip, step: Step, marking: Marking) -> Text {
+fn Language.where_to_get_help(self, police_box: PoliceBox) -> Text {
   match self {
-    :english => english.sentence(trip, step, marking)
-    :japanese => japanese.sentence(trip, step, marking)
+    :english => english.where_to_get_help(police_box)
+    :japanese => japanese.where_to_get_help(police_box)
+  }
+}
+
+fn Language.sentence(self, trip: Trip, step: Step, marking: Marking) -> Text {
+  help = step.police_box.map(police_box => @where_to_get_help(police_box)) else ""
+  match self {
+    :english => help + english.sentence(trip, step, marking)
+    :japanese => help + japanese.sentence(trip, step, marking)
   }
 }
 

@@ -6,6 +6,7 @@ import ./pictures { town_of }
 import ./random_towns { random_town }
 import ./route
 import ./shops { Kind, Shop }
+import ./tools
 import ./town { Exit }
 import ./translator
 import ./ways
@@ -115,7 +116,10 @@ test "the same directions in Japanese" {
 }
 
 fn lines_home(rows: [Str], language: Language = :english) -> List<Text> {
-  town = town_of(rows)
+  lines_home_in(town_of(rows), language)
+}
+
+fn lines_home_in(town: Town, language: Language) -> List<Text> {
   (_, exit) = town.exits()[0]
   steps = ways.route_home(town, exit) else panic("there's no way home")
   directions = write(town, Trip { exit, is_home: true }, steps, language)
@@ -158,6 +162,49 @@ test "she's told if the count begins just outside the school" {
   expect lines_home([" :  :1", " :  :", "S::::::"])[1..] == [
     "The first corner on your left is just outside. Go straight to the second corner on your left. Then turn left.",
     "Walk on until Exit 1 is on your right.",
+  ]
+}
+
+test "a step home begins by pointing out a police box, and a step to the school doesn't" {
+  rows = ["    k", "S:::::::1"]
+  expect lines_home(rows)[1..] == [
+    "If you need help on this stretch, the police box is on your left. Walk on until Exit 1 is ahead of you.",
+  ]
+  expect lines_home(rows, :japanese)[1..]
+    == ["困ったときは、この区間の左手に交番があります。まっすぐ進むと、正面に1番出口があります。"]
+  expect lines_for(rows, each(Time.all))[1..] == ["Walk on until the school is ahead of you."]
+}
+
+test "one that's set back is worded the same, unless it's too far" {
+  expect lines_home(["S:::::::1", "    :", "    k"])[1..] == [
+    "If you need help on this stretch, the police box is on your right. Walk on until Exit 1 is ahead of you.",
+  ]
+  expect lines_home(["S:::::::1", "    :", "    :", "    k"])[1..]
+    == ["Walk on until Exit 1 is ahead of you."]
+}
+
+test "its name is written as a landmark's is" {
+  var town = town_of([":::::S", ":", ":", ":k", ":", ":", "1"])
+  tools.rename(edit town, Point { x: 1, y: 3 }, "Ekimae")
+  expect lines_home_in(town, :english)[1..] == [
+    "Go straight to the bend. Then turn left.",
+    "If you need help on this stretch, the Ekimae police box is on your left. Walk on until Exit 1 is ahead of you.",
+  ]
+  expect lines_home_in(town, :japanese)[2]
+    .starts_with("困ったときは、この区間の左手に交番「Ekimae」があります。")
+}
+
+test "it's pointed out once, and may be a landmark as well" {
+  expect lines_home(["S:::::", "    k:", "     :", "     :", "     1"])[1..] == [
+    "If you need help on this stretch, the police box is on your right. Go straight to the bend, just after the police box. Then turn right.",
+    "Walk on until Exit 1 is ahead of you.",
+  ]
+}
+
+test "each step has its own, which comes even before what's just outside" {
+  expect lines_home(["    :1", "    :", " :  :k", " :  :", "S::::::", "  k"])[1..] == [
+    "If you need help on this stretch, the police box is on your right. The first corner on your left is just outside. Go straight to the second corner on your left. Then turn left.",
+    "If you need help on this stretch, the police box is on your right. Walk on until Exit 1 is on your right.",
   ]
 }
 
@@ -259,6 +306,13 @@ test "so does every kind of shop, wherever it stands, and an exit's name" {
         == Language.english.sentence(trip, step, :crossing)
     }
   }
+}
+
+test "so does a police box on either side, at every kind of place" {
+  var step = step_at(each(Feature.start_door, Feature.signal, Feature.goal_door))
+  (shop, at) = (Shop { kind: :police_box, name: each("", "駅前") }, Point { x: 0, y: 0 })
+  step.police_box = PoliceBox { shop, at, side: each(Side.all), seen_from: at }
+  expect_same_sentence(step)
 }
 
 test "the last step says how many main roads to cross" {

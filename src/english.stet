@@ -4,6 +4,7 @@ import ./geometry { Side }
 import ./landmarks { Landmark }
 import ./legs { Leg, Marking }
 import ./maneuvers { Action, actions, side_to_mention }
+import ./police_boxes { PoliceBox }
 import ./route { Step }
 import ./shops { Shop }
 import ./town { Exit }
@@ -30,6 +31,11 @@ pub fn opening(trip: Trip) -> Text {
 }
 
 pub fn keep_to(side: Side) -> Text { " Keep to the {side.name} side of the main road." }
+
+pub fn where_to_get_help(police_box: PoliceBox) -> Text {
+  name = shop_name(police_box.shop)
+  "If you need help on this stretch, the {name} is on your {police_box.side.name}. "
+}
 
 const small_ordinals: [Str; 9] = [
   "next", "second", "third", "fourth", "fifth", "sixth", "seventh", "eighth", "ninth",

@@ -4,6 +4,7 @@ import ./geometry { Side }
 import ./landmarks { Landmark }
 import ./legs { Leg, Marking }
 import ./maneuvers { Action, actions, side_to_mention }
+import ./police_boxes { PoliceBox }
 import ./route { Step }
 import ./shops { Shop }
 import ./town { Exit }
@@ -32,6 +33,11 @@ pub fn opening(trip: Trip) -> Text {
 }
 
 pub fn keep_to(side: Side) -> Text { "大通りの{word_for(side)}側を歩きます。" }
+
+pub fn where_to_get_help(police_box: PoliceBox) -> Text {
+  name = shop_name(police_box.shop)
+  "困ったときは、この区間の{word_for(police_box.side)}手に{name}があります。"
+}
 
 // Only the counts up to nine take つ.
 fn ordinal(count: Int) -> Text {

@@ -165,8 +165,18 @@ pub fn advice(sentence: Str) -> Text {
   " Use {exit_name(exit)} instead."
 }
 
+fn help(phrase: Str) -> Text {
+  standing = phrase.strip_suffix("があります") else panic("what is {phrase}?")
+  (side, some(building)) = standing.cut_text("手に") else panic("where is {standing}?")
+  "If you need help on this stretch, the {shop(building)} is on your {look_up(sides, side)}."
+}
+
 fn instruction(sentences: [Str]) -> Text {
   (first, rest) = (sentences[0], sentences[1..])
+  if first.strip_prefix("困ったときは、この区間の") is some(phrase) {
+    return "{help(phrase)} {instruction(rest)}"
+  }
+
   if first.strip_prefix("まっすぐ進むと、") is some(door) { return arrival(door, rest) }
   if first.strip_prefix("出てすぐの所が、")?.strip_suffix("です") is some(phrase) {
     return "The {place(phrase)} is just outside. {instruction(rest)}"

@@ -253,6 +253,19 @@ test "so do drawing and undo" {
   expect panel_after(edit app, "u") == home
 }
 
+test "the way home points out a police box for as long as it's there" {
+  var app = App.new(town_of(["    k", "S:::::::1"]))
+  expect panel_after(edit app, "").ends_with("1 Walk on until the school is ahead of you.")
+
+  opening = "Leave the school, and stand with its door behind you."
+  help = "If you need help on this stretch, the police box is on your left."
+  arrival = "Walk on until Exit 1 is ahead of you."
+  expect panel_after(edit app, "h") == "{opening} 1 {help} {arrival}"
+  expect panel_after(edit app, "↑→→→→x ") == "{opening} 1 {arrival}"
+  expect panel_after(edit app, "u") == "{opening} 1 {help} {arrival}"
+  expect panel_after(edit app, "sc") == "{opening} 1 {arrival}"
+}
+
 test "she's told what the way home still lacks" {
   expect screen_after("h").contains("Draw some streets")
   expect problem_after("he") == :no_school
