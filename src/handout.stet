@@ -230,14 +230,11 @@ fn page_html(town: Town, cards: [Card], language: Language) -> Html {
 
 fn legend(card: Card, map: PocketMap, is_evening: Bool, language: Language) -> List<Html> {
   var entries: List<Text> = ["★ {Phrase.school.text(language)}"]
-  for landmark in card.steps.filter_map(step => step.landmark) {
-    name = if language is :english {
-      english.shop_name(landmark.shop)
-    } else {
-      japanese.shop_name(landmark.shop)
-    }
-
-    entries.push_unique("{landmark.shop.kind.icon} {name}")
+  landmarks = card.steps.filter_map(step => step.landmark?.shop)
+  police_boxes = card.steps.filter_map(step => step.police_box?.shop)
+  for shop in landmarks + police_boxes {
+    name = if language is :english { english.shop_name(shop) } else { japanese.shop_name(shop) }
+    entries.push_unique("{shop.kind.icon} {name}")
   }
 
   if map.shows_underpass {

@@ -415,6 +415,24 @@ test "a home card's legend has the exit too, with the badge that's on its map" {
   expect card.html.cut_text("<ul>").0.contains(badge)
 }
 
+test "a police box that's pointed out is on the home card's map and legend, once" {
+  (language, entry) =
+    each((Language.english, "🚓 &lt;A&gt; police box"), (Language.japanese, "🚓 交番「&lt;A&gt;」"))
+
+  // In the second of these, it's a landmark as well.
+  var town = town_of(each(["S:::::::1", "    k"], ["S:::::", "    k:", "     :", "     1"]))
+  tools.rename(edit town, Point { x: 4, y: 1 }, "<A>")
+  [_, home] = read_cards(make(town, language)) else panic("there are two")
+  expect legend_of(home).filter(other => other.starts_with("🚓")) == [entry]
+  expect home.html.count(">🚓</text>") == 1 and not home.html.contains("<A>")
+}
+
+test "the card to the school is as it would be without that police box" {
+  (beside, beyond) = each(("    k", ""), ("    :", "    k"))
+  expect cards_of(make(town_of(["S:::::::1", beside, beyond]), :english))
+    == cards_of(make(town_of(["S:::::::1", beside.replace("k", " ")]), :english))
+}
+
 test "the screen shows the map and directions of each home card" (seed: u64, language: Language) {
   var app = App.new(random_town(seed))
   app.switch_direction()

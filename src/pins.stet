@@ -142,6 +142,13 @@ fn Layout.pin_underpasses(edit self, town: Town, steps: [Step], line: [Area]) {
   }
 }
 
+// A shop is pinned once, however often the directions name it.
+fn Layout.pin_shop(edit self, kind: Kind, at: Point, seen_from: Point, line: [Area]) {
+  home = middle(at)
+  if @pins.any(pin => pin.home == home) { return }
+  @pin(:shop(kind), home, middle(seen_from), line)
+}
+
 // A number stands on its leg, as near to the end as there's room. Those that have no room then move
 // off the end, to the side that she doesn't turn to.
 fn Layout.pin_numbers(edit self, town: Town, steps: [Step], line: [Area]) {
@@ -204,9 +211,11 @@ pub fn lay_out(town: Town, trip: Trip, steps: [Step], window: Window, zoom: F64)
 
   for step in steps {
     landmark = step.landmark else continue
-    home = middle(landmark.at)
-    if layout.pins.any(pin => pin.home == home) { continue }
-    layout.pin(:shop(landmark.shop.kind), home, middle(step.leg.corner()), line)
+    layout.pin_shop(landmark.shop.kind, landmark.at, step.leg.corner(), line)
+  }
+
+  for police_box in steps.filter_map(step => step.police_box) {
+    layout.pin_shop(police_box.shop.kind, police_box.at, police_box.seen_from, line)
   }
 
   layout.pin_numbers(town, steps, line)

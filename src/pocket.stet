@@ -34,7 +34,8 @@ fn Window.joined(self, other: Window) -> Window {
   }
 }
 
-// Returns the smallest window that has the whole route and its margin.
+// Returns the smallest window that has the whole route and its margin. A police box that's set back
+// gets a margin too, or the map's edge would cut through its symbol.
 pub fn crop(steps: [Step]) -> Window {
   require steps.size >= 1
   claim every step in steps { rules.is_on_map(result, step.leg) }
@@ -43,6 +44,9 @@ pub fn crop(steps: [Step]) -> Window {
   for step in steps {
     window =
       window.joined(Window.around(step.leg.start.at)).joined(Window.around(step.leg.corner()))
+    if step.police_box is some(police_box) and police_box.is_set_back() {
+      window = window.joined(Window.around(police_box.at))
+    }
   }
 
   window

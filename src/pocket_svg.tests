@@ -3,6 +3,7 @@ import ./drawings { Drawing, Shape, Spot, middle_of, read_drawing }
 import ./legs { Time }
 import ./maneuvers { side_to_keep }
 import ./pictures { town_of }
+import ./police_boxes
 import ./random_towns { random_town }
 import ./route
 import ./shops { Kind }
@@ -59,7 +60,7 @@ fn cards_of(town: Town, time: Time) -> List<Card> {
   (school, faces) = town.school() else return []
   town.exits().filter_map(((at, exit)) => {
     steps = if is_home {
-      try route.find(town, time, :exit(exit.number), school, faces)
+      police_boxes.point_out(town, try route.find(town, time, :exit(exit.number), school, faces))
     } else {
       try route.find(town, time, :school, at, exit.faces)
     }
@@ -132,7 +133,12 @@ test "each shop that the directions name is drawn in its place, and no other is"
     for kind in Kind.all {
       var named = Set<Point>()
       for i, line in card.lines {
-        if line.contains("the {kind.english}") {
+        pointed_out = line.count("on this stretch, the {kind.english}")
+        if pointed_out > 0 {
+          named.add(card.steps[i].police_box?.at else panic("it has no police box to point out"))
+        }
+
+        if line.count("the {kind.english}") > pointed_out {
           named.add(card.steps[i].landmark?.at else panic("it names a shop that it doesn't have"))
         }
       }
@@ -404,8 +410,13 @@ fn expect_shops_in_the_clear(card: Card) {
     }
   }
 
-  named = card.steps.filter_map(step => step.landmark)
-  expect shown == Set.of(named.map(landmark => (copy landmark.shop.kind.icon, landmark.at)))
+  var named = Set<(Text, Point)>()
+  for step in card.steps {
+    if step.landmark is some(landmark) { named.add((copy landmark.shop.kind.icon, landmark.at)) }
+    if step.police_box is some(police_box) { named.add((copy "🚓", police_box.at)) }
+  }
+
+  expect shown == named
 }
 
 test "on a long route, the enlarged symbols don't hide a shop, a corner or the school" {
@@ -590,6 +601,18 @@ test "nothing is hidden with signals and turns at both ends of a route of any le
     ["1!", " U", " V", " #", " U"] + List.filled(length, copy " =") + [" U", " VS"],
   )
   [card] = cards_of(town_of(rows.map(row => row[..])), :day) else panic("there's one exit")
+  expect_nothing_hidden(card)
+  expect_symbols_near_their_places(card)
+}
+
+test "a police box that's pointed out is shown whole, beside a route of any length" {
+  street = ":".repeat(each(7, 30, 60, 98))
+  (beside, beyond) = each(("k", ""), (":", "k"))
+  gap = " ".repeat(each(1, 4))
+  [card] = cards_of(town_of(["S{street}1", gap + beside, gap + beyond]), :evening)
+    else panic("there's one exit")
+  expect card.lines[0].starts_with("If you need help") == card.is_home
+  expect_shops_in_the_clear(card)
   expect_nothing_hidden(card)
   expect_symbols_near_their_places(card)
 }

@@ -8,6 +8,8 @@ import ./town { Town }
 // It stands at `at`, which is straight to her `side` when she's in the square `seen_from`.
 pub data PoliceBox { shop: Shop, at: Point, side: Side, seen_from: Point }
 
+pub fn PoliceBox.is_set_back(self) -> Bool { @at.distance(@seen_from) > 1 }
+
 // Returns the one that's `away` squares to this side of her, once she has gone `ahead` squares.
 fn police_box_at(town: Town, leg: Leg, ahead: Int, side: Side, away: Int) -> PoliceBox? {
   right = side.rightward * away
