@@ -303,8 +303,8 @@ test "it does so just when the map shows one" (seed: u64) {
   }
 }
 
-fn expect_screen_matches_cards(seed: u64, time: Time, language: Language) {
-  var app = App.new(random_town(seed))
+fn expect_screen_matches_cards(town: Town, time: Time, language: Language) {
+  var app = App.new(town)
   if time is :evening { app.switch_time() }
   cards = read_cards(make(app.town, language))
   hours: List<Phrase> = if time is :day {
@@ -338,11 +338,12 @@ test "the screen shows the map and directions of the one card that's for its tim
   time: Time,
   language: Language,
 ) {
-  expect_screen_matches_cards(seed, time, language)
+  expect_screen_matches_cards(random_town(seed), time, language)
 }
 
 test "it does where a card names a substitute" {
-  expect_screen_matches_cards(5150983676152914685, :day, each(Language.all))
+  town = random_town(5150983676152914685, has_police_boxes: false)
+  expect_screen_matches_cards(town, :day, each(Language.all))
 }
 
 test "an exit's home card follows its other cards, and is for day and evening" {

@@ -215,7 +215,7 @@ test "the exit, the school and each step's number are drawn in their places" (
 }
 
 test "a number that's crowded off its leg doesn't take the next one's place" {
-  for card in cards_of(random_town(11528, has_underpasses: false), :day) {
+  for card in cards_of(random_town(11528, has_underpasses: false, has_police_boxes: false), :day) {
     expect_labels_in_place(card)
   }
 }
@@ -352,7 +352,10 @@ test "the line goes over a main road just where the directions say to cross" (
 }
 
 test "the line keeps out of a main road whose end she only turns off at" {
-  for card in cards_of(random_town(4294901767, has_underpasses: false), :evening) {
+  for card in cards_of(
+    random_town(4294901767, has_underpasses: false, has_police_boxes: false),
+    :evening,
+  ) {
     expect_line_crosses_as_told(card)
   }
 }
@@ -369,7 +372,10 @@ test "it does at every kind of corner, to or from either pavement of a main road
 }
 
 test "the line may cross a main road's last square on the half where the road ends" {
-  for card in cards_of(random_town(11436054156618231360, has_underpasses: false), :day) {
+  for card in cards_of(
+    random_town(11436054156618231360, has_underpasses: false, has_police_boxes: false),
+    :day,
+  ) {
     expect_line_crosses_as_told(card)
   }
 }
@@ -435,8 +441,13 @@ test "on a long route, the enlarged symbols don't hide a shop, a corner or the s
 }
 
 // A crowded town, with one more exit at the end of a long lane.
-fn town_with_far_exit(seed: u64, distance: Int, has_underpasses: Bool = true) -> Town {
-  var town = random_town(seed, has_underpasses: has_underpasses)
+fn town_with_far_exit(
+  seed: u64,
+  distance: Int,
+  has_underpasses: Bool = true,
+  has_police_boxes: Bool = true,
+) -> Town {
+  var town = random_town(seed, has_underpasses: has_underpasses, has_police_boxes: has_police_boxes)
   y = town.squares.keys().first_where(point => point.x == 13 and town.is_street(point))?.y
     else return town
   far = Point { x: 99 - distance % 85, y }
@@ -581,13 +592,18 @@ test "nothing that a parent looks for is hidden" (seed: u64, distance: u8, time:
 }
 
 test "the north arrow keeps off a signal that isn't on the way" {
-  for card in cards_of(town_with_far_exit(27, 24, has_underpasses: false), :day) {
+  for card in cards_of(
+    town_with_far_exit(27, 24, has_underpasses: false, has_police_boxes: false),
+    :day,
+  ) {
     expect_nothing_hidden(card)
   }
 }
 
 test "a shop may move onto an underpass that isn't on the way" {
-  for card in cards_of(town_with_far_exit(8, 119), :evening) { expect_nothing_hidden(card) }
+  for card in cards_of(town_with_far_exit(8, 119, has_police_boxes: false), :evening) {
+    expect_nothing_hidden(card)
+  }
 }
 
 test "nothing is hidden with signals and turns at both ends of a route of any length" {

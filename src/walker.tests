@@ -117,12 +117,17 @@ fn spread(take quarters: List<Pair>, may_step: fn(Pair, Pair) -> Bool) -> List<P
 type Walker {
   town: Town,
   time: Time,
+  is_going_home: Bool,
   at: Pair,
   facing: Pair,
   quarters: List<Pair>,
   side: Text? = none,
   // The shops that she has seen since the last direction.
   shops_seen: List<Pair> = [],
+  // The police boxes that she has passed since then, each with its side, and all that she has been
+  // told of.
+  police_boxes_passed: List<(Pair, Text)> = [],
+  police_boxes_known: List<Pair> = [],
   // Whether she has taken a dark street, or crossed a main road where no crossing is marked.
   has_met_hazard: Bool = false,
 }
@@ -141,6 +146,17 @@ fn Walker.look_around(edit self) {
   })
 
   for side in ["left", "right"] { @shops_seen.push_unique(@beside(side)) }
+}
+
+// She looks two squares to each side, and can't see through a block or a building.
+fn Walker.look_for_police_boxes(edit self) {
+  var in_view = ["left", "right"].map(side => (@beside(side), copy side))
+  for (near, side) in copy in_view {
+    if is_street(@town, near) { in_view.push((plus(near, toward(@facing, side)), side)) }
+  }
+
+  in_view.retain(((at, _)) => square(@town, at) is :shop(shop) and shop.kind is :police_box)
+  @police_boxes_passed.append(in_view)
 }
 
 fn Walker.step(edit self) {
@@ -222,6 +238,7 @@ fn Walker.walk_to(edit self, place: Str, first_outside: Str? = none) {
     if not is_street(@town, @at) { panic("she walked off the street") }
     if not is_lit(@town, @at) { @meet_hazard("it's dark here") }
     @look_around()
+    @look_for_police_boxes()
     if is_leaving_door and thing != "outside" and not thing.starts_with("door of ") {
       expect @sees(thing) == (first_outside is not none)
     }
@@ -284,7 +301,7 @@ fn Walker.enter(edit self, name: Str, place: Str, crosses: Bool) {
   expect door_at(@town, @at) is some((sign, faces)) and sign == name and faces == reversed(@facing)
 }
 
-fn Walker.follow(edit self, line: Str) {
+fn Walker.obey(edit self, line: Str) {
   (start, after_start) = line.cut_text(" is just outside. ")
   first_outside = after_start.map(_ => start.trim_prefix("The first "))
   (told, next_side) = (after_start else line).cut_text(" Keep to the ")
@@ -314,11 +331,29 @@ fn Walker.follow(edit self, line: Str) {
   @side = next_side.map(rest => copy rest.cut(' ').0)
 }
 
+// On her way home, a line has to begin with the first police box on it that's new to her.
+fn Walker.follow(edit self, line: Str) {
+  help = line.strip_prefix("If you need help on this stretch, the police box is on your ")
+    ?.cut_text(". ")
+  @police_boxes_passed.clear()
+  @obey(if help is some((_, some(rest))) { rest } else { line })
+
+  if @is_going_home
+      and @police_boxes_passed.first_where(((at, _)) => not @police_boxes_known.has(at))
+        is some((place, side)) {
+    expect help?.0 == side
+    @police_boxes_known.push(place)
+  } else {
+    expect help is none
+  }
+}
+
 // Follows the directions from one building to another, and returns the walker as she arrives.
 fn walk(town: Town, time: Time, from: Point, to: Point, written: Directions) -> Walker {
   at = (from.x, from.y)
-  (_, facing) = door_at(town, at) else panic("she begins indoors")
-  var walker = Walker { town, time, at, facing, quarters: quarters_of(at) }
+  (building, facing) = door_at(town, at) else panic("she begins indoors")
+  is_going_home = building == "the school"
+  var walker = Walker { town, time, is_going_home, at, facing, quarters: quarters_of(at) }
   for line in [written.opening] + written.steps { walker.follow(line) }
   expect walker.at == (to.x, to.y)
   walker
@@ -419,7 +454,8 @@ test "whoever follows the way home gets safely to the very exit that it names" (
 
 test "the random towns call for every kind of direction" {
   // This is the first town whose way home counts something that's just outside the school.
-  var lines = List<Text>(), lines_home = walk_home_to_each_exit(random_town(756))
+  var lines_home = walk_home_to_each_exit(random_town(756, has_police_boxes: false))
+  var lines = List<Text>()
   for seed in 0..300 {
     lines_home.append(walk_home_to_each_exit(random_town(u64(seed))))
     for time in Time.all {
@@ -448,6 +484,10 @@ test "the random towns call for every kind of direction" {
   ] {
     expect lines.any(line => line.contains(phrase))
     expect lines_home.any(line => line.contains(phrase)) == (phrase != "with care")
+  }
+
+  for side in ["left", "right"] {
+    expect lines_home.any(line => line.contains("the police box is on your {side}"))
   }
 }
 
