@@ -39,6 +39,11 @@ fn Window.joined(self, other: Window) -> Window {
 pub fn crop(steps: [Step]) -> Window {
   require steps.size >= 1
   claim every step in steps { rules.is_on_map(result, step.leg) }
+  claim every step in steps {
+    if step.police_box is some(police_box) and rules.is_beside(step.leg, police_box) {
+      result.has(police_box.at)
+    }
+  }
 
   var window = Window.around(steps[0].leg.start.at)
   for step in steps {
@@ -118,6 +123,10 @@ pub fn line(town: Town, steps: [Step]) -> List<Point> {
 pub fn Window.with_room_for(self, spots: [Point]) -> Window {
   claim every leg: Leg {
     if rules.is_on_map(self, leg) { rules.is_on_map(result, leg) }
+  }
+
+  claim every point: Point {
+    if @has(point) { result.has(point) }
   }
 
   var window = self

@@ -2,6 +2,7 @@
 import ./geometry { Point, Side }
 import ./legs { Leg, is_open, look }
 import ./route { Step }
+import ./rules
 import ./shops { Shop }
 import ./town { Town }
 
@@ -25,7 +26,23 @@ fn police_box_at(town: Town, leg: Leg, ahead: Int, side: Side, away: Int) -> Pol
 const glances: [(Side, Int); 4] = [(:left, 1), (:right, 1), (:left, 2), (:right, 2)]
 
 fn first_along(town: Town, leg: Leg, pointed_out: Set<Point>) -> PoliceBox? {
+  claim if result is some(found) {
+    rules.is_along(town, leg, found) and not pointed_out.has(found.at)
+  }
+
+  claim every at: Point {
+    if rules.passes_police_box(town, leg, at) {
+      pointed_out.has(at) or rules.accounts_for(leg, result, at)
+    }
+  }
+
   for ahead in 1..leg.length + 1 {
+    invariant every at: Point {
+      if rules.passes_police_box(town, leg, at) and rules.offset_from(leg.start, at).0 < ahead {
+        pointed_out.has(at)
+      }
+    }
+
     for (side, away) in glances {
       found = police_box_at(town, leg, ahead, side, away) else continue
       if not pointed_out.has(found.at) { return found }
@@ -38,8 +55,19 @@ fn first_along(town: Town, leg: Leg, pointed_out: Set<Point>) -> PoliceBox? {
 // Gives each step the first police box along it that no earlier step has. It takes a finished
 // route, so that it has no say in which route is chosen.
 pub fn point_out(town: Town, steps: [Step]) -> List<Step> {
+  claim rules.points_out_police_boxes(town, result)
+
+  // Nothing else about the route changes.
+  claim result.size == steps.size
+  claim every i, step in steps {
+    result[i] == Step { ..step, police_box: result[i].police_box }
+  }
+
   var told = List<Step>(), pointed_out = Set<Point>()
   for step in steps {
+    invariant rules.points_out_police_boxes(town, told)
+    invariant every at: Point { pointed_out.has(at) == rules.is_pointed_out(told, at) }
+
     police_box = first_along(town, step.leg, pointed_out)
     if police_box is some(found) { pointed_out.add(found.at) }
     told.push(Step { ..step, police_box })

@@ -7,6 +7,7 @@ import ./landmarks { Landmark }
 import ./legs { Goal, Leg, Marking, Stance, Time }
 import ./maneuvers { Action }
 import ./pocket { Window }
+import ./police_boxes { PoliceBox }
 import ./route { Step }
 import ./town { Exit, Square, Street, Town, sheet_size }
 
@@ -355,11 +356,106 @@ spec fn is_on(side: Side, rightward: Int) -> Bool {
   rightward == if side is :right { 1 } else { -1 }
 }
 
-// What the step says about the end of its leg is so.
+// How many squares ahead of a walker the point is, and how many to her right.
+pub spec fn offset_from(from: Stance, at: Point) -> (Int, Int) {
+  (east, south) = (at.x - from.at.x, at.y - from.at.y)
+  match from.heading {
+    :north => (-south, east)
+    :east => (east, south)
+    :south => (south, -east)
+    :west => (-east, -south)
+  }
+}
+
+// A police box stands at `at`, straight to her left or right from a square that the leg takes her
+// into. It's at most two squares away, and no block or building hides it.
+pub spec fn passes_police_box(town: Town, leg: Leg, at: Point) -> Bool {
+  (ahead, right) = offset_from(leg.start, at)
+  square_at(town, at.x, at.y) is :shop(shop)
+    and shop.kind is :police_box
+    and 1 <= ahead <= leg.length
+    and (right.abs() == 1
+      or right.abs() == 2 and seen(town, leg.start, ahead, right / 2) is :street(_))
+}
+
+// It's seen from a square of the leg, and is straight to the side that she's told.
+pub spec fn is_beside(leg: Leg, police_box: PoliceBox) -> Bool {
+  (ahead, right) = offset_from(leg.start, police_box.at)
+  1 <= ahead <= leg.length
+    and offset_from(leg.start, police_box.seen_from) == (ahead, 0)
+    and (police_box.side is :right) == (right > 0)
+}
+
+// She passes that very police box, and it has that name.
+pub spec fn is_along(town: Town, leg: Leg, police_box: PoliceBox) -> Bool {
+  passes_police_box(town, leg, police_box.at)
+    and square_at(town, police_box.at.x, police_box.at.y) == :shop(police_box.shop)
+    and is_beside(leg, police_box)
+}
+
+// She comes to `at` before `other`, or else it's nearer, or else it's the one on her left.
+spec fn comes_before(leg: Leg, at: Point, other: Point) -> Bool {
+  (ahead, right) = offset_from(leg.start, at)
+  (other_ahead, other_right) = offset_from(leg.start, other)
+  (ahead, right.abs(), right) < (other_ahead, other_right.abs(), other_right)
+}
+
+// The choice is the police box at `at`, or one that comes before it.
+pub spec fn accounts_for(leg: Leg, choice: PoliceBox?, at: Point) -> Bool {
+  choice is some(chosen) and (chosen.at == at or comes_before(leg, chosen.at, at))
+}
+
+pub spec fn is_pointed_out(steps: [Step], at: Point) -> Bool {
+  any step in steps { step.police_box?.at == at }
+}
+
+// Each step points out the first police box on it that no earlier step did, if there is one.
+pub spec fn points_out_police_boxes(town: Town, steps: [Step]) -> Bool {
+  every i, step in steps {
+    (if step.police_box is some(chosen) {
+      is_along(town, step.leg, chosen) and not is_pointed_out(steps[..i], chosen.at)
+    })
+      and every at: Point {
+        if passes_police_box(town, step.leg, at) {
+          is_pointed_out(steps[..i], at) or accounts_for(step.leg, step.police_box, at)
+        }
+      }
+  }
+}
+
+// What the step says about its leg is so. Only a step of a way home points out a police box.
 pub spec fn is_true(town: Town, goal: Goal, step: Step) -> Bool {
   ends_at_cue(town, goal, step.leg, step.cue)
     and is_unmistakable(town, step.leg, step.cue.feature)
     and if step.landmark is some(landmark) { is_in_sight(town, step.leg, landmark) }
+    and if step.police_box is some(police_box) {
+      goal is :exit(_) and is_along(town, step.leg, police_box)
+    }
+}
+
+// What a parent fears, put by the map alone: a frightened child looks for a police box that isn't
+// there, is far from her street, or is hidden behind a block.
+pub proof fn help_is_near_and_in_view(town: Town, goal: Goal, step: Step, police_box: PoliceBox) {
+  require is_safe(town, :evening, step.leg), is_true(town, goal, step)
+  require step.police_box == police_box
+
+  spec at = police_box.at
+  claim town.squares.get(at) is some(:shop(shop)) and shop.kind is :police_box
+  claim any n in 1..=step.leg.length { is_a_short_run(town, step.leg.start, n, at) }
+
+  prove is_a_short_run(town, step.leg.start, offset_from(step.leg.start, at).0, at)
+}
+
+// From the square `n` ahead of her, it's at most two squares to `to` in a straight line, and
+// there's only street on the way.
+spec fn is_a_short_run(town: Town, from: Stance, n: Int, to: Point) -> Bool {
+  (east, south) = vector(from.heading)
+  (x, y) = (from.at.x + east * n, from.at.y + south * n)
+  squares = (to.x - x).abs() + (to.y - y).abs()
+  square_at(town, x, y) is :street(_)
+    and (x == to.x or y == to.y)
+    and (squares == 1
+      or squares == 2 and square_at(town, (x + to.x) / 2, (y + to.y) / 2) is :street(_))
 }
 
 // The leg's turn takes her in at the goal's door.
@@ -515,10 +611,11 @@ pub spec fn is_day_only_route(town: Town, start: Point, faces: Heading, steps: [
   is_route(town, :day, :school, start, faces, steps) and not is_fit_for_evening(town, steps)
 }
 
-// An evening route from the school's door in at this exit's.
+// An evening route from the school's door in at this exit's, with its police boxes pointed out.
 pub spec fn is_way_home(town: Town, exit: Exit, steps: [Step]) -> Bool {
   is_way_to_goal(town, :evening, :exit(exit.number), steps)
     and seen(town, steps[0].leg.start, 0, 0) == :school(steps[0].leg.start.heading)
+    and points_out_police_boxes(town, steps)
 }
 
 // The building that she ends up in is this exit, with this name.
