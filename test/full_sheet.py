@@ -1,6 +1,7 @@
 #!/usr/bin/env python3
 """Fills the whole sheet with as many streets and shops as fit, and prints a handout from it."""
 import json
+import re
 import sys
 import time
 from pathlib import Path
@@ -51,3 +52,19 @@ terminal.run(["cut.json", "--handout", "cards.html"], "vhpq")
 page = Path("cards.html").read_text()
 assert "Use Exit 2 instead." in page
 assert "Home by Exit 2" in page and "Home by Exit 1" not in page
+
+# With the lights back on and a police box in place of each shop, only home cards point them out.
+for square in squares:
+    if "street" in square["holds"]:
+        square["holds"]["street"]["is_lit"] = True
+    if "shop" in square["holds"]:
+        square["holds"]["shop"]["kind"] = "police_box"
+Path("police.json").write_text(json.dumps({"squares": squares}))
+terminal.run(["police.json", "--handout", "cards.html"], "hpq")
+
+cards = Path("cards.html").read_text().split("<section>")[1:]
+assert len(cards) == 5  # Exit 2 has one for the day and another for the evening.
+for card in cards:
+    names = re.findall(r"on this stretch, the (\S+) police box", card)
+    assert bool(names) == ("<h2>Home by" in card) and len(names) == len(set(names))
+    assert all(f"🚓 {name} police box" in card for name in names)
