@@ -7,6 +7,8 @@ crossings and underpasses. An exit whose day route does that too gets one card, 
 
 Each exit also gets a card for the way home from the school, which is always an evening route. An
 exit that isn't safe in the evening has none, and its daytime card names the nearest exit that is.
+Each step of the way home points out a police box, if she passes one that's within two squares,
+isn't hidden behind a block or a building, and hasn't been pointed out yet. The map shows it too.
 
     stet build
     cp examples/neighborhood.json tmp/way.json
@@ -103,9 +105,15 @@ words are quoted.
   車に気をつけて where there's neither, and so never on an evening route.
 - A landmark is a shop that touches the square where its step ends, on the side that the step gives,
   with no block in between.
+- A police box that's pointed out is really there, with the name and on the side that the step gives.
+  It's at most two squares straight across from the step's stretch, with only street in between.
+- Each step of a way home points out the first such police box that no earlier step did, if there is
+  one. The nearer wins a tie, and then the one on her left. No step to the school points one out.
+- Giving a route its police boxes changes nothing else about it.
 
 **The map and the sketch**
-- The area that's cropped for the pocket map has the whole route and every square that touches it.
+- The area that's cropped for the pocket map has the whole route and every square that touches it,
+  and each police box that's pointed out.
 - No pen but the eraser removes or renames a shop, an exit or the school, or takes away a street, a
   main road, a signal, a crossing or an underpass. A stamp replaces only a block or the station, or
   changes a thing of its own kind, except that a crossing and an underpass replace each other.
@@ -114,7 +122,8 @@ words are quoted.
 ## What's only tested
 
 - Putting the steps into sentences, including the last step's "cross to reach it" and the exit's
-  name in it. A model walker reads the English and follows it through random towns, there and home.
+  name in it, and the sentence that points out a police box. A model walker reads the English and
+  follows it through random towns, there and home, and looks out for police boxes herself.
   A translator turns the Japanese back into exactly the English, for those towns and for every
   count, turn, crossing and kind of shop.
 - That the ways that directions may ask for leave out no real one. Two model walkers search random
