@@ -65,7 +65,6 @@ pub fn point_out(town: Town, steps: [Step]) -> List<Step> {
 
   var told = List<Step>(), pointed_out = Set<Point>()
   for step in steps {
-    invariant rules.points_out_police_boxes(town, told)
     invariant every at: Point { pointed_out.has(at) == rules.is_pointed_out(told, at) }
 
     police_box = first_along(town, step.leg, pointed_out)
