@@ -6,6 +6,9 @@
   holds, so the square between has to be a street, as it is in each of the ticket's cases.
 - Should a step say more if its police box is on the far side of a main road? For now it's pointed
   out like any other, with no word on where to cross to it.
+- Should a step tell two police boxes apart? It may point out one that's set back, and have another
+  as its landmark. Unless they have names, both are "the police box". For now the landmark stays,
+  since the ticket keeps the rest of the step, and every route, as they were.
 
 ## Rules that must always hold
 1. Left and right are the walker's own, whichever way she's heading on the map.

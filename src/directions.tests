@@ -201,6 +201,11 @@ test "it's pointed out once, and may be a landmark as well" {
   ]
 }
 
+test "one that's set back doesn't stop another from being the step's landmark" {
+  expect lines_home(["S::::::", "  :  k:", "  k   :", "      1"])[1]
+    == "If you need help on this stretch, the police box is on your right. Go straight to the bend, just after the police box. Then turn right."
+}
+
 test "each step has its own, which comes even before what's just outside" {
   expect lines_home(["    :1", "    :", " :  :k", " :  :", "S::::::", "  k"])[1..] == [
     "If you need help on this stretch, the police box is on your right. The first corner on your left is just outside. Go straight to the second corner on your left. Then turn left.",
