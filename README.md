@@ -7,8 +7,9 @@ crossings and underpasses. An exit whose day route does that too gets one card, 
 
 Each exit also gets a card for the way home from the school, which is always an evening route. An
 exit that isn't safe in the evening has none, and its daytime card names the nearest exit that is.
-Each step of the way home points out a police box, if she passes one that's within two squares,
-isn't hidden behind a block or a building, and hasn't been pointed out yet. The map shows it too.
+Each step of the way home points out a police box, if the child passes one that's within two squares
+to her left or right, isn't hidden behind a block or a building, and hasn't been pointed out yet.
+The map shows it too.
 
     stet build
     cp examples/neighborhood.json tmp/way.json
@@ -66,58 +67,68 @@ A gap is never an underpass. Stamp a real one with `b`.
 ## What's proved
 
 These hold for every sketch. The rules that they use are in src/rules.stet and src/footing.stet, and
-`stet prove --list-claims` lists them all. They cover calls that return: nothing proves that the
-program never panics or hangs.
+`stet prove --list-claims` lists them all. They share three limits:
+- They're about the routes, steps and cards that the program works out. Putting those into words,
+  and drawing them on the page or the screen, is only tested.
+- "Main road" means what you drew as one, with short gaps closed as above. A gap that stays open is
+  a lane, so an evening route may go through it.
+- Nothing proves that the program never panics or hangs.
 
 **Routes**
-- A route runs unbroken along streets, from its exit to the school's door. A home card's runs from
-  the school's door in at the door of the very exit that the card is for.
+- A route runs unbroken along streets, from its exit to the school's door. A way home runs from the
+  school's door in at the door of the very exit that its card is for.
 - An evening route, and so every way home, uses only lit streets, and crosses main roads only at
   marked crossings and underpasses. That takes account of which pavement the walker is on.
-- Every card, and the route on the screen, is worked out with gaps closed by the rule above, and
-  nothing else changed. "Main road" here means what's main road by that rule.
-- If there's a way from an exit, by day or in the evening, then a route is found for that time, and
-  the exit gets a card to use then. The same goes for a safe way home. A way here is one that
-  directions may ask for. It turns back or changes pavements on the straight only by crossing a main
-  road, and it crosses only at a spot that can be described.
-- The exit that's chosen as a substitute, on a card or the screen, is the nearest other one with an
-  evening way both there and home, and the lowest number wins a tie. A card that says not to use its
-  exit in the evening has a substitute whenever there is one, and the handout then has evening cards
-  for that exit, both ways.
+- Every card, and the route on the screen, is worked out from your sketch with its short gaps closed
+  and nothing else changed.
+- If there's a way from an exit, by day or in the evening, then the exit gets a card to use at that
+  time. The same goes for a safe way home. A way counts only if it crosses main roads at spots that
+  can be described, and never turns back or changes sides on the straight except by crossing one.
+- When another exit is suggested for the evening, it's the nearest one with an evening way both
+  there and home. The lowest number wins a tie.
+- A card that says not to use its exit in the evening suggests such an exit whenever there is one.
+  The handout then has evening cards for that exit, both ways.
 - A card is marked as daytime only if, and only if, its route takes a dark street or crosses a main
   road where there's no crossing or underpass.
 - Cards from different exits never share a heading, home cards included. That's checked before each
-  handout is made, and it's proved that the check lets no such pair through.
+  handout is made, and it's proved that the check lets no identical pair through.
 
-**Directions.** These hold in both directions. They stop short of the finished sentence, except where
-words are quoted.
+**Directions, to the school and home**
 - Each step's left or right is the walker's own.
 - A walker who counts the corners, signals, crossings or underpasses that a step names reaches its
   count just where the step ends. She's told if the first of them is just outside the door.
-- "The main road", "the bend", a street's end or her goal's door is the first that she comes to. A
-  main road counts even if she's walking along it or only passes its mouth, and so does a bend in it.
-- Each step that goes along a main road, or turns to cross one, has its side given at the end of the
-  line before. It's the side on which the route was proved safe.
-- A walker can act out a step's turns and crossings in the order given. She has a main road in front
-  of her each time that she's to cross, crosses no other, and ends on the next step's side.
-- The phrase that's chosen for crossing a main road is "by the underpass" or 地下道で just at an
-  underpass, and speaks of a marked crossing just where there is one. It's "with care" or
-  車に気をつけて where there's neither, and so never on an evening route.
+- If a step sends her to the main road, the bend, the end of the street or the door, that's the
+  first one that she comes to. A main road counts even if she's walking along it or only passes its
+  mouth, and so does a bend in it.
+- Before she walks along a main road, or turns to cross one, she's given the side to keep to. It's
+  the side on which the route was proved safe.
+- She can act out a step's turns and crossings in the order given. She has a main road in front of
+  her each time that she's to cross, crosses no other, and ends on the next step's side. The last
+  step only says to cross to reach the door, and that's only tested.
+- She's sent across a main road by an underpass or a marked crossing only where there is one, and
+  neither is taken for the other. Anywhere else she's to cross with care, which never happens on an
+  evening route.
 - A landmark is a shop that touches the square where its step ends, on the side that the step gives,
   with no block in between.
+
+**Police boxes**
 - A police box that's pointed out is really there, with the name and on the side that the step gives.
-  It's at most two squares straight across from the step's stretch, with only street in between.
+  It's one or two squares straight to her left or right, with only street in between. **That street
+  may be dark, or a main road with no crossing:** the evening rules cover only her route.
 - Each step of a way home points out the first such police box that no earlier step did, if there is
   one. The nearer wins a tie, and then the one on her left. No step to the school points one out.
-- Giving a route its police boxes changes nothing else about it.
+- Once a route is chosen, pointing out its police boxes changes nothing else about it. Which route
+  is chosen is only tested.
 
 **The map and the sketch**
-- The area that's cropped for the pocket map has the whole route and every square that touches it,
-  and each police box that's pointed out.
+- The area that's cropped for the pocket map has the whole route, every square that touches it, and
+  each police box that's pointed out. That doesn't mean that all of it can be seen: on a long route,
+  an enlarged symbol can hide a side street or a crossing (see REVIEWS.md).
 - No pen but the eraser removes or renames a shop, an exit or the school, or takes away a street, a
-  main road, a signal, a crossing or an underpass. A stamp replaces only a block or the station, or
-  changes a thing of its own kind, except that a crossing and an underpass replace each other.
-  There's never more than one school, and no two exits share a number.
+  main road, a signal, a crossing or an underpass.
+- A stamp replaces only a block or the station, or changes a thing of its own kind. The exception is
+  that a crossing and an underpass replace each other.
+- There's never more than one school, and no two exits share a number.
 
 ## What's only tested
 
@@ -126,8 +137,8 @@ words are quoted.
   follows it through random towns, there and home, and looks out for police boxes herself.
   A translator turns the Japanese back into exactly the English, for those towns and for every
   count, turn, crossing and kind of shop.
-- That the ways that directions may ask for leave out no real one. Two model walkers search random
-  towns quarter by quarter, with and without main roads that end.
+- That the ways which count under Routes, above, leave out no real one. Two model walkers search
+  random towns quarter by quarter, with and without main roads that end.
 - That the route is the easiest by the weights in NOTES.md, against a plain search, and that its
   landmarks can't be mistaken for other shops on the way.
 - Putting each exit's cards on the page, with their headings and legends. The model walker follows
@@ -142,8 +153,9 @@ words are quoted.
 - Drawing the pocket maps. Tests read the SVG back, and compare its streets, line, arrows, stripes,
   signals, underpasses, shops and numbers with the sketch and the directions. On short and long
   routes they check that no symbol hides a label, or a signal or underpass on the way, that no label
-  hides a crossing on the way, and that no building hides a corner. No test uses a browser, or
-  judges what's legible in print.
+  hides a crossing on the way, and that no building hides a turn of the route. They don't check that
+  side streets stay in view, or a crossing under a signal. No test uses a browser, or judges what's
+  legible in print.
 - That the pens and stamps draw what they should. The screen, the keys, naming and undo.
 - Saving, including on a failing disk and from a second window, and which files a handout replaces.
 
