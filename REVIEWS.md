@@ -129,3 +129,129 @@ Each of these follows README.md or NOTES.md, but could hurt someone. I saw each 
 6. **Closing the terminal while it says NOT SAVED loses the unsaved drawing.** Open one sketch in two
    windows, draw in the first and then in the second, and close the second's terminal. The copy that
    `q` would print has nowhere to go, and no other is kept.
+
+## 2027-01-07, a second look, at b8c8e4b
+
+Three more bugs: two in which route is chosen, and one on the maps of very long routes. The code
+hasn't changed since the review above, so its findings stand too.
+
+That review looked mostly at police boxes, files and hidden symbols. I ran the built program on a
+pseudo-terminal and in tmux, and tried:
+- Whether the routes make sense, on 16,603 cards from 2,000 street grids and 2,000 small, crowded
+  towns. Every connected exit got a card, and had an evening way just when it had a way home. No
+  map's line left the streets, or crossed main roads more often than its words said.
+- 200 runs of 300 random keys. Undo always brought back the first sketch, and the handout was the
+  same after quitting and reopening.
+- Resizing from 1 by 1 to 300 by 100, a paste outside a dialog, stray keys and Ctrl-C inside one,
+  rare kanji in a name, and a sketch in a folder that doesn't exist.
+- A route that winds over the whole sheet with a signal in every square, and one of 191 steps. Each
+  handout took under a second.
+
+I saw no panic, and lost nothing that was saved. I had no browser, so I measured maps from their SVG.
+
+The sketches are drawn as above, and `#` is a lit main road with a marked crossing. Press `p` in each.
+
+### Bugs
+
+**1. A card sends a child over a main road and straight back, when she needn't cross it at all.**
+
+```
+        S
+1 : : : :
+====#=#====
+```
+
+- After "As soon as you're outside, turn left", the card should say "Go straight to the fourth corner
+  on your left. Then turn left.", as it does with no crossings. Both doors are north of the road.
+  SPEC.md favors few turns, and NOTES.md weighs a turn at about 8, and a thing to count at only 2.
+- The "Day and evening" card adds four turns and two crossings of the main road, to save counting
+  three corners. Leaving out the sides to keep to, it says:
+
+  2. Go straight to the next marked crossing. Then turn right, cross the main road there, and turn
+     left.
+  3. Go straight to the next marked crossing. Then turn left, cross the main road there, and turn
+     right.
+  4. Go straight to the next corner on your left. Then turn left.
+- With `1` and `S` swapped, the home card does the same, after dark. Some card did it in 64 of the
+  2,000 street grids.
+- She can even be sent back over where there's no crossing. Here the "Daytime only" card crosses at
+  `#`, and then says "turn left, cross the main road with care". The "Evening" card stays on her own
+  pavement, and should be the only card to the school.
+
+  ```
+                            S
+  1 : : : : : : : : : : : : :
+  ========================#====
+  ```
+
+**2. An evening card goes right round a block and doubles back, to reach the far side of a main road
+that has no crossing.**
+
+```
+ S      :::
+=====:::: :
+ 1      :::
+```
+
+- There should be one card, "Daytime only. Please don't use this exit in the evening.", and no home
+  card, as there is if the ring's east square is erased. NOTES.md says that "nobody doubles back
+  except by crossing a main road". Its rule 4 takes a child to the far side only at a marked crossing
+  or an underpass, "even if the route runs along that road for a while first".
+- There's also an "Evening" card of eight steps. It goes east on the south pavement, makes a full lap
+  of the ring to a corner that she has already stood at, and comes back down the same lane to the
+  north pavement. The home card does the same, and the screen gives no warning. The lap makes
+  nothing safer: it only turns her round. Four of the 2,000 small towns had a route with a lap and
+  no crossing.
+
+**3. On a route nearly as wide as the sheet, its own line hides the marked crossing that it takes.**
+Use the sketch of the first review's bug 2, with `#` for `G`, 94 lane squares to its west and two to
+its east. There's no signal.
+
+- The card says "cross the main road at the marked crossing", so its map should show one.
+- The stripes are 14 units long, and the line that's drawn over them is 12.8 wide. That leaves about
+  0.02 mm of each end in print. With 60 lane squares, it leaves 0.15 mm.
+
+### For the owner to decide
+
+Each of these follows README.md or NOTES.md, or isn't ruled out by them. I saw each one happen.
+
+1. **One crossing at a junction of main roads is taken to serve every arm.** The "Day and evening"
+   card says "cross the main road there, turn right, cross the other one too". If the real junction
+   has stripes on just one arm, stamping the junction sends a child over an unmarked one.
+
+   ```
+   1    =
+   =====#=====
+        =   S
+   ```
+
+2. **The main road pen lights a lane that was marked dark.** Mark the lane in `1.....S` with `d`, and
+   then go over it with `m`. The card is now "Day and evening", and there's a home card.
+
+3. **A corner that's just outside is left out of a count without a word, if she turns first.** Here
+   it's "As soon as you're outside, turn right." and "Go straight to the second corner on your left."
+   A child who counts the lane opposite the exit turns too soon. Where she walks straight out, such
+   a corner does count, and the card says so.
+
+   ```
+        S
+    : : :
+   :::::::
+    1
+   ```
+
+4. **A long lit lane between two main roads can close an exit for the evening.** She isn't allowed to
+   change sides in the lane. So by day she's told to "Cross the main road with care" instead, and the
+   card says not to use the exit in the evening.
+
+   ```
+    1
+   ====::::::::::====
+                   S
+   ```
+
+5. **Moving an exit can change its number.** With Exits 1, 2 and 3, erase Exit 1. Then erase Exit 3,
+   and stamp it one square along. Its cards now say "Exit 1", though the station's sign still says 3.
+
+6. **A name "as it's written on the sign" may repeat the kind of shop.** A bank named Mizuho Bank is
+   "the Mizuho Bank bank".
