@@ -518,3 +518,23 @@ test "cards and screen name the nearest exit that has evening cards both ways" (
     app.show_next_exit()
   }
 }
+
+fn home_card_of(rows: [Str]) -> PrintedCard {
+  read_cards(make(town_of(rows), :english)).first_where(card => card.is_home())
+    else panic("there's no way home")
+}
+
+test "a police box that's over a main road or down a dark lane isn't pointed out, or shown" {
+  (rows, last_step): (List<Str>, Str) = each(
+    (["    k", "==========", " S      1"], "Walk on until Exit 1 is on your right."),
+    (["    k", "====#=====", " S      1"], "Walk on until Exit 1 is on your right."),
+    (["S:::::::1", "    .", "    k"], "Walk on until Exit 1 is ahead of you."),
+  )
+  card = home_card_of(rows)
+  expect card.directions.steps.last() == last_step and not card.html.contains("🚓")
+}
+
+test "a later one on her own side is pointed out in its place" {
+  expect home_card_of(["   k", "==========", " S    k 1"]).directions.steps[1]
+    == "If you need help on this stretch, the police box is on your right. Walk on until Exit 1 is on your right."
+}
