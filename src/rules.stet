@@ -367,15 +367,49 @@ pub spec fn offset_from(from: Stance, at: Point) -> (Int, Int) {
   }
 }
 
+// A main road runs out of this square by its far edge, if `edge` is 1, or its near one, if it's -1.
+spec fn runs_out(town: Town, from: Stance, ahead: Int, right: Int, edge: Int) -> Bool {
+  runs_across =
+    is_main(seen(town, from, ahead, right - 1)) or is_main(seen(town, from, ahead, right + 1))
+  is_main(seen(town, from, ahead, right))
+    and (is_main(seen(town, from, ahead + edge, right)) or not runs_across)
+}
+
+// She comes into the square `ahead` of her on this side. From there she can walk straight out to
+// what's one or two squares to her right, or her left, on lit street and over no main road.
+spec fn can_walk_to(town: Town, from: Stance, side: Side, ahead: Int, right: Int) -> Bool {
+  toward = if right > 0 { 1 } else { -1 }
+  roads = roads_through(town, from, ahead)
+  is_on_that_side = is_on(side, toward)
+  is_next_to_her = right == toward
+
+  // She goes along the near half of those squares, or else steps forward to the far half first.
+  by_near_half = (is_on_that_side or not roads.back)
+    and (is_next_to_her or not runs_out(town, from, ahead, toward, -1))
+  by_far_half = not (if side is :left { roads.left } else { roads.right })
+    and (is_on_that_side or not roads.ahead)
+    and (is_next_to_her or not runs_out(town, from, ahead, toward, 1))
+
+  (is_next_to_her or is_walkable(seen(town, from, ahead, toward), :evening))
+    and (by_near_half or by_far_half)
+}
+
+// She can do that from the side that she's keeping to, or from either if she isn't given one.
+pub spec fn is_within_reach(town: Town, leg: Leg, ahead: Int, right: Int) -> Bool {
+  told = side_to_tell(town, leg)
+  (told == :right or can_walk_to(town, leg.start, :left, ahead, right))
+    and (told == :left or can_walk_to(town, leg.start, :right, ahead, right))
+}
+
 // A police box stands at `at`, straight to her left or right from a square that the leg takes her
-// into. It's at most two squares away, and no block or building hides it.
+// into. It's at most two squares away, no block or building hides it, and she can get to it safely.
 pub spec fn passes_police_box(town: Town, leg: Leg, at: Point) -> Bool {
   (ahead, right) = offset_from(leg.start, at)
   square_at(town, at.x, at.y) is :shop(shop)
     and shop.kind is :police_box
     and 1 <= ahead <= leg.length
-    and (right.abs() == 1
-      or right.abs() == 2 and seen(town, leg.start, ahead, right / 2) is :street(_))
+    and 1 <= right.abs() <= 2
+    and is_within_reach(town, leg, ahead, right)
 }
 
 // It's seen from a square of the leg, and is straight to the side that she's told.
@@ -444,6 +478,30 @@ pub proof fn help_is_near_and_in_view(town: Town, goal: Goal, step: Step, police
   claim any n in 1..=step.leg.length { is_a_short_run(town, step.leg.start, n, at) }
 
   prove is_a_short_run(town, step.leg.start, offset_from(step.leg.start, at).0, at)
+}
+
+// What a parent fears, put without `can_walk_to`: a frightened child runs for help down a dark
+// street or over a main road.
+pub proof fn help_is_safe_to_run_to(town: Town, goal: Goal, step: Step, police_box: PoliceBox) {
+  require is_true(town, goal, step), step.police_box == police_box
+
+  spec from = step.leg.start
+  spec n = offset_from(from, police_box.at).0
+  spec right = offset_from(from, police_box.at).1
+
+  // If her street is a main road that goes on past it, it's on her own side.
+  claim if is_main(seen(town, from, n - 1, 0))
+      and is_main(seen(town, from, n, 0))
+      and is_main(seen(town, from, n + 1, 0)) {
+    police_box.side == from.side
+  }
+
+  // Any square between is lit. If it's main road, it's an arm of the one that she's on.
+  claim if right.abs() == 2 {
+    seen(town, from, n, right / 2) is :street(between)
+      and between.is_lit
+      and (not between.is_main or is_main(seen(town, from, n, 0)))
+  }
 }
 
 // From the square `n` ahead of her, it's at most two squares to `to` in a straight line, and

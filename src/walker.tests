@@ -140,23 +140,48 @@ fn Walker.meet_hazard(edit self, hazard: Str) {
 fn Walker.beside(self, side: Str) -> Pair { plus(@at, toward(@facing, side)) }
 
 fn Walker.look_around(edit self) {
-  at = @at
-  @quarters = spread(@quarters, (quarter, direction) => {
-    square_of(plus(quarter, direction)) == at and not steps_over_road(@town, quarter, direction)
-  })
-
+  @quarters = within_square(@town, @quarters)
   for side in ["left", "right"] { @shops_seen.push_unique(@beside(side)) }
 }
 
-// She looks two squares to each side, and can't see through a block or a building.
-fn Walker.look_for_police_boxes(edit self) {
-  var in_view = ["left", "right"].map(side => (@beside(side), copy side))
-  for (near, side) in copy in_view {
-    if is_street(@town, near) { in_view.push((plus(near, toward(@facing, side)), side)) }
+// Returns the quarters that she can get to without leaving her square or crossing a main road.
+fn within_square(town: Town, take quarters: List<Pair>) -> List<Pair> {
+  spread(quarters, (quarter, direction) => {
+    square_of(plus(quarter, direction)) == square_of(quarter)
+      and not steps_over_road(town, quarter, direction)
+  })
+}
+
+// Returns whether a straight run from this quarter gets to `goal`, on lit streets and over no road.
+fn can_run_to(town: Town, from: Pair, direction: Pair, goal: Pair) -> Bool {
+  var quarter = from
+  while square_of(quarter) != goal {
+    if not is_lit(town, square_of(quarter)) or steps_over_road(town, quarter, direction) {
+      return false
+    }
+
+    quarter = plus(quarter, direction)
   }
 
-  in_view.retain(((at, _)) => square(@town, at) is :shop(shop) and shop.kind is :police_box)
-  @police_boxes_passed.append(in_view)
+  true
+}
+
+// She has just come into a square, and looks two squares to each side. A police box is a help only
+// if she can run to it, whichever way the directions have let her come in.
+fn Walker.look_for_police_boxes(edit self) {
+  entries = @quarters.filter(quarter => {
+    @side.map(side => flank(quarter, @facing) == toward(@facing, side)) else true
+  })
+
+  for (side, is_set_back) in [("left", false), ("right", false), ("left", true), ("right", true)] {
+    way = toward(@facing, side)
+    place = if is_set_back { plus(@beside(side), way) } else { @beside(side) }
+    if square(@town, place) is :shop(shop) and shop.kind is :police_box and entries.all(entry => {
+      within_square(@town, [entry]).any(quarter => can_run_to(@town, quarter, way, place))
+    }) {
+      @police_boxes_passed.push((place, side))
+    }
+  }
 }
 
 fn Walker.step(edit self) {
@@ -237,8 +262,8 @@ fn Walker.walk_to(edit self, place: Str, first_outside: Str? = none) {
     @step()
     if not is_street(@town, @at) { panic("she walked off the street") }
     if not is_lit(@town, @at) { @meet_hazard("it's dark here") }
-    @look_around()
     @look_for_police_boxes()
+    @look_around()
     if is_leaving_door and thing != "outside" and not thing.starts_with("door of ") {
       expect @sees(thing) == (first_outside is not none)
     }
@@ -427,10 +452,7 @@ fn can_reach_without_doubling_back(town: Town, from: Point, to: Point) -> Bool {
     if tried.has((entry, facing)) or not is_lit(town, at) { continue }
     tried.add((entry, facing))
 
-    near = spread([entry], (quarter, direction) => {
-      square_of(plus(quarter, direction)) == at and not steps_over_road(town, quarter, direction)
-    })
-
+    near = within_square(town, [entry])
     for quarter in if is_marked(town, at) { quarters_of(at) } else { near } {
       for way in compass.filter(way => square_of(plus(quarter, way)) != at) {
         changes_sides = way == facing and flank(quarter, way) != flank(entry, way)
@@ -519,6 +541,18 @@ test "or just outside the school" {
   corner = each(":", "!", "U", "#")
   town = town_of([" {north} 1", " {north} :", "S{doorstep}:{corner}:", " {south}"])
   expect not walk_home_to_each_exit(town).is_empty()
+}
+
+test "she's pointed to just the police boxes that she can run to, at every kind of junction" {
+  (behind, here, ahead) = (each(":", "="), each(":", "=", "#"), each(":", "="))
+  (between, opposite) = (each("k", ":", ".", "=", "-"), each(" ", ":", "="))
+  (above, below) = each(("S     1", ""), ("", "S     1"), ("S", "      1"), ("      1", "S"))
+  _ = walk_home_to_each_exit(town_of([
+    "   k",
+    above.pad_end(7)[..3] + between + above.pad_end(7)[4..],
+    behind.repeat(3) + here + ahead.repeat(3),
+    below.pad_end(7)[..3] + opposite + below.pad_end(7)[4..],
+  ]))
 }
 
 test "a way is found whenever there is one" (seed: u64, time: Time) {
