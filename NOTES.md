@@ -1,14 +1,7 @@
 # Notes
 
 ## Open questions
-- Should a police box be pointed out if it's two squares away behind a block or a building? The
-  ticket says that two squares is near enough, but rule 5 forbids a hidden shop. For now rule 5
-  holds, so the square between has to be a street, as it is in each of the ticket's cases.
-- Should a step say more if its police box is on the far side of a main road? For now it's pointed
-  out like any other, with no word on where to cross to it.
-- Should a step tell two police boxes apart? It may point out one that's set back, and have another
-  as its landmark. Unless they have names, both are "the police box". For now the landmark stays,
-  since the ticket keeps the rest of the step, and every route, as they were.
+None.
 
 ## Rules that must always hold
 1. Left and right are the walker's own, whichever way she's heading on the map.
@@ -33,6 +26,7 @@
 12. A police box that's pointed out is really there, no more than two squares from that step's
     stretch.
 13. No route changes in order to point out a police box.
+14. A child who's pointed to a police box can reach it without a dark street or crossing a main road.
 
 ## Other rules
 - The sheet is 100 squares each way, with north at the top. It has no scale, so directions give no
@@ -80,8 +74,13 @@
   have names and the names differ.
 - A step of the way home begins by pointing out a police box, if there's one straight to her left or
   right from a square that the step takes her into. It's next to that square, or two squares away
-  with a street between. Of several, it's the first that she comes to, then the nearer, then the one
-  on her left. A step passes over any that an earlier step pointed out, but not over a landmark.
+  with a lit street between. Of several, it's the first that she comes to, then the nearer, then the
+  one on her left. A step passes over any that an earlier step pointed out, but not over a landmark.
+- She has to be able to walk straight to that police box from the side that she's keeping to, or
+  from both sides if she isn't given one, without crossing a main road, even at a marked crossing.
+  Any other is passed over, as one behind a block is, and may still be a landmark.
+- A step may point out one police box and have another as its landmark. Unless they have names, both
+  are "the police box".
 - A pocket map shows only the shops that its directions name. It has two squares of margin around
   the route, and around a police box that's pointed out from two squares away. In the legend, police
   boxes that are only pointed out follow the landmarks.

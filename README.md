@@ -8,8 +8,8 @@ crossings and underpasses. An exit whose day route does that too gets one card, 
 Each exit also gets a card for the way home from the school, which is always an evening route. An
 exit that isn't safe in the evening has none, and its daytime card names the nearest exit that is.
 Each step of the way home points out a police box, if the child passes one that's within two squares
-to her left or right, isn't hidden behind a block or a building, and hasn't been pointed out yet.
-The map shows it too.
+to her left or right and hasn't been pointed out yet. She has to be able to walk straight to it, on
+lit street and without crossing a main road. The map shows it too.
 
     stet build
     cp examples/neighborhood.json tmp/way.json
@@ -113,8 +113,8 @@ These hold for every sketch. The rules that they use are in src/rules.stet and s
 
 **Police boxes**
 - A police box that's pointed out is really there, with the name and on the side that the step gives.
-  It's one or two squares straight to her left or right, with only street in between. **That street
-  may be dark, or a main road with no crossing:** the evening rules cover only her route.
+  It's one or two squares straight to her left or right, with only lit street in between. She can
+  walk straight to it from the side that she's keeping to, without crossing a main road.
 - Each step of a way home points out the first such police box that no earlier step did, if there is
   one. The nearer wins a tie, and then the one on her left. No step to the school points one out.
 - Once a route is chosen, pointing out its police boxes changes nothing else about it. Which route

@@ -181,7 +181,13 @@ pub fn Leg.corners_walked(self, town: Town) -> List<(Int, Int)> {
 }
 
 // Returns what she crosses if she makes this turn after `length` squares.
-fn crossing_at(town: Town, start: Stance, length: Int, turn: Turn, side_after: Side) -> Crossing {
+pub fn crossing_at(
+  town: Town,
+  start: Stance,
+  length: Int,
+  turn: Turn,
+  side_after: Side,
+) -> Crossing {
   claim (result is not :nothing) == rules.must_cross(town, start, length, turn, side_after)
   claim footing.is_way_over(
     result,

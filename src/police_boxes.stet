@@ -1,6 +1,7 @@
 // Chooses the police boxes where a child can get help on her way home.
-import ./geometry { Point, Side }
-import ./legs { Leg, is_open, look }
+import ./geometry { Point, Side, Turn, turned }
+import ./legs { Leg, Stance, crossing_at, look }
+import ./maneuvers { side_to_keep }
 import ./route { Step }
 import ./rules
 import ./shops { Shop }
@@ -11,14 +12,37 @@ pub data PoliceBox { shop: Shop, at: Point, side: Side, seen_from: Point }
 
 pub fn PoliceBox.is_set_back(self) -> Bool { @at.distance(@seen_from) > 1 }
 
+// Returns whether she can turn to this side after `ahead` squares, and walk straight to what's
+// `away` squares off, on lit street and without crossing a main road.
+fn can_run_to(town: Town, from: Stance, ahead: Int, side: Side, away: Int) -> Bool {
+  turn: Turn = if side is :left { :left } else { :right }
+  Side.all.any(pavement => {
+    run = Stance { at: from.point(ahead, 0), heading: turned(from.heading, turn), side: pavement }
+    crossing_at(town, from, ahead, turn, pavement) is :nothing
+      and (away == 1
+        or look(town, run, 1, 0) is :street(between)
+          and between.is_lit
+          and crossing_at(town, run, 1, :straight, pavement) is :nothing)
+  })
+}
+
+// If she isn't given a side to keep to, she may be on either.
+fn is_within_reach(town: Town, leg: Leg, ahead: Int, side: Side, away: Int) -> Bool {
+  require 1 <= away <= 2
+  claim result == rules.is_within_reach(town, leg, ahead, side.rightward * away)
+
+  if side_to_keep(town, leg) is not none { return can_run_to(town, leg.start, ahead, side, away) }
+  Side.all.all(own => can_run_to(town, Stance { ..leg.start, side: own }, ahead, side, away))
+}
+
 // Returns the one that's `away` squares to this side of her, once she has gone `ahead` squares.
 fn police_box_at(town: Town, leg: Leg, ahead: Int, side: Side, away: Int) -> PoliceBox? {
   right = side.rightward * away
   :shop(shop) = look(town, leg.start, ahead, right) else return none
+  if shop.kind is not :police_box or not is_within_reach(town, leg, ahead, side, away) {
+    return none
+  }
 
-  // One that's set back is hidden, unless a street opens up the view.
-  is_in_view = away == 1 or is_open(town, leg.start, ahead, side.rightward)
-  if shop.kind is not :police_box or not is_in_view { return none }
   PoliceBox { shop, at: leg.start.point(ahead, right), side, seen_from: leg.start.point(ahead, 0) }
 }
 

@@ -45,3 +45,14 @@ test "a step passes over only those that an earlier step pointed out" {
   expect pointed_out_in(["S:::::", "  k k:", "     :k", "     1"])
     == [(2, 1, :right), (4, 1, :right)]
 }
+
+test "one that's over the road is passed over even where she crosses, but may be the landmark" {
+  town = town_of([" S", "====#===", "    k 1"])
+  steps = ways.route_home(town, town.exits()[0].1) else panic("there's no way home")
+  expect steps.map(step => step.police_box) == [none, none, none]
+  expect steps[1].landmark?.shop.kind == :police_box
+}
+
+test "a later step may point it out, once she's on its side" {
+  expect pointed_out_in([" S", "======#=", " 1 k"]) == [none, none, (3, 2, :left)]
+}
