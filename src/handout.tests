@@ -538,3 +538,44 @@ test "a later one on her own side is pointed out in its place" {
   expect home_card_of(["   k", "==========", " S    k 1"]).directions.steps[1]
     == "If you need help on this stretch, the police box is on your right. Walk on until Exit 1 is on your right."
 }
+
+test "she counts corners on her own pavement, and doesn't cross over and back" {
+  steps: List<Text> = [
+    "As soon as you're outside, turn left. Keep to the left side of the main road.",
+    "Go straight to the fourth corner on your left. Then turn left.",
+  ]
+  expect steps_for_any_time(["        S", "1 : : : :", "====#=#===="])
+    == steps + ["Walk on until the school is ahead of you."]
+  expect home_card_of(["        1", "S : : : :", "====#=#===="]).directions.steps
+    == steps + ["Walk on until Exit 1 is ahead of you."]
+}
+
+test "that's so however many corners there are" {
+  rows = [" ".repeat(80) + "S", "1" + " :".repeat(40), "==#" + "=".repeat(75) + "#===="]
+  expect steps_for_any_time(rows.map(row => row[..]))[1]
+    == "Go straight to the 40th corner on your left. Then turn left."
+}
+
+test "nor does a daytime card bring her back over where nothing is marked" {
+  expect steps_for_any_time([
+    "                          S",
+    "1 : : : : : : : : : : : : :",
+    "========================#====",
+  ])
+    == [
+      "As soon as you're outside, turn left. Keep to the left side of the main road.",
+      "Go straight to the 13th corner on your left. Then turn left.",
+      "Walk on until the school is ahead of you.",
+    ]
+}
+
+fn crossings_on(card: PrintedCard) -> Int {
+  card.directions.steps.count(step => step.lower_ascii().contains("cross the main road"))
+}
+
+test "she still crosses over and back in the evening if another main road cuts her pavement" {
+  cards = read_cards(make(town_of(["     =", "1    =    S", "==#=====#==="]), :english))
+  usable = cards.filter(card => not card.hours.starts_with("Daytime only"))
+  expect usable.map(card => (card.heading, crossings_on(card)))
+    == [("Exit 1", 2), ("Home by Exit 1", 2)]
+}
