@@ -11,7 +11,7 @@ import ./handout
 import ./legs { Time }
 import ./pictures { town_of }
 import ./printed { read_cards }
-import ./random_towns { random_town }
+import ./random_towns { random_high_street, random_town }
 import ./route
 import ./town { Exit, Square, Street, Town }
 import ./trips { Trip }
@@ -114,6 +114,29 @@ fn spread(take quarters: List<Pair>, may_step: fn(Pair, Pair) -> Bool) -> List<P
   quarters
 }
 
+// Returns whether a walk straight on from here stays in lanes until it meets a main road end on.
+fn leads_to_road_end(town: Town, from: Pair, direction: Pair) -> Bool {
+  var at = from
+  while is_street(town, at) and not is_main(town, at) { at = plus(at, direction) }
+  is_main(town, at)
+    and ["left", "right"].all(side => not is_main(town, plus(at, toward(direction, side))))
+}
+
+// Returns all of the pavement that these quarters are on, as far as it may be used at this time. It
+// goes on along a lane that runs straight from the end of one main road to the end of another.
+fn pavement_at(town: Town, time: Time, take quarters: List<Pair>) -> List<Pair> {
+  spread(quarters, (quarter, direction) => {
+    squares = [square_of(quarter), square_of(plus(quarter, direction))]
+    is_usable(town, time, squares[1])
+      and not steps_over_road(town, quarter, direction)
+      and squares.all(at => {
+        is_main(town, at)
+          or leads_to_road_end(town, at, direction)
+            and leads_to_road_end(town, at, reversed(direction))
+      })
+  })
+}
+
 type Walker {
   town: Town,
   time: Time,
@@ -130,6 +153,9 @@ type Walker {
   police_boxes_known: List<Pair> = [],
   // Whether she has taken a dark street, or crossed a main road where no crossing is marked.
   has_met_hazard: Bool = false,
+  // The pavements that she has crossed from, and whether she has crossed back to one of them.
+  pavements_left: List<Pair> = [],
+  has_crossed_back: Bool = false,
 }
 
 fn Walker.meet_hazard(edit self, hazard: Str) {
@@ -199,12 +225,17 @@ fn Walker.step(edit self) {
   }
 }
 
+fn Walker.cross_to(edit self, take far_side: List<Pair>) {
+  if far_side.all(quarter => @pavements_left.has(quarter)) { @has_crossed_back = true }
+  @pavements_left.append(pavement_at(@town, @time, @quarters))
+  @quarters = far_side
+}
+
 fn Walker.cross(edit self) {
   if not is_marked(@town, @at) { @meet_hazard("there's no crossing here") }
-  @quarters = @quarters
-    .filter(quarter => steps_over_road(@town, quarter, @facing))
-    .map(quarter => plus(quarter, @facing))
-  if @quarters.is_empty() { panic("there's no road in front of her") }
+  curb = @quarters.filter(quarter => steps_over_road(@town, quarter, @facing))
+  if curb.is_empty() { panic("there's no road in front of her") }
+  @cross_to(curb.map(quarter => plus(quarter, @facing)))
   @look_around()
 }
 
@@ -319,7 +350,7 @@ fn Walker.enter(edit self, name: Str, place: Str, crosses: Bool) {
   if place != "ahead of you" { @facing = toward(@facing, place.trim_prefix("on your ")) }
   if crosses {
     if not is_marked(@town, @at) { @meet_hazard("there's no crossing to the door") }
-    @quarters = quarters_of(@at)
+    @cross_to(quarters_of(@at).filter(quarter => square_of(plus(quarter, @facing)) != @at))
   }
 
   @step()
@@ -381,6 +412,7 @@ fn walk(town: Town, time: Time, from: Point, to: Point, written: Directions) -> 
   var walker = Walker { town, time, is_going_home, at, facing, quarters: quarters_of(at) }
   for line in [written.opening] + written.steps { walker.follow(line) }
   expect walker.at == (to.x, to.y)
+  expect not walker.has_crossed_back
   walker
 }
 
@@ -588,7 +620,8 @@ fn follow_each_card(sketch: Town) {
   cards = read_cards(handout.make(sketch, :english))
   for (point, exit) in town.exits() {
     for card in cards.filter(card => card.heading == english.exit_name(exit)) {
-      walker = walk(town, :day, point, school_in(town), card.directions)
+      time: Time = if card.hours == "Evening" { :evening } else { :day }
+      walker = walk(town, time, point, school_in(town), card.directions)
       expect card.hours.starts_with("Daytime only") == walker.has_met_hazard
     }
 
@@ -607,4 +640,8 @@ test "so does one for any short gap in a main road, or for its end" {
   gap = each(":", ".", "+", "!") + each("", ":", "+")
   (beyond, exit) = (each("", "=", "===", "=#="), each(" 1  :", "    :1"))
   follow_each_card(town_of([exit, "===={gap}{beyond}", "    :", "    :S"]))
+}
+
+test "along a high street, no card takes her over a main road and back" (seed: u64) {
+  follow_each_card(random_high_street(seed))
 }
