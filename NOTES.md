@@ -1,7 +1,9 @@
 # Notes
 
 ## Open questions
-None.
+- May a route cross a main road and back in order to turn round? Directions never say to turn round
+  on the spot, so in about one small, crowded town in 2,500 that's an exit's only evening way. The
+  ticket says that every such exit keeps its way, so for now it may, but only if there's no other.
 
 ## Rules that must always hold
 1. Left and right are the walker's own, whichever way she's heading on the map.
@@ -27,6 +29,7 @@ None.
     stretch.
 13. No route changes in order to point out a police box.
 14. A child who's pointed to a police box can reach it without a dark street or crossing a main road.
+15. Nobody is sent over a main road and back when her own pavement would do.
 
 ## Other rules
 - The sheet is 100 squares each way, with north at the top. It has no scale, so directions give no
@@ -47,8 +50,14 @@ None.
   Routes, directions, the screen and the pocket map treat it as main road. The pens and the file
   treat it as the lane that was drawn, so it's a plain lane again if the road is erased.
 - A main road has a pavement on each side, and directions say which to keep to. Nobody walks around
-  a main road's last square, and nobody doubles back except by crossing a main road. Nor does
-  anyone change pavements while going straight on, even in a lane between two main roads.
+  a main road's last square, and nobody doubles back except by crossing a main road, though a route
+  may lap a block of lanes to turn round. Nor does anyone change pavements while going straight on,
+  even in a lane between two main roads.
+- A route doesn't cross back to a pavement that it has crossed from, however long the way along that
+  pavement is, and even if it takes lanes in between. A pavement turns with its road and into side
+  roads, and goes on along a lane that runs straight from one road's end to another's. It stops at
+  any other end of a road, and in the evening at a dark square.
+- If her own pavement is dark, the day card keeps to it, and the evening's may cross over and back.
 - A square has a crossing or an underpass, never both, so stamping one replaces the other. Either
   may share its square with a signal.
 - A signal alone isn't a marked crossing.
@@ -71,7 +80,8 @@ None.
   none. It says "the bend" only if her main road doesn't bend first. Otherwise it names something
   else there, and is weighed as that. The last resort is "where the lane becomes a main road".
 - A shop isn't used as a landmark if another of its kind stands along the same stretch, unless both
-  have names and the names differ.
+  have names and the names differ. Shops whose names differ only by an invisible character count as
+  different.
 - A step of the way home begins by pointing out a police box, if there's one straight to her left or
   right from a square that the step takes her into. It's next to that square, or two squares away
   with a lit street between. Of several, it's the first that she comes to, then the nearer, then the

@@ -4,6 +4,7 @@ Sketch the streets between a station and a school once. For each exit, the progr
 with few turns and clear landmarks, writes directions to read over the phone, in English or
 Japanese, and makes a handout of pocket maps. Evening routes keep to lit streets, marked
 crossings and underpasses. An exit whose day route does that too gets one card, for day and evening.
+No route crosses a main road and back where her own pavement would do.
 
 Each exit also gets a card for the way home from the school, which is always an evening route. An
 exit that isn't safe in the evening has none, and its daytime card names the nearest exit that is.
@@ -139,8 +140,12 @@ These hold for every sketch. The rules that they use are in src/rules.stet and s
   count, turn, crossing and kind of shop.
 - That the ways which count under Routes, above, leave out no real one. Two model walkers search
   random towns quarter by quarter, with and without main roads that end.
-- That the route is the easiest by the weights in NOTES.md, against a plain search, and that its
-  landmarks can't be mistaken for other shops on the way.
+- That no route crosses a main road and back where her own pavement would do. The model walker
+  checks it in random towns and along random high streets. She lets a route do so to turn round
+  (see NOTES.md).
+- That the route is the easiest by the weights in NOTES.md, against a plain search. If the easiest
+  crosses back, it's only tested that the one in its place is as easy as any that crosses nothing.
+- That a route's landmarks can't be mistaken for other shops on the way.
 - Putting each exit's cards on the page, with their headings and legends. The model walker follows
   each printed card, through a town whose gaps she has closed for herself, and has to meet a dark
   street or an unmarked crossing just when it says "Daytime only".
@@ -148,8 +153,8 @@ These hold for every sketch. The rules that they use are in src/rules.stet and s
   gives for a missing way.
 - That a handout is refused only when two exits' headings are the same, and that headings which
   merely print alike, or differ in case, count as the same.
-- That an exit gets two cards only where the evening route is harder than the day's, and that the
-  screen shows the same route as the card.
+- That an exit gets two cards only where the evening route is harder than the day's, or crosses over
+  and back to avoid a dark pavement, and that the screen shows the same route as the card.
 - Drawing the pocket maps. Tests read the SVG back, and compare its streets, line, arrows, stripes,
   signals, underpasses, shops and numbers with the sketch and the directions. On short and long
   routes they check that no symbol hides a label, or a signal or underpass on the way, that no label

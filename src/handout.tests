@@ -579,3 +579,34 @@ test "she still crosses over and back in the evening if another main road cuts h
   expect usable.map(card => (card.heading, crossings_on(card)))
     == [("Exit 1", 2), ("Home by Exit 1", 2)]
 }
+
+// Returns the hours of each card, and how many times it crosses a main road.
+fn hours_and_crossings(rows: [Str]) -> List<(Text, Int)> {
+  read_cards(make(town_of(rows), :english)).map(card => (card.hours, crossings_on(card)))
+}
+
+const only_by_day = "Daytime only. In the evening, use the evening card."
+
+test "she isn't brought back by way of the far side's lanes either" {
+  expect hours_and_crossings([
+    "                                        S",
+    "1 : : : : : : : : : : : : : : : : : : : :",
+    "==#===================================#====",
+    "  :                                   :",
+    "  :::::::::::::::::::::::::::::::::::::",
+  ]) == [("Day and evening", 0), ("Day and evening", 0)]
+}
+
+test "her pavement goes round a side road that comes back, if that's lit or it's day" {
+  (far_end, expected): (Str, List<(Text, Int)>) = each(
+    ("    =====", [("Day and evening", 0), ("Day and evening", 0)]),
+    ("    ==-==", [(only_by_day, 0), ("Evening", 2), ("Day and evening", 2)]),
+  )
+  sides = List.filled(30, "    =   =")
+  expect hours_and_crossings([far_end] + sides + [" 1  =   =  S", "==#=======#=="]) == expected
+}
+
+test "an exit keeps its evening cards if crossing over and back is the only way to turn round" {
+  expect hours_and_crossings([" 1       =", "===::::::#", " S       =", "         #"])
+    == [(only_by_day, 1), ("Evening", 2), ("Day and evening", 2)]
+}

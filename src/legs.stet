@@ -121,6 +121,11 @@ fn roads_at(town: Town, start: Stance, length: Int) -> Roads {
   }
 }
 
+// Returns whether a main road runs out of the square this way.
+pub fn has_road_toward(town: Town, at: Point, heading: Heading) -> Bool {
+  roads_at(town, Stance { at, heading, side: :left }, 0).ahead
+}
+
 // Numbers the four corners of a square clockwise, from the one that's back and to the left.
 table corner_left_from(turn: Turn, side: Side) -> Int {
   :left     | :left  => 0

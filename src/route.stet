@@ -3,6 +3,7 @@ import ./cues { Cue, cue_for }
 import ./geometry { Heading, Point, Side }
 import ./landmarks { Landmark, landmark_for }
 import ./legs { Goal, Leg, Stance, Time, legs_from }
+import ./pavements { Pavements }
 import ./police_boxes { PoliceBox }
 import ./rules
 import ./town { Town }
@@ -20,6 +21,10 @@ const marked_crossing_effort = 2
 const unmarked_crossing_effort = 20
 const bare_corner_effort = 5
 const counting_effort = 2
+
+// This is more than any route across the sheet takes, so she crosses back to a pavement that she
+// has left only if there's no other way at all.
+const crossing_back_effort = 1_000_000_000
 
 fn walking_effort(town: Town, leg: Leg) -> Int {
   each_road = match leg.marking(town) {
@@ -65,8 +70,9 @@ fn describe(town: Town, goal: Goal, leg: Leg) -> Step? {
   }
 }
 
-// The easiest way that's known to some stance, by its total effort and its last step.
-data Approach { effort: Int, step: Step }
+// The easiest way that's known to some stance, by its total effort and its last step. A search that
+// keeps to pavements also records those that she has crossed from.
+data Approach { effort: Int, step: Step, left_behind: List<Int> }
 
 data Waiting { effort: Int, stance: Stance }
 
@@ -74,7 +80,7 @@ fn is_easier(first: Waiting, second: Waiting) -> Bool { first.effort < second.ef
 
 // A search for any way at all takes a stance's effort to be its distance from `toward`. So it heads
 // that way, and never explores a stance twice.
-type Aim = easiest_way | any_way(toward: Point)
+type Aim = easiest_way | keeping_to(Pavements) | any_way(toward: Point)
 
 // Tries each leg from `from`, and records those that are the easiest way yet to where they end.
 fn explore(
@@ -96,6 +102,7 @@ fn explore(
     }
   }
 
+  left_so_far = copy (best.get(from.stance)?.left_behind else [])
   legs = legs_from(town, time, goal, from.stance)
   for i, leg in legs {
     invariant are_sound(town, time, goal, best)
@@ -109,18 +116,35 @@ fn explore(
 
     // Describing a leg is the slow part, so it's skipped if the walk alone is too much.
     walked = match aim {
-      :easiest_way => from.effort + walking_effort(town, leg)
+      :easiest_way | :keeping_to(_) => from.effort + walking_effort(town, leg)
       :any_way(toward) => end.at.distance(toward)
     }
 
     if to_beat is some(known) and walked >= known { continue }
     step = describe(town, goal, leg) else continue
-    effort = if aim is :easiest_way { walked + turning_effort(step) } else { walked }
+    var effort = if aim is :any_way(_) { walked } else { walked + turning_effort(step) }
+    var left_behind = copy left_so_far
+    if aim is :keeping_to(pavements) and pavements.crosses_back(town, leg, edit left_behind) {
+      effort += crossing_back_effort
+    }
+
     if to_beat is some(known) and effort >= known { continue }
 
-    best[end] = Approach { effort, step }
+    best[end] = Approach { effort, step, left_behind }
     queue.push(Waiting { effort, stance: end }, is_easier)
   }
+}
+
+// Returns whether the route crosses from a pavement and later back to it, though she could walk
+// along it at this time.
+pub fn crosses_back(town: Town, time: Time, steps: [Step]) -> Bool {
+  pavements = Pavements.new(town, time)
+  var left_behind = List<Int>()
+  for step in steps {
+    if pavements.crosses_back(town, step.leg, edit left_behind) { return true }
+  }
+
+  false
 }
 
 // Returns the steps from the door at `start` to the goal's door, or none if there's no way that
@@ -139,7 +163,13 @@ pub fn find(
   }
 
   var best = Map<Stance, Approach>()
-  search(town, time, goal, :easiest_way, start, faces, max_effort, edit best)
+  easiest = try search(town, time, goal, :easiest_way, start, faces, max_effort, edit best)
+  if not crosses_back(town, time, easiest) { return easiest }
+
+  // Few routes do, and it's slower to watch for it all through a search.
+  best.clear()
+  aim = Aim.keeping_to(Pavements.new(town, time))
+  search(town, time, goal, aim, start, faces, max_effort, edit best)
 }
 
 // The stances that earlier searches reached without getting to the goal.

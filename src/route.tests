@@ -1,5 +1,5 @@
 import ./pictures { town_of }
-import ./random_towns { random_town }
+import ./random_towns { random_high_street, random_town }
 
 // Returns the route from the first exit as its legs' lengths and turns, with an x for each main
 // road that's crossed.
@@ -97,12 +97,20 @@ fn plain_effort(town: Town, step: Step) -> Int {
 }
 
 // Tries the legs from each stance again whenever an easier way to it turns up, until none does.
-fn least_effort(town: Town, time: Time, goal: Goal, start: Point, faces: Heading) -> Int? {
+fn least_effort(
+  town: Town,
+  time: Time,
+  goal: Goal,
+  start: Point,
+  faces: Heading,
+  may_cross: Bool,
+) -> Int? {
   var pending = Side.all.map(side => Stance { at: start, heading: faces, side })
   var efforts = Map.of(pending, stance => (stance, 0)), arrivals = List<Int>()
   while not pending.is_empty() {
     from = pending.remove(0)
     for step in legs_from(town, time, goal, from).filter_map(leg => describe(town, goal, leg)) {
+      if step.leg.crossing is not :nothing and not may_cross { continue }
       (end, effort) = (step.leg.end(), efforts[from] + plain_effort(town, step))
       if step.leg.arrives(town, goal) { arrivals.push(effort) }
       if effort < (efforts.get(end) else Int.max_value()) {
@@ -115,17 +123,30 @@ fn least_effort(town: Town, time: Time, goal: Goal, start: Point, faces: Heading
   arrivals.min()
 }
 
+// The easiest route is chosen unless it crosses back. What's chosen then is no harder than any
+// route that crosses nothing.
 fn expect_least_effort(town: Town, time: Time, goal: Goal, start: Point, faces: Heading) {
+  var best = Map<Stance, Approach>()
+  easiest = search(town, time, goal, :easiest_way, start, faces, Int.max_value(), edit best)
+  expect easiest.map(steps => steps.sum(step => plain_effort(town, step)))
+    == least_effort(town, time, goal, start, faces, may_cross: true)
+
   found = find(town, time, goal, start, faces)
-  expect found.map(steps => steps.sum(step => plain_effort(town, step)))
-    == least_effort(town, time, goal, start, faces)
+  if not (easiest is some(steps) and crosses_back(town, time, steps)) { expect found == easiest }
   if found is some(steps) {
-    expect total_effort(town, steps) == steps.sum(step => plain_effort(town, step))
+    effort = steps.sum(step => plain_effort(town, step))
+    expect total_effort(town, steps) == effort
+    if least_effort(town, time, goal, start, faces, may_cross: false) is some(without_crossing) {
+      expect effort <= without_crossing
+    }
   }
 }
 
-test "no route takes less effort than the one that's chosen" (seed: u64, time: Time) {
-  town = random_town(seed)
+test "no route takes less effort than the one that's chosen, unless it crosses back" (
+  seed: u64,
+  time: Time,
+) {
+  town = if each(false, true) { random_high_street(seed) } else { random_town(seed) }
   for (at, exit) in town.exits() { expect_least_effort(town, time, :school, at, exit.faces) }
 }
 

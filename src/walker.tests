@@ -156,6 +156,9 @@ type Walker {
   // The pavements that she has crossed from, and whether she has crossed back to one of them.
   pavements_left: List<Pair> = [],
   has_crossed_back: Bool = false,
+  // Her steps along lanes, and whether she has retraced one since she crossed back.
+  lanes_walked: List<(Pair, Pair)> = [],
+  has_turned_round: Bool = false,
 }
 
 fn Walker.meet_hazard(edit self, hazard: Str) {
@@ -216,6 +219,9 @@ fn Walker.step(edit self) {
     pavement = toward(@facing, @side else panic("she wasn't told which side of the road to take"))
     @quarters = @quarters.filter(quarter => flank(quarter, @facing) == pavement)
   }
+
+  if not is_main(@town, @at) { @lanes_walked.push((@at, next)) }
+  if @has_crossed_back and @lanes_walked.has((next, @at)) { @has_turned_round = true }
 
   @quarters =
     @quarters.map(quarter => plus(quarter, @facing)).filter(quarter => square_of(quarter) == next)
@@ -412,7 +418,9 @@ fn walk(town: Town, time: Time, from: Point, to: Point, written: Directions) -> 
   var walker = Walker { town, time, is_going_home, at, facing, quarters: quarters_of(at) }
   for line in [written.opening] + written.steps { walker.follow(line) }
   expect walker.at == (to.x, to.y)
-  expect not walker.has_crossed_back
+
+  // She's never told to turn round on the spot, so her own pavement won't do for that.
+  expect not walker.has_crossed_back or walker.has_turned_round
   walker
 }
 
@@ -644,4 +652,8 @@ test "so does one for any short gap in a main road, or for its end" {
 
 test "along a high street, no card takes her over a main road and back" (seed: u64) {
   follow_each_card(random_high_street(seed))
+}
+
+test "one may, if that's how she turns round to get to the far side of another" {
+  follow_each_card(random_town(each(3544, 7949)))
 }

@@ -62,8 +62,10 @@ pub fn routes_from(town: Town, at: Point, faces: Heading, wants_detour: Bool = t
   by_night =
     route.find(town, :evening, :school, at, faces, max_effort) else return :day_alone(by_day)
 
-  // An evening route that's just as easy serves by day too.
-  if route.total_effort(town, by_night) == day_effort {
+  // An evening route that's as easy serves by day too, unless it crosses a main road and back to
+  // avoid a pavement that's only dark.
+  if route.total_effort(town, by_night) <= day_effort
+      and not route.crosses_back(town, :day, by_night) {
     :any_time(by_night)
   } else {
     :separate(by_day, by_night)

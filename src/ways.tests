@@ -1,6 +1,7 @@
+import ./legs
 import ./random_towns { random_town }
 
-test "an exit has separate routes only where the evening's is harder than the day's" (seed: u64) {
+test "an exit has separate routes only where the evening's is harder, or crosses back" (seed: u64) {
   town = random_town(seed)
   for (at, exit) in town.exits() {
     routes = routes_from(town, at, exit.faces)
@@ -12,10 +13,17 @@ test "an exit has separate routes only where the evening's is harder than the da
       (some(by_day), none) => expect routes == :day_alone(by_day)
       (some(by_day), some(by_night)) => {
         least_effort = route.total_effort(town, by_day)
-        if route.total_effort(town, by_night) > least_effort {
+        is_day_route_fit = by_day.all(step => {
+          legs.legs_from(town, :evening, :school, step.leg.start).has(step.leg)
+        })
+
+        if is_day_route_fit {
+          expect routes == :any_time(by_day)
+        } else if route.total_effort(town, by_night) > least_effort
+            or route.crosses_back(town, :day, by_night) {
           expect routes == :separate(by_day, by_night)
         } else {
-          expect routes is :any_time(steps) and route.total_effort(town, steps) == least_effort
+          expect routes == :any_time(by_night)
         }
       }
     }
