@@ -326,3 +326,28 @@ test "the last step says how many main roads to cross" {
   expect Language.english.sentence(to_school, step, :crossing)
     == "Walk on until the school is on your right. Cross both main roads at the marked crossing to reach it."
 }
+
+test "after a turn just outside, she's told not to count a corner that's there" {
+  rows = ["     S", " : : :", ":::::::", " 1"]
+  expect lines_for(rows)[2]
+    == "Don't count the corner just outside. Go straight to the second corner on your left. Then turn left."
+  expect lines_for(rows, language: :japanese)[2]
+    == "出てすぐの角は数えません。左側の2つ目の角までまっすぐ進みます。そこで、左に曲がります。"
+}
+
+test "she isn't if there's none there, or if she's sent to the next" {
+  expect lines_for(["     S", "   : :", ":::::::", " 1"])[2]
+    == "Go straight to the second corner on your left. Then turn left."
+  expect lines_for(["   S", " : : :", ":::::::", " 1"])[2]
+    == "Go straight to the next corner on your left. Then turn left."
+}
+
+test "the same goes for a signal" {
+  expect lines_for(["      S", "      :", ":!::!:!::", " 1"])[2]
+    == "Don't count the signal just outside. Go straight to the second signal. Then turn left."
+}
+
+test "on the way home, that follows the police box" {
+  expect lines_home(["     1", " : : :", ":::::::", " S  k"])[2]
+    == "If you need help on this stretch, the police box is on your right. Don't count the corner just outside. Go straight to the second corner on your left, just after the police box on your right. Then turn left."
+}
