@@ -177,6 +177,10 @@ fn instruction(sentences: [Str]) -> Text {
     return "{help(phrase)} {instruction(rest)}"
   }
 
+  if first.strip_prefix("出てすぐの")?.strip_suffix("は数えません") is some(thing) {
+    return "Don't count the {look_up(counted_places, thing)} just outside. {instruction(rest)}"
+  }
+
   if first.strip_prefix("まっすぐ進むと、") is some(door) { return arrival(door, rest) }
   if first.strip_prefix("出てすぐの所が、")?.strip_suffix("です") is some(phrase) {
     return "The {place(phrase)} is just outside. {instruction(rest)}"

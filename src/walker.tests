@@ -145,6 +145,10 @@ type Walker {
   facing: Pair,
   quarters: List<Pair>,
   side: Text? = none,
+  // Whether her last direction began "As soon as you're outside".
+  is_just_outside: Bool = false,
+  // What this direction has told her not to count.
+  not_to_count: Text? = none,
   // The shops that she has seen since the last direction.
   shops_seen: List<Pair> = [],
   // The police boxes that she has passed since then, each with its side, and all that she has been
@@ -278,6 +282,8 @@ const ordinals: [Str; 9] = [
   "next", "second", "third", "fourth", "fifth", "sixth", "seventh", "eighth", "ninth",
 ]
 
+const countable: [Str; 4] = ["corner", "signal", "marked crossing", "underpass"]
+
 // Walks to a place such as "second corner on your left". She begins by standing outside a door,
 // so she can't know whether to count what's there, unless she's told that it's `first_outside`.
 fn Walker.walk_to(edit self, place: Str, first_outside: Str? = none) {
@@ -293,6 +299,12 @@ fn Walker.walk_to(edit self, place: Str, first_outside: Str? = none) {
   @shops_seen.clear()
   @look_around()
   if first_outside is some(named) { expect named == thing and door_at(@town, @at) is not none }
+
+  // If she has only just turned there, she'd count what she sees unless she's told not to.
+  kind = thing.cut_text(" on your ").0
+  could_miscount = @is_just_outside and count >= 2 and countable.has(kind) and @sees(thing)
+  expect @not_to_count == if could_miscount { kind } else { none }
+  @is_just_outside = thing == "outside"
 
   while count > 0 {
     is_leaving_door = door_at(@town, @at) is not none
@@ -363,7 +375,11 @@ fn Walker.enter(edit self, name: Str, place: Str, crosses: Bool) {
   expect door_at(@town, @at) is some((sign, faces)) and sign == name and faces == reversed(@facing)
 }
 
-fn Walker.obey(edit self, line: Str) {
+fn Walker.obey(edit self, whole_line: Str) {
+  warning = whole_line.strip_prefix("Don't count the ")?.cut_text(" just outside. ")
+  @not_to_count = warning.map(((kind, _)) => copy kind)
+  line = if warning is some((_, some(rest))) { rest } else { whole_line }
+
   (start, after_start) = line.cut_text(" is just outside. ")
   first_outside = after_start.map(_ => start.trim_prefix("The first "))
   (told, next_side) = (after_start else line).cut_text(" Keep to the ")
@@ -533,6 +549,7 @@ test "the random towns call for every kind of direction" {
     "second underpass",
     "by the underpass to reach it",
     "is just outside",
+    "Don't count the",
     "the bend",
     "end of the street",
     "just after",
@@ -581,6 +598,21 @@ test "or just outside the school" {
   corner = each(":", "!", "U", "#")
   town = town_of([" {north} 1", " {north} :", "S{doorstep}:{corner}:", " {south}"])
   expect not walk_home_to_each_exit(town).is_empty()
+}
+
+test "or if she turns there first, and then counts" {
+  (start, goal) = each(("1", "S"), ("S", "1"))
+  (opposite, doorstep) = (each(" ", ":", "="), each(":", "!", "=", "#", "U", "%"))
+  counted = each(":::", "!:!", "#=#", "U=U")
+  street = if counted.contains("=") { "=" } else { ":" }
+  var rows = [
+    "     {goal}",
+    " {opposite} {if street == ":" { ":" } else { " " }} :",
+    " {doorstep}{street}{counted}{street}",
+    " {start}",
+  ]
+  if each(false, true) { rows.reverse() }
+  follow_each_card(town_of(rows.map(row => row[..])))
 }
 
 test "she's pointed to just the police boxes that she can run to, at every kind of junction" {
