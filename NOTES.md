@@ -76,6 +76,9 @@
 - A count leaves out the place where the walker stands. The first step is the exception: if a
   corner, a signal, a crossing or an underpass just outside the door that she leaves by is in the
   count, the step says so before it gives the count.
+- After "As soon as you're outside", a step that counts two or more corners, signals, crossings or
+  underpasses says "Don't count the corner just outside.", or the like, if there's one in that
+  square. A corner has to be on the side that's counted. This follows any sentence about a police box.
 - A step says "the main road" only if the walker is on no other on the way, and passes the mouth of
   none. It says "the bend" only if her main road doesn't bend first. Otherwise it names something
   else there, and is weighed as that. The last resort is "where the lane becomes a main road".

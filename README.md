@@ -97,7 +97,8 @@ These hold for every sketch. The rules that they use are in src/rules.stet and s
 **Directions, to the school and home**
 - Each step's left or right is the walker's own.
 - A walker who counts the corners, signals, crossings or underpasses that a step names reaches its
-  count just where the step ends. She's told if the first of them is just outside the door.
+  count just where the step ends. She's told if the first of them is just outside the door. If she
+  turns or crosses there, and then counts two or more, she's told not to count one that's there.
 - If a step sends her to the main road, the bend, the end of the street or the door, that's the
   first one that she comes to. A main road counts even if she's walking along it or only passes its
   mouth, and so does a bend in it.

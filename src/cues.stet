@@ -68,6 +68,14 @@ fn could_stop_too_soon(town: Town, leg: Leg, feature: Feature) -> Bool {
   false
 }
 
+// Returns whether the square where the leg starts has one of what she's to count. "The next" is
+// plain enough even so.
+pub fn has_extra_at_start(town: Town, goal: Goal, leg: Leg, cue: Cue) -> Bool {
+  cue.count >= 2
+    and cue.feature is :corner(_) | :signal | :crossing | :underpass
+    and shows(town, goal, leg.start, 0, cue.feature)
+}
+
 // The features that could mark the end of this leg, the plainest first.
 fn candidates(town: Town, goal: Goal, leg: Leg) -> List<Feature> {
   if leg.arrives(town, goal) { return [:goal_door] }

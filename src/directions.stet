@@ -1,4 +1,5 @@
 // Writes a route out, to be read over the phone or printed.
+import ./cues { Feature, has_extra_at_start }
 import ./english
 import ./geometry { Side }
 import ./japanese
@@ -29,11 +30,25 @@ fn Language.where_to_get_help(self, police_box: PoliceBox) -> Text {
   }
 }
 
-fn Language.sentence(self, trip: Trip, step: Step, marking: Marking) -> Text {
-  help = step.police_box.map(police_box => @where_to_get_help(police_box)) else ""
+fn Language.what_not_to_count(self, feature: Feature) -> Text {
   match self {
-    :english => help + english.sentence(trip, step, marking)
-    :japanese => help + japanese.sentence(trip, step, marking)
+    :english => english.what_not_to_count(feature)
+    :japanese => japanese.what_not_to_count(feature)
+  }
+}
+
+fn Language.sentence(
+  self,
+  trip: Trip,
+  step: Step,
+  marking: Marking,
+  has_extra_outside: Bool = false,
+) -> Text {
+  help = step.police_box.map(police_box => @where_to_get_help(police_box)) else ""
+  warning: Text = if has_extra_outside { @what_not_to_count(step.cue.feature) } else { "" }
+  match self {
+    :english => help + warning + english.sentence(trip, step, marking)
+    :japanese => help + warning + japanese.sentence(trip, step, marking)
   }
 }
 
@@ -57,7 +72,12 @@ pub fn write(town: Town, trip: Trip, steps: [Step], language: Language) -> Direc
   claim result.steps.size == steps.size
   claim every i, step in steps {
     result.steps[i] == language.with_side(
-      language.sentence(trip, step, rules.marking_at_end(town, step.leg)),
+      language.sentence(
+        trip,
+        step,
+        rules.marking_at_end(town, step.leg),
+        rules.could_count_from_outside(town, steps, i),
+      ),
       side_for(town, steps, i + 1),
     )
   }
@@ -65,7 +85,10 @@ pub fn write(town: Town, trip: Trip, steps: [Step], language: Language) -> Direc
   sides = steps.map(step => side_to_keep(town, step.leg))
   var lines = List<Text>()
   for i, step in steps {
-    sentence = language.sentence(trip, step, step.leg.marking(town))
+    has_extra_outside = steps.get(i - 1)?.cue.feature == :start_door
+      and has_extra_at_start(town, trip.goal(), step.leg, step.cue)
+    prove has_extra_outside == rules.could_count_from_outside(town, steps, i)
+    sentence = language.sentence(trip, step, step.leg.marking(town), has_extra_outside)
     lines.push(language.with_side(sentence, sides.get(i + 1) else none))
   }
 

@@ -351,3 +351,9 @@ test "on the way home, that follows the police box" {
   expect lines_home(["     1", " : : :", ":::::::", " S  k"])[2]
     == "If you need help on this stretch, the police box is on your right. Don't count the corner just outside. Go straight to the second corner on your left, just after the police box on your right. Then turn left."
 }
+
+test "the Japanese warning translates to the English one, whatever she's not to count" {
+  step = step_at(each(Feature.corner(:left), :corner(:right), :signal, :crossing, :underpass), 2)
+  expect translator.line(Language.japanese.sentence(to_school, step, :crossing, true))
+    == Language.english.sentence(to_school, step, :crossing, true)
+}

@@ -37,6 +37,18 @@ pub fn where_to_get_help(police_box: PoliceBox) -> Text {
   "If you need help on this stretch, the {name} is on your {police_box.side.name}. "
 }
 
+pub fn what_not_to_count(feature: Feature) -> Text {
+  thing = match feature {
+    :corner(_) => "corner"
+    :signal => "signal"
+    :crossing => "marked crossing"
+    :underpass => "underpass"
+    else => panic("she's warned of nothing else")
+  }
+
+  "Don't count the {thing} just outside. "
+}
+
 const small_ordinals: [Str; 9] = [
   "next", "second", "third", "fourth", "fifth", "sixth", "seventh", "eighth", "ninth",
 ]

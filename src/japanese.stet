@@ -39,6 +39,18 @@ pub fn where_to_get_help(police_box: PoliceBox) -> Text {
   "困ったときは、この区間の{word_for(police_box.side)}手に{name}があります。"
 }
 
+pub fn what_not_to_count(feature: Feature) -> Text {
+  thing = match feature {
+    :corner(_) => "角"
+    :signal => "信号"
+    :crossing => "横断歩道"
+    :underpass => "地下道"
+    else => panic("she's warned of nothing else")
+  }
+
+  "出てすぐの{thing}は数えません。"
+}
+
 // Only the counts up to nine take つ.
 fn ordinal(count: Int) -> Text {
   if count == 1 { "次の" } else if count <= 9 { "{count}つ目の" } else { "{count}番目の" }

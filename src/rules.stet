@@ -292,6 +292,22 @@ pub spec fn ends_at_cue(town: Town, goal: Goal, leg: Leg, cue: Cue) -> Bool {
     and cue.is_first_outside == passes_one_outside
 }
 
+// Step `i` follows "As soon as you're outside", and counts two or more of something that's also in
+// the square where she stands.
+pub spec fn could_count_from_outside(town: Town, steps: [Step], i: Int) -> Bool {
+  before = steps.get(i - 1) else return false
+  step = steps.get(i) else return false
+  here = seen(town, step.leg.start, 0, 0)
+  before.cue.feature is :start_door and step.cue.count >= 2 and match step.cue.feature {
+    :corner(:left) => seen(town, step.leg.start, 0, -1) is :street(_)
+    :corner(:right) => seen(town, step.leg.start, 0, 1) is :street(_)
+    :signal => here is :street(street) and street.has_signal
+    :crossing => here is :street(street) and street.has_crossing
+    :underpass => here is :street(street) and street.has_underpass
+    else => false
+  }
+}
+
 // Whether she could take the square `n` ahead for "the main road" or "the bend". She notices a main
 // road that she's on or whose mouth she passes, and a bend in one even where a lane goes on ahead.
 pub spec fn resembles(town: Town, from: Stance, n: Int, feature: Feature) -> Bool {

@@ -316,3 +316,9 @@ test "any keys can be pressed, on a screen of any size" (choices: List<u8>, colu
     expect is_on_sheet(app.cursor)
   }
 }
+
+test "the screen says what not to count, as the card does" {
+  var app = App.new(town_of(["     S", " : : :", ":::::::", " 1"]))
+  expect panel_after(edit app, "")
+    .contains("2 Don't count the corner just outside. Go straight to the second corner")
+}

@@ -533,6 +533,9 @@ test "whoever follows the way home gets safely to the very exit that it names" (
 test "the random towns call for every kind of direction" {
   // This is the first town whose way home counts something that's just outside the school.
   var lines_home = walk_home_to_each_exit(random_town(756, has_police_boxes: false))
+
+  // And this is the first whose way home says not to count something there.
+  lines_home.append(walk_home_to_each_exit(random_town(488)))
   var lines = List<Text>()
   for seed in 0..300 {
     lines_home.append(walk_home_to_each_exit(random_town(u64(seed))))
