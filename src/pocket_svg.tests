@@ -632,3 +632,27 @@ test "a police box that's pointed out is shown whole, beside a route of any leng
   expect_nothing_hidden(card)
   expect_symbols_near_their_places(card)
 }
+
+test "a long map shows both of the side lanes that its card counts" {
+  gap = " ".repeat(36)
+  lane = " ".repeat(77) + ":"
+  town = town_of([
+    lane.replace(":", "1"),
+    lane,
+    lane,
+    "    {gap}k{gap}:",
+    "    {gap}:{gap}:",
+    "S" + ":".repeat(78),
+  ])
+  [card] = cards_of(town, :evening) else panic("there's one exit")
+  if not card.is_home { return }
+
+  expect card.lines[0].contains("Go straight to the second corner on your left.")
+  expect card.map.shapes.any(shape => shape.text == "🚓")
+  for x in [40, 77] {
+    for units in 7..25 {
+      spot = middle_of(Point { x, y: 5 }).moved((0, -1), units)
+      expect not card.map.shapes[1..].any(shape => shape.covers(spot))
+    }
+  }
+}
