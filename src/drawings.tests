@@ -124,6 +124,19 @@ pub fn Spot.is_on_line(self, from: Spot, to: Spot, width: F64) -> Bool {
     and min(from.y, to.y) - reach_y <= @y <= max(from.y, to.y) + reach_y
 }
 
+// Returns which side of a line the spot is on, by its sign.
+fn Spot.side_of(self, from: Spot, to: Spot) -> F64 {
+  (to.x - from.x) * (@y - from.y) - (to.y - from.y) * (@x - from.x)
+}
+
+// Returns whether this is a part of a symbol or an arrowhead that's painted over `spot`.
+pub fn Shape.blots_out(self, spot: Spot) -> Bool {
+  if @arrow() is none { return not @transforms.is_empty() and @covers(spot) }
+  [[a, b, c]] = @lines() else panic("an arrow is a triangle")
+  sides = [spot.side_of(a, b), spot.side_of(b, c), spot.side_of(c, a)]
+  sides.all(side => side > 0.0) or sides.all(side => side < 0.0)
+}
+
 // `way` is -1, 0 or 1 for each of east and south.
 pub data Arrow { tip: Spot, way: (Int, Int) }
 
@@ -138,7 +151,7 @@ pub fn Shape.arrow(self) -> Arrow? {
 }
 
 // It shows what's between `first` and `last`. Later shapes cover earlier ones.
-pub data Drawing { first: Spot, last: Spot, shapes: List<Shape> }
+pub data Drawing { first: Spot, last: Spot, units_per_mm: F64, shapes: List<Shape> }
 
 pub fn Drawing.has_in_view(self, spot: Spot) -> Bool {
   @first.x < spot.x < @last.x and @first.y < spot.y < @last.y
@@ -159,10 +172,14 @@ fn read_shape(element: Str, group_transforms: [Text]) -> Shape {
 
 pub fn read_drawing(svg: Str) -> Drawing {
   var view = List<F64>(), shapes = List<Shape>(), group_transforms = List<Text>()
+  var width_mm = 0.0
   for element in svg.split('<').list()[1..] {
     shape = read_shape(element, group_transforms)
     match shape.tag {
-      "svg" => view = numbers_in(shape.get("viewBox"))
+      "svg" => {
+        view = numbers_in(shape.get("viewBox"))
+        width_mm = numbers_in(shape.get("width").trim_suffix("mm"))[0]
+      }
       "g" => group_transforms = shape.transforms
       "rect" | "circle" | "path" | "polyline" | "text" => shapes.push(shape)
       else => if element.starts_with("/g>") {
@@ -174,5 +191,10 @@ pub fn read_drawing(svg: Str) -> Drawing {
   }
 
   [x, y, width, height] = view else panic("it has no view box")
-  Drawing { first: Spot { x, y }, last: Spot { x: x + width, y: y + height }, shapes }
+  Drawing {
+    first: Spot { x, y },
+    last: Spot { x: x + width, y: y + height },
+    units_per_mm: width / width_mm,
+    shapes,
+  }
 }

@@ -4,7 +4,7 @@ import ./legs { Time }
 import ./maneuvers { side_to_keep }
 import ./pictures { town_of }
 import ./police_boxes
-import ./random_towns { random_town }
+import ./random_towns { random_high_street, random_town }
 import ./route
 import ./shops { Kind }
 
@@ -526,12 +526,61 @@ test "a signal doesn't hide an underpass in its square, on the way or off it" {
   expect_nothing_hidden(card)
 }
 
+// Returns each square where a step counts a corner, and the way that the side street leaves it.
+fn Card.counted_corners(self) -> List<(Point, (Int, Int))> {
+  var corners = List<(Point, (Int, Int))>()
+  for step in @steps {
+    :corner(side) = step.cue.feature else continue
+    for n in 1..=step.leg.length {
+      (square, next) = (step.leg.start.point(n, 0), step.leg.start.point(n, side.rightward))
+      if @town.is_street(next) {
+        corners.push((square, (next.x - square.x, next.y - square.y)))
+      }
+    }
+  }
+
+  corners
+}
+
+// Returns the shapes that are painted over the spot, but for a stamp that's in its own square.
+fn Card.blots_at(self, spot: Spot) -> List<Shape> {
+  @map.shapes.filter(shape => {
+    is_stamp = shape.get("fill") is "#333" | "#3d8" | "#fd3" | "#f55" | "#00695c"
+    shape.blots_out(spot) and not (is_stamp and @place_of(shape).square() == spot.square())
+  })
+}
+
+// Each side street that's counted is clear from the edge of her own street, for a millimetre from
+// its middle or as far as the shortest lane goes. So is each counted start of a main road.
+fn expect_counted_streets_in_the_clear(card: Card) {
+  for (square, (east, south)) in card.counted_corners() {
+    edge = if card.town.at(square).is_main_road() { 12 } else { 7 }
+    for units in edge..25 {
+      if units > 13 and F64(units) > card.map.units_per_mm { break }
+      for across in [-4, 0, 4] {
+        spot = middle_of(square).moved((east, south), units).moved((south, east), across)
+        expect card.map.has_in_view(spot) and card.blots_at(spot).is_empty()
+      }
+    }
+  }
+
+  for step in card.steps.filter(step => step.cue.feature is :road_start) {
+    for n in 1..=step.leg.length {
+      (behind, square) = (step.leg.start.point(n - 1, 0), step.leg.start.point(n, 0))
+      if card.town.at(square).is_main_road() and not card.town.at(behind).is_main_road() {
+        expect compass.all(way => card.blots_at(middle_of(square).moved(way, 9)).is_empty())
+      }
+    }
+  }
+}
+
 // Whatever the directions lead a parent to look for can be seen: each label, each signal,
-// crossing and underpass on the way, and each corner of the route.
+// crossing and underpass on the way, each corner of the route, and each street that's counted.
 fn expect_nothing_hidden(card: Card) {
   shapes = card.map.shapes[1..]  // The first is the background.
   walked = card.walked()
   expect_underpasses_in_the_clear(card)
+  expect_counted_streets_in_the_clear(card)
   for i, shape in shapes {
     is_light = shape.tag == "circle" and shape.get("r") == "2"
     if card.is_label(shape) or is_light and walked.has(shape.group_middle().square()) {
@@ -655,4 +704,37 @@ test "a long map shows both of the side lanes that its card counts" {
       expect not card.map.shapes[1..].any(shape => shape.covers(spot))
     }
   }
+}
+
+test "nothing is hidden along a high street" (seed: u64, time: Time) {
+  for card in cards_of(random_high_street(seed), time).first_items(2) {
+    expect_nothing_hidden(card)
+    expect_symbols_near_their_places(card)
+  }
+}
+
+test "nor is any corner of a long count, whatever stands at it and whichever way she walks" {
+  (count, stamp) = (each(3, 12, 24, 46), each(":", "!", "=", "V"))
+  street = if stamp is "=" | "V" { "=" } else { ":" }
+  rows: List<Text> = [
+    "  k" + " ".repeat(2 * count - 3) + "S",
+    "  :b" + ": ".repeat(count - 1),
+    "1" + "{street}{stamp}".repeat(count - 1) + street.repeat(3),
+  ]
+  town = town_of((if each(false, true) { transposed(rows) } else { rows }).map(row => row[..]))
+  [card] = cards_of(town, :day) else panic("there's one exit")
+  expect card.is_home or card.counted_corners().size == count
+  expect_nothing_hidden(card)
+}
+
+fn transposed(rows: [Text]) -> List<Text> {
+  width = rows.map(row => row.size).max() else 0
+  List.filled_by(width, x => rows.map(row => copy row.pad_end(width)[x..x + 1]).join(""))
+}
+
+test "nor is the start of a main road that's counted" {
+  [card] = cards_of(town_of(["1==::==::=" + ":".repeat(each(2, 40, 85)) + "S"]), :day)
+    else panic("there's one exit")
+  expect card.is_home or card.lines[0].contains("second place where the lane becomes")
+  expect_nothing_hidden(card)
 }
