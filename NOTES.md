@@ -30,6 +30,7 @@
 13. No route changes in order to point out a police box.
 14. A child who's pointed to a police box can reach it without a dark street or crossing a main road.
 15. Nobody is sent over a main road and back when her own pavement would do.
+16. What a step counts can be seen on its map.
 
 ## Other rules
 - The sheet is 100 squares each way, with north at the top. It has no scale, so directions give no
@@ -101,9 +102,12 @@
   that aren't on the way. A shop, the exit or the school that would then hide the route or another
   symbol moves out from its street, with a thin line to its own square, and the map grows to hold
   it.
+- On any map, no building, step number or enlarged underpass covers the mouth of a side street that a
+  step counts, even the one that it turns into, or a counted start of a main road. An arrowhead moves
+  along its stretch to keep off them. Where there's no room, it and a signal are enlarged less.
 - On the map, an underpass is ∩, and the legend explains it whenever one is in view. It stands
-  below a signal in the same square. If it's enlarged, and another stamp leaves it no room, it
-  stands to one side, with a thin line to its square.
+  below a signal in the same square. If it's enlarged, and another stamp or a counted street
+  leaves it no room, it stands to one side, with a thin line to its square.
 - On the map, a step's number stands as near to the step's end as there's room. If its whole stretch
   is taken, it stands to one side, with a thin line to the end.
 - An exit whose day route is fit for the evening gets one card, "Day and evening", and the screen

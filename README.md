@@ -124,8 +124,7 @@ These hold for every sketch. The rules that they use are in src/rules.stet and s
 
 **The map and the sketch**
 - The area that's cropped for the pocket map has the whole route, every square that touches it, and
-  each police box that's pointed out. That doesn't mean that all of it can be seen: on a long route,
-  an enlarged symbol can hide a side street or a crossing (see REVIEWS.md).
+  each police box that's pointed out. That no symbol hides a part of it is only tested.
 - No pen but the eraser removes or renames a shop, an exit or the school, or takes away a street, a
   main road, a signal, a crossing or an underpass.
 - A stamp replaces only a block or the station, or changes a thing of its own kind. The exception is
@@ -159,9 +158,9 @@ These hold for every sketch. The rules that they use are in src/rules.stet and s
 - Drawing the pocket maps. Tests read the SVG back, and compare its streets, line, arrows, stripes,
   signals, underpasses, shops and numbers with the sketch and the directions. On short and long
   routes they check that no symbol hides a label, or a signal or underpass on the way, that no label
-  hides a crossing on the way, and that no building hides a turn of the route. They don't check that
-  side streets stay in view, or a crossing under a signal. No test uses a browser, or judges what's
-  legible in print.
+  hides a crossing on the way, that no building hides a turn of the route, and that each side street
+  that's counted is in the clear. They don't check a crossing under a signal. No test uses a browser,
+  or judges what's legible in print.
 - That the pens and stamps draw what they should. The screen, the keys, naming and undo.
 - Saving, including on a failing disk and from a second window, and which files a handout replaces.
 

@@ -1,5 +1,5 @@
 // How a walker knows that a leg has ended: she counts corners, signals or some other feature.
-import ./geometry { Side, Turn, turned }
+import ./geometry { Point, Side, Turn, turned }
 import ./legs { Goal, Leg, Stance, enters_goal, is_open, look }
 import ./rules
 import ./town { Town }
@@ -66,6 +66,16 @@ fn could_stop_too_soon(town: Town, leg: Leg, feature: Feature) -> Bool {
   }
 
   false
+}
+
+// Returns the squares of the leg in which she notices the feature.
+pub fn squares_with(town: Town, goal: Goal, leg: Leg, feature: Feature) -> List<Point> {
+  var squares = List<Point>()
+  for n in 1..=leg.length {
+    if shows(town, goal, leg.start, n, feature) { squares.push(leg.start.point(n, 0)) }
+  }
+
+  squares
 }
 
 // Returns whether the square where the leg starts has one of what she's to count. "The next" is

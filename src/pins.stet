@@ -1,7 +1,9 @@
-// Finds a spot on the pocket map for each symbol, so that none hides another or the route.
-import ./geometry { Point, turned }
-import ./legs { Leg }
-import ./pocket { Window, middle, scale, spot }
+// Finds a spot on the pocket map for each symbol, so that none hides another, the route or a street
+// that's counted.
+import ./cues { squares_with }
+import ./geometry { Heading, Point, Side, turned }
+import ./legs { Leg, Stance }
+import ./pocket { Window, lane_width, middle, road_width, scale, spot }
 import ./route { Step }
 import ./shops { Kind }
 import ./town { Town }
@@ -22,6 +24,10 @@ table reach(symbol: Symbol) -> (F64, F64) {
 
 const line_reach = 1.5
 const crossing_reach = 7.0
+const arrowhead_reach = 5.0
+
+// This much of a side street is kept in view, at a zoom of 1.
+const mouth_length = 8.0
 
 // The symbol belongs at `home`, and is drawn at `spot`.
 pub data Pin { symbol: Symbol, home: Point, spot: Point, zoom: F64 }
@@ -45,8 +51,93 @@ fn area_of(symbol: Symbol, at: Point, zoom: F64) -> Area {
   Area { from: at, to: at, across: across * zoom, down: down * zoom }
 }
 
+fn area_around(square: Point, reach: F64) -> Area {
+  Area { from: middle(square), to: middle(square), across: reach, down: reach }
+}
+
+// Returns how far something with this reach can be enlarged at `at`, up to `zoom`, before it
+// overlaps one of the areas.
+fn zoom_between(areas: [Area], at: Point, reach: (F64, F64), zoom: F64) -> F64 {
+  var most = zoom
+  for area in areas {
+    across = (gap(area.from.x, area.to.x, at.x, at.x) - area.across) / reach.0
+    down = (gap(area.from.y, area.to.y, at.y, at.y) - area.down) / reach.1
+    most = min(most, max(across, down))
+  }
+
+  most
+}
+
+fn street_width(town: Town, square: Point) -> Int {
+  if town.at(square).is_main_road() { road_width } else { lane_width }
+}
+
+// Returns where a side street leaves her own, from just beyond its outline.
+fn mouth(town: Town, from: Stance, side: Side, zoom: F64) -> Area {
+  near = street_width(town, from.at) / 2 + 1
+  far = lane_width / 2 + 1 + ((mouth_length * zoom).ceil().to_int() else panic("a zoom is small"))
+
+  // An enlarged badge has a white rim to leave room for.
+  reach = F64(street_width(town, from.point(0, side.rightward))) / 2.0 + (zoom - 1.0)
+  (across, down) = if from.heading is :east | :west { (reach, 0.0) } else { (0.0, reach) }
+  Area {
+    from: spot(from, 0, near * side.rightward),
+    to: spot(from, 0, far * side.rightward),
+    across,
+    down,
+  }
+}
+
+// Returns the mouth of each side street that a step counts.
+fn counted_mouths(town: Town, trip: Trip, steps: [Step], zoom: F64) -> List<Area> {
+  steps.flat_map(step => {
+    :corner(side) = step.cue.feature else return List<Area>()
+    squares_with(town, trip.goal(), step.leg, :corner(side))
+      .map(square => mouth(town, Stance { ..step.leg.start, at: square }, side, zoom))
+  })
+}
+
+// Returns each square that a step counts as a place where the lane becomes a main road.
+fn counted_road_starts(town: Town, trip: Trip, steps: [Step]) -> List<Area> {
+  steps
+    .filter(step => step.cue.feature is :road_start)
+    .flat_map(step => squares_with(town, trip.goal(), step.leg, :road_start))
+    .map(square => area_around(square, F64(road_width) / 2.0))
+}
+
+pub data Arrowhead { spot: Point, heading: Heading, zoom: F64 }
+
+// Returns the arrowhead for a leg, as near to its middle as it can be without hiding what's
+// counted. Where that's close together, it's enlarged only as far as fits between.
+fn arrowhead_for(town: Town, leg: Leg, counted: [Area], zoom: F64) -> Arrowhead {
+  require leg.length >= 3
+
+  offset = pocket.offset(town, leg)
+  halfway = spot(leg.start, (leg.length - 1) * scale / 2, offset)
+  choices = List.filled_by(2 * leg.length - 3, n => {
+    at = spot(leg.start, scale + n * scale / 2, offset)
+    (at, zoom_between(counted, at, (arrowhead_reach, arrowhead_reach), zoom))
+  })
+
+  (at, room) = choices.min_by(((choice, fits)) => (-fits, choice.distance(halfway)))
+    else panic("such a leg has three spots or more")
+  Arrowhead { spot: at, heading: leg.start.heading, zoom: max(room, 1.0) }
+}
+
+pub fn arrowheads(town: Town, trip: Trip, steps: [Step], zoom: F64) -> List<Arrowhead> {
+  mouths = counted_mouths(town, trip, steps, zoom)
+  squares = counted_road_starts(town, trip, steps)
+  steps.map(step => step.leg).filter(leg => leg.length >= 3).map(leg => {
+    // An arrowhead doesn't hide the street that it points along.
+    own = Area { from: middle(leg.start.at), to: middle(leg.corner()), across: 0.0, down: 0.0 }
+    var counted = mouths.filter(area => not own.overlaps(Area { ..area, to: area.from }))
+    counted.extend(squares)
+    arrowhead_for(town, leg, counted, zoom)
+  })
+}
+
 // The pins so far, and the areas that later ones have to keep out of.
-type Layout { zoom: F64, pins: List<Pin> = [], taken: List<Area> = [] }
+type Layout { zoom: F64, pins: List<Pin> = [], taken: List<Area> }
 
 fn Layout.add(edit self, pin: Pin) {
   @taken.push(area_of(pin.symbol, pin.spot, pin.zoom))
@@ -93,14 +184,12 @@ pub fn stamp_homes(town: Town, square: Point) -> (Point?, Point?) {
   }
 }
 
-fn Layout.keep_clear(edit self, square: Point) {
-  at = middle(square)
-  @taken.push(Area { from: at, to: at, across: crossing_reach, down: crossing_reach })
-}
+fn Layout.keep_clear(edit self, square: Point) { @taken.push(area_around(square, crossing_reach)) }
 
 // The signals and crossings on the way are counted, so they stay where they are. Two signals that
-// are close together are enlarged only until they touch.
-fn Layout.pin_street_stamps(edit self, town: Town, steps: [Step]) {
+// are close together are enlarged only until they touch. One that's by a street that's counted
+// is enlarged only until it touches that, or fills its own square.
+fn Layout.pin_street_stamps(edit self, town: Town, steps: [Step], counted: [Area]) {
   var signals = List<Point>()
   for step in steps {
     for n in 1..=step.leg.length {
@@ -111,8 +200,9 @@ fn Layout.pin_street_stamps(edit self, town: Town, steps: [Step]) {
     }
   }
 
+  filling_square = min(@zoom, F64(scale) / (2.0 * reach(:signal).0))
   for at in signals {
-    var zoom = @zoom
+    var zoom = max(zoom_between(counted, at, reach(:signal), @zoom), filling_square)
     for other in signals.filter(other => other != at) {
       apart = max((other.x - at.x).abs(), (other.y - at.y).abs())
       zoom = min(zoom, F64(apart) / (2.0 * reach(:signal).0))
@@ -122,8 +212,8 @@ fn Layout.pin_street_stamps(edit self, town: Town, steps: [Step]) {
   }
 }
 
-// An underpass on the way stands over the line. If it's enlarged so far that another stamp leaves
-// it no room there, it moves off to the side that she doesn't turn to.
+// An underpass on the way stands over the line. If it's enlarged so far that another stamp or a
+// counted street leaves it no room there, it moves off to the side that she doesn't turn to.
 fn Layout.pin_underpasses(edit self, town: Town, steps: [Step], line: [Area]) {
   for step in steps {
     leg = step.leg
@@ -132,7 +222,7 @@ fn Layout.pin_underpasses(edit self, town: Town, steps: [Step], line: [Area]) {
       square = leg.start.point(n, 0)
       home = stamp_homes(town, square).1 else continue
       if @pins.any(pin => pin.home == home) { continue }
-      if @has_room(:underpass, home, []) {
+      if @zoom == 1.0 or @has_room(:underpass, home, []) {
         @add(Pin { symbol: :underpass, home, spot: home, zoom: @zoom })
       } else {
         @pin(:underpass, home, home.step(inward), line)
@@ -199,8 +289,9 @@ pub fn lay_out(town: Town, trip: Trip, steps: [Step], window: Window, zoom: F64)
     down: width,
   })
 
-  var layout = Layout { zoom }
-  layout.pin_street_stamps(town, steps)
+  counted = counted_mouths(town, trip, steps, zoom) + counted_road_starts(town, trip, steps)
+  var layout = Layout { zoom, taken: counted }
+  layout.pin_street_stamps(town, steps, counted)
   layout.pin_underpasses(town, steps, line)
 
   // The line begins in one building and ends in the other, so each may cover its own end.

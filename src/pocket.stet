@@ -60,6 +60,9 @@ pub fn crop(steps: [Step]) -> Window {
 // The map is drawn in units, with this many to a square.
 pub const scale = 20
 
+pub const lane_width = 10
+pub const road_width = 20
+
 // How far a main road's pavement is from its middle.
 const pavement = 8
 

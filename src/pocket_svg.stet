@@ -2,14 +2,12 @@
 import markup
 import ./geometry { Heading, Point }
 import ./legs { Stance }
-import ./pins { Pin }
-import ./pocket { middle, scale, spot }
+import ./pins { Arrowhead, Pin }
+import ./pocket { lane_width, middle, road_width, scale, spot }
 import ./route { Step }
 import ./town { Exit, Square, Street, Town }
 import ./trips { Trip }
 
-const lane_width = 10
-const road_width = 20
 const route_color = "#c62828"
 const dark_color = "#8d929b"
 
@@ -135,30 +133,20 @@ fn shop(icon: Str) -> Html {
 const north_arrow: Html =
   "<path d='M0-8L4 2H-4Z' fill='#333'/><text y='10' font-size='8' fill='#333'>N</text>"
 
-fn arrowhead(at: Point, heading: Heading, zoom: F64) -> Html {
+fn arrowhead(arrow: Arrowhead) -> Html {
   symbol(
-    at,
-    zoom,
-    "<path transform='rotate({Int(heading) * 90})' d='M0-5L4.5 4H-4.5Z' fill='{route_color}'/>",
+    arrow.spot,
+    arrow.zoom,
+    "<path transform='rotate({Int(arrow.heading) * 90})' d='M0-5L4.5 4H-4.5Z' fill='{route_color}'/>",
   )
 }
 
-fn route_marks(town: Town, steps: [Step], zoom: F64) -> List<Html> {
+fn route_marks(town: Town, trip: Trip, steps: [Step], zoom: F64) -> List<Html> {
   points = pocket.line(town, steps).map(point => "{point.x},{point.y}").join(" ")
-  var marks: List<Html> = [
+  marks: List<Html> = [
     "<polyline points='{points}' fill='none' stroke='{route_color}' stroke-width='{(3.0 * zoom).to_fixed(1)}' stroke-linejoin='round'/>",
   ]
-  for step in steps {
-    leg = step.leg
-    offset = pocket.offset(town, leg)
-    if leg.length >= 3 {
-      marks.push(
-        arrowhead(spot(leg.start, (leg.length - 1) * scale / 2, offset), leg.start.heading, zoom)
-      )
-    }
-  }
-
-  marks
+  marks + pins.arrowheads(town, trip, steps, zoom).map(arrow => arrowhead(arrow))
 }
 
 fn exit_badge(exit: Exit) -> Html {
@@ -228,7 +216,7 @@ pub fn draw(town: Town, trip: Trip, steps: [Step], is_evening: Bool) -> PocketMa
     if underpass_home is some(at) and not homes.has(at) { layers.push(underpass(at, 1.0)) }
   }
 
-  layers.append(route_marks(town, steps, zoom))
+  layers.append(route_marks(town, trip, steps, zoom))
   layers.append(leaders(pinned))
   layers.append(pinned.map(pin => pinned_symbol(pin, trip.exit)))
 

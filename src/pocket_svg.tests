@@ -234,16 +234,22 @@ fn Card.place_of(self, shape: Shape) -> Spot {
   if top?.transforms == shape.transforms { leader[0] } else { spot }
 }
 
-// A square has no room for a step's number if it has a stamp or an earlier number, or if the step
-// keeps to a pavement there that's next to a building or a stamp.
+// A square has no room for a step's number if it has a stamp, an earlier number or a counted start
+// of a main road, or if the step keeps to a pavement there that's next to a building, a stamp or a
+// street that's counted.
 fn Card.is_crowded(self, square: Point, step: Step, earlier: [Shape]) -> Bool {
   if @town.has_street_stamp(square) or earlier.any(number => number.middle().square() == square) {
     return true
   }
 
+  if @counted_road_starts().has(square) { return true }
+
   side = side_to_keep(@town, step.leg) else return false
   roadside = Stance { ..step.leg.start, at: square }.point(0, side.rightward)
-  @town.has_street_stamp(roadside) or @town.at(roadside) is :shop(_) | :exit(_) | :school(_)
+  @town.has_street_stamp(roadside)
+    or @town.at(roadside) is :shop(_) | :exit(_) | :school(_)
+    or @counted_corners()
+      .any(((corner, way)) => corner == square and beside(corner, way) == roadside)
 }
 
 const compass: List<(Int, Int)> = [(0, -1), (1, 0), (0, 1), (-1, 0)]
@@ -542,12 +548,35 @@ fn Card.counted_corners(self) -> List<(Point, (Int, Int))> {
   corners
 }
 
+fn Card.counted_road_starts(self) -> List<Point> {
+  var starts = List<Point>()
+  for step in @steps.filter(step => step.cue.feature is :road_start) {
+    for n in 1..=step.leg.length {
+      (behind, square) = (step.leg.start.point(n - 1, 0), step.leg.start.point(n, 0))
+      if @town.at(square).is_main_road() and @town.street_at(behind)?.is_main == false {
+        starts.push(square)
+      }
+    }
+  }
+
+  starts
+}
+
 // Returns the shapes that are painted over the spot, but for a stamp that's in its own square.
 fn Card.blots_at(self, spot: Spot) -> List<Shape> {
   @map.shapes.filter(shape => {
     is_stamp = shape.get("fill") is "#333" | "#3d8" | "#fd3" | "#f55" | "#00695c"
     shape.blots_out(spot) and not (is_stamp and @place_of(shape).square() == spot.square())
   })
+}
+
+// An arrowhead on the side street itself, where the route takes that, only helps to show it.
+fn is_arrowhead_along(shape: Shape, corner: Point, way: (Int, Int)) -> Bool {
+  arrow = shape.arrow() else return false
+  at = arrow.tip.square()
+  shape.get("fill") == route_color
+    and (arrow.way.0 == 0) == (way.0 == 0)
+    and if way.0 == 0 { at.x == corner.x } else { at.y == corner.y }
 }
 
 // Each side street that's counted is clear from the edge of her own street, for a millimetre from
@@ -559,18 +588,14 @@ fn expect_counted_streets_in_the_clear(card: Card) {
       if units > 13 and F64(units) > card.map.units_per_mm { break }
       for across in [-4, 0, 4] {
         spot = middle_of(square).moved((east, south), units).moved((south, east), across)
-        expect card.map.has_in_view(spot) and card.blots_at(spot).is_empty()
+        expect card.map.has_in_view(spot)
+        expect card.blots_at(spot).all(shape => is_arrowhead_along(shape, square, (east, south)))
       }
     }
   }
 
-  for step in card.steps.filter(step => step.cue.feature is :road_start) {
-    for n in 1..=step.leg.length {
-      (behind, square) = (step.leg.start.point(n - 1, 0), step.leg.start.point(n, 0))
-      if card.town.at(square).is_main_road() and not card.town.at(behind).is_main_road() {
-        expect compass.all(way => card.blots_at(middle_of(square).moved(way, 9)).is_empty())
-      }
-    }
+  for square in card.counted_road_starts() {
+    expect compass.all(way => card.blots_at(middle_of(square).moved(way, 9)).is_empty())
   }
 }
 
@@ -718,8 +743,8 @@ test "nor is any corner of a long count, whatever stands at it and whichever way
   street = if stamp is "=" | "V" { "=" } else { ":" }
   rows: List<Text> = [
     "  k" + " ".repeat(2 * count - 3) + "S",
-    "  :b" + ": ".repeat(count - 1),
-    "1" + "{street}{stamp}".repeat(count - 1) + street.repeat(3),
+    "1 :b" + ": ".repeat(count - 1),
+    street + "{street}{stamp}".repeat(count - 1) + street.repeat(3),
   ]
   town = town_of((if each(false, true) { transposed(rows) } else { rows }).map(row => row[..]))
   [card] = cards_of(town, :day) else panic("there's one exit")
