@@ -26,7 +26,10 @@ pub fn Spot.way_to(self, other: Spot) -> (Int, Int) {
   (whole(other.x - @x).sign(), whole(other.y - @y).sign())
 }
 
-fn halfway(a: Spot, b: Spot) -> Spot { Spot { x: (a.x + b.x) / 2.0, y: (a.y + b.y) / 2.0 } }
+// Returns the spot that's this fraction of the way to the other.
+pub fn Spot.toward(self, other: Spot, fraction: F64) -> Spot {
+  Spot { x: @x + (other.x - @x) * fraction, y: @y + (other.y - @y) * fraction }
+}
 
 pub data Shape {
   tag: Text,
@@ -124,6 +127,17 @@ pub fn Spot.is_on_line(self, from: Spot, to: Spot, width: F64) -> Bool {
     and min(from.y, to.y) - reach_y <= @y <= max(from.y, to.y) + reach_y
 }
 
+// Returns whether this is a polyline that's painted over `spot`.
+pub fn Shape.runs_over(self, spot: Spot) -> Bool {
+  if @tag != "polyline" { return false }
+  line = @lines()[0]
+  for i in 1..line.size {
+    if spot.is_on_line(line[i - 1], line[i], @number("stroke-width")) { return true }
+  }
+
+  false
+}
+
 // Returns which side of a line the spot is on, by its sign.
 fn Spot.side_of(self, from: Spot, to: Spot) -> F64 {
   (to.x - from.x) * (@y - from.y) - (to.y - from.y) * (@x - from.x)
@@ -147,7 +161,7 @@ pub fn Shape.arrow(self) -> Arrow? {
   (tip, left, right) = try [(a, b, c), (b, c, a), (c, a, b)].min_by(
     ((_, from, to)) => (to.x - from.x).powi(2) + (to.y - from.y).powi(2)
   )
-  Arrow { tip, way: halfway(left, right).way_to(tip) }
+  Arrow { tip, way: left.toward(right, 0.5).way_to(tip) }
 }
 
 // It shows what's between `first` and `last`. Later shapes cover earlier ones.

@@ -763,3 +763,44 @@ test "nor is the start of a main road that's counted" {
   expect card.is_home or card.lines[0].contains("second place where the lane becomes")
   expect_nothing_hidden(card)
 }
+
+// Returns spots all along the stripes of the crossing in this square, and whether each can be seen.
+fn Card.stripes_of(self, square: Point) -> List<(Spot, Bool)> {
+  var spots = List<(Spot, Bool)>()
+  for i, shape in @map.shapes {
+    if shape.tag != "path" or shape.get("stroke") != "#333" { continue }
+    home = if shape.transforms.is_empty() { shape.lines()[0][0] } else { @place_of(shape) }
+    if home.square() != square { continue }
+    for ends in shape.lines() {
+      for n in 0..=14 {
+        spot = ends[0].toward(ends[1], F64(n) / 14.0)
+        is_hidden =
+          @map.shapes[i + 1..].any(later => later.blots_out(spot) or later.runs_over(spot))
+        spots.push((spot, @map.has_in_view(spot) and not is_hidden))
+      }
+    }
+  }
+
+  spots
+}
+
+// More than half of its stripes can be seen, and that spans a millimetre each way in print.
+fn expect_stripes_to_show(card: Card, square: Point) {
+  stripes = card.stripes_of(square)
+  seen = stripes.filter(((_, is_seen)) => is_seen).map(((spot, _)) => spot)
+  expect 2 * seen.size > stripes.size
+  expect seen.any(a => seen.any(b => b.x - a.x >= card.map.units_per_mm))
+  expect seen.any(a => seen.any(b => b.y - a.y >= card.map.units_per_mm))
+}
+
+test "a long map shows the stripes of the crossing that she takes, with a signal or without" {
+  (west, crossing, east) = each((38, "%", 4), (94, "#", 2))
+  road = " ".repeat(west + 1) + "="
+  lane = "1" + ":".repeat(west) + crossing + ":".repeat(east) + "S"
+  [card] =
+    cards_of(town_of([road, road, lane, road, road]), :evening) else panic("there's one exit")
+  expect card.lines[0].contains("cross the main road at the marked crossing")
+  expect card.map.shapes.count(shape => shape.get("fill") == "#f55") == Int(crossing == "%")
+  expect_stripes_to_show(card, Point { x: west + 1, y: 2 })
+  expect_nothing_hidden(card)
+}
