@@ -7,6 +7,7 @@ import ./police_boxes
 import ./random_towns { random_high_street, random_town }
 import ./route
 import ./shops { Kind }
+import ./tools
 
 fn map_of(rows: [Str], time: Time = :day) -> Text {
   town = town_of(rows)
@@ -599,6 +600,49 @@ fn expect_counted_streets_in_the_clear(card: Card) {
   }
 }
 
+// Returns spots all along the stripes of the crossing in this square, and whether each can be seen.
+fn Card.stripes_of(self, square: Point) -> List<(Spot, Bool)> {
+  var spots = List<(Spot, Bool)>()
+  for i, shape in @map.shapes {
+    if shape.tag != "path" or shape.get("stroke") != "#333" { continue }
+    home = if shape.transforms.is_empty() { shape.lines()[0][0] } else { @place_of(shape) }
+    if home.square() != square { continue }
+    for ends in shape.lines() {
+      for n in 0..=14 {
+        spot = ends[0].toward(ends[1], F64(n) / 14.0)
+        is_hidden =
+          @map.shapes[i + 1..].any(later => later.blots_out(spot) or later.runs_over(spot))
+        spots.push((spot, @map.has_in_view(spot) and not is_hidden))
+      }
+    }
+  }
+
+  spots
+}
+
+// More than half of its stripes can be seen, and that spans a millimetre each way in print.
+fn expect_stripes_to_show(card: Card, square: Point) {
+  stripes = card.stripes_of(square)
+  seen = stripes.filter(((_, is_seen)) => is_seen).map(((spot, _)) => spot)
+  expect 2 * seen.size > stripes.size
+  expect seen.any(a => seen.any(b => b.x - a.x >= card.map.units_per_mm))
+  expect seen.any(a => seen.any(b => b.y - a.y >= card.map.units_per_mm))
+}
+
+// Returns the squares of the marked crossings that the words tell her to take or to count.
+fn Card.crossings_told(self) -> List<Point> {
+  var squares = List<Point>()
+  for i, line in @lines {
+    leg = @steps[i].leg
+    if line.contains("at the marked crossing") { squares.push(leg.corner()) }
+    if line.contains("the main road there") {
+      squares.append(List.filled_by(leg.length, n => leg.start.point(n + 1, 0)))
+    }
+  }
+
+  squares.filter(square => @town.street_at(square)?.has_crossing == true)
+}
+
 // Whatever the directions lead a parent to look for can be seen: each label, each signal,
 // crossing and underpass on the way, each corner of the route, and each street that's counted.
 fn expect_nothing_hidden(card: Card) {
@@ -606,6 +650,7 @@ fn expect_nothing_hidden(card: Card) {
   walked = card.walked()
   expect_underpasses_in_the_clear(card)
   expect_counted_streets_in_the_clear(card)
+  for square in card.crossings_told() { expect_stripes_to_show(card, square) }
   for i, shape in shapes {
     is_light = shape.tag == "circle" and shape.get("r") == "2"
     if card.is_label(shape) or is_light and walked.has(shape.group_middle().square()) {
@@ -764,35 +809,6 @@ test "nor is the start of a main road that's counted" {
   expect_nothing_hidden(card)
 }
 
-// Returns spots all along the stripes of the crossing in this square, and whether each can be seen.
-fn Card.stripes_of(self, square: Point) -> List<(Spot, Bool)> {
-  var spots = List<(Spot, Bool)>()
-  for i, shape in @map.shapes {
-    if shape.tag != "path" or shape.get("stroke") != "#333" { continue }
-    home = if shape.transforms.is_empty() { shape.lines()[0][0] } else { @place_of(shape) }
-    if home.square() != square { continue }
-    for ends in shape.lines() {
-      for n in 0..=14 {
-        spot = ends[0].toward(ends[1], F64(n) / 14.0)
-        is_hidden =
-          @map.shapes[i + 1..].any(later => later.blots_out(spot) or later.runs_over(spot))
-        spots.push((spot, @map.has_in_view(spot) and not is_hidden))
-      }
-    }
-  }
-
-  spots
-}
-
-// More than half of its stripes can be seen, and that spans a millimetre each way in print.
-fn expect_stripes_to_show(card: Card, square: Point) {
-  stripes = card.stripes_of(square)
-  seen = stripes.filter(((_, is_seen)) => is_seen).map(((spot, _)) => spot)
-  expect 2 * seen.size > stripes.size
-  expect seen.any(a => seen.any(b => b.x - a.x >= card.map.units_per_mm))
-  expect seen.any(a => seen.any(b => b.y - a.y >= card.map.units_per_mm))
-}
-
 test "a long map shows the stripes of the crossing that she takes, with a signal or without" {
   (west, crossing, east) = each((38, "%", 4), (94, "#", 2))
   road = " ".repeat(west + 1) + "="
@@ -802,5 +818,25 @@ test "a long map shows the stripes of the crossing that she takes, with a signal
   expect card.lines[0].contains("cross the main road at the marked crossing")
   expect card.map.shapes.count(shape => shape.get("fill") == "#f55") == Int(crossing == "%")
   expect_stripes_to_show(card, Point { x: west + 1, y: 2 })
+  expect_nothing_hidden(card)
+}
+
+test "so does a map of any length, for each crossing that she counts on a road or a lane" {
+  (passed, has_signals) = (each("=#=", "###", "=#U", "==:+:=="), each(false, true))
+  rest = "=".repeat(each(0, 12, 30, 80))
+  road = "==={passed}{rest}==#="
+
+  // The side road makes her wait for the last crossing.
+  gap = " ".repeat(road.size - 4)
+  rows: List<Text> = [" 1", road, "{gap}= :", "{gap}  S"]
+  var town = town_of((if each(false, true) { transposed(rows) } else { rows }).map(row => row[..]))
+  for square in town.squares.keys() {
+    if has_signals and town.street_at(square)?.has_crossing == true {
+      tools.stamp(edit town, square, :signal)
+    }
+  }
+
+  [card] = cards_of(town, :evening) else panic("there's one exit")
+  expect card.is_home or card.crossings_told().size >= 2
   expect_nothing_hidden(card)
 }
