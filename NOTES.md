@@ -30,7 +30,7 @@
 13. No route changes in order to point out a police box.
 14. A child who's pointed to a police box can reach it without a dark street or crossing a main road.
 15. Nobody is sent over a main road and back when her own pavement would do.
-16. What a step counts can be seen on its map.
+16. What a step counts, and the marked crossing that it takes, can be seen on its map.
 
 ## Other rules
 - The sheet is 100 squares each way, with north at the top. It has no scale, so directions give no
@@ -108,6 +108,9 @@
 - On the map, an underpass is ∩, and the legend explains it whenever one is in view. It stands
   below a signal in the same square. If it's enlarged, and another stamp or a counted street
   leaves it no room, it stands to one side, with a thin line to its square.
+- A marked crossing that a step takes or counts has its stripes drawn over the route's line, as a
+  symbol, or to one side with a thin line if a signal or anything else leaves no room. They stay
+  painted on the road only on a map of up to 24 squares, on a main road with no signal.
 - On the map, a step's number stands as near to the step's end as there's room. If its whole stretch
   is taken, it stands to one side, with a thin line to the end.
 - An exit whose day route is fit for the evening gets one card, "Day and evening", and the screen

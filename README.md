@@ -159,8 +159,8 @@ These hold for every sketch. The rules that they use are in src/rules.stet and s
   signals, underpasses, shops and numbers with the sketch and the directions. On short and long
   routes they check that no symbol hides a label, or a signal or underpass on the way, that no label
   hides a crossing on the way, that no building hides a turn of the route, and that each side street
-  that's counted is in the clear. They don't check a crossing under a signal. No test uses a browser,
-  or judges what's legible in print.
+  that's counted is in the clear. Each crossing that's taken or counted has to show most of its
+  stripes, over a millimetre each way. No test uses a browser, or judges what's legible in print.
 - That the pens and stamps draw what they should. The screen, the keys, naming and undo.
 - Saving, including on a failing disk and from a second window, and which files a handout replaces.
 

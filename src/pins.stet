@@ -9,13 +9,23 @@ import ./shops { Kind }
 import ./town { Town }
 import ./trips { Trip }
 
-pub type Symbol = signal | underpass | exit | school | shop(Kind) | number(Int) | north_arrow
+// A crossing's stripes hold the way that they run.
+pub type Symbol =
+  | signal
+  | underpass
+  | stripes(Heading)
+  | exit
+  | school
+  | shop(Kind)
+  | number(Int)
+  | north_arrow
 
 // How far a symbol reaches across and down from its middle, in units, at a zoom of 1. At that zoom,
 // a street's stamp or a building fits in its own square.
 table reach(symbol: Symbol) -> (F64, F64) {
   :signal          => (8.0, 3.5)
   :underpass       => (5.6, 5.6)
+  :stripes(_)      => (5.6, 5.6)
   :exit or :school => (9.8, 9.8)
   :shop(_)         => (10.0, 10.0)
   :number(_)       => (5.6, 5.6)
@@ -105,6 +115,13 @@ fn counted_road_starts(town: Town, trip: Trip, steps: [Step]) -> List<Area> {
     .map(square => area_around(square, F64(road_width) / 2.0))
 }
 
+// Returns the squares of the marked crossings that the step counts or takes.
+fn crossings_told(town: Town, trip: Trip, step: Step) -> List<Point> {
+  leg = step.leg
+  if step.cue.feature is :crossing { return squares_with(town, trip.goal(), leg, :crossing) }
+  if leg.crossing is not :nothing and leg.marking(town) is :crossing { [leg.corner()] } else { [] }
+}
+
 pub data Arrowhead { spot: Point, heading: Heading, zoom: F64 }
 
 // Returns the arrowhead for a leg, as near to its middle as it can be without hiding what's
@@ -126,7 +143,9 @@ fn arrowhead_for(town: Town, leg: Leg, counted: [Area], zoom: F64) -> Arrowhead 
 
 pub fn arrowheads(town: Town, trip: Trip, steps: [Step], zoom: F64) -> List<Arrowhead> {
   mouths = counted_mouths(town, trip, steps, zoom)
+  crossings = steps.flat_map(step => crossings_told(town, trip, step))
   squares = counted_road_starts(town, trip, steps)
+    + crossings.map(square => area_around(square, crossing_reach))
   steps.map(step => step.leg).filter(leg => leg.length >= 3).map(leg => {
     // An arrowhead doesn't hide the street that it points along.
     own = Area { from: middle(leg.start.at), to: middle(leg.corner()), across: 0.0, down: 0.0 }
@@ -186,9 +205,9 @@ pub fn stamp_homes(town: Town, square: Point) -> (Point?, Point?) {
 
 fn Layout.keep_clear(edit self, square: Point) { @taken.push(area_around(square, crossing_reach)) }
 
-// The signals and crossings on the way are counted, so they stay where they are. Two signals that
-// are close together are enlarged only until they touch. One that's by a street that's counted
-// is enlarged only until it touches that, or fills its own square.
+// The signals on the way stay where they are, and the crossings' squares are kept clear. Two
+// signals that are close together are enlarged only until they touch. One that's by a street that's
+// counted is enlarged only until it touches that, or fills its own square.
 fn Layout.pin_street_stamps(edit self, town: Town, steps: [Step], counted: [Area]) {
   var signals = List<Point>()
   for step in steps {
@@ -212,12 +231,17 @@ fn Layout.pin_street_stamps(edit self, town: Town, steps: [Step], counted: [Area
   }
 }
 
+// Moves a stamp off the line, to the side that she doesn't turn to.
+fn Layout.pin_aside(edit self, symbol: Symbol, home: Point, leg: Leg, line: [Area]) {
+  inward = turned(leg.start.heading, if leg.turn is :right { :right } else { :left })
+  @pin(symbol, home, home.step(inward), line)
+}
+
 // An underpass on the way stands over the line. If it's enlarged so far that another stamp or a
-// counted street leaves it no room there, it moves off to the side that she doesn't turn to.
+// counted street leaves it no room there, it moves aside.
 fn Layout.pin_underpasses(edit self, town: Town, steps: [Step], line: [Area]) {
   for step in steps {
     leg = step.leg
-    inward = turned(leg.start.heading, if leg.turn is :right { :right } else { :left })
     for n in 1..=leg.length {
       square = leg.start.point(n, 0)
       home = stamp_homes(town, square).1 else continue
@@ -225,8 +249,36 @@ fn Layout.pin_underpasses(edit self, town: Town, steps: [Step], line: [Area]) {
       if @zoom == 1.0 or @has_room(:underpass, home, []) {
         @add(Pin { symbol: :underpass, home, spot: home, zoom: @zoom })
       } else {
-        @pin(:underpass, home, home.step(inward), line)
+        @pin_aside(:underpass, home, leg, line)
         @keep_clear(square)
+      }
+    }
+  }
+}
+
+// Stripes that stood on a neighbor's stamp would seem to be that square's.
+fn stamps_around(town: Town, square: Point) -> List<Area> {
+  Heading.all
+    .map(heading => square.step(heading))
+    .filter(neighbor => town.has_street_stamp(neighbor))
+    .map(neighbor => area_around(neighbor, crossing_reach))
+}
+
+// Stripes that are painted on the street show only on a small map's main road, with no signal over
+// them. Any others that she looks for stand over the line, or aside if there's no room there.
+fn Layout.pin_crossings(edit self, town: Town, trip: Trip, steps: [Step], line: [Area]) {
+  for step in steps {
+    for square in crossings_told(town, trip, step) {
+      street = town.street_at(square) else panic("a crossing is on a street")
+      if @zoom == 1.0 and street.is_main and not street.has_signal { continue }
+      (symbol, home) = (Symbol.stripes(pocket.traffic_heading(town, square)), middle(square))
+      if @pins.any(pin => pin.symbol == symbol and pin.home == home) { continue }
+
+      (kept_for_it, area) = (area_around(square, crossing_reach), area_of(symbol, home, @zoom))
+      if @taken.any(other => other != kept_for_it and other.overlaps(area)) {
+        @pin_aside(symbol, home, step.leg, stamps_around(town, square) + line)
+      } else {
+        @add(Pin { symbol, home, spot: home, zoom: @zoom })
       }
     }
   }
@@ -309,6 +361,7 @@ pub fn lay_out(town: Town, trip: Trip, steps: [Step], window: Window, zoom: F64)
     layout.pin_shop(police_box.shop.kind, police_box.at, police_box.seen_from, line)
   }
 
+  layout.pin_crossings(town, trip, steps, line)
   layout.pin_numbers(town, steps, line)
   layout.pin_north_arrow(town, window, line)
   layout.pins

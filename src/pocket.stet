@@ -1,5 +1,5 @@
 // The part of the sketch that a pocket map shows, and the line that its route takes.
-import ./geometry { Point }
+import ./geometry { Heading, Point }
 import ./legs { Leg, Stance }
 import ./maneuvers { side_to_keep }
 import ./route { Step }
@@ -76,6 +76,15 @@ pub fn middle(square: Point) -> Point { Point { x: square.x * scale, y: square.y
 // Returns the spot at its top left.
 pub fn Window.corner(self) -> Point {
   middle(@first).step(:west, scale / 2).step(:north, scale / 2)
+}
+
+// Returns a way that the traffic runs in this square.
+pub fn traffic_heading(town: Town, square: Point) -> Heading {
+  is_main = town.at(square).is_main_road()
+  Heading.all.first_where(way => {
+    next = town.at(square.step(way))
+    if is_main { next.is_main_road() } else { next is :street(_) }
+  }) else :north
 }
 
 // Returns how far to the right of the street's middle a leg is drawn.

@@ -96,14 +96,8 @@ fn station(squares: [(Point, Square)]) -> Html {
 }
 
 // A crossing's stripes run the way that the traffic does.
-fn stripes(town: Town, point: Point) -> Html {
-  is_main = town.at(point).is_main_road()
-  heading = Heading.all.first_where(way => {
-    next = town.at(point.step(way))
-    if is_main { next.is_main_road() } else { next is :street(_) }
-  }) else :north
-
-  along = Stance { at: point, heading, side: :left }
+fn stripes(square: Point, traffic: Heading, is_main: Bool) -> Html {
+  along = Stance { at: square, heading: traffic, side: :left }
   reach = if is_main { 6 } else { 2 }
 
   var strokes = ""
@@ -112,6 +106,10 @@ fn stripes(town: Town, point: Point) -> Html {
   }
 
   path(strokes, "#333", 2)
+}
+
+fn stripes_badge(traffic: Heading) -> Html {
+  "<rect x='-7' y='-7' width='14' height='14' fill='#fff'/>{stripes(Point { x: 0, y: 0 }, traffic, is_main: true)}"
 }
 
 const signal: Html = """
@@ -165,6 +163,7 @@ fn pinned_symbol(pin: Pin, exit: Exit) -> Html {
   (size, shapes): (F64, Html) = match pin.symbol {
     :signal => (1.0, signal)
     :underpass => return underpass(pin.spot, pin.zoom)
+    :stripes(traffic) => (0.8, stripes_badge(traffic))
     :exit => (1.4, exit_badge(exit))
     :school => (1.4, badge("★", route_color, 2))
     :shop(kind) => (1.0, shop(kind.icon))
@@ -204,8 +203,11 @@ pub fn draw(town: Town, trip: Trip, steps: [Step], is_evening: Bool) -> PocketMa
   squares.sort_by(((point, _)) => (point.y, point.x))
 
   var layers = [station(squares)] + streets(town, squares, is_evening)
+  pinned_stripes = Set.of(pinned.filter(pin => pin.symbol is :stripes(_)).map(pin => pin.home))
   for (point, square) in squares {
-    if square is :street(street) and street.has_crossing { layers.push(stripes(town, point)) }
+    if square is :street(street) and street.has_crossing and not pinned_stripes.has(middle(point)) {
+      layers.push(stripes(point, pocket.traffic_heading(town, point), street.is_main))
+    }
   }
 
   // A signal or an underpass that isn't on the way isn't enlarged, or it could seem to be.

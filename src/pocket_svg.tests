@@ -154,6 +154,14 @@ test "each shop that the directions name is drawn in its place, and no other is"
   }
 }
 
+// Returns the ends of each stripe, as they'd be if the symbol were back where it belongs.
+fn Card.stripes_in_place(self, shape: Shape) -> List<List<Spot>> {
+  if shape.transforms.is_empty() { return shape.lines() }
+  (place, at) = (@place_of(shape), shape.group_middle())
+  shape.lines()
+    .map(ends => ends.map(end => Spot { x: end.x + place.x - at.x, y: end.y + place.y - at.y }))
+}
+
 test "stripes are drawn at just the crossings, and lights at just the signals" (
   seed: u64,
   time: Time,
@@ -161,7 +169,7 @@ test "stripes are drawn at just the crossings, and lights at just the signals" (
   for card in cards_of(random_town(seed), time) {
     stripes = card.map.shapes
       .filter(shape => shape.tag == "path" and shape.get("stroke") == "#333")
-      .flat_map(shape => shape.lines())
+      .flat_map(shape => card.stripes_in_place(shape))
     expect Set.of(stripes.flat_map(ends => ends.map(end => end.square())))
       == card.streets_in_view(street => street.has_crossing)
     expect card.squares_of(shape => shape.tag == "circle" and shape.get("fill") == "#f55")
@@ -229,21 +237,24 @@ fn Card.place_of(self, shape: Shape) -> Spot {
   spot = shape.group_middle()
   leader = leaders.first_where(ends => ends[1] == spot) else return spot
 
-  // A symbol may have moved right onto an underpass that isn't on the way. The line is the top
-  // one's.
-  top = @map.shapes.last_where(other => other.group_middle() == spot)
-  if top?.transforms == shape.transforms { leader[0] } else { spot }
+  // A symbol may have moved right onto an underpass that isn't on the way. The line belongs to the
+  // one that's painted after the route.
+  route_index =
+    @map.shapes.find_where(other => other.tag == "polyline") else panic("it has a route")
+  if @map.shapes[route_index..].has(shape) { leader[0] } else { spot }
 }
 
-// A square has no room for a step's number if it has a stamp, an earlier number or a counted start
-// of a main road, or if the step keeps to a pavement there that's next to a building, a stamp or a
-// street that's counted.
+// A square has no room for a step's number if it has a stamp or a counted start of a main road, or
+// if the number would overlap an earlier one or a crossing's symbol. Nor has it if the step keeps
+// to a pavement there that's next to a building, a stamp or a street that's counted.
 fn Card.is_crowded(self, square: Point, step: Step, earlier: [Shape]) -> Bool {
-  if @town.has_street_stamp(square) or earlier.any(number => number.middle().square() == square) {
-    return true
-  }
+  if @town.has_street_stamp(square) or @counted_road_starts().has(square) { return true }
 
-  if @counted_road_starts().has(square) { return true }
+  at = spot(Stance { ..step.leg.start, at: square }, 0, pocket.offset(@town, step.leg))
+  stripes = @map.shapes.filter(shape => shape.get("stroke") == "#333" and shape.transforms.size > 0)
+  for other in (stripes + earlier).map(shape => shape.group_middle()) {
+    if max((other.x - F64(at.x)).abs(), (other.y - F64(at.y)).abs()) < 11.2 { return true }
+  }
 
   side = side_to_keep(@town, step.leg) else return false
   roadside = Stance { ..step.leg.start, at: square }.point(0, side.rightward)
@@ -839,4 +850,17 @@ test "so does a map of any length, for each crossing that she counts on a road o
   [card] = cards_of(town, :evening) else panic("there's one exit")
   expect card.is_home or card.crossings_told().size >= 2
   expect_nothing_hidden(card)
+}
+
+test "stripes that stand to one side keep off the underpass next door" {
+  [card] = cards_of(town_of(["  =", "  U", "1:%:S", "  U", "  ="]), :evening)
+    else panic("there's one exit")
+  expect_nothing_hidden(card)
+  for mark in card.map.shapes.filter(shape => shape.text == "∩") {
+    expect card.blots_at(mark.middle()).is_empty()
+  }
+}
+
+test "a number may have to pass over them, or over another on the next square's pavement" {
+  for card in cards_of(random_town(each(2224, 3346)), :evening) { expect_labels_in_place(card) }
 }
