@@ -68,3 +68,19 @@ for card in cards:
     names = re.findall(r"on this stretch, the (\S+) police box", card)
     assert bool(names) == ("<h2>Home by" in card) and len(names) == len(set(names))
     assert all(f"🚓 {name} police box" in card for name in names)
+
+# One main road runs right across, with a corner to count on every other square. The easiest route
+# would cross it and back, so each search has to run again.
+doors = {(1, 49): {"exit": {"number": 1, "faces": "south"}}, (97, 49): {"school": "west"}}
+squares = [{"x": x, "y": y, "holds": door} for (x, y), door in doors.items()]
+for y in range(SIZE):
+    for x in range(SIZE):
+        if x % 2 == 0 or (y % 2 == 0 and y >= 50):
+            street = {"is_main": y == 50, "is_lit": True, "has_crossing": y == 50 and x % 4 == 2}
+            squares.append({"x": x, "y": y, "holds": {"street": street}})
+Path("comb.json").write_text(json.dumps({"squares": squares}))
+terminal.run(["comb.json", "--handout", "cards.html"], "hpq")
+
+page = Path("cards.html").read_text()
+assert "Go straight to the 48th corner on your left." in page
+assert page.count("<section>") == 2 and "cross the main road" not in page.lower()
