@@ -28,7 +28,8 @@
 12. A police box that's pointed out is really there, no more than two squares from that step's
     stretch.
 13. No route changes in order to point out a police box.
-14. A child who's pointed to a police box can reach it without a dark street or crossing a main road.
+14. A child who's pointed to a police box can reach it without a dark street or crossing a main
+    road.
 15. Nobody is sent over a main road and back when her own pavement would do.
 16. What a step counts, and the marked crossing that it takes, can be seen on its map.
 
@@ -79,7 +80,8 @@
   count, the step says so before it gives the count.
 - After "As soon as you're outside", a step that counts two or more corners, signals, crossings or
   underpasses says "Don't count the corner just outside.", or the like, if there's one in that
-  square. A corner has to be on the side that's counted. This follows any sentence about a police box.
+  square. A corner has to be on the side that's counted. This follows any sentence about a police
+  box.
 - A step says "the main road" only if the walker is on no other on the way, and passes the mouth of
   none. It says "the bend" only if her main road doesn't bend first. Otherwise it names something
   else there, and is weighed as that. The last resort is "where the lane becomes a main road".
@@ -102,9 +104,10 @@
   that aren't on the way. A shop, the exit or the school that would then hide the route or another
   symbol moves out from its street, with a thin line to its own square, and the map grows to hold
   it.
-- On any map, no building, step number or enlarged underpass covers the mouth of a side street that a
-  step counts, even the one that it turns into, or a counted start of a main road. An arrowhead moves
-  along its stretch to keep off them. Where there's no room, it and a signal are enlarged less.
+- On any map, no building, step number or enlarged underpass covers the mouth of a side street that
+  a step counts, even the one that it turns into, or a counted start of a main road. An arrowhead
+  moves along its stretch to keep off them. Where there's no room, it and a signal are enlarged
+  less.
 - On the map, an underpass is ∩, and the legend explains it whenever one is in view. It stands
   below a signal in the same square. If it's enlarged, and another stamp or a counted street
   leaves it no room, it stands to one side, with a thin line to its square.

@@ -116,7 +116,8 @@ These hold for every sketch. The rules that they use are in src/rules.stet and s
 **Police boxes**
 - A police box that's pointed out is really there, with the name and on the side that the step gives.
   It's one or two squares straight to her left or right, with only lit street in between. She can
-  walk straight to it from the side that she's keeping to, without crossing a main road.
+  walk straight to it from the side that she's keeping to, or from both if she isn't given one,
+  without crossing a main road.
 - Each step of a way home points out the first such police box that no earlier step did, if there is
   one. The nearer wins a tie, and then the one on her left. No step to the school points one out.
 - Once a route is chosen, pointing out its police boxes changes nothing else about it. Which route
@@ -124,7 +125,8 @@ These hold for every sketch. The rules that they use are in src/rules.stet and s
 
 **The map and the sketch**
 - The area that's cropped for the pocket map has the whole route, every square that touches it, and
-  each police box that's pointed out. That no symbol hides a part of it is only tested.
+  each police box that's pointed out. Enlarged symbols may cover some of that. That they leave what
+  the directions name or count in view is only tested.
 - No pen but the eraser removes or renames a shop, an exit or the school, or takes away a street, a
   main road, a signal, a crossing or an underpass.
 - A stamp replaces only a block or the station, or changes a thing of its own kind. The exception is
