@@ -87,6 +87,8 @@ pub fn write(town: Town, trip: Trip, steps: [Step], language: Language) -> Direc
   for i, step in steps {
     has_extra_outside = steps.get(i - 1)?.cue.feature == :start_door
       and has_extra_at_start(town, trip.goal(), step.leg, step.cue)
+
+    // She's warned just where the rule says. Without this, the claim takes a long search.
     prove has_extra_outside == rules.could_count_from_outside(town, steps, i)
     sentence = language.sentence(trip, step, step.leg.marking(town), has_extra_outside)
     lines.push(language.with_side(sentence, sides.get(i + 1) else none))
