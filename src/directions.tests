@@ -12,7 +12,10 @@ import ./translator
 import ./ways
 
 fn lines_for(rows: [Str], time: Time = :day, language: Language = :english) -> List<Text> {
-  town = town_of(rows)
+  lines_in(town_of(rows), time, language)
+}
+
+fn lines_in(town: Town, time: Time, language: Language) -> List<Text> {
   (at, exit) = town.exits()[0]
   steps = route.find(town, time, :school, at, exit.faces) else panic("there's no way")
   directions = write(town, Trip { exit }, steps, language)
@@ -34,6 +37,15 @@ test "turning left after the bakery" {
       "Go straight to the second corner on your left, just after the bakery. Then turn left.",
       "Walk on until the school is on your left, just after the florist on your right.",
     ]
+}
+
+test "one of two bakeries is a landmark only if their names differ" {
+  (name, landmark) = each(("Aoki", ""), ("Mori", ", just after the Mori bakery"))
+  var town = town_of(["    S", " b b:", "1:::::"])
+  tools.rename(edit town, Point { x: 1, y: 1 }, "Aoki")
+  tools.rename(edit town, Point { x: 3, y: 1 }, name)
+  expect lines_in(town, :day, :english)[1]
+    == "Go straight to the next corner on your left{landmark}. Then turn left."
 }
 
 test "left and right are the walker's when she heads south" {
@@ -345,6 +357,13 @@ test "she isn't if there's none there, or if she's sent to the next" {
 test "the same goes for a signal" {
   expect lines_for(["      S", "      :", ":!::!:!::", " 1"])[2]
     == "Don't count the signal just outside. Go straight to the second signal. Then turn left."
+}
+
+test "she's told not to count a marked crossing or an underpass that's just outside" {
+  expect lines_for([" 1", "=#=#=#=", "     :", "     S"])[2]
+    == "Don't count the marked crossing just outside. Go straight to the second marked crossing. Then turn right, cross the main road there, and go straight on."
+  expect lines_for([" 1", "=U=U=U=", "     :", "     S"])[2]
+    == "Don't count the underpass just outside. Go straight to the second underpass. Then turn right, cross the main road by the underpass, and go straight on."
 }
 
 test "on the way home, that follows the police box" {

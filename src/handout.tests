@@ -610,3 +610,21 @@ test "an exit keeps its evening cards if crossing over and back is the only way 
   expect hours_and_crossings([" 1       =", "===::::::#", " S       =", "         #"])
     == [(only_by_day, 1), ("Evening", 2), ("Day and evening", 2)]
 }
+
+test "an evening card laps a block to turn round, where the daytime card just crosses" {
+  [day, evening] = cards_to_school(make(town_of([" 1   :::", "===::: :", " S   :::"]), :english))
+    else panic("there are two")
+  expect day.hours == only_by_day and evening.hours == "Evening"
+  expect day.directions.steps
+    == ["Walk on until the school is ahead of you. Cross the main road with care to reach it."]
+  expect evening.directions.steps == [
+    "As soon as you're outside, turn left. Keep to the left side of the main road.",
+    "Go straight to the end of the street. Then turn left.",
+    "Go straight to the bend. Then turn right.",
+    "Go straight to the bend. Then turn right.",
+    "Go straight to the bend. Then turn right.",
+    "Go straight to the bend. Then turn right.",
+    "Go straight to the next corner on your left. Then turn left. Keep to the left side of the main road.",
+    "Walk on until the school is on your left.",
+  ]
+}

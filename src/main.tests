@@ -4,7 +4,8 @@ import sockets { FakeSignals }
 import system { FakeDisk, FakeEnv, FakeLog, FakeStdin, FakeStdout }
 import tasks
 import unix { FakeTerminal }
-import ./pictures { town_of }
+import ./pictures { example_sketch, town_of }
+import ./printed { read_page }
 
 with Env = FakeEnv { vars: Map(), arguments: ["way.json"] },
   Fs, Disk, FileInfo, FileControl = FakeDisk.new(),
@@ -108,6 +109,16 @@ test "p writes the handout, in the language on the screen" {
   Stdin.after(2s, "q")
   expect main() == 0 and Stdout.out.contains("Wrote handout.html: 2 cards.")
   expect io.read_text("handout.html").contains("正面に教室があります")
+}
+
+test "p writes six cards for the example" {
+  run_as_written()
+  io.save("way.json", example_sketch)
+  Stdin.after(1s, "\tp")
+  Stdin.after(2s, "q")
+  expect main() == 0 and Stdout.out.contains("Wrote handout.html: 6 cards.")
+  expect read_page(io.read_text("handout.html")).map(card => card.heading)
+    == ["Exit 1", "Exit 1", "Home by Exit 1", "East Exit", "East Exit", "Home by East Exit"]
 }
 
 // Opens the sketch, types the keys and then p, and returns the page.

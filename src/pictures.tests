@@ -59,3 +59,6 @@ pub fn leg_east(length: Int, turn: Turn, crossing: Crossing = :nothing) -> Leg {
   start = Stance { at: Point { x: 0, y: 1 }, heading: :east, side: :left }
   Leg { start, length, turn, side_after: :left, crossing }
 }
+
+// The file that README.md has a newcomer open.
+pub const example_sketch: [u8] = embed "../examples/neighborhood.json"

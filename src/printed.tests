@@ -9,8 +9,10 @@ fn between(html: Str, start: Str, end: Str) -> Text {
   rest.cut_text(end).0.replace("&#39;", "'")
 }
 
-pub fn read_cards(handout: Handout) -> List<PrintedCard> {
-  handout.page.text().split_text("<section>").list()[1..].map(html => PrintedCard {
+pub fn read_cards(handout: Handout) -> List<PrintedCard> { read_page(handout.page.text()) }
+
+pub fn read_page(page: Str) -> List<PrintedCard> {
+  page.split_text("<section>").list()[1..].map(html => PrintedCard {
     heading: between(html, "<h2>", "</h2>"),
     hours: between(html, "<p class='hours'>", "</p>"),
     directions: Directions {

@@ -1,6 +1,7 @@
 // A Session runs the view with no terminal.
 import ./geometry { Point }
-import ./pictures { town_of }
+import ./pictures { example_sketch, town_of }
+import ./sketch_file
 import ./shops { Shop }
 import ./town { Refusal, Town, is_on_sheet }
 import ./ways { Problem }
@@ -22,10 +23,25 @@ fn screen_after(keys: Str) -> Text {
   press(edit app, keys)
 }
 
+// Returns the line under the panels, which has the status or a notice.
+fn status_after(keys: Str) -> Text {
+  lines = screen_after(keys).lines().map(line => copy line)
+  bottom_edge = lines.find_last_where(line => line.contains("─")) else panic("there's no panel")
+  lines[bottom_edge + 1].trim()
+}
+
 test "a pen draws until it's lifted" {
   expect screen_after("l→→").contains(" ...... ")
   expect screen_after("l→ →→m→").contains(" ....  ==== ")
   expect screen_after("l→l→→").contains(" .... ")
+}
+
+test "Esc lifts the pen" {
+  var app = App.new(Town.new())
+  _ = press(edit app, "l→\x1b")
+  screen = press(edit app, "→→")
+  expect screen.contains(" .... ") and screen.contains("Pen up | Block")
+  expect app.town.squares.size == 2
 }
 
 test "streets are lit, darkened and erased" {
@@ -111,6 +127,22 @@ test "a shop is stamped from the menu, and named" {
   expect app.town.at(app.cursor) == :shop(Shop { kind: :bakery, name: "キムラヤ" })
 }
 
+test "a shop that's stamped on another keeps its name, and undo brings the first one back" {
+  expect status_after("sb\rAoki\rse") == "Pen up | ☕ cafe Aoki"
+  expect status_after("sb\rAoki\rseu") == "Pen up | 🍞 bakery Aoki"
+}
+
+test "a shop replaces a square of the station, but the school doesn't" {
+  expect status_after("tk")
+    == "Something else is here. Erase it, or choose a square beside the street."
+  expect status_after("tk ") == "Pen up | Station"
+  expect status_after("t sb") == "Pen up | 🍞 bakery"
+}
+
+test "a street can't be named" {
+  expect status_after("l\r") == "Only a shop or an exit can be named."
+}
+
 test "a pasted name loses its tabs and control characters" {
   var app = App.new(Town.new())
   _ = press(edit app, each("e", "sb") + "\r\x1b[200~East\t\x07Exit\x1b[201~\r")
@@ -151,6 +183,14 @@ test "a door that faces no street turns to the first one that's drawn beside it"
 test "exits take the lowest number that's free, and can be named" {
   expect screen_after("t→→ e←e←e→x e").contains(" 3^2^1^ ")
   expect screen_after("e\rNorth Exit\r").contains("Exit 1 North Exit")
+}
+
+test "the tenth exit is shown as E, and an empty name leaves it just its number" {
+  ten_exits = "e" + "→e".repeat(9)
+  expect screen_after(ten_exits).contains("1^2^3^4^5^6^7^8^9^E^")
+  expect status_after(ten_exits) == "Pen up | Exit 10, facing north"
+  expect status_after(ten_exits + "\rA3\r") == "Pen up | Exit 10 A3, facing north"
+  expect status_after(ten_exits + "\rA3\r\r\x7f\x7f\r") == "Pen up | Exit 10, facing north"
 }
 
 test "stamping the school again moves it" {
@@ -215,6 +255,12 @@ test "Tab goes round the exits" {
   var app = App.new(town_of(["1:::::2", "   S"]))
   expect press(edit app, "\t").contains("From Exit 2") and app.steps()[0].leg.turn is :left
   expect press(edit app, "\t").contains("From Exit 1") and app.steps()[0].leg.turn is :right
+}
+
+test "the example opens on Exit 1, and Tab shows East Exit" {
+  var app = App.new(sketch_file.decode(example_sketch))
+  expect press(edit app, "").contains("From Exit 1, day")
+  expect press(edit app, "\t").contains("From East Exit, day")
 }
 
 // Types the keys on a screen that's too tall to scroll, and returns the directions as one line.
