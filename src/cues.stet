@@ -70,12 +70,7 @@ fn could_stop_too_soon(town: Town, leg: Leg, feature: Feature) -> Bool {
 
 // Returns the squares of the leg in which she notices the feature.
 pub fn squares_with(town: Town, goal: Goal, leg: Leg, feature: Feature) -> List<Point> {
-  var squares = List<Point>()
-  for n in 1..=leg.length {
-    if shows(town, goal, leg.start, n, feature) { squares.push(leg.start.point(n, 0)) }
-  }
-
-  squares
+  leg.squares().filter(square => shows(town, goal, Stance { ..leg.start, at: square }, 0, feature))
 }
 
 // Returns whether the square where the leg starts has one of what she's to count. "The next" is

@@ -38,6 +38,9 @@ pub data Leg {
 
 pub fn Leg.corner(self) -> Point { @start.at.step(@start.heading, @length) }
 
+// Returns the squares that she walks into, in order. The one that she starts from isn't among them.
+pub fn Leg.squares(self) -> List<Point> { List.filled_by(@length, n => @start.point(n + 1, 0)) }
+
 pub fn Leg.end(self) -> Stance {
   claim rules.leads_to(self, result)
 

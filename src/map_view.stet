@@ -107,9 +107,8 @@ pub fn describe(square: Square) -> Text {
 fn route_marks(town: Town, steps: [Step]) -> Map<Point, Text> {
   var marks = Map<Point, Text>(), numbers = Map<Point, Text>()
   for i, step in steps {
-    start = step.leg.start
-    points = List.filled_by(step.leg.length, n => start.point(n + 1, 0))
-    for point in points { marks[point] = " {arrow(start.heading)}" }
+    points = step.leg.squares()
+    for point in points { marks[point] = " {arrow(step.leg.start.heading)}" }
     if i < 99 and points.last_where(point => not town.has_street_stamp(point)) is some(point) {
       numbers[point] = "{i + 1}".pad_start(2)
     }

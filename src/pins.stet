@@ -211,8 +211,7 @@ fn Layout.keep_clear(edit self, square: Point) { @taken.push(area_around(square,
 fn Layout.pin_street_stamps(edit self, town: Town, steps: [Step], counted: [Area]) {
   var signals = List<Point>()
   for step in steps {
-    for n in 1..=step.leg.length {
-      square = step.leg.start.point(n, 0)
+    for square in step.leg.squares() {
       street = town.street_at(square) else panic("a route runs along streets")
       if stamp_homes(town, square).0 is some(at) { signals.push_unique(at) }
       if street.has_crossing { @keep_clear(square) }
@@ -242,8 +241,7 @@ fn Layout.pin_aside(edit self, symbol: Symbol, home: Point, leg: Leg, line: [Are
 fn Layout.pin_underpasses(edit self, town: Town, steps: [Step], line: [Area]) {
   for step in steps {
     leg = step.leg
-    for n in 1..=leg.length {
-      square = leg.start.point(n, 0)
+    for square in leg.squares() {
       home = stamp_homes(town, square).1 else continue
       if @pins.any(pin => pin.home == home) { continue }
       if @zoom == 1.0 or @has_room(:underpass, home, []) {
