@@ -34,6 +34,15 @@ fn is_fit_for_evening(town: Town, steps: [Step]) -> Bool {
   )
 }
 
+// Returns what's wrong with the school or either door, for the exit at `at`. It rules out a way in
+// both directions.
+fn problem_with_doors(town: Town, at: Point, faces: Heading) -> Problem? {
+  (school, school_faces) = town.school() else return :no_school
+  if not town.is_street(school.step(school_faces)) { return :school_blocked }
+  if not town.is_street(at.step(faces)) { return :exit_blocked }
+  none
+}
+
 // If `wants_detour` is false, it doesn't look for an evening route that's harder than the day's.
 pub fn routes_from(town: Town, at: Point, faces: Heading, wants_detour: Bool = true) -> Routes {
   claim match result {
@@ -51,9 +60,7 @@ pub fn routes_from(town: Town, at: Point, faces: Heading, wants_detour: Bool = t
   }
 
   proof rules.when_there_is_no_way(town, :school, at, faces)
-  (school, school_faces) = town.school() else return :missing(:no_school)
-  if not town.is_street(school.step(school_faces)) { return :missing(:school_blocked) }
-  if not town.is_street(at.step(faces)) { return :missing(:exit_blocked) }
+  if problem_with_doors(town, at, faces) is some(problem) { return :missing(problem) }
   by_day = route.find(town, :day, :school, at, faces) else return :missing(:not_connected)
   if is_fit_for_evening(town, by_day) { return :any_time(by_day) }
 
@@ -155,9 +162,7 @@ pub fn from_exit(town: Town, time: Time, at: Point, exit: Exit) -> Way {
 }
 
 fn why_no_way_home(town: Town, at: Point, exit: Exit) -> Problem {
-  (school, faces) = town.school() else return :no_school
-  if not town.is_street(school.step(faces)) { return :school_blocked }
-  if not town.is_street(at.step(exit.faces)) { return :exit_blocked }
+  if problem_with_doors(town, at, exit.faces) is some(problem) { return problem }
   if leads_home(town, :day, at, exit) { :not_safe_home } else { :not_connected_home }
 }
 
