@@ -5,9 +5,10 @@ import ./directions { Language }
 import ./english
 import ./geometry { Point }
 import ./japanese
-import ./pocket_svg { PocketMap, underpass_mark }
+import ./pocket_svg { PocketMap }
 import ./route { Step }
 import ./rules
+import ./symbols { draw_exit, school_mark, underpass_mark }
 import ./tools { tidy_name }
 import ./town { Exit, Town }
 import ./trips { Trip }
@@ -229,7 +230,7 @@ fn page_html(town: Town, cards: [Card], language: Language) -> Html {
 }
 
 fn legend(card: Card, map: PocketMap, is_evening: Bool, language: Language) -> List<Html> {
-  var entries: List<Text> = ["★ {Phrase.school.text(language)}"]
+  var entries: List<Text> = ["{school_mark} {Phrase.school.text(language)}"]
   landmarks = card.steps.filter_map(step => step.landmark?.shop)
   police_boxes = card.steps.filter_map(step => step.police_box?.shop)
   for shop in landmarks + police_boxes {
@@ -249,7 +250,7 @@ fn legend(card: Card, map: PocketMap, is_evening: Bool, language: Language) -> L
 
 fn exit_entry(exit: Exit, language: Language) -> Html {
   name = if language is :english { english.exit_name(exit) } else { japanese.exit_name(exit) }
-  "<li>{pocket_svg.draw_exit(exit)} {name}</li>\n"
+  "<li>{draw_exit(exit)} {name}</li>\n"
 }
 
 fn list_item(text: Str) -> Html { "<li>{text}</li>\n" }

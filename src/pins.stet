@@ -6,31 +6,9 @@ import ./legs { Leg, Stance }
 import ./pocket { Window, lane_width, middle, road_width, scale, spot }
 import ./route { Step }
 import ./shops { Kind }
+import ./symbols { Reach, Symbol }
 import ./town { Town }
 import ./trips { Trip }
-
-// A crossing's stripes hold the way that they run.
-pub type Symbol =
-  | signal
-  | underpass
-  | stripes(Heading)
-  | exit
-  | school
-  | shop(Kind)
-  | number(Int)
-  | north_arrow
-
-// How far a symbol reaches across and down from its middle, in units, at a zoom of 1. At that zoom,
-// a street's stamp or a building fits in its own square.
-table reach(symbol: Symbol) -> (F64, F64) {
-  :signal          => (8.0, 3.5)
-  :underpass       => (5.6, 5.6)
-  :stripes(_)      => (5.6, 5.6)
-  :exit or :school => (9.8, 9.8)
-  :shop(_)         => (10.0, 10.0)
-  :number(_)       => (5.6, 5.6)
-  :north_arrow     => (4.0, 10.0)
-}
 
 const line_reach = 1.5
 const crossing_reach = 7.0
@@ -57,8 +35,8 @@ fn gap(from: Int, to: Int, other_from: Int, other_to: Int) -> F64 {
 }
 
 fn area_of(symbol: Symbol, at: Point, zoom: F64) -> Area {
-  (across, down) = reach(symbol)
-  Area { from: at, to: at, across: across * zoom, down: down * zoom }
+  Reach { across, down } = symbol.reach().times(zoom)
+  Area { from: at, to: at, across, down }
 }
 
 fn area_around(square: Point, reach: F64) -> Area {
@@ -67,11 +45,11 @@ fn area_around(square: Point, reach: F64) -> Area {
 
 // Returns how far something with this reach can be enlarged at `at`, up to `zoom`, before it
 // overlaps one of the areas.
-fn zoom_between(areas: [Area], at: Point, reach: (F64, F64), zoom: F64) -> F64 {
+fn zoom_between(areas: [Area], at: Point, reach: Reach, zoom: F64) -> F64 {
   var most = zoom
   for area in areas {
-    across = (gap(area.from.x, area.to.x, at.x, at.x) - area.across) / reach.0
-    down = (gap(area.from.y, area.to.y, at.y, at.y) - area.down) / reach.1
+    across = (gap(area.from.x, area.to.x, at.x, at.x) - area.across) / reach.across
+    down = (gap(area.from.y, area.to.y, at.y, at.y) - area.down) / reach.down
     most = min(most, max(across, down))
   }
 
@@ -133,7 +111,7 @@ fn arrowhead_for(town: Town, leg: Leg, counted: [Area], zoom: F64) -> Arrowhead 
   halfway = spot(leg.start, (leg.length - 1) * scale / 2, offset)
   choices = List.filled_by(2 * leg.length - 3, n => {
     at = spot(leg.start, scale + n * scale / 2, offset)
-    (at, zoom_between(counted, at, (arrowhead_reach, arrowhead_reach), zoom))
+    (at, zoom_between(counted, at, Reach.all_round(arrowhead_reach), zoom))
   })
 
   (at, room) = choices.min_by(((choice, fits)) => (-fits, choice.distance(halfway)))
@@ -218,12 +196,12 @@ fn Layout.pin_street_stamps(edit self, town: Town, steps: [Step], counted: [Area
     }
   }
 
-  filling_square = min(@zoom, F64(scale) / (2.0 * reach(:signal).0))
+  filling_square = min(@zoom, F64(scale) / (2.0 * Symbol.signal.reach().across))
   for at in signals {
-    var zoom = max(zoom_between(counted, at, reach(:signal), @zoom), filling_square)
+    var zoom = max(zoom_between(counted, at, Symbol.signal.reach(), @zoom), filling_square)
     for other in signals.filter(other => other != at) {
       apart = max((other.x - at.x).abs(), (other.y - at.y).abs())
-      zoom = min(zoom, F64(apart) / (2.0 * reach(:signal).0))
+      zoom = min(zoom, F64(apart) / (2.0 * Symbol.signal.reach().across))
     }
 
     @add(Pin { symbol: :signal, home: at, spot: at, zoom })

@@ -1,6 +1,6 @@
 import ./directions
 import ./drawings { Drawing, Shape, Spot, middle_of, read_drawing }
-import ./legs { Time }
+import ./legs { Stance, Time }
 import ./maneuvers { side_to_keep }
 import ./pictures { town_of }
 import ./police_boxes
@@ -8,6 +8,7 @@ import ./random_towns { random_high_street, random_town }
 import ./route
 import ./shops { Kind }
 import ./tools
+import ./town { Exit }
 
 fn map_of(rows: [Str], time: Time = :day) -> Text {
   town = town_of(rows)
@@ -250,7 +251,7 @@ fn Card.place_of(self, shape: Shape) -> Spot {
 fn Card.is_crowded(self, square: Point, step: Step, earlier: [Shape]) -> Bool {
   if @town.has_street_stamp(square) or @counted_road_starts().has(square) { return true }
 
-  at = spot(Stance { ..step.leg.start, at: square }, 0, pocket.offset(@town, step.leg))
+  at = pocket.spot(Stance { ..step.leg.start, at: square }, 0, pocket.offset(@town, step.leg))
   stripes = @map.shapes.filter(shape => shape.get("stroke") == "#333" and shape.transforms.size > 0)
   for other in (stripes + earlier).map(shape => shape.group_middle()) {
     if max((other.x - F64(at.x)).abs(), (other.y - F64(at.y)).abs()) < 11.2 { return true }
