@@ -1,12 +1,13 @@
 // Finds a spot on the pocket map for each symbol, so that none hides another, the route or a street
 // that's counted.
+import ./areas { Area, Reach, zoom_between }
 import ./cues { squares_with }
 import ./geometry { Heading, Point, Side, turned }
 import ./legs { Leg, Stance }
 import ./pocket { Window, lane_width, middle, road_width, scale, spot }
 import ./route { Step }
 import ./shops { Kind }
-import ./symbols { Reach, Symbol }
+import ./symbols { Symbol }
 import ./town { Town }
 import ./trips { Trip }
 
@@ -22,38 +23,12 @@ pub data Pin { symbol: Symbol, home: Point, spot: Point, zoom: F64 }
 
 pub fn Pin.has_moved(self) -> Bool { @spot != @home }
 
-// All that's within so many units, across and down, of a line along the grid.
-data Area { from: Point, to: Point, across: F64, down: F64 }
-
-fn Area.overlaps(self, other: Area) -> Bool {
-  gap(@from.x, @to.x, other.from.x, other.to.x) < @across + other.across
-    and gap(@from.y, @to.y, other.from.y, other.to.y) < @down + other.down
-}
-
-fn gap(from: Int, to: Int, other_from: Int, other_to: Int) -> F64 {
-  F64(max(min(from, to) - max(other_from, other_to), min(other_from, other_to) - max(from, to)))
-}
-
 fn area_of(symbol: Symbol, at: Point, zoom: F64) -> Area {
-  Reach { across, down } = symbol.reach().times(zoom)
-  Area { from: at, to: at, across, down }
+  Area.around(at, symbol.reach().times(zoom))
 }
 
 fn area_around(square: Point, reach: F64) -> Area {
-  Area { from: middle(square), to: middle(square), across: reach, down: reach }
-}
-
-// Returns how far something with this reach can be enlarged at `at`, up to `zoom`, before it
-// overlaps one of the areas.
-fn zoom_between(areas: [Area], at: Point, reach: Reach, zoom: F64) -> F64 {
-  var most = zoom
-  for area in areas {
-    across = (gap(area.from.x, area.to.x, at.x, at.x) - area.across) / reach.across
-    down = (gap(area.from.y, area.to.y, at.y, at.y) - area.down) / reach.down
-    most = min(most, max(across, down))
-  }
-
-  most
+  Area.around(middle(square), Reach.all_round(reach))
 }
 
 fn street_width(town: Town, square: Point) -> Int {
@@ -71,8 +46,7 @@ fn mouth(town: Town, from: Stance, side: Side, zoom: F64) -> Area {
   Area {
     from: spot(from, 0, near * side.rightward),
     to: spot(from, 0, far * side.rightward),
-    across,
-    down,
+    reach: Reach { across, down },
   }
 }
 
@@ -126,7 +100,7 @@ pub fn arrowheads(town: Town, trip: Trip, steps: [Step], zoom: F64) -> List<Arro
     + crossings.map(square => area_around(square, crossing_reach))
   steps.map(step => step.leg).filter(leg => leg.length >= 3).map(leg => {
     // An arrowhead doesn't hide the street that it points along.
-    own = Area { from: middle(leg.start.at), to: middle(leg.corner()), across: 0.0, down: 0.0 }
+    own = Area { from: middle(leg.start.at), to: middle(leg.corner()), reach: Reach.all_round(0.0) }
     var counted = mouths.filter(area => not own.overlaps(Area { ..area, to: area.from }))
     counted.extend(squares)
     arrowhead_for(town, leg, counted, zoom)
@@ -309,12 +283,10 @@ pub fn lay_out(town: Town, trip: Trip, steps: [Step], window: Window, zoom: F64)
   require steps.size >= 1
 
   spots = pocket.line(town, steps)
-  width = line_reach * zoom
   line = List.filled_by(spots.size - 1, i => Area {
     from: spots[i],
     to: spots[i + 1],
-    across: width,
-    down: width,
+    reach: Reach.all_round(line_reach * zoom),
   })
 
   counted = counted_mouths(town, trip, steps, zoom) + counted_road_starts(town, trip, steps)

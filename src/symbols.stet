@@ -1,5 +1,6 @@
 // The symbols on a pocket map: how each one is drawn, and how much room it takes.
 import markup
+import ./areas { Reach }
 import ./geometry { Heading, Point }
 import ./legs { Stance }
 import ./pocket { spot }
@@ -23,15 +24,6 @@ pub const route_color = "#c62828"
 // A card's legend explains these. The second looks like the mouth of a tunnel.
 pub const school_mark = "★"
 pub const underpass_mark = "∩"
-
-// How far something reaches each way from its middle, in the map's units.
-pub data Reach { across: F64, down: F64 }
-
-pub fn Reach.all_round(units: F64) -> Reach { Reach { across: units, down: units } }
-
-pub fn Reach.times(self, zoom: F64) -> Reach {
-  Reach { across: @across * zoom, down: @down * zoom }
-}
 
 const badge_reach = Reach.all_round(7.0)
 const signal_reach = Reach { across: 8.0, down: 3.5 }
