@@ -1,22 +1,15 @@
 // Finds a spot on the pocket map for each symbol, so that none hides another, the route or a street
 // that's counted.
 import ./areas { Area, Reach, zoom_between }
-import ./cues { squares_with }
+import ./counted { Counted }
 import ./geometry { Heading, Point, Side, turned }
 import ./legs { Leg, Stance }
-import ./pocket { Window, lane_width, middle, road_width, scale, spot }
+import ./pocket { Window, line_width, middle, scale, spot }
 import ./route { Step }
 import ./shops { Kind }
-import ./symbols { Symbol }
+import ./symbols { Symbol, crossing_area }
 import ./town { Town }
 import ./trips { Trip }
-
-const line_reach = 1.5
-const crossing_reach = 7.0
-const arrowhead_reach = 5.0
-
-// This much of a side street is kept in view, at a zoom of 1.
-const mouth_length = 8.0
 
 // The symbol belongs at `home`, and is drawn at `spot`.
 pub data Pin { symbol: Symbol, home: Point, spot: Point, zoom: F64 }
@@ -25,86 +18,6 @@ pub fn Pin.has_moved(self) -> Bool { @spot != @home }
 
 fn area_of(symbol: Symbol, at: Point, zoom: F64) -> Area {
   Area.around(at, symbol.reach().times(zoom))
-}
-
-fn area_around(square: Point, reach: F64) -> Area {
-  Area.around(middle(square), Reach.all_round(reach))
-}
-
-fn street_width(town: Town, square: Point) -> Int {
-  if town.at(square).is_main_road() { road_width } else { lane_width }
-}
-
-// Returns where a side street leaves her own, from just beyond its outline.
-fn mouth(town: Town, from: Stance, side: Side, zoom: F64) -> Area {
-  near = street_width(town, from.at) / 2 + 1
-  far = lane_width / 2 + 1 + ((mouth_length * zoom).ceil().to_int() else panic("a zoom is small"))
-
-  // An enlarged badge has a white rim to leave room for.
-  reach = F64(street_width(town, from.point(0, side.rightward))) / 2.0 + (zoom - 1.0)
-  (across, down) = if from.heading is :east | :west { (reach, 0.0) } else { (0.0, reach) }
-  Area {
-    from: spot(from, 0, near * side.rightward),
-    to: spot(from, 0, far * side.rightward),
-    reach: Reach { across, down },
-  }
-}
-
-// Returns the mouth of each side street that a step counts.
-fn counted_mouths(town: Town, trip: Trip, steps: [Step], zoom: F64) -> List<Area> {
-  steps.flat_map(step => {
-    :corner(side) = step.cue.feature else return List<Area>()
-    squares_with(town, trip.goal(), step.leg, :corner(side))
-      .map(square => mouth(town, Stance { ..step.leg.start, at: square }, side, zoom))
-  })
-}
-
-// Returns each square that a step counts as a place where the lane becomes a main road.
-fn counted_road_starts(town: Town, trip: Trip, steps: [Step]) -> List<Area> {
-  steps
-    .filter(step => step.cue.feature is :road_start)
-    .flat_map(step => squares_with(town, trip.goal(), step.leg, :road_start))
-    .map(square => area_around(square, F64(road_width) / 2.0))
-}
-
-// Returns the squares of the marked crossings that the step counts or takes.
-fn crossings_told(town: Town, trip: Trip, step: Step) -> List<Point> {
-  leg = step.leg
-  if step.cue.feature is :crossing { return squares_with(town, trip.goal(), leg, :crossing) }
-  if leg.crossing is not :nothing and leg.marking(town) is :crossing { [leg.corner()] } else { [] }
-}
-
-pub data Arrowhead { spot: Point, heading: Heading, zoom: F64 }
-
-// Returns the arrowhead for a leg, as near to its middle as it can be without hiding what's
-// counted. Where that's close together, it's enlarged only as far as fits between.
-fn arrowhead_for(town: Town, leg: Leg, counted: [Area], zoom: F64) -> Arrowhead {
-  require leg.length >= 3
-
-  offset = pocket.offset(town, leg)
-  halfway = spot(leg.start, (leg.length - 1) * scale / 2, offset)
-  choices = List.filled_by(2 * leg.length - 3, n => {
-    at = spot(leg.start, scale + n * scale / 2, offset)
-    (at, zoom_between(counted, at, Reach.all_round(arrowhead_reach), zoom))
-  })
-
-  (at, room) = choices.min_by(((choice, fits)) => (-fits, choice.distance(halfway)))
-    else panic("such a leg has three spots or more")
-  Arrowhead { spot: at, heading: leg.start.heading, zoom: max(room, 1.0) }
-}
-
-pub fn arrowheads(town: Town, trip: Trip, steps: [Step], zoom: F64) -> List<Arrowhead> {
-  mouths = counted_mouths(town, trip, steps, zoom)
-  crossings = steps.flat_map(step => crossings_told(town, trip, step))
-  squares = counted_road_starts(town, trip, steps)
-    + crossings.map(square => area_around(square, crossing_reach))
-  steps.map(step => step.leg).filter(leg => leg.length >= 3).map(leg => {
-    // An arrowhead doesn't hide the street that it points along.
-    own = Area { from: middle(leg.start.at), to: middle(leg.corner()), reach: Reach.all_round(0.0) }
-    var counted = mouths.filter(area => not own.overlaps(Area { ..area, to: area.from }))
-    counted.extend(squares)
-    arrowhead_for(town, leg, counted, zoom)
-  })
 }
 
 // The pins so far, and the areas that later ones have to keep out of.
@@ -155,7 +68,7 @@ pub fn stamp_homes(town: Town, square: Point) -> (Point?, Point?) {
   }
 }
 
-fn Layout.keep_clear(edit self, square: Point) { @taken.push(area_around(square, crossing_reach)) }
+fn Layout.keep_clear(edit self, square: Point) { @taken.push(crossing_area(square)) }
 
 // The signals on the way stay where they are, and the crossings' squares are kept clear. Two
 // signals that are close together are enlarged only until they touch. One that's by a street that's
@@ -211,25 +124,23 @@ fn stamps_around(town: Town, square: Point) -> List<Area> {
   Heading.all
     .map(heading => square.step(heading))
     .filter(neighbor => town.has_street_stamp(neighbor))
-    .map(neighbor => area_around(neighbor, crossing_reach))
+    .map(neighbor => crossing_area(neighbor))
 }
 
 // Stripes that are painted on the street show only on a small map's main road, with no signal over
 // them. Any others that she looks for stand over the line, or aside if there's no room there.
-fn Layout.pin_crossings(edit self, town: Town, trip: Trip, steps: [Step], line: [Area]) {
-  for step in steps {
-    for square in crossings_told(town, trip, step) {
-      street = town.street_at(square) else panic("a crossing is on a street")
-      if @zoom == 1.0 and street.is_main and not street.has_signal { continue }
-      (symbol, home) = (Symbol.stripes(pocket.traffic_heading(town, square)), middle(square))
-      if @pins.any(pin => pin.symbol == symbol and pin.home == home) { continue }
+fn Layout.pin_crossings(edit self, town: Town, counted: Counted, line: [Area]) {
+  for (square, leg) in counted.crossings {
+    street = town.street_at(square) else panic("a crossing is on a street")
+    if @zoom == 1.0 and street.is_main and not street.has_signal { continue }
+    (symbol, home) = (Symbol.stripes(pocket.traffic_heading(town, square)), middle(square))
+    if @pins.any(pin => pin.symbol == symbol and pin.home == home) { continue }
 
-      (kept_for_it, area) = (area_around(square, crossing_reach), area_of(symbol, home, @zoom))
-      if @taken.any(other => other != kept_for_it and other.overlaps(area)) {
-        @pin_aside(symbol, home, step.leg, stamps_around(town, square) + line)
-      } else {
-        @add(Pin { symbol, home, spot: home, zoom: @zoom })
-      }
+    (kept_for_it, area) = (crossing_area(square), area_of(symbol, home, @zoom))
+    if @taken.any(other => other != kept_for_it and other.overlaps(area)) {
+      @pin_aside(symbol, home, leg, stamps_around(town, square) + line)
+    } else {
+      @add(Pin { symbol, home, spot: home, zoom: @zoom })
     }
   }
 }
@@ -279,19 +190,25 @@ fn Layout.pin_north_arrow(edit self, town: Town, window: Window, line: [Area]) {
 
 // A building moves out from the square that it's seen from, so it stays on the side that the
 // directions give. Of the shops, only those that the directions name are pinned.
-pub fn lay_out(town: Town, trip: Trip, steps: [Step], window: Window, zoom: F64) -> List<Pin> {
+pub fn lay_out(
+  town: Town,
+  trip: Trip,
+  steps: [Step],
+  counted: Counted,
+  window: Window,
+  zoom: F64,
+) -> List<Pin> {
   require steps.size >= 1
 
   spots = pocket.line(town, steps)
   line = List.filled_by(spots.size - 1, i => Area {
     from: spots[i],
     to: spots[i + 1],
-    reach: Reach.all_round(line_reach * zoom),
+    reach: Reach.all_round(line_width / 2.0 * zoom),
   })
 
-  counted = counted_mouths(town, trip, steps, zoom) + counted_road_starts(town, trip, steps)
-  var layout = Layout { zoom, taken: counted }
-  layout.pin_street_stamps(town, steps, counted)
+  var layout = Layout { zoom, taken: counted.streets() }
+  layout.pin_street_stamps(town, steps, counted.streets())
   layout.pin_underpasses(town, steps, line)
 
   // The line begins in one building and ends in the other, so each may cover its own end.
@@ -309,7 +226,7 @@ pub fn lay_out(town: Town, trip: Trip, steps: [Step], window: Window, zoom: F64)
     layout.pin_shop(police_box.shop.kind, police_box.at, police_box.seen_from, line)
   }
 
-  layout.pin_crossings(town, trip, steps, line)
+  layout.pin_crossings(town, counted, line)
   layout.pin_numbers(town, steps, line)
   layout.pin_north_arrow(town, window, line)
   layout.pins

@@ -63,6 +63,9 @@ pub const scale = 20
 pub const lane_width = 10
 pub const road_width = 20
 
+// The width of the route's line, at a zoom of 1.
+pub const line_width = 3.0
+
 // How far a main road's pavement is from its middle.
 const pavement = 8
 

@@ -1,8 +1,10 @@
 // Draws a route's pocket map as SVG, with north at the top.
 import markup
+import ./arrowheads
+import ./counted { Counted }
 import ./geometry { Heading, Point }
-import ./pins { Arrowhead, Pin }
-import ./pocket { lane_width, middle, road_width, scale }
+import ./pins { Pin }
+import ./pocket { lane_width, line_width, middle, road_width, scale }
 import ./route { Step }
 import ./svg { path, placed, stroke }
 import ./symbols { Symbol, draw_stripes, route_color }
@@ -77,20 +79,10 @@ fn station(squares: [(Point, Square)]) -> Html {
   path(strokes, "#9db8d6", scale)
 }
 
-fn arrowhead(arrow: Arrowhead) -> Html {
-  placed(
-    arrow.spot,
-    arrow.zoom,
-    "<path transform='rotate({Int(arrow.heading) * 90})' d='M0-5L4.5 4H-4.5Z' fill='{route_color}'/>",
-  )
-}
-
-fn route_marks(town: Town, trip: Trip, steps: [Step], zoom: F64) -> List<Html> {
+fn route_line(town: Town, steps: [Step], zoom: F64) -> Html {
   points = pocket.line(town, steps).map(point => "{point.x},{point.y}").join(" ")
-  marks: List<Html> = [
-    "<polyline points='{points}' fill='none' stroke='{route_color}' stroke-width='{(3.0 * zoom).to_fixed(1)}' stroke-linejoin='round'/>",
-  ]
-  marks + pins.arrowheads(town, trip, steps, zoom).map(arrow => arrowhead(arrow))
+  width = (line_width * zoom).to_fixed(1)
+  "<polyline points='{points}' fill='none' stroke='{route_color}' stroke-width='{width}' stroke-linejoin='round'/>"
 }
 
 // A symbol that has moved is tied to its own place by a thin line. The north arrow has no place.
@@ -107,7 +99,8 @@ pub data PocketMap { svg: Html, shows_underpass: Bool }
 pub fn draw(town: Town, trip: Trip, steps: [Step], is_evening: Bool) -> PocketMap {
   cropped = pocket.crop(steps)
   zoom = F64(max(max(cropped.columns(), cropped.rows()), roomy_span)) / F64(roomy_span)
-  pinned = pins.lay_out(town, trip, steps, cropped, zoom)
+  counted = Counted.new(town, trip.goal(), steps, zoom)
+  pinned = pins.lay_out(town, trip, steps, counted, cropped, zoom)
   window = cropped.with_room_for(pinned.filter(pin => pin.has_moved()).map(pin => pin.spot))
   (columns, rows) = (window.columns(), window.rows())
   span = max(columns, rows)
@@ -142,7 +135,8 @@ pub fn draw(town: Town, trip: Trip, steps: [Step], is_evening: Bool) -> PocketMa
     }
   }
 
-  layers.append(route_marks(town, trip, steps, zoom))
+  layers.push(route_line(town, steps, zoom))
+  layers.append(arrowheads.lay_out(town, steps, counted, zoom).map(arrowhead => arrowhead.draw()))
   layers.append(leaders(pinned))
   layers.append(pinned.map(pin => pin.symbol.draw(pin.spot, pin.zoom, trip.exit)))
 

@@ -1,9 +1,9 @@
 // The symbols on a pocket map: how each one is drawn, and how much room it takes.
 import markup
-import ./areas { Reach }
+import ./areas { Area, Reach }
 import ./geometry { Heading, Point }
 import ./legs { Stance }
-import ./pocket { spot }
+import ./pocket { middle, spot }
 import ./shops { Kind }
 import ./svg { path, placed, stroke }
 import ./town { Exit }
@@ -84,14 +84,22 @@ pub fn draw_exit(exit: Exit) -> Html {
   "<svg viewBox='-8 -8 16 16' width='4mm' height='4mm' text-anchor='middle'>{exit_badge(exit)}</svg>"
 }
 
+// How far a stripe that's painted on the street runs each way from the middle of its square.
+const stripe_reach = 7
+
+// Returns the room that a crossing's stripes take in this square, whichever way they run.
+pub fn crossing_area(square: Point) -> Area {
+  Area.around(middle(square), Reach.all_round(F64(stripe_reach)))
+}
+
 // A crossing's stripes run the way that the traffic does.
 pub fn draw_stripes(square: Point, traffic: Heading, is_main: Bool) -> Html {
   along = Stance { at: square, heading: traffic, side: :left }
-  reach = if is_main { 6 } else { 2 }
+  outermost = if is_main { 6 } else { 2 }
 
   var strokes = ""
-  for right in -reach..=reach by 4 {
-    strokes.add(stroke(spot(along, -7, right), spot(along, 7, right)))
+  for right in -outermost..=outermost by 4 {
+    strokes.add(stroke(spot(along, -stripe_reach, right), spot(along, stripe_reach, right)))
   }
 
   path(strokes, "#333", 2)
