@@ -29,7 +29,9 @@ pub fn lay_out(town: Town, steps: [Step], counted: Counted, zoom: F64) -> List<A
   crossings = counted.crossings.map(((square, _)) => crossing_area(square))
   steps.map(step => step.leg).filter(leg => leg.length >= shortest_leg).map(leg => {
     // An arrowhead doesn't hide the street that it points along.
-    arrowhead_for(town, leg, counted.streets_apart_from(leg) + crossings, zoom)
+    var avoiding = counted.streets_apart_from(leg)
+    avoiding.extend(crossings)
+    arrowhead_for(town, leg, avoiding, zoom)
   })
 }
 

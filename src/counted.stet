@@ -55,6 +55,7 @@ pub fn Counted.streets_apart_from(self, leg: Leg) -> List<Area> {
 // along that one merely passes it.
 fn goes_through(leg: Leg, mouth: Area) -> Bool {
   walk = Area { from: middle(leg.start.at), to: middle(leg.corner()), reach: Reach.all_round(0.0) }
+
   entrance = Area.around(mouth.from, mouth.reach)
   walk.overlaps(entrance)
 }

@@ -9,6 +9,9 @@ import ./town { Town }
 // This many squares are shown around the route, so that side streets can be seen and counted.
 const margin = 2
 
+// A small map is at most this many squares across.
+const small_span = 24
+
 // The squares from `first` to `last`, including both.
 pub data Window { first: Point, last: Point }
 
@@ -19,6 +22,15 @@ pub fn Window.has(self, point: Point) -> Bool {
 pub fn Window.columns(self) -> Int { @last.x - @first.x + 1 }
 
 pub fn Window.rows(self) -> Int { @last.y - @first.y + 1 }
+
+pub fn Window.span(self) -> Int { max(@columns(), @rows()) }
+
+pub fn Window.is_small(self) -> Bool { @span() <= small_span }
+
+// Returns how far the map's symbols are enlarged, so that they stay legible when it's printed.
+pub fn Window.zoom(self) -> F64 {
+  if @is_small() { 1.0 } else { F64(@span()) / F64(small_span) }
+}
 
 fn Window.around(point: Point) -> Window {
   Window {

@@ -3,7 +3,8 @@ import markup
 import ./arrowheads
 import ./counted { Counted }
 import ./geometry { Heading, Point }
-import ./pins { Pin }
+import ./layout { Pin }
+import ./pins
 import ./pocket { lane_width, line_width, middle, road_width, scale }
 import ./route { Step }
 import ./svg { path, placed, stroke }
@@ -16,9 +17,6 @@ const dark_color = "#8d929b"
 // A square is printed this wide, unless the map would then be larger than its card.
 const square_mm = 6
 const largest_mm = 80
-
-// In a window of more squares than this, symbols are enlarged so that they stay legible.
-const roomy_span = 24
 
 // Draws the chosen streets, from the middle of each square to where it meets another.
 fn paint(
@@ -98,12 +96,11 @@ pub data PocketMap { svg: Html, shows_underpass: Bool }
 // streets.
 pub fn draw(town: Town, trip: Trip, steps: [Step], is_evening: Bool) -> PocketMap {
   cropped = pocket.crop(steps)
-  zoom = F64(max(max(cropped.columns(), cropped.rows()), roomy_span)) / F64(roomy_span)
+  zoom = cropped.zoom()
   counted = Counted.new(town, trip.goal(), steps, zoom)
-  pinned = pins.lay_out(town, trip, steps, counted, cropped, zoom)
+  pinned = pins.lay_out(town, trip, steps, counted, cropped)
   window = cropped.with_room_for(pinned.filter(pin => pin.has_moved()).map(pin => pin.spot))
   (columns, rows) = (window.columns(), window.rows())
-  span = max(columns, rows)
   corner = window.corner()
 
   var squares = town.squares.filter_map((point, square) => if window.has(point) {
@@ -125,12 +122,12 @@ pub fn draw(town: Town, trip: Trip, steps: [Step], is_evening: Bool) -> PocketMa
   // A signal or an underpass that isn't on the way isn't enlarged, or it could seem to be.
   homes = Set.of(pinned.map(pin => pin.home))
   for (point, _) in squares {
-    (signal_home, underpass_home) = pins.stamp_homes(town, point)
-    if signal_home is some(at) and not homes.has(at) {
+    stamps = pins.stamp_homes(town, point)
+    if stamps.signal is some(at) and not homes.has(at) {
       layers.push(Symbol.signal.draw(at, 1.0, trip.exit))
     }
 
-    if underpass_home is some(at) and not homes.has(at) {
+    if stamps.underpass is some(at) and not homes.has(at) {
       layers.push(Symbol.underpass.draw(at, 1.0, trip.exit))
     }
   }
@@ -140,7 +137,7 @@ pub fn draw(town: Town, trip: Trip, steps: [Step], is_evening: Bool) -> PocketMa
   layers.append(leaders(pinned))
   layers.append(pinned.map(pin => pin.symbol.draw(pin.spot, pin.zoom, trip.exit)))
 
-  mm = min(F64(square_mm), F64(largest_mm) / F64(span))
+  mm = min(F64(square_mm), F64(largest_mm) / F64(window.span()))
   (width, height) = (columns * scale, rows * scale)
   svg: Html = """
     <svg xmlns='http://www.w3.org/2000/svg' viewBox='{corner.x} {corner.y} {width} {height}'

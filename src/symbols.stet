@@ -48,6 +48,8 @@ pub fn Symbol.reach(self) -> Reach {
   Reach { across: shapes.across * percent / 100.0, down: shapes.down * percent / 100.0 }
 }
 
+pub fn Symbol.area(self, at: Point, zoom: F64) -> Area { Area.around(at, @reach().times(zoom)) }
+
 // `exit` is the one that the map is for.
 pub fn Symbol.draw(self, at: Point, zoom: F64, exit: Exit) -> Html {
   shapes: Html = match self {
