@@ -37,7 +37,7 @@ pub fn Counted.new(town: Town, goal: Goal, steps: [Step], zoom: F64) -> Counted 
     }
 
     if leg.crossing is not :nothing and leg.marking(town) is :crossing {
-      counted.crossings.push_unique((leg.corner(), leg))
+      counted.crossings.push_unique((leg.last_square(), leg))
     }
   }
 
@@ -54,7 +54,11 @@ pub fn Counted.streets_apart_from(self, leg: Leg) -> List<Area> {
 // Only the mouth's entrance is tried. On a long map its far end may reach another street, and a leg
 // along that one merely passes it.
 fn goes_through(leg: Leg, mouth: Area) -> Bool {
-  walk = Area { from: middle(leg.start.at), to: middle(leg.corner()), reach: Reach.all_round(0.0) }
+  walk = Area {
+    from: middle(leg.start.at),
+    to: middle(leg.last_square()),
+    reach: Reach.all_round(0.0),
+  }
 
   entrance = Area.around(mouth.from, mouth.reach)
   walk.overlaps(entrance)

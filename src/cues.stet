@@ -14,8 +14,8 @@ pub type Feature =
   | bend
   | street_end
   | signal
-  | corner(Side)
-  | road_start  // Her lane becomes a main road.
+  | corner(Side)  // A street leaves hers on that side.
+  | road_start    // Her lane becomes a main road.
 
 // The leg ends where she has seen the feature this many times since it began. If the first is just
 // outside the door that she leaves by, she's already standing there, and has to be told that it

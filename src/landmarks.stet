@@ -1,4 +1,4 @@
-// Chooses a shop that tells a walker that she's at the right corner.
+// Chooses a shop that tells a walker that she's at the end of her leg.
 import ./geometry { Point, Side }
 import ./legs { Leg, is_open, look }
 import ./rules
@@ -7,10 +7,10 @@ import ./town { Town }
 
 // Where a shop stands for a walker in the last square of a leg.
 pub type Bearing =
-  | passed(Side)  // on the near corner
+  | passed(Side)  // diagonally behind her
   | beside(Side)
   | ahead
-  | beyond(Side)  // on the far corner
+  | beyond(Side)  // diagonally ahead of her
 
 pub data Landmark { shop: Shop, bearing: Bearing, at: Point }
 

@@ -36,7 +36,7 @@ pub data Leg {
   crossing: Crossing,
 }
 
-pub fn Leg.corner(self) -> Point { @start.at.step(@start.heading, @length) }
+pub fn Leg.last_square(self) -> Point { @start.at.step(@start.heading, @length) }
 
 // Returns the squares that she walks into, in order. The one that she starts from isn't among them.
 pub fn Leg.squares(self) -> List<Point> { List.filled_by(@length, n => @start.point(n + 1, 0)) }
@@ -44,7 +44,7 @@ pub fn Leg.squares(self) -> List<Point> { List.filled_by(@length, n => @start.po
 pub fn Leg.end(self) -> Stance {
   claim rules.leads_to(self, result)
 
-  Stance { at: @corner(), heading: turned(@start.heading, @turn), side: @side_after }
+  Stance { at: @last_square(), heading: turned(@start.heading, @turn), side: @side_after }
 }
 
 // Returns the point that's so many squares ahead of her, and so many to her right.
@@ -74,7 +74,7 @@ pub fn enters_goal(town: Town, goal: Goal, at: Point, heading: Heading) -> Bool 
 pub fn Leg.arrives(self, town: Town, goal: Goal) -> Bool {
   claim result == rules.ends_at_goal(town, goal, self)
 
-  enters_goal(town, goal, @corner(), turned(@start.heading, @turn))
+  enters_goal(town, goal, @last_square(), turned(@start.heading, @turn))
 }
 
 // What a square has for getting to the far side of a main road.
@@ -94,7 +94,7 @@ fn marking_of(street: Street) -> Marking {
 pub fn Leg.marking(self, town: Town) -> Marking {
   claim result == rules.marking_at_end(town, self)
 
-  marking_of(town.street_at(@corner()) else return :unmarked)
+  marking_of(town.street_at(@last_square()) else return :unmarked)
 }
 
 pub fn Leg.is_lit(self, town: Town) -> Bool {

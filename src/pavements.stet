@@ -64,7 +64,7 @@ fn Pavements.at_corner(self, leg: Leg, corner: (Int, Int)) -> Int {
     else => :left
   }
 
-  @numbers[Quarter { square: leg.corner(), heading: turned(leg.start.heading, turn) }]
+  @numbers[Quarter { square: leg.last_square(), heading: turned(leg.start.heading, turn) }]
 }
 
 // `left_behind` has the pavements that she has crossed from so far, and gains those of this leg.

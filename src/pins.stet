@@ -152,7 +152,7 @@ fn pin_exit_and_school(edit layout: Layout, trip: Trip, steps: [Step], line: [Ar
 fn pin_shops(edit layout: Layout, steps: [Step], line: [Area]) {
   for step in steps {
     landmark = step.landmark else continue
-    pin_shop(edit layout, landmark.shop.kind, landmark.at, step.leg.corner(), line)
+    pin_shop(edit layout, landmark.shop.kind, landmark.at, step.leg.last_square(), line)
   }
 
   for police_box in steps.filter_map(step => step.police_box) {
@@ -197,6 +197,6 @@ fn pin_north_arrow(edit layout: Layout, town: Town, window: Window, line: [Area]
   }
 
   inset = window.span() / 3
-  home = window.corner().step(:east, inset + 6).step(:south, inset + 8)
+  home = window.top_left().step(:east, inset + 6).step(:south, inset + 8)
   layout.pin_outward(:north_arrow, home, home.step(:east).step(:south), line)
 }

@@ -60,7 +60,7 @@ pub fn crop(steps: [Step]) -> Window {
   var window = Window.around(steps[0].leg.start.at)
   for step in steps {
     window =
-      window.joined(Window.around(step.leg.start.at)).joined(Window.around(step.leg.corner()))
+      window.joined(Window.around(step.leg.start.at)).joined(Window.around(step.leg.last_square()))
     if step.police_box is some(police_box) and police_box.is_set_back() {
       window = window.joined(Window.around(police_box.at))
     }
@@ -89,7 +89,7 @@ pub fn spot(from: Stance, ahead: Int, right: Int) -> Point {
 pub fn middle(square: Point) -> Point { Point { x: square.x * scale, y: square.y * scale } }
 
 // Returns the spot at its top left.
-pub fn Window.corner(self) -> Point {
+pub fn Window.top_left(self) -> Point {
   middle(@first).step(:west, scale / 2).step(:north, scale / 2)
 }
 
@@ -113,7 +113,7 @@ pub fn line(town: Town, steps: [Step]) -> List<Point> {
   var spots = List<Point>()
   for i, step in steps {
     leg = step.leg
-    (arriving, leaving) = (Stance { ..leg.start, at: leg.corner() }, leg.end())
+    (arriving, leaving) = (Stance { ..leg.start, at: leg.last_square() }, leg.end())
     before = offset(town, leg)
     after = steps.get(i + 1).map(next => offset(town, next.leg)) else 0
     if i == 0 { spots.push(spot(leg.start, 0, before)) }
@@ -121,7 +121,7 @@ pub fn line(town: Town, steps: [Step]) -> List<Point> {
     inside = if leg.turn is :left { -pavement } else { pavement }
     only_skirts_road = leg.turn is :left | :right
       and leg.crossing is :nothing
-      and town.at(leg.corner()).is_main_road()
+      and town.at(leg.last_square()).is_main_road()
     if before != 0 and after != 0 {
       for (ahead, right) in leg.corners_walked(town) {
         spots.push(spot(arriving, ahead * pavement, right * pavement))

@@ -101,7 +101,7 @@ pub fn draw(town: Town, trip: Trip, steps: [Step], is_evening: Bool) -> PocketMa
   pinned = pins.lay_out(town, trip, steps, counted, cropped)
   window = cropped.with_room_for(pinned.filter(pin => pin.has_moved()).map(pin => pin.spot))
   (columns, rows) = (window.columns(), window.rows())
-  corner = window.corner()
+  top_left = window.top_left()
 
   var squares = town.squares.filter_map((point, square) => if window.has(point) {
     (point, square)
@@ -140,10 +140,10 @@ pub fn draw(town: Town, trip: Trip, steps: [Step], is_evening: Bool) -> PocketMa
   mm = min(F64(square_mm), F64(largest_mm) / F64(window.span()))
   (width, height) = (columns * scale, rows * scale)
   svg: Html = """
-    <svg xmlns='http://www.w3.org/2000/svg' viewBox='{corner.x} {corner.y} {width} {height}'
+    <svg xmlns='http://www.w3.org/2000/svg' viewBox='{top_left.x} {top_left.y} {width} {height}'
       width='{(mm * F64(columns)).to_fixed(1)}mm' height='{(mm * F64(rows)).to_fixed(1)}mm'
       font-family='sans-serif' text-anchor='middle'>
-    <rect x='{corner.x}' y='{corner.y}' width='{width}' height='{height}' fill='#e3e0d8'/>{layers}</svg>
+    <rect x='{top_left.x}' y='{top_left.y}' width='{width}' height='{height}' fill='#e3e0d8'/>{layers}</svg>
     """
   shows_underpass = squares.any(((_, square)) => square is :street(street) and street.has_underpass)
   PocketMap { svg, shows_underpass }

@@ -211,7 +211,7 @@ fn expect_labels_in_place(card: Card) {
     place = card.place_of(numbers[i])
     index = squares.find(place.square()) else panic("it isn't on its leg")
     is_tied = place != numbers[i].group_middle()
-    if is_tied { expect place.square() == step.leg.corner() }
+    if is_tied { expect place.square() == step.leg.last_square() }
     passed_over = if is_tied { squares[..] } else { squares[index + 1..] }
     expect passed_over.all(square => card.is_crowded(square, step, numbers[..i]))
   }
@@ -340,7 +340,9 @@ test "the line keeps to the pavement that the directions name" (seed: u64, time:
 fn expect_line_crosses_as_told(card: Card) {
   var told = Set<Point>()
   for i, line in card.lines {
-    if line.lower_ascii().contains("cross the main road") { told.add(card.steps[i].leg.corner()) }
+    if line.lower_ascii().contains("cross the main road") {
+      told.add(card.steps[i].leg.last_square())
+    }
   }
 
   // The middle of a square is left out, since a line that only touches it hasn't crossed.
@@ -646,7 +648,7 @@ fn Card.crossings_told(self) -> List<Point> {
   var squares = List<Point>()
   for i, line in @lines {
     leg = @steps[i].leg
-    if line.contains("at the marked crossing") { squares.push(leg.corner()) }
+    if line.contains("at the marked crossing") { squares.push(leg.last_square()) }
     if line.contains("the main road there") {
       squares.append(List.filled_by(leg.length, n => leg.start.point(n + 1, 0)))
     }

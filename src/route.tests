@@ -81,7 +81,7 @@ test "there's no way without a school, or from an exit that opens onto a block" 
 // A step's effort, by the weights in NOTES.md. It calls none of the code that weighs steps.
 fn plain_effort(town: Town, step: Step) -> Int {
   var effort = step.leg.length + 2 * step.leg.crossing.roads
-  street = town.street_at(step.leg.corner()) else panic("a step ends on a street")
+  street = town.street_at(step.leg.last_square()) else panic("a step ends on a street")
   if not (street.has_crossing or street.has_underpass) { effort += 18 * step.leg.crossing.roads }
   if step.leg.turn is :back { effort += 8 + 8 }
   if step.leg.turn is :left | :right and step.cue.feature is not :goal_door {

@@ -348,8 +348,8 @@ pub proof fn uncounted_cues_are_the_first_of_their_kind(
 // no building stands between the two.
 pub spec fn is_in_sight(town: Town, leg: Leg, landmark: Landmark) -> Bool {
   (x, y) = vector(leg.start.heading)
-  (corner_x, corner_y) = (leg.start.at.x + x * leg.length, leg.start.at.y + y * leg.length)
-  (east, south) = (landmark.at.x - corner_x, landmark.at.y - corner_y)
+  (last_x, last_y) = (leg.start.at.x + x * leg.length, leg.start.at.y + y * leg.length)
+  (east, south) = (landmark.at.x - last_x, landmark.at.y - last_y)
   (forward, rightward) = (east * x + south * y, south * x - east * y)
   is_where_it_says = match landmark.bearing {
     :passed(side) => forward == -1 and is_on(side, rightward)
@@ -360,8 +360,8 @@ pub spec fn is_in_sight(town: Town, leg: Leg, landmark: Landmark) -> Bool {
 
   is_hidden = east != 0
     and south != 0
-    and square_at(town, landmark.at.x, corner_y) is not :street(_)
-    and square_at(town, corner_x, landmark.at.y) is not :street(_)
+    and square_at(town, landmark.at.x, last_y) is not :street(_)
+    and square_at(town, last_x, landmark.at.y) is not :street(_)
 
   square_at(town, landmark.at.x, landmark.at.y) == :shop(landmark.shop)
     and is_where_it_says
@@ -752,10 +752,10 @@ pub spec fn turn_as_far(actions: [Action], turn: Turn) -> Bool {
 // the school, the mouths of the side streets and any landmark that's in sight.
 pub spec fn is_on_map(window: Window, leg: Leg) -> Bool {
   (x, y) = vector(leg.start.heading)
-  (from, corner_x, corner_y) =
+  (from, last_x, last_y) =
     (leg.start.at, leg.start.at.x + x * leg.length, leg.start.at.y + y * leg.length)
-  window.first.x < min(from.x, corner_x)
-    and max(from.x, corner_x) < window.last.x
-    and window.first.y < min(from.y, corner_y)
-    and max(from.y, corner_y) < window.last.y
+  window.first.x < min(from.x, last_x)
+    and max(from.x, last_x) < window.last.x
+    and window.first.y < min(from.y, last_y)
+    and max(from.y, last_y) < window.last.y
 }
