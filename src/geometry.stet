@@ -45,3 +45,16 @@ pub table Side | rightward: Int {
   left         | -1
   right        | 1
 }
+
+// A quarter of a square, as it's seen by someone who's coming into the square. They're in clockwise
+// order, and the columns say which way each lies from the middle.
+pub table Quarter | ahead: Int | rightward: Int {
+  back_left       | -1         | -1
+  front_left      | 1          | -1
+  front_right     | 1          | 1
+  back_right      | -1         | 1
+}
+
+pub fn Quarter.clockwise(self, quarters: Int) -> Quarter {
+  Quarter.all[(Int(self) + quarters).floor_mod(4)]
+}

@@ -5,7 +5,7 @@
 // That's how a route that joins a main road from the south and leaves it to the north is known to
 // have crossed it.
 import ./footing
-import ./geometry { Heading, Point, Side, Turn, turned }
+import ./geometry { Heading, Point, Quarter, Side, Turn, turned }
 import ./rules
 import ./town { ExitNumber, Square, Street, Town }
 
@@ -129,36 +129,43 @@ pub fn has_road_toward(town: Town, at: Point, heading: Heading) -> Bool {
   roads_at(town, Stance { at, heading, side: :left }, 0).ahead
 }
 
-// Numbers the four corners of a square clockwise, from the one that's back and to the left.
-table corner_left_from(turn: Turn, side: Side) -> Int {
-  :left     | :left  => 0
-  :left     | :right => 1
-  :straight | :left  => 1
-  :straight | :right => 2
-  :right    | :left  => 2
-  :right    | :right => 3
-  :back     | :left  => 3
-  :back     | :right => 0
+table quarter_entered(side: Side) -> Quarter {
+  :left  => :back_left
+  :right => :back_right
 }
 
-// Some of a square's edges, clockwise from a corner, and the roads that a walk along them steps
+// The quarter that she leaves a square from, if she makes this turn and goes on along this side.
+table quarter_left_from(turn: Turn, side: Side) -> Quarter {
+  :left     | :left  => :back_left
+  :left     | :right => :front_left
+  :straight | :left  => :front_left
+  :straight | :right => :front_right
+  :right    | :left  => :front_right
+  :right    | :right => :back_right
+  :back     | :left  => :back_right
+  :back     | :right => :back_left
+}
+
+// Some of a square's edges, clockwise from a quarter, and the roads that a walk along them steps
 // over in each direction.
-data WayRound { from: Int, edges: Int, roads_ahead: Int, roads_sideways: Int }
+data WayRound { from: Quarter, edges: Int, roads_ahead: Int, roads_sideways: Int }
 
 fn WayRound.roads(self) -> Int { @roads_ahead + @roads_sideways }
 
-// Edge 0 is at the back, and each edge leads clockwise to the corner with the same number.
-fn takes_edge(from: Int, edges: Int, edge: Int) -> Bool { (edge - from - 1).floor_mod(4) < edges }
+// Returns whether a walk along so many edges, clockwise, takes the one that leads into `to`.
+fn takes_edge(from: Quarter, edges: Int, to: Quarter) -> Bool {
+  (Int(to) - Int(from) - 1).floor_mod(4) < edges
+}
 
-fn Roads.clockwise(self, from: Int, to: Int) -> WayRound {
-  edges = (to - from).floor_mod(4)
+fn Roads.clockwise(self, from: Quarter, to: Quarter) -> WayRound {
+  edges = (Int(to) - Int(from)).floor_mod(4)
   WayRound {
     from,
     edges,
-    roads_ahead: Int(takes_edge(from, edges, 1) and @left)
-      + Int(takes_edge(from, edges, 3) and @right),
-    roads_sideways: Int(takes_edge(from, edges, 0) and @back)
-      + Int(takes_edge(from, edges, 2) and @ahead),
+    roads_ahead: Int(takes_edge(from, edges, :front_left) and @left)
+      + Int(takes_edge(from, edges, :back_right) and @right),
+    roads_sideways: Int(takes_edge(from, edges, :back_left) and @back)
+      + Int(takes_edge(from, edges, :front_right) and @ahead),
   }
 }
 
@@ -166,10 +173,10 @@ fn Roads.clockwise(self, from: Int, to: Int) -> WayRound {
 // one that begins straight ahead.
 fn way_round(town: Town, start: Stance, length: Int, turn: Turn, side_after: Side) -> WayRound {
   roads = roads_at(town, start, length)
-  left_from = corner_left_from(turn, side_after)
+  (first, last) = (quarter_entered(start.side), quarter_left_from(turn, side_after))
   (forward, sideways) = match start.side {
-    :left => (roads.clockwise(0, left_from), roads.clockwise(left_from, 0))
-    :right => (roads.clockwise(left_from, 3), roads.clockwise(3, left_from))
+    :left => (roads.clockwise(first, last), roads.clockwise(last, first))
+    :right => (roads.clockwise(last, first), roads.clockwise(first, last))
   }
 
   if (forward.roads(), forward.edges) <= (sideways.roads(), sideways.edges) {
@@ -179,13 +186,11 @@ fn way_round(town: Town, start: Stance, length: Int, turn: Turn, side_after: Sid
   }
 }
 
-// Returns the corners of the last square that she goes through, in order. Each is 1 or -1 ahead of
-// the square's middle, and 1 or -1 to its right.
-pub fn Leg.corners_walked(self, town: Town) -> List<(Int, Int)> {
-  corners = [(-1, -1), (1, -1), (1, 1), (-1, 1)]
+// Returns the quarters of the last square that she goes through, in order.
+pub fn Leg.quarters_walked(self, town: Town) -> List<Quarter> {
   way = way_round(town, @start, @length, @turn, @side_after)
-  clockwise = List.filled_by(way.edges + 1, n => corners[(way.from + n) % 4])
-  if clockwise[0] == (-1, @start.side.rightward) { clockwise } else { clockwise.reversed() }
+  clockwise = List.filled_by(way.edges + 1, n => way.from.clockwise(n))
+  if way.from == quarter_entered(@start.side) { clockwise } else { clockwise.reversed() }
 }
 
 // Returns what she crosses if she makes this turn after `length` squares.

@@ -123,8 +123,8 @@ pub fn line(town: Town, steps: [Step]) -> List<Point> {
       and leg.crossing is :nothing
       and town.at(leg.last_square()).is_main_road()
     if before != 0 and after != 0 {
-      for (ahead, right) in leg.corners_walked(town) {
-        spots.push(spot(arriving, ahead * pavement, right * pavement))
+      for quarter in leg.quarters_walked(town) {
+        spots.push(spot(arriving, quarter.ahead * pavement, quarter.rightward * pavement))
       }
     } else if only_skirts_road and (before == -inside or after == -inside) {
       // To take the turn on its outside would lead into the middle of the road.
