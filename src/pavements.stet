@@ -42,7 +42,9 @@ fn Place.next(self, town: Town, time: Time) -> Place? {
 }
 
 // Each pavement has its own number. In the evening, a dark square cuts one in two.
-pub type Pavements { numbers: Map<Place, Int> = Map() }
+pub type Pavement = Int
+
+pub type Pavements { numbers: Map<Place, Pavement> = Map() }
 
 pub fn Pavements.new(town: Town, time: Time) -> Pavements {
   var pavements = Pavements {}
@@ -67,24 +69,31 @@ fn Pavements.number_from(edit self, town: Town, time: Time, first: Place) {
   for place in passed { @numbers[place] = number }
 }
 
-fn Pavements.at_end_of(self, leg: Leg, quarter: Quarter) -> Int {
-  @numbers[Place.at_end_of(leg, quarter)]
-}
+// Returns the pavements that she stands on as the leg crosses, each across a road from the last.
+// It's empty if the leg crosses nothing.
+fn Pavements.joined_by(self, town: Town, leg: Leg) -> List<Pavement> {
+  if leg.crossing is :nothing { return [] }
 
-// `left_behind` has the pavements that she has crossed from so far, and gains those of this leg.
-// Returns whether it takes her back to one of them.
-pub fn Pavements.crosses_back(self, town: Town, leg: Leg, edit left_behind: List<Int>) -> Bool {
-  if leg.crossing is :nothing { return false }
-
-  // To cross both roads, she goes through three quarters, and each is across a road from the last.
+  // To cross both roads, she goes through three quarters, and every one is another pavement.
   var quarters = leg.quarters_walked(town)
   if leg.crossing is not :both { quarters = [quarters[0], quarters[quarters.size - 1]] }
+  quarters.map(quarter => @numbers[Place.at_end_of(leg, quarter)])
+}
 
-  var is_back = false
-  for i in 1..quarters.size {
-    if left_behind.has(@at_end_of(leg, quarters[i])) { is_back = true }
-    left_behind.push(@at_end_of(leg, quarters[i - 1]))
+// Returns the pavements that the leg crosses from.
+pub fn Pavements.left_by(self, town: Town, leg: Leg) -> List<Pavement> {
+  var stood_on = @joined_by(town, leg)
+  _ = stood_on.pop()
+  stood_on
+}
+
+// Returns whether the leg crosses to a pavement that she has crossed from, either earlier in the
+// leg or before it. `left_behind` has those from before.
+pub fn Pavements.crosses_back(self, town: Town, leg: Leg, left_behind: [Pavement]) -> Bool {
+  stood_on = @joined_by(town, leg)
+  for i in 1..stood_on.size {
+    if left_behind.has(stood_on[i]) or stood_on[..i - 1].has(stood_on[i]) { return true }
   }
 
-  is_back
+  false
 }

@@ -1,9 +1,10 @@
 // Picks the way from one door to another that takes the least effort to follow.
+import ./aims { Aim, AnyWay, EasiestWay, NoCrossingBack }
 import ./cues { Cue, cue_for }
 import ./geometry { Heading, Point, Side }
 import ./landmarks { Landmark, landmark_for }
 import ./legs { Goal, Leg, Stance, Time, legs_from }
-import ./pavements { Pavements }
+import ./pavements { Pavement, Pavements }
 import ./police_boxes { PoliceBox }
 import ./rules
 import ./town { Town }
@@ -12,47 +13,6 @@ part route_proof
 
 // One line of the directions. A way home is given its police boxes after the search.
 pub data Step { leg: Leg, cue: Cue, landmark: Landmark?, police_box: PoliceBox? = none }
-
-// Effort is measured in squares of walking. So a route goes up to 8 squares out of its way to save
-// a turn.
-const turn_effort = 8
-const bend_effort = 2
-const marked_crossing_effort = 2
-const unmarked_crossing_effort = 20
-const bare_corner_effort = 5
-const counting_effort = 2
-
-// This is more than any route across the sheet takes, so she crosses back to a pavement that she
-// has left only if there's no other way at all.
-const crossing_back_effort = 1_000_000_000
-
-fn walking_effort(town: Town, leg: Leg) -> Int {
-  each_road = match leg.marking(town) {
-    :crossing | :underpass => marked_crossing_effort
-    :unmarked => unmarked_crossing_effort
-  }
-
-  leg.length + leg.crossing.roads * each_road
-}
-
-// The effort of making the turn, and of finding the place for it.
-fn turning_effort(step: Step) -> Int {
-  turning = match (step.cue.feature, step.leg.turn) {
-    (:goal_door, _) | (_, :straight) => 0
-    (_, :back) => 2 * turn_effort
-    (:bend, _) => bend_effort
-    else => turn_effort
-  }
-
-  if step.landmark is not none { return turning }
-
-  finding = if step.cue.feature is :corner(_) { bare_corner_effort } else { 0 }
-  turning + finding + (step.cue.count - 1) * counting_effort
-}
-
-pub fn total_effort(town: Town, steps: [Step]) -> Int {
-  steps.sum(step => walking_effort(town, step.leg) + turning_effort(step))
-}
 
 // Returns none if there's no way to say where the leg ends.
 fn describe(town: Town, goal: Goal, leg: Leg) -> Step? {
@@ -70,24 +30,19 @@ fn describe(town: Town, goal: Goal, leg: Leg) -> Step? {
   }
 }
 
-// The easiest way that's known to some stance, by its total effort and its last step. A search that
-// keeps to pavements also records those that she has crossed from.
-data Approach { effort: Int, step: Step, left_behind: List<Int> }
+// The easiest way that's known to some stance, by its total effort and its last step.
+data Approach { effort: Int, step: Step }
 
 data Waiting { effort: Int, stance: Stance }
 
 fn is_easier(first: Waiting, second: Waiting) -> Bool { first.effort < second.effort }
-
-// A search for any way at all takes a stance's effort to be its distance from `toward`. So it heads
-// that way, and never explores a stance twice.
-type Aim = easiest_way | keeping_to(Pavements) | any_way(toward: Point)
 
 // Tries each leg from `from`, and records those that are the easiest way yet to where they end.
 fn explore(
   town: Town,
   time: Time,
   goal: Goal,
-  aim: Aim,
+  edit aim: any Aim,
   from: Waiting,
   edit best: Map<Stance, Approach>,
   edit queue: Heap<Waiting>,
@@ -102,7 +57,6 @@ fn explore(
     }
   }
 
-  left_so_far = copy (best.get(from.stance)?.left_behind else [])
   legs = legs_from(town, time, goal, from.stance)
   for i, leg in legs {
     invariant are_sound(town, time, goal, best)
@@ -115,22 +69,14 @@ fn explore(
     to_beat = best.get(end)?.effort
 
     // Describing a leg is the slow part, so it's skipped if the walk alone is too much.
-    walked = match aim {
-      :easiest_way | :keeping_to(_) => from.effort + walking_effort(town, leg)
-      :any_way(toward) => end.at.distance(toward)
-    }
-
+    walked = aim.effort_after(town, from.effort, leg)
     if to_beat is some(known) and walked >= known { continue }
     step = describe(town, goal, leg) else continue
-    var effort = if aim is :any_way(_) { walked } else { walked + turning_effort(step) }
-    var left_behind = copy left_so_far
-    if aim is :keeping_to(pavements) and pavements.crosses_back(town, leg, edit left_behind) {
-      effort += crossing_back_effort
-    }
-
+    effort = walked + aim.extra_effort(town, step)
     if to_beat is some(known) and effort >= known { continue }
 
-    best[end] = Approach { effort, step, left_behind }
+    aim.note_best(town, leg)
+    best[end] = Approach { effort, step }
     queue.push(Waiting { effort, stance: end }, is_easier)
   }
 }
@@ -139,9 +85,10 @@ fn explore(
 // along it at this time.
 pub fn crosses_back(town: Town, time: Time, steps: [Step]) -> Bool {
   pavements = Pavements.new(town, time)
-  var left_behind = List<Int>()
+  var left_behind = List<Pavement>()
   for step in steps {
-    if pavements.crosses_back(town, step.leg, edit left_behind) { return true }
+    if pavements.crosses_back(town, step.leg, left_behind) { return true }
+    left_behind.append(pavements.left_by(town, step.leg))
   }
 
   false
@@ -162,14 +109,14 @@ pub fn find(
     rules.has_no_way(town, time, goal, start, faces)
   }
 
-  var best = Map<Stance, Approach>()
-  easiest = try search(town, time, goal, :easiest_way, start, faces, max_effort, edit best)
+  var best = Map<Stance, Approach>(), easiest_way = EasiestWay {}
+  easiest = try search(town, time, goal, edit easiest_way, start, faces, max_effort, edit best)
   if not crosses_back(town, time, easiest) { return easiest }
 
   // Few routes do, and it's slower to watch for it all through a search.
   best.clear()
-  aim = Aim.keeping_to(Pavements.new(town, time))
-  search(town, time, goal, aim, start, faces, max_effort, edit best)
+  var no_crossing_back = NoCrossingBack.new(town, time)
+  search(town, time, goal, edit no_crossing_back, start, faces, max_effort, edit best)
 }
 
 // The stances that earlier searches reached without getting to the goal.
@@ -192,11 +139,12 @@ pub fn has_way(
   claim dead_ends.hold_for(town, time, goal)
   claim result != rules.has_no_way(town, time, goal, start, faces)
 
+  var any_way = AnyWay { toward }
   steps = search(
     town,
     time,
     goal,
-    :any_way(toward),
+    edit any_way,
     start,
     faces,
     Int.max_value(),
@@ -213,7 +161,7 @@ fn search(
   town: Town,
   time: Time,
   goal: Goal,
-  aim: Aim,
+  edit aim: any Aim,
   start: Point,
   faces: Heading,
   max_effort: Int,
@@ -238,7 +186,7 @@ fn search(
       town,
       time,
       goal,
-      aim,
+      edit aim,
       Waiting { effort: 0, stance: Stance { at: start, heading: faces, side } },
       edit best,
       edit queue,
@@ -269,7 +217,7 @@ fn search(
     prove not rules.faces_goal(town, goal, next.stance)
     spec earlier = best
     spec earlier_queue = queue
-    explore(town, time, goal, aim, next, edit best, edit queue)
+    explore(town, time, goal, edit aim, next, edit best, edit queue)
     prove every stance, known in earlier {
       is_waiting(queue, stance, known)
         or is_explored(town, time, goal, best, stance) and not rules.faces_goal(town, goal, stance)

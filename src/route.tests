@@ -1,3 +1,4 @@
+import ./aims { total_effort }
 import ./pictures { town_of }
 import ./random_towns { random_high_street, random_town }
 
@@ -126,8 +127,8 @@ fn least_effort(
 // The easiest route is chosen unless it crosses back. What's chosen then is no harder than any
 // route that crosses nothing.
 fn expect_least_effort(town: Town, time: Time, goal: Goal, start: Point, faces: Heading) {
-  var best = Map<Stance, Approach>()
-  easiest = search(town, time, goal, :easiest_way, start, faces, Int.max_value(), edit best)
+  var best = Map<Stance, Approach>(), aim = EasiestWay {}
+  easiest = search(town, time, goal, edit aim, start, faces, Int.max_value(), edit best)
   expect easiest.map(steps => steps.sum(step => plain_effort(town, step)))
     == least_effort(town, time, goal, start, faces, may_cross: true)
 

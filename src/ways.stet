@@ -1,4 +1,5 @@
 // The way from an exit or home to it, or the reason why there's none.
+import ./aims { total_effort }
 import ./geometry { Heading, Point }
 import ./legs { Time }
 import ./police_boxes
@@ -64,15 +65,14 @@ pub fn routes_from(town: Town, at: Point, faces: Heading, wants_detour: Bool = t
   by_day = route.find(town, :day, :school, at, faces) else return :missing(:not_connected)
   if is_fit_for_evening(town, by_day) { return :any_time(by_day) }
 
-  day_effort = route.total_effort(town, by_day)
+  day_effort = total_effort(town, by_day)
   max_effort = if wants_detour { Int.max_value() } else { day_effort }
   by_night =
     route.find(town, :evening, :school, at, faces, max_effort) else return :day_alone(by_day)
 
   // An evening route that's as easy serves by day too, unless it crosses a main road and back to
   // avoid a pavement that's only dark.
-  if route.total_effort(town, by_night) <= day_effort
-      and not route.crosses_back(town, :day, by_night) {
+  if total_effort(town, by_night) <= day_effort and not route.crosses_back(town, :day, by_night) {
     :any_time(by_night)
   } else {
     :separate(by_day, by_night)
