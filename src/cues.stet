@@ -17,10 +17,15 @@ pub type Feature =
   | corner(Side)  // A street leaves hers on that side.
   | road_start    // Her lane becomes a main road.
 
-// The leg ends where she has seen the feature this many times since it began. If the first is just
-// outside the door that she leaves by, she's already standing there, and has to be told that it
-// counts.
-pub data Cue { feature: Feature, count: Int, is_first_outside: Bool = false }
+// The leg ends where she has seen the feature this many times since it began.
+pub data Cue { feature: Feature, count: Int }
+
+// She can't tell whether to count something that's just outside the door that she leaves by, so she
+// has to be told.
+pub type JustOutside =
+  | nothing
+  | counted      // She walks straight through it, and it's the first in her count.
+  | not_counted  // She has turned or crossed there, and her count begins after it.
 
 // Returns whether she notices the feature in the square that's `n` ahead.
 fn shows(town: Town, goal: Goal, from: Stance, n: Int, feature: Feature) -> Bool {
@@ -73,12 +78,21 @@ pub fn squares_with(town: Town, goal: Goal, leg: Leg, feature: Feature) -> List<
   leg.squares().filter(square => shows(town, goal, Stance { ..leg.start, at: square }, 0, feature))
 }
 
-// Returns whether the square where the leg starts has one of what she's to count. "The next" is
-// plain enough even so.
-pub fn has_extra_at_start(town: Town, goal: Goal, leg: Leg, cue: Cue) -> Bool {
-  cue.count >= 2
+// `previous` is what ended the step before this one, if there is one.
+pub fn just_outside(town: Town, goal: Goal, leg: Leg, cue: Cue, previous: Feature?) -> JustOutside {
+  claim result == rules.what_is_outside(town, goal, leg, cue, previous)
+
+  leaves_door = look(town, leg.start, 0, 0) is :exit(_) | :school(_)
+  if leaves_door and leg.length > 1 and shows(town, goal, leg.start, 1, cue.feature) {
+    return :counted
+  }
+
+  // "The next" is plain enough, even if there's one where she stands.
+  could_miscount = previous == :start_door
+    and cue.count >= 2
     and cue.feature is :corner(_) | :signal | :crossing | :underpass
     and shows(town, goal, leg.start, 0, cue.feature)
+  if could_miscount { :not_counted } else { :nothing }
 }
 
 // The features that could mark the end of this leg, the plainest first.
@@ -116,8 +130,5 @@ pub fn cue_for(town: Town, goal: Goal, leg: Leg) -> Cue? {
     if shows(town, goal, leg.start, n, feature) { count += 1 }
   }
 
-  is_first_outside = leg.length > 1
-    and look(town, leg.start, 0, 0) is :exit(_) | :school(_)
-    and shows(town, goal, leg.start, 1, feature)
-  Cue { feature, count, is_first_outside }
+  Cue { feature, count }
 }

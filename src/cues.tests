@@ -43,3 +43,11 @@ test "they are on the way home too, and no other exit is counted" {
   expect cue_for(town, :exit(1), leg_east(1, :left)) == Cue { feature: :start_door, count: 1 }
   expect cue_for(town, :exit(1), leg_east(3, :left)) == Cue { feature: :goal_door, count: 1 }
 }
+
+test "a leg that ends at either door has nothing just outside to tell of" {
+  (rows, goal): (List<Str>, Goal) =
+    each(([" : S", "1::::"], :school), ([" :21", "S::::"], :exit(1)))
+  (length, feature) = each((1, Feature.start_door), (3, Feature.goal_door))
+  cue = Cue { feature, count: 1 }
+  expect just_outside(town_of(rows), goal, leg_east(length, :left), cue, none) == :nothing
+}

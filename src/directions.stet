@@ -1,11 +1,10 @@
 // Writes a route out, to be read over the phone or printed.
-import ./cues { Feature, has_extra_at_start }
+import ./cues { JustOutside, just_outside }
 import ./english
 import ./geometry { Side }
 import ./japanese
 import ./legs { Goal, Marking }
 import ./maneuvers { side_to_keep }
-import ./police_boxes { PoliceBox }
 import ./route { Step }
 import ./rules
 import ./town { Town }
@@ -23,32 +22,10 @@ fn Language.opening(self, trip: Trip) -> Text {
   }
 }
 
-fn Language.where_to_get_help(self, police_box: PoliceBox) -> Text {
+fn Language.sentence(self, trip: Trip, step: Step, marking: Marking, outside: JustOutside) -> Text {
   match self {
-    :english => english.where_to_get_help(police_box)
-    :japanese => japanese.where_to_get_help(police_box)
-  }
-}
-
-fn Language.what_not_to_count(self, feature: Feature) -> Text {
-  match self {
-    :english => english.what_not_to_count(feature)
-    :japanese => japanese.what_not_to_count(feature)
-  }
-}
-
-fn Language.sentence(
-  self,
-  trip: Trip,
-  step: Step,
-  marking: Marking,
-  has_extra_outside: Bool = false,
-) -> Text {
-  help = step.police_box.map(police_box => @where_to_get_help(police_box)) else ""
-  warning: Text = if has_extra_outside { @what_not_to_count(step.cue.feature) } else { "" }
-  match self {
-    :english => help + warning + english.sentence(trip, step, marking)
-    :japanese => help + warning + japanese.sentence(trip, step, marking)
+    :english => english.sentence(trip, step, marking, outside)
+    :japanese => japanese.sentence(trip, step, marking, outside)
   }
 }
 
@@ -76,7 +53,7 @@ pub fn write(town: Town, trip: Trip, steps: [Step], language: Language) -> Direc
         trip,
         step,
         rules.marking_at_end(town, step.leg),
-        rules.could_count_from_outside(town, steps, i),
+        rules.what_is_outside(town, trip.goal(), step.leg, step.cue, steps.get(i - 1)?.cue.feature),
       ),
       side_for(town, steps, i + 1),
     )
@@ -85,12 +62,9 @@ pub fn write(town: Town, trip: Trip, steps: [Step], language: Language) -> Direc
   sides = steps.map(step => side_to_keep(town, step.leg))
   var lines = List<Text>()
   for i, step in steps {
-    has_extra_outside = steps.get(i - 1)?.cue.feature == :start_door
-      and has_extra_at_start(town, trip.goal(), step.leg, step.cue)
-
-    // She's warned just where the rule says. Without this, the claim takes a long search.
-    prove has_extra_outside == rules.could_count_from_outside(town, steps, i)
-    sentence = language.sentence(trip, step, step.leg.marking(town), has_extra_outside)
+    previous = steps.get(i - 1)?.cue.feature
+    outside = just_outside(town, trip.goal(), step.leg, step.cue, previous)
+    sentence = language.sentence(trip, step, step.leg.marking(town), outside)
     lines.push(language.with_side(sentence, sides.get(i + 1) else none))
   }
 

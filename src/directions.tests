@@ -3,6 +3,7 @@ import ./geometry { Point, Turn }
 import ./landmarks { Bearing, Landmark }
 import ./legs { Crossing, Leg, Stance, Time }
 import ./pictures { town_of }
+import ./police_boxes { PoliceBox }
 import ./random_towns { random_town }
 import ./route
 import ./shops { Kind, Shop }
@@ -253,10 +254,10 @@ fn step_at(feature: Feature, count: Int = 1, side: Side = :left, turn: Turn = :l
 
 const to_school = Trip { exit: Exit { number: 1, faces: :north } }
 
-fn expect_same_sentence(step: Step, marking: Marking = :crossing) {
+fn expect_same_sentence(step: Step, marking: Marking = :crossing, outside: JustOutside = :nothing) {
   for trip in [to_school, Trip { ..to_school, is_home: true }] {
-    expect translator.line(Language.japanese.sentence(trip, step, marking))
-      == Language.english.sentence(trip, step, marking)
+    expect translator.line(Language.japanese.sentence(trip, step, marking, outside))
+      == Language.english.sentence(trip, step, marking, outside)
   }
 }
 
@@ -272,10 +273,7 @@ const counted: List<Feature> = [
 test "so does every count that fits on the sheet" {
   for feature in counted {
     for count in 1..=100 { expect_same_sentence(step_at(feature, count)) }
-
-    var from_exit = step_at(feature, 2)
-    from_exit.cue.is_first_outside = true
-    expect_same_sentence(from_exit)
+    expect_same_sentence(step_at(feature, 2), outside: :counted)
   }
 }
 
@@ -319,8 +317,8 @@ test "so does every kind of shop, wherever it stands, and an exit's name" {
   ] {
     for trip in [Trip { exit }, Trip { exit, is_home: true }] {
       expect translator.line(Language.japanese.opening(trip)) == Language.english.opening(trip)
-      expect translator.line(Language.japanese.sentence(trip, step, :crossing))
-        == Language.english.sentence(trip, step, :crossing)
+      expect translator.line(Language.japanese.sentence(trip, step, :crossing, :nothing))
+        == Language.english.sentence(trip, step, :crossing, :nothing)
     }
   }
 }
@@ -335,7 +333,7 @@ test "so does a police box on either side, at every kind of place" {
 test "the last step says how many main roads to cross" {
   var step = step_at(:goal_door, turn: :right)
   step.leg.crossing = :both
-  expect Language.english.sentence(to_school, step, :crossing)
+  expect Language.english.sentence(to_school, step, :crossing, :nothing)
     == "Walk on until the school is on your right. Cross both main roads at the marked crossing to reach it."
 }
 
@@ -373,6 +371,5 @@ test "on the way home, that follows the police box" {
 
 test "the Japanese warning translates to the English one, whatever she's not to count" {
   step = step_at(each(Feature.corner(:left), :corner(:right), :signal, :crossing, :underpass), 2)
-  expect translator.line(Language.japanese.sentence(to_school, step, :crossing, true))
-    == Language.english.sentence(to_school, step, :crossing, true)
+  expect_same_sentence(step, outside: :not_counted)
 }

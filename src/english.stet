@@ -1,5 +1,5 @@
 // Words the directions in English.
-import ./cues { Feature }
+import ./cues { Feature, JustOutside }
 import ./geometry { Side }
 import ./landmarks { Landmark }
 import ./legs { Leg, Marking }
@@ -32,21 +32,9 @@ pub fn opening(trip: Trip) -> Text {
 
 pub fn keep_to(side: Side) -> Text { " Keep to the {side.name} side of the main road." }
 
-pub fn where_to_get_help(police_box: PoliceBox) -> Text {
+fn where_to_get_help(police_box: PoliceBox) -> Text {
   name = shop_name(police_box.shop)
   "If you need help on this stretch, the {name} is on your {police_box.side.name}. "
-}
-
-pub fn what_not_to_count(feature: Feature) -> Text {
-  thing = match feature {
-    :corner(_) => "corner"
-    :signal => "signal"
-    :crossing => "marked crossing"
-    :underpass => "underpass"
-    else => panic("she's warned of nothing else")
-  }
-
-  "Don't count the {thing} just outside. "
 }
 
 const small_ordinals: [Str; 9] = [
@@ -141,8 +129,27 @@ fn place(feature: Feature, nth: Str) -> Text {
   }
 }
 
-// `marking` is that of the square where the step ends.
-pub fn sentence(trip: Trip, step: Step, marking: Marking) -> Text {
+fn what_not_to_count(feature: Feature) -> Text {
+  thing = match feature {
+    :corner(_) => "corner"
+    :signal => "signal"
+    :crossing => "marked crossing"
+    :underpass => "underpass"
+    else => panic("she's warned of nothing else")
+  }
+
+  "Don't count the {thing} just outside. "
+}
+
+fn what_is_outside(feature: Feature, outside: JustOutside) -> Text {
+  match outside {
+    :nothing => ""
+    :counted => "The {place(feature, "first")} is just outside. "
+    :not_counted => what_not_to_count(feature)
+  }
+}
+
+fn instruction(trip: Trip, step: Step, marking: Marking) -> Text {
   landmark: Text = if step.landmark is some(shop) { landmark_phrase(step.leg, shop) } else { "" }
   manner = crossing_manner(step, marking)
   cue = step.cue
@@ -150,7 +157,11 @@ pub fn sentence(trip: Trip, step: Step, marking: Marking) -> Text {
   then = action_phrase(actions(step.leg), manner)
   if cue.feature is :start_door { return "As soon as you're outside, {then}." }
 
-  line = "Go straight to the {place(cue.feature, ordinal(cue.count))}{landmark}. Then {then}."
-  if not cue.is_first_outside { return line }
-  "The {place(cue.feature, "first")} is just outside. {line}"
+  "Go straight to the {place(cue.feature, ordinal(cue.count))}{landmark}. Then {then}."
+}
+
+// `marking` is that of the square where the step ends.
+pub fn sentence(trip: Trip, step: Step, marking: Marking, outside: JustOutside) -> Text {
+  help = step.police_box.map(police_box => where_to_get_help(police_box)) else ""
+  help + what_is_outside(step.cue.feature, outside) + instruction(trip, step, marking)
 }

@@ -1,5 +1,5 @@
 // Words the directions in Japanese, sentence for sentence with the English.
-import ./cues { Feature }
+import ./cues { Feature, JustOutside }
 import ./geometry { Side }
 import ./landmarks { Landmark }
 import ./legs { Leg, Marking }
@@ -34,21 +34,9 @@ pub fn opening(trip: Trip) -> Text {
 
 pub fn keep_to(side: Side) -> Text { "大通りの{word_for(side)}側を歩きます。" }
 
-pub fn where_to_get_help(police_box: PoliceBox) -> Text {
+fn where_to_get_help(police_box: PoliceBox) -> Text {
   name = shop_name(police_box.shop)
   "困ったときは、この区間の{word_for(police_box.side)}手に{name}があります。"
-}
-
-pub fn what_not_to_count(feature: Feature) -> Text {
-  thing = match feature {
-    :corner(_) => "角"
-    :signal => "信号"
-    :crossing => "横断歩道"
-    :underpass => "地下道"
-    else => panic("she's warned of nothing else")
-  }
-
-  "出てすぐの{thing}は数えません。"
 }
 
 // Only the counts up to nine take つ.
@@ -124,8 +112,27 @@ fn place(feature: Feature, nth: Str) -> Text {
   }
 }
 
-// `marking` is that of the square where the step ends.
-pub fn sentence(trip: Trip, step: Step, marking: Marking) -> Text {
+fn what_not_to_count(feature: Feature) -> Text {
+  thing = match feature {
+    :corner(_) => "角"
+    :signal => "信号"
+    :crossing => "横断歩道"
+    :underpass => "地下道"
+    else => panic("she's warned of nothing else")
+  }
+
+  "出てすぐの{thing}は数えません。"
+}
+
+fn what_is_outside(feature: Feature, outside: JustOutside) -> Text {
+  match outside {
+    :nothing => ""
+    :counted => "出てすぐの所が、{place(feature, "1つ目の")}です。"
+    :not_counted => what_not_to_count(feature)
+  }
+}
+
+fn instruction(trip: Trip, step: Step, marking: Marking) -> Text {
   landmark: Text = if step.landmark is some(shop) { landmark_sentence(step.leg, shop) } else { "" }
   manner = crossing_manner(marking)
   cue = step.cue
@@ -133,7 +140,11 @@ pub fn sentence(trip: Trip, step: Step, marking: Marking) -> Text {
   then = action_phrase(actions(step.leg), manner)
   if cue.feature is :start_door { return "出てすぐ、{then}" }
 
-  line = "{place(cue.feature, ordinal(cue.count))}までまっすぐ進みます。{landmark}そこで、{then}"
-  if not cue.is_first_outside { return line }
-  "出てすぐの所が、{place(cue.feature, "1つ目の")}です。{line}"
+  "{place(cue.feature, ordinal(cue.count))}までまっすぐ進みます。{landmark}そこで、{then}"
+}
+
+// `marking` is that of the square where the step ends.
+pub fn sentence(trip: Trip, step: Step, marking: Marking, outside: JustOutside) -> Text {
+  help = step.police_box.map(police_box => where_to_get_help(police_box)) else ""
+  help + what_is_outside(step.cue.feature, outside) + instruction(trip, step, marking)
 }

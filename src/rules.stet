@@ -1,6 +1,6 @@
 // The rules that every route keeps, for claims. They're written apart from the code, and work out
 // left, right and distances from the map's x and y for themselves.
-import ./cues { Cue, Feature }
+import ./cues { Cue, Feature, JustOutside }
 import ./footing { Roads }
 import ./geometry { Heading, Point, Side, Turn }
 import ./landmarks { Landmark }
@@ -281,31 +281,54 @@ pub spec fn sightings(town: Town, goal: Goal, from: Stance, n: Int, feature: Fea
 }
 
 // A walker who counts the cue's feature reaches its count in the leg's last square, and no sooner.
-// She begins outside an exit or the school, and counts what's there only if she's told to.
 pub spec fn ends_at_cue(town: Town, goal: Goal, leg: Leg, cue: Cue) -> Bool {
-  passes_one_outside = shows(town, goal, leg.start, 1, :start_door)
-    and shows(town, goal, leg.start, 1, cue.feature)
-    and leg.length > 1
-
   shows(town, goal, leg.start, leg.length, cue.feature)
     and sightings(town, goal, leg.start, leg.length - 1, cue.feature) == cue.count - 1
-    and cue.is_first_outside == passes_one_outside
 }
 
-// Step `i` follows "As soon as you're outside", and counts two or more of something that's also in
+// The leg begins at an exit or the school, and its count takes in one that's just outside.
+spec fn passes_one_outside(town: Town, goal: Goal, leg: Leg, cue: Cue) -> Bool {
+  shows(town, goal, leg.start, 1, :start_door)
+    and shows(town, goal, leg.start, 1, cue.feature)
+    and leg.length > 1
+}
+
+// The leg follows "As soon as you're outside", and counts two or more of something that's also in
 // the square where she stands.
-pub spec fn could_count_from_outside(town: Town, steps: [Step], i: Int) -> Bool {
-  before = steps.get(i - 1) else return false
-  step = steps.get(i) else return false
-  here = seen(town, step.leg.start, 0, 0)
-  before.cue.feature is :start_door and step.cue.count >= 2 and match step.cue.feature {
-    :corner(:left) => seen(town, step.leg.start, 0, -1) is :street(_)
-    :corner(:right) => seen(town, step.leg.start, 0, 1) is :street(_)
+spec fn could_count_from_outside(town: Town, leg: Leg, cue: Cue, previous: Feature?) -> Bool {
+  here = seen(town, leg.start, 0, 0)
+  previous == :start_door and cue.count >= 2 and match cue.feature {
+    :corner(:left) => seen(town, leg.start, 0, -1) is :street(_)
+    :corner(:right) => seen(town, leg.start, 0, 1) is :street(_)
     :signal => here is :street(street) and street.has_signal
     :crossing => here is :street(street) and street.has_crossing
     :underpass => here is :street(street) and street.has_underpass
     else => false
   }
+}
+
+// What she has to be told about the square just outside the door.
+pub spec fn what_is_outside(
+  town: Town,
+  goal: Goal,
+  leg: Leg,
+  cue: Cue,
+  previous: Feature?,
+) -> JustOutside {
+  if passes_one_outside(town, goal, leg, cue) { return :counted }
+  if could_count_from_outside(town, leg, cue, previous) { :not_counted } else { :nothing }
+}
+
+// Only a route's first step passes one outside, so no step needs both of those sentences.
+pub proof fn later_steps_pass_nothing_outside(
+  town: Town,
+  goal: Goal,
+  before: Leg,
+  leg: Leg,
+  cue: Cue,
+) {
+  require is_safe(town, :day, before), leads_to(before, leg.start)
+  claim not passes_one_outside(town, goal, leg, cue)
 }
 
 // Whether she could take the square `n` ahead for "the main road" or "the bend". She notices a main
