@@ -1,6 +1,5 @@
 // The state of the interface, and what the receptionist can do to it. It knows nothing about the
 // screen or about files.
-import ./directions { Language }
 import ./geometry { Heading, Point }
 import ./legs { Time }
 import ./route { Step }
@@ -8,6 +7,7 @@ import ./rules
 import ./tools { Pen, Stamp }
 import ./town { Refusal, Square, Town, is_on_sheet, sheet_size }
 import ./ways { Way }
+import ./wording { Language }
 
 // The sheet scrolls when the cursor comes this close to the edge of the screen.
 const scroll_margin = 3

@@ -9,34 +9,10 @@ import ./route { Step }
 import ./rules
 import ./town { Town }
 import ./trips { Trip }
-
-pub type Language = english | japanese
+import ./wording { Language }
 
 // There's one line in `steps` for each step of the route.
 pub data Directions { opening: Text, steps: List<Text> }
-
-fn Language.opening(self, trip: Trip) -> Text {
-  match self {
-    :english => english.opening(trip)
-    :japanese => japanese.opening(trip)
-  }
-}
-
-fn Language.sentence(self, trip: Trip, step: Step, marking: Marking, outside: JustOutside) -> Text {
-  match self {
-    :english => english.sentence(trip, step, marking, outside)
-    :japanese => japanese.sentence(trip, step, marking, outside)
-  }
-}
-
-// Ends a line with the side of the main road to keep to next, if there is one.
-fn Language.with_side(self, line: Str, side: Side?) -> Text {
-  known = side else return line
-  match self {
-    :english => line + english.keep_to(known)
-    :japanese => line + japanese.keep_to(known)
-  }
-}
 
 spec fn side_for(town: Town, steps: [Step], i: Int) -> Side? {
   rules.side_to_tell(town, (try steps.get(i)).leg)

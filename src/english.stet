@@ -1,6 +1,7 @@
 // Words the directions in English.
 import ./cues { Feature, JustOutside }
 import ./geometry { Side }
+import ./handout { Hours }
 import ./landmarks { Landmark }
 import ./legs { Leg, Marking }
 import ./maneuvers { Action, actions, side_to_mention }
@@ -9,17 +10,38 @@ import ./route { Step }
 import ./shops { Shop }
 import ./town { Exit }
 import ./trips { Trip }
+import ./wording { Caption }
 
 pub fn exit_name(exit: Exit) -> Text {
   if exit.name.is_empty() { "Exit {exit.number}" } else { exit.name }
 }
 
-pub fn home_heading(exit: Exit) -> Text { "Home by {exit_name(exit)}" }
+pub fn shop_name(shop: Shop) -> Text {
+  if shop.name.is_empty() { shop.kind.english } else { "{shop.name} {shop.kind.english}" }
+}
+
+pub fn heading(trip: Trip) -> Text {
+  if trip.is_home { "Home by {exit_name(trip.exit)}" } else { exit_name(trip.exit) }
+}
+
+table when_to_use(hours: Hours) -> Str {
+  :any_time  => "Day and evening"
+  :day       => "Daytime only. In the evening, use the evening card."
+  :day_alone => "Daytime only. Please don't use this exit in the evening."
+  :evening   => "Evening"
+}
 
 pub fn use_instead(exit: Exit) -> Text { " Use {exit_name(exit)} instead." }
 
-pub fn shop_name(shop: Shop) -> Text {
-  if shop.name.is_empty() { shop.kind.english } else { "{shop.name} {shop.kind.english}" }
+pub fn hours_line(hours: Hours, substitute: Exit?) -> Text {
+  when_to_use(hours) + (substitute.map(exit => use_instead(exit)) else "")
+}
+
+pub table caption(which: Caption) -> Str {
+  :title        => "The way from the station"
+  :school       => "School"
+  :underpass    => "underpass"
+  :dark_streets => "Gray streets are dark at night"
 }
 
 pub fn opening(trip: Trip) -> Text {

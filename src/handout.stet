@@ -1,10 +1,9 @@
 // The page to print. It has cards to cut out, each with a pocket map and its directions.
 import markup
 import unicode
-import ./directions { Language }
+import ./directions
 import ./english
 import ./geometry { Point }
-import ./japanese
 import ./pocket_svg { PocketMap }
 import ./route { Step }
 import ./rules
@@ -13,28 +12,16 @@ import ./tools { tidy_name }
 import ./town { Exit, Town }
 import ./trips { Trip }
 import ./ways
+import ./wording { Language }
 
 const style: Html = embed "handout.html"
 
-table Phrase    | english: Str                     | japanese: Str {
-  language_code | "en"                             | "ja"
-  title         | "The way from the station"       | "駅からの道順"
-  school        | "School"                         | "教室"
-  underpass     | "underpass"                      | "地下道"
-  dark_streets  | "Gray streets are dark at night" | "灰色の道は夜間暗い道です"
-  any_time      | "Day and evening"                | "昼・夜共通"
-  day           | "Daytime only. In the evening, use the evening card." | "昼間専用（夜は夜用の地図をご覧ください）"
-  day_alone     | "Daytime only. Please don't use this exit in the evening." | "昼間専用（夜はこの出口を使わないでください）"
-  evening       | "Evening"                        | "夜用"
-}
+// When a card may be used. One that's for the `day` has another for the evening, and one that's for
+// the `day_alone` has none.
+pub type Hours = any_time | day | day_alone | evening
 
-fn Phrase.text(self, language: Language) -> Str {
-  if language is :english { @english } else { @japanese }
-}
-
-// `hours` says when the card may be used, and `substitute` which exit to use in the evening if its
-// own isn't safe then.
-data Card { trip: Trip, hours: Phrase, steps: List<Step>, substitute: Exit? = none }
+// `substitute` is the exit to use in the evening, if its own isn't safe then.
+data Card { trip: Trip, hours: Hours, steps: List<Step>, substitute: Exit? = none }
 
 // A home card leads from the school's door in at the very exit that it names.
 spec fn leads_where_it_says(town: Town, card: Card) -> Bool {
@@ -113,28 +100,12 @@ spec fn is_safe_exit(town: Town, exit: Exit) -> Bool {
   }
 }
 
-fn hours_line(card: Card, language: Language) -> Text {
-  hours = card.hours.text(language)
-  other = card.substitute else return hours
-  hours
-    + if language is :english { english.use_instead(other) } else { japanese.use_instead(other) }
-}
-
-fn heading(trip: Trip, language: Language) -> Text {
-  match (language, trip.is_home) {
-    (:english, false) => english.exit_name(trip.exit)
-    (:english, true) => english.home_heading(trip.exit)
-    (:japanese, false) => japanese.exit_name(trip.exit)
-    (:japanese, true) => japanese.home_heading(trip.exit)
-  }
-}
-
 // Cards from different exits never share a heading.
 spec fn have_own_headings(cards: [Card], language: Language) -> Bool {
   every card in cards {
     every other in cards {
       card.trip.exit == other.trip.exit
-        or heading(card.trip, language) != heading(other.trip, language)
+        or language.heading(card.trip) != language.heading(other.trip)
     }
   }
 }
@@ -154,10 +125,10 @@ fn refuse_shared_heading(cards: [Card], language: Language) {
   var owners = Map<Text, Exit>()
   for i, card in cards {
     invariant every earlier in cards[..i] {
-      owners.get(as_read(heading(earlier.trip, language))) == earlier.trip.exit
+      owners.get(as_read(language.heading(earlier.trip))) == earlier.trip.exit
     }
 
-    text = heading(card.trip, language)
+    text = language.heading(card.trip)
     if owners.get_or_insert(as_read(text), card.trip.exit) != card.trip.exit {
       fail SharedHeading { heading: tidy_name(text) }
     }
@@ -219,9 +190,9 @@ fn page_html(town: Town, cards: [Card], language: Language) -> Html {
   sections = cards.map(card => card_html(town, card, language))
   """
     <!doctype html>
-    <html lang='{Phrase.language_code.text(language)}'>
+    <html lang='{language.code}'>
     <meta charset='utf-8'>
-    <title>{Phrase.title.text(language)}</title>
+    <title>{language.caption(:title)}</title>
     {style}
     {sections}
     </html>
@@ -230,27 +201,25 @@ fn page_html(town: Town, cards: [Card], language: Language) -> Html {
 }
 
 fn legend(card: Card, map: PocketMap, is_evening: Bool, language: Language) -> List<Html> {
-  var entries: List<Text> = ["{school_mark} {Phrase.school.text(language)}"]
+  var entries: List<Text> = ["{school_mark} {language.caption(:school)}"]
   landmarks = card.steps.filter_map(step => step.landmark?.shop)
   police_boxes = card.steps.filter_map(step => step.police_box?.shop)
   for shop in landmarks + police_boxes {
-    name = if language is :english { english.shop_name(shop) } else { japanese.shop_name(shop) }
-    entries.push_unique("{shop.kind.icon} {name}")
+    entries.push_unique("{shop.kind.icon} {language.shop_name(shop)}")
   }
 
   if map.shows_underpass {
-    entries.push("{underpass_mark} {Phrase.underpass.text(language)}")
+    entries.push("{underpass_mark} {language.caption(:underpass)}")
   }
 
-  if is_evening { entries.push(Phrase.dark_streets.text(language)) }
+  if is_evening { entries.push(language.caption(:dark_streets)) }
   var items = entries.map(entry => list_item(entry))
   if card.trip.is_home { items.insert(1, exit_entry(card.trip.exit, language)) }
   items
 }
 
 fn exit_entry(exit: Exit, language: Language) -> Html {
-  name = if language is :english { english.exit_name(exit) } else { japanese.exit_name(exit) }
-  "<li>{draw_exit(exit)} {name}</li>\n"
+  "<li>{draw_exit(exit)} {language.exit_name(exit)}</li>\n"
 }
 
 fn list_item(text: Str) -> Html { "<li>{text}</li>\n" }
@@ -263,8 +232,8 @@ fn card_html(town: Town, card: Card, language: Language) -> Html {
   written = directions.write(town, card.trip, card.steps, language)
   """
     <section>
-    <h2>{heading(card.trip, language)}</h2>
-    <p class='hours'>{hours_line(card, language)}</p>
+    <h2>{language.heading(card.trip)}</h2>
+    <p class='hours'>{language.hours_line(card.hours, card.substitute)}</p>
     {map.svg}
     <ul>{legend(card, map, is_evening, language)}</ul>
     <p>{written.opening}</p>

@@ -307,23 +307,24 @@ fn expect_screen_matches_cards(town: Town, time: Time, language: Language) {
   var app = App.new(town)
   if time is :evening { app.switch_time() }
   cards = read_cards(make(app.town, language))
-  hours: List<Phrase> = if time is :day {
+  hours: List<Hours> = if time is :day {
     [:any_time, :day, :day_alone]
   } else {
     [:any_time, :evening]
   }
 
   for (_, exit) in app.town.exits() {
-    name = if language is :english { english.exit_name(exit) } else { japanese.exit_name(exit) }
+    name = language.exit_name(exit)
     usable = cards.filter(card => {
       (own_hours, _) = card.hours.cut_text(if language is :english { " Use " } else { "代わりに" })
-      card.heading == name and hours.any(phrase => own_hours == phrase.text(language))
+      card.heading == name
+        and hours.any(usable_at => own_hours == language.hours_line(usable_at, none))
     })
 
     expect usable.size == Int(not app.steps().is_empty())
     if usable is [card] {
       expect card.directions == directions.write(app.walked, Trip { exit }, app.steps(), language)
-      is_gray = card.html.contains(Phrase.dark_streets.text(language))
+      is_gray = card.html.contains(language.caption(:dark_streets))
       expect card.html.contains(
         pocket_svg.draw(app.walked, Trip { exit }, app.steps(), is_gray).svg.text()
       )
@@ -440,7 +441,7 @@ test "the screen shows the map and directions of each home card" (seed: u64, lan
   cards = read_cards(make(app.town, language))
   for (_, exit) in app.town.exits() {
     trip = Trip { exit, is_home: true }
-    own = cards.filter(card => card.heading == heading(trip, language))
+    own = cards.filter(card => card.heading == language.heading(trip))
     expect own.size == Int(not app.steps().is_empty())
     if own is [card] {
       expect card.directions == directions.write(app.walked, trip, app.steps(), language)

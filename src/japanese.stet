@@ -1,6 +1,7 @@
 // Words the directions in Japanese, sentence for sentence with the English.
 import ./cues { Feature, JustOutside }
 import ./geometry { Side }
+import ./handout { Hours }
 import ./landmarks { Landmark }
 import ./legs { Leg, Marking }
 import ./maneuvers { Action, actions, side_to_mention }
@@ -9,6 +10,7 @@ import ./route { Step }
 import ./shops { Shop }
 import ./town { Exit }
 import ./trips { Trip }
+import ./wording { Caption }
 
 table word_for(side: Side) -> Str {
   :left  => "左"
@@ -19,12 +21,32 @@ pub fn exit_name(exit: Exit) -> Text {
   if exit.name.is_empty() { "{exit.number}番出口" } else { exit.name }
 }
 
-pub fn home_heading(exit: Exit) -> Text { "帰り道（{exit_name(exit)}へ）" }
-
-pub fn use_instead(exit: Exit) -> Text { "代わりに{exit_name(exit)}をご利用ください。" }
-
 pub fn shop_name(shop: Shop) -> Text {
   if shop.name.is_empty() { shop.kind.japanese } else { "{shop.kind.japanese}「{shop.name}」" }
+}
+
+pub fn heading(trip: Trip) -> Text {
+  if trip.is_home { "帰り道（{exit_name(trip.exit)}へ）" } else { exit_name(trip.exit) }
+}
+
+table when_to_use(hours: Hours) -> Str {
+  :any_time  => "昼・夜共通"
+  :day       => "昼間専用（夜は夜用の地図をご覧ください）"
+  :day_alone => "昼間専用（夜はこの出口を使わないでください）"
+  :evening   => "夜用"
+}
+
+fn use_instead(exit: Exit) -> Text { "代わりに{exit_name(exit)}をご利用ください。" }
+
+pub fn hours_line(hours: Hours, substitute: Exit?) -> Text {
+  when_to_use(hours) + (substitute.map(exit => use_instead(exit)) else "")
+}
+
+pub table caption(which: Caption) -> Str {
+  :title        => "駅からの道順"
+  :school       => "教室"
+  :underpass    => "地下道"
+  :dark_streets => "灰色の道は夜間暗い道です"
 }
 
 pub fn opening(trip: Trip) -> Text {

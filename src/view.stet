@@ -72,7 +72,7 @@ fn sketch_panel(edit app: App) {
 fn directions_panel(app: App) {
   title: Text = if app.way is some(way) {
     if way.trip.is_home {
-      english.home_heading(way.trip.exit)
+      english.heading(way.trip)
     } else {
       "From {english.exit_name(way.trip.exit)}, {app.time.name}"
     }
