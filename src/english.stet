@@ -1,7 +1,7 @@
 // Words the directions in English.
+import ./cards { Hours }
 import ./cues { Feature, JustOutside }
 import ./geometry { Side }
-import ./handout { Hours }
 import ./landmarks { Landmark }
 import ./legs { Leg, Marking }
 import ./maneuvers { Action, actions, side_to_mention }

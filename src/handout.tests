@@ -1,11 +1,15 @@
 import ./app { App }
+import ./cards { Hours, SharedHeading }
+import ./directions
 import ./geometry { Point }
 import ./legs { Time }
 import ./pictures { town_of }
+import ./pocket_svg
 import ./printed { PrintedCard, cards_to_school, read_cards }
 import ./random_towns { random_town }
 import ./tools
 import ./translator
+import ./trips { Trip }
 
 // Returns the text of each card to the school.
 fn cards_of(handout: Handout) -> List<Text> { cards_to_school(handout).map(card => card.html) }

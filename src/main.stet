@@ -10,6 +10,7 @@ import terminal
 import extra/term_ui as ui
 import ./app { App }
 import ./handout
+import ./handout_page { begins_like_handout }
 import ./sketch_file { SketchFile }
 import ./view
 
@@ -44,7 +45,7 @@ data NotAHandout {}
 // It takes turns with the saves of any other window, so a sketch can't arrive after the check.
 fn save_handout(path: Path, page: Html) {
   io.update(path, wait: 2s, contents => {
-    if contents is some(held) and not held.is_empty() and not held.starts_with("<!doctype html>") {
+    if contents is some(held) and not held.is_empty() and not begins_like_handout(held) {
       fail NotAHandout {}
     }
 

@@ -1,8 +1,8 @@
 // The one place that chooses between English and Japanese. The words are in each language's module.
+import ./cards { Hours }
 import ./cues { JustOutside }
 import ./english
 import ./geometry { Side }
-import ./handout { Hours }
 import ./japanese
 import ./legs { Marking }
 import ./route { Step }
