@@ -1,4 +1,5 @@
 import ./cues { Cue, Feature }
+import ./first_exit
 import ./geometry { Point, Turn }
 import ./landmarks { Bearing, Landmark }
 import ./legs { Crossing, Leg, Stance, Time }
@@ -12,15 +13,28 @@ import ./town { Exit }
 import ./translator
 import ./ways
 
+// Returns the opening, and then each step.
+fn lines_of(town: Town, trip: Trip, steps: [Step], language: Language) -> List<Text> {
+  directions = write(town, trip, steps, language)
+  [directions.opening] + directions.steps
+}
+
+fn lines_in(town: Town, time: Time, language: Language) -> List<Text> {
+  trip = Trip { exit: first_exit.of(town) }
+  lines_of(town, trip, first_exit.route_to_school(town, time), language)
+}
+
+fn lines_home_in(town: Town, language: Language) -> List<Text> {
+  trip = Trip { exit: first_exit.of(town), is_home: true }
+  lines_of(town, trip, first_exit.route_home(town), language)
+}
+
 fn lines_for(rows: [Str], time: Time = :day, language: Language = :english) -> List<Text> {
   lines_in(town_of(rows), time, language)
 }
 
-fn lines_in(town: Town, time: Time, language: Language) -> List<Text> {
-  (at, exit) = town.exits()[0]
-  steps = route.find(town, time, :school, at, exit.faces) else panic("there's no way")
-  directions = write(town, Trip { exit }, steps, language)
-  [directions.opening] + directions.steps
+fn lines_home(rows: [Str], language: Language = :english) -> List<Text> {
+  lines_home_in(town_of(rows), language)
 }
 
 test "turning left after the bakery" {
@@ -126,17 +140,6 @@ test "the same directions in Japanese" {
   ]
   expect lines_for([" S    ", " :    ", "=====%", " :    ", " 1    "], :evening, :japanese)[2]
     == "次の横断歩道までまっすぐ進みます。そこで、左に曲がり、横断歩道で大通りを渡り、左に曲がります。大通りの右側を歩きます。"
-}
-
-fn lines_home(rows: [Str], language: Language = :english) -> List<Text> {
-  lines_home_in(town_of(rows), language)
-}
-
-fn lines_home_in(town: Town, language: Language) -> List<Text> {
-  (_, exit) = town.exits()[0]
-  steps = ways.route_home(town, exit) else panic("there's no way home")
-  directions = write(town, Trip { exit, is_home: true }, steps, language)
-  [directions.opening] + directions.steps
 }
 
 test "the way home has its own turns, counts and landmarks" {

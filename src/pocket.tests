@@ -1,22 +1,18 @@
+import ./first_exit
 import ./legs { Time }
 import ./pictures { town_of }
 import ./random_towns { random_town }
 import ./route
 
-fn steps_in(town: Town, time: Time) -> List<Step> {
-  (at, exit) = town.exits()[0]
-  route.find(town, time, :school, at, exit.faces) else panic("there's no way")
-}
-
 test "the crop leaves out the streets that are far from the route" {
   town = town_of(["", "", "", ":::::::::::::::::", "     1   S"])
-  expect crop(steps_in(town, :day))
+  expect crop(first_exit.route_to_school(town, :day))
     == Window { first: Point { x: 3, y: 1 }, last: Point { x: 11, y: 6 } }
 }
 
 test "the line goes out along one pavement and back along the other" {
   town = town_of([" S", " :", "====#=", " :", " 1"])
-  expect line(town, steps_in(town, :evening)).map(point => (point.x, point.y))
+  expect line(town, first_exit.route_to_school(town, :evening)).map(point => (point.x, point.y))
     == [(20, 80), (20, 48), (72, 48), (72, 32), (20, 32), (20, 20), (20, 0)]
 }
 

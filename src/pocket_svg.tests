@@ -1,5 +1,6 @@
 import ./directions
 import ./drawings { Drawing, Shape, Spot, middle_of, read_drawing }
+import ./first_exit
 import ./legs { Stance, Time }
 import ./maneuvers { side_to_keep }
 import ./pictures { town_of }
@@ -12,9 +13,8 @@ import ./town { Exit }
 
 fn map_of(rows: [Str], time: Time = :day) -> Text {
   town = town_of(rows)
-  (at, exit) = town.exits()[0]
-  steps = route.find(town, time, :school, at, exit.faces) else panic("there's no way")
-  draw(town, Trip { exit }, steps, time is :evening).svg.text()
+  steps = first_exit.route_to_school(town, time)
+  draw(town, Trip { exit: first_exit.of(town) }, steps, time is :evening).svg.text()
 }
 
 test "the map is cropped, and has the route's line and a number for each step" {

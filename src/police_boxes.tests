@@ -1,10 +1,10 @@
+import ./first_exit
 import ./pictures { town_of }
-import ./ways
 
 // Returns the x, the y and the side of the police box that each step of the way home points out.
 fn pointed_out_in(rows: [Str]) -> List<(Int, Int, Side)?> {
   town = town_of(rows)
-  steps = ways.route_home(town, town.exits()[0].1) else panic("there's no way home")
+  steps = first_exit.route_home(town)
   steps.map(step => step.police_box.map(found => (found.at.x, found.at.y, found.side)))
 }
 
@@ -48,7 +48,7 @@ test "a step passes over only those that an earlier step pointed out" {
 
 test "one that's over the road is passed over even where she crosses, but may be the landmark" {
   town = town_of([" S", "====#===", "    k 1"])
-  steps = ways.route_home(town, town.exits()[0].1) else panic("there's no way home")
+  steps = first_exit.route_home(town)
   expect steps.map(step => step.police_box) == [none, none, none]
   expect steps[1].landmark?.shop.kind == :police_box
 }

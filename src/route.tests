@@ -1,13 +1,12 @@
 import ./aims { total_effort }
+import ./first_exit
 import ./pictures { town_of }
 import ./random_towns { random_high_street, random_town }
 
 // Returns the route from the first exit as its legs' lengths and turns, with an x for each main
 // road that's crossed.
 fn outline(rows: [Str], time: Time = :day) -> Text {
-  town = town_of(rows)
-  (at, exit) = town.exits()[0]
-  steps = find(town, time, :school, at, exit.faces) else return "no way"
+  steps = first_exit.find_route_to_school(town_of(rows), time) else return "no way"
   steps
     .map(step => "{step.leg.length}{"x".repeat(step.leg.crossing.roads)} {step.leg.turn.name}")
     .join(", ")
