@@ -346,9 +346,8 @@ test "the screen shows the map and directions of the one card that's for its tim
   expect_screen_matches_cards(random_town(seed), time, language)
 }
 
-test "it does where a card names a substitute" {
-  town = random_town(5150983676152914685, has_police_boxes: false)
-  expect_screen_matches_cards(town, :day, each(Language.all))
+test "the screen matches a daytime card that names a substitute" {
+  expect_screen_matches_cards(town_of(third_is_nearer), :day, each(Language.all))
 }
 
 test "an exit's home card follows its other cards, and is for day and evening" {

@@ -4,6 +4,7 @@
 //   .  a dark lane    -  a dark main road    *  a main road's signal       S  the school
 //   !  a lit lane's signal                   %  both                       a to z  a shop, by its key
 //   +  a lit lane's crossing                 U  a main road's underpass    V  the same, with a signal
+//   ~  a lit lane's underpass
 //
 // A door opens onto the first street that's beside it, clockwise from north.
 //
@@ -19,6 +20,7 @@ table street_for(symbol: Char) -> Street? {
   ':'  => Street { is_lit: true }
   '!'  => Street { is_lit: true, has_signal: true }
   '+'  => Street { is_lit: true, has_crossing: true }
+  '~'  => Street { is_lit: true, has_underpass: true }
   '-'  => Street { is_main: true }
   '='  => Street { is_main: true, is_lit: true }
   '#'  => Street { is_main: true, is_lit: true, has_crossing: true }

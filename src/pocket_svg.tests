@@ -225,9 +225,19 @@ test "the exit, the school and each step's number are drawn in their places" (
 }
 
 test "a number that's crowded off its leg doesn't take the next one's place" {
-  for card in cards_of(random_town(11528, has_underpasses: false, has_police_boxes: false), :day) {
-    expect_labels_in_place(card)
-  }
+  town = town_of([
+    "  S:",
+    " :::",
+    "::",
+    "*",
+    "1",
+  ])
+  [card] = cards_of(town, :day) else panic("there's one exit")
+  expect_labels_in_place(card)
+
+  // The signal leaves no room on the first leg to the school, and the second is one square long.
+  [second] = card.map.shapes.filter(shape => shape.text == "2") else panic("there's one")
+  expect card.place_of(second) == second.group_middle()
 }
 
 // Returns where a symbol belongs. That's the far end of its thin line, if it has one.
@@ -373,12 +383,17 @@ test "the line goes over a main road just where the directions say to cross" (
 }
 
 test "the line keeps out of a main road whose end she only turns off at" {
-  for card in cards_of(
-    random_town(4294901767, has_underpasses: false, has_police_boxes: false),
-    :evening,
-  ) {
-    expect_line_crosses_as_told(card)
-  }
+  // She turns at the top of the western road, toward the far pavement of the eastern one.
+  town = town_of([
+    ":::",
+    ": ::",
+    ":: =:==",
+    " 1 =  :",
+    "      :S",
+    "      ::",
+  ])
+  [card] = cards_of(town, :evening) else panic("there's one exit")
+  expect_line_crosses_as_told(card)
 }
 
 test "it does at every kind of corner, to or from either pavement of a main road" {
@@ -393,12 +408,15 @@ test "it does at every kind of corner, to or from either pavement of a main road
 }
 
 test "the line may cross a main road's last square on the half where the road ends" {
-  for card in cards_of(
-    random_town(11436054156618231360, has_underpasses: false, has_police_boxes: false),
-    :day,
-  ) {
-    expect_line_crosses_as_told(card)
-  }
+  town = town_of([
+    ":::",
+    "1 :",
+    "  =   S",
+    " :#:==:",
+  ])
+  [card] = cards_of(town, :day) else panic("there's one exit")
+  expect not card.is_home or card.lines[1].contains("cross the main road there")
+  expect_line_crosses_as_told(card)
 }
 
 // An underpass that isn't on the way is only scenery, as such a signal is.
@@ -462,13 +480,8 @@ test "on a long route, the enlarged symbols don't hide a shop, a corner or the s
 }
 
 // A crowded town, with one more exit at the end of a long lane.
-fn town_with_far_exit(
-  seed: u64,
-  distance: Int,
-  has_underpasses: Bool = true,
-  has_police_boxes: Bool = true,
-) -> Town {
-  var town = random_town(seed, has_underpasses: has_underpasses, has_police_boxes: has_police_boxes)
+fn town_with_far_exit(seed: u64, distance: Int) -> Town {
+  var town = random_town(seed)
   y = town.squares.keys().first_where(point => point.x == 13 and town.is_street(point))?.y
     else return town
   far = Point { x: 99 - distance % 85, y }
@@ -725,18 +738,17 @@ test "nothing that a parent looks for is hidden" (seed: u64, distance: u8, time:
 }
 
 test "the north arrow keeps off a signal that isn't on the way" {
-  for card in cards_of(
-    town_with_far_exit(27, 24, has_underpasses: false, has_police_boxes: false),
-    :day,
-  ) {
-    expect_nothing_hidden(card)
-  }
+  town = town_of(["!" + ":".repeat(57) + "1", " S"])
+  [card] = cards_of(town, :day) else panic("there's one exit")
+  expect_nothing_hidden(card)
 }
 
 test "a shop may move onto an underpass that isn't on the way" {
-  for card in cards_of(town_with_far_exit(8, 119, has_police_boxes: false), :evening) {
-    expect_nothing_hidden(card)
-  }
+  // The bank is enlarged too far to stay inside the bend.
+  town = town_of([" :::~" + ":".repeat(52) + "1", " :a", " : ~", "S:"])
+  [card] = cards_of(town, :evening) else panic("there's one exit")
+  expect card.squares_of(shape => shape.text == "🏦") == Set.of([Point { x: 3, y: 2 }])
+  expect_nothing_hidden(card)
 }
 
 test "nothing is hidden with signals and turns at both ends of a route of any length" {
@@ -864,6 +876,28 @@ test "stripes that stand to one side keep off the underpass next door" {
   }
 }
 
-test "a number may have to pass over them, or over another on the next square's pavement" {
-  for card in cards_of(random_town(each(2224, 3346)), :evening) { expect_labels_in_place(card) }
+test "a number passes over a square where a crossing's stripes stand to one side" {
+  town = town_of([
+    "   :::",
+    "  :: :",
+    "  :  =",
+    " S:  ==",
+    "     :",
+    "    b%",
+    "1:::::",
+  ])
+  [card] = cards_of(town, :evening) else panic("there's one exit")
+  expect_labels_in_place(card)
+}
+
+test "a number passes over a square if an earlier one is on the next square's pavement" {
+  town = town_of([
+    "  :#",
+    "  =",
+    "#===:",
+    "   =S",
+    "  1=",
+  ])
+  [card] = cards_of(town, :evening) else panic("there's one exit")
+  expect_labels_in_place(card)
 }

@@ -25,12 +25,7 @@ fn scatter(edit town: Town, edit rng: random.Rng, stamp: Stamp, tries: Int) {
 
 // A small, crowded town. If `has_road_ends` is false, each main road runs from one edge of the town
 // to the other.
-pub fn random_town(
-  seed: u64,
-  has_road_ends: Bool = true,
-  has_underpasses: Bool = true,
-  has_police_boxes: Bool = true,
-) -> Town {
+pub fn random_town(seed: u64, has_road_ends: Bool = true) -> Town {
   var rng = random.new(seed), town = Town.new()
   if not has_road_ends {
     stroke(edit town, Point { x: 0, y: 2 + rng.below(10) }, :east, size, :main_road)
@@ -55,8 +50,8 @@ pub fn random_town(
   scatter(edit town, edit rng, :crossing, 50)
   scatter(edit town, edit rng, :signal, 25)
   for kind in [Kind.bakery, Kind.bank, Kind.cafe] { scatter(edit town, edit rng, :shop(kind), 10) }
-  if has_underpasses { scatter(edit town, edit rng, :underpass, 25) }
-  if has_police_boxes { scatter(edit town, edit rng, :shop(:police_box), 20) }
+  scatter(edit town, edit rng, :underpass, 25)
+  scatter(edit town, edit rng, :shop(:police_box), 20)
   town
 }
 

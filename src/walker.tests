@@ -531,11 +531,10 @@ test "whoever follows the way home gets safely to the very exit that it names" (
 }
 
 test "the random towns call for every kind of direction" {
-  // This is the first town whose way home counts something that's just outside the school.
-  var lines_home = walk_home_to_each_exit(random_town(756, has_police_boxes: false))
+  // A way home seldom counts something that's just outside the school, or says not to.
+  var lines_home = walk_home_to_each_exit(town_of([" :  :1", " :  :", "S::::::"]))
+  lines_home.append(walk_home_to_each_exit(town_of(["     1", " : : :", ":::::::", " S"])))
 
-  // And this is the first whose way home says not to count something there.
-  lines_home.append(walk_home_to_each_exit(random_town(488)))
   var lines = List<Text>()
   for seed in 0..300 {
     lines_home.append(walk_home_to_each_exit(random_town(u64(seed))))
@@ -615,7 +614,7 @@ test "or if she turns there first, and then counts" {
     " {start}",
   ]
   if each(false, true) { rows.reverse() }
-  follow_each_card(town_of(rows.map(row => row[..])))
+  _ = follow_each_card(town_of(rows.map(row => row[..])))
 }
 
 test "she's pointed to just the police boxes that she can run to, at every kind of junction" {
@@ -658,37 +657,60 @@ test "so is a way home" (seed: u64) {
   }
 }
 
-fn follow_each_card(sketch: Town) {
+// Returns the walker of each printed card, as she arrives.
+fn follow_each_card(sketch: Town) -> List<Walker> {
   town = on_the_ground(sketch)
   cards = read_cards(handout.make(sketch, :english))
+  var walkers = List<Walker>()
   for (point, exit) in town.exits() {
     for card in cards.filter(card => card.heading == english.exit_name(exit)) {
       time: Time = if card.hours == "Evening" { :evening } else { :day }
       walker = walk(town, time, point, school_in(town), card.directions)
       expect card.hours.starts_with("Daytime only") == walker.has_met_hazard
+      walkers.push(walker)
     }
 
     for card in cards.filter(card => card.heading == "Home by Exit {exit.number}") {
-      _ = walk(town, :evening, school_in(town), point, card.directions)
+      walkers.push(walk(town, :evening, school_in(town), point, card.directions))
       expect card.hours == "Day and evening"
     }
   }
+
+  walkers
 }
 
 test "a card says Daytime only just when whoever follows it meets a hazard" (seed: u64) {
-  follow_each_card(random_town(seed))
+  _ = follow_each_card(random_town(seed))
 }
 
 test "so does one for any short gap in a main road, or for its end" {
   gap = each(":", ".", "+", "!") + each("", ":", "+")
   (beyond, exit) = (each("", "=", "===", "=#="), each(" 1  :", "    :1"))
-  follow_each_card(town_of([exit, "===={gap}{beyond}", "    :", "    :S"]))
+  _ = follow_each_card(town_of([exit, "===={gap}{beyond}", "    :", "    :S"]))
 }
 
 test "along a high street, no card takes her over a main road and back" (seed: u64) {
-  follow_each_card(random_high_street(seed))
+  _ = follow_each_card(random_high_street(seed))
 }
 
-test "one may, if that's how she turns round to get to the far side of another" {
-  follow_each_card(random_town(each(3544, 7949)))
+test "a card may cross a main road and back, if that's how she turns round" {
+  town = town_of(
+    each(
+      [
+        " 1       =",
+        "===::::::#",
+        " S       =",
+        "         #",
+      ],
+      [
+        " #",
+        ":#",
+        ":    ::",
+        ":    :S",
+        "=1= ::",
+        ":==::",
+      ],
+    )
+  )
+  expect follow_each_card(town).any(walker => walker.has_crossed_back)
 }
