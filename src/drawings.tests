@@ -1,6 +1,7 @@
 // Reads a pocket map's SVG back into shapes, each where a browser would put it. It knows only as
 // much of SVG as the maps use, and panics at the rest.
 import ./geometry { Point }
+import ./roles { Role, role_of }
 
 pub data Spot { x: F64, y: F64 }
 
@@ -32,6 +33,7 @@ pub fn Spot.toward(self, other: Spot, fraction: F64) -> Spot {
 }
 
 pub data Shape {
+  role: Role,
   tag: Text,
   attributes: Map<Text, Text>,
   text: Text,
@@ -79,7 +81,7 @@ pub fn Shape.middle(self) -> Spot {
 pub fn Shape.group_middle(self) -> Spot { @place(0.0, 0.0) }
 
 // Returns whether this is a circle or a rectangle that's painted over `spot`.
-pub fn Shape.covers(self, spot: Spot) -> Bool {
+pub fn Shape.is_disc_or_box_over(self, spot: Spot) -> Bool {
   if @tag == "circle" {
     (middle, rim) = (@middle(), @place(@number("cx") + @number("r"), @number("cy")))
     return (spot.x - middle.x).powi(2) + (spot.y - middle.y).powi(2) < (rim.x - middle.x).powi(2)
@@ -127,9 +129,9 @@ pub fn Spot.is_on_line(self, from: Spot, to: Spot, width: F64) -> Bool {
     and min(from.y, to.y) - reach_y <= @y <= max(from.y, to.y) + reach_y
 }
 
-// Returns whether this is a polyline that's painted over `spot`.
-pub fn Shape.runs_over(self, spot: Spot) -> Bool {
-  if @tag != "polyline" { return false }
+// Returns whether this is the route's line, and it's painted over `spot`.
+pub fn Shape.is_route_line_over(self, spot: Spot) -> Bool {
+  if @role is not :route_line { return false }
   line = @lines()[0]
   for i in 1..line.size {
     if spot.is_on_line(line[i - 1], line[i], @number("stroke-width")) { return true }
@@ -144,8 +146,11 @@ fn Spot.side_of(self, from: Spot, to: Spot) -> F64 {
 }
 
 // Returns whether this is a part of a symbol or an arrowhead that's painted over `spot`.
-pub fn Shape.blots_out(self, spot: Spot) -> Bool {
-  if @arrow() is none { return not @transforms.is_empty() and @covers(spot) }
+pub fn Shape.is_symbol_or_arrow_over(self, spot: Spot) -> Bool {
+  if @arrow() is none {
+    return not @transforms.is_empty() and @is_disc_or_box_over(spot)
+  }
+
   [[a, b, c]] = @lines() else panic("an arrow is a triangle")
   sides = [spot.side_of(a, b), spot.side_of(b, c), spot.side_of(c, a)]
   sides.all(side => side > 0.0) or sides.all(side => side < 0.0)
@@ -171,6 +176,8 @@ pub fn Drawing.has_in_view(self, spot: Spot) -> Bool {
   @first.x < spot.x < @last.x and @first.y < spot.y < @last.y
 }
 
+pub fn Drawing.all(self, role: Role) -> List<Shape> { @shapes.filter(shape => shape.role == role) }
+
 fn read_shape(element: Str, group_transforms: [Text]) -> Shape {
   (inside, text) = element.cut('>')
   (tag, rest) = inside.cut(' ')
@@ -181,7 +188,7 @@ fn read_shape(element: Str, group_transforms: [Text]) -> Shape {
 
   own = (attributes.get("transform") else "").split(')').filter(part => not part.is_empty())
   transforms = own.reversed().map(part => copy part) + group_transforms
-  Shape { tag, attributes, text: (text else "").trim(), transforms }
+  Shape { role: role_of(tag, attributes), tag, attributes, text: (text else "").trim(), transforms }
 }
 
 pub fn read_drawing(svg: Str) -> Drawing {

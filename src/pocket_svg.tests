@@ -11,6 +11,11 @@ import ./shops { Kind }
 import ./tools
 import ./town { Exit }
 
+const lane_white = "#fff"
+const road_yellow = "#ffe9a8"
+const dark_gray = "#8d929b"
+const station_blue = "#9db8d6"
+
 fn map_of(rows: [Str], time: Time = :day) -> Text {
   town = town_of(rows)
   steps = first_exit.route_to_school(town, time)
@@ -41,7 +46,7 @@ test "dark streets are gray only in the evening" {
 }
 
 test "another exit doesn't leave a hole in the station" {
-  expect map_of(["1::S", " 2"]).contains("M10 20L30 20' fill='none' stroke='#9db8d6'")
+  expect map_of(["1::S", " 2"]).contains("M10 20L30 20' fill='none' stroke='{station_blue}'")
 }
 
 // One exit's map and English directions, beside the town that they're drawn from.
@@ -87,7 +92,7 @@ fn Card.streets_in_view(self, is_chosen: fn(Street) -> Bool) -> Set<Point> {
 }
 
 fn Card.route_line(self) -> List<Spot> {
-  [line] = @map.shapes.filter(shape => shape.tag == "polyline") else panic("there's one route")
+  [line] = @map.all(:route_line) else panic("there's one route")
   line.lines()[0]
 }
 
@@ -107,9 +112,7 @@ test "each long leg has an arrowhead on the line, pointing on toward the goal" (
   time: Time,
 ) {
   for card in cards_of(random_town(seed), time) {
-    arrows = card.map.shapes
-      .filter(shape => shape.get("fill") == route_color)
-      .filter_map(shape => shape.arrow())
+    arrows = card.map.all(:arrowhead).filter_map(shape => shape.arrow())
     expect arrows.size == card.steps.count(step => step.leg.length >= 3)
     expect arrows.all(arrow => card.ways_through(arrow.tip).has(arrow.way))
   }
@@ -117,9 +120,7 @@ test "each long leg has an arrowhead on the line, pointing on toward the goal" (
 
 test "the north arrow points up the page, and stands over its N" (seed: u64) {
   for card in cards_of(random_town(seed), :day) {
-    [arrow] = card.map.shapes
-        .filter(shape => shape.get("fill") != route_color)
-        .filter_map(shape => shape.arrow())
+    [arrow] = card.map.all(:north_arrow).filter_map(shape => shape.arrow())
       else panic("there's one north arrow")
     [letter] = card.map.shapes.filter(shape => shape.text == "N") else panic("there's one N")
     expect arrow.way == (0, -1) and letter.middle().way_to(arrow.tip) == (0, -1)
@@ -168,12 +169,10 @@ test "stripes are drawn at just the crossings, and lights at just the signals" (
   time: Time,
 ) {
   for card in cards_of(random_town(seed), time) {
-    stripes = card.map.shapes
-      .filter(shape => shape.tag == "path" and shape.get("stroke") == "#333")
-      .flat_map(shape => card.stripes_in_place(shape))
+    stripes = card.map.all(:stripes).flat_map(shape => card.stripes_in_place(shape))
     expect Set.of(stripes.flat_map(ends => ends.map(end => end.square())))
       == card.streets_in_view(street => street.has_crossing)
-    expect card.squares_of(shape => shape.tag == "circle" and shape.get("fill") == "#f55")
+    expect card.squares_of(shape => shape.role is :red_light)
       == card.streets_in_view(street => street.has_signal)
 
     // They run along a main road, so that whoever crosses it steps from one to the next.
@@ -191,11 +190,11 @@ fn expect_labels_in_place(card: Card) {
   (school, _) = card.town.school() else panic("a route ends at the school")
   expect card.squares_of(shape => shape.text == "★") == Set.of([school])
 
-  // The exit's number is on a square badge, and a step's is on a round one.
+  // A number's badge is the shape just before it.
   var exits = List<(Text, Point)>(), numbers = List<Shape>()
   for i, shape in card.map.shapes {
     if shape.text.to_int() is none { continue }
-    if card.map.shapes[i - 1].get("rx") == "7" {
+    if card.map.shapes[i - 1].role is :step_badge {
       numbers.push(shape)
     } else {
       exits.push((shape.text, shape.middle().square()))
@@ -242,16 +241,14 @@ test "a number that's crowded off its leg doesn't take the next one's place" {
 
 // Returns where a symbol belongs. That's the far end of its thin line, if it has one.
 fn Card.place_of(self, shape: Shape) -> Spot {
-  leaders = @map.shapes
-    .filter(other => other.tag == "path" and other.get("stroke") == "#555")
-    .flat_map(other => other.lines())
+  leaders = @map.all(:leader).flat_map(other => other.lines())
   spot = shape.group_middle()
   leader = leaders.first_where(ends => ends[1] == spot) else return spot
 
   // A symbol may have moved right onto an underpass that isn't on the way. The line belongs to the
   // one that's painted after the route.
   route_index =
-    @map.shapes.find_where(other => other.tag == "polyline") else panic("it has a route")
+    @map.shapes.find_where(other => other.role is :route_line) else panic("it has a route")
   if @map.shapes[route_index..].has(shape) { leader[0] } else { spot }
 }
 
@@ -262,7 +259,7 @@ fn Card.is_crowded(self, square: Point, step: Step, earlier: [Shape]) -> Bool {
   if @town.has_street_stamp(square) or @counted_road_starts().has(square) { return true }
 
   at = pocket.spot(Stance { ..step.leg.start, at: square }, 0, pocket.offset(@town, step.leg))
-  stripes = @map.shapes.filter(shape => shape.get("stroke") == "#333" and shape.transforms.size > 0)
+  stripes = @map.all(:stripes).filter(shape => shape.transforms.size > 0)
   for other in (stripes + earlier).map(shape => shape.group_middle()) {
     if max((other.x - F64(at.x)).abs(), (other.y - F64(at.y)).abs()) < 11.2 { return true }
   }
@@ -284,18 +281,16 @@ fn beside(point: Point, way: (Int, Int)) -> Point {
 // Returns the color that a square should have in its middle, or none for the background.
 fn color_for(square: Square, time: Time) -> Text? {
   match square {
-    :street(street) if time is :evening and not street.is_lit => "#8d929b"
-    :street(street) => if street.is_main { "#ffe9a8" } else { "#fff" }
-    :station | :exit(_) => "#9db8d6"
+    :street(street) if time is :evening and not street.is_lit => dark_gray
+    :street(street) => if street.is_main { road_yellow } else { lane_white }
+    :station | :exit(_) => station_blue
     :block | :shop(_) | :school(_) => none
   }
 }
 
 fn expect_right_colors(card: Card, time: Time) {
-  strokes = card.map.shapes
-    .filter(shape => shape.tag == "path" and shape.number("stroke-width") > 2.0)
-    .flat_map(shape => shape.lines()
-      .map(ends => { (ends, shape.number("stroke-width"), shape.get("stroke")) }))
+  strokes = card.map.all(:paint).flat_map(shape => shape.lines()
+    .map(ends => { (ends, shape.number("stroke-width"), shape.get("stroke")) }))
   (first, last) = (card.map.first.square(), card.map.last.square())
   for y in first.y..=last.y {
     for x in first.x..=last.x {
@@ -421,7 +416,7 @@ test "the line may cross a main road's last square on the half where the road en
 
 // An underpass that isn't on the way is only scenery, as such a signal is.
 fn Card.is_label(self, shape: Shape) -> Bool {
-  shape.tag == "text" and (shape.text != "∩" or @walked().has(@place_of(shape).square()))
+  shape.role is :label and (shape.text != "∩" or @walked().has(@place_of(shape).square()))
 }
 
 // Nothing is painted over a shop, and no shop is painted over the route or a label. Each is in its
@@ -433,16 +428,18 @@ fn expect_shops_in_the_clear(card: Card) {
   for i, icon in shapes {
     if not Kind.all.any(kind => kind.icon == icon.text) { continue }
     expect compass.all(way => card.map.has_in_view(icon.middle().moved(way, 25)))
-    expect not shapes[i..].any(shape => shape.covers(icon.middle()))
+    expect not shapes[i..].any(shape => shape.is_disc_or_box_over(icon.middle()))
 
     disc = shapes[i - 1]
-    expect disc.covers(icon.middle())
+    expect disc.is_disc_or_box_over(icon.middle())
     place = card.place_of(disc)
     expect place == middle_of(place.square())
     shown.add((icon.text, place.square()))
 
     expect not shapes[..i].any(
-      shape => card.is_label(shape) and shape.text != "N" and disc.covers(shape.middle())
+      shape => card.is_label(shape)
+        and shape.text != "N"
+        and disc.is_disc_or_box_over(shape.middle())
     )
     for n in 1..line.size {
       (from, to) = (line[n - 1], line[n])
@@ -451,7 +448,7 @@ fn expect_shops_in_the_clear(card: Card) {
         y: disc.middle().y.clamp(min(from.y, to.y), max(from.y, to.y)),
       }
 
-      expect not disc.covers(nearest)
+      expect not disc.is_disc_or_box_over(nearest)
     }
   }
 
@@ -495,19 +492,19 @@ test "nor do they in a crowded town that's far from the exit" (seed: u64, distan
 }
 
 // Returns whether something is painted over the last label that has this text.
-fn Card.hides(self, text: Str) -> Bool {
+fn Card.is_label_painted_over(self, text: Str) -> Bool {
   i = @map.shapes.find_last_where(shape => shape.text == text) else panic("it isn't drawn")
-  @map.shapes[i..].any(shape => shape.covers(@map.shapes[i].middle()))
+  @map.shapes[i..].any(shape => shape.is_disc_or_box_over(@map.shapes[i].middle()))
 }
 
 test "a signal doesn't hide a step's number" {
   [card] = cards_of(town_of(["1:::", "   !:S"]), :day) else panic("there's one exit")
-  expect card.steps[1].leg.length == 1 and not card.hides("2")
+  expect card.steps[1].leg.length == 1 and not card.is_label_painted_over("2")
 }
 
 test "nor does the school, on a long route" {
   [card] = cards_of(town_of(["9" + ":".repeat(60) + "S"]), :day) else panic("there's one exit")
-  expect not card.hides("1")
+  expect not card.is_label_painted_over("1")
 }
 
 fn Card.walked(self) -> List<Point> {
@@ -526,18 +523,15 @@ fn expect_underpasses_in_the_clear(card: Card) {
     if not walked.has(square) { continue }
 
     backing = shapes[i - 1]
-    expect not shapes[i..].any(
-      later => later.get("stroke") == route_color
-        or later.arrow() is not none and later.get("fill") == route_color
-    )
+    expect not shapes[i..].any(later => later.role is :route_line | :arrowhead)
     for spot in backing.corners() + [mark.middle()] {
       expect card.map.has_in_view(spot)
-      expect not shapes[i + 1..].any(later => later.covers(spot))
+      expect not shapes[i + 1..].any(later => later.is_disc_or_box_over(spot))
     }
 
     for other in walked {
       street = card.town.street_at(other) else panic("a route runs along streets")
-      if street.has_crossing { expect not backing.covers(middle_of(other)) }
+      if street.has_crossing { expect not backing.is_disc_or_box_over(middle_of(other)) }
     }
   }
 
@@ -549,14 +543,14 @@ test "an underpass has its own symbol, and no stripes" {
   [card] = cards_of(town_of(["    :1", "    :", "====U====", "    :", "    :S"]), :day)
     else panic("there's one exit")
   expect card.squares_of(shape => shape.text == "∩") == Set.of([Point { x: 4, y: 2 }])
-  expect not card.map.shapes.any(shape => shape.get("stroke") == "#333")
+  expect card.map.all(:stripes).is_empty()
 }
 
 test "a signal doesn't hide an underpass in its square, on the way or off it" {
   [card] = cards_of(town_of(["1 S", each("=V===", "===V=")]), :day) else panic("there's one exit")
-  [lights] = card.map.shapes.filter(shape => shape.get("rx") == "3.5") else panic("there's one")
+  [lights] = card.map.all(:signal_box) else panic("there's one")
   [mark] = card.map.shapes.filter(shape => shape.text == "∩") else panic("there's one")
-  expect not lights.covers(mark.middle()) and not card.hides("∩")
+  expect not lights.is_disc_or_box_over(mark.middle()) and not card.is_label_painted_over("∩")
   expect_nothing_hidden(card)
 }
 
@@ -591,10 +585,11 @@ fn Card.counted_road_starts(self) -> List<Point> {
 }
 
 // Returns the shapes that are painted over the spot, but for a stamp that's in its own square.
-fn Card.blots_at(self, spot: Spot) -> List<Shape> {
+fn Card.symbols_intruding_on(self, spot: Spot) -> List<Shape> {
   @map.shapes.filter(shape => {
-    is_stamp = shape.get("fill") is "#333" | "#3d8" | "#fd3" | "#f55" | "#00695c"
-    shape.blots_out(spot) and not (is_stamp and @place_of(shape).square() == spot.square())
+    is_stamp = shape.role is :signal_box | :red_light | :other_light | :underpass_badge
+    shape.is_symbol_or_arrow_over(spot)
+      and not (is_stamp and @place_of(shape).square() == spot.square())
   })
 }
 
@@ -602,7 +597,7 @@ fn Card.blots_at(self, spot: Spot) -> List<Shape> {
 fn is_arrowhead_along(shape: Shape, corner: Point, way: (Int, Int)) -> Bool {
   arrow = shape.arrow() else return false
   at = arrow.tip.square()
-  shape.get("fill") == route_color
+  shape.role is :arrowhead
     and (arrow.way.0 == 0) == (way.0 == 0)
     and if way.0 == 0 { at.x == corner.x } else { at.y == corner.y }
 }
@@ -617,13 +612,14 @@ fn expect_counted_streets_in_the_clear(card: Card) {
       for across in [-4, 0, 4] {
         spot = middle_of(square).moved((east, south), units).moved((south, east), across)
         expect card.map.has_in_view(spot)
-        expect card.blots_at(spot).all(shape => is_arrowhead_along(shape, square, (east, south)))
+        expect card.symbols_intruding_on(spot)
+          .all(shape => is_arrowhead_along(shape, square, (east, south)))
       }
     }
   }
 
   for square in card.counted_road_starts() {
-    expect compass.all(way => card.blots_at(middle_of(square).moved(way, 9)).is_empty())
+    expect compass.all(way => card.symbols_intruding_on(middle_of(square).moved(way, 9)).is_empty())
   }
 }
 
@@ -631,14 +627,15 @@ fn expect_counted_streets_in_the_clear(card: Card) {
 fn Card.stripes_of(self, square: Point) -> List<(Spot, Bool)> {
   var spots = List<(Spot, Bool)>()
   for i, shape in @map.shapes {
-    if shape.tag != "path" or shape.get("stroke") != "#333" { continue }
+    if shape.role is not :stripes { continue }
     home = if shape.transforms.is_empty() { shape.lines()[0][0] } else { @place_of(shape) }
     if home.square() != square { continue }
     for ends in shape.lines() {
       for n in 0..=14 {
         spot = ends[0].toward(ends[1], F64(n) / 14.0)
-        is_hidden =
-          @map.shapes[i + 1..].any(later => later.blots_out(spot) or later.runs_over(spot))
+        is_hidden = @map.shapes[i + 1..].any(
+          later => later.is_symbol_or_arrow_over(spot) or later.is_route_line_over(spot)
+        )
         spots.push((spot, @map.has_in_view(spot) and not is_hidden))
       }
     }
@@ -671,7 +668,7 @@ fn Card.crossings_told(self) -> List<Point> {
 }
 
 // Whatever the directions lead a parent to look for can be seen: each label, each signal,
-// crossing and underpass on the way, each corner of the route, and each street that's counted.
+// crossing and underpass on the way, each turn of the route, and each street that's counted.
 fn expect_nothing_hidden(card: Card) {
   shapes = card.map.shapes[1..]  // The first is the background.
   walked = card.walked()
@@ -679,32 +676,34 @@ fn expect_nothing_hidden(card: Card) {
   expect_counted_streets_in_the_clear(card)
   for square in card.crossings_told() { expect_stripes_to_show(card, square) }
   for i, shape in shapes {
-    is_light = shape.tag == "circle" and shape.get("r") == "2"
+    is_light = shape.role is :red_light | :other_light
     if card.is_label(shape) or is_light and walked.has(shape.group_middle().square()) {
       expect card.map.has_in_view(shape.middle())
-      expect not shapes[i + 1..].any(later => later.covers(shape.middle()))
+      expect not shapes[i + 1..].any(later => later.is_disc_or_box_over(shape.middle()))
     }
   }
 
   // A label's backing is the shape just before it. An underpass's belongs on its own square.
   var labels = List<(Shape, Shape)>()
   for i, shape in shapes {
-    if shape.tag == "text" and shape.text != "∩" { labels.push((shape, shapes[i - 1])) }
+    if shape.role is :label and shape.text != "∩" { labels.push((shape, shapes[i - 1])) }
   }
 
   line = card.route_line()
   for (label, backing) in labels {
     if backing.arrow() is some(north) {
-      expect not shapes.any(shape => shape.covers(north.tip) or shape.covers(label.middle()))
+      expect not shapes.any(
+        shape => shape.is_disc_or_box_over(north.tip) or shape.is_disc_or_box_over(label.middle())
+      )
     }
 
     for point in walked.filter(point => card.town.has_street_stamp(point)) {
-      expect not backing.covers(middle_of(point))
+      expect not backing.is_disc_or_box_over(middle_of(point))
     }
 
-    // Only a step's number, which is round, may stand on a corner.
-    if backing.get("rx") != "7" {
-      expect not line[1..line.size - 1].any(corner => backing.covers(corner))
+    // Only a step's number may stand on a turn of the route.
+    if backing.role is not :step_badge {
+      expect not line[1..line.size - 1].any(turn => backing.is_disc_or_box_over(turn))
     }
   }
 }
@@ -712,8 +711,7 @@ fn expect_nothing_hidden(card: Card) {
 // The exit and the school are each in their own square, or have a line to it. No symbol has moved
 // by more than a quarter of the map.
 fn expect_symbols_near_their_places(card: Card) {
-  [exit] =
-    card.map.shapes.filter(shape => shape.get("fill") == "#1456a0") else panic("there's one exit")
+  [exit] = card.map.all(:exit_badge) else panic("there's one exit")
   [star] = card.map.shapes.filter(shape => shape.text == "★") else panic("there's one school")
   (school, _) = card.town.school() else panic("a route ends at the school")
   expect card.place_of(exit) == middle_of(card.at) and card.place_of(star) == middle_of(school)
@@ -724,7 +722,7 @@ fn expect_symbols_near_their_places(card: Card) {
   expect ends == if card.is_home { (school, card.at) } else { (card.at, school) }
 
   span = max(max(card.map.last.x - card.map.first.x, card.map.last.y - card.map.first.y), 480.0)
-  for label in card.map.shapes.filter(shape => shape.tag == "text") {
+  for label in card.map.all(:label) {
     (place, spot) = (card.place_of(label), label.group_middle())
     expect max((spot.x - place.x).abs(), (spot.y - place.y).abs()) <= span / 4.0
   }
@@ -797,7 +795,7 @@ test "a long map shows both of the side lanes that its card counts" {
   for x in [40, 77] {
     for units in 7..25 {
       spot = middle_of(Point { x, y: 5 }).moved((0, -1), units)
-      expect not card.map.shapes[1..].any(shape => shape.covers(spot))
+      expect not card.map.shapes[1..].any(shape => shape.is_disc_or_box_over(spot))
     }
   }
 }
@@ -842,7 +840,7 @@ test "a long map shows the stripes of the crossing that she takes, with a signal
   [card] =
     cards_of(town_of([road, road, lane, road, road]), :evening) else panic("there's one exit")
   expect card.lines[0].contains("cross the main road at the marked crossing")
-  expect card.map.shapes.count(shape => shape.get("fill") == "#f55") == Int(crossing == "%")
+  expect card.map.all(:red_light).size == Int(crossing == "%")
   expect_stripes_to_show(card, Point { x: west + 1, y: 2 })
   expect_nothing_hidden(card)
 }
@@ -872,7 +870,7 @@ test "stripes that stand to one side keep off the underpass next door" {
     else panic("there's one exit")
   expect_nothing_hidden(card)
   for mark in card.map.shapes.filter(shape => shape.text == "∩") {
-    expect card.blots_at(mark.middle()).is_empty()
+    expect card.symbols_intruding_on(mark.middle()).is_empty()
   }
 }
 
