@@ -11,12 +11,13 @@ import ./tools
 import ./translator
 import ./trips { Trip }
 
-// Returns the text of each card to the school.
-fn cards_of(handout: Handout) -> List<Text> { cards_to_school(handout).map(card => card.html) }
+fn html_to_school(handout: Handout) -> List<Text> {
+  cards_to_school(handout).map(card => card.html)
+}
 
 test "one card serves for day and evening when the way is the same" {
   handout = make(town_of(["1::::S"]), :english)
-  [card] = cards_of(handout) else panic("there's one card")
+  [card] = html_to_school(handout) else panic("there's one card")
   expect card.contains("Day and evening") and card.contains("<svg")
   expect card.contains("<li>Walk on until the school is ahead of you.</li>")
   expect handout.summary() == "2 cards."
@@ -165,7 +166,7 @@ test "an underpass that's stamped on the lane in a gap is one under the main roa
 }
 
 test "a way that's dark is for the daytime only, and the evening gets its own card" {
-  [day, evening] = cards_of(make(town_of(["1::...::S", "  :   :", "  :::::"]), :english))
+  [day, evening] = html_to_school(make(town_of(["1::...::S", "  :   :", "  :::::"]), :english))
     else panic("there are two")
   expect day.contains("Daytime only") and day.contains("points='0,0 140,0 160,0'")
   expect evening.contains(">Evening<")
@@ -184,7 +185,7 @@ test "a card that may be used in the evening grays the dark streets, and says so
 
 test "an exit with no safe evening way says so on its card" {
   handout = make(town_of(["1::.:::2  3", "     S"]), :english)
-  [first, second] = cards_of(handout) else panic("there are two")
+  [first, second] = html_to_school(handout) else panic("there are two")
   expect first.contains("Exit 1") and first.contains("use this exit in the evening")
   expect second.contains("Exit 2") and second.contains("Day and evening")
   expect handout.summary()
@@ -434,8 +435,8 @@ test "a police box that's pointed out is on the home card's map and legend, once
 
 test "the card to the school is as it would be without that police box" {
   (beside, beyond) = each(("    k", ""), ("    :", "    k"))
-  expect cards_of(make(town_of(["S:::::::1", beside, beyond]), :english))
-    == cards_of(make(town_of(["S:::::::1", beside.replace("k", " ")]), :english))
+  expect html_to_school(make(town_of(["S:::::::1", beside, beyond]), :english))
+    == html_to_school(make(town_of(["S:::::::1", beside.replace("k", " ")]), :english))
 }
 
 test "the screen shows the map and directions of each home card" (seed: u64, language: Language) {

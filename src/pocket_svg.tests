@@ -50,7 +50,7 @@ test "another exit doesn't leave a hole in the station" {
 }
 
 // One exit's map and English directions, beside the town that they're drawn from.
-data Card {
+data DrawnCard {
   town: Town,
   at: Point,
   exit: Exit,
@@ -60,10 +60,9 @@ data Card {
   map: Drawing,
 }
 
-// A test that calls this runs twice, for the maps to the school and for the maps home. Those are
-// drawn by day too, since more lights and crossings would make any such route a way home.
-fn cards_of(town: Town, time: Time) -> List<Card> {
-  is_home = each(false, true)
+// Returns each exit's card in one direction. The ways home are drawn by day too, since more lights
+// and crossings would make any such route a way home.
+fn draw_cards(town: Town, time: Time, is_home: Bool) -> List<DrawnCard> {
   (school, faces) = town.school() else return []
   town.exits().filter_map(((at, exit)) => {
     steps = if is_home {
@@ -75,15 +74,20 @@ fn cards_of(town: Town, time: Time) -> List<Card> {
     trip = Trip { exit, is_home }
     lines = directions.write(town, trip, steps, :english).steps
     map = read_drawing(draw(town, trip, steps, time is :evening).svg.text())
-    Card { town, at, exit, is_home, steps, lines, map }
+    DrawnCard { town, at, exit, is_home, steps, lines, map }
   })
 }
 
-fn Card.squares_of(self, is_chosen: fn(Shape) -> Bool) -> Set<Point> {
+fn draw_only_card(town: Town, time: Time, is_home: Bool) -> DrawnCard {
+  [card] = draw_cards(town, time, is_home) else panic("just one exit should have a way")
+  card
+}
+
+fn DrawnCard.squares_of(self, is_chosen: fn(Shape) -> Bool) -> Set<Point> {
   Set.of(@map.shapes.filter(is_chosen).map(shape => shape.middle().square()))
 }
 
-fn Card.streets_in_view(self, is_chosen: fn(Street) -> Bool) -> Set<Point> {
+fn DrawnCard.streets_in_view(self, is_chosen: fn(Street) -> Bool) -> Set<Point> {
   Set.of(@town.squares.keys().filter(point => {
     @map.has_in_view(middle_of(point))
       and @town.street_at(point) is some(street)
@@ -91,13 +95,13 @@ fn Card.streets_in_view(self, is_chosen: fn(Street) -> Bool) -> Set<Point> {
   }))
 }
 
-fn Card.route_line(self) -> List<Spot> {
+fn DrawnCard.route_line(self) -> List<Spot> {
   [line] = @map.all(:route_line) else panic("there's one route")
   line.lines()[0]
 }
 
 // Returns the way that the route's line is heading each time that it passes `spot`.
-fn Card.ways_through(self, spot: Spot) -> List<(Int, Int)> {
+fn DrawnCard.ways_through(self, spot: Spot) -> List<(Int, Int)> {
   line = @route_line()
   var ways = List<(Int, Int)>()
   for i in 1..line.size {
@@ -111,7 +115,7 @@ test "each long leg has an arrowhead on the line, pointing on toward the goal" (
   seed: u64,
   time: Time,
 ) {
-  for card in cards_of(random_town(seed), time) {
+  for card in draw_cards(random_town(seed), time, is_home: each(false, true)) {
     arrows = card.map.all(:arrowhead).filter_map(shape => shape.arrow())
     expect arrows.size == card.steps.count(step => step.leg.length >= 3)
     expect arrows.all(arrow => card.ways_through(arrow.tip).has(arrow.way))
@@ -119,7 +123,7 @@ test "each long leg has an arrowhead on the line, pointing on toward the goal" (
 }
 
 test "the north arrow points up the page, and stands over its N" (seed: u64) {
-  for card in cards_of(random_town(seed), :day) {
+  for card in draw_cards(random_town(seed), :day, is_home: each(false, true)) {
     [arrow] = card.map.all(:north_arrow).filter_map(shape => shape.arrow())
       else panic("there's one north arrow")
     [letter] = card.map.shapes.filter(shape => shape.text == "N") else panic("there's one N")
@@ -132,7 +136,7 @@ test "each shop that the directions name is drawn in its place, and no other is"
   seed: u64,
   time: Time,
 ) {
-  for card in cards_of(random_town(seed), time) {
+  for card in draw_cards(random_town(seed), time, is_home: each(false, true)) {
     for kind in Kind.all {
       var named = Set<Point>()
       for i, line in card.lines {
@@ -157,7 +161,7 @@ test "each shop that the directions name is drawn in its place, and no other is"
 }
 
 // Returns the ends of each stripe, as they'd be if the symbol were back where it belongs.
-fn Card.stripes_in_place(self, shape: Shape) -> List<List<Spot>> {
+fn DrawnCard.stripes_in_place(self, shape: Shape) -> List<List<Spot>> {
   if shape.transforms.is_empty() { return shape.lines() }
   (place, at) = (@place_of(shape), shape.group_middle())
   shape.lines()
@@ -168,7 +172,7 @@ test "stripes are drawn at just the crossings, and lights at just the signals" (
   seed: u64,
   time: Time,
 ) {
-  for card in cards_of(random_town(seed), time) {
+  for card in draw_cards(random_town(seed), time, is_home: each(false, true)) {
     stripes = card.map.all(:stripes).flat_map(shape => card.stripes_in_place(shape))
     expect Set.of(stripes.flat_map(ends => ends.map(end => end.square())))
       == card.streets_in_view(street => street.has_crossing)
@@ -186,7 +190,7 @@ test "stripes are drawn at just the crossings, and lights at just the signals" (
   }
 }
 
-fn expect_labels_in_place(card: Card) {
+fn expect_labels_in_place(card: DrawnCard) {
   (school, _) = card.town.school() else panic("a route ends at the school")
   expect card.squares_of(shape => shape.text == "★") == Set.of([school])
 
@@ -220,7 +224,9 @@ test "the exit, the school and each step's number are drawn in their places" (
   seed: u64,
   time: Time,
 ) {
-  for card in cards_of(random_town(seed), time) { expect_labels_in_place(card) }
+  for card in draw_cards(random_town(seed), time, is_home: each(false, true)) {
+    expect_labels_in_place(card)
+  }
 }
 
 test "a number that's crowded off its leg doesn't take the next one's place" {
@@ -231,7 +237,7 @@ test "a number that's crowded off its leg doesn't take the next one's place" {
     "*",
     "1",
   ])
-  [card] = cards_of(town, :day) else panic("there's one exit")
+  card = draw_only_card(town, :day, is_home: each(false, true))
   expect_labels_in_place(card)
 
   // The signal leaves no room on the first leg to the school, and the second is one square long.
@@ -240,7 +246,7 @@ test "a number that's crowded off its leg doesn't take the next one's place" {
 }
 
 // Returns where a symbol belongs. That's the far end of its thin line, if it has one.
-fn Card.place_of(self, shape: Shape) -> Spot {
+fn DrawnCard.place_of(self, shape: Shape) -> Spot {
   leaders = @map.all(:leader).flat_map(other => other.lines())
   spot = shape.group_middle()
   leader = leaders.first_where(ends => ends[1] == spot) else return spot
@@ -255,7 +261,7 @@ fn Card.place_of(self, shape: Shape) -> Spot {
 // A square has no room for a step's number if it has a stamp or a counted start of a main road, or
 // if the number would overlap an earlier one or a crossing's symbol. Nor has it if the step keeps
 // to a pavement there that's next to a building, a stamp or a street that's counted.
-fn Card.is_crowded(self, square: Point, step: Step, earlier: [Shape]) -> Bool {
+fn DrawnCard.is_crowded(self, square: Point, step: Step, earlier: [Shape]) -> Bool {
   if @town.has_street_stamp(square) or @counted_road_starts().has(square) { return true }
 
   at = pocket.spot(Stance { ..step.leg.start, at: square }, 0, pocket.offset(@town, step.leg))
@@ -288,7 +294,7 @@ fn color_for(square: Square, time: Time) -> Text? {
   }
 }
 
-fn expect_right_colors(card: Card, time: Time) {
+fn expect_right_colors(card: DrawnCard, time: Time) {
   strokes = card.map.all(:paint).flat_map(shape => shape.lines()
     .map(ends => { (ends, shape.number("stroke-width"), shape.get("stroke")) }))
   (first, last) = (card.map.first.square(), card.map.last.square())
@@ -316,18 +322,20 @@ test "each street has its own color, and is joined to just the streets beside it
   seed: u64,
   time: Time,
 ) {
-  for card in cards_of(random_town(seed), time).first_items(1) { expect_right_colors(card, time) }
+  for card in draw_cards(random_town(seed), time, is_home: each(false, true)).first_items(1) {
+    expect_right_colors(card, time)
+  }
 }
 
 test "so do a dark main road and the station, which random towns seldom or never have" {
   var town = town_of(["", " 1::=-", "   S"])
   town.put(Point { x: 0, y: 1 }, :station)
   time = each(Time.all)
-  expect_right_colors(cards_of(town, time)[0], time)
+  expect_right_colors(draw_only_card(town, time, is_home: each(false, true)), time)
 }
 
 test "the line keeps to the pavement that the directions name" (seed: u64, time: Time) {
-  for card in cards_of(random_town(seed), time) {
+  for card in draw_cards(random_town(seed), time, is_home: each(false, true)) {
     for i, line in card.lines {
       (_, some(side)) = line.cut_text(" Keep to the ") else continue
       leg = card.steps[i + 1].leg
@@ -342,7 +350,7 @@ test "the line keeps to the pavement that the directions name" (seed: u64, time:
   }
 }
 
-fn expect_line_crosses_as_told(card: Card) {
+fn expect_line_crosses_as_told(card: DrawnCard) {
   var told = Set<Point>()
   for i, line in card.lines {
     if line.lower_ascii().contains("cross the main road") {
@@ -374,7 +382,9 @@ test "the line goes over a main road just where the directions say to cross" (
   seed: u64,
   time: Time,
 ) {
-  for card in cards_of(random_town(seed), time) { expect_line_crosses_as_told(card) }
+  for card in draw_cards(random_town(seed), time, is_home: each(false, true)) {
+    expect_line_crosses_as_told(card)
+  }
 }
 
 test "the line keeps out of a main road whose end she only turns off at" {
@@ -387,7 +397,7 @@ test "the line keeps out of a main road whose end she only turns off at" {
     "      :S",
     "      ::",
   ])
-  [card] = cards_of(town, :evening) else panic("there's one exit")
+  card = draw_only_card(town, :evening, is_home: each(false, true))
   expect_line_crosses_as_told(card)
 }
 
@@ -398,7 +408,8 @@ test "it does at every kind of corner, to or from either pavement of a main road
   (north, south) = each((end, " "), (" ", end))
   var rows = [" {start}", " :   {north}", "{behind}{corner}{gap}===", " {beyond}   {south}"]
   if each(false, true) { rows.reverse() }
-  [card] = cards_of(town_of(rows.map(row => row[..])), :day) else panic("there's one exit")
+  town = town_of(rows.map(row => row[..]))
+  card = draw_only_card(town, :day, is_home: each(false, true))
   expect_line_crosses_as_told(card)
 }
 
@@ -409,19 +420,19 @@ test "the line may cross a main road's last square on the half where the road en
     "  =   S",
     " :#:==:",
   ])
-  [card] = cards_of(town, :day) else panic("there's one exit")
+  card = draw_only_card(town, :day, is_home: each(false, true))
   expect not card.is_home or card.lines[1].contains("cross the main road there")
   expect_line_crosses_as_told(card)
 }
 
 // An underpass that isn't on the way is only scenery, as such a signal is.
-fn Card.is_label(self, shape: Shape) -> Bool {
+fn DrawnCard.is_label(self, shape: Shape) -> Bool {
   shape.role is :label and (shape.text != "∩" or @walked().has(@place_of(shape).square()))
 }
 
 // Nothing is painted over a shop, and no shop is painted over the route or a label. Each is in its
 // own square, or has a line to it.
-fn expect_shops_in_the_clear(card: Card) {
+fn expect_shops_in_the_clear(card: DrawnCard) {
   shapes = card.map.shapes
   line = card.route_line()
   var shown = Set<(Text, Point)>()
@@ -465,7 +476,7 @@ test "on a long route, the enlarged symbols don't hide a shop, a corner or the s
   length = each(20, 50, 90)
   (street, gap) = (":".repeat(length), " ".repeat(length))
   town = town_of(["  {street}::", " b:{gap[1..]}f:", "1::{gap}:", "  {gap}c:", "   {gap}:S"])
-  [card] = cards_of(town, :day) else panic("there's one exit")
+  card = draw_only_card(town, :day, is_home: each(false, true))
   expect card.steps.filter_map(step => step.landmark?.shop.kind)
     == if card.is_home {
       [:florist, :bakery, :bakery, :bakery]
@@ -488,32 +499,36 @@ fn town_with_far_exit(seed: u64, distance: Int) -> Town {
 }
 
 test "nor do they in a crowded town that's far from the exit" (seed: u64, distance: u8) {
-  for card in cards_of(town_with_far_exit(seed, distance), :day) { expect_shops_in_the_clear(card) }
+  for card in draw_cards(town_with_far_exit(seed, distance), :day, is_home: each(false, true)) {
+    expect_shops_in_the_clear(card)
+  }
 }
 
 // Returns whether something is painted over the last label that has this text.
-fn Card.is_label_painted_over(self, text: Str) -> Bool {
+fn DrawnCard.is_label_painted_over(self, text: Str) -> Bool {
   i = @map.shapes.find_last_where(shape => shape.text == text) else panic("it isn't drawn")
   @map.shapes[i..].any(shape => shape.is_disc_or_box_over(@map.shapes[i].middle()))
 }
 
 test "a signal doesn't hide a step's number" {
-  [card] = cards_of(town_of(["1:::", "   !:S"]), :day) else panic("there's one exit")
+  town = town_of(["1:::", "   !:S"])
+  card = draw_only_card(town, :day, is_home: each(false, true))
   expect card.steps[1].leg.length == 1 and not card.is_label_painted_over("2")
 }
 
 test "nor does the school, on a long route" {
-  [card] = cards_of(town_of(["9" + ":".repeat(60) + "S"]), :day) else panic("there's one exit")
+  town = town_of(["9" + ":".repeat(60) + "S"])
+  card = draw_only_card(town, :day, is_home: each(false, true))
   expect not card.is_label_painted_over("1")
 }
 
-fn Card.walked(self) -> List<Point> {
+fn DrawnCard.walked(self) -> List<Point> {
   @steps.flat_map(step => List.filled_by(step.leg.length, n => step.leg.start.point(n + 1, 0)))
 }
 
 // Each underpass in view is drawn once, in its square or with a line to it. One that's on the way
 // is drawn after the route, no part of it is painted over, and it covers no crossing on the way.
-fn expect_underpasses_in_the_clear(card: Card) {
+fn expect_underpasses_in_the_clear(card: DrawnCard) {
   (shapes, walked) = (card.map.shapes, card.walked())
   var drawn = List<Point>()
   for i, mark in shapes {
@@ -540,14 +555,15 @@ fn expect_underpasses_in_the_clear(card: Card) {
 }
 
 test "an underpass has its own symbol, and no stripes" {
-  [card] = cards_of(town_of(["    :1", "    :", "====U====", "    :", "    :S"]), :day)
-    else panic("there's one exit")
+  town = town_of(["    :1", "    :", "====U====", "    :", "    :S"])
+  card = draw_only_card(town, :day, is_home: each(false, true))
   expect card.squares_of(shape => shape.text == "∩") == Set.of([Point { x: 4, y: 2 }])
   expect card.map.all(:stripes).is_empty()
 }
 
 test "a signal doesn't hide an underpass in its square, on the way or off it" {
-  [card] = cards_of(town_of(["1 S", each("=V===", "===V=")]), :day) else panic("there's one exit")
+  town = town_of(["1 S", each("=V===", "===V=")])
+  card = draw_only_card(town, :day, is_home: each(false, true))
   [lights] = card.map.all(:signal_box) else panic("there's one")
   [mark] = card.map.shapes.filter(shape => shape.text == "∩") else panic("there's one")
   expect not lights.is_disc_or_box_over(mark.middle()) and not card.is_label_painted_over("∩")
@@ -555,7 +571,7 @@ test "a signal doesn't hide an underpass in its square, on the way or off it" {
 }
 
 // Returns each square where a step counts a corner, and the way that the side street leaves it.
-fn Card.counted_corners(self) -> List<(Point, (Int, Int))> {
+fn DrawnCard.counted_corners(self) -> List<(Point, (Int, Int))> {
   var corners = List<(Point, (Int, Int))>()
   for step in @steps {
     :corner(side) = step.cue.feature else continue
@@ -570,7 +586,7 @@ fn Card.counted_corners(self) -> List<(Point, (Int, Int))> {
   corners
 }
 
-fn Card.counted_road_starts(self) -> List<Point> {
+fn DrawnCard.counted_road_starts(self) -> List<Point> {
   var starts = List<Point>()
   for step in @steps.filter(step => step.cue.feature is :road_start) {
     for n in 1..=step.leg.length {
@@ -585,7 +601,7 @@ fn Card.counted_road_starts(self) -> List<Point> {
 }
 
 // Returns the shapes that are painted over the spot, but for a stamp that's in its own square.
-fn Card.symbols_intruding_on(self, spot: Spot) -> List<Shape> {
+fn DrawnCard.symbols_intruding_on(self, spot: Spot) -> List<Shape> {
   @map.shapes.filter(shape => {
     is_stamp = shape.role is :signal_box | :red_light | :other_light | :underpass_badge
     shape.is_symbol_or_arrow_over(spot)
@@ -604,7 +620,7 @@ fn is_arrowhead_along(shape: Shape, corner: Point, way: (Int, Int)) -> Bool {
 
 // Each side street that's counted is clear from the edge of her own street, for a millimetre from
 // its middle or as far as the shortest lane goes. So is each counted start of a main road.
-fn expect_counted_streets_in_the_clear(card: Card) {
+fn expect_counted_streets_in_the_clear(card: DrawnCard) {
   for (square, (east, south)) in card.counted_corners() {
     edge = if card.town.at(square).is_main_road() { 12 } else { 7 }
     for units in edge..25 {
@@ -624,7 +640,7 @@ fn expect_counted_streets_in_the_clear(card: Card) {
 }
 
 // Returns spots all along the stripes of the crossing in this square, and whether each can be seen.
-fn Card.stripes_of(self, square: Point) -> List<(Spot, Bool)> {
+fn DrawnCard.stripes_of(self, square: Point) -> List<(Spot, Bool)> {
   var spots = List<(Spot, Bool)>()
   for i, shape in @map.shapes {
     if shape.role is not :stripes { continue }
@@ -645,7 +661,7 @@ fn Card.stripes_of(self, square: Point) -> List<(Spot, Bool)> {
 }
 
 // More than half of its stripes can be seen, and that spans a millimetre each way in print.
-fn expect_stripes_to_show(card: Card, square: Point) {
+fn expect_stripes_to_show(card: DrawnCard, square: Point) {
   stripes = card.stripes_of(square)
   seen = stripes.filter(((_, is_seen)) => is_seen).map(((spot, _)) => spot)
   expect 2 * seen.size > stripes.size
@@ -654,7 +670,7 @@ fn expect_stripes_to_show(card: Card, square: Point) {
 }
 
 // Returns the squares of the marked crossings that the words tell her to take or to count.
-fn Card.crossings_told(self) -> List<Point> {
+fn DrawnCard.crossings_told(self) -> List<Point> {
   var squares = List<Point>()
   for i, line in @lines {
     leg = @steps[i].leg
@@ -669,7 +685,7 @@ fn Card.crossings_told(self) -> List<Point> {
 
 // Whatever the directions lead a parent to look for can be seen: each label, each signal,
 // crossing and underpass on the way, each turn of the route, and each street that's counted.
-fn expect_nothing_hidden(card: Card) {
+fn expect_nothing_hidden(card: DrawnCard) {
   shapes = card.map.shapes[1..]  // The first is the background.
   walked = card.walked()
   expect_underpasses_in_the_clear(card)
@@ -710,7 +726,7 @@ fn expect_nothing_hidden(card: Card) {
 
 // The exit and the school are each in their own square, or have a line to it. No symbol has moved
 // by more than a quarter of the map.
-fn expect_symbols_near_their_places(card: Card) {
+fn expect_symbols_near_their_places(card: DrawnCard) {
   [exit] = card.map.all(:exit_badge) else panic("there's one exit")
   [star] = card.map.shapes.filter(shape => shape.text == "★") else panic("there's one school")
   (school, _) = card.town.school() else panic("a route ends at the school")
@@ -729,7 +745,7 @@ fn expect_symbols_near_their_places(card: Card) {
 }
 
 test "nothing that a parent looks for is hidden" (seed: u64, distance: u8, time: Time) {
-  for card in cards_of(town_with_far_exit(seed, distance), time) {
+  for card in draw_cards(town_with_far_exit(seed, distance), time, is_home: each(false, true)) {
     expect_nothing_hidden(card)
     expect_symbols_near_their_places(card)
   }
@@ -737,14 +753,14 @@ test "nothing that a parent looks for is hidden" (seed: u64, distance: u8, time:
 
 test "the north arrow keeps off a signal that isn't on the way" {
   town = town_of(["!" + ":".repeat(57) + "1", " S"])
-  [card] = cards_of(town, :day) else panic("there's one exit")
+  card = draw_only_card(town, :day, is_home: each(false, true))
   expect_nothing_hidden(card)
 }
 
 test "a shop may move onto an underpass that isn't on the way" {
   // The bank is enlarged too far to stay inside the bend.
   town = town_of([" :::~" + ":".repeat(52) + "1", " :a", " : ~", "S:"])
-  [card] = cards_of(town, :evening) else panic("there's one exit")
+  card = draw_only_card(town, :evening, is_home: each(false, true))
   expect card.squares_of(shape => shape.text == "🏦") == Set.of([Point { x: 3, y: 2 }])
   expect_nothing_hidden(card)
 }
@@ -759,7 +775,8 @@ test "nothing is hidden with signals and turns at both ends of a route of any le
     ["1!", " #", " #"] + List.filled(length, copy " =") + [" %S"],
     ["1!", " U", " V", " #", " U"] + List.filled(length, copy " =") + [" U", " VS"],
   )
-  [card] = cards_of(town_of(rows.map(row => row[..])), :day) else panic("there's one exit")
+  town = town_of(rows.map(row => row[..]))
+  card = draw_only_card(town, :day, is_home: each(false, true))
   expect_nothing_hidden(card)
   expect_symbols_near_their_places(card)
 }
@@ -768,8 +785,8 @@ test "a police box that's pointed out is shown whole, beside a route of any leng
   street = ":".repeat(each(7, 30, 60, 98))
   (beside, beyond) = each(("k", ""), (":", "k"))
   gap = " ".repeat(each(1, 4))
-  [card] = cards_of(town_of(["S{street}1", gap + beside, gap + beyond]), :evening)
-    else panic("there's one exit")
+  town = town_of(["S{street}1", gap + beside, gap + beyond])
+  card = draw_only_card(town, :evening, is_home: each(false, true))
   expect card.lines[0].starts_with("If you need help") == card.is_home
   expect_shops_in_the_clear(card)
   expect_nothing_hidden(card)
@@ -787,9 +804,7 @@ test "a long map shows both of the side lanes that its card counts" {
     "    {gap}:{gap}:",
     "S" + ":".repeat(78),
   ])
-  [card] = cards_of(town, :evening) else panic("there's one exit")
-  if not card.is_home { return }
-
+  card = draw_only_card(town, :evening, is_home: true)
   expect card.lines[0].contains("Go straight to the second corner on your left.")
   expect card.map.shapes.any(shape => shape.text == "🚓")
   for x in [40, 77] {
@@ -801,7 +816,8 @@ test "a long map shows both of the side lanes that its card counts" {
 }
 
 test "nothing is hidden along a high street" (seed: u64, time: Time) {
-  for card in cards_of(random_high_street(seed), time).first_items(2) {
+  for card in draw_cards(random_high_street(seed), time, is_home: each(false, true))
+      .first_items(2) {
     expect_nothing_hidden(card)
     expect_symbols_near_their_places(card)
   }
@@ -816,7 +832,7 @@ test "nor is any corner of a long count, whatever stands at it and whichever way
     street + "{street}{stamp}".repeat(count - 1) + street.repeat(3),
   ]
   town = town_of((if each(false, true) { transposed(rows) } else { rows }).map(row => row[..]))
-  [card] = cards_of(town, :day) else panic("there's one exit")
+  card = draw_only_card(town, :day, is_home: each(false, true))
   expect card.is_home or card.counted_corners().size == count
   expect_nothing_hidden(card)
 }
@@ -827,8 +843,8 @@ fn transposed(rows: [Text]) -> List<Text> {
 }
 
 test "nor is the start of a main road that's counted" {
-  [card] = cards_of(town_of(["1==::==::=" + ":".repeat(each(2, 40, 85)) + "S"]), :day)
-    else panic("there's one exit")
+  town = town_of(["1==::==::=" + ":".repeat(each(2, 40, 85)) + "S"])
+  card = draw_only_card(town, :day, is_home: each(false, true))
   expect card.is_home or card.lines[0].contains("second place where the lane becomes")
   expect_nothing_hidden(card)
 }
@@ -837,8 +853,8 @@ test "a long map shows the stripes of the crossing that she takes, with a signal
   (west, crossing, east) = each((38, "%", 4), (94, "#", 2))
   road = " ".repeat(west + 1) + "="
   lane = "1" + ":".repeat(west) + crossing + ":".repeat(east) + "S"
-  [card] =
-    cards_of(town_of([road, road, lane, road, road]), :evening) else panic("there's one exit")
+  town = town_of([road, road, lane, road, road])
+  card = draw_only_card(town, :evening, is_home: each(false, true))
   expect card.lines[0].contains("cross the main road at the marked crossing")
   expect card.map.all(:red_light).size == Int(crossing == "%")
   expect_stripes_to_show(card, Point { x: west + 1, y: 2 })
@@ -860,14 +876,14 @@ test "so does a map of any length, for each crossing that she counts on a road o
     }
   }
 
-  [card] = cards_of(town, :evening) else panic("there's one exit")
+  card = draw_only_card(town, :evening, is_home: each(false, true))
   expect card.is_home or card.crossings_told().size >= 2
   expect_nothing_hidden(card)
 }
 
 test "stripes that stand to one side keep off the underpass next door" {
-  [card] = cards_of(town_of(["  =", "  U", "1:%:S", "  U", "  ="]), :evening)
-    else panic("there's one exit")
+  town = town_of(["  =", "  U", "1:%:S", "  U", "  ="])
+  card = draw_only_card(town, :evening, is_home: each(false, true))
   expect_nothing_hidden(card)
   for mark in card.map.shapes.filter(shape => shape.text == "∩") {
     expect card.symbols_intruding_on(mark.middle()).is_empty()
@@ -884,7 +900,7 @@ test "a number passes over a square where a crossing's stripes stand to one side
     "    b%",
     "1:::::",
   ])
-  [card] = cards_of(town, :evening) else panic("there's one exit")
+  card = draw_only_card(town, :evening, is_home: each(false, true))
   expect_labels_in_place(card)
 }
 
@@ -896,6 +912,6 @@ test "a number passes over a square if an earlier one is on the next square's pa
     "   =S",
     "  1=",
   ])
-  [card] = cards_of(town, :evening) else panic("there's one exit")
+  card = draw_only_card(town, :evening, is_home: each(false, true))
   expect_labels_in_place(card)
 }
