@@ -18,6 +18,13 @@ pub fn Spot.square(self) -> Point {
 
 fn whole(n: F64) -> Int { n.round().to_int() else panic("it's off the map") }
 
+// A way is -1, 0 or 1 for each of east and south.
+pub const compass: List<(Int, Int)> = [(0, -1), (1, 0), (0, 1), (-1, 0)]
+
+pub fn beside(point: Point, way: (Int, Int)) -> Point {
+  Point { x: point.x + way.0, y: point.y + way.1 }
+}
+
 pub fn Spot.moved(self, way: (Int, Int), units: Int) -> Spot {
   Spot { x: @x + F64(way.0 * units), y: @y + F64(way.1 * units) }
 }

@@ -56,6 +56,12 @@ pub fn town_of(rows: [Str]) -> Town {
   town
 }
 
+// Swaps a picture's rows and columns, so that a street that ran east runs south.
+pub fn transposed(rows: [Text]) -> List<Text> {
+  width = rows.map(row => row.size).max() else 0
+  List.filled_by(width, x => rows.map(row => copy row.pad_end(width)[x..x + 1]).join(""))
+}
+
 // A leg that heads east from the start of a picture's second row.
 pub fn leg_east(length: Int, turn: Turn, crossing: Crossing = :nothing) -> Leg {
   start = Stance { at: Point { x: 0, y: 1 }, heading: :east, side: :left }

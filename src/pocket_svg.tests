@@ -1,15 +1,15 @@
-import ./directions
-import ./drawings { Drawing, Shape, Spot, middle_of, read_drawing }
+import ./drawings { beside, compass, middle_of }
+import ./drawn_cards { DrawnCard, draw_cards, draw_only_card }
 import ./first_exit
-import ./legs { Stance, Time }
-import ./maneuvers { side_to_keep }
-import ./pictures { town_of }
-import ./police_boxes
-import ./random_towns { random_high_street, random_town }
-import ./route
+import ./legs { Time }
+import ./pictures { town_of, transposed }
+import ./random_towns { random_high_street, random_town, town_with_far_exit }
 import ./shops { Kind }
+import ./symbol_checks {
+  expect_labels_in_place, expect_nothing_hidden, expect_shops_in_the_clear, expect_stripes_to_show,
+  expect_symbols_near_their_places,
+}
 import ./tools
-import ./town { Exit }
 
 const lane_white = "#fff"
 const road_yellow = "#ffe9a8"
@@ -47,68 +47,6 @@ test "dark streets are gray only in the evening" {
 
 test "another exit doesn't leave a hole in the station" {
   expect map_of(["1::S", " 2"]).contains("M10 20L30 20' fill='none' stroke='{station_blue}'")
-}
-
-// One exit's map and English directions, beside the town that they're drawn from.
-data DrawnCard {
-  town: Town,
-  at: Point,
-  exit: Exit,
-  is_home: Bool,
-  steps: List<Step>,
-  lines: List<Text>,
-  map: Drawing,
-}
-
-// Returns each exit's card in one direction. The ways home are drawn by day too, since more lights
-// and crossings would make any such route a way home.
-fn draw_cards(town: Town, time: Time, is_home: Bool) -> List<DrawnCard> {
-  (school, faces) = town.school() else return []
-  town.exits().filter_map(((at, exit)) => {
-    steps = if is_home {
-      police_boxes.point_out(town, try route.find(town, time, :exit(exit.number), school, faces))
-    } else {
-      try route.find(town, time, :school, at, exit.faces)
-    }
-
-    trip = Trip { exit, is_home }
-    lines = directions.write(town, trip, steps, :english).steps
-    map = read_drawing(draw(town, trip, steps, time is :evening).svg.text())
-    DrawnCard { town, at, exit, is_home, steps, lines, map }
-  })
-}
-
-fn draw_only_card(town: Town, time: Time, is_home: Bool) -> DrawnCard {
-  [card] = draw_cards(town, time, is_home) else panic("just one exit should have a way")
-  card
-}
-
-fn DrawnCard.squares_of(self, is_chosen: fn(Shape) -> Bool) -> Set<Point> {
-  Set.of(@map.shapes.filter(is_chosen).map(shape => shape.middle().square()))
-}
-
-fn DrawnCard.streets_in_view(self, is_chosen: fn(Street) -> Bool) -> Set<Point> {
-  Set.of(@town.squares.keys().filter(point => {
-    @map.has_in_view(middle_of(point))
-      and @town.street_at(point) is some(street)
-      and is_chosen(street)
-  }))
-}
-
-fn DrawnCard.route_line(self) -> List<Spot> {
-  [line] = @map.all(:route_line) else panic("there's one route")
-  line.lines()[0]
-}
-
-// Returns the way that the route's line is heading each time that it passes `spot`.
-fn DrawnCard.ways_through(self, spot: Spot) -> List<(Int, Int)> {
-  line = @route_line()
-  var ways = List<(Int, Int)>()
-  for i in 1..line.size {
-    if spot.is_on_line(line[i - 1], line[i], 0.2) { ways.push(line[i - 1].way_to(line[i])) }
-  }
-
-  ways
 }
 
 test "each long leg has an arrowhead on the line, pointing on toward the goal" (
@@ -160,14 +98,6 @@ test "each shop that the directions name is drawn in its place, and no other is"
   }
 }
 
-// Returns the ends of each stripe, as they'd be if the symbol were back where it belongs.
-fn DrawnCard.stripes_in_place(self, shape: Shape) -> List<List<Spot>> {
-  if shape.transforms.is_empty() { return shape.lines() }
-  (place, at) = (@place_of(shape), shape.group_middle())
-  shape.lines()
-    .map(ends => ends.map(end => Spot { x: end.x + place.x - at.x, y: end.y + place.y - at.y }))
-}
-
 test "stripes are drawn at just the crossings, and lights at just the signals" (
   seed: u64,
   time: Time,
@@ -187,36 +117,6 @@ test "stripes are drawn at just the crossings, and lights at just the signals" (
           or card.town.at(Point { x: at.x + east, y: at.y + south }).is_main_road()
       }
     }
-  }
-}
-
-fn expect_labels_in_place(card: DrawnCard) {
-  (school, _) = card.town.school() else panic("a route ends at the school")
-  expect card.squares_of(shape => shape.text == "★") == Set.of([school])
-
-  // A number's badge is the shape just before it.
-  var exits = List<(Text, Point)>(), numbers = List<Shape>()
-  for i, shape in card.map.shapes {
-    if shape.text.to_int() is none { continue }
-    if card.map.shapes[i - 1].role is :step_badge {
-      numbers.push(shape)
-    } else {
-      exits.push((shape.text, shape.middle().square()))
-    }
-  }
-
-  numbers.sort_by(shape => shape.text.to_int() else panic("it's a number"))
-  expect exits == [("{card.exit.number}", card.at)]
-  expect numbers.map(shape => shape.text) == List.filled_by(card.steps.size, i => "{i + 1}")
-  for i, step in card.steps {
-    // It's tied to the end of its leg, or else stands on the last square of it that has room.
-    squares = List.filled_by(step.leg.length, n => step.leg.start.point(n + 1, 0))
-    place = card.place_of(numbers[i])
-    index = squares.find(place.square()) else panic("it isn't on its leg")
-    is_tied = place != numbers[i].group_middle()
-    if is_tied { expect place.square() == step.leg.last_square() }
-    passed_over = if is_tied { squares[..] } else { squares[index + 1..] }
-    expect passed_over.all(square => card.is_crowded(square, step, numbers[..i]))
   }
 }
 
@@ -243,45 +143,6 @@ test "a number that's crowded off its leg doesn't take the next one's place" {
   // The signal leaves no room on the first leg to the school, and the second is one square long.
   [second] = card.map.shapes.filter(shape => shape.text == "2") else panic("there's one")
   expect card.place_of(second) == second.group_middle()
-}
-
-// Returns where a symbol belongs. That's the far end of its thin line, if it has one.
-fn DrawnCard.place_of(self, shape: Shape) -> Spot {
-  leaders = @map.all(:leader).flat_map(other => other.lines())
-  spot = shape.group_middle()
-  leader = leaders.first_where(ends => ends[1] == spot) else return spot
-
-  // A symbol may have moved right onto an underpass that isn't on the way. The line belongs to the
-  // one that's painted after the route.
-  route_index =
-    @map.shapes.find_where(other => other.role is :route_line) else panic("it has a route")
-  if @map.shapes[route_index..].has(shape) { leader[0] } else { spot }
-}
-
-// A square has no room for a step's number if it has a stamp or a counted start of a main road, or
-// if the number would overlap an earlier one or a crossing's symbol. Nor has it if the step keeps
-// to a pavement there that's next to a building, a stamp or a street that's counted.
-fn DrawnCard.is_crowded(self, square: Point, step: Step, earlier: [Shape]) -> Bool {
-  if @town.has_street_stamp(square) or @counted_road_starts().has(square) { return true }
-
-  at = pocket.spot(Stance { ..step.leg.start, at: square }, 0, pocket.offset(@town, step.leg))
-  stripes = @map.all(:stripes).filter(shape => shape.transforms.size > 0)
-  for other in (stripes + earlier).map(shape => shape.group_middle()) {
-    if max((other.x - F64(at.x)).abs(), (other.y - F64(at.y)).abs()) < 11.2 { return true }
-  }
-
-  side = side_to_keep(@town, step.leg) else return false
-  roadside = Stance { ..step.leg.start, at: square }.point(0, side.rightward)
-  @town.has_street_stamp(roadside)
-    or @town.at(roadside) is :shop(_) | :exit(_) | :school(_)
-    or @counted_corners()
-      .any(((corner, way)) => corner == square and beside(corner, way) == roadside)
-}
-
-const compass: List<(Int, Int)> = [(0, -1), (1, 0), (0, 1), (-1, 0)]
-
-fn beside(point: Point, way: (Int, Int)) -> Point {
-  Point { x: point.x + way.0, y: point.y + way.1 }
 }
 
 // Returns the color that a square should have in its middle, or none for the background.
@@ -425,53 +286,6 @@ test "the line may cross a main road's last square on the half where the road en
   expect_line_crosses_as_told(card)
 }
 
-// An underpass that isn't on the way is only scenery, as such a signal is.
-fn DrawnCard.is_label(self, shape: Shape) -> Bool {
-  shape.role is :label and (shape.text != "∩" or @walked().has(@place_of(shape).square()))
-}
-
-// Nothing is painted over a shop, and no shop is painted over the route or a label. Each is in its
-// own square, or has a line to it.
-fn expect_shops_in_the_clear(card: DrawnCard) {
-  shapes = card.map.shapes
-  line = card.route_line()
-  var shown = Set<(Text, Point)>()
-  for i, icon in shapes {
-    if not Kind.all.any(kind => kind.icon == icon.text) { continue }
-    expect compass.all(way => card.map.has_in_view(icon.middle().moved(way, 25)))
-    expect not shapes[i..].any(shape => shape.is_disc_or_box_over(icon.middle()))
-
-    disc = shapes[i - 1]
-    expect disc.is_disc_or_box_over(icon.middle())
-    place = card.place_of(disc)
-    expect place == middle_of(place.square())
-    shown.add((icon.text, place.square()))
-
-    expect not shapes[..i].any(
-      shape => card.is_label(shape)
-        and shape.text != "N"
-        and disc.is_disc_or_box_over(shape.middle())
-    )
-    for n in 1..line.size {
-      (from, to) = (line[n - 1], line[n])
-      nearest = Spot {
-        x: disc.middle().x.clamp(min(from.x, to.x), max(from.x, to.x)),
-        y: disc.middle().y.clamp(min(from.y, to.y), max(from.y, to.y)),
-      }
-
-      expect not disc.is_disc_or_box_over(nearest)
-    }
-  }
-
-  var named = Set<(Text, Point)>()
-  for step in card.steps {
-    if step.landmark is some(landmark) { named.add((copy landmark.shop.kind.icon, landmark.at)) }
-    if step.police_box is some(police_box) { named.add((copy "🚓", police_box.at)) }
-  }
-
-  expect shown == named
-}
-
 test "on a long route, the enlarged symbols don't hide a shop, a corner or the school" {
   length = each(20, 50, 90)
   (street, gap) = (":".repeat(length), " ".repeat(length))
@@ -487,27 +301,10 @@ test "on a long route, the enlarged symbols don't hide a shop, a corner or the s
   expect_shops_in_the_clear(card)
 }
 
-// A crowded town, with one more exit at the end of a long lane.
-fn town_with_far_exit(seed: u64, distance: Int) -> Town {
-  var town = random_town(seed)
-  y = town.squares.keys().first_where(point => point.x == 13 and town.is_street(point))?.y
-    else return town
-  far = Point { x: 99 - distance % 85, y }
-  for x in 14..far.x { town.put(Point { x, y }, :street(Street { is_lit: true })) }
-  town.put(far, :exit(Exit { number: 99, faces: :west }))
-  town
-}
-
 test "nor do they in a crowded town that's far from the exit" (seed: u64, distance: u8) {
   for card in draw_cards(town_with_far_exit(seed, distance), :day, is_home: each(false, true)) {
     expect_shops_in_the_clear(card)
   }
-}
-
-// Returns whether something is painted over the last label that has this text.
-fn DrawnCard.is_label_painted_over(self, text: Str) -> Bool {
-  i = @map.shapes.find_last_where(shape => shape.text == text) else panic("it isn't drawn")
-  @map.shapes[i..].any(shape => shape.is_disc_or_box_over(@map.shapes[i].middle()))
 }
 
 test "a signal doesn't hide a step's number" {
@@ -520,38 +317,6 @@ test "nor does the school, on a long route" {
   town = town_of(["9" + ":".repeat(60) + "S"])
   card = draw_only_card(town, :day, is_home: each(false, true))
   expect not card.is_label_painted_over("1")
-}
-
-fn DrawnCard.walked(self) -> List<Point> {
-  @steps.flat_map(step => List.filled_by(step.leg.length, n => step.leg.start.point(n + 1, 0)))
-}
-
-// Each underpass in view is drawn once, in its square or with a line to it. One that's on the way
-// is drawn after the route, no part of it is painted over, and it covers no crossing on the way.
-fn expect_underpasses_in_the_clear(card: DrawnCard) {
-  (shapes, walked) = (card.map.shapes, card.walked())
-  var drawn = List<Point>()
-  for i, mark in shapes {
-    if mark.text != "∩" { continue }
-    square = card.place_of(mark).square()
-    drawn.push(square)
-    if not walked.has(square) { continue }
-
-    backing = shapes[i - 1]
-    expect not shapes[i..].any(later => later.role is :route_line | :arrowhead)
-    for spot in backing.corners() + [mark.middle()] {
-      expect card.map.has_in_view(spot)
-      expect not shapes[i + 1..].any(later => later.is_disc_or_box_over(spot))
-    }
-
-    for other in walked {
-      street = card.town.street_at(other) else panic("a route runs along streets")
-      if street.has_crossing { expect not backing.is_disc_or_box_over(middle_of(other)) }
-    }
-  }
-
-  expect drawn.size == Set.of(drawn).size
-  expect Set.of(drawn) == card.streets_in_view(street => street.has_underpass)
 }
 
 test "an underpass has its own symbol, and no stripes" {
@@ -568,180 +333,6 @@ test "a signal doesn't hide an underpass in its square, on the way or off it" {
   [mark] = card.map.shapes.filter(shape => shape.text == "∩") else panic("there's one")
   expect not lights.is_disc_or_box_over(mark.middle()) and not card.is_label_painted_over("∩")
   expect_nothing_hidden(card)
-}
-
-// Returns each square where a step counts a corner, and the way that the side street leaves it.
-fn DrawnCard.counted_corners(self) -> List<(Point, (Int, Int))> {
-  var corners = List<(Point, (Int, Int))>()
-  for step in @steps {
-    :corner(side) = step.cue.feature else continue
-    for n in 1..=step.leg.length {
-      (square, next) = (step.leg.start.point(n, 0), step.leg.start.point(n, side.rightward))
-      if @town.is_street(next) {
-        corners.push((square, (next.x - square.x, next.y - square.y)))
-      }
-    }
-  }
-
-  corners
-}
-
-fn DrawnCard.counted_road_starts(self) -> List<Point> {
-  var starts = List<Point>()
-  for step in @steps.filter(step => step.cue.feature is :road_start) {
-    for n in 1..=step.leg.length {
-      (behind, square) = (step.leg.start.point(n - 1, 0), step.leg.start.point(n, 0))
-      if @town.at(square).is_main_road() and @town.street_at(behind)?.is_main == false {
-        starts.push(square)
-      }
-    }
-  }
-
-  starts
-}
-
-// Returns the shapes that are painted over the spot, but for a stamp that's in its own square.
-fn DrawnCard.symbols_intruding_on(self, spot: Spot) -> List<Shape> {
-  @map.shapes.filter(shape => {
-    is_stamp = shape.role is :signal_box | :red_light | :other_light | :underpass_badge
-    shape.is_symbol_or_arrow_over(spot)
-      and not (is_stamp and @place_of(shape).square() == spot.square())
-  })
-}
-
-// An arrowhead on the side street itself, where the route takes that, only helps to show it.
-fn is_arrowhead_along(shape: Shape, corner: Point, way: (Int, Int)) -> Bool {
-  arrow = shape.arrow() else return false
-  at = arrow.tip.square()
-  shape.role is :arrowhead
-    and (arrow.way.0 == 0) == (way.0 == 0)
-    and if way.0 == 0 { at.x == corner.x } else { at.y == corner.y }
-}
-
-// Each side street that's counted is clear from the edge of her own street, for a millimetre from
-// its middle or as far as the shortest lane goes. So is each counted start of a main road.
-fn expect_counted_streets_in_the_clear(card: DrawnCard) {
-  for (square, (east, south)) in card.counted_corners() {
-    edge = if card.town.at(square).is_main_road() { 12 } else { 7 }
-    for units in edge..25 {
-      if units > 13 and F64(units) > card.map.units_per_mm { break }
-      for across in [-4, 0, 4] {
-        spot = middle_of(square).moved((east, south), units).moved((south, east), across)
-        expect card.map.has_in_view(spot)
-        expect card.symbols_intruding_on(spot)
-          .all(shape => is_arrowhead_along(shape, square, (east, south)))
-      }
-    }
-  }
-
-  for square in card.counted_road_starts() {
-    expect compass.all(way => card.symbols_intruding_on(middle_of(square).moved(way, 9)).is_empty())
-  }
-}
-
-// Returns spots all along the stripes of the crossing in this square, and whether each can be seen.
-fn DrawnCard.stripes_of(self, square: Point) -> List<(Spot, Bool)> {
-  var spots = List<(Spot, Bool)>()
-  for i, shape in @map.shapes {
-    if shape.role is not :stripes { continue }
-    home = if shape.transforms.is_empty() { shape.lines()[0][0] } else { @place_of(shape) }
-    if home.square() != square { continue }
-    for ends in shape.lines() {
-      for n in 0..=14 {
-        spot = ends[0].toward(ends[1], F64(n) / 14.0)
-        is_hidden = @map.shapes[i + 1..].any(
-          later => later.is_symbol_or_arrow_over(spot) or later.is_route_line_over(spot)
-        )
-        spots.push((spot, @map.has_in_view(spot) and not is_hidden))
-      }
-    }
-  }
-
-  spots
-}
-
-// More than half of its stripes can be seen, and that spans a millimetre each way in print.
-fn expect_stripes_to_show(card: DrawnCard, square: Point) {
-  stripes = card.stripes_of(square)
-  seen = stripes.filter(((_, is_seen)) => is_seen).map(((spot, _)) => spot)
-  expect 2 * seen.size > stripes.size
-  expect seen.any(a => seen.any(b => b.x - a.x >= card.map.units_per_mm))
-  expect seen.any(a => seen.any(b => b.y - a.y >= card.map.units_per_mm))
-}
-
-// Returns the squares of the marked crossings that the words tell her to take or to count.
-fn DrawnCard.crossings_told(self) -> List<Point> {
-  var squares = List<Point>()
-  for i, line in @lines {
-    leg = @steps[i].leg
-    if line.contains("at the marked crossing") { squares.push(leg.last_square()) }
-    if line.contains("the main road there") {
-      squares.append(List.filled_by(leg.length, n => leg.start.point(n + 1, 0)))
-    }
-  }
-
-  squares.filter(square => @town.street_at(square)?.has_crossing == true)
-}
-
-// Whatever the directions lead a parent to look for can be seen: each label, each signal,
-// crossing and underpass on the way, each turn of the route, and each street that's counted.
-fn expect_nothing_hidden(card: DrawnCard) {
-  shapes = card.map.shapes[1..]  // The first is the background.
-  walked = card.walked()
-  expect_underpasses_in_the_clear(card)
-  expect_counted_streets_in_the_clear(card)
-  for square in card.crossings_told() { expect_stripes_to_show(card, square) }
-  for i, shape in shapes {
-    is_light = shape.role is :red_light | :other_light
-    if card.is_label(shape) or is_light and walked.has(shape.group_middle().square()) {
-      expect card.map.has_in_view(shape.middle())
-      expect not shapes[i + 1..].any(later => later.is_disc_or_box_over(shape.middle()))
-    }
-  }
-
-  // A label's backing is the shape just before it. An underpass's belongs on its own square.
-  var labels = List<(Shape, Shape)>()
-  for i, shape in shapes {
-    if shape.role is :label and shape.text != "∩" { labels.push((shape, shapes[i - 1])) }
-  }
-
-  line = card.route_line()
-  for (label, backing) in labels {
-    if backing.arrow() is some(north) {
-      expect not shapes.any(
-        shape => shape.is_disc_or_box_over(north.tip) or shape.is_disc_or_box_over(label.middle())
-      )
-    }
-
-    for point in walked.filter(point => card.town.has_street_stamp(point)) {
-      expect not backing.is_disc_or_box_over(middle_of(point))
-    }
-
-    // Only a step's number may stand on a turn of the route.
-    if backing.role is not :step_badge {
-      expect not line[1..line.size - 1].any(turn => backing.is_disc_or_box_over(turn))
-    }
-  }
-}
-
-// The exit and the school are each in their own square, or have a line to it. No symbol has moved
-// by more than a quarter of the map.
-fn expect_symbols_near_their_places(card: DrawnCard) {
-  [exit] = card.map.all(:exit_badge) else panic("there's one exit")
-  [star] = card.map.shapes.filter(shape => shape.text == "★") else panic("there's one school")
-  (school, _) = card.town.school() else panic("a route ends at the school")
-  expect card.place_of(exit) == middle_of(card.at) and card.place_of(star) == middle_of(school)
-
-  // The arrows follow the line, so this says which way they point.
-  line = card.route_line()
-  ends = (line[0].square(), line[line.size - 1].square())
-  expect ends == if card.is_home { (school, card.at) } else { (card.at, school) }
-
-  span = max(max(card.map.last.x - card.map.first.x, card.map.last.y - card.map.first.y), 480.0)
-  for label in card.map.all(:label) {
-    (place, spot) = (card.place_of(label), label.group_middle())
-    expect max((spot.x - place.x).abs(), (spot.y - place.y).abs()) <= span / 4.0
-  }
 }
 
 test "nothing that a parent looks for is hidden" (seed: u64, distance: u8, time: Time) {
@@ -835,11 +426,6 @@ test "nor is any corner of a long count, whatever stands at it and whichever way
   card = draw_only_card(town, :day, is_home: each(false, true))
   expect card.is_home or card.counted_corners().size == count
   expect_nothing_hidden(card)
-}
-
-fn transposed(rows: [Text]) -> List<Text> {
-  width = rows.map(row => row.size).max() else 0
-  List.filled_by(width, x => rows.map(row => copy row.pad_end(width)[x..x + 1]).join(""))
 }
 
 test "nor is the start of a main road that's counted" {

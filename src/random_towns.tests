@@ -3,7 +3,7 @@ import random
 import ./geometry { Heading, Point }
 import ./shops { Kind }
 import ./tools { Pen, Stamp }
-import ./town { Town, sheet_size }
+import ./town { Exit, Street, Town, sheet_size }
 
 const size = 14
 
@@ -52,6 +52,17 @@ pub fn random_town(seed: u64, has_road_ends: Bool = true) -> Town {
   for kind in [Kind.bakery, Kind.bank, Kind.cafe] { scatter(edit town, edit rng, :shop(kind), 10) }
   scatter(edit town, edit rng, :underpass, 25)
   scatter(edit town, edit rng, :shop(:police_box), 20)
+  town
+}
+
+// A crowded town, with one more exit at the end of a long lane.
+pub fn town_with_far_exit(seed: u64, distance: Int) -> Town {
+  var town = random_town(seed)
+  y = town.squares.keys().first_where(point => point.x == 13 and town.is_street(point))?.y
+    else return town
+  far = Point { x: 99 - distance % 85, y }
+  for x in 14..far.x { town.put(Point { x, y }, :street(Street { is_lit: true })) }
+  town.put(far, :exit(Exit { number: 99, faces: :west }))
   town
 }
 
