@@ -308,31 +308,32 @@ test "it does so just when the map shows one" (seed: u64) {
   }
 }
 
-fn expect_screen_matches_cards(town: Town, time: Time, language: Language) {
-  var app = App.new(town)
-  if time is :evening { app.switch_time() }
-  cards = read_cards(make(app.town, language))
-  hours: List<Hours> = if time is :day {
+// Returns whether a card may be used for what the screen shows. A way home has just one card.
+fn is_for_now(card: PrintedCard, app: App, language: Language) -> Bool {
+  if app.shows_way_home { return true }
+  usable: List<Hours> = if app.time is :day {
     [:any_time, :day, :day_alone]
   } else {
     [:any_time, :evening]
   }
 
-  for (_, exit) in app.town.exits() {
-    name = language.exit_name(exit)
-    usable = cards.filter(card => {
-      (own_hours, _) = card.hours.cut_text(if language is :english { " Use " } else { "代わりに" })
-      card.heading == name
-        and hours.any(usable_at => own_hours == language.hours_line(usable_at, none))
-    })
+  (own_hours, _) = card.hours.cut_text(if language is :english { " Use " } else { "代わりに" })
+  usable.any(hours => own_hours == language.hours_line(hours, none))
+}
 
+// Goes round the exits, at the app's own time and in its own direction.
+fn expect_screen_matches_cards(take app: App, language: Language) {
+  cards = read_cards(make(app.town, language))
+  for (_, exit) in app.town.exits() {
+    trip = Trip { exit, is_home: app.shows_way_home }
+    usable = cards.filter(
+      card => card.heading == language.heading(trip) and is_for_now(card, app, language)
+    )
     expect usable.size == Int(not app.steps().is_empty())
     if usable is [card] {
-      expect card.directions == directions.write(app.walked, Trip { exit }, app.steps(), language)
-      is_gray = card.html.contains(language.caption(:dark_streets))
-      expect card.html.contains(
-        pocket_svg.draw(app.walked, Trip { exit }, app.steps(), is_gray).svg.text()
-      )
+      is_gray = trip.is_home or card.html.contains(language.caption(:dark_streets))
+      expect card.directions == directions.write(app.walked, trip, app.steps(), language)
+      expect card.html.contains(pocket_svg.draw(app.walked, trip, app.steps(), is_gray).svg.text())
     }
 
     app.show_next_exit()
@@ -344,11 +345,15 @@ test "the screen shows the map and directions of the one card that's for its tim
   time: Time,
   language: Language,
 ) {
-  expect_screen_matches_cards(random_town(seed), time, language)
+  var app = App.new(random_town(seed))
+  if time is :evening { app.switch_time() }
+  expect_screen_matches_cards(app, language)
 }
 
-test "the screen matches a daytime card that names a substitute" {
-  expect_screen_matches_cards(town_of(third_is_nearer), :day, each(Language.all))
+test "the screen shows the map and directions of each home card" (seed: u64, language: Language) {
+  var app = App.new(random_town(seed))
+  app.switch_direction()
+  expect_screen_matches_cards(app, language)
 }
 
 test "an exit's home card follows its other cards, and is for day and evening" {
@@ -439,23 +444,6 @@ test "the card to the school is as it would be without that police box" {
     == html_to_school(make(town_of(["S:::::::1", beside.replace("k", " ")]), :english))
 }
 
-test "the screen shows the map and directions of each home card" (seed: u64, language: Language) {
-  var app = App.new(random_town(seed))
-  app.switch_direction()
-  cards = read_cards(make(app.town, language))
-  for (_, exit) in app.town.exits() {
-    trip = Trip { exit, is_home: true }
-    own = cards.filter(card => card.heading == language.heading(trip))
-    expect own.size == Int(not app.steps().is_empty())
-    if own is [card] {
-      expect card.directions == directions.write(app.walked, trip, app.steps(), language)
-      expect card.html.contains(pocket_svg.draw(app.walked, trip, app.steps(), true).svg.text())
-    }
-
-    app.show_next_exit()
-  }
-}
-
 const third_is_nearer: List<Str> = ["1    2  3", ":....:..:", ":       :", ":::::::::", "       S"]
 const both_are_as_near: List<Str> = ["1   2   3", ":...:...:", ":       :", ":::::::::", "       S"]
 
@@ -474,6 +462,10 @@ test "a card that's not for the evening names the nearest exit that is" {
   expect advice_in(handout) == [("Exit 2", " Use Exit 3 instead.")]
   expect read_cards(make(town, :japanese))[2].hours
     == "昼間専用（夜はこの出口を使わないでください）代わりに3番出口をご利用ください。"
+}
+
+test "the screen matches a daytime card that names a substitute" {
+  expect_screen_matches_cards(App.new(town_of(third_is_nearer)), each(Language.all))
 }
 
 test "a tie goes to the lowest number, whatever the names" {
