@@ -38,7 +38,7 @@ test "the exit and the school are their own cues" {
   expect cue_for(town, :school, leg_east(3, :left)) == Cue { feature: :goal_door, count: 1 }
 }
 
-test "they are on the way home too, and no other exit is counted" {
+test "on the way home, the school and her own exit are cues, and no other exit is counted" {
   town = town_of([" :21", "S::::"])
   expect cue_for(town, :exit(1), leg_east(1, :left)) == Cue { feature: :start_door, count: 1 }
   expect cue_for(town, :exit(1), leg_east(3, :left)) == Cue { feature: :goal_door, count: 1 }

@@ -37,7 +37,7 @@ fn lines_home(rows: [Str], language: Language = :english) -> List<Text> {
   lines_home_in(town_of(rows), language)
 }
 
-test "turning left after the bakery" {
+test "the directions count the corners, and say to turn left just after the bakery" {
   expect lines_for([
     "      :   ",
     "  :  S:   ",
@@ -84,7 +84,7 @@ test "she isn't sent to the main road if she passes the mouth of another first" 
     == "Go straight to the end of the street. Then turn left. Keep to the left side of the main road."
 }
 
-test "nor if she's walking along one already" {
+test "she isn't sent to the main road if she's walking along one already" {
   expect lines_for(["       S=", "        =", "=====:::=::", " 1      ="], :evening)[2]
     == "Go straight to the next corner on your left. Then turn left. Keep to the left side of the main road."
 }
@@ -131,7 +131,7 @@ test "long counts are written in figures" {
     == "Go straight to the {word} corner on your left. Then turn left."
 }
 
-test "the same directions in Japanese" {
+test "the Japanese directions give the turns, counts, landmarks and crossings" {
   rows = ["      :   ", "  :  S:   ", "  :   :f  ", "  :  b:   ", "::::::::::", "1         "]
   expect lines_for(rows, language: :japanese) == [
     "1番出口を出て、出口を背にして立ちます。", "出てすぐ、右に曲がります。",
@@ -167,7 +167,7 @@ test "the way home goes round by an underpass" {
   ]
 }
 
-test "it may end by crossing to the exit" {
+test "the way home may end by crossing a main road to the exit" {
   expect lines_home([" S", "====#==", "    1"])[1..] == [
     "As soon as you're outside, turn left. Keep to the left side of the main road.",
     "Walk on until Exit 1 is on your right. Cross the main road at the marked crossing to reach it.",
@@ -191,7 +191,7 @@ test "a step home begins by pointing out a police box, and a step to the school 
   expect lines_for(rows, each(Time.all))[1..] == ["Walk on until the school is ahead of you."]
 }
 
-test "one that's set back is worded the same, unless it's too far" {
+test "a police box that's set back is worded as a near one is, unless it's too far" {
   expect lines_home(["S:::::::1", "    :", "    k"])[1..] == [
     "If you need help on this stretch, the police box is on your right. Walk on until Exit 1 is ahead of you.",
   ]
@@ -199,7 +199,7 @@ test "one that's set back is worded the same, unless it's too far" {
     == ["Walk on until Exit 1 is ahead of you."]
 }
 
-test "its name is written as a landmark's is" {
+test "a police box's name is written as a landmark's is" {
   var town = town_of([":::::S", ":", ":", ":k", ":", ":", "1"])
   tools.rename(edit town, Point { x: 1, y: 3 }, "Ekimae")
   expect lines_home_in(town, :english)[1..] == [
@@ -210,19 +210,19 @@ test "its name is written as a landmark's is" {
     .starts_with("困ったときは、この区間の左手に交番「Ekimae」があります。")
 }
 
-test "it's pointed out once, and may be a landmark as well" {
+test "a police box is pointed out once, and may be a landmark as well" {
   expect lines_home(["S:::::", "    k:", "     :", "     :", "     1"])[1..] == [
     "If you need help on this stretch, the police box is on your right. Go straight to the bend, just after the police box. Then turn right.",
     "Walk on until Exit 1 is ahead of you.",
   ]
 }
 
-test "one that's set back doesn't stop another from being the step's landmark" {
+test "a police box that's set back doesn't stop another from being the step's landmark" {
   expect lines_home(["S::::::", "  :  k:", "  k   :", "      1"])[1]
     == "If you need help on this stretch, the police box is on your right. Go straight to the bend, just after the police box. Then turn right."
 }
 
-test "each step has its own, which comes even before what's just outside" {
+test "each step points out its own police box, even before what's just outside" {
   expect lines_home(["    :1", "    :", " :  :k", " :  :", "S::::::", "  k"])[1..] == [
     "If you need help on this stretch, the police box is on your right. The first corner on your left is just outside. Go straight to the second corner on your left. Then turn left.",
     "If you need help on this stretch, the police box is on your right. Walk on until Exit 1 is on your right.",
@@ -239,7 +239,7 @@ test "the Japanese directions translate to the English ones" (seed: u64, time: T
   }
 }
 
-test "so do those for the way home" (seed: u64) {
+test "the Japanese directions for the way home translate to the English ones" (seed: u64) {
   town = random_town(seed)
   for (_, exit) in town.exits() {
     steps = ways.route_home(town, exit) else continue
@@ -273,14 +273,14 @@ const counted: List<Feature> = [
   :corner(:right),
 ]
 
-test "so does every count that fits on the sheet" {
+test "the Japanese matches the English for every count that fits on the sheet" {
   for feature in counted {
     for count in 1..=100 { expect_same_sentence(step_at(feature, count)) }
     expect_same_sentence(step_at(feature, 2), outside: :counted)
   }
 }
 
-test "so does every turn and crossing, at every kind of place" {
+test "the Japanese matches the English for every turn and crossing, at every kind of place" {
   (side, turn, crossing) = (each(Side.all), each(Turn.all), each(Crossing.all))
   is_possible = if crossing is :sideways | :both {
     turn.name != side.name
@@ -302,7 +302,7 @@ test "so does every turn and crossing, at every kind of place" {
   }
 }
 
-test "so does every kind of shop, wherever it stands, and an exit's name" {
+test "the Japanese matches the English for every kind and place of shop, and an exit's name" {
   (side, turn) = (each(Side.all), each(Turn.left, Turn.straight, Turn.right))
   var step = step_at(each(Feature.signal, Feature.goal_door), turn: turn)
   for bearing in [Bearing.passed(side), :beside(side), :ahead, :beyond(side)] {
@@ -326,7 +326,7 @@ test "so does every kind of shop, wherever it stands, and an exit's name" {
   }
 }
 
-test "so does a police box on either side, at every kind of place" {
+test "the Japanese matches the English for a police box on either side, at every kind of place" {
   var step = step_at(each(Feature.start_door, Feature.signal, Feature.goal_door))
   (shop, at) = (Shop { kind: :police_box, name: each("", "駅前") }, Point { x: 0, y: 0 })
   step.police_box = PoliceBox { shop, at, side: each(Side.all), seen_from: at }
@@ -348,14 +348,14 @@ test "after a turn just outside, she's told not to count a corner that's there" 
     == "出てすぐの角は数えません。左側の2つ目の角までまっすぐ進みます。そこで、左に曲がります。"
 }
 
-test "she isn't if there's none there, or if she's sent to the next" {
+test "there's no warning if no corner is just outside, or if she's sent to the next one" {
   expect lines_for(["     S", "   : :", ":::::::", " 1"])[2]
     == "Go straight to the second corner on your left. Then turn left."
   expect lines_for(["   S", " : : :", ":::::::", " 1"])[2]
     == "Go straight to the next corner on your left. Then turn left."
 }
 
-test "the same goes for a signal" {
+test "after a turn just outside, she's told not to count a signal that's there" {
   expect lines_for(["      S", "      :", ":!::!:!::", " 1"])[2]
     == "Don't count the signal just outside. Go straight to the second signal. Then turn left."
 }
@@ -367,7 +367,7 @@ test "she's told not to count a marked crossing or an underpass that's just outs
     == "Don't count the underpass just outside. Go straight to the second underpass. Then turn right, cross the main road by the underpass, and go straight on."
 }
 
-test "on the way home, that follows the police box" {
+test "a step home points out its police box before it says what not to count" {
   expect lines_home(["     1", " : : :", ":::::::", " S  k"])[2]
     == "If you need help on this stretch, the police box is on your right. Don't count the corner just outside. Go straight to the second corner on your left, just after the police box on your right. Then turn left."
 }

@@ -219,7 +219,7 @@ test "a name can clash with another exit's number, in just one language" {
   expect make(other, :english).card_count == 4
 }
 
-test "so do names from an older file that print alike" {
+test "exits' names from an older file clash if they print alike" {
   name = each("East  Exit", "East\t\x07Exit", " East Exit", "East\u{200b} Exit")
   expect make(
     with_exit_names(["1:::2", "  S"], [name, "East Exit"]),
@@ -227,7 +227,7 @@ test "so do names from an older file that print alike" {
   ) fails SharedHeading { heading: "East Exit" }
 }
 
-test "so do names that differ only in case" {
+test "exits' names clash if they differ only in case" {
   (first, second) =
     each(("East Exit", "EAST EXIT"), ("ａ３", "A3"), ("Café", "CAFÉ"), ("Straße", "STRASSE"))
   town = with_exit_names(["1:::2", "  S"], [first, second])
@@ -302,7 +302,7 @@ test "the legend explains an underpass on the map, even if it isn't on the way" 
   expect legend_of(card).has(entry) == is_shown
 }
 
-test "it does so just when the map shows one" (seed: u64) {
+test "the legend explains the underpass's mark just when the map shows one" (seed: u64) {
   for card in read_cards(make(random_town(seed), :english)) {
     expect legend_of(card).has("∩ underpass") == card.html.contains(">∩</text>")
   }
@@ -438,7 +438,7 @@ test "a police box that's pointed out is on the home card's map and legend, once
   expect home.html.count(">🚓</text>") == 1 and not home.html.contains("<A>")
 }
 
-test "the card to the school is as it would be without that police box" {
+test "a police box that's only pointed out on the way home leaves the card to the school alone" {
   (beside, beyond) = each(("    k", ""), ("    :", "    k"))
   expect html_to_school(make(town_of(["S:::::::1", beside, beyond]), :english))
     == html_to_school(make(town_of(["S:::::::1", beside.replace("k", " ")]), :english))
@@ -468,14 +468,14 @@ test "the screen matches a daytime card that names a substitute" {
   expect_screen_matches_cards(App.new(town_of(third_is_nearer)), each(Language.all))
 }
 
-test "a tie goes to the lowest number, whatever the names" {
+test "a tie between substitutes goes to the lowest number, whatever the names" {
   (names, chosen) = each((["", "", ""], "Exit 1"), (["West Exit", "", ""], "West Exit"))
   handout = make(with_exit_names(both_are_as_near, names), :english)
   expect handout.summary() == "5 cards. No evening way from Exit 2. No way home to Exit 2."
   expect advice_in(handout) == [("Exit 2", " Use {chosen} instead.")]
 }
 
-test "a nearer exit is passed over if it isn't safe either" {
+test "a nearer exit is passed over as a substitute if it isn't safe in the evening" {
   var town = town_of(third_is_nearer)
   tools.draw(edit town, Point { x: 8, y: 1 }, :darken)
   handout = make(town, :english)
@@ -531,7 +531,7 @@ test "a police box that's over a main road or down a dark lane isn't pointed out
   expect card.directions.steps.last() == last_step and not card.html.contains("🚓")
 }
 
-test "a later one on her own side is pointed out in its place" {
+test "a police box on her own side is pointed out in place of an earlier one over the road" {
   expect home_card_of(["   k", "==========", " S    k 1"]).directions.steps[1]
     == "If you need help on this stretch, the police box is on your right. Walk on until Exit 1 is on your right."
 }
@@ -547,13 +547,13 @@ test "she counts corners on her own pavement, and doesn't cross over and back" {
     == steps + ["Walk on until Exit 1 is ahead of you."]
 }
 
-test "that's so however many corners there are" {
+test "she keeps to her own pavement, however many corners it has to count" {
   rows = [" ".repeat(80) + "S", "1" + " :".repeat(40), "==#" + "=".repeat(75) + "#===="]
   expect steps_for_any_time(rows.map(row => row[..]))[1]
     == "Go straight to the 40th corner on your left. Then turn left."
 }
 
-test "nor does a daytime card bring her back over where nothing is marked" {
+test "no daytime card takes her over a main road and back where nothing is marked" {
   expect steps_for_any_time([
     "                          S",
     "1 : : : : : : : : : : : : :",
@@ -570,7 +570,7 @@ fn crossings_on(card: PrintedCard) -> Int {
   card.directions.steps.count(step => step.lower_ascii().contains("cross the main road"))
 }
 
-test "she still crosses over and back in the evening if another main road cuts her pavement" {
+test "she crosses over and back in the evening if another main road cuts her pavement" {
   cards = read_cards(make(town_of(["     =", "1    =    S", "==#=====#==="]), :english))
   usable = cards.filter(card => not card.hours.starts_with("Daytime only"))
   expect usable.map(card => (card.heading, crossings_on(card)))
@@ -584,7 +584,7 @@ fn hours_and_crossings(rows: [Str]) -> List<(Text, Int)> {
 
 const only_by_day = "Daytime only. In the evening, use the evening card."
 
-test "she isn't brought back by way of the far side's lanes either" {
+test "she isn't taken over a main road and back by way of the far side's lanes" {
   expect hours_and_crossings([
     "                                        S",
     "1 : : : : : : : : : : : : : : : : : : : :",

@@ -33,7 +33,7 @@ test "a lane on the far side of a main road is out of reach in the evening" {
   expect legs_east(rows, :day, :right).has("2 left/left sideways")
 }
 
-test "she may cross and walk back along the other side" {
+test "she may cross a main road and walk back along its other side" {
   expect legs_east(["", "==#=="], :evening, :left)
     == ["2 straight/right sideways", "2 back/left sideways"]
 }
@@ -54,7 +54,7 @@ test "the school is entered only by its door" {
   expect legs_east(["  :", "::S"], :day, :left).is_empty()
 }
 
-test "so is an exit, and only if it's her goal" {
+test "an exit is entered only by its door, and only if it's her goal" {
   expect legs_east(["", "::1"], :evening, :left, :exit(1))
     == ["1 straight/left nothing", "1 straight/right nothing"]
   expect legs_east(["  :", "::1"], :evening, :left, :exit(1)).is_empty()

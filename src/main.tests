@@ -95,7 +95,7 @@ test "a file that isn't a sketch is left alone" {
   expect Log.lines.any(line => line.contains("it isn't a sketch"))
 }
 
-test "it says so if there's no terminal" {
+test "the program says so if there's no terminal" {
   Terminal.attached = false
   expect main() == 1 and Log.lines.any(line => line.contains("can't use the terminal"))
 }
@@ -178,7 +178,7 @@ test "the handout doesn't replace another sketch, a damaged one or a shopping li
   expect Stdout.out.contains("won't replace b.json") and not Stdout.out.contains("Wrote")
 }
 
-test "it's written where the file is missing, is empty or holds a handout" {
+test "the handout is written where the file is missing, is empty or holds a handout" {
   match each("missing", "empty", "handout") {
     "empty" => Fs.files["b.json"] = []
     "handout" => io.save("b.json", handout.make(town_of(["1:S"]), :japanese).page.text())

@@ -82,7 +82,7 @@ test "each shop that the directions name is drawn in its place, and no other is"
   }
 }
 
-test "on a long route, the enlarged symbols don't hide a shop, a corner or the school" {
+test "on a long route, no enlarged symbol hides a shop, and no shop hides a turn or the school" {
   length = each(20, 50, 90)
   (street, gap) = (":".repeat(length), " ".repeat(length))
   town = town_of(["  {street}::", " b:{gap[1..]}f:", "1::{gap}:", "  {gap}c:", "   {gap}:S"])
@@ -97,7 +97,7 @@ test "on a long route, the enlarged symbols don't hide a shop, a corner or the s
   expect_shops_in_the_clear(card)
 }
 
-test "nor do they in a crowded town that's far from the exit" (seed: u64, distance: u8) {
+test "shops are in the clear in a crowded town that's far from the exit" (seed: u64, distance: u8) {
   for card in draw_cards(town_with_far_exit(seed, distance), :day, is_home: each(false, true)) {
     expect_shops_in_the_clear(card)
   }
@@ -131,7 +131,7 @@ test "a signal doesn't hide a step's number" {
   expect card.steps[1].leg.length == 1 and not card.is_label_painted_over("2")
 }
 
-test "nor does the school, on a long route" {
+test "on a long route, the school doesn't hide a step's number" {
   town = town_of(["9" + ":".repeat(60) + "S"])
   card = draw_only_card(town, :day, is_home: each(false, true))
   expect not card.is_label_painted_over("1")
@@ -203,7 +203,7 @@ test "a long map shows both of the side lanes that its card counts" {
   }
 }
 
-test "nor is any corner of a long count, whatever stands at it and whichever way she walks" {
+test "no corner of a long count is hidden, whatever stands at it and whichever way she walks" {
   (count, stamp) = (each(3, 12, 24, 46), each(":", "!", "=", "V"))
   street = if stamp is "=" | "V" { "=" } else { ":" }
   rows: List<Text> = [
@@ -217,7 +217,7 @@ test "nor is any corner of a long count, whatever stands at it and whichever way
   expect_nothing_hidden(card)
 }
 
-test "nor is the start of a main road that's counted" {
+test "the start of a main road that's counted isn't hidden" {
   town = town_of(["1==::==::=" + ":".repeat(each(2, 40, 85)) + "S"])
   card = draw_only_card(town, :day, is_home: each(false, true))
   expect card.is_home or card.lines[0].contains("second place where the lane becomes")
@@ -238,7 +238,7 @@ test "a long map shows the stripes of the crossing that she takes, with a signal
   expect_nothing_hidden(card)
 }
 
-test "so does a map of any length, for each crossing that she counts on a road or a lane" {
+test "a map of any length shows the stripes of each crossing that she counts, on a road or a lane" {
   (passed, has_signals) = (each("=#=", "###", "=#U", "==:+:=="), each(false, true))
   rest = "=".repeat(each(0, 12, 30, 80))
   road = "==={passed}{rest}==#="

@@ -26,7 +26,7 @@ test "the map is cropped, and has the route's line and a number for each step" {
   expect not svg.contains("L380 40")
 }
 
-test "it shows the shops that the directions name, and no others" {
+test "the map shows the shops that the directions name, and no others" {
   svg = map_of(["  f   S", "     b:", "1:::::::"])
   expect svg.contains("🍞") and not svg.contains("🌷")
 }
@@ -80,7 +80,7 @@ test "each street has its own color, and is joined to just the streets beside it
   }
 }
 
-test "so do a dark main road and the station, which random towns seldom or never have" {
+test "a dark main road and the station, which random towns seldom have, get their own colors" {
   var town = town_of(["", " 1::=-", "   S"])
   town.put(Point { x: 0, y: 1 }, :station)
   time = each(Time.all)
@@ -167,7 +167,7 @@ test "the line goes over a main road just where the directions say to cross" (
   }
 }
 
-test "it does at every kind of corner, to or from either pavement of a main road" {
+test "the line crosses as told at every kind of turn, to or from either pavement of a main road" {
   (start, end) = each(("1", "S"), ("S", "1"))
   (behind, corner, beyond, gap) =
     (each(" ", "="), each(":", "=", "#"), each(" ", "="), each(":", "="))

@@ -14,18 +14,18 @@ test "a police box is placed as the walker sees it, and no other shop is" {
   expect pointed_out_in(["    c", "S:::::::1"]) == [none]
 }
 
-test "two squares away is near enough, and three is too far" {
+test "a police box two squares away is near enough, and three is too far" {
   expect pointed_out_in(["S:::::::1", "    :", "    k"]) == [(4, 2, :right)]
   expect pointed_out_in(["S:::::::1", "    :", "    :", "    k"]) == [none]
 }
 
-test "one that's behind a block or a building is passed over" {
+test "a police box that's behind a block or a building is passed over" {
   between = each(" ", "b", "2")
   expect pointed_out_in(["S:::::::1", "    {between}", "    k"]) == [none]
   expect pointed_out_in(["S:::::::1", "    {between} k", "    k"]) == [(6, 1, :right)]
 }
 
-test "of several, it's the first that she comes to, then the nearer, then the one on her left" {
+test "she's pointed to the first police box on her way, then the nearer, then the one on her left" {
   expect pointed_out_in(["     k", "S:::::::1", "   k"]) == [(3, 2, :right)]
   expect pointed_out_in(["     k", "S:::::::1", "   :", "   k"]) == [(3, 3, :right)]
   expect pointed_out_in(["    k", "    :", "S:::::::1", "    k"]) == [(4, 3, :right)]
@@ -33,26 +33,26 @@ test "of several, it's the first that she comes to, then the nearer, then the on
   expect pointed_out_in(["    k", "    :", "S:::::::1", "    :", "    k"]) == [(4, 0, :left)]
 }
 
-test "she looks from a step's first and last squares, but not from either door" {
+test "she looks for police boxes from a step's first and last squares, but not from either door" {
   expect pointed_out_in([" k", "S:::1"]) == [(1, 0, :left)]
   expect pointed_out_in(["   k", "S:::1"]) == [(3, 0, :left)]
   expect pointed_out_in(["k   k", "S:::1"]) == [none]
 }
 
-test "a step passes over only those that an earlier step pointed out" {
+test "a step passes over only the police boxes that an earlier step pointed out" {
   expect pointed_out_in(["S:::::", "    k:", "     :k", "     1"])
     == [(4, 1, :right), (6, 2, :left)]
   expect pointed_out_in(["S:::::", "  k k:", "     :k", "     1"])
     == [(2, 1, :right), (4, 1, :right)]
 }
 
-test "one that's over the road is passed over even where she crosses, but may be the landmark" {
+test "a police box over the road is passed over even where she crosses, but may be the landmark" {
   town = town_of([" S", "====#===", "    k 1"])
   steps = first_exit.route_home(town)
   expect steps.map(step => step.police_box) == [none, none, none]
   expect steps[1].landmark?.shop.kind == :police_box
 }
 
-test "a later step may point it out, once she's on its side" {
+test "a later step may point out a police box over the road, once she's on its side" {
   expect pointed_out_in([" S", "======#=", " 1 k"]) == [none, none, (3, 2, :left)]
 }

@@ -22,7 +22,7 @@ test "a longer way with fewer turns beats a short one with more" {
   ]) == "9 left, 4 left, 4 straight"
 }
 
-test "but a turn isn't worth a long detour" {
+test "saving a turn isn't worth a long detour" {
   expect outline([
     "    S:::::::::::::::",
     "     :             :",
@@ -51,7 +51,7 @@ test "the evening route walks to the crossing and back" {
   expect outline(rows, :evening) == "2 right, 11x back, 11 right, 1 straight"
 }
 
-test "by day too, a marked crossing is worth a short detour" {
+test "by day, a marked crossing is worth a short detour" {
   expect outline(["   S ", "   : ", "==#==", ":    ", "1    "])
     == "2 right, 2x straight, 1 left, 1 straight"
 }
@@ -150,7 +150,9 @@ test "no route takes less effort than the one that's chosen, unless it crosses b
   for (at, exit) in town.exits() { expect_least_effort(town, time, :school, at, exit.faces) }
 }
 
-test "nor does any from the school to an exit" (seed: u64) {
+test "no way home takes less effort than the one that's chosen, unless it crosses back" (
+  seed: u64,
+) {
   town = random_town(seed)
   (school, faces) = town.school() else return
   for (_, exit) in town.exits() {

@@ -60,7 +60,7 @@ test "a lane at a main road's end is shown as main road, with its own lighting a
   expect screen_after("m →l→").contains(" ==.... ")  // One square alone has no straight on.
 }
 
-test "it's a plain lane again once the road is erased, and not if that's undone" {
+test "a lane at a main road's end is plain again once the road is erased, unless that's undone" {
   expect screen_after("m→ →l ←x← →→").contains("Lane, dark")
   expect screen_after("m→ →l ←xu→").contains("Main road, dark")
 }
@@ -211,7 +211,7 @@ fn problem_after(keys: Str) -> Problem? {
   if app.way?.outcome is some(:missing(problem)) { problem } else { none }
 }
 
-test "she's told what's still missing" {
+test "the screen says what the way to the school still lacks" {
   expect screen_after("").contains("Draw some streets")
   expect problem_after("e") == :no_school
   expect problem_after("e→→→k") == :school_blocked
@@ -290,7 +290,7 @@ test "Tab and j work on the way home, whose arrows run from the school" {
     and press(edit app, "").contains("Home by Exit 3")
 }
 
-test "so do drawing and undo" {
+test "drawing and undo update the way home" {
   var app = App.new(town_of(["    :1", "    :", "=======U==", "    :", "    :S"]))
   home = panel_after(edit app, "h")
   expect home.ends_with("5 Walk on until Exit 1 is on your right.")
@@ -312,7 +312,7 @@ test "the way home points out a police box for as long as it's there" {
   expect panel_after(edit app, "sc") == "{opening} 1 {arrival}"
 }
 
-test "she's told what the way home still lacks" {
+test "the screen says what the way home still lacks" {
   expect screen_after("h").contains("Draw some streets")
   expect problem_after("he") == :no_school
   expect problem_after("he→→→k") == :school_blocked

@@ -595,14 +595,14 @@ test "she stops at the right place, whatever is just outside the exit" {
   expect not walk_from_each_exit(town, :day).is_empty()
 }
 
-test "or just outside the school" {
+test "she stops at the right place, whatever is just outside the school" {
   (north, doorstep, south) = (each(" ", ":", "="), each(":", "!", "U", "%"), each(" ", ":", "="))
   corner = each(":", "!", "U", "#")
   town = town_of([" {north} 1", " {north} :", "S{doorstep}:{corner}:", " {south}"])
   expect not walk_home_to_each_exit(town).is_empty()
 }
 
-test "or if she turns there first, and then counts" {
+test "she stops at the right place if she turns just outside the door, and then counts" {
   (start, goal) = each(("1", "S"), ("S", "1"))
   (opposite, doorstep) = (each(" ", ":", "="), each(":", "!", "=", "#", "U", "%"))
   counted = each(":::", "!:!", "#=#", "U=U")
@@ -648,7 +648,7 @@ test "an evening way is found whenever there is one, where main roads end too" (
   }
 }
 
-test "so is a way home" (seed: u64) {
+test "a way home is found whenever there is one, where main roads end too" (seed: u64) {
   town = random_town(seed)
   for (point, exit) in town.exits() {
     expect (ways.route_home(town, exit) is not none)
@@ -683,7 +683,7 @@ test "a card says Daytime only just when whoever follows it meets a hazard" (see
   _ = follow_each_card(random_town(seed))
 }
 
-test "so does one for any short gap in a main road, or for its end" {
+test "a card for a main road's short gap or end says Daytime only just when she meets a hazard" {
   gap = each(":", ".", "+", "!") + each("", ":", "+")
   (beyond, exit) = (each("", "=", "===", "=#="), each(" 1  :", "    :1"))
   _ = follow_each_card(town_of([exit, "===={gap}{beyond}", "    :", "    :S"]))
