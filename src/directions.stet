@@ -1,9 +1,9 @@
 // Writes a route out, to be read over the phone or printed.
-import ./cues { JustOutside, just_outside }
+import ./cues { just_outside }
 import ./english
 import ./geometry { Side }
 import ./japanese
-import ./legs { Goal, Marking }
+import ./legs { Goal }
 import ./maneuvers { side_to_keep }
 import ./route { Step }
 import ./rules

@@ -1,8 +1,8 @@
-import ./cues { Cue, Feature }
+import ./cues { Cue, Feature, JustOutside }
 import ./first_exit
 import ./geometry { Point, Turn }
 import ./landmarks { Bearing, Landmark }
-import ./legs { Crossing, Leg, Stance, Time }
+import ./legs { Crossing, Leg, Marking, Stance, Time }
 import ./pictures { town_of }
 import ./police_boxes { PoliceBox }
 import ./random_towns { random_town }

@@ -7,7 +7,7 @@ import ./layout { Pin }
 import ./pins
 import ./pocket { lane_width, line_width, middle, road_width, scale }
 import ./route { Step }
-import ./svg { path, placed, stroke }
+import ./svg { path, stroke }
 import ./symbols { Symbol, draw_stripes, route_color }
 import ./town { Square, Street, Town }
 import ./trips { Trip }

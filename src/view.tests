@@ -1,8 +1,8 @@
 // A Session runs the view with no terminal.
 import ./geometry { Point }
 import ./pictures { example_sketch, town_of }
-import ./sketch_file
 import ./shops { Shop }
+import ./sketch_file
 import ./town { Refusal, Town, is_on_sheet }
 import ./ways { Problem }
 
