@@ -58,3 +58,7 @@ pub table Quarter | ahead: Int | rightward: Int {
 pub fn Quarter.clockwise(self, quarters: Int) -> Quarter {
   Quarter.all[(Int(self) + quarters).floor_mod(4)]
 }
+
+// Returns how many quarters clockwise the other one is, from 0 to 3. The search calls this for
+// every leg that it tries, and the mask is quicker than `floor_mod(4)`.
+pub fn Quarter.clockwise_to(self, other: Quarter) -> Int { (Int(other) - Int(self)) & 3 }

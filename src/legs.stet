@@ -129,11 +129,6 @@ pub fn has_road_toward(town: Town, at: Point, heading: Heading) -> Bool {
   roads_at(town, Stance { at, heading, side: :left }, 0).ahead
 }
 
-table quarter_entered(side: Side) -> Quarter {
-  :left  => :back_left
-  :right => :back_right
-}
-
 // The quarter that she leaves a square from, if she makes this turn and goes on along this side.
 table quarter_left_from(turn: Turn, side: Side) -> Quarter {
   :left     | :left  => :back_left
@@ -154,11 +149,11 @@ fn WayRound.roads(self) -> Int { @roads_ahead + @roads_sideways }
 
 // Returns whether a walk along so many edges, clockwise, takes the one that leads into `to`.
 fn takes_edge(from: Quarter, edges: Int, to: Quarter) -> Bool {
-  (Int(to) - Int(from) - 1).floor_mod(4) < edges
+  1 <= from.clockwise_to(to) <= edges
 }
 
 fn Roads.clockwise(self, from: Quarter, to: Quarter) -> WayRound {
-  edges = (Int(to) - Int(from)).floor_mod(4)
+  edges = from.clockwise_to(to)
   WayRound {
     from,
     edges,
@@ -173,10 +168,10 @@ fn Roads.clockwise(self, from: Quarter, to: Quarter) -> WayRound {
 // one that begins straight ahead.
 fn way_round(town: Town, start: Stance, length: Int, turn: Turn, side_after: Side) -> WayRound {
   roads = roads_at(town, start, length)
-  (first, last) = (quarter_entered(start.side), quarter_left_from(turn, side_after))
+  last = quarter_left_from(turn, side_after)
   (forward, sideways) = match start.side {
-    :left => (roads.clockwise(first, last), roads.clockwise(last, first))
-    :right => (roads.clockwise(last, first), roads.clockwise(first, last))
+    :left => (roads.clockwise(:back_left, last), roads.clockwise(last, :back_left))
+    :right => (roads.clockwise(last, :back_right), roads.clockwise(:back_right, last))
   }
 
   if (forward.roads(), forward.edges) <= (sideways.roads(), sideways.edges) {
@@ -190,7 +185,8 @@ fn way_round(town: Town, start: Stance, length: Int, turn: Turn, side_after: Sid
 pub fn Leg.quarters_walked(self, town: Town) -> List<Quarter> {
   way = way_round(town, @start, @length, @turn, @side_after)
   clockwise = List.filled_by(way.edges + 1, n => way.from.clockwise(n))
-  if way.from == quarter_entered(@start.side) { clockwise } else { clockwise.reversed() }
+  first: Quarter = if @start.side is :left { :back_left } else { :back_right }
+  if way.from == first { clockwise } else { clockwise.reversed() }
 }
 
 // Returns what she crosses if she makes this turn after `length` squares.
