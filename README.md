@@ -1,24 +1,33 @@
 # Way From the Station
 
-Sketch the streets between a station and a school once. For each exit, the program picks a route
-with few turns and clear landmarks, writes directions to read over the phone, in English or
-Japanese, and makes a handout of pocket maps. Evening routes keep to lit streets, marked
-crossings and underpasses. An exit whose day route does that too gets one card, for day and evening.
-No route crosses a main road and back where her own pavement would do.
+This is a terminal program for the receptionist of a cram school, who has to explain the way from
+the station through streets that have no names. She sketches the neighborhood once, with its shops,
+signals and crossings, and marks which streets are lit at night.
 
-Each exit also gets a card for the way home from the school, which is always an evening route. An
-exit that isn't safe in the evening has none, and its daytime card names the nearest exit that is.
-Each step of the way home points out a police box, if the child passes one that's within two squares
-to her left or right and hasn't been pointed out yet. She has to be able to walk straight to it, on
-lit street and without crossing a main road. The map shows it too.
+For each station exit, the program picks a route with few turns and clear landmarks. It writes
+directions to read over the phone, in English or Japanese, and makes a handout of cards to cut out.
+Each card has a pocket map and the directions that match it.
+
+A route is fit for the evening if it's lit all the way, and crosses main roads only at marked
+crossings and underpasses. That decides which cards an exit gets:
+
+- If its easiest route is fit, it gets one card to the school, for day and evening.
+- If only another route is fit, it gets a daytime card and an evening card.
+- If no route is fit, its card says not to use it in the evening, and names the nearest exit that's
+  safe, if there is one.
+- If there's a fit route back from the school, it also gets a card for the way home. That one points
+  out police boxes where a child can get help.
+
+## Make a handout
+
+Build the program, and open a copy of the example sketch:
 
     stet build
     cp examples/neighborhood.json tmp/way.json
     tmp/main tmp/way.json --handout tmp/handout.html
 
-Name a file that doesn't exist yet to start from a blank sheet. The sketch is saved as you draw. The
-handout goes to handout.html unless you name another file, and replaces only an empty file or an
-earlier handout. Open it in a browser to print it, and cut out the cards.
+The screen opens on the way from Exit 1. Press Tab to see the way from East Exit. Here is a part of
+that screen:
 
 ```
     ::    ..     4S<          Leave by East Exit, and stand with it behind you.
@@ -32,7 +41,18 @@ earlier handout. Open it in a browser to print it, and cut out the cards.
     ::           3🚓            the bakery on your left.
 ```
 
-## Keys
+Press `p`, and the screen says "Wrote tmp/handout.html: 6 cards." Press `q` to quit. Then open
+tmp/handout.html in a browser, print it and cut out the cards.
+
+Without `--handout`, the page goes to handout.html. It replaces a file that's empty or that begins
+`<!doctype html>`, **even a web page that this program didn't write**. It leaves any other file
+alone, and says so.
+
+## Draw your own sketch
+
+Name a file that doesn't exist yet to start from a blank sheet, as in `tmp/main tmp/first.json`. The
+sketch is saved as you draw. For a first one, type `e → l → → → → → → ← ← ↑ ↑ ↑ Space ↑ k`, and then
+`↓ ↓ ↓ ← s b` for a bakery to turn left after.
 
 | Key | What it does |
 |-|-|
@@ -51,124 +71,71 @@ earlier handout. Open it in a browser to print it, and cut out the cards.
 | `p` | Write the handout, in the language that's shown |
 | `?` `q` | Help, quit |
 
-For a first sketch, type `e → l → → → → → → ← ← ↑ ↑ ↑ Space ↑ k`, and then `↓ ↓ ↓ ← s b` for a bakery
-to turn left after.
+### Gaps in a main road
 
-## Gaps in a main road
-
-A main road's last square is one that has main road at just one of its edges. If the next square
-straight on is a lane, that square counts as main road too, and the screen shows it so. It goes only
-that one square, worked out from what you drew. So a gap of one or two squares closes, but **a
-longer gap keeps a lane in its middle**, and an evening route may go through it without a word. A
-junction, a bend or a single square of main road isn't a last square, so a gap beside one closes
-only from its other side.
-
-A gap is never an underpass. Stamp a real one with `b`.
+Draw each main road without gaps. If one ends and a lane goes straight on from it, the lane's first
+square counts as main road too, and the screen shows it so. That closes a gap of one or two squares,
+but **a longer gap keeps a lane in its middle**, and an evening route may go through it without a
+word. A junction, a bend or a single square of main road doesn't count as an end, so a gap beside
+one closes only from its other side. A gap is never an underpass. Stamp a real one with `b`.
 
 ## What's proved
 
-These hold for every sketch. The rules that they use are in src/rules.stet and src/footing.stet, and
-`stet prove --list-claims` lists them all. They share three limits:
-- They're about the routes, steps and cards that the program works out. Putting those into words,
-  and drawing them on the page or the screen, is only tested.
-- "Main road" means what you drew as one, with short gaps closed as above. A gap that stays open is
-  a lane, so an evening route may go through it.
-- Nothing proves that the program never panics or hangs.
+These hold for every sketch, with its short gaps closed as above. They're about the routes, steps
+and cards that the program works out, before it puts them into words and pictures.
 
-**Routes**
-- A route runs unbroken along streets, from its exit to the school's door. A way home runs from the
-  school's door in at the door of the very exit that its card is for.
-- An evening route, and so every way home, uses only lit streets, and crosses main roads only at
-  marked crossings and underpasses. That takes account of which pavement the walker is on.
-- Every card, and the route on the screen, is worked out from your sketch with its short gaps closed
-  and nothing else changed.
-- If there's a way from an exit, by day or in the evening, then the exit gets a card to use at that
-  time. The same goes for a safe way home. A way counts only if it crosses main roads at spots that
-  can be described, and never turns back or changes sides on the straight except by crossing one.
-- When another exit is suggested for the evening, it's the nearest one with an evening way both
-  there and home. The lowest number wins a tie.
-- A card that says not to use its exit in the evening suggests such an exit whenever there is one.
-  The handout then has evening cards for that exit, both ways.
-- A card is marked as daytime only if, and only if, its route takes a dark street or crosses a main
-  road where there's no crossing or underpass.
-- Cards from different exits never share a heading, home cards included. That's checked before each
-  handout is made, and it's proved that the check lets no identical pair through.
+- **Routes.** A route runs unbroken along streets, between the school and the very exit that it's
+  for. An evening route or a way home is always fit for the evening, on the side of the road that
+  the walker is told to keep to.
+- **Cards.** An exit gets a card for the day, the evening and the way home whenever there's such a
+  way, by the rules for walking in NOTES.md. A card is for the daytime only just when its route
+  isn't fit. An exit that's suggested instead is the nearest with evening cards both ways.
+- **Turns and counts.** Left and right are the walker's own. If she counts what a step names, she
+  stops just where it ends, and she's told whether to count one that's just outside the door.
+- **Crossings.** She's sent over a marked crossing or through an underpass only where there is one.
+  Anywhere else, she's to cross a main road with care.
+- **Landmarks.** A landmark is a shop at the end of its step, on the side that's given, with no
+  block hiding it.
+- **Police boxes.** Each step home points out the first new police box that's at most two squares to
+  her side, and that she can walk straight to on lit street without crossing a main road. It points
+  out no other.
+- **Maps.** The area that's cropped for a map takes in the whole route and every shop that it names.
+- **The sketch.** No pen but the eraser removes a street, a stamp, a shop, an exit or the school.
+  There's never a second school, and no two exits share a number.
 
-**Directions, to the school and home**
-- Each step's left or right is the walker's own.
-- A walker who counts the corners, signals, crossings or underpasses that a step names reaches its
-  count just where the step ends. She's told if the first of them is just outside the door. If she
-  turns or crosses there, and then counts two or more, she's told not to count one that's there.
-- If a step sends her to the main road, the bend, the end of the street or the door, that's the
-  first one that she comes to. A main road counts even if she's walking along it or only passes its
-  mouth, and so does a bend in it.
-- Before she walks along a main road, or turns to cross one, she's given the side to keep to. It's
-  the side on which the route was proved safe.
-- She can act out a step's turns and crossings in the order given. She has a main road in front of
-  her each time that she's to cross, crosses no other, and ends on the next step's side. The last
-  step only says to cross to reach the door, and that's only tested.
-- She's sent across a main road by an underpass or a marked crossing only where there is one, and
-  neither is taken for the other. Anywhere else she's to cross with care, which never happens on an
-  evening route.
-- A landmark is a shop that touches the square where its step ends, on the side that the step gives,
-  with no block in between.
-
-**Police boxes**
-- A police box that's pointed out is really there, with the name and on the side that the step gives.
-  It's one or two squares straight to her left or right, with only lit street in between. She can
-  walk straight to it from the side that she's keeping to, or from both if she isn't given one,
-  without crossing a main road.
-- Each step of a way home points out the first such police box that no earlier step did, if there is
-  one. The nearer wins a tie, and then the one on her left. No step to the school points one out.
-- Once a route is chosen, pointing out its police boxes changes nothing else about it. Which route
-  is chosen is only tested.
-
-**The map and the sketch**
-- The area that's cropped for the pocket map has the whole route, every square that touches it, and
-  each police box that's pointed out. Enlarged symbols may cover some of that. That they leave what
-  the directions name or count in view is only tested.
-- No pen but the eraser removes or renames a shop, an exit or the school, or takes away a street, a
-  main road, a signal, a crossing or an underpass.
-- A stamp replaces only a block or the station, or changes a thing of its own kind. The exception is
-  that a crossing and an underpass replace each other.
-- There's never more than one school, and no two exits share a number.
+Nothing proves that the program never panics or hangs.
 
 ## What's only tested
 
-- Putting the steps into sentences, including the last step's "cross to reach it" and the exit's
-  name in it, and the sentence that points out a police box. A model walker reads the English and
-  follows it through random towns, there and home, and looks out for police boxes herself.
-  A translator turns the Japanese back into exactly the English, for those towns and for every
-  count, turn, crossing and kind of shop.
-- That the ways which count under Routes, above, leave out no real one. Two model walkers search
-  random towns quarter by quarter, with and without main roads that end.
-- That no route crosses a main road and back where her own pavement would do. The model walker
-  checks it in random towns and along random high streets. She lets a route do so to turn round
-  (see NOTES.md).
-- That the route is the easiest by the weights in NOTES.md, against a plain search. If the easiest
-  crosses back, it's only tested that the one in its place is as easy as any that crosses nothing.
-- That a route's landmarks can't be mistaken for other shops on the way.
-- Putting each exit's cards on the page, with their headings and legends. The model walker follows
-  each printed card, through a town whose gaps she has closed for herself, and has to meet a dark
-  street or an unmarked crossing just when it says "Daytime only".
-- The sentence that names a substitute, when the screen shows it, and the reason that the screen
-  gives for a missing way.
-- That a handout is refused only when two exits' headings are the same, and that headings which
-  merely print alike, or differ in case, count as the same.
-- That an exit gets two cards only where the evening route is harder than the day's, or crosses over
-  and back to avoid a dark pavement, and that the screen shows the same route as the card.
-- Drawing the pocket maps. Tests read the SVG back, and compare its streets, line, arrows, stripes,
-  signals, underpasses, shops and numbers with the sketch and the directions. On short and long
-  routes they check that no symbol hides a label, or a signal or underpass on the way, that no label
-  hides a crossing on the way, that no building hides a turn of the route, and that each side street
-  that's counted is in the clear. Each crossing that's taken or counted has to show most of its
-  stripes, over a millimetre each way. No test uses a browser, or judges what's legible in print.
-- That the pens and stamps draw what they should. The screen, the keys, naming and undo.
-- Saving, including on a failing disk and from a second window, and which files a handout replaces.
+- **The sentences.** A model walker reads the English and follows it through random towns, and a
+  translator turns the Japanese back into exactly the English.
+- **The choice of route.** Tests check that it's the easiest, that it doesn't cross a main road and
+  back where her own pavement would do, and that its landmarks can't be taken for other shops. They
+  also check that the rules for walking leave out no real way.
+- **The printed cards.** Tests read the page back, and compare each heading, legend and map with the
+  sketch and the directions. They check that no symbol hides what she has to look for. None of them
+  uses a browser, or judges what's legible in print.
+- **The screen and the files.** Tests cover the keys, undo, the match between the screen and the
+  cards, and saving on a failing disk or from a second window.
 
-## What's checked as it runs
+Three things are checked each time instead: that a file is a valid sketch when it's opened, that
+nothing else has changed it when it's saved, and that no two exits share a heading when a handout is
+made.
 
-- A sketch file is refused if it has a square twice or off the sheet, a second school, two exits
-  with one number, a street that's too wide or a crossing and an underpass in one square.
-- A save first checks that nothing else has changed the file. The handout checks that its file isn't
-  the open sketch's, and is missing, is empty or begins `<!doctype html>`.
+## Change the program
+
+NOTES.md has the program's finer rules. To check a change, run `stet prove --thorough` and then
+`stet test --thorough --scripts`. `stet prove --list-claims` lists exactly what's proved.
+
+| To change | Start in src/ at |
+|-|-|
+| The screen and the keys | view.stet, app.stet and tools.stet |
+| Which route is chosen | ways.stet, route.stet and aims.stet |
+| What the directions say | directions.stet, english.stet and japanese.stet |
+| The cards and their page | handout.stet, cards.stet and handout_page.stet |
+| The pocket maps | pocket_svg.stet, symbols.stet and pins.stet |
+
+Some files repeat the code on purpose, so that one slip can't change both the code and its check.
+Keep rules.stet, footing.stet and the other spec functions apart from what they check. The same goes
+for walker.tests, translator.tests, the plain search in route.tests, and the map tests' own
+reckoning in drawn_cards.tests and roles.tests.
