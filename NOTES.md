@@ -47,8 +47,8 @@
   erased.
 - A square has a crossing or an underpass, never both, so stamping one replaces the other. Either
   may share its square with a signal.
-- A shop or an exit may replace a square of the station, but the school may not. A shop that's
-  stamped on another keeps that one's name.
+- A shop or an exit may replace a square of the station, but the school may not. None of them
+  replaces a street or a building of another sort. A shop that's stamped on a shop keeps its name.
 - There's one school. Stamping it elsewhere moves it.
 - An exit and the school each have one door. A door that faces no street turns to a street that's
   drawn beside it.
@@ -82,7 +82,8 @@
 - The way home is the easiest evening route from the school's door in at one exit's door, past any
   others. It needn't be the way there reversed.
 
-### Counts and landmarks
+### Sides, counts and landmarks
+- Before she walks along a main road, or turns to cross one, she's told which side to keep to.
 - A count of corners takes only those on the side that it names, so it always says "on your left" or
   "on your right".
 - Underpasses and crossings are counted separately. The directions may name "the next underpass"

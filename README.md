@@ -91,7 +91,9 @@ and cards that the program works out, before it puts them into words and picture
   way, by the rules for walking in NOTES.md. A card is for the daytime only just when its route
   isn't fit. An exit that's suggested instead is the nearest with evening cards both ways.
 - **Turns and counts.** Left and right are the walker's own. If she counts what a step names, she
-  stops just where it ends, and she's told whether to count one that's just outside the door.
+  stops just where it ends. She's told if the first of them is just outside the door. If she turns
+  there and then counts two or more corners, signals, crossings or underpasses, she's told not to
+  count one that's there.
 - **Crossings.** She's sent over a marked crossing or through an underpass only where there is one.
   Anywhere else, she's to cross a main road with care.
 - **Landmarks.** A landmark is a shop at the end of its step, on the side that's given, with no
@@ -109,9 +111,9 @@ Nothing proves that the program never panics or hangs.
 
 - **The sentences.** A model walker reads the English and follows it through random towns, and a
   translator turns the Japanese back into exactly the English.
-- **The choice of route.** Tests check that it's the easiest, that it doesn't cross a main road and
-  back where her own pavement would do, and that its landmarks can't be taken for other shops. They
-  also check that the rules for walking leave out no real way.
+- **The choice of route.** Tests check that it doesn't cross a main road and back where her own
+  pavement would do, that it's otherwise the easiest, and that its landmarks can't be taken for
+  other shops. They also check that the rules for walking leave out no real way.
 - **The printed cards.** Tests read the page back, and compare each heading, legend and map with the
   sketch and the directions. They check that no symbol hides what she has to look for. None of them
   uses a browser, or judges what's legible in print.
